@@ -1,0 +1,89 @@
+// The line's grades and curves, and how much it climbs and turns between two places.
+
+// These ranges are far beyond any railroad's. They keep the arithmetic within an Int.
+pub type Miles = Decimal(2)
+pub type Feet = Decimal(1)
+pub type Slope = Decimal(2)
+pub type Milepost = Miles where 0 <= it <= 10_000
+pub type GradePercent = Slope where -15 <= it <= 15
+pub type CurveDegrees = Slope where 0 <= it <= 60
+
+// Track charts go by hundredths of a mile, and each of those is exactly 52.8 feet.
+const tenth_feet_per_step = 528
+
+pub data Stretch { low: Milepost, high: Milepost } where low < high
+
+// A grade is positive if it rises toward the higher mileposts.
+pub data Grade { stretch: Stretch, percent: GradePercent }
+pub data Curve { stretch: Stretch, degrees: CurveDegrees }
+
+pub fn Stretch.overlaps(self, other: Stretch) -> Bool { @low < other.high and other.low < @high }
+
+// The train's trip. Its head goes from one milepost to the other, in either direction.
+pub data Run { from: Milepost, to: Milepost }
+
+pub fn Run.direction(self) -> Int {
+  if @from <= @to { 1 } else { -1 }
+}
+
+// Returns the checked positions of the train's head, in the order that it reaches them.
+pub fn Run.positions(self) -> List<Milepost> {
+  // The first is the start, the last is the end, and no hundredth of a mile is skipped.
+  claim result.size > 0 and result[0] == @from and result[result.size - 1] == @to
+  claim every at in 1..result.size { (result[at].units - result[at - 1].units).abs() == 1 }
+
+  count = (@to.units - @from.units).abs() + 1
+  List.filled_by(count, step => Miles.units(@from.units + step * @direction()))
+}
+
+// A place on the line is its distance from milepost 0, which is negative short of that post.
+pub fn place_of(milepost: Milepost) -> Feet { Feet.units(milepost.units * tenth_feet_per_step) }
+
+pub fn nearest_milepost(place: Feet) -> Miles {
+  Miles.units((place.units + tenth_feet_per_step / 2).floor_div(tenth_feet_per_step))
+}
+
+// The sum of a grade or a curvature along the line, up to each hundredth of a mile.
+type RunningTotal { totals: List<Int> } where totals.size > 0
+
+fn RunningTotal.new(parts: [(Stretch, Slope)]) -> RunningTotal {
+  var totals = List.filled(1 + (parts.map(part => part.0.high.units).max() else 0), 0)
+  for (stretch, slope) in parts {
+    for step in stretch.low.units..stretch.high.units { totals[step + 1] += slope.units }
+  }
+
+  for step in 1..totals.size { totals[step] += totals[step - 1] }
+  RunningTotal { totals }
+}
+
+// Nothing is added beyond either end of the chart, where the track is level and straight.
+fn RunningTotal.at(self, place: Feet) -> Int {
+  if place <= 0 { return 0 }
+  step = place.units / tenth_feet_per_step
+  last = @totals.size - 1
+  if step >= last { return @totals[last] * tenth_feet_per_step }
+
+  slope = @totals[step + 1] - @totals[step]
+  @totals[step] * tenth_feet_per_step + slope * (place.units % tenth_feet_per_step)
+}
+
+pub type Track { heights: RunningTotal, headings: RunningTotal }
+
+pub fn Track.new(grades: [Grade], curves: [Curve]) -> Track {
+  Track {
+    heights: RunningTotal(grades.map(grade => (grade.stretch, Slope.units(grade.percent.units)))),
+    headings: RunningTotal(curves.map(curve => (curve.stretch, Slope.units(curve.degrees.units)))),
+  }
+}
+
+// Returns how much higher `front` is than `rear`, in hundredths of a percent times tenths of a
+// foot.
+pub fn Track.rise(self, rear: Feet, front: Feet) -> Int { @heights.at(front) - @heights.at(rear) }
+
+// Returns how far the track turns between two places, in hundredths of a degree of curve times
+// tenths of a foot. Left and right turns both add to it.
+pub fn Track.turn(self, rear: Feet, front: Feet) -> Int {
+  claim result >= 0
+
+  (@headings.at(front) - @headings.at(rear)).abs()
+}
