@@ -1,4 +1,6 @@
-// Rolling stock that several modules' tests share.
+// Rolling stock and track that several modules' tests share.
+import ./balance { Line }
+import ./track { Curve, CurveDegrees, Grade, GradePercent, Milepost, Run, Stretch, Track }
 import ./train { Engine, Locomotive, Vehicle }
 
 pub fn locomotive(id: Str = "L1") -> Locomotive {
@@ -14,4 +16,17 @@ pub fn loads(prefix: Str, count: Size) -> List<Vehicle> {
 
 pub fn empties(prefix: Str, count: Size) -> List<Vehicle> {
   List.filled_by(count, at => Vehicle { id: "{prefix}{at + 1}", weight: 25, length: 60 })
+}
+
+pub fn grade(low: Milepost, high: Milepost, percent: GradePercent) -> Grade {
+  Grade { stretch: Stretch { low, high }, percent }
+}
+
+pub fn curve(low: Milepost, high: Milepost, degrees: CurveDegrees) -> Curve {
+  Curve { stretch: Stretch { low, high }, degrees }
+}
+
+// The run is from milepost 0, at up to 10 mph.
+pub fn line(to: Milepost, grades: [Grade], curves: [Curve]) -> Line {
+  Line { track: Track(grades, curves), run: Run { from: 0, to }, top_speed: 10 }
 }
