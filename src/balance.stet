@@ -1,8 +1,11 @@
 // Solves the force in every coupler, with the train at one position.
 import ./track { Feet, Milepost, Run, Track }
-import ./train { Mph, TopSpeed, Train, rolling_drag, Tons }
+import ./train { Mph, TopSpeed, Train, Tons, Weight, rolling_drag }
 
 pub data Line { track: Track, run: Run, top_speed: TopSpeed }
+
+// The sideways force on one end of a vehicle, over the weight on that end. Railroads call it L/V.
+pub type Ratio = Decimal(3)
 
 // Forces are in pounds. They're positive for a pull, and negative for a push or for braking.
 pub data Balance {
@@ -10,7 +13,8 @@ pub data Balance {
   effort: Int,  // What all the locomotives do together.
   // forces[at] is at the front of vehicle `at`, and forces[at + 1] is at its rear.
   forces: List<Int>,
-  turns: List<Int>,  // How far the track turns beneath each vehicle.
+  turns: List<Int>,     // How far the track turns beneath each vehicle.
+  ratios: List<Ratio>,  // Each vehicle's, at the end where it's greater.
 }
 
 pub fn Balance.is_stalled(self) -> Bool { @speed == 0 }
@@ -81,8 +85,33 @@ fn coupler_forces(train: Train, drags: [Int], speed: Mph, effort: Int) -> List<I
   forces
 }
 
+// This is how many of Track.turn's units make a radian: 100,000 * 180 / pi, rounded down.
+const turn_per_radian = 5_729_577
+
+// On a curve, each coupler is at half of the turn to its vehicle's body, and so pulls it inward or
+// pushes it outward. This returns that force in pounds, at the end where it's greater.
+fn sideways_force(front: Int, rear: Int, turn: Int) -> Int {
+  (max(front.abs(), rear.abs()) * turn).ceil_div(2 * turn_per_radian)
+}
+
+// Each end carries half of the weight, which is 100 lb for each tenth of a ton.
+fn sideways_ratio(front: Int, rear: Int, turn: Int, weight: Weight) -> Ratio {
+  require turn >= 0
+
+  // Rounding never lets a vehicle under the limit, whichever end is pulled or pushed.
+  claim every force in [front, -front, rear, -rear] {
+    force * turn * 1_000 <= result.units * weight.units * 100 * 2 * turn_per_radian
+  }
+
+  Ratio.units((sideways_force(front, rear, turn) * 1_000).ceil_div(weight.units * 100))
+}
+
+pub fn Balance.sideways_force(self, at: Size) -> Int {
+  sideways_force(@forces[at], @forces[at + 1], @turns[at])
+}
+
 pub fn Line.balance(self, train: Train, head: Milepost) -> Balance {
-  claim result.turns.size == train.vehicles.size and result.forces.size == train.vehicles.size + 1
+  claim result.ratios.size == train.vehicles.size and result.forces.size == train.vehicles.size + 1
 
   // The forces balance, and the locomotives are never asked for more than they have.
   claim result.forces[0] == 0 and result.forces[train.vehicles.size] == 0
@@ -99,24 +128,10 @@ pub fn Line.balance(self, train: Train, head: Milepost) -> Balance {
 
   // The engineer uses just the throttle or dynamic brake that holds this speed, if there's enough.
   effort = train.drag(track_drag, speed).clamp(-train.brake(), train.pull_at(speed))
-  Balance { speed, effort, forces: coupler_forces(train, drags, speed, effort), turns }
-}
+  forces = coupler_forces(train, drags, speed, effort)
+  ratios = List.filled_by(turns.size, at => {
+    sideways_ratio(forces[at], forces[at + 1], turns[at], train.vehicles[at].weight)
+  })
 
-// The sideways force on one end of a vehicle, over the weight on that end. Railroads call it L/V.
-pub type Ratio = Decimal(3)
-
-// This is how many of Track.turn's units make a radian: 100,000 * 180 / pi, rounded down.
-const turn_per_radian = 5_729_577
-
-// On a curve, each coupler is at half of the turn to its vehicle's body, and so pulls it inward or
-// pushes it outward. This returns that force in pounds, at the end where it's greater.
-pub fn Balance.sideways_force(self, at: Size) -> Int {
-  force = max(@forces[at].abs(), @forces[at + 1].abs())
-  (force * @turns[at]).ceil_div(2 * turn_per_radian)
-}
-
-// It's rounded up, so that rounding never lets a vehicle under the limit.
-pub fn Balance.sideways_ratio(self, train: Train, at: Size) -> Ratio {
-  pounds_on_one_end = train.vehicles[at].weight.units * 100
-  Ratio.units((@sideways_force(at) * 1_000).ceil_div(pounds_on_one_end))
+  Balance { speed, effort, forces, turns, ratios }
 }

@@ -1,7 +1,7 @@
 import math { pi }
-import ./samples { curve, empties, grade, line, loads, locomotive }
+import ./samples { curve, grade, line, loads, locomotive }
 import ./track { CurveDegrees, GradePercent, Miles }
-import ./train { Engine, Length, Locomotive, Vehicle, Weight }
+import ./train { Engine, Length, Locomotive, Vehicle }
 
 // At 10 mph, a load's rolling drag is 157 lb, an empty's is 104.5 and a locomotive's is 227.
 
@@ -43,18 +43,13 @@ test "a stalling train pulls with all that it has" {
 }
 
 test "the same pull is four times as hard on a car of a quarter the weight" {
-  train = Train([locomotive()], empties("E", 1) + loads("C", 1))
-  balance = Balance {
-    speed: 10,
-    effort: 0,
-    forces: [0, 100_000, -100_000, 0],
-    turns: [0, 600_000, 600_000],
-  }
-
   // A 60 ft car on a 10 degree curve spans 6 degrees, and 3 degrees is 0.05236 radians.
-  expect balance.sideways_force(1) == 5_236 and balance.sideways_force(2) == 5_236
-  expect balance.sideways_ratio(train, 1) == 0.210 and balance.sideways_ratio(train, 2) == 0.053
-  expect balance.sideways_ratio(train, 0) == 0
+  turn = 1_000 * 600
+  expect sideways_force(100_000, -100_000, turn) == 5_236
+  expect sideways_force(-100_000, 0, turn) == 5_236
+  expect sideways_ratio(100_000, 0, turn, 25) == 0.210
+  expect sideways_ratio(0, -100_000, turn, 100) == 0.053
+  expect sideways_ratio(100_000, 100_000, 0, 25) == 0
 }
 
 // The model's chart has a grade and a curve for each 0.05 miles.
@@ -133,5 +128,8 @@ test "matches a free-body model" (
     sideways = max(ahead.abs(), force.abs()) * angles[at]
     slack = tolerance * angles[at] + sideways / 1e6 + 1.0
     expect (F64(balance.sideways_force(at)) - sideways).abs() <= slack
+
+    ratio = F64(balance.sideways_force(at)) / (F64(vehicle.weight) * 2000.0 / 2.0)
+    expect -1e-9 <= F64(balance.ratios[at]) - ratio < 0.001
   }
 }

@@ -1,0 +1,35 @@
+import ./samples { curve, empties, grade, line, loads, locomotive }
+import ./track
+
+const roomy = Limits { coupler: 1_000_000, sideways: 2 }
+
+test "a coupler passes at its limit, and fails one pound over it, pulled or pushed" {
+  train = Train([locomotive()], loads("C", 3))
+  (percent, force) = each((1, 3 * 2_157), (-1, 3 * 1_843))
+  hill = line(1, [grade(0.2, 0.8, track.Slope(percent))], [])
+  expect Survey(hill, train, Limits { ..roomy, coupler: force }).passes()
+  expect not Survey(hill, train, Limits { ..roomy, coupler: force - 1 }).passes()
+}
+
+test "an empty ahead of the loads is dragged sideways, and one behind them isn't" {
+  hill = line(2, [grade(0, 2, 1)], [curve(1, 1.2, 10)])
+  limits = Limits { ..roomy, sideways: 0.1 }
+  ahead = Train([locomotive()], empties("E", 1) + loads("C", 30))
+  behind = Train([locomotive()], loads("C", 30) + empties("E", 1))
+  expect Survey(hill, behind, limits).passes() and not Survey(hill, ahead, limits).passes()
+
+  reading = read(hill, ahead, 1.1)
+  expect reading.ratio_at == 1 and reading.force_at == 1
+  expect reading.passes(Limits { ..roomy, sideways: reading.ratio })
+  expect not reading.passes(Limits { ..roomy, sideways: reading.ratio - 0.001 })
+}
+
+test "each stall is found, even one that lasts to the end of the run" {
+  hills = line(4, [grade(1, 2, 3), grade(3, 4, 3)], [])
+  survey = Survey(hills, Train([locomotive()], loads("C", 20)), roomy)
+
+  // 87,000 lb lifts 1,450 tons at 3%, which is the locomotive and 12.5 cars, or 820 ft of train.
+  // It moves again when 14.5 cars, or 870 ft of its 1,270, are left on the hill.
+  expect survey.spans(:stall) == [Span { first: 116, last: 207 }, Span { first: 316, last: 400 }]
+  expect survey.spans(:coupler) == [] and not survey.passes()
+}
