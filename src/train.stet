@@ -13,6 +13,7 @@ pub type Rating = Int where 1 <= it <= 1_000_000  // in pounds
 pub type BrakeRating = Int where 0 <= it <= 1_000_000
 
 pub data Vehicle { id: Text, weight: Weight, length: Length }
+pub data Block { destination: Text, cars: List<Vehicle> }
 
 // `pull` is the most that it can pull at any speed, and `brake` is its dynamic brake.
 pub data Engine { horsepower: Horsepower, pull: Rating, brake: BrakeRating }

@@ -1,0 +1,255 @@
+// Reads the trainmaster's file, which describes a line, a train and the limits. README.md shows it.
+import unicode
+import ./balance { Line, Ratio }
+import ./survey { Limits, SidewaysLimit }
+import ./track { Curve, CurveDegrees, Grade, GradePercent, Milepost, Miles, Run, Stretch, Track }
+import ./train { Block, BrakeRating, Engine, Horsepower, Length, Locomotive, Mph, Rating }
+
+pub data Job {
+  line: Line,
+  limits: Limits,
+  locomotives: List<Locomotive>,
+  blocks: List<Block>,  // From front to rear, as they were entered.
+}
+
+// There's no line number if the mistake is something that the file leaves out.
+pub data Mistake { message: Text, line_number: Int? = none }
+
+table Keyword      | word: Str          | example: Str {
+  run              | "run"              | "0 to 31.5"
+  top_speed        | "top-speed"        | "25 mph"
+  coupler_strength | "coupler-strength" | "250,000 lb"
+  sideways_limit   | "sideways-limit"   | "0.3"
+  grade            | "grade"            | "3.2 to 5.1 -1.25 percent"
+  curve            | "curve"            | "4 to 4.4 8 degrees"
+  locomotive       | "locomotive"       | "PSL301 184 tons 69 ft 3000 hp pull 90,000 lb brake 0 lb"
+  destination      | "destination"      | "Harlan Elevator"
+  cars             | "cars"             | "143 tons 60 ft PSLX101 PSLX102"
+}
+
+// What has been read so far. Each Int in a list is the number of the line that it came from.
+type Draft {
+  run: Run? = none,
+  top_speed: train.TopSpeed? = none,
+  coupler_strength: Rating? = none,
+  sideways_limit: SidewaysLimit? = none,
+  grades: List<(Grade, Int)> = [],
+  curves: List<(Curve, Int)> = [],
+  locomotives: List<Locomotive> = [],
+  blocks: List<(Block, Int)> = [],
+  ids: Set<Text> = Set(),
+  destinations: Set<Text> = Set(),
+}
+
+pub fn parse(text: Str) -> Job {
+  var draft = Draft {}
+  for index, line in text.trim_prefix("\u{feff}").lines() {
+    if line.trim().starts_with("#") { continue }
+    var words = line.words().list()
+    if words.find("#") is some(comment) { words.truncate(comment) }
+    if words.is_empty() { continue }
+    draft.add(words[0], words[1..], index + 1) catch e {
+      fail Mistake { ..e, line_number: index + 1 }
+    }
+  }
+
+  draft.finish()
+}
+
+fn Draft.add(edit self, first_word: Str, rest: [Str], line_number: Int) {
+  keyword = Keyword.all.first_where(each => each.word == first_word) else {
+    known = Keyword.all.map(each => each.word).join(", ")
+    fail Mistake { message: "a line can't begin with '{first_word}', only with {known}" }
+  }
+
+  match (keyword, rest) {
+    (:run, [from, "to", to]) => {
+      set_once(edit @run, Run { from: read_milepost(from), to: read_milepost(to) }, keyword)
+    }
+    (:top_speed, [mph, "mph"]) => set_once(edit @top_speed, read_top_speed(mph), keyword)
+    (:coupler_strength, [pounds, "lb"]) => {
+      set_once(edit @coupler_strength, read_rating(pounds), keyword)
+    }
+    (:sideways_limit, [ratio]) => set_once(edit @sideways_limit, read_ratio(ratio), keyword)
+    (:grade, [low, "to", high, percent, "percent"]) => {
+      grade = Grade { stretch: read_stretch(low, high), percent: read_percent(percent) }
+      @grades.push((grade, line_number))
+    }
+    (:curve, [low, "to", high, degrees, "degrees"]) => {
+      curve = Curve { stretch: read_stretch(low, high), degrees: read_degrees(degrees) }
+      @curves.push((curve, line_number))
+    }
+    (
+      :locomotive,
+      [id, tons, "tons", feet, "ft", hp, "hp", "pull", pull, "lb", "brake", brake, "lb"],
+    ) => {
+      engine = Engine {
+        horsepower: read_horsepower(hp),
+        pull: read_rating(pull),
+        brake: read_brake(brake),
+      }
+
+      vehicle = @new_vehicle(id, tons, feet)
+      @locomotives.push(Locomotive { vehicle, engine })
+    }
+    (:destination, [_, ..]) => @begin_block(rest.join(" "), line_number)
+    (:cars, [tons, "tons", feet, "ft", _, ..]) => {
+      if @blocks.is_empty() {
+        fail Mistake { message: "these cars need a destination above them" }
+      }
+
+      for id in rest[4..] {
+        car = @new_vehicle(id, tons, feet)
+        @blocks[@blocks.size - 1].0.cars.push(car)
+      }
+    }
+    else => fail Mistake { message: "expected a line like: {keyword.word} {keyword.example}" }
+  }
+}
+
+fn set_once<T>(edit setting: T?, take value: T, keyword: Keyword) {
+  if setting is not none {
+    fail Mistake { message: "there's already a {keyword.word} line" }
+  }
+
+  setting = value
+}
+
+fn Draft.begin_block(edit self, destination: Str, line_number: Int) {
+  if destination.char_list().any(char => char.is_unsafe_to_print()) {
+    fail Mistake { message: "this destination has a control character in it" }
+  }
+
+  if not @destinations.add(unicode.name_key(destination)) {
+    fail Mistake { message: "{destination} is already a destination, so list all its cars there" }
+  }
+
+  @blocks.push((Block { destination, cars: [] }, line_number))
+}
+
+fn Draft.new_vehicle(edit self, id: Str, tons: Str, feet: Str) -> train.Vehicle {
+  // An ID needs a digit, or "PSLX 101" would quietly become two cars.
+  is_plain = id.bytes.all(byte => byte.is_letter() or byte.is_digit() or byte == '-')
+  if not is_plain or not id.bytes.any(byte => byte.is_digit()) {
+    fail Mistake { message: "expected an ID in one word, such as PSLX101, but found '{id}'" }
+  }
+
+  if not @ids.add(id.upper_ascii()) { fail Mistake { message: "{id} is in the train twice" } }
+  if @ids.size > train.max_vehicles {
+    fail Mistake { message: "a train can't have over {train.max_vehicles.with_commas()} vehicles" }
+  }
+
+  train.Vehicle { id, weight: read_weight(tons), length: read_length(feet) }
+}
+
+fn Draft.finish(self) -> Job {
+  run = @run else fail missing(:run)
+  top_speed = @top_speed else fail missing(:top_speed)
+  coupler = @coupler_strength else fail missing(:coupler_strength)
+  sideways = @sideways_limit else fail missing(:sideways_limit)
+  if @locomotives.is_empty() { fail missing(:locomotive) }
+  if @blocks.is_empty() { fail missing(:destination) }
+  for (block, line_number) in @blocks {
+    if block.cars.is_empty() {
+      fail Mistake { message: "{block.destination} has no cars", line_number }
+    }
+  }
+
+  refuse_overlap(@grades.map(((grade, number)) => (grade.stretch, number)), :grade)
+  refuse_overlap(@curves.map(((curve, number)) => (curve.stretch, number)), :curve)
+  chart = Track(@grades.map(entry => entry.0), @curves.map(entry => entry.0))
+  Job {
+    line: Line { track: chart, run, top_speed },
+    limits: Limits { coupler, sideways },
+    locomotives: @locomotives,
+    blocks: @blocks.map(entry => entry.0),
+  }
+}
+
+fn missing(keyword: Keyword) -> Mistake {
+  Mistake { message: "the file needs a line like: {keyword.word} {keyword.example}" }
+}
+
+fn refuse_overlap(take stretches: List<(Stretch, Int)>, keyword: Keyword) {
+  stretches.sort_by(entry => entry.0.low)
+  for at in 1..stretches.size {
+    (before, after) = (stretches[at - 1], stretches[at])
+    if before.0.overlaps(after.0) {
+      message = "this {keyword.word} overlaps the one on line {min(before.1, after.1)}"
+      fail Mistake { message, line_number: max(before.1, after.1) }
+    }
+  }
+}
+
+fn read_stretch(low_word: Str, high_word: Str) -> Stretch {
+  (low, high) = (read_milepost(low_word), read_milepost(high_word))
+  if low >= high {
+    fail Mistake { message: "expected a lower milepost, and then a higher one" }
+  }
+
+  Stretch { low, high }
+}
+
+// Commas are only accepted between thousands, so that "1,5" isn't taken for 15.
+fn number<D: Decimal>(word: Str) -> D? {
+  plain = word.replace(",", "")
+  if word.has(',') and plain.to_int()?.with_commas() != word { return none }
+  D.read(plain)
+}
+
+fn whole_number(word: Str) -> Int? { number<Whole>(word)?.units }
+type Whole = Decimal(0)
+
+fn unexpected(word: Str, wanted: Str) -> Mistake {
+  Mistake { message: "expected {wanted}, but found '{word}'" }
+}
+
+pub fn read_milepost(word: Str) -> Milepost {
+  if number<Miles>(word) is some(miles) and Milepost.of(miles) is some(milepost) { return milepost }
+  fail unexpected(word, "a milepost from 0 to 10,000, in hundredths")
+}
+
+fn read_percent(word: Str) -> GradePercent {
+  if number<track.Slope>(word) is some(n) and GradePercent.of(n) is some(percent) { return percent }
+  fail unexpected(word, "a grade from -15 to 15, in hundredths")
+}
+
+fn read_degrees(word: Str) -> CurveDegrees {
+  if number<track.Slope>(word) is some(n) and CurveDegrees.of(n) is some(degrees) { return degrees }
+  fail unexpected(word, "0 to 60 degrees, in hundredths")
+}
+
+fn read_top_speed(word: Str) -> train.TopSpeed {
+  if number<Mph>(word) is some(n) and train.TopSpeed.of(n) is some(speed) { return speed }
+  fail unexpected(word, "1 to 150 mph, in tenths")
+}
+
+fn read_ratio(word: Str) -> SidewaysLimit {
+  if number<Ratio>(word) is some(n) and SidewaysLimit.of(n) is some(limit) { return limit }
+  fail unexpected(word, "a ratio of sideways force to weight from 0.001 to 2, in thousandths")
+}
+
+fn read_weight(word: Str) -> train.Weight {
+  if number<train.Tons>(word) is some(n) and train.Weight.of(n) is some(weight) { return weight }
+  fail unexpected(word, "1 to 1,000 tons, in tenths")
+}
+
+fn read_length(word: Str) -> Length {
+  if number<track.Feet>(word) is some(n) and Length.of(n) is some(length) { return length }
+  fail unexpected(word, "10 to 500 feet, in tenths")
+}
+
+fn read_horsepower(word: Str) -> Horsepower {
+  if whole_number(word) is some(n) and Horsepower.of(n) is some(power) { return power }
+  fail unexpected(word, "1 to 20,000 whole horsepower")
+}
+
+fn read_rating(word: Str) -> Rating {
+  if whole_number(word) is some(n) and Rating.of(n) is some(rating) { return rating }
+  fail unexpected(word, "1 to 1,000,000 whole pounds")
+}
+
+fn read_brake(word: Str) -> BrakeRating {
+  if whole_number(word) is some(n) and BrakeRating.of(n) is some(rating) { return rating }
+  fail unexpected(word, "0 to 1,000,000 whole pounds")
+}

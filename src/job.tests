@@ -1,0 +1,86 @@
+import ./train { Vehicle }
+
+const sample = """
+  # A comment, and then a blank line.
+
+  run 2 to 0.5
+  top-speed 25 mph
+  coupler-strength 250,000 lb  # This is a comment too.
+  sideways-limit 0.3
+  grade 1 to 2 -1.25 percent
+  curve 1.5 to 1.6 8.5 degrees
+  locomotive L1 184 tons 68.8 ft 3,000 hp pull 90000 lb brake 0 lb
+  destination Elevator #2
+  cars 143 tons 60 ft A1 A2
+  cars 31.5 tons 58 ft A3
+  """
+
+test "reads every kind of line" {
+  job = parse(each(sample, "\u{feff}" + sample.replace("\n", "\r\n")))
+  expect job.line.run == Run { from: 2, to: 0.5 } and job.line.top_speed == 25
+  expect job.limits == Limits { coupler: 250_000, sideways: 0.3 }
+  expect job.line.track.rise(0, 20_000) == -125 * 52_800
+  expect job.line.track.turn(0, 20_000) == 850 * 5_280
+  expect job.locomotives.map(unit => unit.vehicle)
+    == [Vehicle { id: "L1", weight: 184, length: 68.8 }]
+  expect job.locomotives[0].engine == Engine { horsepower: 3_000, pull: 90_000, brake: 0 }
+  expect job.blocks.map(block => block.destination) == ["Elevator #2"]
+  expect job.blocks[0].cars.map(car => "{car.id} {car.weight} {car.length}")
+    == ["A1 143.0 60.0", "A2 143.0 60.0", "A3 31.5 58.0"]
+}
+
+fn mistake_in(text: Str) -> Mistake? {
+  _ = parse(text) catch e { return e }
+  none
+}
+
+// Returns the message for one more line after the sample's twelve.
+fn refusal(line: Str) -> Text {
+  mistake = mistake_in("{sample}\n{line}") else return "accepted"
+  if mistake.line_number == 13 { mistake.message } else { "another line was blamed" }
+}
+
+test refusal {
+  "cars 30 tons 60 ft a1"        => "a1 is in the train twice"
+  "cars 30 tons 60 ft L1"        => "L1 is in the train twice"
+  "cars 30 tons 60 ft PSLX 101"  => "expected an ID in one word, such as PSLX101, but found 'PSLX'"
+  "cars 30 tons 60 ft B1, B2"    => "expected an ID in one word, such as PSLX101, but found 'B1,'"
+  "cars 30 tons 60 ft"           => "expected a line like: cars 143 tons 60 ft PSLX101 PSLX102"
+  "cars 1,5 tons 60 ft B1"       => "expected 1 to 1,000 tons, in tenths, but found '1,5'"
+  "cars 0 tons 60 ft B1"         => "expected 1 to 1,000 tons, in tenths, but found '0'"
+  "cars 30 tons 60.25 ft B1"     => "expected 10 to 500 feet, in tenths, but found '60.25'"
+  "destination ELEVATOR  #2"     => "ELEVATOR #2 is already a destination, so list all its cars there"
+  "destination Bell"             => "Bell has no cars"
+  "destination \u{1b}[2J"        => "this destination has a control character in it"
+  "grade 0 to 1.01 1 percent"    => "this grade overlaps the one on line 7"
+  "grade 0 to 1 1 percent"       => "accepted"
+  "grade 3 to 3 1 percent"       => "expected a lower milepost, and then a higher one"
+  "grade 3 to 4 16 percent"      => "expected a grade from -15 to 15, in hundredths, but found '16'"
+  "curve 1.52 to 1.53 1 degrees" => "this curve overlaps the one on line 8"
+  "curve 3 to 4 -1 degrees"      => "expected 0 to 60 degrees, in hundredths, but found '-1'"
+  "curve -1 to 4 1 degrees"      => "expected a milepost from 0 to 10,000, in hundredths, but found '-1'"
+  "sideways-limit 0.5"           => "there's already a sideways-limit line"
+  "coupler-strength 250 kips"    => "expected a line like: coupler-strength 250,000 lb"
+}
+
+expect refusal("hill 1 to 2")
+  .starts_with("a line can't begin with 'hill', only with run, top-speed")
+
+expect refusal("sideways-limit 9000").starts_with("expected a ratio of sideways force to weight")
+expect mistake_in("cars 30 tons 60 ft B1")?.message == "these cars need a destination above them"
+
+test "no setting has a default" {
+  keyword = each(Keyword.run, :top_speed, :coupler_strength, :sideways_limit, :locomotive)
+  without = sample.lines().filter(line => not line.starts_with(keyword.word)).join("\n")
+  expect mistake_in(without) == missing(keyword)
+}
+
+test "the examples in the messages are valid" {
+  expect parse(Keyword.all.map(keyword => "{keyword.word} {keyword.example}").join("\n")) succeeds
+}
+
+test "a train has at most 10,000 vehicles" {
+  ids = List.filled_by(9_996, at => "B{at}").join(" ")
+  expect refusal("cars 30 tons 60 ft {ids}") == "accepted"
+  expect refusal("cars 30 tons 60 ft {ids} C1") == "a train can't have over 10,000 vehicles"
+}
