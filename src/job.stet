@@ -204,7 +204,7 @@ fn unexpected(word: Str, wanted: Str) -> Mistake {
   Mistake { message: "expected {wanted}, but found '{word}'" }
 }
 
-pub fn read_milepost(word: Str) -> Milepost {
+fn read_milepost(word: Str) -> Milepost {
   if number<Miles>(word) is some(miles) and Milepost.of(miles) is some(milepost) { return milepost }
   fail unexpected(word, "a milepost from 0 to 10,000, in hundredths")
 }

@@ -6,6 +6,9 @@ import ./train { Mph, Rating, Train }
 pub type SidewaysLimit = Ratio where 0 < it <= 2
 pub data Limits { coupler: Rating, sideways: SidewaysLimit }
 
+pub fn Limits.breaks_coupler(self, force: Int) -> Bool { force.abs() > @coupler }
+pub fn Limits.breaks_sideways(self, ratio: Ratio) -> Bool { ratio > @sideways }
+
 pub type Fault = stall | coupler | sideways
 
 // The worst that happens anywhere in the train, with its head at one milepost.
@@ -21,8 +24,8 @@ pub data Reading {
 pub fn Reading.has(self, fault: Fault, limits: Limits) -> Bool {
   match fault {
     :stall => @speed == 0
-    :coupler => @force.abs() > limits.coupler
-    :sideways => @ratio > limits.sideways
+    :coupler => limits.breaks_coupler(@force)
+    :sideways => limits.breaks_sideways(@ratio)
   }
 }
 

@@ -26,6 +26,8 @@ pub fn Run.direction(self) -> Int {
   if @from <= @to { 1 } else { -1 }
 }
 
+pub fn Run.has(self, milepost: Miles) -> Bool { min(@from, @to) <= milepost <= max(@from, @to) }
+
 // Returns the checked positions of the train's head, in the order that it reaches them.
 pub fn Run.positions(self) -> List<Milepost> {
   // The first is the start, the last is the end, and no hundredth of a mile is skipped.

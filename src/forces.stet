@@ -1,0 +1,50 @@
+// Shows the force in every coupler.
+import unicode
+import ./balance { Balance, Line }
+import ./survey { Limits }
+import ./track { Feet, Milepost, Miles }
+import ./train { Train }
+
+// Returns the milepost beside the middle of a vehicle.
+pub fn milepost_of(line: Line, train: Train, head: Milepost, at: Size) -> Miles {
+  behind =
+    train.vehicles[..at].sum(vehicle => vehicle.length.units) + train.vehicles[at].length.units / 2
+  track.nearest_milepost(line.place_behind(head, Feet.units(behind)))
+}
+
+pub fn pull_or_push(force: Int) -> Text {
+  if force == 0 { return "0 lb" }
+  "{force.abs().with_commas()} lb {if force > 0 { "pull" } else { "push" }}"
+}
+
+fn headline(balance: Balance, head: Milepost) -> Text {
+  motion = if balance.is_stalled() { "STALLS" } else { "holds {balance.speed} mph" }
+  work = if balance.effort < 0 { "braking with" } else { "pulling" }
+  "With its head at MP {head}, the train {motion}, with its locomotives {work} "
+    + "{balance.effort.abs().with_commas()} lb."
+}
+
+// Returns a table with a row for each vehicle, with the train at one position.
+pub fn at_milepost(line: Line, train: Train, limits: Limits, head: Milepost) -> Text {
+  balance = line.balance(train, head)
+  var rows: List<List<Text>> = [["Vehicle", "Tons", "At MP", "Rear coupler", "Sideways", "L/V"]]
+  for at, vehicle in train.vehicles {
+    (force, ratio) = (balance.forces[at + 1], balance.ratios[at])
+    var notes = List<Text>()
+    if limits.breaks_coupler(force) { notes.push("OVER coupler strength") }
+    if limits.breaks_sideways(ratio) { notes.push("OVER sideways limit") }
+
+    rows.push([
+      vehicle.id,
+      "{vehicle.weight}",
+      "{milepost_of(line, train, head, at)}",
+      pull_or_push(force),
+      "{balance.sideways_force(at).with_commas()} lb",
+      "{ratio}",
+      notes.join(", "),
+    ])
+  }
+
+  columns = unicode.format_table(rows, [:left, :right, :right, :right, :right, :right])
+  "{headline(balance, head)}\n\n{columns}"
+}

@@ -1,0 +1,63 @@
+// These tests run the real main on a simulated machine.
+import server/scenarios { CommandResult, run_command, write_file }
+
+// An empty is ahead of two loads, on a hill with a sharp curve.
+const small = """
+  run 0 to 2
+  top-speed 10 mph
+  coupler-strength 9,000 lb
+  sideways-limit 0.02
+  grade 0.5 to 1.5 2 percent
+  curve 0.9 to 1.1 10 degrees
+  locomotive L1 200 tons 70 ft 3000 hp pull 90,000 lb brake 40,000 lb
+  destination Bell
+  cars 25 tons 60 ft E1
+  destination Harlan
+  cars 100 tons 60 ft G1 G2
+  """
+
+fn with_file(text: Str, scene: fn()) {
+  scenarios.run(main, autostart: false, () => {
+    write_file("in", text)
+    scene()
+  })
+}
+
+test "`at` shows every coupler, and marks what's over a limit" with scenarios {
+  with_file(small, () => {
+    expected = """
+      With its head at MP 1.00, the train holds 10.0 mph, with its locomotives pulling 21,045 lb.
+
+      Vehicle   Tons  At MP    Rear coupler  Sideways    L/V
+      L1       200.0   0.99  11,218 lb pull    686 lb  0.004  OVER coupler strength
+      E1        25.0   0.98   9,914 lb pull    588 lb  0.024  OVER coupler strength, OVER sideways limit
+      G1       100.0   0.97   4,957 lb pull    520 lb  0.006
+      G2       100.0   0.96            0 lb    260 lb  0.003
+
+      """
+    expect run_command("at in 1") == CommandResult { stdout: expected }
+  })
+}
+
+test "`at` reports a stall" with scenarios {
+  with_file(small.replace("pull 90,000", "pull 15,000"), () => {
+    expect run_command("at in 1").stdout.starts_with("With its head at MP 1.00, the train STALLS")
+  })
+}
+
+fn refused(message: Str) -> CommandResult {
+  CommandResult { exit_code: 2, stderr: "couplers: {message}\n" }
+}
+
+test "bad input exits with 2, and says where it is" with scenarios {
+  with_file(small, () => {
+    expect run_command("at in 2.01") == refused("MP 2.01 isn't on the run from MP 0.00 to MP 2.00")
+    expect run_command("at in one").exit_code == 2
+    expect run_command("at gone 1") == refused("gone: no such file or folder")
+
+    write_file("in", small.replace("G2", "E1"))
+    expect run_command("at in 1") == refused("in:11: E1 is in the train twice")
+    write_file("in", "")
+    expect run_command("at in 1") == refused("in: the file needs a line like: run 0 to 31.5")
+  })
+}
