@@ -12,6 +12,10 @@ pub data Job {
   blocks: List<Block>,  // From front to rear, as they were entered.
 }
 
+pub fn Job.train(self) -> train.Train {
+  train.Train(@locomotives, @blocks.flat_map(block => block.cars))
+}
+
 // There's no line number if the mistake is something that the file leaves out.
 pub data Mistake { message: Text, line_number: Int? = none }
 

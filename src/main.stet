@@ -4,11 +4,13 @@ import io
 import system
 import ./forces
 import ./job { Job }
+import ./report
+import ./survey { Survey }
 import ./track { Milepost }
-import ./train { Train }
 
 // Works out the coupler forces in a freight train, along its line.
 type Command =
+  | plan(file: cli.File)                    // check the train along its whole run
   | at(file: cli.File, milepost: Milepost)  // show every coupler, with the head at one milepost
 
 Command is cli.Cli
@@ -33,12 +35,19 @@ fn show_position(entered: Job, head: Milepost) {
     fail Failure.bad_input("MP {head} isn't on the run from MP {trip.from} to MP {trip.to}")
   }
 
-  consist = Train(entered.locomotives, entered.blocks.flat_map(block => block.cars))
-  print(forces.at_milepost(entered.line, consist, entered.limits, head))
+  print(forces.at_milepost(entered.line, entered.train(), entered.limits, head))
+}
+
+// Returns true if the train passes.
+fn show_plan(entered: Job) -> Bool {
+  checked = Survey(entered.line, entered.train(), entered.limits)
+  print(report.lines(entered, checked).join("\n") + "\n")
+  checked.passes()
 }
 
 fn run(command: Command) -> u8 {
   match command {
+    :plan(file) => if not show_plan(load(file)) { return 1 }
     :at(file, milepost) => show_position(load(file), milepost)
   }
 

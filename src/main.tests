@@ -16,6 +16,8 @@ const small = """
   cars 100 tons 60 ft G1 G2
   """
 
+const tolerant = small.replace("9,000 lb", "90,000 lb").replace("0.02", "0.5")
+
 fn with_file(text: Str, scene: fn()) {
   scenarios.run(main, autostart: false, () => {
     write_file("in", text)
@@ -59,5 +61,44 @@ test "bad input exits with 2, and says where it is" with scenarios {
     expect run_command("at in 1") == refused("in:11: E1 is in the train twice")
     write_file("in", "")
     expect run_command("at in 1") == refused("in: the file needs a line like: run 0 to 31.5")
+  })
+}
+
+test "`plan` reports each broken limit and the worst spots, and exits with 1" with scenarios {
+  with_file(small, () => {
+    expected = """
+      Run:    MP 0.00 to MP 2.00 at up to 10.0 mph, checked at 201 positions
+      Train:  1 locomotive and 3 cars, 425.0 tons, 250.0 ft
+      Limits: 9,000 lb in a coupler, and L/V 0.020 sideways
+
+      AS ENTERED: FAILS
+        OVER coupler strength with its head from MP 0.55 to MP 1.51
+        OVER the sideways limit with its head from MP 0.93 to MP 1.11
+        Holds 10.0 mph all the way
+        Worst coupler forces:
+          11,218 lb pull  ahead of E1 at MP 0.93  head at MP 0.95  10.0 mph
+        Worst sideways forces:
+          L/V 0.024, 588 lb  on E1 at MP 0.93  head at MP 0.95  10.0 mph
+
+      """
+    expect run_command("plan in") == CommandResult { exit_code: 1, stdout: expected }
+  })
+}
+
+test "`plan` reports a stall with its mileposts, even when both limits hold" with scenarios {
+  weak = tolerant.replace("pull 90,000", "pull 15,000")
+  with_file(weak, () => {
+    result = run_command("plan in")
+    expect result.exit_code == 1 and not result.stdout.contains("OVER")
+    expect result.stdout.contains(
+      "AS ENTERED: FAILS\n  STALLS with its head from MP 0.55 to MP 1.50\n"
+    )
+  })
+}
+
+test "`plan` exits with 0 for a train that passes" with scenarios {
+  with_file(tolerant, () => {
+    result = run_command("plan in")
+    expect result.exit_code == 0 and result.stdout.contains("AS ENTERED: PASSES")
   })
 }

@@ -1,5 +1,6 @@
 // Stands a train at every position of its run, and judges it against the trainmaster's limits.
 import ./balance { Balance, Line, Ratio }
+import ./spans { Span }
 import ./track { Milepost }
 import ./train { Mph, Rating, Train }
 
@@ -85,35 +86,24 @@ pub fn Survey.new(line: Line, take train: Train, limits: Limits) -> Survey {
 
 pub fn Survey.passes(self) -> Bool { @readings.all(reading => reading.passes(@limits)) }
 
-// Some consecutive readings, including both the first and the last.
-pub data Span { first: Size, last: Size }
-
 // Returns each unbroken stretch of readings that have this fault.
 pub fn Survey.spans(self, fault: Fault) -> List<Span> {
-  claim every at, reading in @readings {
-    reading.has(fault, @limits) == any span in result { span.first <= at <= span.last }
-  }
+  claim every at, reading in @readings { reading.has(fault, @limits) == spans.covers(result, at) }
 
-  var spans = List<Span>()
-  for at, reading in @readings {
-    invariant every span in spans { span.first <= span.last < at }
-    invariant every span in spans {
-      every inside in span.first..=span.last { @readings[inside].has(fault, @limits) }
-    }
+  spans.of(@readings.map(reading => reading.has(fault, @limits)))
+}
 
-    invariant every done in 0..at {
-      if @readings[done].has(fault, @limits) {
-        any span in spans { span.first <= done <= span.last }
-      }
-    }
+// Returns how many readings it takes the train to pass one place.
+pub fn Survey.steps_to_pass(self) -> Int { track.steps_in(@train.length()) }
 
-    if not reading.has(fault, @limits) { continue }
-    if spans.last() is some(open) and open.last + 1 == at {
-      spans[spans.size - 1].last = at
-    } else {
-      spans.push(Span { first: at, last: at })
-    }
-  }
-
-  spans
+// Returns the worst reading from each of the worst stretches, worst first. A stretch lasts while
+// `severity` is over a third of its peak on the whole run, so that one hill or curve counts once.
+pub fn Survey.worst_spots(self, count: Size, severity: fn(Reading) -> Int) -> List<Reading> {
+  values = @readings.map(severity)
+  peak = values.max() else return []
+  stretches = spans.joined(spans.of(values.map(value => value * 3 > peak)), @steps_to_pass())
+  var spots = stretches.filter_map(span => @readings[span.first..=span.last].max_by(severity))
+  spots.sort_by(reading => -severity(reading))
+  spots.truncate(count)
+  spots
 }

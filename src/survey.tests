@@ -33,3 +33,11 @@ test "each stall is found, even one that lasts to the end of the run" {
   expect survey.spans(:stall) == [Span { first: 116, last: 207 }, Span { first: 316, last: 400 }]
   expect survey.spans(:coupler) == [] and not survey.passes()
 }
+
+test "each curve is one spot, and the worst comes first" {
+  bends = [curve(1, 1.2, 5), curve(2, 2.2, 10), curve(3, 3.2, 1), curve(4, 4.2, 7)]
+  survey = Survey(line(5, [grade(0, 5, 1)], bends), Train([locomotive()], loads("C", 20)), roomy)
+  spots = survey.worst_spots(9, reading => reading.ratio.units)
+  expect spots.map(spot => spot.head.to_int(:down)) == [2, 4, 1]
+  expect survey.worst_spots(2, reading => reading.ratio.units) == spots[..2]
+}

@@ -41,6 +41,9 @@ pub fn Run.positions(self) -> List<Milepost> {
 // A place on the line is its distance from milepost 0, which is negative short of that post.
 pub fn place_of(milepost: Milepost) -> Feet { Feet.units(milepost.units * tenth_feet_per_step) }
 
+// Returns how many hundredths of a mile it takes to cover this distance.
+pub fn steps_in(distance: Feet) -> Int { distance.units.ceil_div(tenth_feet_per_step) }
+
 pub fn nearest_milepost(place: Feet) -> Miles {
   Miles.units((place.units + tenth_feet_per_step / 2).floor_div(tenth_feet_per_step))
 }

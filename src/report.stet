@@ -1,0 +1,109 @@
+// Words the plan for the trainmaster.
+import unicode
+import ./balance { Line }
+import ./forces { milepost_of, pull_or_push }
+import ./job { Job }
+import ./spans { Span }
+import ./survey { Fault, Reading, Survey }
+import ./train { Train }
+
+const spots_of_each_kind = 3
+
+pub fn lines(job: Job, entered: Survey) -> List<Text> {
+  heading(job, entered) + ["", "AS ENTERED: {verdict(entered)}"] + findings(job.line, entered)
+}
+
+fn heading(job: Job, entered: Survey) -> List<Text> {
+  (run, limits) = (job.line.run, job.limits)
+  positions = entered.readings.size.with_noun("position", "positions")
+  locomotives = job.locomotives.size.with_noun("locomotive", "locomotives")
+  cars = job.blocks.sum(block => block.cars.size).with_noun("car", "cars")
+  tons = entered.train.weight.text().with_commas()
+  feet = entered.train.length().text().with_commas()
+  [
+    "Run:    MP {run.from} to MP {run.to} at up to {job.line.top_speed} mph, checked at {positions}",
+    "Train:  {locomotives} and {cars}, {tons} tons, {feet} ft",
+    "Limits: {limits.coupler.with_commas()} lb in a coupler, and L/V {limits.sideways} sideways",
+  ]
+}
+
+fn verdict(checked: Survey) -> Str {
+  if checked.passes() { "PASSES" } else { "FAILS" }
+}
+
+fn mileposts(checked: Survey, span: Span) -> Text {
+  (first, last) = (checked.readings[span.first].head, checked.readings[span.last].head)
+  if first == last { "at MP {first}" } else { "from MP {first} to MP {last}" }
+}
+
+table fault_words(fault: Fault) -> Str {
+  :stall    => "STALLS"
+  :coupler  => "OVER coupler strength"
+  :sideways => "OVER the sideways limit"
+}
+
+fn fault_line(checked: Survey, fault: Fault, span: Span) -> Text {
+  "  {fault_words(fault)} with its head {mileposts(checked, span)}"
+}
+
+fn findings(line: Line, checked: Survey) -> List<Text> {
+  var found = checked.spans(:stall).map(span => fault_line(checked, :stall, span))
+
+  // A limit may be broken off and on as loads and empties pass one place, and that's one line.
+  for fault in [Fault.coupler, :sideways] {
+    for span in spans.joined(checked.spans(fault), checked.steps_to_pass()) {
+      found.push(fault_line(checked, fault, span))
+    }
+  }
+
+  found + slowest(line, checked) + worst_pulls(line, checked) + worst_curves(line, checked)
+}
+
+fn slowest(line: Line, checked: Survey) -> List<Text> {
+  reading = checked.readings.min_by(each => each.speed) else panic("a run has a first position")
+  if reading.has(:stall, checked.limits) { return [] }
+  if reading.speed == line.top_speed { return ["  Holds {reading.speed} mph all the way"] }
+  ["  Slows to {reading.speed} mph with its head at MP {reading.head}"]
+}
+
+fn worst_pulls(line: Line, checked: Survey) -> List<Text> {
+  spots = checked.worst_spots(spots_of_each_kind, reading => reading.force.abs())
+  rows = spots.map(spot => {
+    spot_row(line, checked.train, spot, pull_or_push(spot.force), "ahead of", spot.force_at)
+  })
+
+  titled_table("Worst coupler forces", rows)
+}
+
+fn worst_curves(line: Line, checked: Survey) -> List<Text> {
+  spots = checked.worst_spots(spots_of_each_kind, reading => reading.ratio.units)
+  rows = spots.map(spot => {
+    pounds = line.balance(checked.train, spot.head).sideways_force(spot.ratio_at)
+    amount = "L/V {spot.ratio}, {pounds.with_commas()} lb"
+    spot_row(line, checked.train, spot, amount, "on", spot.ratio_at)
+  })
+
+  titled_table("Worst sideways forces", rows)
+}
+
+fn spot_row(
+  line: Line,
+  train: Train,
+  spot: Reading,
+  amount: Str,
+  side: Str,
+  at: Size,
+) -> List<Text> {
+  [
+    amount,
+    "{side} {train.vehicles[at].id} at MP {milepost_of(line, train, spot.head, at)}",
+    "head at MP {spot.head}",
+    if spot.speed == 0 { "stalled" } else { "{spot.speed} mph" },
+  ]
+}
+
+fn titled_table(title: Str, rows: [List<Text>]) -> List<Text> {
+  if rows.is_empty() { return ["  {title}: none"] }
+  columns = unicode.format_table(rows, [:right, :left, :left, :right])
+  ["  {title}:"] + columns.lines().map(row => "    {row}")
+}

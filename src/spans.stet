@@ -1,0 +1,55 @@
+// Stretches of consecutive positions in a list.
+
+// A span includes both its first and its last position.
+pub data Span { first: Size, last: Size } where first <= last
+
+pub spec fn covers(spans: [Span], at: Int) -> Bool {
+  any span in spans { span.first <= at <= span.last }
+}
+
+// Returns each unbroken stretch of flags that are true.
+pub fn of(flags: [Bool]) -> List<Span> {
+  claim every at, flag in flags { flag == covers(result, at) }
+
+  var spans = List<Span>()
+  for at, flag in flags {
+    invariant every span in spans { span.last < at }
+    invariant every span in spans {
+      every inside in span.first..=span.last { flags[inside] }
+    }
+
+    invariant every done in 0..at {
+      if flags[done] { covers(spans, done) }
+    }
+
+    if not flag { continue }
+    if spans.last() is some(open) and open.last + 1 == at {
+      spans[spans.size - 1] = Span { first: open.first, last: at }
+    } else {
+      spans.push(Span { first: at, last: at })
+    }
+  }
+
+  spans
+}
+
+// Joins neighbors that have at most `gap` positions between them. The spans are in order.
+pub fn joined(spans: [Span], gap: Int) -> List<Span> {
+  var merged = List<Span>()
+  for span in spans {
+    if merged.last() is some(open) and span.first - open.last - 1 <= gap {
+      merged[merged.size - 1] = Span { first: open.first, last: span.last }
+    } else {
+      merged.push(span)
+    }
+  }
+
+  merged
+}
+
+test "spans are as long as they can be, and only close ones are joined" {
+  found = of([true, true, false, true, false, false, true])
+  expect found.map(span => (span.first, span.last)) == [(0, 1), (3, 3), (6, 6)]
+  expect joined(found, 1).map(span => (span.first, span.last)) == [(0, 3), (6, 6)]
+  expect joined(found, 0) == found and of([]) == []
+}
