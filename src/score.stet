@@ -1,0 +1,34 @@
+// Ranks one order of the cars against another.
+import ./balance { Ratio }
+import ./survey { Limits, Reading }
+
+// The worst that has been seen of an order, at some or all of the positions.
+pub data Score { stalls: Bool = false, force: Int = 0, ratio: Ratio = 0 } where force >= 0
+
+pub fn Score.plus(self, reading: Reading) -> Score {
+  Score {
+    stalls: @stalls or reading.speed == 0,
+    force: max(@force, reading.force.abs()),
+    ratio: max(@ratio, reading.ratio),
+  }
+}
+
+// Returns how many kinds of fault the order has. It passes if there are none.
+pub fn Score.faults(self, limits: Limits) -> Int {
+  Int(@stalls) + Int(limits.breaks_coupler(@force)) + Int(limits.breaks_sideways(@ratio))
+}
+
+// A coupler force only counts once it's over the limit, so that no cars are switched to save a few
+// pounds that don't matter.
+pub fn Score.is_better(self, other: Score, limits: Limits) -> Bool {
+  claim if result { @faults(limits) <= other.faults(limits) }
+  claim if @faults(limits) < other.faults(limits) { result }
+
+  (@faults(limits), @ratio, max(@force, limits.coupler))
+    < (other.faults(limits), other.ratio, max(other.force, limits.coupler))
+}
+
+// Another reading never helps, so the search can drop an order as soon as it falls behind.
+pub proof fn readings_only_hurt(score: Score, reading: Reading, best: Score, limits: Limits) {
+  claim if score.plus(reading).is_better(best, limits) { score.is_better(best, limits) }
+}

@@ -1,0 +1,137 @@
+// Searches for a better order of the blocks.
+import ./job { Job }
+import ./score { Score }
+import ./survey
+import ./track { Milepost }
+import ./train { Block, Train, Vehicle }
+
+// Eight blocks have 40,320 orders, and nine have 362,880.
+const most_blocks_for_every_order = 8
+
+// Work is counted in vehicles solved at one position, and not by the clock, so that a file always
+// gets the same answer. This is about 20 seconds' worth, which only a huge train comes near.
+const default_work = 1_000_000_000
+
+pub data Proposal { blocks: List<Block>, tried_every_order: Bool }
+
+pub fn cars_of(blocks: [Block]) -> List<Vehicle> { blocks.flat_map(block => block.cars) }
+
+// Scores orders, and gives up on each as soon as it can't win.
+type Judge {
+  job: read Job,
+  positions: List<Milepost>,
+  // Where earlier orders lost, most recent first. Most orders lose at one of the first few.
+  telling: List<Milepost> = [],
+  work_left: Int,
+}
+
+fn Judge.add_reading(edit self, score: Score, consist: Train, head: Milepost) -> Score {
+  @work_left -= consist.vehicles.size
+  score.plus(survey.read(@job.line, consist, head))
+}
+
+// Returns the order's score over the whole run, or none once `is_wanted` turns down a part of it.
+fn Judge.score(edit self, blocks: [Block], is_wanted: fn(Score) -> Bool) -> Score? {
+  consist = Train(@job.locomotives, cars_of(blocks))
+  var score = Score {}
+  for at in 0..@telling.size {
+    score = @add_reading(score, consist, @telling[at])
+    if not is_wanted(score) {
+      @telling.insert(0, @telling.remove(at))
+      return none
+    }
+  }
+
+  for at in 0..@positions.size {
+    score = @add_reading(score, consist, @positions[at])
+    if not is_wanted(score) {
+      @telling.insert(0, @positions[at])
+      return none
+    }
+  }
+
+  score
+}
+
+type Search { judge: Judge, best: List<Block>, score: Score }
+
+// Keeps this order, and returns true, if it beats the best so far.
+fn Search.offer(edit self, blocks: [Block]) -> Bool {
+  claim @best == if result { blocks } else { old @best }
+
+  (limits, to_beat) = (@judge.job.limits, @score)
+  @score = @judge.score(blocks, score => score.is_better(to_beat, limits)) else return false
+  @best = blocks
+  true
+}
+
+fn Search.is_out_of_work(self) -> Bool { @judge.work_left <= 0 }
+
+// Moves one block at a time, for as long as that helps.
+fn Search.move_blocks(edit self) {
+  claim is_permutation(@best, old @best)
+
+  var has_improved = true
+  while has_improved {
+    has_improved = false
+    for from in 0..@best.size {
+      for to in 0..@best.size {
+        if @is_out_of_work() { return }
+        if from != to and @offer(moved(copy @best, from, to)) { has_improved = true }
+      }
+    }
+  }
+}
+
+fn moved(take blocks: List<Block>, from: Size, to: Size) -> List<Block> {
+  claim is_permutation(result, old blocks)
+
+  blocks.insert(to, blocks.remove(from))
+  blocks
+}
+
+// Offers every order of the blocks after the first `fixed`. Returns false if the work ran out.
+fn Search.try_every_order(edit self, edit blocks: List<Block>, fixed: Size) -> Bool {
+  claim is_permutation(blocks, old blocks)
+  claim @best == old @best or is_permutation(@best, old blocks)
+
+  if @is_out_of_work() { return false }
+  if fixed == blocks.size { _ = @offer(blocks) }
+  for at in fixed..blocks.size {
+    blocks.swap(fixed, at)
+    if not @try_every_order(edit blocks, fixed + 1) { return false }
+    blocks.swap(fixed, at)
+  }
+
+  true
+}
+
+// Returns true if it tried every order. One with the same score never replaces the best, and single
+// moves are tried first, so that blocks tend to stay where they are.
+fn Search.reorder(edit self) -> Bool {
+  claim is_permutation(@best, old @best)
+
+  if @best.size > most_blocks_for_every_order {
+    _ = @offer(@best.sorted_by(block => -average_tons(block)))
+    @move_blocks()
+    return false
+  }
+
+  @move_blocks()
+  var blocks = copy @best
+  @try_every_order(edit blocks, 0)
+}
+
+fn average_tons(block: Block) -> F64 {
+  F64(block.cars.sum(car => car.weight.units)) / F64(10 * block.cars.size)
+}
+
+pub fn propose(job: Job, work: Int = default_work) -> Proposal {
+  claim is_permutation(result.blocks, job.blocks)
+
+  var judge = Judge { job, positions: job.line.run.positions(), work_left: work }
+  score = judge.score(job.blocks, _ => true) else panic("every score is wanted")
+  var search = Search { judge, best: job.blocks, score }
+  tried_every_order = search.reorder()
+  Proposal { blocks: search.best, tried_every_order }
+}

@@ -1,0 +1,100 @@
+import random
+import ./balance { Ratio }
+import ./samples { curve, empties, grade, line, loads, locomotive }
+import ./survey { Limits, Survey }
+import ./track { Slope }
+import ./train { Tons }
+
+fn hill_job(take blocks: List<Block>, sideways: survey.SidewaysLimit = 0.05) -> Job {
+  Job {
+    line: line(0.6, [grade(0, 0.6, 1)], [curve(0.3, 0.4, 10)]),
+    limits: Limits { coupler: 250_000, sideways },
+    locomotives: [locomotive()],
+    blocks,
+  }
+}
+
+fn block(destination: Str, take cars: List<Vehicle>) -> Block { Block { destination, cars } }
+fn names(blocks: [Block]) -> Text { blocks.map(each => each.destination).join(" ") }
+
+fn survey_of(job: Job, blocks: [Block]) -> Survey {
+  Survey(job.line, Train(job.locomotives, cars_of(blocks)), job.limits)
+}
+
+test "the empties go to the rear, and equal blocks stay in their order" {
+  job = hill_job([
+    block("E", empties("E", 3)),
+    block("A", loads("A", 8)),
+    block("B", loads("B", 8)),
+  ])
+  proposal = propose(job)
+  expect names(proposal.blocks) == "A B E" and proposal.tried_every_order
+  expect survey_of(job, proposal.blocks).passes() and not survey_of(job, job.blocks).passes()
+}
+
+test "nothing is moved when there's nothing to gain" {
+  job = hill_job([block("E", empties("E", 3)), block("A", loads("A", 8))])
+  straight = Job { ..job, line: line(0.6, [grade(0, 0.6, 1)], []) }
+  expect propose(straight).blocks == job.blocks
+}
+
+test "many blocks are sorted out, without a promise that every order was tried" {
+  job = hill_job(List.filled_by(12, at => {
+    block("D{at}", if at % 2 == 0 { empties("E{at}-", 1) } else { loads("L{at}-", 3) })
+  }))
+
+  proposal = propose(job)
+  expect survey_of(job, proposal.blocks).passes() and not survey_of(job, job.blocks).passes()
+  expect not proposal.tried_every_order
+}
+
+test "a search that runs out of work says so" {
+  job = hill_job([block("E", empties("E", 3)), block("A", loads("A", 8))])
+  proposal = propose(job, work: 1)
+  expect proposal.blocks == job.blocks and not proposal.tried_every_order
+}
+
+fn every_order(blocks: [Block]) -> List<List<Block>> {
+  last = blocks.last() else return [[]]
+  every_order(blocks[..blocks.size - 1]).flat_map(rest => {
+    List.filled_by(rest.size + 1, at => rest[..at] + [last] + rest[at..])
+  })
+}
+
+// Returns how many kinds of fault an order has, and its worst ratio, from a whole survey.
+fn plain_rank(job: Job, blocks: [Block]) -> (Int, Ratio) {
+  checked = survey_of(job, blocks)
+  kinds = survey.Fault.all.count(fault => not checked.spans(fault).is_empty())
+  (kinds, checked.readings.map(reading => reading.ratio).max() else panic("there's a reading"))
+}
+
+// Makes a short, hilly job whose limits are near enough to its forces that the order matters.
+fn random_job(seed: u32) -> Job {
+  var rng = random.new(seed)
+  blocks = List.filled_by(rng.between(1, 4), at => {
+    cars = List.filled_by(rng.between(1, 3), number => {
+      Vehicle { id: "C{at}-{number}", weight: Tons(rng.between(25, 143)), length: 60 }
+    })
+
+    block("D{at}", cars)
+  })
+
+  grades = [grade(0, 0.1, Slope(rng.between(-3, 3))), grade(0.1, 0.2, Slope(rng.between(-3, 6)))]
+  Job {
+    line: line(0.3, grades, [curve(0.08, 0.12, Slope(rng.between(0, 12)))]),
+    limits: Limits {
+      coupler: rng.between(10_000, 60_000),
+      sideways: Ratio.units(rng.between(10, 60)),
+    },
+    locomotives: [locomotive()],
+    blocks,
+  }
+}
+
+test "no order of the blocks beats the proposal" (seed: u32) {
+  job = random_job(seed)
+  proposal = propose(job)
+  expect proposal.tried_every_order
+  expect plain_rank(job, proposal.blocks)
+    == every_order(job.blocks).map(order => plain_rank(job, order)).min()
+}
