@@ -12,8 +12,8 @@ pub data Job {
   blocks: List<Block>,  // From front to rear, as they were entered.
 }
 
-pub fn Job.train(self) -> train.Train {
-  train.Train(@locomotives, @blocks.flat_map(block => block.cars))
+pub fn Job.train(self, blocks: [Block]) -> train.Train {
+  train.Train(@locomotives, train.cars_of(blocks))
 }
 
 // There's no line number if the mistake is something that the file leaves out.

@@ -4,16 +4,23 @@ import io
 import system
 import ./forces
 import ./job { Job }
+import ./plan { Plan }
 import ./report
-import ./survey { Survey }
+import ./search
 import ./track { Milepost }
+import ./train { Train }
 
 // Works out the coupler forces in a freight train, along its line.
 type Command =
-  | plan(file: cli.File)                    // check the train along its whole run
-  | at(file: cli.File, milepost: Milepost)  // show every coupler, with the head at one milepost
+  | plan(file: cli.File)  // check the train along its whole run, and propose a better order
+  | at(file: cli.File, milepost: Milepost, Order)  // show every coupler at one position
+
+data Order {
+  proposed: Bool,  // use the proposed order, and not the one entered
+}
 
 Command is cli.Cli
+Order is cli.Cli
 
 type Failure = bad_input(Text) | lost_output(Text)
 
@@ -29,26 +36,30 @@ fn print(text: Str) {
   io.write_stdout(text) catch e { fail Failure.lost_output("the output is incomplete: {e}") }
 }
 
-fn show_position(entered: Job, head: Milepost) {
+fn Order.train(self, entered: Job) -> Train {
+  entered.train(if @proposed { search.propose(entered).blocks } else { entered.blocks })
+}
+
+fn show_position(entered: Job, head: Milepost, order: Order) {
   trip = entered.line.run
   if not trip.has(head) {
     fail Failure.bad_input("MP {head} isn't on the run from MP {trip.from} to MP {trip.to}")
   }
 
-  print(forces.at_milepost(entered.line, entered.train(), entered.limits, head))
+  print(forces.at_milepost(entered.line, order.train(entered), entered.limits, head))
 }
 
-// Returns true if the train passes.
+// Returns true if the proposed train passes.
 fn show_plan(entered: Job) -> Bool {
-  checked = Survey(entered.line, entered.train(), entered.limits)
-  print(report.lines(entered, checked).join("\n") + "\n")
-  checked.passes()
+  planned = Plan(entered)
+  print(report.lines(entered, planned).join("\n") + "\n")
+  planned.proposed.passes()
 }
 
 fn run(command: Command) -> u8 {
   match command {
     :plan(file) => if not show_plan(load(file)) { return 1 }
-    :at(file, milepost) => show_position(load(file), milepost)
+    :at(file, milepost, order) => show_position(load(file), milepost, order)
   }
 
   0

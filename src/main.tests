@@ -80,6 +80,23 @@ test "`plan` reports each broken limit and the worst spots, and exits with 1" wi
         Worst sideways forces:
           L/V 0.024, 588 lb  on E1 at MP 0.93  head at MP 0.95  10.0 mph
 
+      PROPOSED: FAILS
+        This is the best of all the orders of the blocks.
+        OVER coupler strength with its head from MP 0.55 to MP 1.51
+        Holds 10.0 mph all the way
+        Worst coupler forces:
+          11,218 lb pull  ahead of G1 at MP 0.93  head at MP 0.95  10.0 mph
+        Worst sideways forces:
+          L/V 0.006, 555 lb  on G1 at MP 0.91  head at MP 0.93  10.0 mph
+
+      PROPOSED TRAIN, from front to rear
+        Locomotives
+           L1
+        1. Harlan: 2 cars, 200.0 tons
+           G1 G2
+        2. Bell: 1 car, 25.0 tons
+           E1
+
       """
     expect run_command("plan in") == CommandResult { exit_code: 1, stdout: expected }
   })
@@ -100,5 +117,18 @@ test "`plan` exits with 0 for a train that passes" with scenarios {
   with_file(tolerant, () => {
     result = run_command("plan in")
     expect result.exit_code == 0 and result.stdout.contains("AS ENTERED: PASSES")
+  })
+}
+
+test "`plan` exits with 0 when only the proposed order passes, and `at` can show it"
+    with scenarios {
+  with_file(small.replace("9,000 lb", "90,000 lb"), () => {
+    result = run_command("plan in")
+    expect result.exit_code == 0
+    expect result.stdout.contains("AS ENTERED: FAILS")
+      and result.stdout.contains("PROPOSED: PASSES")
+
+    rows = run_command("at in 1 --proposed").stdout
+    expect rows.lines()[3..].map(row => row.first_bytes(2)) == ["L1", "G1", "G2", "E1"]
   })
 }

@@ -3,14 +3,53 @@ import unicode
 import ./balance { Line }
 import ./forces { milepost_of, pull_or_push }
 import ./job { Job }
+import ./plan { Plan }
 import ./spans { Span }
 import ./survey { Fault, Reading, Survey }
-import ./train { Train }
+import ./train { Block, Tons, Train, Vehicle }
 
 const spots_of_each_kind = 3
+const cars_in_a_row = 8
 
-pub fn lines(job: Job, entered: Survey) -> List<Text> {
-  heading(job, entered) + ["", "AS ENTERED: {verdict(entered)}"] + findings(job.line, entered)
+pub fn lines(job: Job, plan: Plan) -> List<Text> {
+  var report = heading(job, plan.entered)
+  report += ["", "AS ENTERED: {verdict(plan.entered)}"] + findings(job.line, plan.entered)
+
+  report += ["", "PROPOSED: {verdict(plan.proposed)}", "  {search_outcome(job, plan)}"]
+  if plan.proposal.blocks != job.blocks { report += findings(job.line, plan.proposed) }
+
+  report + ["", "PROPOSED TRAIN, from front to rear"] + consist(job, plan.proposal.blocks)
+}
+
+table outcome_words(is_changed: Bool, tried_every_order: Bool) -> Str {
+  true  | true  => "This is the best of all the orders of the blocks."
+  true  | false => "This is the best order that was found. There were too many to try them all."
+  false | true  => "Keep the order as entered. No order of the blocks is better."
+  false | false => "Keep the order as entered. None that was tried is better, but not all were tried."
+}
+
+fn search_outcome(job: Job, plan: Plan) -> Str {
+  outcome_words(plan.proposal.blocks != job.blocks, plan.proposal.tried_every_order)
+}
+
+fn consist(job: Job, blocks: [Block]) -> List<Text> {
+  var listed: List<Text> = ["  Locomotives"]
+  listed += id_rows(job.locomotives.map(locomotive => locomotive.vehicle))
+  for at, block in blocks {
+    listed.push("  {at + 1}. {block.destination}: {cars_and_tons(block.cars)}")
+    listed += id_rows(block.cars)
+  }
+
+  listed
+}
+
+fn cars_and_tons(cars: [Vehicle]) -> Text {
+  tons = Tons.units(cars.sum(car => car.weight.units))
+  "{cars.size.with_noun("car", "cars")}, {tons.text().with_commas()} tons"
+}
+
+fn id_rows(vehicles: [Vehicle]) -> List<Text> {
+  vehicles.chunks(cars_in_a_row).map(row => "     {row.map(vehicle => vehicle.id).join(" ")}")
 }
 
 fn heading(job: Job, entered: Survey) -> List<Text> {

@@ -3,7 +3,7 @@ import ./job { Job }
 import ./score { Score }
 import ./survey
 import ./track { Milepost }
-import ./train { Block, Train, Vehicle }
+import ./train { Block, Train }
 
 // Eight blocks have 40,320 orders, and nine have 362,880.
 const most_blocks_for_every_order = 8
@@ -13,8 +13,6 @@ const most_blocks_for_every_order = 8
 const default_work = 1_000_000_000
 
 pub data Proposal { blocks: List<Block>, tried_every_order: Bool }
-
-pub fn cars_of(blocks: [Block]) -> List<Vehicle> { blocks.flat_map(block => block.cars) }
 
 // Scores orders, and gives up on each as soon as it can't win.
 type Judge {
@@ -32,7 +30,7 @@ fn Judge.add_reading(edit self, score: Score, consist: Train, head: Milepost) ->
 
 // Returns the order's score over the whole run, or none once `is_wanted` turns down a part of it.
 fn Judge.score(edit self, blocks: [Block], is_wanted: fn(Score) -> Bool) -> Score? {
-  consist = Train(@job.locomotives, cars_of(blocks))
+  consist = @job.train(blocks)
   var score = Score {}
   for at in 0..@telling.size {
     score = @add_reading(score, consist, @telling[at])

@@ -3,7 +3,7 @@ import ./balance { Ratio }
 import ./samples { curve, empties, grade, line, loads, locomotive }
 import ./survey { Limits, Survey }
 import ./track { Slope }
-import ./train { Tons }
+import ./train { Tons, Vehicle }
 
 fn hill_job(take blocks: List<Block>, sideways: survey.SidewaysLimit = 0.05) -> Job {
   Job {
@@ -18,7 +18,7 @@ fn block(destination: Str, take cars: List<Vehicle>) -> Block { Block { destinat
 fn names(blocks: [Block]) -> Text { blocks.map(each => each.destination).join(" ") }
 
 fn survey_of(job: Job, blocks: [Block]) -> Survey {
-  Survey(job.line, Train(job.locomotives, cars_of(blocks)), job.limits)
+  Survey(job.line, job.train(blocks), job.limits)
 }
 
 test "the empties go to the rear, and equal blocks stay in their order" {

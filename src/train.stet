@@ -15,6 +15,8 @@ pub type BrakeRating = Int where 0 <= it <= 1_000_000
 pub data Vehicle { id: Text, weight: Weight, length: Length }
 pub data Block { destination: Text, cars: List<Vehicle> }
 
+pub fn cars_of(blocks: [Block]) -> List<Vehicle> { blocks.flat_map(block => block.cars) }
+
 // `pull` is the most that it can pull at any speed, and `brake` is its dynamic brake.
 pub data Engine { horsepower: Horsepower, pull: Rating, brake: BrakeRating }
 pub data Locomotive { vehicle: Vehicle, engine: Engine }
