@@ -132,3 +132,13 @@ test "`plan` exits with 0 when only the proposed order passes, and `at` can show
     expect rows.lines()[3..].map(row => row.first_bytes(2)) == ["L1", "G1", "G2", "E1"]
   })
 }
+
+test "`plan` marks a block whose cars have to be switched" with scenarios {
+  with_file(small.replace("9,000 lb", "90,000 lb").replace("destination Harlan", ""), () => {
+    result = run_command("plan in")
+    expect result.exit_code == 0 and result.stdout.contains("PASSES\n  Moving whole blocks wasn't")
+    expect result.stdout.ends_with(
+      "Bell: 3 cars, 225.0 tons, SWITCHED heaviest first\n     G1 G2 E1\n"
+    )
+  })
+}

@@ -4,9 +4,10 @@ import ./balance { Line }
 import ./forces { milepost_of, pull_or_push }
 import ./job { Job }
 import ./plan { Plan }
+import ./search { Proposal }
 import ./spans { Span }
 import ./survey { Fault, Reading, Survey }
-import ./train { Block, Tons, Train, Vehicle }
+import ./train { Tons, Train, Vehicle }
 
 const spots_of_each_kind = 3
 const cars_in_a_row = 8
@@ -18,7 +19,7 @@ pub fn lines(job: Job, plan: Plan) -> List<Text> {
   report += ["", "PROPOSED: {verdict(plan.proposed)}", "  {search_outcome(job, plan)}"]
   if plan.proposal.blocks != job.blocks { report += findings(job.line, plan.proposed) }
 
-  report + ["", "PROPOSED TRAIN, from front to rear"] + consist(job, plan.proposal.blocks)
+  report + ["", "PROPOSED TRAIN, from front to rear"] + consist(job, plan.proposal)
 }
 
 table outcome_words(is_changed: Bool, tried_every_order: Bool) -> Str {
@@ -29,14 +30,19 @@ table outcome_words(is_changed: Bool, tried_every_order: Bool) -> Str {
 }
 
 fn search_outcome(job: Job, plan: Plan) -> Str {
+  if not plan.proposal.switched.is_empty() {
+    return "Moving whole blocks wasn't enough, so cars are also switched inside their blocks."
+  }
+
   outcome_words(plan.proposal.blocks != job.blocks, plan.proposal.tried_every_order)
 }
 
-fn consist(job: Job, blocks: [Block]) -> List<Text> {
+fn consist(job: Job, proposal: Proposal) -> List<Text> {
   var listed: List<Text> = ["  Locomotives"]
   listed += id_rows(job.locomotives.map(locomotive => locomotive.vehicle))
-  for at, block in blocks {
-    listed.push("  {at + 1}. {block.destination}: {cars_and_tons(block.cars)}")
+  for at, block in proposal.blocks {
+    note = if proposal.switched.has(block.destination) { ", SWITCHED heaviest first" } else { "" }
+    listed.push("  {at + 1}. {block.destination}: {cars_and_tons(block.cars)}{note}")
     listed += id_rows(block.cars)
   }
 

@@ -2,6 +2,7 @@
 import ./job { Job }
 import ./score { Score }
 import ./survey
+import ./switching { is_rearranged }
 import ./track { Milepost }
 import ./train { Block, Train }
 
@@ -12,11 +13,16 @@ const most_blocks_for_every_order = 8
 // gets the same answer. This is about 20 seconds' worth, which only a huge train comes near.
 const default_work = 1_000_000_000
 
-pub data Proposal { blocks: List<Block>, tried_every_order: Bool }
+pub data Proposal {
+  blocks: List<Block>,
+  switched: Set<Text>,      // The destinations whose cars have changed places.
+  tried_every_order: Bool,  // Of the blocks as they were entered.
+}
 
 // Scores orders, and gives up on each as soon as it can't win.
 type Judge {
   job: read Job,
+  switched: Set<Text>,  // The destinations whose cars are to go heaviest first.
   positions: List<Milepost>,
   // Where earlier orders lost, most recent first. Most orders lose at one of the first few.
   telling: List<Milepost> = [],
@@ -30,7 +36,7 @@ fn Judge.add_reading(edit self, score: Score, consist: Train, head: Milepost) ->
 
 // Returns the order's score over the whole run, or none once `is_wanted` turns down a part of it.
 fn Judge.score(edit self, blocks: [Block], is_wanted: fn(Score) -> Bool) -> Score? {
-  consist = @job.train(blocks)
+  consist = @job.train(switching.applied(blocks, @switched))
   var score = Score {}
   for at in 0..@telling.size {
     score = @add_reading(score, consist, @telling[at])
@@ -124,12 +130,56 @@ fn average_tons(block: Block) -> F64 {
   F64(block.cars.sum(car => car.weight.units)) / F64(10 * block.cars.size)
 }
 
-pub fn propose(job: Job, work: Int = default_work) -> Proposal {
-  claim is_permutation(result.blocks, job.blocks)
+fn Search.new(job: Job, take blocks: List<Block>, take switched: Set<Text>, work: Int) -> Search {
+  claim result.best == old blocks
 
-  var judge = Judge { job, positions: job.line.run.positions(), work_left: work }
-  score = judge.score(job.blocks, _ => true) else panic("every score is wanted")
-  var search = Search { judge, best: job.blocks, score }
-  tried_every_order = search.reorder()
-  Proposal { blocks: search.best, tried_every_order }
+  var judge = Judge { job, switched, positions: job.line.run.positions(), work_left: work }
+  score = judge.score(blocks, _ => true) else panic("every score is wanted")
+  Search { judge, best: blocks, score }
+}
+
+fn Search.faults(self) -> Int { @score.faults(@judge.job.limits) }
+
+// Puts a block's cars back as they were entered, wherever that adds no fault.
+fn Search.undo_needless_switching(edit self) {
+  claim @best == old @best
+
+  (limits, faults) = (@judge.job.limits, @faults())
+  for destination in @judge.switched.keys() {
+    if @is_out_of_work() { return }
+    _ = @judge.switched.swap_remove(destination)
+    match @judge.score(@best, score => score.faults(limits) <= faults) {
+      some(score) => @score = score
+      none => { _ = @judge.switched.add(destination) }
+    }
+  }
+}
+
+fn Search.proposal(self, job: Job, tried_every_order: Bool) -> Proposal {
+  proved require is_permutation(@best, job.blocks)
+  claim is_rearranged(result.blocks, job.blocks)
+
+  blocks = switching.applied(@best, @judge.switched)
+  proof switching.keeps_the_cars(blocks, @best, job.blocks)
+  Proposal { blocks, switched: @judge.switched, tried_every_order }
+}
+
+pub fn propose(job: Job, work: Int = default_work) -> Proposal {
+  claim is_rearranged(result.blocks, job.blocks)
+
+  var whole = Search(job, job.blocks, Set(), work)
+  tried_every_order = whole.reorder()
+
+  // Switching cars inside a block is slow work for the crew, so it has to remove a fault.
+  mixed = job.blocks.filter(switching.is_mixed).map(block => block.destination)
+  if whole.faults() > 0 and not mixed.is_empty() {
+    var finer = Search(job, whole.best, Set.of(mixed), work)
+    _ = finer.reorder()
+    if finer.faults() < whole.faults() {
+      finer.undo_needless_switching()
+      return finer.proposal(job, tried_every_order)
+    }
+  }
+
+  whole.proposal(job, tried_every_order)
 }

@@ -91,10 +91,26 @@ fn random_job(seed: u32) -> Job {
   }
 }
 
-test "no order of the blocks beats the proposal" (seed: u32) {
+test "no order of the blocks beats the proposal, and any switching removes a fault" (seed: u32) {
   job = random_job(seed)
   proposal = propose(job)
   expect proposal.tried_every_order
-  expect plain_rank(job, proposal.blocks)
-    == every_order(job.blocks).map(order => plain_rank(job, order)).min()
+
+  best = every_order(job.blocks).map(order => plain_rank(job, order)).min() else panic("no order")
+  rank = plain_rank(job, proposal.blocks)
+  expect if proposal.switched.is_empty() { rank == best } else { rank.0 < best.0 }
+}
+
+test "cars are switched only in the block that needs it" {
+  front = block("A", empties("AE", 1) + loads("A", 16))
+  rear = block("B", empties("BE", 1) + loads("B", 1))
+  job = hill_job([front, rear])
+  proposal = propose(job)
+  expect proposal.switched == Set.of(["A"]) and survey_of(job, proposal.blocks).passes()
+  expect proposal.blocks == [block("A", loads("A", 16) + empties("AE", 1)), rear]
+}
+
+test "no cars are switched if the blocks can pass whole, or if it wouldn't help" {
+  mixed = [block("A", empties("E", 1) + loads("A", 16))]
+  expect propose(hill_job(mixed, sideways: each(0.5, 0.001))).blocks == mixed
 }
