@@ -89,6 +89,10 @@ test "`plan` reports each broken limit and the worst spots, and exits with 1" wi
         Worst sideways forces:
           L/V 0.006, 555 lb  on G1 at MP 0.91  head at MP 0.93  10.0 mph
 
+      SPLIT the proposed train into 2 cuts, as it fails whole with its head from MP 0.55 to MP 1.51
+        Cut 1: G1, 1 car, 100.0 tons
+        Cut 2: G2 through E1, 2 cars, 125.0 tons
+
       PROPOSED TRAIN, from front to rear
         Locomotives
            L1
@@ -140,5 +144,13 @@ test "`plan` marks a block whose cars have to be switched" with scenarios {
     expect result.stdout.ends_with(
       "Bell: 3 cars, 225.0 tons, SWITCHED heaviest first\n     G1 G2 E1\n"
     )
+  })
+}
+
+test "`plan` says when no split would help" with scenarios {
+  with_file(tolerant.replace("pull 90,000", "pull 10,000"), () => {
+    result = run_command("plan in")
+    expect result.exit_code == 1 and result.stdout.contains("\nNO SPLIT gets the proposed train")
+    expect result.stdout.contains("The locomotives can't take even G1 by itself.")
   })
 }

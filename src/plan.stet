@@ -1,11 +1,12 @@
 // Puts together all that the plan command works out.
 import ./job { Job }
 import ./search { Proposal }
+import ./splits { Hill }
 import ./survey { Survey }
 import ./switching { is_rearranged }
 import ./train { cars_of }
 
-pub data Plan { entered: Survey, proposal: Proposal, proposed: Survey }
+pub data Plan { entered: Survey, proposal: Proposal, proposed: Survey, hills: List<Hill> }
 
 pub fn Plan.new(job: Job) -> Plan {
   // The train that's judged is the locomotives, and then the proposed blocks, one after another.
@@ -15,9 +16,11 @@ pub fn Plan.new(job: Job) -> Plan {
   claim is_rearranged(result.proposal.blocks, job.blocks)
 
   proposal = search.propose(job)
+  proposed = Survey(job.line, job.train(proposal.blocks), job.limits)
   Plan {
     entered: Survey(job.line, job.train(job.blocks), job.limits),
-    proposed: Survey(job.line, job.train(proposal.blocks), job.limits),
+    hills: splits.hills(job, proposed),
+    proposed,
     proposal,
   }
 }

@@ -6,6 +6,7 @@ import ./job { Job }
 import ./plan { Plan }
 import ./search { Proposal }
 import ./spans { Span }
+import ./splits { Hill }
 import ./survey { Fault, Reading, Survey }
 import ./train { Tons, Train, Vehicle }
 
@@ -18,6 +19,8 @@ pub fn lines(job: Job, plan: Plan) -> List<Text> {
 
   report += ["", "PROPOSED: {verdict(plan.proposed)}", "  {search_outcome(job, plan)}"]
   if plan.proposal.blocks != job.blocks { report += findings(job.line, plan.proposed) }
+
+  for hill in plan.hills { report += split_lines(plan.proposed, hill) }
 
   report + ["", "PROPOSED TRAIN, from front to rear"] + consist(job, plan.proposal)
 }
@@ -35,6 +38,26 @@ fn search_outcome(job: Job, plan: Plan) -> Str {
   }
 
   outcome_words(plan.proposal.blocks != job.blocks, plan.proposal.tried_every_order)
+}
+
+fn split_lines(checked: Survey, hill: Hill) -> List<Text> {
+  place = "with its head {mileposts(checked, hill.span)}"
+  match hill.remedy {
+    :split(cuts) => {
+      title = "SPLIT the proposed train into {cuts.size} cuts, as it fails whole {place}"
+      ["", title] + List.filled_by(cuts.size, at => "  Cut {at + 1}: {cut_words(cuts[at])}")
+    }
+    :stuck(car) => [
+      "",
+      "NO SPLIT gets the proposed train through where it fails {place}",
+      "  The locomotives can't take even {car.id} by itself.",
+    ]
+  }
+}
+
+fn cut_words(cut: [Vehicle]) -> Text {
+  ends = if cut.size == 1 { cut[0].id } else { "{cut[0].id} through {cut[cut.size - 1].id}" }
+  "{ends}, {cars_and_tons(cut)}"
 }
 
 fn consist(job: Job, proposal: Proposal) -> List<Text> {

@@ -7,6 +7,10 @@ pub spec fn covers(spans: [Span], at: Int) -> Bool {
   any span in spans { span.first <= at <= span.last }
 }
 
+pub spec fn is_within(inner: Span, spans: [Span]) -> Bool {
+  any span in spans { span.first <= inner.first and inner.last <= span.last }
+}
+
 // Returns each unbroken stretch of flags that are true.
 pub fn of(flags: [Bool]) -> List<Span> {
   claim every at, flag in flags { flag == covers(result, at) }
@@ -35,10 +39,17 @@ pub fn of(flags: [Bool]) -> List<Span> {
 
 // Joins neighbors that have at most `gap` positions between them. The spans are in order.
 pub fn joined(spans: [Span], gap: Int) -> List<Span> {
+  claim every span in spans { is_within(span, result) }
+
   var merged = List<Span>()
-  for span in spans {
+  for at, span in spans {
+    invariant every done in spans[..at] { is_within(done, merged) }
+
     if merged.last() is some(open) and span.first - open.last - 1 <= gap {
-      merged[merged.size - 1] = Span { first: open.first, last: span.last }
+      merged[merged.size - 1] = Span {
+        first: min(open.first, span.first),
+        last: max(open.last, span.last),
+      }
     } else {
       merged.push(span)
     }

@@ -1,0 +1,64 @@
+import ./samples { curve, empties, grade, line, loads, locomotive }
+import ./survey { Limits }
+import ./track { Curve, Grade }
+import ./train { Block }
+
+const roomy = Limits { coupler: 1_000_000, sideways: 2 }
+
+fn hills_of(
+  cars: [Vehicle],
+  grades: [Grade],
+  curves: [Curve] = [],
+  limits: Limits = roomy,
+) -> List<Hill> {
+  job = Job {
+    line: line(4, grades, curves),
+    limits,
+    locomotives: [locomotive()],
+    blocks: [Block { destination: "A", cars }],
+  }
+
+  hills(job, Survey(job.line, job.train(job.blocks), limits))
+}
+
+fn cut_sizes(hill: Hill) -> List<Int> {
+  :split(cuts) = hill.remedy else return []
+  cuts.map(cut => cut.size)
+}
+
+// One locomotive can take 12 loads up 3%, and 19 up 2%.
+
+test "a train that makes the hill isn't split" {
+  expect hills_of(loads("C", 12), [grade(1, 2, 3)]) == []
+}
+
+test "each hill gets as many even cuts as it needs" {
+  found = hills_of(loads("C", 30), [grade(0.5, 1.5, 3), grade(3, 4, 2)])
+  expect found.map(cut_sizes) == [[10, 10, 10], [15, 15]]
+  expect hills_of(loads("C", 24), [grade(1, 2, 3)]).map(cut_sizes) == [[12, 12]]
+  expect hills_of(loads("C", 25), [grade(1, 2, 3)]).map(cut_sizes) == [[8, 9, 8]]
+}
+
+test "two hills with no room between them are taken as one" {
+  expect hills_of(loads("C", 20), [grade(1, 1.5, 3), grade(1.65, 2.2, 3)]).size == 1
+  expect hills_of(loads("C", 20), [grade(1, 1.5, 3), grade(2.5, 3, 3)]).size == 2
+}
+
+test "a hill that would break a coupler is split too" {
+  found = hills_of(loads("C", 20), [grade(1, 2, 1)], limits: Limits { ..roomy, coupler: 30_000 })
+  expect found.map(cut_sizes) == [[10, 10]]
+}
+
+test "uneven cuts are kept when even ones would drag an empty off the curve" {
+  cars = empties("E", 1) + loads("C", 15)
+  limits = Limits { ..roomy, sideways: 0.025 }
+  found = hills_of(cars, [grade(1, 2, 1)], [curve(1.4, 1.6, 10)], limits)
+
+  // With three loads behind it, the empty's ratio is 0.021. With four, it's 0.027.
+  expect found.map(cut_sizes) == [[4, 12]]
+}
+
+test "a hill that's too steep for any cut names the car" {
+  cars = empties("E", 1) + loads("C", 2)
+  expect hills_of(cars, [grade(1, 2, 15)]).map(hill => hill.remedy) == [:stuck(cars[1])]
+}
