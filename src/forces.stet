@@ -1,7 +1,8 @@
 // Shows the force in every coupler.
+import csv
 import unicode
 import ./balance { Balance, Line }
-import ./survey { Limits }
+import ./survey { Fault, Limits, Reading }
 import ./track { Feet, Milepost, Miles }
 import ./train { Train }
 
@@ -47,4 +48,23 @@ pub fn at_milepost(line: Line, train: Train, limits: Limits, head: Milepost) -> 
 
   columns = unicode.format_table(rows, [:left, :right, :right, :right, :right, :right])
   "{headline(balance, head)}\n\n{columns}"
+}
+
+// Passes `add` a CSV with a row for each position, and a column for each coupler. It goes a row at
+// a time, since a long run makes a very large table.
+pub fn write_csv<E>(line: Line, train: Train, limits: Limits, add: fn(Str) fails E) {
+  // No cell begins with text from the file, so a spreadsheet can't take one for a formula.
+  var writer = csv.Writer.for_programs(',', line_ending: :lf)
+  couplers = train.vehicles[1..].map(vehicle => "lb ahead of {vehicle.id}")
+  writer.write_row(["head milepost", "mph", "faults", "worst L/V"] + couplers)
+
+  for head in line.run.positions() {
+    balance = line.balance(train, head)
+    reading = Reading(head, balance)
+    faults =
+      Fault.all.filter(fault => reading.has(fault, limits)).map(fault => fault.name).join(" ")
+    pounds = balance.forces[1..train.vehicles.size].map(force => "{force}")
+    writer.write_row(["{head}", "{balance.speed}", faults, "{reading.ratio}"] + pounds)
+    add(writer.take_text())
+  }
 }

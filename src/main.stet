@@ -14,6 +14,7 @@ import ./train { Train }
 type Command =
   | plan(file: cli.File)  // check the train along its whole run, and propose a better order
   | at(file: cli.File, milepost: Milepost, Order)  // show every coupler at one position
+  | csv(file: cli.File, Order)  // print every coupler's force at every position
 
 data Order {
   proposed: Bool,  // use the proposed order, and not the one entered
@@ -49,6 +50,11 @@ fn show_position(entered: Job, head: Milepost, order: Order) {
   print(forces.at_milepost(entered.line, order.train(entered), entered.limits, head))
 }
 
+fn show_csv(entered: Job, order: Order) {
+  consist = order.train(entered)
+  forces.write_csv(entered.line, consist, entered.limits, rows => print(rows))
+}
+
 // Returns true if the proposed train passes.
 fn show_plan(entered: Job) -> Bool {
   planned = Plan(entered)
@@ -60,6 +66,7 @@ fn run(command: Command) -> u8 {
   match command {
     :plan(file) => if not show_plan(load(file)) { return 1 }
     :at(file, milepost, order) => show_position(load(file), milepost, order)
+    :csv(file, order) => show_csv(load(file), order)
   }
 
   0

@@ -1,5 +1,5 @@
 // These tests run the real main on a simulated machine.
-import server/scenarios { CommandResult, run_command, write_file }
+import server/scenarios { CommandResult, run_command, start_command, write_file }
 
 // An empty is ahead of two loads, on a hill with a sharp curve.
 const small = """
@@ -152,5 +152,28 @@ test "`plan` says when no split would help" with scenarios {
     result = run_command("plan in")
     expect result.exit_code == 1 and result.stdout.contains("\nNO SPLIT gets the proposed train")
     expect result.stdout.contains("The locomotives can't take even G1 by itself.")
+  })
+}
+
+test "`csv` has a row for each position, in the order of the run" with scenarios {
+  with_file(small, () => {
+    rows = run_command("csv in").stdout
+    expect rows.lines().size == 1 + 201
+    expect rows.lines()[0]
+      == "head milepost,mph,faults,worst L/V,lb ahead of E1,lb ahead of G1,lb ahead of G2"
+    expect rows.lines()[101] == "1.00,10.0,coupler sideways,0.024,11218,9914,4957"
+    expect run_command("csv in --proposed").stdout.contains("G1,lb ahead of G2,lb ahead of E1\n")
+
+    // Going the other way, the hill is downhill.
+    write_file("in", small.replace("run 0 to 2", "run 1.3 to 0"))
+    expect run_command("csv in").stdout.lines()[1] == "1.30,10.0,,0.000,-8582,-7686,-3843"
+  })
+}
+
+test "lost output exits with 3" with scenarios {
+  with_file(small, () => {
+    process = start_command(each("plan in", "at in 1", "csv in"))
+    process.close_output()
+    expect process.wait_for_exit(1m) == 3
   })
 }
