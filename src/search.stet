@@ -10,8 +10,11 @@ import ./train { Block, Train }
 const most_blocks_for_every_order = 8
 
 // Work is counted in vehicles solved at one position, and not by the clock, so that a file always
-// gets the same answer. This is about 20 seconds' worth, which only a huge train comes near.
-const default_work = 1_000_000_000
+// gets the same answer. This is about 15 seconds' worth, which only a huge train comes near.
+const default_work = 500_000_000
+
+// Putting an order's train together takes about as long as solving it at this many positions.
+const work_to_build = 20
 
 pub data Proposal {
   blocks: List<Block>,
@@ -37,6 +40,8 @@ fn Judge.add_reading(edit self, score: Score, consist: Train, head: Milepost) ->
 // Returns the order's score over the whole run, or none once `is_wanted` turns down a part of it.
 fn Judge.score(edit self, blocks: [Block], is_wanted: fn(Score) -> Bool) -> Score? {
   consist = @job.train(switching.applied(blocks, @switched))
+  @work_left -= work_to_build * consist.vehicles.size
+
   var score = Score {}
   for at in 0..@telling.size {
     score = @add_reading(score, consist, @telling[at])
