@@ -122,6 +122,16 @@ pub fn Line.balance(self, train: Train, head: Milepost) -> Balance {
   claim result.is_stalled()
     or result.effort >= train.drag(@track_beneath(train, head).0.sum(), result.speed)
 
+  // One that's said to stall can't hold even the slowest speed.
+  claim if result.is_stalled() { not train.can_hold(@track_beneath(train, head).0.sum(), 0.1) }
+
+  // Each vehicle's ratio comes from its own couplers, its own weight and the curve beneath it.
+  claim result.turns == @track_beneath(train, head).1
+  claim every at, vehicle in train.vehicles {
+    result.ratios[at]
+      == sideways_ratio(result.forces[at], result.forces[at + 1], result.turns[at], vehicle.weight)
+  }
+
   (drags, turns) = @track_beneath(train, head)
   track_drag = drags.sum()
   speed = train.steady_speed(track_drag, @top_speed)

@@ -57,6 +57,8 @@ fn show_csv(entered: Job, order: Order) {
 
 // Returns true if the proposed train passes.
 fn show_plan(entered: Job) -> Bool {
+  claim if succeeds { result == Plan(entered).proposed.passes() }
+
   planned = Plan(entered)
   print(report.lines(entered, planned).join("\n") + "\n")
   planned.proposed.passes()

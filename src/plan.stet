@@ -14,6 +14,14 @@ pub fn Plan.new(job: Job) -> Plan {
     == job.locomotives.map(locomotive => locomotive.vehicle) + cars_of(result.proposal.blocks)
 
   claim is_rearranged(result.proposal.blocks, job.blocks)
+  claim result.entered == Survey(job.line, job.train(job.blocks), job.limits)
+  claim result.proposed == Survey(job.line, job.train(result.proposal.blocks), job.limits)
+  claim result.hills == splits.hills(job, result.proposed)
+
+  // The proposal passes exactly when it's moving and within the job's limits at every position.
+  claim result.proposed.passes() == every head in job.line.run.positions() {
+    survey.is_safe(job.line.balance(result.proposed.train, head), job.limits)
+  }
 
   proposal = search.propose(job)
   proposed = Survey(job.line, job.train(proposal.blocks), job.limits)

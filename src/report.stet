@@ -14,15 +14,45 @@ const spots_of_each_kind = 3
 const cars_in_a_row = 8
 
 pub fn lines(job: Job, plan: Plan) -> List<Text> {
+  // Every stall has a line with its mileposts. An order that's unchanged isn't reported twice.
+  claim every span in plan.entered.spans(:stall) {
+    result.has(fault_line(plan.entered, :stall, span))
+  }
+
+  claim plan.proposal.blocks == job.blocks or every span in plan.proposed.spans(:stall) {
+    result.has(fault_line(plan.proposed, :stall, span))
+  }
+
   var report = heading(job, plan.entered)
-  report += ["", "AS ENTERED: {verdict(plan.entered)}"] + findings(job.line, plan.entered)
+  add_section(
+    edit report,
+    ["AS ENTERED: {verdict(plan.entered)}"],
+    findings(job.line, plan.entered),
+  )
 
-  report += ["", "PROPOSED: {verdict(plan.proposed)}", "  {search_outcome(job, plan)}"]
-  if plan.proposal.blocks != job.blocks { report += findings(job.line, plan.proposed) }
+  title: List<Text> = ["PROPOSED: {verdict(plan.proposed)}", "  {search_outcome(job, plan)}"]
+  is_unchanged = plan.proposal.blocks == job.blocks
+  add_section(edit report, title, if is_unchanged { [] } else { findings(job.line, plan.proposed) })
 
-  for hill in plan.hills { report += split_lines(plan.proposed, hill) }
+  for hill in plan.hills {
+    invariant every line in findings(job.line, plan.entered) { report.has(line) }
+    invariant is_unchanged or every line in findings(job.line, plan.proposed) { report.has(line) }
 
-  report + ["", "PROPOSED TRAIN, from front to rear"] + consist(job, plan.proposal)
+    (advice, cuts) = split_lines(plan.proposed, hill)
+    add_section(edit report, [advice], cuts)
+  }
+
+  add_section(edit report, ["PROPOSED TRAIN, from front to rear"], consist(job, plan.proposal))
+  report
+}
+
+fn add_section(edit report: List<Text>, title: [Text], body: [Text]) {
+  claim every line in old report { report.has(line) }
+  claim every line in body { report.has(line) }
+
+  report.push("")
+  report.extend(title)
+  report.extend(body)
 }
 
 table outcome_words(is_changed: Bool, tried_every_order: Bool) -> Str {
@@ -40,18 +70,18 @@ fn search_outcome(job: Job, plan: Plan) -> Str {
   outcome_words(plan.proposal.blocks != job.blocks, plan.proposal.tried_every_order)
 }
 
-fn split_lines(checked: Survey, hill: Hill) -> List<Text> {
+// Returns a title, and the lines below it.
+fn split_lines(checked: Survey, hill: Hill) -> (Text, List<Text>) {
   place = "with its head {mileposts(checked, hill.span)}"
   match hill.remedy {
-    :split(cuts) => {
-      title = "SPLIT the proposed train into {cuts.size} cuts, as it fails whole {place}"
-      ["", title] + List.filled_by(cuts.size, at => "  Cut {at + 1}: {cut_words(cuts[at])}")
-    }
-    :stuck(car) => [
-      "",
+    :split(cuts) => (
+      "SPLIT the proposed train into {cuts.size} cuts, as it fails whole {place}",
+      List.filled_by(cuts.size, at => "  Cut {at + 1}: {cut_words(cuts[at])}"),
+    )
+    :stuck(car) => (
       "NO SPLIT gets the proposed train through where it fails {place}",
-      "  The locomotives can't take even {car.id} by itself.",
-    ]
+      ["  The locomotives can't take even {car.id} by itself."],
+    )
   }
 }
 
@@ -115,6 +145,8 @@ fn fault_line(checked: Survey, fault: Fault, span: Span) -> Text {
 }
 
 fn findings(line: Line, checked: Survey) -> List<Text> {
+  claim every span in checked.spans(:stall) { result.has(fault_line(checked, :stall, span)) }
+
   var found = checked.spans(:stall).map(span => fault_line(checked, :stall, span))
 
   // A limit may be broken off and on as loads and empties pass one place, and that's one line.

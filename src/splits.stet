@@ -21,6 +21,14 @@ pub fn hills(job: Job, checked: Survey) -> List<Hill> {
     reading.passes(checked.limits) or any hill in result { hill.span.first <= at <= hill.span.last }
   }
 
+  claim every hill in result {
+    hill.remedy == remedy(
+      job,
+      checked.train.vehicles[job.locomotives.size..],
+      positions_for_cuts(checked, hill.span),
+    )
+  }
+
   failures = spans.of(checked.readings.map(reading => not reading.passes(checked.limits)))
   cars = checked.train.vehicles[job.locomotives.size..]
   spans.joined(failures, checked.steps_to_pass())
