@@ -43,7 +43,8 @@ fn Line.track_beneath(self, train: Train, head: Milepost) -> (List<Int>, List<In
 fn share(amount: Int, part: Int, whole: Int) -> Int {
   claim if part == whole { result == amount }
 
-  if amount == 0 { 0 } else { amount * part / whole }
+  if amount == 0 { return 0 }
+  Int(i128(amount) * i128(part) / i128(whole))  // The largest trains' products don't fit in an Int.
 }
 
 // Each coupler carries the drag of all that's behind it, less what those vehicles do for

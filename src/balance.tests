@@ -133,3 +133,16 @@ test "matches a free-body model" (
     expect -1e-9 <= F64(balance.ratios[at]) - ratio < 0.001
   }
 }
+
+test "the largest train on the steepest, sharpest track doesn't overflow" {
+  giant = Vehicle { id: "X1", weight: 1_000, length: each(10, 500) }
+  engine = Engine { horsepower: 20_000, pull: 1_000_000, brake: 1_000_000 }
+  engines = each(1, 9_999)
+  train = Train(
+    List.filled(engines, Locomotive { vehicle: giant, engine }),
+    List.filled(10_000 - engines, giant),
+  )
+
+  mountain = line(2_000, [grade(0, 2_000, each(15, -15))], [curve(0, 2_000, 60)])
+  expect Line { ..mountain, top_speed: 150 }.balance(train, 2_000).forces[0] == 0
+}
