@@ -1,0 +1,66 @@
+#!/bin/sh
+# Runs the built program on the examples, and on a long line and the longest train.
+set -eu
+examples=$(dirname "$0")/../examples
+
+# Runs the program, saves its output in the file out, and checks its exit code.
+expect_exit() {
+  expected=$1
+  shift
+  code=0
+  "$PROGRAM" "$@" > out 2> err || code=$?
+  [ "$code" = "$expected" ] || { echo "$*: exited with $code, not $expected: $(cat err)"; exit 1; }
+}
+
+expect_text() {
+  grep -qF -- "$1" out || { echo "expected '$1' in: $(head -50 out)"; exit 1; }
+}
+
+# Checks that the proposed train lists exactly the cars of this file.
+expect_same_cars() {
+  awk '$1 == "cars" { for (i = 6; i <= NF; i++) print $i }' "$1" | sort > entered
+  sed -n '/^  1\. /,$p' out | awk '/^     / { for (i = 1; i <= NF; i++) print $i }' | sort > proposed
+  cmp entered proposed
+}
+
+# Prints a file for a rolling line, given its miles, locomotives, blocks and cars in each block.
+rolling_line() {
+  awk -v miles="$1" -v locomotives="$2" -v blocks="$3" -v cars="$4" 'BEGIN {
+    print "run 0 to " miles "\ntop-speed 40 mph\ncoupler-strength 390,000 lb\nsideways-limit 0.3"
+    for (m = 0; m < miles; m++) {
+      print "grade " m " to " m + 1 " " (m * 7 % 11 - 5) / 5 " percent"
+      print "curve " m ".2 to " m ".4 " m * 5 % 9 " degrees"
+    }
+    for (l = 0; l < locomotives; l++)
+      print "locomotive L" l " 184 tons 69 ft 3000 hp pull 83,000 lb brake 45,000 lb"
+    for (b = 0; b < blocks; b++) {
+      print "destination Town " b
+      for (c = 0; c < cars; c++) print "cars " (b % 3 ? 143 - b : 30 + b) " tons 60 ft C" b "-" c
+    }
+  }'
+}
+
+expect_exit 0 plan "$examples/harlan.txt"
+expect_text 'AS ENTERED: FAILS'
+expect_text 'PROPOSED: PASSES'
+expect_same_cars "$examples/harlan.txt"
+
+expect_exit 1 plan "$examples/one-unit.txt"
+expect_text 'STALLS with its head from MP 9.38 to MP 11.71'
+expect_text 'SPLIT the proposed train into 3 cuts'
+
+expect_exit 0 at "$examples/harlan.txt" 10.5
+expect_text 'OVER sideways limit'
+expect_exit 0 csv "$examples/harlan.txt" --proposed
+[ "$(wc -l < out)" -eq 2402 ]
+expect_exit 2 plan missing.txt
+
+rolling_line 200 4 8 15 > long-line.txt
+expect_exit 0 plan long-line.txt
+expect_text 'This is the best of all the orders of the blocks.'
+expect_same_cars long-line.txt
+
+rolling_line 2 4 2 4998 > long-train.txt
+expect_exit 1 plan long-train.txt
+expect_text 'SPLIT the proposed train'
+expect_same_cars long-train.txt
