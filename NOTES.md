@@ -20,3 +20,30 @@
 5. The forces balance, at a speed that my locomotives can really hold.
 6. The proposed order is never worse than the one I entered.
 7. If I'm told to split the train, every car is in one cut, and every cut gets over the hill.
+
+## Other rules
+- The head goes from the run's first milepost to its last, so the rear never reaches the last train's
+  length of track. Grades and curves outside the run count where the train stands on them.
+- One order is better than another if it has fewer kinds of fault (stall, coupler, sideways), then a
+  lower worst L/V, and then less force over the coupler strength. A tie keeps the entered order.
+- Every order is tried for up to eight blocks. With more, the search tries the heaviest blocks first,
+  and then moves one block at a time. A search stops after a fixed amount of work, which only a huge
+  train or line reaches. The plan says when orders were left untried.
+- Inside a block, the only other order that's tried is heaviest first. It's proposed only if it removes
+  a kind of fault, and is then undone in each block that can do without it.
+- A split is worked out wherever the proposed train fails, whether it stalls or breaks a limit.
+  Failures within a train's length of each other are one hill.
+- Cuts keep the proposed order and may divide a block. They're of about equal weight if those pass, and
+  otherwise each is as long as it can be. Each is checked from a train's length before the hill to
+  just past it. The locomotives' trips back aren't checked.
+- Up to three worst spots of each kind are listed, one for each stretch where the force is over a third
+  of its peak.
+- In a stall the locomotives pull with all that they have, and the shortfall is shared by weight.
+- Left and right curves aren't told apart, so a reverse curve counts as one long curve.
+- The file is refused if it repeats a setting, a destination or an ID (in any case of letters), if two
+  grades or two curves overlap, or if a destination has no cars. No setting has a default.
+- An ID has letters, digits and hyphens, with at least one digit. A comment begins with `#` at the start
+  of a line, or with `#` as a word by itself.
+- Numbers are refused, and never rounded, outside these ranges and places: mileposts 0 to 10,000.00,
+  grades within 15.00%, curves to 60.00 degrees, 1 to 1,000.0 tons, 10 to 500.0 ft, 1 to 150.0 mph,
+  20,000 hp, 1,000,000 lb, and L/V 2.000. A train has at most 10,000 vehicles.
