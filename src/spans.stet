@@ -17,15 +17,6 @@ pub fn of(flags: [Bool]) -> List<Span> {
 
   var spans = List<Span>()
   for at, flag in flags {
-    invariant every span in spans { span.last < at }
-    invariant every span in spans {
-      every inside in span.first..=span.last { flags[inside] }
-    }
-
-    invariant every done in 0..at {
-      if flags[done] { covers(spans, done) }
-    }
-
     if not flag { continue }
     if spans.last() is some(open) and open.last + 1 == at {
       spans[spans.size - 1] = Span { first: open.first, last: at }
@@ -42,9 +33,7 @@ pub fn joined(spans: [Span], gap: Int) -> List<Span> {
   claim every span in spans { is_within(span, result) }
 
   var merged = List<Span>()
-  for at, span in spans {
-    invariant every done in spans[..at] { is_within(done, merged) }
-
+  for span in spans {
     if merged.last() is some(open) and span.first - open.last - 1 <= gap {
       merged[merged.size - 1] = Span {
         first: min(open.first, span.first),

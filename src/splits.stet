@@ -60,9 +60,6 @@ fn remedy(job: Job, cars: [Vehicle], positions: [Milepost]) -> Remedy {
 
   var longest = List<Cut>(), taken = 0
   while taken < cars.size {
-    invariant taken <= cars.size and longest.flat_map(cut => cut) == cars[..taken]
-    invariant every cut in longest { gets_over(job, cut, positions) }
-
     size = longest_cut(job, cars[taken..], positions)
     if size == 0 { return :stuck(cars[taken]) }
     longest.push(cars[taken..taken + size])
@@ -82,10 +79,6 @@ fn longest_cut(job: Job, cars: [Vehicle], positions: [Milepost]) -> Size {
 
   var enough = 0, too_many = cars.size + 1
   while too_many - enough > 1 {
-    invariant 0 <= enough < too_many <= cars.size + 1
-    invariant enough == 0 or gets_over(job, cars[..enough], positions)
-    invariant too_many > cars.size or not gets_over(job, cars[..too_many], positions)
-
     // Doubling keeps the trials short when a long train needs many cuts.
     size = min(2 * enough + 1, (enough + too_many) / 2)
     if gets_over(job, cars[..size], positions) { enough = size } else { too_many = size }

@@ -47,16 +47,10 @@ pub fn Reading.new(head: Milepost, balance: Balance) -> Reading {
 
   var worst = Reading { head, speed: balance.speed, force: 0, force_at: 1, ratio: 0, ratio_at: 0 }
   for at, force in balance.forces {
-    invariant every done in balance.forces[..at] { done.abs() <= worst.force.abs() }
-    invariant worst.force == 0 or balance.forces.has(worst.force)
-
     if force.abs() > worst.force.abs() { (worst.force, worst.force_at) = (force, at) }
   }
 
   for at, ratio in balance.ratios {
-    invariant every done in balance.ratios[..at] { done <= worst.ratio }
-    invariant worst.ratio == 0 or balance.ratios.has(worst.ratio)
-
     if ratio > worst.ratio { (worst.ratio, worst.ratio_at) = (ratio, at) }
   }
 

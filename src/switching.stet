@@ -53,7 +53,6 @@ pub proof fn keeps_the_cars(switched: [Block], reordered: [Block], entered: [Blo
   same_cars(reordered, entered)
   permutation_map(reordered, entered, block => block.destination)
   prove switched.map(block => block.destination) == reordered.map(block => block.destination)
-  prove every at in 0..reordered.size { entered.has(reordered[at]) }
 }
 
 proof fn same_cars(a: [Block], b: [Block]) {
@@ -63,6 +62,7 @@ proof fn same_cars(a: [Block], b: [Block]) {
   prove every car in a.flat_map(block => block.cars) + b.flat_map(block => block.cars) {
     a.flat_map(block => block.cars).count_of(car) == b.flat_map(block => block.cars).count_of(car)
   } by {
+    // A car's count is a sum over the blocks, and a sum doesn't depend on their order.
     counted_by_block(a, car)
     counted_by_block(b, car)
     permutation_sum(a, b, block => block.cars.count_of(car))

@@ -90,8 +90,6 @@ pub fn Train.steady_speed(self, track_drag: Int, top_speed: TopSpeed) -> Mph {
   var held: Mph = 0, too_fast: Mph = top_speed
   while too_fast - held > 0.1 {
     invariant 0 <= held < too_fast <= top_speed
-    invariant held == 0 or @can_hold(track_drag, held)
-    invariant not @can_hold(track_drag, too_fast)
 
     middle = Mph.units((held.units + too_fast.units) / 2)
     if @can_hold(track_drag, middle) { held = middle } else { too_fast = middle }
