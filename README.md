@@ -56,7 +56,7 @@ force and the extra angle between a long car and a short one, so leave room for 
   between those positions.
 - Every position where the entered or the proposed train stalls is in a stall that has its own line
   in the plan. The wording of that line, with its mileposts, is only tested.
-- The forces sum to nothing over the train. The locomotives can hold the speed that's given, and
+- No force is left over at either end of the train. The locomotives can hold the speed that's given, and
   couldn't hold 0.1 mph more, unless it's the top speed.
 - Every position where the proposed train fails is in one of the plan's hills. A split has each car in
   one cut, and each cut passes at every position at which it's checked.

@@ -123,8 +123,9 @@ pub fn Line.balance(self, train: Train, head: Milepost) -> Balance {
   claim result.is_stalled()
     or result.effort >= train.drag(@track_beneath(train, head).0.sum(), result.speed)
 
-  // One that's said to stall can't hold even the slowest speed.
-  claim if result.is_stalled() { not train.can_hold(@track_beneath(train, head).0.sum(), 0.1) }
+  // It couldn't go faster. So one that's said to stall can't hold even 0.1 mph.
+  claim result.speed == @top_speed
+    or not train.can_hold(@track_beneath(train, head).0.sum(), result.speed + 0.1)
 
   // Each vehicle's ratio comes from its own couplers, its own weight and the curve beneath it.
   claim result.turns == @track_beneath(train, head).1
