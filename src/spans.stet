@@ -14,6 +14,7 @@ pub spec fn is_within(inner: Span, spans: [Span]) -> Bool {
 // Returns each unbroken stretch of flags that are true.
 pub fn of(flags: [Bool]) -> List<Span> {
   claim every at, flag in flags { flag == covers(result, at) }
+  claim every span in result { span.last < flags.size }
 
   var spans = List<Span>()
   for at, flag in flags {
@@ -31,6 +32,7 @@ pub fn of(flags: [Bool]) -> List<Span> {
 // Joins neighbors that have at most `gap` positions between them. The spans are in order.
 pub fn joined(spans: [Span], gap: Int) -> List<Span> {
   claim every span in spans { is_within(span, result) }
+  claim every span in result { covers(spans, span.first) and covers(spans, span.last) }
 
   var merged = List<Span>()
   for span in spans {

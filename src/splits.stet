@@ -14,11 +14,25 @@ pub type Remedy =
 // The span is of the readings from the hill's first failure to its last.
 pub data Hill { span: Span, remedy: Remedy }
 
+// Says whether a hill's cuts have to pass at reading `at`. They do from a train's length before the
+// last good position to the first good one beyond, and the readings are 52.8 feet apart.
+pub spec fn is_on_hill(whole: Train, span: Span, at: Int) -> Bool {
+  length = whole.vehicles.sum(vehicle => vehicle.length.units)
+  at <= span.last + 1 and (span.first - 1 - (at + 1)) * 528 < length
+}
+
 // Failures within a train's length of each other are one hill, as it couldn't couple up between.
 pub fn hills(job: Job, checked: Survey) -> List<Hill> {
   // No position that fails is left out.
   claim every at, reading in checked.readings {
     reading.passes(checked.limits) or any hill in result { hill.span.first <= at <= hill.span.last }
+  }
+
+  // Each hill begins and ends with a failure, so a train that passes is never split.
+  claim every hill in result {
+    every at in [hill.span.first, hill.span.last] {
+      at < checked.readings.size and not checked.readings[at].passes(checked.limits)
+    }
   }
 
   claim every hill in result {
@@ -27,6 +41,37 @@ pub fn hills(job: Job, checked: Survey) -> List<Hill> {
       checked.train.vehicles[job.locomotives.size..],
       positions_for_cuts(checked, hill.span),
     )
+  }
+
+  // A split has every car in one cut, and every cut gets over the whole hill.
+  claim every hill in result {
+    if hill.remedy is :split(cuts) {
+      cuts.flat_map(cut => cut) == checked.train.vehicles[job.locomotives.size..]
+        and every cut in cuts {
+          every at, reading in checked.readings {
+            if is_on_hill(checked.train, hill.span, at) {
+              survey.is_safe(
+                job.line.balance(Train(job.locomotives, cut), reading.head),
+                job.limits,
+              )
+            }
+          }
+        }
+    }
+  }
+
+  // It only gives up over one of the train's cars, which fails by itself somewhere on the hill.
+  claim every hill in result {
+    if hill.remedy is :stuck(car) {
+      checked.train.vehicles[job.locomotives.size..].has(car)
+        and any at, reading in checked.readings {
+          is_on_hill(checked.train, hill.span, at)
+            and not survey.is_safe(
+              job.line.balance(Train(job.locomotives, [car]), reading.head),
+              job.limits,
+            )
+        }
+    }
   }
 
   failures = spans.of(checked.readings.map(reading => not reading.passes(checked.limits)))
@@ -38,6 +83,16 @@ pub fn hills(job: Job, checked: Survey) -> List<Hill> {
 // The whole train stops just short of the span, so its last cut starts up to a train's length
 // before that. Its first cut has to go on to where the whole train can stand again.
 fn positions_for_cuts(checked: Survey, span: Span) -> List<Milepost> {
+  claim every at, reading in checked.readings {
+    if is_on_hill(checked.train, span, at) { result.has(reading.head) }
+  }
+
+  claim every head in result {
+    any at, reading in checked.readings {
+      is_on_hill(checked.train, span, at) and reading.head == head
+    }
+  }
+
   first = max(span.first - 1 - checked.steps_to_pass(), 0)
   last = min(span.last + 1, checked.readings.size - 1)
   checked.readings[first..=last].map(reading => reading.head)
@@ -56,6 +111,12 @@ fn remedy(job: Job, cars: [Vehicle], positions: [Milepost]) -> Remedy {
   // Every car is in one cut, in the same order, and every cut passes at every position.
   claim if result is :split(cuts) {
     cuts.flat_map(cut => cut) == cars and every cut in cuts { gets_over(job, cut, positions) }
+  }
+
+  claim if result is :stuck(car) {
+    cars.has(car) and any head in positions {
+      not survey.is_safe(job.line.balance(Train(job.locomotives, [car]), head), job.limits)
+    }
   }
 
   var longest = List<Cut>(), taken = 0

@@ -62,3 +62,32 @@ test "a hill that's too steep for any cut names the car" {
   cars = empties("E", 1) + loads("C", 2)
   expect hills_of(cars, [grade(1, 2, 15)]).map(hill => hill.remedy) == [:stuck(cars[1])]
 }
+
+test "the cuts are sized for the steepest part, wherever on the hill it is" {
+  steep_first = [grade(1, 1.4, 3), grade(1.4, 3, 2)]
+  steep_last = [grade(1, 2.6, 2), grade(2.6, 3, 3)]
+  expect hills_of(loads("C", 30), each(steep_first, steep_last)).map(cut_sizes) == [[10, 10, 10]]
+}
+
+test "the cuts have to climb out of a dip that the whole train's head has already left" {
+  // The whole train is helped by its cars on the way down, and only stalls once they're at the
+  // bottom. By then a cut of half its length would be clear of the dip, and so would seem to pass.
+  found = hills_of(loads("C", 30), [grade(1, 1.12, -8), grade(1.12, 1.24, 8)])
+  expect found.size == 1 and found[0].span.first > 140
+
+  // 90,000 lb lifts about 560 tons at 8%, which is the locomotive and three loads.
+  expect cut_sizes(found[0]) == List.filled(10, 3)
+}
+
+test "cuts are checked from a train's length before the hill to just past it, within the run" {
+  // This train is 1,270 ft long, which is just over 0.24 miles.
+  checked = Survey(line(4, [], []), Train([locomotive()], loads("C", 20)), roomy)
+  (span, from, to) = each(
+    (Span { first: 100, last: 200 }, 74, 201),
+    (Span { first: 10, last: 10 }, 0, 11),
+    (Span { first: 0, last: 400 }, 0, 400),
+  )
+
+  expect positions_for_cuts(checked, span).map(head => head.units)
+    == List.filled_by(to - from + 1, at => from + at)
+}
