@@ -23,6 +23,14 @@ pub fn Score.faults(self, limits: Limits) -> Int {
 pub fn Score.is_better(self, other: Score, limits: Limits) -> Bool {
   claim if result { @faults(limits) <= other.faults(limits) }
   claim if @faults(limits) < other.faults(limits) { result }
+  claim if @faults(limits) == other.faults(limits) {
+    result
+      == if @ratio != other.ratio {
+        @ratio < other.ratio
+      } else {
+        @force < other.force and limits.coupler < other.force
+      }
+  }
 
   (@faults(limits), @ratio, max(@force, limits.coupler))
     < (other.faults(limits), other.ratio, max(other.force, limits.coupler))

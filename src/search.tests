@@ -114,3 +114,12 @@ test "no cars are switched if the blocks can pass whole, or if it wouldn't help"
   mixed = [block("A", empties("E", 1) + loads("A", 16))]
   expect propose(hill_job(mixed, sideways: each(0.5, 0.001))).blocks == mixed
 }
+
+test "a coupler's force decides only when it's over the strength" {
+  // Over this straight crest, the greatest force is 34,605 lb as entered, and 33,256 lb reversed.
+  job = hill_job([block("A", loads("A", 8)), block("E", empties("E", 8))])
+  crest = line(0.6, [grade(0.2, 0.3, 2), grade(0.3, 0.4, -2)], [])
+  (coupler, order) = each((30_000, "E A"), (34_604, "E A"), (34_605, "A E"))
+  expect names(propose(Job { ..job, line: crest, limits: Limits { ..job.limits, coupler } }).blocks)
+    == order
+}
