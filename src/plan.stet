@@ -1,5 +1,6 @@
 // Puts together all that the plan command works out.
 import ./job { Job }
+import ./score { Score }
 import ./search { Proposal }
 import ./splits { Hill }
 import ./survey { Survey }
@@ -21,6 +22,15 @@ pub fn Plan.new(job: Job) -> Plan {
   // The proposal passes exactly when it's moving and within the job's limits at every position.
   claim result.proposed.passes() == every head in job.line.run.positions() {
     survey.is_safe(job.line.balance(result.proposed.train, head), job.limits)
+  }
+
+  // The order is only changed for a better one, so a train that passed never comes back failing.
+  claim result.proposal.blocks == job.blocks
+    or Score.of_run(result.proposed.readings)
+      .is_better(Score.of_run(result.entered.readings), job.limits)
+  claim if result.entered.passes() { result.proposed.passes() } by {
+    score.no_faults_is_a_pass(Score.of_run(result.entered.readings), result.entered)
+    score.no_faults_is_a_pass(Score.of_run(result.proposed.readings), result.proposed)
   }
 
   proposal = search.propose(job)

@@ -1,6 +1,6 @@
 // Ranks one order of the cars against another.
 import ./balance { Ratio }
-import ./survey { Limits, Reading }
+import ./survey { Limits, Reading, Survey }
 
 // The worst that has been seen of an order, at some or all of the positions.
 pub data Score { stalls: Bool = false, force: Int = 0, ratio: Ratio = 0 } where force >= 0
@@ -11,6 +11,15 @@ pub fn Score.plus(self, reading: Reading) -> Score {
     force: max(@force, reading.force.abs()),
     ratio: max(@ratio, reading.ratio),
   }
+}
+
+// Scores a whole run the slow way. Claims compare the search's scores with this.
+pub fn Score.of_run(readings: [Reading]) -> Score {
+  claim result.sums_up(readings)
+
+  var score = Score {}
+  for reading in readings { score = score.plus(reading) }
+  score
 }
 
 // Returns how many kinds of fault the order has. It passes if there are none.
@@ -39,4 +48,32 @@ pub fn Score.is_better(self, other: Score, limits: Limits) -> Bool {
 // Another reading never helps, so the search can drop an order as soon as it falls behind.
 pub proof fn readings_only_hurt(score: Score, reading: Reading, best: Score, limits: Limits) {
   claim if score.plus(reading).is_better(best, limits) { score.is_better(best, limits) }
+}
+
+// The score counts this reading.
+pub spec fn Score.covers(self, reading: Reading) -> Bool {
+  (@stalls or reading.speed != 0) and -@force <= reading.force <= @force and reading.ratio <= @ratio
+}
+
+// Nothing in the score is worse than some reading.
+pub spec fn Score.comes_from(self, readings: [Reading]) -> Bool {
+  (not @stalls or any reading in readings { reading.speed == 0 })
+    and (@force == 0
+      or any reading in readings { reading.force >= @force or reading.force <= -@force })
+    and (@ratio == 0 or any reading in readings { reading.ratio >= @ratio })
+    and @ratio >= 0
+}
+
+pub spec fn Score.sums_up(self, readings: [Reading]) -> Bool {
+  @comes_from(readings) and every reading in readings { @covers(reading) }
+}
+
+pub proof fn adding_a_reading(score: Score, reading: Reading, readings: [Reading]) {
+  require score.comes_from(readings), readings.has(reading)
+  claim if score.plus(reading) returns next { next.comes_from(readings) }
+}
+
+pub proof fn no_faults_is_a_pass(score: Score, checked: Survey) {
+  require score.sums_up(checked.readings)
+  claim if checked.passes() returns passes { passes == (score.faults(checked.limits) == 0) }
 }

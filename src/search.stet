@@ -1,7 +1,7 @@
 // Searches for a better order of the blocks.
 import ./job { Job }
-import ./score { Score }
-import ./survey
+import ./score { Score, adding_a_reading }
+import ./survey { Reading, Survey }
 import ./switching { is_rearranged }
 import ./track { Milepost }
 import ./train { Block, Train }
@@ -31,20 +31,58 @@ type Judge {
   telling: List<Milepost> = [],
   work_left: Int,
 }
+  claim @positions == @job.line.run.positions()
+  claim every head in @telling { @positions.has(head) }
+
+// These two judge an order without the Judge's shortcuts, for claims to compare with. To a proof,
+// their results are none only if they don't return.
+fn readings_of(job: Job, blocks: [Block]) -> List<Reading>? {
+  Survey(job.line, job.train(blocks), job.limits).readings
+}
+
+pub fn full_score(job: Job, blocks: [Block]) -> Score? {
+  Score.of_run(try readings_of(job, blocks))
+}
+
+spec fn Judge.full_score(self, blocks: [Block]) -> Score? {
+  full_score(@job, switching.applied(blocks, @switched))
+}
 
 fn Judge.add_reading(edit self, score: Score, consist: Train, head: Milepost) -> Score {
+  claim result == score.plus(survey.read(@job.line, consist, head))
+
   @work_left -= consist.vehicles.size
   score.plus(survey.read(@job.line, consist, head))
 }
 
 // Returns the order's score over the whole run, or none once `is_wanted` turns down a part of it.
 fn Judge.score(edit self, blocks: [Block], is_wanted: fn(Score) -> Bool) -> Score? {
+  claim if result is some(score) { is_wanted(score) }
+  claim if result is some(score) and @full_score(blocks) is some(full) { score == full }
+
+  spec surveyed = readings_of(@job, switching.applied(blocks, @switched))
   consist = @job.train(switching.applied(blocks, @switched))
+  prove if surveyed is some(readings) { readings.size == @positions.size }
+  prove if surveyed is some(readings) {
+    every at, head in @positions { readings[at] == survey.read(@job.line, consist, head) }
+  }
+
   @work_left -= work_to_build * consist.vehicles.size
 
   var score = Score {}
   for at in 0..@telling.size {
+    invariant if surveyed is some(readings) { score.comes_from(readings) }
+
+    spec before = score
     score = @add_reading(score, consist, @telling[at])
+    prove if surveyed is some(readings) {
+      readings.has(survey.read(@job.line, consist, @telling[at]))
+    }
+
+    proof if surveyed is some(readings) {
+      adding_a_reading(before, survey.read(@job.line, consist, @telling[at]), readings)
+    }
+
     if not is_wanted(score) {
       @telling.insert(0, @telling.remove(at))
       return none
@@ -52,7 +90,16 @@ fn Judge.score(edit self, blocks: [Block], is_wanted: fn(Score) -> Bool) -> Scor
   }
 
   for at in 0..@positions.size {
+    invariant if surveyed is some(readings) { score.comes_from(readings) }
+    invariant if surveyed is some(readings) {
+      every done in 0..at { score.covers(readings[done]) }
+    }
+
+    invariant at == 0 or is_wanted(score)
+
+    spec before = score
     score = @add_reading(score, consist, @positions[at])
+    proof if surveyed is some(readings) { adding_a_reading(before, readings[at], readings) }
     if not is_wanted(score) {
       @telling.insert(0, @positions[at])
       return none
@@ -63,10 +110,20 @@ fn Judge.score(edit self, blocks: [Block], is_wanted: fn(Score) -> Bool) -> Scor
 }
 
 type Search { judge: Judge, best: List<Block>, score: Score }
+  claim if @judge.full_score(@best) is some(full) { @score == full }
+
+// Says that this search has gone on from an earlier one, and has lost nothing.
+spec fn Search.is_no_worse_than(self, earlier: Search) -> Bool {
+  identical(@judge.job, earlier.judge.job)
+    and identical(@judge.switched, earlier.judge.switched)
+    and (@score.is_better(earlier.score, @judge.job.limits)
+      or (@score == earlier.score and @best == earlier.best))
+}
 
 // Keeps this order, and returns true, if it beats the best so far.
 fn Search.offer(edit self, blocks: [Block]) -> Bool {
   claim @best == if result { blocks } else { old @best }
+  claim @is_no_worse_than(old self)
 
   (limits, to_beat) = (@judge.job.limits, @score)
   @score = @judge.score(blocks, score => score.is_better(to_beat, limits)) else return false
@@ -79,6 +136,7 @@ fn Search.is_out_of_work(self) -> Bool { @judge.work_left <= 0 }
 // Moves one block at a time, for as long as that helps.
 fn Search.move_blocks(edit self) {
   claim is_permutation(@best, old @best)
+  claim @is_no_worse_than(old self)
 
   var has_improved = true
   while has_improved {
@@ -103,6 +161,7 @@ fn moved(take blocks: List<Block>, from: Size, to: Size) -> List<Block> {
 fn Search.try_every_order(edit self, edit blocks: List<Block>, fixed: Size) -> Bool {
   claim is_permutation(blocks, old blocks)
   claim @best == old @best or is_permutation(@best, old blocks)
+  claim @is_no_worse_than(old self)
 
   if @is_out_of_work() { return false }
   if fixed == blocks.size { _ = @offer(blocks) }
@@ -119,6 +178,7 @@ fn Search.try_every_order(edit self, edit blocks: List<Block>, fixed: Size) -> B
 // moves are tried first, so that blocks tend to stay where they are.
 fn Search.reorder(edit self) -> Bool {
   claim is_permutation(@best, old @best)
+  claim @is_no_worse_than(old self)
 
   if @best.size > most_blocks_for_every_order {
     _ = @offer(@best.sorted_by(block => -average_tons(block)))
@@ -137,6 +197,7 @@ fn average_tons(block: Block) -> F64 {
 
 fn Search.new(job: Job, take blocks: List<Block>, take switched: Set<Text>, work: Int) -> Search {
   claim result.best == old blocks
+  claim identical(result.judge.job, job) and identical(result.judge.switched, old switched)
 
   var judge = Judge { job, switched, positions: job.line.run.positions(), work_left: work }
   score = judge.score(blocks, _ => true) else panic("every score is wanted")
@@ -147,15 +208,17 @@ fn Search.faults(self) -> Int { @score.faults(@judge.job.limits) }
 
 // Puts a block's cars back as they were entered, wherever that adds no fault.
 fn Search.undo_needless_switching(edit self) {
-  claim @best == old @best
+  claim @best == old @best and identical(@judge.job, old @judge.job)
+  claim @faults() <= (old self).faults()
 
   (limits, faults) = (@judge.job.limits, @faults())
   for destination in @judge.switched.keys() {
     if @is_out_of_work() { return }
+    before = copy @judge.switched
     _ = @judge.switched.swap_remove(destination)
     match @judge.score(@best, score => score.faults(limits) <= faults) {
       some(score) => @score = score
-      none => { _ = @judge.switched.add(destination) }
+      none => @judge.switched = before
     }
   }
 }
@@ -163,6 +226,8 @@ fn Search.undo_needless_switching(edit self) {
 fn Search.proposal(self, job: Job, tried_every_order: Bool) -> Proposal {
   proved require is_permutation(@best, job.blocks)
   claim is_rearranged(result.blocks, job.blocks)
+  claim result.blocks == switching.applied(@best, @judge.switched)
+  claim if full_score(@judge.job, result.blocks) is some(full) { @score == full }
 
   blocks = switching.applied(@best, @judge.switched)
   proof switching.keeps_the_cars(blocks, @best, job.blocks)
@@ -172,8 +237,17 @@ fn Search.proposal(self, job: Job, tried_every_order: Bool) -> Proposal {
 pub fn propose(job: Job, work: Int = default_work) -> Proposal {
   claim is_rearranged(result.blocks, job.blocks)
 
+  // The order is only changed for a better one.
+  claim if full_score(job, job.blocks) is some(entered)
+      and full_score(job, result.blocks) is some(proposed) {
+    result.blocks == job.blocks or proposed.is_better(entered, job.limits)
+  }
+
   var whole = Search(job, job.blocks, Set(), work)
+  prove switching.applied(whole.best, whole.judge.switched) == job.blocks
+  prove if full_score(job, job.blocks) is some(entered) { whole.score == entered }
   tried_every_order = whole.reorder()
+  prove switching.applied(whole.best, whole.judge.switched) == whole.best
 
   // Switching cars inside a block is slow work for the crew, so it has to remove a fault.
   mixed = job.blocks.filter(switching.is_mixed).map(block => block.destination)

@@ -61,17 +61,19 @@ fn every_order(blocks: [Block]) -> List<List<Block>> {
   })
 }
 
-// Returns how many kinds of fault an order has, and its worst ratio, from a whole survey.
-fn plain_rank(job: Job, blocks: [Block]) -> (Int, Ratio) {
+// Returns an order's kinds of fault, its worst ratio and its pounds over the coupler strength.
+fn plain_rank(job: Job, blocks: [Block]) -> (Int, Ratio, Int) {
   checked = survey_of(job, blocks)
   kinds = survey.Fault.all.count(fault => not checked.spans(fault).is_empty())
-  (kinds, checked.readings.map(reading => reading.ratio).max() else panic("there's a reading"))
+  ratio = checked.readings.map(reading => reading.ratio).max() else panic("there's a reading")
+  force = checked.readings.map(reading => reading.force.abs()).max() else panic("there's a reading")
+  (kinds, ratio, max(force - job.limits.coupler, 0))
 }
 
 // Makes a short, hilly job whose limits are near enough to its forces that the order matters.
-fn random_job(seed: u32) -> Job {
+fn random_job(seed: u32, block_count: Size) -> Job {
   var rng = random.new(seed)
-  blocks = List.filled_by(rng.between(1, 4), at => {
+  blocks = List.filled_by(block_count, at => {
     cars = List.filled_by(rng.between(1, 3), number => {
       Vehicle { id: "C{at}-{number}", weight: Tons(rng.between(25, 143)), length: 60 }
     })
@@ -92,13 +94,23 @@ fn random_job(seed: u32) -> Job {
 }
 
 test "no order of the blocks beats the proposal, and any switching removes a fault" (seed: u32) {
-  job = random_job(seed)
+  job = random_job(seed, 1 + Int(seed) % 4)
   proposal = propose(job)
   expect proposal.tried_every_order
 
   best = every_order(job.blocks).map(order => plain_rank(job, order)).min() else panic("no order")
   rank = plain_rank(job, proposal.blocks)
   expect if proposal.switched.is_empty() { rank == best } else { rank.0 < best.0 }
+}
+
+test "the order is only changed for a better one, however early the work runs out" (
+  seed: u32,
+  work: u16,
+) {
+  job = random_job(seed, 1 + Int(seed) % 12)
+  proposal = propose(job, work)
+  expect proposal.blocks == job.blocks
+    or plain_rank(job, proposal.blocks) < plain_rank(job, job.blocks)
 }
 
 test "cars are switched only in the block that needs it" {

@@ -20,7 +20,7 @@ pub data Reading {
   force_at: Size,  // The vehicle that's behind that coupler.
   ratio: Ratio,    // The greatest sideways ratio.
   ratio_at: Size,
-}
+} where force > Int.min_value()  // So that its `abs` can't overflow.
 
 pub fn Reading.has(self, fault: Fault, limits: Limits) -> Bool {
   match fault {
@@ -66,6 +66,7 @@ pub data Survey { train: Train, limits: Limits, readings: List<Reading> }
 pub fn Survey.new(line: Line, take train: Train, limits: Limits) -> Survey {
   claim result.train == old train and result.limits == limits
   claim result.readings.map(reading => reading.head) == line.run.positions()
+  claim every reading in result.readings { reading == read(line, old train, reading.head) }
   claim every reading in result.readings {
     reading.has(:stall, limits) == line.balance(old train, reading.head).is_stalled()
   }

@@ -29,6 +29,7 @@ fn heaviest_first(block: Block) -> Block {
 // Puts the cars heaviest first in the blocks for these destinations.
 pub fn applied(blocks: [Block], destinations: Set<Text>) -> List<Block> {
   claim result.size == blocks.size
+  claim if destinations.is_empty() { result == blocks }
   claim every at, block in blocks {
     result[at].destination == block.destination and is_permutation(result[at].cars, block.cars)
   }
