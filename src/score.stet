@@ -64,6 +64,11 @@ pub spec fn Score.comes_from(self, readings: [Reading]) -> Bool {
     and @ratio >= 0
 }
 
+// No part of this score is worse than that part of the other.
+pub spec fn Score.is_within(self, other: Score) -> Bool {
+  (other.stalls or not @stalls) and @force <= other.force and @ratio <= other.ratio
+}
+
 pub spec fn Score.sums_up(self, readings: [Reading]) -> Bool {
   @comes_from(readings) and every reading in readings { @covers(reading) }
 }

@@ -59,6 +59,9 @@ fn Judge.add_reading(edit self, score: Score, consist: Train, head: Milepost) ->
 fn Judge.score(edit self, blocks: [Block], is_wanted: fn(Score) -> Bool) -> Score? {
   claim if result is some(score) { is_wanted(score) }
   claim if result is some(score) and @full_score(blocks) is some(full) { score == full }
+  claim if result is none and @full_score(blocks) is some(full) {
+    any part: Score { part.is_within(full) and not is_wanted(part) }
+  }
 
   spec surveyed = readings_of(@job, switching.applied(blocks, @switched))
   consist = @job.train(switching.applied(blocks, @switched))
@@ -84,6 +87,7 @@ fn Judge.score(edit self, blocks: [Block], is_wanted: fn(Score) -> Bool) -> Scor
     }
 
     if not is_wanted(score) {
+      prove if @full_score(blocks) is some(full) { score.is_within(full) }
       @telling.insert(0, @telling.remove(at))
       return none
     }
@@ -101,6 +105,7 @@ fn Judge.score(edit self, blocks: [Block], is_wanted: fn(Score) -> Bool) -> Scor
     score = @add_reading(score, consist, @positions[at])
     proof if surveyed is some(readings) { adding_a_reading(before, readings[at], readings) }
     if not is_wanted(score) {
+      prove if @full_score(blocks) is some(full) { score.is_within(full) }
       @telling.insert(0, @positions[at])
       return none
     }
@@ -120,10 +125,20 @@ spec fn Search.is_no_worse_than(self, earlier: Search) -> Bool {
       or (@score == earlier.score and @best == earlier.best))
 }
 
+// Says that this order is no better than the best so far.
+spec fn Search.withstands(self, order: [Block]) -> Bool {
+  if @judge.full_score(order) is some(full) {
+    not full.is_better(@score, @judge.job.limits)
+  } else {
+    true
+  }
+}
+
 // Keeps this order, and returns true, if it beats the best so far.
 fn Search.offer(edit self, blocks: [Block]) -> Bool {
   claim @best == if result { blocks } else { old @best }
   claim @is_no_worse_than(old self)
+  claim @withstands(blocks)
 
   (limits, to_beat) = (@judge.job.limits, @score)
   @score = @judge.score(blocks, score => score.is_better(to_beat, limits)) else return false
@@ -133,16 +148,36 @@ fn Search.offer(edit self, blocks: [Block]) -> Bool {
 
 fn Search.is_out_of_work(self) -> Bool { @judge.work_left <= 0 }
 
+spec fn Search.withstands_every_move(self) -> Bool {
+  every from in 0..@best.size {
+    every to in 0..@best.size { from == to or @withstands(moved(@best, from, to)) }
+  }
+}
+
 // Moves one block at a time, for as long as that helps.
 fn Search.move_blocks(edit self) {
   claim is_permutation(@best, old @best)
   claim @is_no_worse_than(old self)
+  claim @is_out_of_work() or @withstands_every_move()
 
   var has_improved = true
   while has_improved {
+    invariant has_improved or @withstands_every_move()
+
     has_improved = false
     for from in 0..@best.size {
+      invariant has_improved or every a in 0..from {
+        every b in 0..@best.size { a == b or @withstands(moved(@best, a, b)) }
+      }
+
       for to in 0..@best.size {
+        invariant has_improved or every a in 0..from {
+          every b in 0..@best.size { a == b or @withstands(moved(@best, a, b)) }
+        }
+
+        invariant has_improved
+          or every b in 0..to { from == b or @withstands(moved(@best, from, b)) }
+
         if @is_out_of_work() { return }
         if from != to and @offer(moved(copy @best, from, to)) { has_improved = true }
       }
@@ -152,6 +187,7 @@ fn Search.move_blocks(edit self) {
 
 fn moved(take blocks: List<Block>, from: Size, to: Size) -> List<Block> {
   claim is_permutation(result, old blocks)
+  claim result[to] == (old blocks)[from] and result.without(to) == (old blocks).without(from)
 
   blocks.insert(to, blocks.remove(from))
   blocks
@@ -159,19 +195,59 @@ fn moved(take blocks: List<Block>, from: Size, to: Size) -> List<Block> {
 
 // Offers every order of the blocks after the first `fixed`. Returns false if the work ran out.
 fn Search.try_every_order(edit self, edit blocks: List<Block>, fixed: Size) -> Bool {
+  proved require fixed <= blocks.size
   claim is_permutation(blocks, old blocks)
   claim @best == old @best or is_permutation(@best, old blocks)
   claim @is_no_worse_than(old self)
+  claim result or @is_out_of_work()
+  claim if result {
+    blocks == old blocks and every order: List<Block> {
+      if is_permutation(order, blocks) and order[..fixed] == blocks[..fixed] { @withstands(order) }
+    }
+  }
 
   if @is_out_of_work() { return false }
   if fixed == blocks.size { _ = @offer(blocks) }
   for at in fixed..blocks.size {
+    invariant blocks == old blocks
+    invariant @is_no_worse_than(old self)
+    invariant fixed < blocks.size or @withstands(blocks)
+    invariant every order: List<Block> {
+      if is_permutation(order, blocks) and order[..fixed] == blocks[..fixed] {
+        every tried in fixed..at {
+          if order[fixed] == blocks[tried] { @withstands(order) }
+        }
+      }
+    }
+
     blocks.swap(fixed, at)
     if not @try_every_order(edit blocks, fixed + 1) { return false }
     blocks.swap(fixed, at)
   }
 
+  prove every order: List<Block> {
+    if is_permutation(order, blocks) and order[..fixed] == blocks[..fixed] { @withstands(order) }
+  } by {
+    next_is_among_the_rest(order, blocks, fixed)
+  }
+
   true
+}
+
+proof fn next_is_among_the_rest(order: [Block], blocks: [Block], fixed: Size) {
+  require fixed <= blocks.size, is_permutation(order, blocks), order[..fixed] == blocks[..fixed]
+  claim if fixed == blocks.size {
+    order == blocks
+  } else {
+    any at in fixed..blocks.size { blocks[at] == order[fixed] }
+  }
+
+  if fixed < blocks.size {
+    permutation_count_of(order, blocks, order[fixed])
+    prove order == order[..fixed] + order[fixed..] and blocks == blocks[..fixed] + blocks[fixed..]
+    prove order[fixed..].count_of(order[fixed]) > 0
+    prove blocks[fixed..].count_of(order[fixed]) > 0
+  }
 }
 
 // Returns true if it tried every order. One with the same score never replaces the best, and single
@@ -179,6 +255,17 @@ fn Search.try_every_order(edit self, edit blocks: List<Block>, fixed: Size) -> B
 fn Search.reorder(edit self) -> Bool {
   claim is_permutation(@best, old @best)
   claim @is_no_worse_than(old self)
+  claim if result {
+    every order: List<Block> {
+      if is_permutation(order, old @best) { @withstands(order) }
+    }
+  }
+
+  claim if @best.size > 8 {
+    @is_out_of_work() or @withstands_every_move()
+  } else {
+    result or @is_out_of_work()
+  }
 
   if @best.size > most_blocks_for_every_order {
     _ = @offer(@best.sorted_by(block => -average_tons(block)))
@@ -211,14 +298,19 @@ fn Search.undo_needless_switching(edit self) {
   claim @best == old @best and identical(@judge.job, old @judge.job)
   claim @faults() <= (old self).faults()
 
-  (limits, faults) = (@judge.job.limits, @faults())
-  for destination in @judge.switched.keys() {
-    if @is_out_of_work() { return }
-    before = copy @judge.switched
-    _ = @judge.switched.swap_remove(destination)
-    match @judge.score(@best, score => score.faults(limits) <= faults) {
-      some(score) => @score = score
-      none => @judge.switched = before
+  // Putting one block back may let another do without, so this goes on until none can.
+  var has_undone = true
+  while has_undone {
+    has_undone = false
+    for destination in @judge.switched.keys() {
+      if @is_out_of_work() { return }
+      (limits, faults) = (@judge.job.limits, @faults())
+      before = copy @judge.switched
+      _ = @judge.switched.swap_remove(destination)
+      match @judge.score(@best, score => score.faults(limits) <= faults) {
+        some(score) => (@score, has_undone) = (score, true)
+        none => @judge.switched = before
+      }
     }
   }
 }
@@ -243,11 +335,30 @@ pub fn propose(job: Job, work: Int = default_work) -> Proposal {
     result.blocks == job.blocks or proposed.is_better(entered, job.limits)
   }
 
+  // When it says that every order of the blocks was tried, none of them is better.
+  claim if result.tried_every_order and full_score(job, result.blocks) is some(proposed) {
+    every order: List<Block> {
+      if is_permutation(order, job.blocks) and full_score(job, order) is some(other) {
+        not other.is_better(proposed, job.limits)
+      }
+    }
+  }
+
   var whole = Search(job, job.blocks, Set(), work)
   prove switching.applied(whole.best, whole.judge.switched) == job.blocks
   prove if full_score(job, job.blocks) is some(entered) { whole.score == entered }
   tried_every_order = whole.reorder()
   prove switching.applied(whole.best, whole.judge.switched) == whole.best
+  prove every order: List<Block> {
+    if tried_every_order
+        and is_permutation(order, job.blocks)
+        and full_score(job, order) is some(other) {
+      not other.is_better(whole.score, job.limits)
+    }
+  } by {
+    prove whole.withstands(order)
+    prove switching.applied(order, whole.judge.switched) == order
+  }
 
   // Switching cars inside a block is slow work for the crew, so it has to remove a fault.
   mixed = job.blocks.filter(switching.is_mixed).map(block => block.destination)

@@ -103,6 +103,58 @@ test "no order of the blocks beats the proposal, and any switching removes a fau
   expect if proposal.switched.is_empty() { rank == best } else { rank.0 < best.0 }
 }
 
+test "no order of six blocks beats the proposal" {
+  job = whole_blocks_only(random_job(u32(each(0..3)), 6))
+  expect every_order(job.blocks).map(order => plain_rank(job, order)).min()
+    == plain_rank(job, propose(job).blocks)
+}
+
+// Leaves one car in each block, so that there's nothing to switch.
+fn whole_blocks_only(job: Job) -> Job {
+  Job { ..job, blocks: job.blocks.map(each => block(each.destination, each.cars[..1])) }
+}
+
+test "every order is tried for eight blocks, and not for nine" {
+  count = each(8, 9)
+  job = hill_job(List.filled_by(count, at => block("D{at}", loads("L{at}-", 1))))
+  expect propose(job).tried_every_order == (count == 8)
+  expect not propose(job, work: 100_000).tried_every_order
+}
+
+test "with many blocks, neither one more move nor heaviest first beats the proposal" (seed: u32) {
+  job = whole_blocks_only(random_job(seed, 9 + Int(seed) % 3))
+  proposed = propose(job).blocks
+  rank = plain_rank(job, proposed)
+  expect rank <= plain_rank(job, job.blocks.sorted_by(each => -each.cars[0].weight.units))
+
+  for from, moving in proposed {
+    rest = proposed[..from] + proposed[from + 1..]
+    for to in 0..=rest.size {
+      expect rank <= plain_rank(job, rest[..to] + [moving] + rest[to..])
+    }
+  }
+}
+
+test "a switched block is heaviest first, and can't do without it" (seed: u32) {
+  job = random_job(seed, 1 + Int(seed) % 4)
+  proposal = propose(job)
+  for at, proposed in proposal.blocks {
+    entered = job.blocks.first_where(each => each.destination == proposed.destination)
+      else panic("it's lost")
+    expect (proposed != entered) == proposal.switched.has(proposed.destination)
+    if proposed == entered { continue }
+
+    expect proposed.cars == entered.cars.sorted_by(car => -car.weight.units)
+    undone = proposal.blocks[..at] + [entered] + proposal.blocks[at + 1..]
+    expect plain_rank(job, undone).0 > plain_rank(job, proposal.blocks).0
+  }
+}
+
+test "a block that was only switched for another's sake is put back with it" {
+  // D0 is needed while D3 is switched, but D3 isn't needed at all.
+  expect propose(random_job(2_346_667_727, 4)).switched == Set.of(["D1"])
+}
+
 test "the order is only changed for a better one, however early the work runs out" (
   seed: u32,
   work: u16,
