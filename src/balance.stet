@@ -21,6 +21,10 @@ pub fn Balance.is_stalled(self) -> Bool { @speed == 0 }
 
 // Returns the place that's this far back from the head of the train.
 pub fn Line.place_behind(self, head: Milepost, distance: Feet) -> Feet {
+  // Behind is toward the milepost that the train came from. A hundredth of a mile is 52.8 feet.
+  claim result.units
+    == head.units * 528 + if @run.to < @run.from { distance.units } else { -distance.units }
+
   track.place_of(head) - distance * @run.direction()
 }
 

@@ -3,11 +3,23 @@ import csv
 import unicode
 import ./balance { Balance, Line }
 import ./survey { Fault, Limits, Reading }
-import ./track { Feet, Milepost, Miles }
+import ./track { Feet, Milepost, Miles, Run }
 import ./train { Train }
+
+// Returns how far the head has gone past a milepost, in tenths of a foot.
+spec fn distance_behind(run: Run, head: Milepost, milepost: Miles) -> Int {
+  528 * if run.to < run.from { milepost.units - head.units } else { head.units - milepost.units }
+}
 
 // Returns the milepost beside the middle of a vehicle.
 pub fn milepost_of(line: Line, train: Train, head: Milepost, at: Size) -> Miles {
+  // It's within half of a hundredth of a mile, in either direction of travel.
+  claim (
+    distance_behind(line.run, head, result)
+      - train.vehicles[..at].sum(vehicle => vehicle.length.units)
+      - train.vehicles[at].length.units / 2
+  ).abs() <= 264
+
   behind =
     train.vehicles[..at].sum(vehicle => vehicle.length.units) + train.vehicles[at].length.units / 2
   track.nearest_milepost(line.place_behind(head, Feet.units(behind)))

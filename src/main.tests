@@ -41,6 +41,40 @@ test "`at` shows every coupler, and marks what's over a limit" with scenarios {
   })
 }
 
+// The same hill is downhill, and the cars are at higher mileposts than the head.
+const reversed = small.replace("run 0 to 2", "run 2 to 0")
+
+test "`at` places the cars behind the head on a run toward the lower mileposts" with scenarios {
+  with_file(reversed, () => {
+    expected = """
+      With its head at MP 1.00, the train holds 10.0 mph, with its locomotives braking with 12,955 lb.
+
+      Vehicle   Tons  At MP   Rear coupler  Sideways    L/V
+      L1       200.0   1.01  6,782 lb push    415 lb  0.003
+      E1        25.0   1.02  6,086 lb push    356 lb  0.015
+      G1       100.0   1.03  3,043 lb push    319 lb  0.004
+      G2       100.0   1.04           0 lb    160 lb  0.002
+
+      """
+    expect run_command("at in 1") == CommandResult { stdout: expected }
+  })
+}
+
+test "`plan` places the worst spots on a run toward the lower mileposts" with scenarios {
+  with_file(reversed, () => {
+    expected = """
+      AS ENTERED: PASSES
+        Holds 10.0 mph all the way
+        Worst coupler forces:
+          8,582 lb push  ahead of E1 at MP 1.47  head at MP 1.45  10.0 mph
+        Worst sideways forces:
+          L/V 0.017, 420 lb  on E1 at MP 1.09  head at MP 1.07  10.0 mph
+
+      """
+    expect run_command("plan in").stdout.contains(expected)
+  })
+}
+
 test "`at` reports a stall" with scenarios {
   with_file(small.replace("pull 90,000", "pull 15,000"), () => {
     expect run_command("at in 1").stdout.starts_with("With its head at MP 1.00, the train STALLS")

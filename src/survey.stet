@@ -45,6 +45,12 @@ pub fn Reading.new(head: Milepost, balance: Balance) -> Reading {
   claim result.head == head and result.speed == balance.speed
   claim every limits: Limits { result.passes(limits) == is_safe(balance, limits) }
 
+  // It has the greatest force and the greatest ratio, and says where in the train they are.
+  claim every force in balance.forces { force.abs() <= result.force.abs() }
+  claim every ratio in balance.ratios { ratio <= result.ratio }
+  claim result.force == 0 or balance.forces.get(result.force_at) == result.force
+  claim result.ratio == 0 or balance.ratios.get(result.ratio_at) == result.ratio
+
   var worst = Reading { head, speed: balance.speed, force: 0, force_at: 1, ratio: 0, ratio_at: 0 }
   for at, force in balance.forces {
     if force.abs() > worst.force.abs() { (worst.force, worst.force_at) = (force, at) }

@@ -1,3 +1,4 @@
+import random
 import ./samples { curve, empties, grade, line, loads, locomotive }
 import ./track
 
@@ -32,6 +33,26 @@ test "each stall is found, even one that lasts to the end of the run" {
   // It moves again when 14.5 cars, or 870 ft of its 1,270, are left on the hill.
   expect survey.spans(:stall) == [Span { first: 116, last: 207 }, Span { first: 316, last: 400 }]
   expect survey.spans(:coupler) == [] and not survey.passes()
+}
+
+test "the spots are readings from the run, and begin with its very worst" (seed: u32) {
+  var rng = random.new(seed)
+  posts = List.filled_by(7, at => track.Miles.units(at * 20))
+  grades = List.filled_by(6, at => grade(posts[at], posts[at + 1], track.Slope(rng.between(-2, 2))))
+  survey =
+    Survey(line(1.2, grades, []), Train([locomotive()], loads("C", rng.between(1, 8))), roomy)
+  spots = survey.worst_spots(3, reading => reading.force.abs())
+  expect spots.all(spot => survey.readings.has(spot))
+    and Set.of(spots.map(spot => spot.head.units)).size == spots.size
+  expect spots.map(spot => -spot.force.abs()).is_sorted()
+  expect spots[0].force.abs() == survey.readings.map(reading => reading.force.abs()).max()
+}
+
+test "a curve is a spot only if it's over a third as bad as the worst" {
+  bends = [curve(1, 1.2, 12), curve(2, 2.2, 5), curve(3, 3.2, 4)]
+  survey = Survey(line(4, [grade(0, 4, 1)], bends), Train([locomotive()], loads("C", 20)), roomy)
+  expect survey.worst_spots(9, reading => reading.ratio.units).map(spot => spot.head.to_int(:down))
+    == [1, 2]
 }
 
 test "each curve is one spot, and the worst comes first" {
