@@ -151,6 +151,88 @@ test "`plan` reports a stall with its mileposts, even when both limits hold" wit
   })
 }
 
+test "`plan` reports every stall and every hill, in the order that the train meets them"
+    with scenarios {
+  hills = """
+    run 4 to 0
+    top-speed 10 mph
+    coupler-strength 90,000 lb
+    sideways-limit 0.5
+    grade 0.5 to 1 -4 percent
+    grade 1.5 to 2 -2.3 percent
+    grade 3 to 3.5 -2 percent
+    locomotive L1 200 tons 70 ft 3000 hp pull 18,000 lb brake 40,000 lb
+    destination Harlan
+    cars 100 tons 60 ft G1 G2 G3 G4
+    """
+  with_file(hills, () => {
+    // 18,000 lb lifts two cars at 2%, one at 2.3% and none at 4%.
+    expected = """
+      AS ENTERED: FAILS
+        STALLS with its head from MP 3.46 to MP 2.99
+        STALLS with its head from MP 1.96 to MP 1.49
+        STALLS with its head from MP 0.98 to MP 0.47
+        Worst coupler forces:
+          21,138 lb pull  ahead of G1 at MP 0.50  head at MP 0.48  stalled
+          16,680 lb pull  ahead of G1 at MP 1.51  head at MP 1.49  stalled
+          16,077 lb pull  ahead of G1 at MP 3.01  head at MP 2.99  stalled
+        Worst sideways forces: none
+
+      PROPOSED: FAILS
+        Keep the order as entered. No order of the blocks is better.
+
+      SPLIT the proposed train into 2 cuts, as it fails whole with its head from MP 3.46 to MP 2.99
+        Cut 1: G1 through G2, 2 cars, 200.0 tons
+        Cut 2: G3 through G4, 2 cars, 200.0 tons
+
+      SPLIT the proposed train into 4 cuts, as it fails whole with its head from MP 1.96 to MP 1.49
+        Cut 1: G1, 1 car, 100.0 tons
+        Cut 2: G2, 1 car, 100.0 tons
+        Cut 3: G3, 1 car, 100.0 tons
+        Cut 4: G4, 1 car, 100.0 tons
+
+      NO SPLIT gets the proposed train through where it fails with its head from MP 0.98 to MP 0.47
+        The locomotives can't take even G1 by itself.
+
+      """
+    result = run_command("plan in")
+    expect result.exit_code == 1 and result.stdout.contains(expected)
+  })
+}
+
+test "`plan` gives the one milepost of a stall on a run that doesn't move" with scenarios {
+  with_file(
+    tolerant.replace("pull 90,000", "pull 15,000").replace("run 0 to 2", "run 1 to 1"),
+    () => {
+      expect run_command("plan in").stdout.contains("FAILS\n  STALLS with its head at MP 1.00\n")
+    },
+  )
+}
+
+test "`plan` says where a train first slows the most" with scenarios {
+  // 500 hp pulls 21,095 lb at 7.3 mph, and the drag is 21,018 lb once the whole train is on the
+  // curve.
+  with_file(tolerant.replace("3000 hp", "500 hp"), () => {
+    expect run_command("plan in").stdout
+      .contains("AS ENTERED: PASSES\n  Slows to 7.3 mph with its head at MP 0.95\n")
+  })
+}
+
+test "`plan` doesn't call an order the best when some weren't tried" with scenarios {
+  more = List.filled_by(8, at => "\ndestination D{at}\ncars 25 tons 60 ft X{at}").join("")
+  (text, words) = each(
+    (tolerant, "This is the best order that was found. There were too many to try them all."),
+    (
+      tolerant.replace("10 degrees", "0 degrees"),
+      "Keep the order as entered. None that was tried is better, but not all were tried.",
+    ),
+  )
+
+  with_file(text + more, () => {
+    expect run_command("plan in").stdout.contains("PROPOSED: PASSES\n  {words}\n")
+  })
+}
+
 test "`plan` exits with 0 for a train that passes" with scenarios {
   with_file(tolerant, () => {
     result = run_command("plan in")

@@ -23,6 +23,16 @@ pub fn lines(job: Job, plan: Plan) -> List<Text> {
     result.has(fault_line(plan.proposed, :stall, span))
   }
 
+  // Every hill has its advice, and a line for each cut.
+  claim every hill in plan.hills {
+    result.has(split_lines(plan.proposed, hill).0)
+      and every line in split_lines(plan.proposed, hill).1 { result.has(line) }
+  }
+
+  // Each order has its own verdict.
+  claim result.has(if plan.entered.passes() { "AS ENTERED: PASSES" } else { "AS ENTERED: FAILS" })
+  claim result.has(if plan.proposed.passes() { "PROPOSED: PASSES" } else { "PROPOSED: FAILS" })
+
   var report = heading(job, plan.entered)
   add_section(
     edit report,
@@ -34,7 +44,14 @@ pub fn lines(job: Job, plan: Plan) -> List<Text> {
   is_unchanged = plan.proposal.blocks == job.blocks
   add_section(edit report, title, if is_unchanged { [] } else { findings(job.line, plan.proposed) })
 
-  for hill in plan.hills {
+  spec before_hills = report
+  for at, hill in plan.hills {
+    invariant every line in before_hills { report.has(line) }
+    invariant every done in plan.hills[..at] {
+      report.has(split_lines(plan.proposed, done).0)
+        and every line in split_lines(plan.proposed, done).1 { report.has(line) }
+    }
+
     invariant every line in findings(job.line, plan.entered) { report.has(line) }
     invariant is_unchanged or every line in findings(job.line, plan.proposed) { report.has(line) }
 
@@ -48,6 +65,7 @@ pub fn lines(job: Job, plan: Plan) -> List<Text> {
 
 fn add_section(edit report: List<Text>, title: [Text], body: [Text]) {
   claim every line in old report { report.has(line) }
+  claim every line in title { report.has(line) }
   claim every line in body { report.has(line) }
 
   report.push("")
@@ -72,6 +90,12 @@ fn search_outcome(job: Job, plan: Plan) -> Str {
 
 // Returns a title, and the lines below it.
 fn split_lines(checked: Survey, hill: Hill) -> (Text, List<Text>) {
+  claim result.0.contains(mileposts(checked, hill.span))
+  claim if hill.remedy is :split(cuts) {
+    result.1.size == cuts.size
+      and every at, cut in cuts { result.1[at] == "  Cut {at + 1}: {cut_words(cut)}" }
+  }
+
   place = "with its head {mileposts(checked, hill.span)}"
   match hill.remedy {
     :split(cuts) => (
@@ -130,6 +154,9 @@ fn verdict(checked: Survey) -> Str {
 }
 
 fn mileposts(checked: Survey, span: Span) -> Text {
+  claim result.contains("MP {checked.readings[span.first].head}")
+  claim result.ends_with("MP {checked.readings[span.last].head}")
+
   (first, last) = (checked.readings[span.first].head, checked.readings[span.last].head)
   if first == last { "at MP {first}" } else { "from MP {first} to MP {last}" }
 }
@@ -141,6 +168,10 @@ table fault_words(fault: Fault) -> Str {
 }
 
 fn fault_line(checked: Survey, fault: Fault, span: Span) -> Text {
+  claim if fault == :stall {
+    result == "  STALLS with its head {mileposts(checked, span)}"
+  }
+
   "  {fault_words(fault)} with its head {mileposts(checked, span)}"
 }
 
