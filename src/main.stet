@@ -26,6 +26,10 @@ Order is cli.Cli
 type Failure = bad_input(Text) | lost_output(Text)
 
 fn load(file: cli.File) -> Job {
+  claim if succeeds {
+    any io.read_text(_, _) returned text { job.parse(text) == result }
+  }
+
   text = io.read_text(file.path()) catch e { fail Failure.bad_input(e.unquoted()) }
   job.parse(text) catch e {
     place = if e.line_number is some(number) { "{file}:{number}" } else { "{file}" }
@@ -58,6 +62,9 @@ fn show_csv(entered: Job, order: Order) {
 // Returns true if the proposed train passes.
 fn show_plan(entered: Job) -> Bool {
   claim if succeeds { result == Plan(entered).proposed.passes() }
+  claim if succeeds {
+    io.printed() == report.lines(entered, Plan(entered)).join("\n") + "\n"
+  }
 
   planned = Plan(entered)
   print(report.lines(entered, planned).join("\n") + "\n")
@@ -65,6 +72,13 @@ fn show_plan(entered: Job) -> Bool {
 }
 
 fn run(command: Command) -> u8 {
+  // `plan` exits with 0 exactly when the proposed train passes, and it plans the job that was read.
+  claim if succeeds and command is :plan(_) {
+    any load(_) returned entered {
+      result == if Plan(entered).proposed.passes() { 0 } else { 1 }
+    }
+  }
+
   match command {
     :plan(file) => if not show_plan(load(file)) { return 1 }
     :at(file, milepost, order) => show_position(load(file), milepost, order)

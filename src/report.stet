@@ -8,10 +8,25 @@ import ./search { Proposal }
 import ./spans { Span }
 import ./splits { Hill }
 import ./survey { Fault, Reading, Survey }
-import ./train { Tons, Train, Vehicle }
+import ./train { Block, Tons, Train, Vehicle, ids_of }
+import ./words { is_word }
 
 const spots_of_each_kind = 3
 const cars_in_a_row = 8
+
+// Reads the IDs back from the listing of a train, where they're the lines that are indented most.
+pub spec fn listed_ids(listing: [Text]) -> [List<u8>] {
+  listing.flat_map(line => ids_on(line.bytes))
+}
+
+spec fn ids_on(line: [u8]) -> List<List<u8>> {
+  if line.starts_with("     ") { line.word_list() } else { [] }
+}
+
+pub spec fn train_ids(job: Job, blocks: [Block]) -> [List<u8>] {
+  ids_of(job.locomotives.map(locomotive => locomotive.vehicle))
+    + blocks.flat_map(block => ids_of(block.cars))
+}
 
 pub fn lines(job: Job, plan: Plan) -> List<Text> {
   // Every stall has a line with its mileposts. An order that's unchanged isn't reported twice.
@@ -32,6 +47,14 @@ pub fn lines(job: Job, plan: Plan) -> List<Text> {
   // Each order has its own verdict.
   claim result.has(if plan.entered.passes() { "AS ENTERED: PASSES" } else { "AS ENTERED: FAILS" })
   claim result.has(if plan.proposed.passes() { "PROPOSED: PASSES" } else { "PROPOSED: FAILS" })
+
+  // It ends with the proposed train, whose IDs read back exactly, from front to rear.
+  claim if can_be_listed(job, plan.proposal) {
+    any at, title in result {
+      title == "PROPOSED TRAIN, from front to rear"
+        and listed_ids(result[at + 1..]) == train_ids(job, plan.proposal.blocks)
+    }
+  }
 
   var report = heading(job, plan.entered)
   add_section(
@@ -59,11 +82,15 @@ pub fn lines(job: Job, plan: Plan) -> List<Text> {
     add_section(edit report, [advice], cuts)
   }
 
+  spec title_at = report.size + 1
   add_section(edit report, ["PROPOSED TRAIN, from front to rear"], consist(job, plan.proposal))
+  prove report[title_at] == "PROPOSED TRAIN, from front to rear"
+  prove report[title_at + 1..] == consist(job, plan.proposal)
   report
 }
 
 fn add_section(edit report: List<Text>, title: [Text], body: [Text]) {
+  claim report == old report + [""] + title + body
   claim every line in old report { report.has(line) }
   claim every line in title { report.has(line) }
   claim every line in body { report.has(line) }
@@ -114,13 +141,32 @@ fn cut_words(cut: [Vehicle]) -> Text {
   "{ends}, {cars_and_tons(cut)}"
 }
 
+spec fn can_be_listed(job: Job, proposal: Proposal) -> Bool {
+  (every locomotive in job.locomotives { is_word(locomotive.vehicle.id) })
+    and every block in proposal.blocks {
+      every car in block.cars { is_word(car.id) }
+    }
+}
+
 fn consist(job: Job, proposal: Proposal) -> List<Text> {
+  claim if can_be_listed(job, proposal) { listed_ids(result) == train_ids(job, proposal.blocks) }
+
   var listed: List<Text> = ["  Locomotives"]
   listed += id_rows(job.locomotives.map(locomotive => locomotive.vehicle))
   for at, block in proposal.blocks {
+    invariant if can_be_listed(job, proposal) {
+      listed_ids(listed) == train_ids(job, proposal.blocks[..at])
+    }
+
     note = if proposal.switched.has(block.destination) { ", SWITCHED heaviest first" } else { "" }
+    spec before = listed_ids(listed)
     listed.push("  {at + 1}. {block.destination}: {cars_and_tons(block.cars)}{note}")
+    prove listed[listed.size - 1][2] != ' '
+    prove listed_ids(listed) == before
     listed += id_rows(block.cars)
+    prove if can_be_listed(job, proposal) { listed_ids(listed) == before + ids_of(block.cars) }
+    prove train_ids(job, proposal.blocks[..at + 1])
+      == train_ids(job, proposal.blocks[..at]) + ids_of(block.cars)
   }
 
   listed
@@ -132,7 +178,19 @@ fn cars_and_tons(cars: [Vehicle]) -> Text {
 }
 
 fn id_rows(vehicles: [Vehicle]) -> List<Text> {
-  vehicles.chunks(cars_in_a_row).map(row => "     {row.map(vehicle => vehicle.id).join(" ")}")
+  claim if every vehicle in vehicles { is_word(vehicle.id) } {
+    listed_ids(result) == ids_of(vehicles)
+  }
+
+  vehicles.chunks(cars_in_a_row).map(id_row)
+}
+
+fn id_row(row: [Vehicle]) -> Text {
+  claim if every vehicle in row { is_word(vehicle.id) } { listed_ids([result]) == ids_of(row) }
+
+  ids = row.map(vehicle => vehicle.id)
+  proof if every id in ids { is_word(id) } { words.joined("     ", ids_of(row)) }
+  "     {ids.join(" ")}"
 }
 
 fn heading(job: Job, entered: Survey) -> List<Text> {

@@ -17,6 +17,8 @@ pub data Block { destination: Text, cars: List<Vehicle> }
 
 pub fn cars_of(blocks: [Block]) -> List<Vehicle> { blocks.flat_map(block => block.cars) }
 
+pub spec fn ids_of(vehicles: [Vehicle]) -> [List<u8>] { vehicles.map(vehicle => vehicle.id.bytes) }
+
 // `pull` is the most that it can pull at any speed, and `brake` is its dynamic brake.
 pub data Engine { horsepower: Horsepower, pull: Rating, brake: BrakeRating }
 pub data Locomotive { vehicle: Vehicle, engine: Engine }
