@@ -45,13 +45,53 @@ type Draft {
   destinations: Set<Text> = Set(),
 }
 
+// A block's destination and its cars' IDs, as they're written.
+pub spec data Written { destination: List<u8>, ids: List<List<u8>> }
+
+pub spec fn as_written(block: Block) -> Written {
+  Written { destination: block.destination.bytes, ids: train.ids_of(block.cars) }
+}
+
+// Says what a file's blocks are. Each `cars` line adds to the last `destination` above it.
+pub spec fn blocks_in(lines: [Str]) -> List<Written> {
+  line = lines.last() else return []
+  all = line.bytes.word_list()
+  after_line(blocks_in(lines[..lines.size - 1]), all[..all.find("#") else all.size])
+}
+
+spec fn after_line(blocks: [Written], words: [List<u8>]) -> List<Written> {
+  if words.size > 1 and words[0] == "destination" {
+    return blocks + [Written { destination: words[1..].join(" "), ids: [] }]
+  }
+
+  if words.size > 5 and words[0] == "cars" and blocks.last() is some(open) {
+    return blocks[..blocks.size - 1] + [Written { ..open, ids: open.ids + words[5..] }]
+  }
+
+  blocks
+}
+
+spec fn Draft.written(self) -> List<Written> { @blocks.map(entry => as_written(entry.0)) }
+
 pub fn parse(text: Str) -> Job {
+  // Every car in the file is read, under its own destination and in order, and no other car is.
+  claim if succeeds {
+    result.blocks.map(as_written) == blocks_in(text.trim_prefix("\u{feff}").lines())
+  }
+
+  lines = text.trim_prefix("\u{feff}").lines()
   var draft = Draft {}
-  for index, line in text.trim_prefix("\u{feff}").lines() {
-    if line.trim().starts_with("#") { continue }
+  for index, line in lines {
+    invariant draft.written() == blocks_in(lines[..index])
+
     var words = line.words().list()
+    prove words.map(word => word.bytes) == line.bytes.word_list()
+    prove words.find("#") == line.bytes.word_list().find("#")
     if words.find("#") is some(comment) { words.truncate(comment) }
-    if words.is_empty() { continue }
+    prove blocks_in(lines[..index + 1])
+      == after_line(draft.written(), words.map(word => word.bytes))
+    if words.is_empty() or words[0].starts_with("#") { continue }
+    prove ([words[0]] + words[1..]) == words
     draft.add(words[0], words[1..], index + 1) catch e {
       fail Mistake { ..e, line_number: index + 1 }
     }
@@ -61,6 +101,10 @@ pub fn parse(text: Str) -> Job {
 }
 
 fn Draft.add(edit self, first_word: Str, rest: [Str], line_number: Int) {
+  claim if succeeds {
+    @written() == after_line((old self).written(), ([first_word] + rest).map(word => word.bytes))
+  }
+
   keyword = Keyword.all.first_where(each => each.word == first_word) else {
     known = Keyword.all.map(each => each.word).join(", ")
     fail Mistake { message: "a line can't begin with '{first_word}', only with {known}" }
@@ -102,7 +146,15 @@ fn Draft.add(edit self, first_word: Str, rest: [Str], line_number: Int) {
         fail Mistake { message: "these cars need a destination above them" }
       }
 
-      for id in rest[4..] {
+      for at, id in rest[4..] {
+        invariant @blocks.size == (old @blocks).size
+        invariant @blocks[..@blocks.size - 1] == (old @blocks)[..@blocks.size - 1]
+        invariant @blocks[@blocks.size - 1].0.destination
+          == (old @blocks)[@blocks.size - 1].0.destination
+        invariant train.ids_of(@blocks[@blocks.size - 1].0.cars)
+          == train.ids_of((old @blocks)[@blocks.size - 1].0.cars)
+            + rest[4..][..at].map(word => word.bytes)
+
         car = @new_vehicle(id, tons, feet)
         @blocks[@blocks.size - 1].0.cars.push(car)
       }
@@ -132,6 +184,8 @@ fn Draft.begin_block(edit self, destination: Str, line_number: Int) {
 }
 
 fn Draft.new_vehicle(edit self, id: Str, tons: Str, feet: Str) -> train.Vehicle {
+  claim if succeeds { result.id == id }
+
   // An ID needs a digit, or "PSLX 101" would quietly become two cars.
   is_plain = id.bytes.all(byte => byte.is_letter() or byte.is_digit() or byte == '-')
   if not is_plain or not id.bytes.any(byte => byte.is_digit()) {
@@ -147,6 +201,10 @@ fn Draft.new_vehicle(edit self, id: Str, tons: Str, feet: Str) -> train.Vehicle 
 }
 
 fn Draft.finish(self) -> Job {
+  claim if succeeds {
+    result.blocks == @blocks.map(entry => entry.0) and result.locomotives == @locomotives
+  }
+
   run = @run else fail missing(:run)
   top_speed = @top_speed else fail missing(:top_speed)
   coupler = @coupler_strength else fail missing(:coupler_strength)

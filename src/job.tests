@@ -84,3 +84,14 @@ test "a train has at most 10,000 vehicles" {
   expect refusal("cars 30 tons 60 ft {ids}") == "accepted"
   expect refusal("cars 30 tons 60 ft {ids} C1") == "a train can't have over 10,000 vehicles"
 }
+
+test "a comment hides cars, but only from a `#` that begins the line or stands alone" {
+  (line, ids) = each(
+    ("#cars 30 tons 60 ft B1", "A1 A2 A3"),
+    ("  # cars 30 tons 60 ft B1", "A1 A2 A3"),
+    ("\tcars 30 tons 60 ft B1 # B2 # B3", "A1 A2 A3 B1"),
+  )
+
+  expect parse("{sample}\n{line}").blocks[0].cars.map(car => car.id).join(" ") == ids
+  expect refusal("cars 30 tons 60 ft B1 #B2").ends_with("but found '#B2'")
+}
