@@ -4,6 +4,7 @@ import ./balance { Line, Ratio }
 import ./survey { Limits, SidewaysLimit }
 import ./track { Curve, CurveDegrees, Grade, GradePercent, Milepost, Miles, Run, Stretch, Track }
 import ./train { Block, BrakeRating, Engine, Horsepower, Length, Locomotive, Mph, Rating }
+import ./words { is_word }
 
 pub data Job {
   line: Line,
@@ -73,16 +74,52 @@ spec fn after_line(blocks: [Written], words: [List<u8>]) -> List<Written> {
 
 spec fn Draft.written(self) -> List<Written> { @blocks.map(entry => as_written(entry.0)) }
 
+// Says that each ID is one word, and so can be read back from a printed list.
+pub spec fn has_word_ids(locomotives: [Locomotive], blocks: [Block]) -> Bool {
+  (every locomotive in locomotives { is_word(locomotive.vehicle.id) }) and every block in blocks {
+    every car in block.cars { is_word(car.id) }
+  }
+}
+
+spec fn cars_named(blocks: [Block], id: Str) -> Int {
+  blocks.sum(block => block.cars.count(car => car.id == id))
+}
+
+spec fn Draft.block_list(self) -> List<Block> { @blocks.map(entry => entry.0) }
+
+// The two sets have all that's been read, so nothing has been read twice.
+spec fn Draft.has_no_repeats(self) -> Bool {
+  (every id: Text {
+    cars_named(@block_list(), id) <= Int(@ids.has(id.upper_ascii()))
+  })
+    and every name: Text {
+      @block_list().count(block => block.destination == name)
+        <= Int(@destinations.has(unicode.name_key(name)))
+    }
+}
+
 pub fn parse(text: Str) -> Job {
   // Every car in the file is read, under its own destination and in order, and no other car is.
   claim if succeeds {
     result.blocks.map(as_written) == blocks_in(text.trim_prefix("\u{feff}").lines())
   }
 
+  // No car and no destination is there twice.
+  claim if succeeds {
+    every id: Text { cars_named(result.blocks, id) <= 1 }
+  }
+
+  claim if succeeds {
+    every name: Text { result.blocks.count(block => block.destination == name) <= 1 }
+  }
+
+  claim if succeeds { has_word_ids(result.locomotives, result.blocks) }
+
   lines = text.trim_prefix("\u{feff}").lines()
   var draft = Draft {}
   for index, line in lines {
     invariant draft.written() == blocks_in(lines[..index])
+    invariant draft.has_no_repeats() and has_word_ids(draft.locomotives, draft.block_list())
 
     var words = line.words().list()
     prove words.map(word => word.bytes) == line.bytes.word_list()
@@ -103,6 +140,11 @@ pub fn parse(text: Str) -> Job {
 fn Draft.add(edit self, first_word: Str, rest: [Str], line_number: Int) {
   claim if succeeds {
     @written() == after_line((old self).written(), ([first_word] + rest).map(word => word.bytes))
+  }
+
+  claim if succeeds and (old self).has_no_repeats() { @has_no_repeats() }
+  claim if succeeds and has_word_ids(old @locomotives, (old self).block_list()) {
+    has_word_ids(@locomotives, @block_list())
   }
 
   keyword = Keyword.all.first_where(each => each.word == first_word) else {
@@ -147,6 +189,11 @@ fn Draft.add(edit self, first_word: Str, rest: [Str], line_number: Int) {
       }
 
       for at, id in rest[4..] {
+        invariant if (old self).has_no_repeats() { @has_no_repeats() }
+        invariant if has_word_ids(old @locomotives, (old self).block_list()) {
+          has_word_ids(@locomotives, @block_list())
+        }
+
         invariant @blocks.size == (old @blocks).size
         invariant @blocks[..@blocks.size - 1] == (old @blocks)[..@blocks.size - 1]
         invariant @blocks[@blocks.size - 1].0.destination
@@ -184,7 +231,11 @@ fn Draft.begin_block(edit self, destination: Str, line_number: Int) {
 }
 
 fn Draft.new_vehicle(edit self, id: Str, tons: Str, feet: Str) -> train.Vehicle {
-  claim if succeeds { result.id == id }
+  claim if succeeds {
+    result.id == id and is_word(id) and not (old @ids).has(id.upper_ascii())
+  }
+
+  claim if succeeds { @ids.has(id.upper_ascii()) and @ids.has_all(old @ids) }
 
   // An ID needs a digit, or "PSLX 101" would quietly become two cars.
   is_plain = id.bytes.all(byte => byte.is_letter() or byte.is_digit() or byte == '-')

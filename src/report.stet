@@ -1,13 +1,16 @@
 // Words the plan for the trainmaster.
+part every_car
+
 import unicode
 import ./balance { Line }
 import ./forces { milepost_of, pull_or_push }
-import ./job { Job }
+import ./job { Job, as_written, blocks_in, has_word_ids, parse }
 import ./plan { Plan }
 import ./search { Proposal }
 import ./spans { Span }
 import ./splits { Hill }
 import ./survey { Fault, Reading, Survey }
+import ./switching { is_rearranged }
 import ./train { Block, Tons, Train, Vehicle, ids_of }
 import ./words { is_word }
 
@@ -49,7 +52,7 @@ pub fn lines(job: Job, plan: Plan) -> List<Text> {
   claim result.has(if plan.proposed.passes() { "PROPOSED: PASSES" } else { "PROPOSED: FAILS" })
 
   // It ends with the proposed train, whose IDs read back exactly, from front to rear.
-  claim if can_be_listed(job, plan.proposal) {
+  claim if has_word_ids(job.locomotives, plan.proposal.blocks) {
     any at, title in result {
       title == "PROPOSED TRAIN, from front to rear"
         and listed_ids(result[at + 1..]) == train_ids(job, plan.proposal.blocks)
@@ -141,20 +144,15 @@ fn cut_words(cut: [Vehicle]) -> Text {
   "{ends}, {cars_and_tons(cut)}"
 }
 
-spec fn can_be_listed(job: Job, proposal: Proposal) -> Bool {
-  (every locomotive in job.locomotives { is_word(locomotive.vehicle.id) })
-    and every block in proposal.blocks {
-      every car in block.cars { is_word(car.id) }
-    }
-}
-
 fn consist(job: Job, proposal: Proposal) -> List<Text> {
-  claim if can_be_listed(job, proposal) { listed_ids(result) == train_ids(job, proposal.blocks) }
+  claim if has_word_ids(job.locomotives, proposal.blocks) {
+    listed_ids(result) == train_ids(job, proposal.blocks)
+  }
 
   var listed: List<Text> = ["  Locomotives"]
   listed += id_rows(job.locomotives.map(locomotive => locomotive.vehicle))
   for at, block in proposal.blocks {
-    invariant if can_be_listed(job, proposal) {
+    invariant if has_word_ids(job.locomotives, proposal.blocks) {
       listed_ids(listed) == train_ids(job, proposal.blocks[..at])
     }
 
@@ -164,7 +162,10 @@ fn consist(job: Job, proposal: Proposal) -> List<Text> {
     prove listed[listed.size - 1][2] != ' '
     prove listed_ids(listed) == before
     listed += id_rows(block.cars)
-    prove if can_be_listed(job, proposal) { listed_ids(listed) == before + ids_of(block.cars) }
+    prove if has_word_ids(job.locomotives, proposal.blocks) {
+      listed_ids(listed) == before + ids_of(block.cars)
+    }
+
     prove train_ids(job, proposal.blocks[..at + 1])
       == train_ids(job, proposal.blocks[..at]) + ids_of(block.cars)
   }
