@@ -305,9 +305,10 @@ fn read_stretch(low_word: Str, high_word: Str) -> Stretch {
 
 // Commas are only accepted between thousands, so that "1,5" isn't taken for 15.
 fn number<D: Decimal>(word: Str) -> D? {
-  plain = word.replace(",", "")
-  if word.has(',') and plain.to_int()?.with_commas() != word { return none }
-  D.read(plain)
+  (whole, places) = word.cut('.')
+  if places?.has(',') == true { return none }
+  if whole.has(',') and whole.replace(",", "").to_int()?.with_commas() != whole { return none }
+  D.read(word.replace(",", ""))
 }
 
 fn whole_number(word: Str) -> Int? { number<Whole>(word)?.units }

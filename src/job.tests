@@ -95,3 +95,38 @@ test "a comment hides cars, but only from a `#` that begins the line or stands a
   expect parse("{sample}\n{line}").blocks[0].cars.map(car => car.id).join(" ") == ids
   expect refusal("cars 30 tons 60 ft B1 #B2").ends_with("but found '#B2'")
 }
+
+// Returns true if the sample is still read with one of its numbers replaced.
+fn accepts(before: Str, pattern: Str, word: Str) -> Bool {
+  if not sample.contains(before) { panic("the sample has changed") }
+  mistake_in(sample.replace(before, pattern.replace("?", word))) is none
+}
+
+test "each number is read at both ends of its range, and refused beyond them or if it's too fine" {
+  (before, pattern, good, bad) = each(
+    ("run 2", "run ?", "0 10,000.00", "-0.01 10,000.01 1.005"),
+    ("25 mph", "? mph", "1 150.0", "0.9 150.1 25.05"),
+    ("250,000 lb", "? lb", "1 1,000,000", "0 1,000,001 1.5"),
+    ("limit 0.3", "limit ?", "0.001 2.000", "0 2.001 0.0015"),
+    ("-1.25 percent", "? percent", "-15.00 15.00", "-15.01 15.01 1.005"),
+    ("8.5 degrees", "? degrees", "0 60.00", "-0.01 60.01 1.005"),
+    ("143 tons", "? tons", "1 1,000.0", "0.9 1,000.1 1.05"),
+    ("58 ft", "? ft", "10 500.0", "9.9 500.1 10.05"),
+    ("3,000 hp", "? hp", "1 20,000", "0 20,001 1.5"),
+    ("pull 90000", "pull ?", "1 1,000,000", "0 1,000,001 1.5"),
+    ("brake 0", "brake ?", "0 1,000,000", "-1 1,000,001 1.5"),
+  )
+
+  expect good.words().filter(word => not accepts(before, pattern, word)) == []
+  expect bad.words().filter(word => accepts(before, pattern, word)) == []
+}
+
+test "a comma goes only between thousands" {
+  expect number<Miles>("1,234.5") == 1_234.5
+  expect number<Miles>(each("12,34.5", "1,234.5,0", "1234.5,0", ",234", "1,", "0,234", "1,234.5.0"))
+    is none
+}
+
+test "a train needs a destination" {
+  expect mistake_in(sample.cut_text("destination").0) == missing(:destination)
+}
