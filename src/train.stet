@@ -80,6 +80,15 @@ pub fn Train.can_hold(self, track_drag: Int, speed: Mph) -> Bool {
   @drag(track_drag, speed) <= @pull_at(speed)
 }
 
+// Drag grows with speed and pull falls. So a train that can't hold one speed can't hold any above
+// it.
+pub proof fn faster_is_harder(train: Train, track_drag: Int, slow: Mph, fast: Mph) {
+  require 0 < slow <= fast <= 150
+  claim if train.can_hold(track_drag, fast) { train.can_hold(track_drag, slow) }
+
+  prove every engine in train.engines { engine.pull_at(fast) <= engine.pull_at(slow) }
+}
+
 // Returns the highest speed that the locomotives can hold, or 0 if the train stalls.
 pub fn Train.steady_speed(self, track_drag: Int, top_speed: TopSpeed) -> Mph {
   claim 0 <= result <= top_speed
