@@ -1,0 +1,162 @@
+// These tests write a file, and check its plan by reading the printed lines, as a trainmaster
+// would.
+import random
+import ./balance { Ratio }
+import ./track { Miles }
+
+// Each car is the rest of its `cars` line, by its ID.
+data Case { settings: Text, cars: Map<Text, Text>, blocks: List<(Text, List<Text>)> }
+
+// Makes a short line with several hills, run in either direction, and limits that are easily
+// broken.
+fn random_case(seed: u32) -> Case {
+  var rng = random.new(seed)
+  var settings = """
+    run {if rng.below(2) == 0 { "0 to 1" } else { "1 to 0" }}
+    top-speed 15 mph
+    coupler-strength {rng.between(10_000, 60_000)} lb
+    sideways-limit {Ratio.units(rng.between(10, 90))}
+    locomotive L1 150 tons 70 ft 2000 hp pull {rng.between(15_000, 60_000)} lb brake 20,000 lb
+
+    """
+  for tenth in 0..10 {
+    stretch = "{Miles.units(tenth * 10)} to {Miles.units(tenth * 10 + 10)}"
+    if rng.below(2) == 0 {
+      settings.add("grade {stretch} {rng.between(-4, 4)} percent\n")
+    }
+
+    if rng.below(3) == 0 {
+      settings.add("curve {stretch} {rng.between(1, 12)} degrees\n")
+    }
+  }
+
+  var cars = Map<Text, Text>()
+  blocks = List.filled_by(rng.between(1, 3), at => {
+    // Some blocks need more than one row.
+    ids = List.filled_by(if rng.below(6) == 0 { 9 } else { rng.between(1, 3) }, n => "C{at}-{n}")
+    for id in ids {
+      cars[id] = "{rng.between(25, 143)} tons {rng.between(40, 90)} ft {id}"
+    }
+
+    ("Town {at}", ids)
+  })
+
+  Case { settings, cars, blocks }
+}
+
+fn Case.job(self, blocks: [(Text, List<Text>)]) -> Job {
+  listed = blocks.map(((name, ids)) => {
+    "destination {name}\n" + ids.map(id => "cars {@cars[id]}\n").join("")
+  })
+
+  parse(@settings + listed.join("")) catch e { panic("{e.message}") }
+}
+
+// Returns the lines of each section that begins with these words.
+fn sections(printed: [Text], start: Str) -> List<List<Text>> {
+  printed
+    .split_where(line => line.is_empty())
+    .filter(part => part[0].starts_with(start))
+    .map(part => copy part)
+}
+
+fn printed_blocks(printed: [Text]) -> List<(Text, List<Text>)> {
+  var blocks = List<(Text, List<Text>)>()
+  for line in sections(printed, "PROPOSED TRAIN")[0][3..] {
+    if line.starts_with("     ") {
+      for id in line.words() { blocks[blocks.size - 1].1.push(id) }
+    } else {
+      blocks.push((line.trim_prefix("  {blocks.size + 1}. ").cut(':').0, []))
+    }
+  }
+
+  blocks
+}
+
+// Returns the lowest and the highest milepost that a line names.
+fn named_stretch(line: Str) -> (Miles, Miles) {
+  posts = line.split_text("MP ").list()[1..].filter_map(rest => Miles.read(rest.cut(' ').0))
+  (min(posts[0], posts[posts.size - 1]), max(posts[0], posts[posts.size - 1]))
+}
+
+fn names_milepost(line: Str, head: Miles) -> Bool {
+  (low, high) = named_stretch(line)
+  low <= head <= high
+}
+
+fn is_safe_at(job: Job, head: track.Milepost) -> Bool {
+  solved = job.line.balance(job.train(job.blocks), head)
+  solved.speed > 0
+    and solved.forces.all(force => force.abs() <= job.limits.coupler)
+    and solved.ratios.all(ratio => ratio <= job.limits.sideways)
+}
+
+test "each car is printed once, under its own destination" (seed: u32) {
+  case = random_case(seed)
+  entered = case.job(case.blocks)
+  blocks = printed_blocks(lines(entered, Plan(entered)))
+  expect blocks.map(((name, ids)) => (name, ids.sorted())).sorted() == case.blocks
+}
+
+test "the printed verdicts, stalls and broken limits are true of the printed trains" (seed: u32) {
+  case = random_case(seed)
+  entered = case.job(case.blocks)
+  printed = lines(entered, Plan(entered))
+  proposed = printed_blocks(printed)
+  for (title, blocks) in [("AS ENTERED: ", case.blocks), ("PROPOSED: ", proposed)] {
+    order = case.job(blocks)
+    heads = order.line.run.positions()
+    verdict = if heads.all(head => is_safe_at(order, head)) { "PASSES" } else { "FAILS" }
+    expect sections(printed, title)[0][0] == title + verdict
+
+    // An order that's unchanged has its findings only under the first title.
+    found = sections(printed, if blocks == case.blocks { "AS ENTERED: " } else { title })[0]
+    for head in heads {
+      solved = order.line.balance(order.train(order.blocks), head)
+      here = found.filter(line => line.contains(" with its head ") and names_milepost(line, head))
+      expect here.any(line => line.starts_with("  STALLS")) == (solved.speed == 0)
+      if solved.forces.any(force => force.abs() > order.limits.coupler) {
+        expect here.any(line => line.starts_with("  OVER coupler strength"))
+      }
+
+      if solved.ratios.any(ratio => ratio > order.limits.sideways) {
+        expect here.any(line => line.starts_with("  OVER the sideways limit"))
+      }
+    }
+  }
+}
+
+test "every failure is on a printed hill, whose printed cuts take every car over it" (seed: u32) {
+  case = random_case(seed)
+  entered = case.job(case.blocks)
+  printed = lines(entered, Plan(entered))
+  proposed = case.job(printed_blocks(printed))
+  heads = proposed.line.run.positions()
+  hills = sections(printed, "SPLIT") + sections(printed, "NO SPLIT")
+  for head in heads.filter(each => not is_safe_at(proposed, each)) {
+    expect hills.count(hill => names_milepost(hill[0], head)) == 1
+  }
+
+  ids = printed_blocks(printed).flat_map(block => block.1)
+  for hill in sections(printed, "SPLIT") {
+    expect hill[0].contains("into {hill.size - 1} cuts")
+
+    // A cut's head goes from where the whole train's rear stood to just past the last failure.
+    (low, high) = named_stretch(hill[0])
+    back = Miles.units(1 + proposed.train(proposed.blocks).length().units / 528)
+    (from, to) = if heads[0] == 0 { (low - back, high + 0.01) } else { (low - 0.01, high + back) }
+
+    var taken = 0
+    for line in hill[1..] {
+      ends = line.cut(':').1?.cut(',').0.words().list() else panic("a cut has no cars")
+      last = ids.find(ends[ends.size - 1]) else panic("a cut has an unknown car")
+      expect ends[0] == ids[taken] and line.contains(", {last + 1 - taken} car")
+
+      cut = case.job([("Cut", ids[taken..=last])])
+      expect heads.filter(head => from <= head <= to and not is_safe_at(cut, head)) == []
+      taken = last + 1
+    }
+
+    expect taken == ids.size
+  }
+}
