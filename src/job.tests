@@ -130,3 +130,9 @@ test "a comma goes only between thousands" {
 test "a train needs a destination" {
   expect mistake_in(sample.cut_text("destination").0) == missing(:destination)
 }
+
+test "grades may come in any order, and an overlap is found however far apart they're written" {
+  expect refusal("grade 0 to 0.5 1 percent") == "accepted"
+  expect mistake_in("{sample}\ngrade 5 to 6 1 percent\ngrade 1.5 to 3 1 percent")
+    == Mistake { message: "this grade overlaps the one on line 7", line_number: 14 }
+}

@@ -81,6 +81,13 @@ test "`at` reports a stall" with scenarios {
   })
 }
 
+test "`at` takes both ends of the run, and nothing beyond them" with scenarios {
+  with_file(small.replace("run 0 to 2", each("run 1 to 2", "run 2 to 1")), () => {
+    codes = ["0.99", "1", "2", "2.01"].map(milepost => run_command("at in {milepost}").exit_code)
+    expect codes == [2, 0, 0, 2]
+  })
+}
+
 fn refused(message: Str) -> CommandResult {
   CommandResult { exit_code: 2, stderr: "couplers: {message}\n" }
 }
@@ -263,6 +270,14 @@ test "`plan` marks a block whose cars have to be switched" with scenarios {
   })
 }
 
+test "`plan` doesn't mark a block that's left as it was" with scenarios {
+  mixed = small.replace("9,000 lb", "90,000 lb").replace("destination Harlan", "")
+  with_file("{mixed}\ndestination Coulee\ncars 25 tons 60 ft E2", () => {
+    expect run_command("plan in").stdout
+      .ends_with("SWITCHED heaviest first\n     G1 G2 E1\n  2. Coulee: 1 car, 25.0 tons\n     E2\n")
+  })
+}
+
 test "`plan` says when no split would help" with scenarios {
   with_file(tolerant.replace("pull 90,000", "pull 10,000"), () => {
     result = run_command("plan in")
@@ -283,6 +298,16 @@ test "`csv` has a row for each position, in the order of the run" with scenarios
     // Going the other way, the hill is downhill.
     write_file("in", small.replace("run 0 to 2", "run 1.3 to 0"))
     expect run_command("csv in").stdout.lines()[1] == "1.30,10.0,,0.000,-8582,-7686,-3843"
+  })
+}
+
+test "`csv` marks every position of a stall" with scenarios {
+  with_file(tolerant.replace("pull 90,000", "pull 15,000"), () => {
+    stalls = run_command("csv in").stdout
+      .lines()
+      .filter(row => row.contains(",0.0,stall,"))
+      .map(row => row.first_bytes(4).to_float())
+    expect stalls.size == 96 and stalls[0] == 0.55 and stalls[95] == 1.5
   })
 }
 

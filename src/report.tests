@@ -1,8 +1,8 @@
 // These tests write a file, and check its plan by reading the printed lines, as a trainmaster
 // would.
 import random
-import ./balance { Ratio }
-import ./track { Miles }
+import ./balance { Balance, Ratio }
+import ./track { Milepost, Miles }
 
 // Each car is the rest of its `cars` line, by its ID.
 data Case { settings: Text, cars: Map<Text, Text>, blocks: List<(Text, List<Text>)> }
@@ -84,7 +84,7 @@ fn names_milepost(line: Str, head: Miles) -> Bool {
   low <= head <= high
 }
 
-fn is_safe_at(job: Job, head: track.Milepost) -> Bool {
+fn is_safe_at(job: Job, head: Milepost) -> Bool {
   solved = job.line.balance(job.train(job.blocks), head)
   solved.speed > 0
     and solved.forces.all(force => force.abs() <= job.limits.coupler)
@@ -159,4 +159,93 @@ test "every failure is on a printed hill, whose printed cuts take every car over
 
     expect taken == ids.size
   }
+}
+
+// Groups the heads at which something is so, where there's at most a train's length between them.
+fn stretches(job: Job, is_so: fn(Milepost) -> Bool) -> List<List<Milepost>> {
+  length = job.train(job.blocks).length().units
+  var groups = List<List<Milepost>>()
+  for head in job.line.run.positions().filter(is_so) {
+    if groups.last()?.last() is some(before)
+        and ((head.units - before.units).abs() - 2) * 528 < length {
+      groups[groups.size - 1].push(head)
+    } else {
+      groups.push([head])
+    }
+  }
+
+  groups
+}
+
+fn head_words(heads: [Milepost]) -> Text {
+  if heads.size == 1 { return "with its head at MP {heads[0]}" }
+  "with its head from MP {heads[0]} to MP {heads[heads.size - 1]}"
+}
+
+fn solved_at(job: Job, head: Milepost) -> Balance { job.line.balance(job.train(job.blocks), head) }
+
+test "failures share a line or a hill just when they're within a train's length" (seed: u32) {
+  case = random_case(seed)
+  entered = case.job(case.blocks)
+  printed = lines(entered, Plan(entered))
+  couplers = stretches(
+    entered,
+    head => solved_at(entered, head).forces.any(force => force.abs() > entered.limits.coupler),
+  )
+  sideways = stretches(
+    entered,
+    head => solved_at(entered, head).ratios.any(ratio => ratio > entered.limits.sideways),
+  )
+  expect sections(printed, "AS ENTERED")[0].filter(line => line.starts_with("  OVER"))
+    == couplers.map(heads => "  OVER coupler strength {head_words(heads)}")
+      + sideways.map(heads => "  OVER the sideways limit {head_words(heads)}")
+
+  proposed = case.job(printed_blocks(printed))
+  advice = printed.filter(line => line.contains("SPLIT"))
+  hills = stretches(proposed, head => not is_safe_at(proposed, head))
+  expect advice.size == hills.size
+  for at, heads in hills { expect advice[at].ends_with(head_words(heads)) }
+}
+
+// Returns the head's position at each of the three worst spots, and which of `values` is worst
+// there.
+fn plain_spots(job: Job, values: fn(Balance) -> List<Int>) -> List<(Milepost, Size)> {
+  worst =
+    Map.of(job.line.run.positions(), head => (head, values(solved_at(job, head)).max() else 0))
+  peak = worst.values().max() else 0
+  stretches(job, head => 3 * worst[head] > peak)
+    .map(heads => heads.sorted_by(head => -worst[head])[0])
+    .sorted_by(head => -worst[head])
+    .first_items(3)
+    .map(head => (head, values(solved_at(job, head)).find(worst[head]) else panic("it's there")))
+}
+
+// Words where a vehicle is, by walking back from the head in floats.
+fn place_words(job: Job, head: Milepost, at: Size) -> Text {
+  vehicles = job.train(job.blocks).vehicles
+  feet = vehicles[..at].map(vehicle => F64(vehicle.length)).sum() + F64(vehicles[at].length) / 2.0
+  middle = F64(head) + (if job.line.run.from == 0 { -feet } else { feet }) / 5280.0
+  post = Miles.units((middle * 100.0 + 0.500_001).floor().to_int() else panic("it's small"))
+  speed = solved_at(job, head).speed
+  "{vehicles[at].id} at MP {post} head at MP {head} {if speed == 0 { "stalled" } else { "{speed} mph" }}"
+}
+
+test "the worst spots name the right force, the right car and the right milepost" (seed: u32) {
+  case = random_case(seed)
+  entered = case.job(case.blocks)
+  pulls = plain_spots(entered, solved => solved.forces.map(force => force.abs()))
+    .map(((head, at)) => {
+      "{pull_or_push(solved_at(entered, head).forces[at])} ahead of {place_words(entered, head, at)}"
+    })
+
+  curves = plain_spots(entered, solved => solved.ratios.map(ratio => ratio.units))
+    .map(((head, at)) => {
+      solved = solved_at(entered, head)
+      pounds = solved.sideways_force(at).with_commas()
+      "L/V {solved.ratios[at]}, {pounds} lb on {place_words(entered, head, at)}"
+    })
+
+  rows = sections(lines(entered, Plan(entered)), "AS ENTERED")[0]
+    .filter(line => line.starts_with("    "))
+  expect rows.map(row => row.words().list().join(" ")) == pulls + curves
 }

@@ -187,3 +187,11 @@ test "a coupler's force decides only when it's over the strength" {
   expect names(propose(Job { ..job, line: crest, limits: Limits { ..job.limits, coupler } }).blocks)
     == order
 }
+
+test "an empty in the middle of a block of loads is switched too" {
+  job = hill_job([block("A", loads("A", 1) + empties("E", 1) + loads("B", 16))])
+  expect propose(job).blocks == [block("A", loads("A", 1) + loads("B", 16) + empties("E", 1))]
+}
+
+// A block is heavy for its cars' weight, and not for their number.
+expect average_tons(block("A", loads("A", 1) + empties("E", 3))) == 43.75
