@@ -10,6 +10,9 @@
 - **Does the order of set-outs matter?** The spec gives destinations no mileposts, so the whole train
   runs the whole line, and any order of blocks is allowed.
 - **Can an order that stalls pass?** It's taken that it can't, even if both limits hold.
+- **How hard should it look for a split?** It gives up at a car that can't get over by itself. On a
+  string of short humps, that car may get over with others pushing behind it. Trying every split would
+  be slow on a long train, so the plan only says that none was found.
 
 ## What must always hold
 1. Every car I entered is in the proposed train exactly once.
@@ -30,7 +33,7 @@
   and then moves one block at a time. A search stops after a fixed amount of work, which only a huge
   train or line reaches. The plan says when orders were left untried.
 - Inside a block, the only other order that's tried is heaviest first. It's proposed only if it removes
-  a kind of fault, and is then undone in each block that can do without it.
+  a kind of fault, and is then undone in each block that can do without it, until none can.
 - A split is worked out wherever the proposed train fails, whether it stalls or breaks a limit.
   Failures within a train's length of each other are one hill.
 - Cuts keep the proposed order and may divide a block. They're of about equal weight if those pass, and
@@ -44,6 +47,7 @@
   grades or two curves overlap, or if a destination has no cars. No setting has a default.
 - An ID has letters, digits and hyphens, with at least one digit. A comment begins with `#` at the start
   of a line, or with `#` as a word by itself.
+- A number may have commas, but only between thousands.
 - Numbers are refused, and never rounded, outside these ranges and places: mileposts 0 to 10,000.00,
   grades within 15.00%, curves to 60.00 degrees, 1 to 1,000.0 tons, 10 to 500.0 ft, 1 to 150.0 mph,
   20,000 hp, 1,000,000 lb, and L/V 2.000. A train has at most 10,000 vehicles.

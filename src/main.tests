@@ -198,7 +198,7 @@ test "`plan` reports every stall and every hill, in the order that the train mee
         Cut 3: G3, 1 car, 100.0 tons
         Cut 4: G4, 1 car, 100.0 tons
 
-      NO SPLIT gets the proposed train through where it fails with its head from MP 0.98 to MP 0.47
+      NO SPLIT was found to get the proposed train through where it fails with its head from MP 0.98 to MP 0.47
         The locomotives can't take even G1 by itself.
 
       """
@@ -281,7 +281,8 @@ test "`plan` doesn't mark a block that's left as it was" with scenarios {
 test "`plan` says when no split would help" with scenarios {
   with_file(tolerant.replace("pull 90,000", "pull 10,000"), () => {
     result = run_command("plan in")
-    expect result.exit_code == 1 and result.stdout.contains("\nNO SPLIT gets the proposed train")
+    expect result.exit_code == 1
+      and result.stdout.contains("\nNO SPLIT was found to get the proposed train")
     expect result.stdout.contains("The locomotives can't take even G1 by itself.")
   })
 }

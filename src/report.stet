@@ -133,7 +133,7 @@ fn split_lines(checked: Survey, hill: Hill) -> (Text, List<Text>) {
       List.filled_by(cuts.size, at => "  Cut {at + 1}: {cut_words(cuts[at])}"),
     )
     :stuck(car) => (
-      "NO SPLIT gets the proposed train through where it fails {place}",
+      "NO SPLIT was found to get the proposed train through where it fails {place}",
       ["  The locomotives can't take even {car.id} by itself."],
     )
   }

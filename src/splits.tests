@@ -1,7 +1,7 @@
 import ./samples { curve, empties, grade, line, loads, locomotive }
 import ./survey { Limits }
-import ./track { Curve, Grade }
-import ./train { Block }
+import ./track { Curve, Grade, Miles, Slope }
+import ./train { Block, Engine, Locomotive, Tons }
 
 const roomy = Limits { coupler: 1_000_000, sideways: 2 }
 
@@ -90,4 +90,30 @@ test "cuts are checked from a train's length before the hill to just past it, wi
 
   expect positions_for_cuts(checked, span).map(head => head.units)
     == List.filled_by(to - from + 1, at => from + at)
+}
+
+// This is why the plan says only that no split was found. NOTES.md has it as an open question.
+test "a car that's stuck by itself may get over a hump with others pushing behind it" {
+  percents = [-3, -2, -2, 1, -4, 3, 0, -4, 4, -3]
+  humps = List.filled_by(10, at => {
+    grade(Miles.units(3 * at), Miles.units(3 * at + 3), Slope(percents[at]))
+  })
+
+  tons = [110, 37, 53, 77, 94, 36, 59, 84]
+  cars = List.filled_by(8, at => Vehicle { id: "C{at}", weight: Tons(tons[at]), length: 60 })
+  job = Job {
+    line: line(0.5, humps, [curve(0.1, 0.2, 8)]),
+    limits: roomy,
+    locomotives: [
+      Locomotive { ..locomotive(), engine: Engine { ..locomotive().engine, pull: 17_532 } },
+    ],
+    blocks: [Block { destination: "A", cars }],
+  }
+
+  checked = Survey(job.line, job.train(job.blocks), job.limits)
+  found = hills(job, checked)
+  expect found.map(hill => hill.remedy) == [:stuck(cars[0])]
+
+  positions = positions_for_cuts(checked, found[0].span)
+  expect gets_over(job, cars[..4], positions) and gets_over(job, cars[4..], positions)
 }
