@@ -122,6 +122,7 @@ fn remedy(job: Job, cars: [Vehicle], positions: [Milepost]) -> Remedy {
   var longest = List<Cut>(), taken = 0
   while taken < cars.size {
     size = longest_cut(job, cars[taken..], positions)
+    prove cars[taken..][..1] == [cars[taken]]  // A cut of one car is that car by itself.
     if size == 0 { return :stuck(cars[taken]) }
     longest.push(cars[taken..taken + size])
     taken += size
@@ -136,6 +137,7 @@ fn remedy(job: Job, cars: [Vehicle], positions: [Milepost]) -> Remedy {
 fn longest_cut(job: Job, cars: [Vehicle], positions: [Milepost]) -> Size {
   claim result <= cars.size
   claim result == 0 or gets_over(job, cars[..result], positions)
+  claim result == cars.size or gets_over(job, cars[..result + 1], positions) returns _
   claim result == cars.size or not gets_over(job, cars[..result + 1], positions)
 
   var enough = 0, too_many = cars.size + 1
