@@ -29,6 +29,7 @@ pub fn Plan.new(job: Job) -> Plan {
     or Score.of_run(result.proposed.readings)
       .is_better(Score.of_run(result.entered.readings), job.limits)
   claim if result.entered.passes() { result.proposed.passes() } by {
+    // A pass is a score with no faults, and a better score has no more of them.
     score.no_faults_is_a_pass(Score.of_run(result.entered.readings), result.entered)
     score.no_faults_is_a_pass(Score.of_run(result.proposed.readings), result.proposed)
   }

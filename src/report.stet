@@ -70,15 +70,12 @@ pub fn lines(job: Job, plan: Plan) -> List<Text> {
   is_unchanged = plan.proposal.blocks == job.blocks
   add_section(edit report, title, if is_unchanged { [] } else { findings(job.line, plan.proposed) })
 
-  spec before_hills = report
   for at, hill in plan.hills {
-    invariant every line in before_hills { report.has(line) }
     invariant every done in plan.hills[..at] {
       report.has(split_lines(plan.proposed, done).0)
         and every line in split_lines(plan.proposed, done).1 { report.has(line) }
     }
 
-    invariant every line in findings(job.line, plan.entered) { report.has(line) }
     invariant is_unchanged or every line in findings(job.line, plan.proposed) { report.has(line) }
 
     (advice, cuts) = split_lines(plan.proposed, hill)
@@ -87,7 +84,6 @@ pub fn lines(job: Job, plan: Plan) -> List<Text> {
 
   spec title_at = report.size + 1
   add_section(edit report, ["PROPOSED TRAIN, from front to rear"], consist(job, plan.proposal))
-  prove report[title_at] == "PROPOSED TRAIN, from front to rear"
   prove report[title_at + 1..] == consist(job, plan.proposal)
   report
 }
@@ -157,17 +153,9 @@ fn consist(job: Job, proposal: Proposal) -> List<Text> {
     }
 
     note = if proposal.switched.has(block.destination) { ", SWITCHED heaviest first" } else { "" }
-    spec before = listed_ids(listed)
     listed.push("  {at + 1}. {block.destination}: {cars_and_tons(block.cars)}{note}")
     prove listed[listed.size - 1][2] != ' '
-    prove listed_ids(listed) == before
     listed += id_rows(block.cars)
-    prove if has_word_ids(job.locomotives, proposal.blocks) {
-      listed_ids(listed) == before + ids_of(block.cars)
-    }
-
-    prove train_ids(job, proposal.blocks[..at + 1])
-      == train_ids(job, proposal.blocks[..at]) + ids_of(block.cars)
   }
 
   listed

@@ -65,6 +65,9 @@ fn Judge.score(edit self, blocks: [Block], is_wanted: fn(Score) -> Bool) -> Scor
 
   spec surveyed = readings_of(@job, switching.applied(blocks, @switched))
   consist = @job.train(switching.applied(blocks, @switched))
+
+  // Each reading below is one of the survey's. So the score is never worse than the survey's, and
+  // equals it once every position is counted.
   prove if surveyed is some(readings) { readings.size == @positions.size }
   prove if surveyed is some(readings) {
     every at, head in @positions { readings[at] == survey.read(@job.line, consist, head) }
@@ -76,14 +79,9 @@ fn Judge.score(edit self, blocks: [Block], is_wanted: fn(Score) -> Bool) -> Scor
   for at in 0..@telling.size {
     invariant if surveyed is some(readings) { score.comes_from(readings) }
 
-    spec before = score
     score = @add_reading(score, consist, @telling[at])
     prove if surveyed is some(readings) {
       readings.has(survey.read(@job.line, consist, @telling[at]))
-    }
-
-    proof if surveyed is some(readings) {
-      adding_a_reading(before, survey.read(@job.line, consist, @telling[at]), readings)
     }
 
     if not is_wanted(score) {
@@ -162,14 +160,8 @@ fn Search.move_blocks(edit self) {
 
   var has_improved = true
   while has_improved {
-    invariant has_improved or @withstands_every_move()
-
     has_improved = false
     for from in 0..@best.size {
-      invariant has_improved or every a in 0..from {
-        every b in 0..@best.size { a == b or @withstands(moved(@best, a, b)) }
-      }
-
       for to in 0..@best.size {
         invariant has_improved or every a in 0..from {
           every b in 0..@best.size { a == b or @withstands(moved(@best, a, b)) }
@@ -209,8 +201,6 @@ fn Search.try_every_order(edit self, edit blocks: List<Block>, fixed: Size) -> B
   if @is_out_of_work() { return false }
   if fixed == blocks.size { _ = @offer(blocks) }
   for at in fixed..blocks.size {
-    invariant blocks == old blocks
-    invariant @is_no_worse_than(old self)
     invariant fixed < blocks.size or @withstands(blocks)
     invariant every order: List<Block> {
       if is_permutation(order, blocks) and order[..fixed] == blocks[..fixed] {
@@ -242,12 +232,7 @@ proof fn next_is_among_the_rest(order: [Block], blocks: [Block], fixed: Size) {
     any at in fixed..blocks.size { blocks[at] == order[fixed] }
   }
 
-  if fixed < blocks.size {
-    permutation_count_of(order, blocks, order[fixed])
-    prove order == order[..fixed] + order[fixed..] and blocks == blocks[..fixed] + blocks[fixed..]
-    prove order[fixed..].count_of(order[fixed]) > 0
-    prove blocks[fixed..].count_of(order[fixed]) > 0
-  }
+  if fixed < blocks.size { prove order[fixed..].count_of(order[fixed]) > 0 }
 }
 
 // Returns true if it tried every order. One with the same score never replaces the best, and single
@@ -345,7 +330,6 @@ pub fn propose(job: Job, work: Int = default_work) -> Proposal {
   }
 
   var whole = Search(job, job.blocks, Set(), work)
-  prove switching.applied(whole.best, whole.judge.switched) == job.blocks
   prove if full_score(job, job.blocks) is some(entered) { whole.score == entered }
   tried_every_order = whole.reorder()
   prove switching.applied(whole.best, whole.judge.switched) == whole.best

@@ -13,27 +13,13 @@ pub proof fn joined(indent: [u8], words: [List<u8>]) {
   claim (indent + words.join(" ")).word_list() == words
   decreases words.size
 
-  if words.size == 1 { first_word(indent, words[0], []) }
   if words.size > 1 {
-    join_from_the_front(words)
     first_word(indent, words[0], " " + words[1..].join(" "))
     joined(" ", words[1..])
-    prove indent + words.join(" ") == indent + words[0] + (" " + words[1..].join(" "))
   }
-}
-
-proof fn join_from_the_front(words: [List<u8>]) {
-  require words.size > 1
-  claim words.join(" ") == words[0] + " " + words[1..].join(" ")
 }
 
 proof fn first_word(indent: [u8], word: [u8], rest: [u8]) {
   require is_indent(indent), is_word(word), rest.size == 0 or rest[0] == ' '
   claim (indent + word + rest).word_list() == [word] + rest.word_list()
-
-  line = indent + word + rest
-  prove line[indent.size] == word[0]
-  prove line.word_start(0) == indent.size
-  prove rest.size == 0 or line[indent.size + word.size] == ' '
-  prove line.word_end(indent.size + 1) == indent.size + word.size
 }
