@@ -10,6 +10,8 @@
 - **Does the order of set-outs matter?** The spec gives destinations no mileposts, so the whole train
   runs the whole line, and any order of blocks is allowed.
 - **Can an order that stalls pass?** It's taken that it can't, even if both limits hold.
+- **Is one kind of fault worse than another?** It's taken that it isn't. So if no order passes, the
+  proposal may trade a broken sideways limit for a stall or an overloaded coupler.
 - **How hard should it look for a split?** It gives up at a car that can't get over by itself. On a
   string of short humps, that car may get over with others pushing behind it. Trying every split would
   be slow on a long train, so the plan only says that none was found.

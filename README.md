@@ -50,24 +50,41 @@ force and the extra angle between a long car and a short one, so leave room for 
 
 ## What's proved
 
-- The proposed train has every car that was read exactly once. Each destination's cars are together.
-- An order passes exactly when, at every hundredth of a mile, it's moving, every coupler is within
-  its strength, and every vehicle is within the sideways limit. Nothing is said about the track
+These hold for every run that finishes. They take the model's formulas as they're coded.
+
+- **Every car.** The train that `plan` prints has each ID from the file's `cars` lines exactly once,
+  and each destination's cars are together. The proof goes from the file's text to the printed IDs. It
+  doesn't cover the headings above those IDs, or the weights and lengths that are read.
+- **Passing.** An order passes exactly when, at every hundredth of a mile, it's moving, every coupler
+  is within its strength, and every vehicle is within the sideways limit. The plan prints that verdict
+  for both orders, and exits with 0 only if the proposed one passes. Nothing is said about the track
   between those positions.
-- Every position where the entered or the proposed train stalls is in a stall that has its own line
-  in the plan. The wording of that line, with its mileposts, is only tested.
-- No force is left over at either end of the train. The locomotives can hold the speed that's given, and
-  couldn't hold 0.1 mph more, unless it's the top speed.
-- Every position where the proposed train fails is in one of the plan's hills. A split has each car in
-  one cut, and each cut passes at every position at which it's checked.
+- **Stalls.** Every position where the entered or the proposed train stalls is in a stall that has a
+  line in the plan, and that line names its first and its last milepost.
+- **Balance.** No force is left over at either end of the train. The locomotives can hold the speed
+  that's given, and no higher one up to the top speed.
+- **The proposal.** With any number of blocks, the order is only changed for one that's better by the
+  ranking in NOTES.md. So a train that passes as entered also passes as proposed. When the search says
+  that it tried every order of the blocks, none of them is better.
+- **Splits.** Every position where the proposed train fails is in a hill, and each hill begins and ends
+  with a failure. The plan has a line for every hill and every cut. A split has each car in one cut.
+  Each cut passes at every position of the run from a train's length before the hill to just past it.
+  It only gives up on a hill over a car that fails there by itself, which doesn't prove that no split
+  exists.
+- **Where a force is.** The greatest force and L/V are found at each position, with the vehicle that
+  they're on. A vehicle's milepost is the one nearest to its middle, in either direction of travel.
 
 ## What's only tested
 
 - That the drags and each coupler's force follow the model above. They're compared with cases worked
   by hand, and with a separate floating-point model on generated trains.
-- That the proposal is no worse than the order entered, and is the best when the plan says so. It's
-  compared with trying every order of up to four blocks.
-- Reading the file, choosing the worst spots, choosing the positions at which cuts are checked, the
-  exit codes, and all the printed text.
+- The file's numbers, settings, grades and curves, and the messages for its mistakes.
+- With more than eight blocks, that no single move beats the proposal. The search's loop is proved to
+  go on until then, unless its work runs out, but that proof isn't carried on to the plan.
+- That cars are switched inside a block only where that removes a fault, and that cuts are even.
+- Choosing the worst spots and wording their rows, the lines for broken limits, grouping failures into
+  hills, and the cars that a cut's line names. Generated plans are read back from their text, and
+  compared with a plain model.
+- The rest of the plan's wording, all that `at` and `csv` print, and exit codes 2 and 3.
 
-Overflow and indexes are checked as the program runs.
+Overflow, indexes and the ranges of numbers are checked as the program runs.
