@@ -1,6 +1,7 @@
+import ./balance { Line }
 import ./samples { curve, empties, grade, line, loads, locomotive }
 import ./survey { Limits }
-import ./track { Curve, Grade, Miles, Slope }
+import ./track { Curve, Grade, Miles, Run, Slope }
 import ./train { Block, Engine, Locomotive, Tons }
 
 const roomy = Limits { coupler: 1_000_000, sideways: 2 }
@@ -77,6 +78,22 @@ test "the cuts have to climb out of a dip that the whole train's head has alread
 
   // 90,000 lb lifts about 560 tons at 8%, which is the locomotive and three loads.
   expect cut_sizes(found[0]) == List.filled(10, 3)
+}
+
+test "a cut that stands behind the run's first milepost has to climb from there" {
+  // The head starts 792 ft past the top of a 3% hill, so the last 18 loads are still on it.
+  (hill, run) =
+    each((grade(1, 2, 3), Run { from: 2.15, to: 4 }), (grade(2, 3, -3), Run { from: 1.85, to: 0 }))
+
+  job = Job {
+    line: Line { ..line(4, [hill], []), run },
+    limits: roomy,
+    locomotives: [locomotive()],
+    blocks: [Block { destination: "A", cars: loads("C", 30) }],
+  }
+
+  // Halves won't do, as the second would have 15 loads on the hill.
+  expect hills(job, Survey(job.line, job.train(job.blocks), roomy)).map(cut_sizes) == [[26, 4]]
 }
 
 test "cuts are checked from a train's length before the hill to just past it, within the run" {
