@@ -3,13 +3,8 @@ import csv
 import unicode
 import ./balance { Balance, Line }
 import ./survey { Fault, Limits, Reading }
-import ./track { Feet, Milepost, Miles, Run }
+import ./track { Feet, Milepost, Miles, distance_behind }
 import ./train { Train }
-
-// Returns how far the head has gone past a milepost, in tenths of a foot.
-spec fn distance_behind(run: Run, head: Milepost, milepost: Miles) -> Int {
-  528 * if run.to < run.from { milepost.units - head.units } else { head.units - milepost.units }
-}
 
 // Returns the milepost beside the middle of a vehicle.
 pub fn milepost_of(line: Line, train: Train, head: Milepost, at: Size) -> Miles {

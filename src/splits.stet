@@ -2,7 +2,7 @@
 import ./job { Job }
 import ./spans { Span }
 import ./survey { Survey }
-import ./track { Milepost }
+import ./track { Milepost, distance_behind }
 import ./train { Train, Vehicle }
 
 pub type Cut = List<Vehicle>
@@ -19,6 +19,18 @@ pub data Hill { span: Span, remedy: Remedy }
 pub spec fn is_on_hill(whole: Train, span: Span, at: Int) -> Bool {
   length = whole.vehicles.sum(vehicle => vehicle.length.units)
   at <= span.last + 1 and (span.first - 1 - (at + 1)) * 528 < length
+}
+
+// Says that a cut gets to where the whole train's head stopped, from where it stands behind the
+// cuts ahead of it. That may be short of the run's first milepost.
+spec fn pulls_up(job: Job, stop: Milepost, ahead: [Cut], cut: [Vehicle]) -> Bool {
+  every head: Milepost {
+    if 0
+        <= distance_behind(job.line.run, stop, head)
+        <= ahead.sum(cars => cars.sum(car => car.length.units)) {
+      survey.is_safe(job.line.balance(Train(job.locomotives, cut), head), job.limits)
+    }
+  }
 }
 
 // Failures within a train's length of each other are one hill, as it couldn't couple up between.
@@ -57,6 +69,15 @@ pub fn hills(job: Job, checked: Survey) -> List<Hill> {
             }
           }
         }
+    }
+  }
+
+  // The train stops at its last good position, and no cut is left stranded behind that.
+  claim every hill in result {
+    if hill.remedy is :split(cuts) {
+      every at, cut in cuts {
+        pulls_up(job, checked.readings[max(hill.span.first - 1, 0)].head, cuts[..at], cut)
+      }
     }
   }
 

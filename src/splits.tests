@@ -1,4 +1,5 @@
-import ./balance { Line }
+import random
+import ./balance { Line, Ratio }
 import ./samples { curve, empties, grade, line, loads, locomotive }
 import ./survey { Limits }
 import ./track { Curve, Grade, Miles, Run, Slope }
@@ -133,4 +134,45 @@ test "a car that's stuck by itself may get over a hump with others pushing behin
 
   positions = positions_for_cuts(checked, found[0].span)
   expect gets_over(job, cars[..4], positions) and gets_over(job, cars[4..], positions)
+}
+
+// Makes a mixed train on short, sharp hills. It starts in the midst of them, in either direction.
+fn random_job(seed: u32) -> Job {
+  var rng = random.new(seed)
+  posts = List.filled_by(11, at => Miles.units(at * 8))
+  grades = List.filled_by(10, at => grade(posts[at], posts[at + 1], Slope(rng.between(-4, 4))))
+  curves = List.filled_by(10, at => curve(posts[at], posts[at + 1], Slope(rng.below(3) * 5)))
+  cars = List.filled_by(rng.between(4, 16), at => {
+    Vehicle { id: "C{at}", weight: if rng.below(4) == 0 { 30 } else { 143 }, length: 60 }
+  })
+
+  run = Run { from: Miles.units(rng.between(10, 70)), to: posts[rng.below(2) * 10] }
+  engine = Engine { ..locomotive().engine, pull: rng.between(20_000, 60_000) }
+  Job {
+    line: Line { ..line(1, grades, curves), run },
+    limits: Limits { ..roomy, sideways: Ratio.units(rng.between(20, 90)) },
+    locomotives: [Locomotive { ..locomotive(), engine }],
+    blocks: [Block { destination: "A", cars }],
+  }
+}
+
+test "each cut can go all the way from where it stands to the far side of its hill" (seed: u32) {
+  job = random_job(seed)
+  checked = Survey(job.line, job.train(job.blocks), job.limits)
+  heads = checked.readings.map(reading => reading.head.units)
+  forward = if job.line.run.to == 0 { -1 } else { 1 }
+  for hill in hills(job, checked) {
+    :split(cuts) = hill.remedy else continue
+    (stop, end) =
+      (heads[max(hill.span.first - 1, 0)], heads[min(hill.span.last + 1, heads.size - 1)])
+    var cars_ahead = 0
+    for cut in cuts {
+      for step in -(cars_ahead * 600 / 528)..=(end - stop).abs() {
+        head = Milepost.of(Miles.units(stop + step * forward)) else continue
+        expect survey.read(job.line, Train(job.locomotives, cut), head).passes(job.limits)
+      }
+
+      cars_ahead += cut.size
+    }
+  }
 }

@@ -38,6 +38,11 @@ pub fn Run.positions(self) -> List<Milepost> {
   List.filled_by(count, step => Miles.units(@from.units + step * @direction()))
 }
 
+// Returns how far the head has gone past a milepost, in tenths of a foot.
+pub spec fn distance_behind(run: Run, head: Milepost, milepost: Miles) -> Int {
+  528 * if run.to < run.from { milepost.units - head.units } else { head.units - milepost.units }
+}
+
 // A place on the line is its distance from milepost 0, which is negative short of that post.
 pub fn place_of(milepost: Milepost) -> Feet { Feet.units(milepost.units * tenth_feet_per_step) }
 
