@@ -40,7 +40,8 @@
   Failures within a train's length of each other are one hill.
 - Cuts keep the proposed order and may divide a block. They're of about equal weight if those pass, and
   otherwise each is as long as it can be. Each is checked from a train's length before the hill to
-  just past it. The locomotives' trips back aren't checked.
+  just past it. The train is split where it last passes, or at the run's first milepost. Behind that
+  milepost, a cut is checked only from where it stands. The locomotives' trips back aren't checked.
 - Up to three worst spots of each kind are listed, one for each stretch where the force is over a third
   of its peak.
 - In a stall the locomotives pull with all that they have, and the shortfall is shared by weight.

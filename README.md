@@ -68,9 +68,9 @@ These hold for every run that finishes. They take the model's formulas as they'r
   that it tried every order of the blocks, none of them is better.
 - **Splits.** Every position where the proposed train fails is in a hill, and each hill begins and ends
   with a failure. The plan has a line for every hill and every cut. A split has each car in one cut.
-  Each cut passes at every position of the run from a train's length before the hill to just past it.
-  It only gives up on a hill over a car that fails there by itself, which doesn't prove that no split
-  exists.
+  Each cut passes at every position of the run from a train's length before the hill to just past it,
+  and on its way there from where it stands, even if that's behind the run's start. It only gives up
+  on a hill over a car that fails there by itself, which doesn't prove that no split exists.
 - **Where a force is.** The greatest force and L/V are found at each position, with the vehicle that
   they're on. A vehicle's milepost is the one nearest to its middle, in either direction of travel.
 

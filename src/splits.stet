@@ -2,7 +2,7 @@
 import ./job { Job }
 import ./spans { Span }
 import ./survey { Survey }
-import ./track { Milepost, distance_behind }
+import ./track { Feet, Milepost, distance_behind }
 import ./train { Train, Vehicle }
 
 pub type Cut = List<Vehicle>
@@ -21,13 +21,13 @@ pub spec fn is_on_hill(whole: Train, span: Span, at: Int) -> Bool {
   at <= span.last + 1 and (span.first - 1 - (at + 1)) * 528 < length
 }
 
+spec fn length_of(cars: [Vehicle]) -> Int { cars.sum(car => car.length.units) }
+
 // Says that a cut gets to where the whole train's head stopped, from where it stands behind the
 // cuts ahead of it. That may be short of the run's first milepost.
 spec fn pulls_up(job: Job, stop: Milepost, ahead: [Cut], cut: [Vehicle]) -> Bool {
   every head: Milepost {
-    if 0
-        <= distance_behind(job.line.run, stop, head)
-        <= ahead.sum(cars => cars.sum(car => car.length.units)) {
+    if 0 <= distance_behind(job.line.run, stop, head) <= ahead.sum(length_of) {
       survey.is_safe(job.line.balance(Train(job.locomotives, cut), head), job.limits)
     }
   }
@@ -52,6 +52,7 @@ pub fn hills(job: Job, checked: Survey) -> List<Hill> {
       job,
       checked.train.vehicles[job.locomotives.size..],
       positions_for_cuts(checked, hill.span),
+      stop_before(checked, hill.span),
     )
   }
 
@@ -81,24 +82,33 @@ pub fn hills(job: Job, checked: Survey) -> List<Hill> {
     }
   }
 
-  // It only gives up over one of the train's cars, which fails by itself somewhere on the hill.
+  // It only gives up over one of the train's cars, which fails by itself on the hill, or on its way
+  // there from where the cars stand.
   claim every hill in result {
     if hill.remedy is :stuck(car) {
-      checked.train.vehicles[job.locomotives.size..].has(car)
-        and any at, reading in checked.readings {
-          is_on_hill(checked.train, hill.span, at)
-            and not survey.is_safe(
-              job.line.balance(Train(job.locomotives, [car]), reading.head),
-              job.limits,
-            )
-        }
+      checked.train.vehicles[job.locomotives.size..].has(car) and any head: Milepost {
+        not survey.is_safe(job.line.balance(Train(job.locomotives, [car]), head), job.limits)
+          and (0
+              <= distance_behind(job.line.run, stop_before(checked, hill.span), head)
+              <= length_of(checked.train.vehicles[job.locomotives.size..])
+            or any at, reading in checked.readings {
+              is_on_hill(checked.train, hill.span, at) and reading.head == head
+            })
+      }
     }
   }
 
   failures = spans.of(checked.readings.map(reading => not reading.passes(checked.limits)))
   cars = checked.train.vehicles[job.locomotives.size..]
-  spans.joined(failures, checked.steps_to_pass())
-    .map(span => Hill { span, remedy: remedy(job, cars, positions_for_cuts(checked, span)) })
+  spans.joined(failures, checked.steps_to_pass()).map(span => Hill {
+    span,
+    remedy: remedy(job, cars, positions_for_cuts(checked, span), stop_before(checked, span)),
+  })
+}
+
+// Returns where the whole train's head is when it's split.
+fn stop_before(checked: Survey, span: Span) -> Milepost {
+  checked.readings[max(span.first - 1, 0)].head
 }
 
 // The whole train stops just short of the span, so its last cut starts up to a train's length
@@ -119,39 +129,78 @@ fn positions_for_cuts(checked: Survey, span: Span) -> List<Milepost> {
   checked.readings[first..=last].map(reading => reading.head)
 }
 
-fn gets_over(job: Job, cut: [Vehicle], positions: [Milepost]) -> Bool {
-  claim result == every head in positions {
+// Returns the positions that a cut goes through to reach the stop, from behind the cuts ahead of
+// it.
+fn approach(job: Job, stop: Milepost, ahead: [Cut]) -> List<Milepost> {
+  claim every head: Milepost {
+    result.has(head) == (0 <= distance_behind(job.line.run, stop, head) <= ahead.sum(length_of))
+  }
+
+  length = Feet.units(ahead.sum(cut => cut.sum(car => car.length.units)))
+  job.line.run.positions_behind(stop, length)
+}
+
+spec fn is_safe_on(job: Job, cut: [Vehicle], positions: [Milepost]) -> Bool {
+  every head in positions {
     survey.is_safe(job.line.balance(Train(job.locomotives, cut), head), job.limits)
   }
+}
+
+spec fn all_get_over(job: Job, cuts: [Cut], positions: [Milepost], stop: Milepost) -> Bool {
+  every at, cut in cuts {
+    is_safe_on(job, cut, positions) and pulls_up(job, stop, cuts[..at], cut)
+  }
+}
+
+fn gets_over(job: Job, cut: [Vehicle], positions: [Milepost]) -> Bool {
+  claim result == is_safe_on(job, cut, positions)
 
   consist = Train(job.locomotives, cut)
   positions.all(head => survey.read(job.line, consist, head).passes(job.limits))
 }
 
-fn remedy(job: Job, cars: [Vehicle], positions: [Milepost]) -> Remedy {
+fn remedy(job: Job, cars: [Vehicle], positions: [Milepost], stop: Milepost) -> Remedy {
   // Every car is in one cut, in the same order, and every cut passes at every position.
   claim if result is :split(cuts) {
-    cuts.flat_map(cut => cut) == cars and every cut in cuts { gets_over(job, cut, positions) }
+    cuts.flat_map(cut => cut) == cars and all_get_over(job, cuts, positions, stop)
   }
 
   claim if result is :stuck(car) {
-    cars.has(car) and any head in positions {
+    cars.has(car) and any head: Milepost {
       not survey.is_safe(job.line.balance(Train(job.locomotives, [car]), head), job.limits)
+        and (positions.has(head)
+          or 0 <= distance_behind(job.line.run, stop, head) <= length_of(cars))
     }
   }
 
   var longest = List<Cut>(), taken = 0
   while taken < cars.size {
-    size = longest_cut(job, cars[taken..], positions)
+    invariant longest.flat_map(cut => cut) == cars[..taken]
+    invariant longest.sum(length_of) == length_of(cars[..taken])
+    invariant all_get_over(job, longest, positions, stop)
+
+    size = longest_cut(job, cars[taken..], positions + approach(job, stop, longest))
     prove cars[taken..][..1] == [cars[taken]]  // A cut of one car is that car by itself.
+    prove length_of(cars[..taken]) <= length_of(cars)
     if size == 0 { return :stuck(cars[taken]) }
+    prove cars[taken..][..size] == cars[taken..taken + size]
+    prove is_safe_on(job, cars[taken..taken + size], positions)
+    prove pulls_up(job, stop, longest, cars[taken..taken + size])
     longest.push(cars[taken..taken + size])
     taken += size
   }
 
   // As many trips leave more to spare if the weight is shared evenly.
   even = even_cuts(cars, longest.size)
-  :split(if even.all(cut => gets_over(job, cut, positions)) { even } else { longest })
+  for at, cut in even {
+    invariant all_get_over(job, even[..at], positions, stop)
+
+    if not gets_over(job, cut, positions + approach(job, stop, even[..at])) {
+      return :split(longest)
+    }
+  }
+
+  :split(even)
 }
 
 // Returns a number of cars from the front that gets over, while one more wouldn't.

@@ -43,6 +43,18 @@ pub spec fn distance_behind(run: Run, head: Milepost, milepost: Miles) -> Int {
   528 * if run.to < run.from { milepost.units - head.units } else { head.units - milepost.units }
 }
 
+// Returns the mileposts from `head` to this far behind it, whether or not they're on the run.
+pub fn Run.positions_behind(self, head: Milepost, distance: Feet) -> List<Milepost> {
+  require distance >= 0
+  claim every milepost: Milepost {
+    result.has(milepost) == (0 <= distance_behind(self, head, milepost) <= distance.units)
+  }
+
+  // Beyond the first and the last milepost, a train would only stand on more level track.
+  farthest = head - Miles.units(distance.units / tenth_feet_per_step * @direction())
+  Run { from: head, to: farthest.clamp(0, 10_000) }.positions()
+}
+
 // A place on the line is its distance from milepost 0, which is negative short of that post.
 pub fn place_of(milepost: Milepost) -> Feet { Feet.units(milepost.units * tenth_feet_per_step) }
 
