@@ -60,6 +60,15 @@ test "uneven cuts are kept when even ones would drag an empty off the curve" {
   expect found.map(cut_sizes) == [[4, 12]]
 }
 
+test "a long cut is used if it gets through a dip where a shorter one wouldn't" {
+  // Climbing out of the dip, 4 to 14 loads drag the empty off the curve. With 15 to 18, the last of
+  // them are still on the way down, and push.
+  dip = [grade(0.7, 1, 2), grade(1, 1.1, -2), grade(1.1, 1.2, 3)]
+  cars = empties("A", 1) + loads("B", 18) + empties("C", 1) + loads("D", 18)
+  found = hills_of(cars, dip, [curve(1.1, 1.2, 10)], Limits { ..roomy, sideways: 0.06 })
+  expect found.map(cut_sizes) == [[19, 19]]
+}
+
 test "a hill that's too steep for any cut names the car" {
   cars = empties("E", 1) + loads("C", 2)
   expect hills_of(cars, [grade(1, 2, 15)]).map(hill => hill.remedy) == [:stuck(cars[1])]
@@ -110,7 +119,6 @@ test "cuts are checked from a train's length before the hill to just past it, wi
     == List.filled_by(to - from + 1, at => from + at)
 }
 
-// This is why the plan says only that no split was found. NOTES.md has it as an open question.
 test "a car that's stuck by itself may get over a hump with others pushing behind it" {
   percents = [-3, -2, -2, 1, -4, 3, 0, -4, 4, -3]
   humps = List.filled_by(10, at => {
@@ -130,9 +138,10 @@ test "a car that's stuck by itself may get over a hump with others pushing behin
 
   checked = Survey(job.line, job.train(job.blocks), job.limits)
   found = hills(job, checked)
-  expect found.map(hill => hill.remedy) == [:stuck(cars[0])]
+  expect found.map(hill => cut_sizes(hill).size) == [2]
 
   positions = positions_for_cuts(checked, found[0].span)
+  expect not gets_over(job, cars[..1], positions)
   expect gets_over(job, cars[..4], positions) and gets_over(job, cars[4..], positions)
 }
 
