@@ -185,3 +185,35 @@ test "each cut can go all the way from where it stands to the far side of its hi
     }
   }
 }
+
+// Tries every cut, and returns how few can take the train over, or none if there's no split.
+fn plain_fewest(job: Job, checked: Survey, span: Span) -> Int? {
+  cars = job.blocks[0].cars
+  stop = checked.readings[max(span.first - 1, 0)].head.units
+  forward = if job.line.run.to == 0 { -1 } else { 1 }
+  var fewest = Map.of_pairs([(0, 0)])  // By how many cars have been taken.
+  for start in 0..cars.size {
+    before = fewest.get(start) else continue
+    heads = positions_for_cuts(checked, span)
+      + List
+        .filled_by(start * 600 / 528 + 1, step => Miles.units(stop - step * forward))
+        .filter_map(head => Milepost.of(head))
+
+    for end in start + 1..=cars.size {
+      if gets_over(job, cars[start..end], heads) {
+        fewest[end] = min(before + 1, fewest.get(end) else cars.size)
+      }
+    }
+  }
+
+  fewest.get(cars.size)
+}
+
+test "a hill has as few cuts as it can, and is given up only if it has no split" (seed: u32) {
+  job = random_job(seed)
+  checked = Survey(job.line, job.train(job.blocks), job.limits)
+  for hill in hills(job, checked) {
+    count = if hill.remedy is :split(cuts) { some(cuts.size) } else { none }
+    expect count == plain_fewest(job, checked, hill.span)
+  }
+}
