@@ -12,9 +12,6 @@
 - **Can an order that stalls pass?** It's taken that it can't, even if both limits hold.
 - **Is one kind of fault worse than another?** It's taken that it isn't. So if no order passes, the
   proposal may trade a broken sideways limit for a stall or an overloaded coupler.
-- **How hard should it look for a split?** It gives up at a car that can't get over by itself. On a
-  string of short humps, that car may get over with others pushing behind it. Trying every split would
-  be slow on a long train, so the plan only says that none was found.
 
 ## What must always hold
 1. Every car I entered is in the proposed train exactly once.
@@ -38,10 +35,12 @@
   a kind of fault, and is then undone in each block that can do without it, until none can.
 - A split is worked out wherever the proposed train fails, whether it stalls or breaks a limit.
   Failures within a train's length of each other are one hill.
-- Cuts keep the proposed order and may divide a block. They're of about equal weight if those pass, and
-  otherwise each is as long as it can be. Each is checked from a train's length before the hill to
-  just past it. The train is split where it last passes, or at the run's first milepost. Behind that
-  milepost, a cut is checked only from where it stands. The locomotives' trips back aren't checked.
+- Cuts keep the proposed order and may divide a block. There are as few as there can be, and they're of
+  about equal weight if those pass. A train of over 300 cars is split a quicker way, which may use more
+  cuts or miss a split.
+- Each cut is checked from a train's length before the hill to just past it. The train is split where it
+  last passes, or at the run's first milepost. Behind that milepost, a cut is checked only from where it
+  stands. The locomotives' trips back aren't checked.
 - Up to three worst spots of each kind are listed, one for each stretch where the force is over a third
   of its peak.
 - In a stall the locomotives pull with all that they have, and the shortfall is shared by weight.

@@ -81,7 +81,8 @@ These hold for every run that finishes. They take the model's formulas as they'r
 - The file's numbers, settings, grades and curves, and the messages for its mistakes.
 - With more than eight blocks, that no single move beats the proposal. The search's loop is proved to
   go on until then, unless its work runs out, but that proof isn't carried on to the plan.
-- That cars are switched inside a block only where that removes a fault, and that cuts are even.
+- That cars are switched inside a block only where that removes a fault.
+- That cuts are even, and that with up to 300 cars they're as few as can be, and no split is missed.
 - Choosing the worst spots and wording their rows, the lines for broken limits, grouping failures into
   hills, and the cars that a cut's line names. Generated plans are read back from their text, and
   compared with a plain model.

@@ -5,6 +5,9 @@ import ./survey { Survey }
 import ./track { Feet, Milepost, distance_behind }
 import ./train { Train, Vehicle }
 
+// Trying every split takes time with the cube of this. Real grain trains are shorter.
+const most_cars_for_every_split = 300
+
 pub type Cut = List<Vehicle>
 
 pub type Remedy =
@@ -129,8 +132,7 @@ fn positions_for_cuts(checked: Survey, span: Span) -> List<Milepost> {
   checked.readings[first..=last].map(reading => reading.head)
 }
 
-// Returns the positions that a cut goes through to reach the stop, from behind the cuts ahead of
-// it.
+// Returns the positions that a cut goes through to reach the stop, from behind the cuts ahead.
 fn approach(job: Job, stop: Milepost, ahead: [Cut]) -> List<Milepost> {
   claim every head: Milepost {
     result.has(head) == (0 <= distance_behind(job.line.run, stop, head) <= ahead.sum(length_of))
@@ -152,26 +154,64 @@ spec fn all_get_over(job: Job, cuts: [Cut], positions: [Milepost], stop: Milepos
   }
 }
 
+fn first_failure(job: Job, cut: [Vehicle], positions: [Milepost]) -> Milepost? {
+  claim (result is none) == is_safe_on(job, cut, positions)
+
+  consist = Train(job.locomotives, cut)
+  positions.first_where(head => not survey.read(job.line, consist, head).passes(job.limits))
+}
+
 fn gets_over(job: Job, cut: [Vehicle], positions: [Milepost]) -> Bool {
   claim result == is_safe_on(job, cut, positions)
 
-  consist = Train(job.locomotives, cut)
-  positions.all(head => survey.read(job.line, consist, head).passes(job.limits))
+  first_failure(job, cut, positions) is none
 }
 
-fn remedy(job: Job, cars: [Vehicle], positions: [Milepost], stop: Milepost) -> Remedy {
-  // Every car is in one cut, in the same order, and every cut passes at every position.
-  claim if result is :split(cuts) {
-    cuts.flat_map(cut => cut) == cars and all_get_over(job, cuts, positions, stop)
-  }
-
-  claim if result is :stuck(car) {
-    cars.has(car) and any head: Milepost {
+spec fn is_sound(
+  job: Job,
+  advice: Remedy,
+  cars: [Vehicle],
+  positions: [Milepost],
+  stop: Milepost,
+) -> Bool {
+  match advice {
+    // Every car is in one cut, in the same order, and every cut passes at every position.
+    :split(cuts) => cuts.flat_map(cut => cut) == cars and all_get_over(job, cuts, positions, stop)
+    :stuck(car) => cars.has(car) and any head: Milepost {
       not survey.is_safe(job.line.balance(Train(job.locomotives, [car]), head), job.limits)
         and (positions.has(head)
           or 0 <= distance_behind(job.line.run, stop, head) <= length_of(cars))
     }
   }
+}
+
+fn remedy(job: Job, cars: [Vehicle], positions: [Milepost], stop: Milepost) -> Remedy {
+  claim is_sound(job, result, cars, positions, stop)
+
+  var found = front_first(job, cars, positions, stop)
+  if cars.size <= most_cars_for_every_split {
+    most = if found is :split(cuts) { cuts.size - 1 } else { cars.size }
+    if fewest_cuts(job, cars, positions, stop, most) is some(fewer) { found = :split(fewer) }
+  }
+
+  :split(uneven) = found else return found
+
+  // As many trips leave more to spare if the weight is shared evenly.
+  even = even_cuts(cars, uneven.size)
+  for at, cut in even {
+    invariant all_get_over(job, even[..at], positions, stop)
+
+    if not gets_over(job, cut, positions + approach(job, stop, even[..at])) {
+      return :split(uneven)
+    }
+  }
+
+  :split(even)
+}
+
+// Quickly splits the train from the front, and lengthens each cut until one more car is too many.
+fn front_first(job: Job, cars: [Vehicle], positions: [Milepost], stop: Milepost) -> Remedy {
+  claim is_sound(job, result, cars, positions, stop)
 
   var longest = List<Cut>(), taken = 0
   while taken < cars.size {
@@ -190,17 +230,72 @@ fn remedy(job: Job, cars: [Vehicle], positions: [Milepost], stop: Milepost) -> R
     taken += size
   }
 
-  // As many trips leave more to spare if the weight is shared evenly.
-  even = even_cuts(cars, longest.size)
-  for at, cut in even {
-    invariant all_get_over(job, even[..at], positions, stop)
+  :split(longest)
+}
 
-    if not gets_over(job, cut, positions + approach(job, stop, even[..at])) {
-      return :split(longest)
+// Returns a split with as few cuts as there can be, or none if that's over `most`. It can beat
+// `front_first` because a long cut's rear may push it through a dip where a short one fails.
+fn fewest_cuts(
+  job: Job,
+  cars: [Vehicle],
+  positions: [Milepost],
+  stop: Milepost,
+  most: Int,
+) -> List<Cut>? {
+  claim if result is some(cuts) {
+    cuts.flat_map(cut => cut) == cars and all_get_over(job, cuts, positions, stop)
+  }
+
+  // Each start is the first cuts of a split. No two take as many cars, and fewer cuts come first.
+  var starts: List<List<Cut>> = [[]], is_reached = List.filled(cars.size + 1, false)
+
+  // Where earlier cuts failed, most recent first. Most cuts fail at one of the first few.
+  var telling = List<Milepost>()
+  var next = 0
+  while next < starts.size {
+    invariant every ahead in starts { is_a_start(job, ahead, cars, positions, stop) }
+
+    ahead = copy starts[next]
+    next += 1
+    taken = ahead.sum(cut => cut.size)
+    if ahead.size >= most { continue }
+
+    for end in taken + 1..cars.size + 1 {
+      invariant every each in starts { is_a_start(job, each, cars, positions, stop) }
+
+      // The last cut that's allowed has to take all that's left.
+      if is_reached[end] or (ahead.size + 1 == most and end < cars.size) { continue }
+
+      cut = cars[taken..end]
+      if not gets_over(job, cut, telling) { continue }
+      if first_failure(job, cut, positions) is some(head) {
+        telling.insert(0, head)
+      } else if gets_over(job, cut, approach(job, stop, ahead)) {
+        prove pulls_up(job, stop, ahead, cut)
+        prove all_get_over(job, ahead + [cut], positions, stop)
+        prove is_a_start(job, ahead + [cut], cars, positions, stop)
+        if end == cars.size { return ahead + [cut] }
+        is_reached[end] = true
+        starts.push(ahead + [cut])
+      }
     }
   }
 
-  :split(even)
+  none
+}
+
+// Says that these cuts take the first of the cars over.
+spec fn is_a_start(
+  job: Job,
+  cuts: [Cut],
+  cars: [Vehicle],
+  positions: [Milepost],
+  stop: Milepost,
+) -> Bool {
+  taken = cuts.sum(cut => cut.size)
+  taken <= cars.size
+    and cuts.flat_map(cut => cut) == cars[..taken]
+    and all_get_over(job, cuts, positions, stop)
 }
 
 // Returns a number of cars from the front that gets over, while one more wouldn't.

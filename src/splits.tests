@@ -69,6 +69,15 @@ test "a long cut is used if it gets through a dip where a shorter one wouldn't" 
   expect found.map(cut_sizes) == [[19, 19]]
 }
 
+test "every split is tried for 300 cars, and a longer train is split the quick way" {
+  // The hill is the one above. The quick way stops the first cut at four cars, which costs a trip.
+  dip = [grade(0.7, 1, 2), grade(1, 1.1, -2), grade(1.1, 1.2, 3)]
+  (count, trips) = each((300, 16), (301, 17))
+  cars = empties("A", 1) + loads("B", 18) + empties("C", 1) + loads("D", count - 20)
+  found = hills_of(cars, dip, [curve(1.1, 1.2, 10)], Limits { ..roomy, sideways: 0.06 })
+  expect found.map(hill => cut_sizes(hill).size) == [trips]
+}
+
 test "a hill that's too steep for any cut names the car" {
   cars = empties("E", 1) + loads("C", 2)
   expect hills_of(cars, [grade(1, 2, 15)]).map(hill => hill.remedy) == [:stuck(cars[1])]
