@@ -270,6 +270,17 @@ test "`plan` marks a block whose cars have to be switched" with scenarios {
   })
 }
 
+test "`plan` doesn't say that no order of whole blocks would do, when some weren't tried"
+    with scenarios {
+  mixed = small.replace("9,000 lb", "90,000 lb").replace("destination Harlan", "")
+  more = List.filled_by(8, at => "\ndestination D{at}\ncars 5 tons 10 ft X{at}").join("")
+  with_file(mixed + more, () => {
+    expected = "PROPOSED: PASSES\n  No order of whole blocks was enough, but not all were tried. "
+      + "So cars are also switched inside their blocks.\n"
+    expect run_command("plan in").stdout.contains(expected)
+  })
+}
+
 test "`plan` doesn't mark a block that's left as it was" with scenarios {
   mixed = small.replace("9,000 lb", "90,000 lb").replace("destination Harlan", "")
   with_file("{mixed}\ndestination Coulee\ncars 25 tons 60 ft E2", () => {
