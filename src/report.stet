@@ -31,6 +31,10 @@ pub spec fn train_ids(job: Job, blocks: [Block]) -> [List<u8>] {
     + blocks.flat_map(block => ids_of(block.cars))
 }
 
+spec fn admits_untried(line: Str) -> Bool {
+  line.contains("too many to try them all") or line.contains("not all were tried")
+}
+
 pub fn lines(job: Job, plan: Plan) -> List<Text> {
   // Every stall has a line with its mileposts. An order that's unchanged isn't reported twice.
   claim every span in plan.entered.spans(:stall) {
@@ -50,6 +54,9 @@ pub fn lines(job: Job, plan: Plan) -> List<Text> {
   // Each order has its own verdict.
   claim result.has(if plan.entered.passes() { "AS ENTERED: PASSES" } else { "AS ENTERED: FAILS" })
   claim result.has(if plan.proposed.passes() { "PROPOSED: PASSES" } else { "PROPOSED: FAILS" })
+
+  // If any order of the blocks was left untried, it says so.
+  claim plan.proposal.tried_every_order or any line in result { admits_untried(line) }
 
   // It ends with the proposed train, whose IDs read back exactly, from front to rear.
   claim if has_word_ids(job.locomotives, plan.proposal.blocks) {
