@@ -30,7 +30,7 @@
   lower worst L/V, and then less force over the coupler strength. A tie keeps the entered order.
 - Every order is tried for up to eight blocks. With more, the search tries the heaviest blocks first,
   and then moves one block at a time. A search stops after a fixed amount of work, which only a huge
-  train or line reaches. The plan says when orders were left untried.
+  train or line reaches. The plan says when orders of the blocks, as entered, were left untried.
 - Inside a block, the only other order that's tried is heaviest first. It's proposed only if it removes
   a kind of fault, and is then undone in each block that can do without it, until none can.
 - A split is worked out wherever the proposed train fails, whether it stalls or breaks a limit.

@@ -275,8 +275,8 @@ test "`plan` doesn't say that no order of whole blocks would do, when some weren
   mixed = small.replace("9,000 lb", "90,000 lb").replace("destination Harlan", "")
   more = List.filled_by(8, at => "\ndestination D{at}\ncars 5 tons 10 ft X{at}").join("")
   with_file(mixed + more, () => {
-    expected = "PROPOSED: PASSES\n  No order of whole blocks was enough, but not all were tried. "
-      + "So cars are also switched inside their blocks.\n"
+    expected = "PROPOSED: PASSES\n  Cars are also switched inside their blocks. "
+      + "No order of whole blocks was enough, but not all were tried.\n"
     expect run_command("plan in").stdout.contains(expected)
   })
 }

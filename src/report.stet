@@ -32,7 +32,7 @@ pub spec fn train_ids(job: Job, blocks: [Block]) -> [List<u8>] {
 }
 
 spec fn admits_untried(line: Str) -> Bool {
-  line.contains("too many to try them all") or line.contains("not all were tried")
+  line.ends_with("too many to try them all.") or line.ends_with("not all were tried.")
 }
 
 pub fn lines(job: Job, plan: Plan) -> List<Text> {
@@ -73,7 +73,7 @@ pub fn lines(job: Job, plan: Plan) -> List<Text> {
     findings(job.line, plan.entered),
   )
 
-  title: List<Text> = ["PROPOSED: {verdict(plan.proposed)}", "  {search_outcome(job, plan)}"]
+  title: List<Text> = ["PROPOSED: {verdict(plan.proposed)}", search_outcome(job, plan.proposal)]
   is_unchanged = plan.proposal.blocks == job.blocks
   add_section(edit report, title, if is_unchanged { [] } else { findings(job.line, plan.proposed) })
 
@@ -106,19 +106,29 @@ fn add_section(edit report: List<Text>, title: [Text], body: [Text]) {
   report.extend(body)
 }
 
-table outcome_words(is_changed: Bool, tried_every_order: Bool) -> Str {
-  true  | true  => "This is the best of all the orders of the blocks."
-  true  | false => "This is the best order that was found. There were too many to try them all."
-  false | true  => "Keep the order as entered. No order of the blocks is better."
-  false | false => "Keep the order as entered. None that was tried is better, but not all were tried."
+type Change = nothing | blocks | cars
+
+table outcome_words(change: Change, tried_every_order: Bool) -> Str {
+  :nothing | true  => "Keep the order as entered. No order of the blocks is better."
+  :nothing | false => "Keep the order as entered. None that was tried is better, but not all were tried."
+  :blocks  | true  => "This is the best of all the orders of the blocks."
+  :blocks  | false => "This is the best order that was found. There were too many to try them all."
+  :cars    | true  => "Moving whole blocks wasn't enough, so cars are also switched inside their blocks."
+  :cars    | false => "Cars are also switched inside their blocks. No order of whole blocks was enough, but not all were tried."
 }
 
-fn search_outcome(job: Job, plan: Plan) -> Str {
-  if not plan.proposal.switched.is_empty() {
-    return "Moving whole blocks wasn't enough, so cars are also switched inside their blocks."
+fn search_outcome(job: Job, proposal: Proposal) -> Text {
+  claim proposal.tried_every_order or admits_untried(result)
+
+  change: Change = if not proposal.switched.is_empty() {
+    :cars
+  } else if proposal.blocks != job.blocks {
+    :blocks
+  } else {
+    :nothing
   }
 
-  outcome_words(plan.proposal.blocks != job.blocks, plan.proposal.tried_every_order)
+  "  {outcome_words(change, proposal.tried_every_order)}"
 }
 
 // Returns a title, and the lines below it.
