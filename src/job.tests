@@ -136,3 +136,7 @@ test "grades may come in any order, and an overlap is found however far apart th
   expect mistake_in("{sample}\ngrade 5 to 6 1 percent\ngrade 1.5 to 3 1 percent")
     == Mistake { message: "this grade overlaps the one on line 7", line_number: 14 }
 }
+
+test "a destination that's pasted with a no-break space is the same destination" {
+  expect refusal("destination Elevator\u{a0}#2").ends_with("so list all its cars there")
+}
