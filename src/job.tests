@@ -140,3 +140,20 @@ test "grades may come in any order, and an overlap is found however far apart th
 test "a destination that's pasted with a no-break space is the same destination" {
   expect refusal("destination Elevator\u{a0}#2").ends_with("so list all its cars there")
 }
+
+test "no character that can't be seen makes a second destination of one" {
+  for char in List.filled_by(0x1_0000, code => Char.of(u32(code))).filter_map(each => each) {
+    is_space = char.is_space()
+    if not is_space and not unicode.is_default_ignorable(char) { continue }
+
+    between = if is_space { "Elevator{char}#2" } else { "Elev{char}ator #2" }
+    for name in ["{char}Elevator #2", between, "Elevator {char} #2", "Elevator #2{char}"] {
+      expect mistake_in("{sample}\ndestination {name}\ncars 30 tons 60 ft B1") is not none
+    }
+  }
+
+  // Names that can be told apart are different destinations.
+  for name in ["Elevator#2", "Elevator #3", "Élevator #2"] {
+    expect mistake_in("{sample}\ndestination {name}\ncars 30 tons 60 ft B1") is none
+  }
+}
