@@ -47,6 +47,7 @@
 - Left and right curves aren't told apart, so a reverse curve counts as one long curve.
 - The file is refused if it repeats a setting, a destination or an ID (in any case of letters), if two
   grades or two curves overlap, or if a destination has no cars. No setting has a default.
+  Destinations that differ only in their kind of spaces, or in invisible characters, are a repeat.
 - An ID has letters, digits and hyphens, with at least one digit. A comment begins with `#` at the start
   of a line, or with `#` as a word by itself.
 - A number may have commas, but only between thousands.

@@ -94,7 +94,7 @@ spec fn Draft.has_no_repeats(self) -> Bool {
   })
     and every name: Text {
       @block_list().count(block => block.destination == name)
-        <= Int(@destinations.has(unicode.name_key(name)))
+        <= Int(@destinations.has(destination_key(name)))
     }
 }
 
@@ -218,12 +218,22 @@ fn set_once<T>(edit setting: T?, take value: T, keyword: Keyword) {
   setting = value
 }
 
+// Names have the same key if they differ only in case, in spacing or in what can't be seen.
+fn destination_key(name: Str) -> Text {
+  var visible = ""
+  for char in name.chars {
+    if not unicode.is_default_ignorable(char) { visible.push_char(char) }
+  }
+
+  unicode.name_key(unicode.words(visible).join(" "))
+}
+
 fn Draft.begin_block(edit self, destination: Str, line_number: Int) {
   if destination.char_list().any(char => char.is_unsafe_to_print()) {
     fail Mistake { message: "this destination has a control character in it" }
   }
 
-  if not @destinations.add(unicode.name_key(destination)) {
+  if not @destinations.add(destination_key(destination)) {
     fail Mistake { message: "{destination} is already a destination, so list all its cars there" }
   }
 

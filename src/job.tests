@@ -143,7 +143,7 @@ test "a destination that's pasted with a no-break space is the same destination"
 
 test "no character that can't be seen makes a second destination of one" {
   for char in List.filled_by(0x1_0000, code => Char.of(u32(code))).filter_map(each => each) {
-    is_space = char.is_space()
+    is_space = char.is_space() and char != '\n'  // A new line would cut the name short.
     if not is_space and not unicode.is_default_ignorable(char) { continue }
 
     between = if is_space { "Elevator{char}#2" } else { "Elev{char}ator #2" }
