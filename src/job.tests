@@ -157,3 +157,8 @@ test "no character that can't be seen makes a second destination of one" {
     expect mistake_in("{sample}\ndestination {name}\ncars 30 tons 60 ft B1") is none
   }
 }
+
+test "a comment doesn't swallow the cars after a lone carriage return" {
+  expect refusal("# From Bell\rdestination Bell\rcars 30 tons 60 ft B1 B2")
+    == "this line is broken by something other than LF or CR LF"
+}
