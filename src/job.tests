@@ -162,3 +162,16 @@ test "a comment doesn't swallow the cars after a lone carriage return" {
   expect refusal("# From Bell\rdestination Bell\rcars 30 tons 60 ft B1 B2")
     == "this line is broken by something other than LF or CR LF"
 }
+
+// These are all that Unicode counts as the end of a line.
+const line_ends = ["\n", "\r\n", "\r", "\u{b}", "\u{c}", "\u{85}", "\u{2028}", "\u{2029}"]
+
+test "however a line ends, the file is refused or has the train that an editor shows" {
+  lines = "{sample}\n# More\ncars 30 tons 60 ft B1 # Late\ncars 30 tons 60 ft B2".lines()
+    + ["destination Bell", "cars 30 tons 60 ft B3", "cars 30 tons 60 ft B4"]
+  (at, end) = (each(1..lines.size), each(line_ends))
+  text = lines[..at].join("\n") + end + lines[at..].join("\n")
+  if end.ends_with("\n") or mistake_in(text) is none {
+    expect parse(text).blocks == parse(lines.join("\n")).blocks
+  }
+}
