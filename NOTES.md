@@ -50,6 +50,7 @@
   Destinations that differ only in their kind of spaces, or in invisible characters, are a repeat.
 - An ID has letters, digits and hyphens, with at least one digit. A comment begins with `#` at the start
   of a line, or with `#` as a word by itself.
+- Lines end with LF or CR LF. A line with any other kind of break inside it is refused, even a comment.
 - A number may have commas, but only between thousands.
 - Numbers are refused, and never rounded, outside these ranges and places: mileposts 0 to 10,000.00,
   grades within 15.00%, curves to 60.00 degrees, 1 to 1,000.0 tons, 10 to 500.0 ft, 1 to 150.0 mph,

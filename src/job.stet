@@ -121,6 +121,11 @@ pub fn parse(text: Str) -> Job {
     invariant draft.written() == blocks_in(lines[..index])
     invariant draft.has_no_repeats() and has_word_ids(draft.locomotives, draft.block_list())
 
+    if has_line_break(line) {
+      message = "this line is broken by something other than LF or CR LF"
+      fail Mistake { message, line_number: index + 1 }
+    }
+
     var words = line.words().list()
     prove words.map(word => word.bytes) == line.bytes.word_list()
     prove words.find("#") == line.bytes.word_list().find("#")
@@ -135,6 +140,14 @@ pub fn parse(text: Str) -> Job {
   }
 
   draft.finish()
+}
+
+// An editor may show any of these as a new line, so what follows one mustn't pass for a comment or
+// for part of a name.
+fn has_line_break(line: Str) -> Bool {
+  unicode.trim(line)
+    .char_list()
+    .any(char => char is '\r' | '\u{b}' | '\u{c}' | '\u{85}' | '\u{2028}' | '\u{2029}')
 }
 
 fn Draft.add(edit self, first_word: Str, rest: [Str], line_number: Int) {

@@ -175,3 +175,7 @@ test "however a line ends, the file is refused or has the train that an editor s
     expect parse(text).blocks == parse(lines.join("\n")).blocks
   }
 }
+
+test "a stray carriage return or page break beside a line's end is harmless" {
+  expect parse(sample.replace("\n", each("\r\r\n", "\n\u{c}"))).blocks == parse(sample).blocks
+}
