@@ -62,7 +62,8 @@ These hold for every run that finishes. They take the model's formulas as they'r
 - **Stalls.** Every position where the entered or the proposed train stalls is in a stall that has a
   line in the plan, and that line names its first and its last milepost.
 - **Balance.** No force is left over at either end of the train. The locomotives can hold the speed
-  that's given, and no higher one up to the top speed.
+  that's given, and no higher one up to the top speed. While the train moves, their pull or braking
+  equals its drag, unless that's more than the dynamic brakes can hold.
 - **The proposal.** With any number of blocks, the order is only changed for one that's better by the
   ranking in NOTES.md. So a train that passes as entered also passes as proposed. When the search says
   that it tried every order of the blocks, none of them is better.

@@ -127,6 +127,11 @@ pub fn Line.balance(self, train: Train, head: Milepost) -> Balance {
   claim result.is_stalled()
     or result.effort >= train.drag(@track_beneath(train, head).0.sum(), result.speed)
 
+  // It has no more than that, so the air brakes only take what the dynamic brakes can't.
+  claim result.is_stalled()
+    or result.effort
+      == max(train.drag(@track_beneath(train, head).0.sum(), result.speed), -train.brake())
+
   // It couldn't go faster. So one that's said to stall can't hold even 0.1 mph.
   claim result.speed == @top_speed
     or not train.can_hold(@track_beneath(train, head).0.sum(), result.speed + 0.1)
