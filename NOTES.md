@@ -11,7 +11,18 @@
   runs the whole line, and any order of blocks is allowed.
 - **Can an order that stalls pass?** It's taken that it can't, even if both limits hold.
 - **Is one kind of fault worse than another?** It's taken that it isn't. So if no order passes, the
-  proposal may trade a broken sideways limit for a stall or an overloaded coupler.
+  proposal may trade a broken sideways limit for a stall or an overloaded coupler. It may also
+  overload a coupler further, to lower an L/V that was already within its limit.
+- **Should an ID that looks like a range be refused?** `GRNX201-GRNX224` is taken as one car, and so
+  is a bare `24`. Someone who meant 24 cars may be told that a train passes when it would stall, and
+  only the plan's count of cars shows it. Refusing those would refuse any real ID of that shape.
+- **Is `#loads` after a destination a comment?** It's taken as part of the name, for the sake of
+  `Elevator #2`. So `Harlan #loads` and `Harlan #empties` are two blocks, which may be parted.
+- **How long may it search with more than eight blocks?** It stops when no single move helps, so it
+  can miss an order that passes, and advise a split. The plan says that not all were tried.
+- **Can the crew be relied on to split the train just short of the hill?** Each cut is checked from a
+  whole train's length back, though only the last stands that far back. Checking each just from where
+  it stands would now and then save a trip.
 
 ## What must always hold
 1. Every car I entered is in the proposed train exactly once.

@@ -26,7 +26,7 @@ proposed train passes whole, and with 1 if it doesn't. Bad input exits with 2, a
     # pull is the most that it can keep up at a crawl, and brake is its dynamic brake, or 0.
     locomotive PSL301 184 tons 68.8 ft 3,000 hp pull 83,000 lb brake 45,000 lb
 
-    # Blocks and cars go from front to rear. Tons are gross, and an ID is one word.
+    # Blocks and cars go from front to rear. Tons are gross. Each word is one car's ID, never a range.
     destination Bell Siding
     cars 31.5 tons 60 ft PSLX101 PSLX102
     destination Harlan Elevator
@@ -54,7 +54,8 @@ These hold for every run that finishes. They take the model's formulas as they'r
 
 - **Every car.** The train that `plan` prints has each ID from the file's `cars` lines exactly once,
   and each destination's cars are together. The proof goes from the file's text to the printed IDs. It
-  doesn't cover the headings above those IDs, or the weights and lengths that are read.
+  doesn't cover the headings above those IDs, the weights and lengths that are read, or telling that
+  two spellings are one destination.
 - **Passing.** An order passes exactly when, at every hundredth of a mile, it's moving, every coupler
   is within its strength, and every vehicle is within the sideways limit. The plan prints that verdict
   for both orders, and exits with 0 only if the proposed one passes. Nothing is said about the track
@@ -66,7 +67,7 @@ These hold for every run that finishes. They take the model's formulas as they'r
   equals its drag, unless that's more than the dynamic brakes can hold.
 - **The proposal.** With any number of blocks, the order is only changed for one that's better by the
   ranking in NOTES.md. So a train that passes as entered also passes as proposed. When the search says
-  that it tried every order of the blocks, none of them is better.
+  that it tried every order of the blocks, none of them is better. When it didn't, the plan says so.
 - **Splits.** Every position where the proposed train fails is in a hill, and each hill begins and ends
   with a failure. The plan has a line for every hill and every cut. A split has each car in one cut.
   Each cut passes at every position of the run from a train's length before the hill to just past it,
@@ -79,7 +80,8 @@ These hold for every run that finishes. They take the model's formulas as they'r
 
 - That the drags and each coupler's force follow the model above. They're compared with cases worked
   by hand, and with a separate floating-point model on generated trains.
-- The file's numbers, settings, grades and curves, and the messages for its mistakes.
+- The file's numbers, settings, grades and curves, its odd spaces and line ends, and the messages for
+  its mistakes.
 - With more than eight blocks, that no single move beats the proposal. The search's loop is proved to
   go on until then, unless its work runs out, but that proof isn't carried on to the plan.
 - That cars are switched inside a block only where that removes a fault.
