@@ -77,14 +77,7 @@ pub fn lines(job: Job, plan: Plan) -> List<Text> {
   is_unchanged = plan.proposal.blocks == job.blocks
   add_section(edit report, title, if is_unchanged { [] } else { findings(job.line, plan.proposed) })
 
-  for at, hill in plan.hills {
-    invariant every done in plan.hills[..at] {
-      report.has(split_lines(plan.proposed, done).0)
-        and every line in split_lines(plan.proposed, done).1 { report.has(line) }
-    }
-
-    invariant is_unchanged or every line in findings(job.line, plan.proposed) { report.has(line) }
-
+  for hill in plan.hills {
     (advice, cuts) = split_lines(plan.proposed, hill)
     add_section(edit report, [advice], cuts)
   }

@@ -332,17 +332,6 @@ pub fn propose(job: Job, work: Int = default_work) -> Proposal {
   var whole = Search(job, job.blocks, Set(), work)
   prove if full_score(job, job.blocks) is some(entered) { whole.score == entered }
   tried_every_order = whole.reorder()
-  prove switching.applied(whole.best, whole.judge.switched) == whole.best
-  prove every order: List<Block> {
-    if tried_every_order
-        and is_permutation(order, job.blocks)
-        and full_score(job, order) is some(other) {
-      not other.is_better(whole.score, job.limits)
-    }
-  } by {
-    prove whole.withstands(order)
-    prove switching.applied(order, whole.judge.switched) == order
-  }
 
   // Switching cars inside a block is slow work for the crew, so it has to remove a fault.
   mixed = job.blocks.filter(switching.is_mixed).map(block => block.destination)

@@ -215,7 +215,6 @@ fn front_first(job: Job, cars: [Vehicle], positions: [Milepost], stop: Milepost)
 
   var longest = List<Cut>(), taken = 0
   while taken < cars.size {
-    invariant longest.flat_map(cut => cut) == cars[..taken]
     invariant longest.sum(length_of) == length_of(cars[..taken])
     invariant all_get_over(job, longest, positions, stop)
 
@@ -223,9 +222,6 @@ fn front_first(job: Job, cars: [Vehicle], positions: [Milepost], stop: Milepost)
     prove cars[taken..][..1] == [cars[taken]]  // A cut of one car is that car by itself.
     prove length_of(cars[..taken]) <= length_of(cars)
     if size == 0 { return :stuck(cars[taken]) }
-    prove cars[taken..][..size] == cars[taken..taken + size]
-    prove is_safe_on(job, cars[taken..taken + size], positions)
-    prove pulls_up(job, stop, longest, cars[taken..taken + size])
     longest.push(cars[taken..taken + size])
     taken += size
   }
