@@ -1,28 +1,9 @@
 # Notes
 
 ## Open questions
-- **Is the sideways limit in pounds, or relative to a car's weight?** It's taken as a ratio (L/V):
-  the sideways force on one end of a car over the weight on that end. A limit in pounds would treat
-  an empty like a load, and empties are what the spec worries about.
-- **May cars change places inside a block?** The spec reorders blocks, but only asks that a
-  destination's cars stay together. That takes extra switching, so it's proposed only when moving
-  whole blocks isn't enough.
-- **Does the order of set-outs matter?** The spec gives destinations no mileposts, so the whole train
-  runs the whole line, and any order of blocks is allowed.
-- **Can an order that stalls pass?** It's taken that it can't, even if both limits hold.
-- **Is one kind of fault worse than another?** It's taken that it isn't. So if no order passes, the
-  proposal may trade a broken sideways limit for a stall or an overloaded coupler. It may also
-  overload a coupler further, to lower an L/V that was already within its limit.
 - **Should an ID that looks like a range be refused?** `GRNX201-GRNX224` is taken as one car, and so
   is a bare `24`. Someone who meant 24 cars may be told that a train passes when it would stall, and
   only the plan's count of cars shows it. Refusing those would refuse any real ID of that shape.
-- **Is `#loads` after a destination a comment?** It's taken as part of the name, for the sake of
-  `Elevator #2`. So `Harlan #loads` and `Harlan #empties` are two blocks, which may be parted.
-- **How long may it search with more than eight blocks?** It stops when no single move helps, so it
-  can miss an order that passes, and advise a split. The plan says that not all were tried.
-- **Can the crew be relied on to split the train just short of the hill?** Each cut is checked from a
-  whole train's length back, though only the last stands that far back. Checking each just from where
-  it stands would now and then save a trip.
 
 ## What must always hold
 1. Every car I entered is in the proposed train exactly once.
@@ -35,13 +16,18 @@
 7. If I'm told to split the train, every car is in one cut, and every cut gets over the hill.
 
 ## Other rules
+- The sideways limit is L/V, and not pounds. An order that stalls doesn't pass, even if both limits hold.
+- The whole train runs the whole line, so any order of the blocks is allowed.
 - The head goes from the run's first milepost to its last, so the rear never reaches the last train's
   length of track. Grades and curves outside the run count where the train stands on them.
 - One order is better than another if it has fewer kinds of fault (stall, coupler, sideways), then a
   lower worst L/V, and then less force over the coupler strength. A tie keeps the entered order.
+- Kinds of fault count alike, so a failing proposal may trade one for another. It may also overload a
+  coupler further, since it's split before it gets there.
 - Every order is tried for up to eight blocks. With more, the search tries the heaviest blocks first,
-  and then moves one block at a time. A search stops after a fixed amount of work, which only a huge
-  train or line reaches. The plan says when orders of the blocks, as entered, were left untried.
+  and then moves one block at a time. It stops when no single move helps, so it can miss an order that
+  passes. Any search stops after a fixed amount of work, which only a huge train or line reaches. The
+  plan says when orders of the blocks, as entered, were left untried.
 - Inside a block, the only other order that's tried is heaviest first. It's proposed only if it removes
   a kind of fault, and is then undone in each block that can do without it, until none can.
 - A split is worked out wherever the proposed train fails, whether it stalls or breaks a limit.
@@ -49,9 +35,9 @@
 - Cuts keep the proposed order and may divide a block. There are as few as there can be, and they're of
   about equal weight if those pass. A train of over 300 cars is split a quicker way, which may use more
   cuts or miss a split.
-- Each cut is checked from a train's length before the hill to just past it. The train is split where it
-  last passes, or at the run's first milepost. Behind that milepost, a cut is checked only from where it
-  stands. The locomotives' trips back aren't checked.
+- Each cut is checked from a whole train's length before the hill to just past it. The train is split
+  where it last passes, or at the run's first milepost. Behind that milepost, a cut is checked only from
+  where it stands. The locomotives' trips back aren't checked.
 - Up to three worst spots of each kind are listed, one for each stretch where the force is over a third
   of its peak.
 - In a stall the locomotives pull with all that they have, and the shortfall is shared by weight.
@@ -60,7 +46,7 @@
   grades or two curves overlap, or if a destination has no cars. No setting has a default.
   Destinations that differ only in their kind of spaces, or in invisible characters, are a repeat.
 - An ID has letters, digits and hyphens, with at least one digit. A comment begins with `#` at the start
-  of a line, or with `#` as a word by itself.
+  of a line, or with `#` as a word by itself. So `#loads` after a destination is part of its name.
 - Lines end with LF or CR LF. A line with any other kind of break inside it is refused, even a comment.
 - A number may have commas, but only between thousands.
 - Numbers are refused, and never rounded, outside these ranges and places: mileposts 0 to 10,000.00,

@@ -33,6 +33,10 @@ proposed train passes whole, and with 1 if it doesn't. Bad input exits with 2, a
     cars 143 tons 60 ft GRNX201 GRNX202 GRNX203
     cars 131.5 tons 58 ft COOP301
 
+After the start of a line, a comment needs a `#` with a space on each side. So `#loads` after a
+destination is part of its name: `Harlan #loads` and `Harlan #empties` are two blocks, which may be
+parted.
+
 ## The model
 
 - A vehicle's drag is 20 lb a ton for each percent of grade and 0.8 for each degree of curve,

@@ -96,6 +96,11 @@ test "a comment hides cars, but only from a `#` that begins the line or stands a
   expect refusal("cars 30 tons 60 ft B1 #B2").ends_with("but found '#B2'")
 }
 
+test "`#loads` after a destination is part of its name" {
+  job = parse("{sample}\ndestination Elevator #2 #loads # Late\ncars 30 tons 60 ft B1")
+  expect job.blocks.map(block => block.destination) == ["Elevator #2", "Elevator #2 #loads"]
+}
+
 // Returns true if the sample is still read with one of its numbers replaced.
 fn accepts(before: Str, pattern: Str, word: Str) -> Bool {
   if not sample.contains(before) { panic("the sample has changed") }
