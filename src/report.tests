@@ -33,7 +33,7 @@ fn random_case(seed: u32) -> Case {
   var cars = Map<Text, Text>()
   blocks = List.filled_by(rng.between(1, 3), at => {
     // Some blocks need more than one row.
-    ids = List.filled_by(if rng.below(6) == 0 { 9 } else { rng.between(1, 3) }, n => "C{at}-{n}")
+    ids = List.filled_by(if rng.below(6) == 0 { 9 } else { rng.between(1, 3) }, n => "C{at}N{n}")
     for id in ids {
       cars[id] = "{rng.between(25, 143)} tons {rng.between(40, 90)} ft {id}"
     }

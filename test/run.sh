@@ -35,7 +35,7 @@ rolling_line() {
       print "locomotive L" l " 184 tons 69 ft 3000 hp pull 83,000 lb brake 45,000 lb"
     for (b = 0; b < blocks; b++) {
       print "destination Town " b
-      for (c = 0; c < cars; c++) print "cars " (b % 3 ? 143 - b : 30 + b) " tons 60 ft C" b "-" c
+      for (c = 0; c < cars; c++) print "cars " (b % 3 ? 143 - b : 30 + b) " tons 60 ft C" b "N" c
     }
   }'
 }
