@@ -105,6 +105,44 @@ test "bad input exits with 2, and says where it is" with scenarios {
   })
 }
 
+test "every command refuses a range or a count of cars, and says to list each car" with scenarios {
+  command = each("plan in", "at in 1", "csv in", "at in 1 --proposed", "csv in --proposed")
+  (cars, word) =
+    each(("GRNX201-GRNX224", "GRNX201-GRNX224"), ("24", "24"), ("GRNX200 GRNX201-24", "GRNX201-24"))
+
+  with_file(small.replace("G1 G2", cars), () => {
+    expect run_command(command) == refused(
+      "in:11: '{word}' isn't one car's ID, so list each car. "
+        + "An ID begins with a letter, and has no hyphen after a digit"
+    )
+  })
+}
+
+test "a car may have a hyphen before its number, and a locomotive after it" with scenarios {
+  text = """
+    run 0 to 2
+    top-speed 25 mph
+    coupler-strength 250,000 lb
+    sideways-limit 0.3
+    grade 0.5 to 1.5 1.5 percent
+    locomotive 301-1 184 tons 68.8 ft 3,000 hp pull 83,000 lb brake 45,000 lb
+    destination Elevator #2
+    cars 143 tons 60 ft GRNX-201 grnx202A
+    """
+  with_file(text, () => {
+    expected = """
+      With its head at MP 1.00, the train holds 25.0 mph, with its locomotives pulling 14,870 lb.
+
+      Vehicle    Tons  At MP   Rear coupler  Sideways    L/V
+      301-1     184.0   0.99  9,070 lb pull      0 lb  0.000
+      GRNX-201  143.0   0.98  4,535 lb pull      0 lb  0.000
+      grnx202A  143.0   0.97           0 lb      0 lb  0.000
+
+      """
+    expect run_command("at in 1") == CommandResult { stdout: expected }
+  })
+}
+
 test "`plan` reports each broken limit and the worst spots, and exits with 1" with scenarios {
   with_file(small, () => {
     expected = """
