@@ -1,9 +1,7 @@
 # Notes
 
 ## Open questions
-- **Should an ID that looks like a range be refused?** `GRNX201-GRNX224` is taken as one car, and so
-  is a bare `24`. Someone who meant 24 cars may be told that a train passes when it would stall, and
-  only the plan's count of cars shows it. Refusing those would refuse any real ID of that shape.
+None.
 
 ## What must always hold
 1. Every car I entered is in the proposed train exactly once.
@@ -14,6 +12,7 @@
 5. The forces balance, at a speed that my locomotives can really hold.
 6. The proposed order is never worse than the one I entered.
 7. If I'm told to split the train, every car is in one cut, and every cut gets over the hill.
+8. A file is never planned if a car's ID doesn't begin with a letter, or has a hyphen after a digit.
 
 ## Other rules
 - The sideways limit is L/V, and not pounds. An order that stalls doesn't pass, even if both limits hold.

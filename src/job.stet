@@ -81,6 +81,20 @@ pub spec fn has_word_ids(locomotives: [Locomotive], blocks: [Block]) -> Bool {
   }
 }
 
+// Says that an ID begins with a letter and has no hyphen anywhere after a digit, and so is neither
+// a count of cars nor a range.
+spec fn names_one_car(id: [u8]) -> Bool {
+  id.size > 0 and id[0].is_letter() and every at, byte in id {
+    byte != '-' or every before in 0..at { not id[before].is_digit() }
+  }
+}
+
+spec fn has_single_cars(blocks: [Block]) -> Bool {
+  every block in blocks {
+    every car in block.cars { names_one_car(car.id) }
+  }
+}
+
 spec fn cars_named(blocks: [Block], id: Str) -> Int {
   blocks.sum(block => block.cars.count(car => car.id == id))
 }
@@ -114,6 +128,9 @@ pub fn parse(text: Str) -> Job {
   }
 
   claim if succeeds { has_word_ids(result.locomotives, result.blocks) }
+
+  // No range or count is taken for a car.
+  claim if succeeds { has_single_cars(result.blocks) }
 
   lines = text.trim_prefix("\u{feff}").lines()
   var draft = Draft {}

@@ -69,6 +69,31 @@ expect refusal("hill 1 to 2")
 expect refusal("sideways-limit 9000").starts_with("expected a ratio of sideways force to weight")
 expect mistake_in("cars 30 tons 60 ft B1")?.message == "these cars need a destination above them"
 
+// Returns every word of this size that's made of a letter, a digit and a hyphen.
+fn id_shapes(size: Size) -> List<Text> {
+  if size == 0 { return [""] }
+  id_shapes(size - 1).flat_map(start => ["{start}z", "{start}0", "{start}-"])
+}
+
+test "a car's ID is read just if it's letters and hyphens, and then a number with no hyphen" {
+  for id in id_shapes(each(1..=6)) {
+    number = id[id.find('0') else id.size..]
+    is_one_car = id.starts_with("z") and number.starts_with("0") and not number.has('-')
+    answer = refusal("cars 30 tons 60 ft B1 {id} B2")
+    expect if is_one_car { answer == "accepted" } else { answer.contains("'{id}'") }
+
+    // A locomotive's only needs a digit.
+    locomotive = refusal("locomotive {id} 184 tons 69 ft 3000 hp pull 1 lb brake 0 lb")
+    expect (locomotive == "accepted") == id.has('0')
+  }
+}
+
+test "a count of cars is called that, even if it's also a locomotive's ID" {
+  expect mistake_in(sample.replace("L1", "24").replace("A3", "24"))?.message
+      .starts_with("'24' isn't one car's ID")
+    == true
+}
+
 test "no setting has a default" {
   keyword = each(Keyword.run, :top_speed, :coupler_strength, :sideways_limit, :locomotive)
   without = sample.lines().filter(line => not line.starts_with(keyword.word)).join("\n")
