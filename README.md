@@ -33,6 +33,11 @@ proposed train passes whole, and with 1 if it doesn't. Bad input exits with 2, a
     cars 143 tons 60 ft GRNX201 GRNX202 GRNX203
     cars 131.5 tons 58 ft COOP301
 
+List each car. A car's ID begins with a letter, and has no hyphen anywhere after a digit. So
+`GRNX201-GRNX224`, `GRNX201-24` and `24` are refused, while `GRNX-201` and `GRNX202A` are read. No rule
+can catch every shorthand: `x24` is read as one car, so check the count of cars at the top of the plan.
+The rule doesn't apply to a locomotive's ID.
+
 After the start of a line, a comment needs a `#` with a space on each side. So `#loads` after a
 destination is part of its name: `Harlan #loads` and `Harlan #empties` are two blocks, which may be
 parted.
@@ -60,6 +65,8 @@ These hold for every run that finishes. They take the model's formulas as they'r
   and each destination's cars are together. The proof goes from the file's text to the printed IDs. It
   doesn't cover the headings above those IDs, the weights and lengths that are read, or telling that
   two spellings are one destination.
+- **IDs.** A file is only read if each car's ID begins with a letter and has no hyphen after a digit.
+  That the other IDs are accepted is only tested.
 - **Passing.** An order passes exactly when, at every hundredth of a mile, it's moving, every coupler
   is within its strength, and every vehicle is within the sideways limit. The plan prints that verdict
   for both orders, and exits with 0 only if the proposed one passes. Nothing is said about the track

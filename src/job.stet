@@ -137,6 +137,7 @@ pub fn parse(text: Str) -> Job {
   for index, line in lines {
     invariant draft.written() == blocks_in(lines[..index])
     invariant draft.has_no_repeats() and has_word_ids(draft.locomotives, draft.block_list())
+    invariant has_single_cars(draft.block_list())
 
     if has_line_break(line) {
       message = "this line is broken by something other than LF or CR LF"
@@ -177,6 +178,8 @@ fn Draft.add(edit self, first_word: Str, rest: [Str], line_number: Int) {
     has_word_ids(@locomotives, @block_list())
   }
 
+  claim if succeeds and has_single_cars((old self).block_list()) { has_single_cars(@block_list()) }
+
   keyword = Keyword.all.first_where(each => each.word == first_word) else {
     known = Keyword.all.map(each => each.word).join(", ")
     fail Mistake { message: "a line can't begin with '{first_word}', only with {known}" }
@@ -209,7 +212,7 @@ fn Draft.add(edit self, first_word: Str, rest: [Str], line_number: Int) {
         brake: read_brake(brake),
       }
 
-      vehicle = @new_vehicle(id, tons, feet)
+      vehicle = @new_vehicle(read_id(id), tons, feet)
       @locomotives.push(Locomotive { vehicle, engine })
     }
     (:destination, [_, ..]) => @begin_block(rest.join(" "), line_number)
@@ -224,6 +227,7 @@ fn Draft.add(edit self, first_word: Str, rest: [Str], line_number: Int) {
           has_word_ids(@locomotives, @block_list())
         }
 
+        invariant if has_single_cars((old self).block_list()) { has_single_cars(@block_list()) }
         invariant @blocks.size == (old @blocks).size
         invariant @blocks[..@blocks.size - 1] == (old @blocks)[..@blocks.size - 1]
         invariant @blocks[@blocks.size - 1].0.destination
@@ -232,7 +236,7 @@ fn Draft.add(edit self, first_word: Str, rest: [Str], line_number: Int) {
           == train.ids_of((old @blocks)[@blocks.size - 1].0.cars)
             + rest[4..][..at].map(word => word.bytes)
 
-        car = @new_vehicle(id, tons, feet)
+        car = @new_vehicle(read_car_id(id), tons, feet)
         @blocks[@blocks.size - 1].0.cars.push(car)
       }
     }
@@ -271,17 +275,9 @@ fn Draft.begin_block(edit self, destination: Str, line_number: Int) {
 }
 
 fn Draft.new_vehicle(edit self, id: Str, tons: Str, feet: Str) -> train.Vehicle {
-  claim if succeeds {
-    result.id == id and is_word(id) and not (old @ids).has(id.upper_ascii())
-  }
+  claim if succeeds { result.id == id and not (old @ids).has(id.upper_ascii()) }
 
   claim if succeeds { @ids.has(id.upper_ascii()) and @ids.has_all(old @ids) }
-
-  // An ID needs a digit, or "PSLX 101" would quietly become two cars.
-  is_plain = id.bytes.all(byte => byte.is_letter() or byte.is_digit() or byte == '-')
-  if not is_plain or not id.bytes.any(byte => byte.is_digit()) {
-    fail Mistake { message: "expected an ID in one word, such as PSLX101, but found '{id}'" }
-  }
 
   if not @ids.add(id.upper_ascii()) { fail Mistake { message: "{id} is in the train twice" } }
   if @ids.size > train.max_vehicles {
@@ -356,6 +352,26 @@ type Whole = Decimal(0)
 
 fn unexpected(word: Str, wanted: Str) -> Mistake {
   Mistake { message: "expected {wanted}, but found '{word}'" }
+}
+
+fn read_id(word: Str) -> Str {
+  claim if succeeds { result == word and is_word(word) }
+
+  // An ID needs a digit, or "PSLX 101" would quietly become two cars.
+  is_plain = word.bytes.all(byte => byte.is_letter() or byte.is_digit() or byte == '-')
+  if is_plain and word.bytes.any(byte => byte.is_digit()) { return word }
+  fail unexpected(word, "an ID in one word, such as PSLX101")
+}
+
+// Refuses "GRNX201-GRNX224" and "24", which would each quietly become one car.
+fn read_car_id(word: Str) -> Str {
+  claim if succeeds { result == word and is_word(word) and names_one_car(word) }
+
+  id = read_id(word)
+  first_digit = id.bytes.find_where(byte => byte.is_digit()) else panic("an ID has a digit")
+  if id[0].is_letter() and not id.bytes[first_digit..].has('-') { return id }
+  rule = "An ID begins with a letter, and has no hyphen after a digit"
+  fail Mistake { message: "'{id}' isn't one car's ID, so list each car. {rule}" }
 }
 
 fn read_milepost(word: Str) -> Milepost {
