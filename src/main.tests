@@ -336,6 +336,211 @@ test "`plan` says when no split would help" with scenarios {
   })
 }
 
+// With the empties at the rear, the L/V is lower, but the train stalls on the second hill too.
+const two_hills = """
+  run 0.00 to 2.00
+  top-speed 25 mph
+  coupler-strength 250000 lb
+  sideways-limit 0.3
+  grade 0.30 to 0.70 2 percent
+  grade 1.30 to 1.41 1.8 percent
+  curve 0.45 to 0.55 6 degrees
+  locomotive PSL301 130 tons 60 ft 2000 hp pull 40000 lb brake 0 lb
+  destination Coulee Co-op
+  cars 131.5 tons 60 ft COOP101 COOP102 COOP103 COOP104
+  destination Bell Siding
+  cars 31.5 tons 60 ft PSLX105 PSLX106 PSLX107
+  destination Harlan Elevator
+  cars 143 tons 60 ft GRNX108 GRNX109 GRNX110 GRNX111
+  """
+
+test "`plan` keeps the entered order if the best one would stall on another hill" with scenarios {
+  with_file(two_hills, () => {
+    expected = """
+      Run:    MP 0.00 to MP 2.00 at up to 25.0 mph, checked at 201 positions
+      Train:  1 locomotive and 11 cars, 1,322.5 tons, 720.0 ft
+      Limits: 250,000 lb in a coupler, and L/V 0.300 sideways
+
+      AS ENTERED: FAILS
+        STALLS with its head from MP 0.41 to MP 0.73
+        Worst coupler forces:
+          40,379 lb pull  ahead of COOP101 at MP 0.70  head at MP 0.72   stalled
+          38,428 lb pull  ahead of COOP101 at MP 1.41  head at MP 1.43  15.9 mph
+        Worst sideways forces:
+          L/V 0.022, 671 lb  on PSLX105 at MP 0.53  head at MP 0.59  stalled
+
+      PROPOSED: FAILS
+        Keep the order as entered. The best other order that was found takes more trips.
+
+      SPLIT the proposed train into 2 cuts, as it fails whole with its head from MP 0.41 to MP 0.73
+        Cut 1: COOP101 through PSLX106, 6 cars, 589.0 tons
+        Cut 2: PSLX107 through GRNX111, 5 cars, 603.5 tons
+
+      PROPOSED TRAIN, from front to rear
+        Locomotives
+           PSL301
+        1. Coulee Co-op: 4 cars, 526.0 tons
+           COOP101 COOP102 COOP103 COOP104
+        2. Bell Siding: 3 cars, 94.5 tons
+           PSLX105 PSLX106 PSLX107
+        3. Harlan Elevator: 4 cars, 572.0 tons
+           GRNX108 GRNX109 GRNX110 GRNX111
+
+      """
+    expect run_command("plan in") == CommandResult { exit_code: 1, stdout: expected }
+  })
+}
+
+test "`--proposed` shows the entered order when that's kept to save a trip" with scenarios {
+  with_file(two_hills, () => {
+    expected = """
+      With its head at MP 1.41, the train holds 16.2 mph, with its locomotives pulling 37,854 lb.
+
+      Vehicle   Tons  At MP    Rear coupler  Sideways    L/V
+      PSL301   130.0   1.40  32,976 lb pull      0 lb  0.000
+      COOP101  131.5   1.39  28,044 lb pull      0 lb  0.000
+      COOP102  131.5   1.38  23,111 lb pull      0 lb  0.000
+      COOP103  131.5   1.37  18,179 lb pull      0 lb  0.000
+      COOP104  131.5   1.36  13,246 lb pull      0 lb  0.000
+      PSLX105   31.5   1.35  11,990 lb pull      0 lb  0.000
+      PSLX106   31.5   1.34  10,733 lb pull      0 lb  0.000
+      PSLX107   31.5   1.32   9,477 lb pull      0 lb  0.000
+      GRNX108  143.0   1.31   4,122 lb pull      0 lb  0.000
+      GRNX109  143.0   1.30     414 lb pull      0 lb  0.000
+      GRNX110  143.0   1.29     207 lb pull      0 lb  0.000
+      GRNX111  143.0   1.28            0 lb      0 lb  0.000
+
+      """
+    expect run_command("at in 1.41 --proposed") == CommandResult { stdout: expected }
+    expect run_command("csv in --proposed") == run_command("csv in")
+  })
+}
+
+test "`plan` says that orders were left untried when it saves a trip too" with scenarios {
+  more = List.filled_by(6, at => "\ndestination D{at}\ncars 1 tons 10 ft X{at}").join("")
+  with_file(two_hills + more, () => {
+    expected = "PROPOSED: FAILS\n  Keep the order as entered. "
+      + "The best other order that was found takes more trips, but not all were tried.\n\n"
+    expect run_command("plan in").stdout.contains(expected)
+  })
+}
+
+test "`plan` keeps the entered order if the best one would break a coupler on another hill"
+    with scenarios {
+  text = """
+    run 0.00 to 2.00
+    top-speed 25 mph
+    coupler-strength 30000 lb
+    sideways-limit 0.3
+    grade 0.30 to 0.70 2 percent
+    grade 1.30 to 1.37 2 percent
+    curve 0.45 to 0.55 6 degrees
+    locomotive PSL301 130 tons 60 ft 2000 hp pull 50000 lb brake 45000 lb
+    destination Harlan Elevator
+    cars 143 tons 60 ft GRNX101 GRNX102 GRNX103
+    destination Bell Siding
+    cars 31.5 tons 60 ft PSLX104 PSLX105 PSLX106 PSLX107
+    destination Coulee Co-op
+    cars 131.5 tons 60 ft COOP108 COOP109 COOP110
+    """
+  with_file(text, () => {
+    expected = """
+      Run:    MP 0.00 to MP 2.00 at up to 25.0 mph, checked at 201 positions
+      Train:  1 locomotive and 10 cars, 1,079.5 tons, 660.0 ft
+      Limits: 30,000 lb in a coupler, and L/V 0.300 sideways
+
+      AS ENTERED: FAILS
+        OVER coupler strength with its head from MP 0.41 to MP 0.73
+        Slows to 12.6 mph with its head at MP 0.55
+        Worst coupler forces:
+          43,335 lb pull  ahead of GRNX101 at MP 0.55  head at MP 0.57  12.6 mph
+          23,034 lb pull  ahead of GRNX101 at MP 1.36  head at MP 1.38  25.0 mph
+        Worst sideways forces:
+          L/V 0.025, 765 lb  on PSLX104 at MP 0.53  head at MP 0.58  12.7 mph
+
+      PROPOSED: FAILS
+        Keep the order as entered. The best other order that was found takes more trips.
+
+      SPLIT the proposed train into 2 cuts, as it fails whole with its head from MP 0.41 to MP 0.73
+        Cut 1: GRNX101 through PSLX104, 4 cars, 460.5 tons
+        Cut 2: PSLX105 through COOP110, 6 cars, 489.0 tons
+
+      PROPOSED TRAIN, from front to rear
+        Locomotives
+           PSL301
+        1. Harlan Elevator: 3 cars, 429.0 tons
+           GRNX101 GRNX102 GRNX103
+        2. Bell Siding: 4 cars, 126.0 tons
+           PSLX104 PSLX105 PSLX106 PSLX107
+        3. Coulee Co-op: 3 cars, 394.5 tons
+           COOP108 COOP109 COOP110
+
+      """
+    expect run_command("plan in") == CommandResult { exit_code: 1, stdout: expected }
+  })
+}
+
+test "`plan` proposes the best order if it takes as many trips" with scenarios {
+  text = """
+    run 0.00 to 2.00
+    top-speed 25 mph
+    coupler-strength 35000 lb
+    sideways-limit 0.3
+    grade 0.30 to 0.70 1.5 percent
+    grade 1.30 to 1.38 -3 percent
+    curve 0.45 to 0.55 8 degrees
+    locomotive PSL301 130 tons 60 ft 2000 hp pull 50000 lb brake 0 lb
+    destination Bell Siding
+    cars 31.5 tons 60 ft PSLX101 PSLX102 PSLX103 PSLX104
+    destination Harlan Elevator
+    cars 143 tons 60 ft GRNX105 GRNX106 GRNX107
+    destination Coulee Co-op
+    cars 131.5 tons 60 ft COOP108 COOP109 COOP110 COOP111 COOP112
+    """
+  with_file(text, () => {
+    expected = """
+      Run:    MP 0.00 to MP 2.00 at up to 25.0 mph, checked at 201 positions
+      Train:  1 locomotive and 12 cars, 1,342.5 tons, 780.0 ft
+      Limits: 35,000 lb in a coupler, and L/V 0.300 sideways
+
+      AS ENTERED: FAILS
+        OVER coupler strength with its head from MP 0.44 to MP 0.75
+        Slows to 12.4 mph with its head at MP 0.60
+        Worst coupler forces:
+          45,412 lb pull  ahead of PSLX101 at MP 0.58  head at MP 0.60  12.4 mph
+          19,963 lb push  ahead of COOP108 at MP 1.37  head at MP 1.47  25.0 mph
+        Worst sideways forces:
+          L/V 0.058, 1,815 lb  on PSLX101 at MP 0.54  head at MP 0.56  12.9 mph
+
+      PROPOSED: FAILS
+        This is the best of all the orders of the blocks.
+        OVER coupler strength with its head from MP 0.41 to MP 0.72
+        Slows to 11.2 mph with its head at MP 0.55
+        Worst coupler forces:
+          45,429 lb pull  ahead of GRNX105 at MP 0.54  head at MP 0.56  12.4 mph
+          19,193 lb pull  ahead of COOP109 at MP 1.30  head at MP 1.36  25.0 mph
+        Worst sideways forces:
+          L/V 0.015, 1,829 lb  on PSL301 at MP 0.52  head at MP 0.53  12.6 mph
+
+      SPLIT the proposed train into 2 cuts, as it fails whole with its head from MP 0.41 to MP 0.72
+        Cut 1: GRNX105 through COOP108, 4 cars, 560.5 tons
+        Cut 2: COOP109 through PSLX104, 8 cars, 652.0 tons
+
+      PROPOSED TRAIN, from front to rear
+        Locomotives
+           PSL301
+        1. Harlan Elevator: 3 cars, 429.0 tons
+           GRNX105 GRNX106 GRNX107
+        2. Coulee Co-op: 5 cars, 657.5 tons
+           COOP108 COOP109 COOP110 COOP111 COOP112
+        3. Bell Siding: 4 cars, 126.0 tons
+           PSLX101 PSLX102 PSLX103 PSLX104
+
+      """
+    expect run_command("plan in") == CommandResult { exit_code: 1, stdout: expected }
+  })
+}
+
 test "`csv` has a row for each position, in the order of the run" with scenarios {
   with_file(small, () => {
     rows = run_command("csv in").stdout
