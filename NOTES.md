@@ -13,6 +13,8 @@ None.
 6. The proposed order is never worse than the one I entered.
 7. If I'm told to split the train, every car is in one cut, and every cut gets over the hill.
 8. A file is never planned if a car's ID doesn't begin with a letter, or has a hyphen after a digit.
+9. The proposed train never takes more trips than the one I entered.
+10. `--proposed` shows the train that the plan lists.
 
 ## Other rules
 - The sideways limit is L/V, and not pounds. An order that stalls doesn't pass, even if both limits hold.
@@ -23,6 +25,10 @@ None.
   lower worst L/V, and then less force over the coupler strength. A tie keeps the entered order.
 - Kinds of fault count alike, so a failing proposal may trade one for another. It may also overload a
   coupler further, since it's split before it gets there.
+- An order's extra trips are its cuts less one, added up over its hills, as the plan would split it. An
+  order with a NO SPLIT hill takes more than any without one, and two that have one count as equal.
+- The best order is chosen without regard to trips. If it takes more than the entered order, that's
+  proposed instead, with no cars switched, and the plan says why. No third order is considered.
 - Every order is tried for up to eight blocks. With more, the search tries the heaviest blocks first,
   and then moves one block at a time. It stops when no single move helps, so it can miss an order that
   passes. Any search stops after a fixed amount of work, which only a huge train or line reaches. The

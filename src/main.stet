@@ -42,6 +42,10 @@ fn print(text: Str) {
 }
 
 fn Order.train(self, entered: Job) -> Train {
+  // `--proposed` shows the train that the plan lists.
+  claim result
+    == entered.train(if @proposed { Plan(entered).proposal.blocks } else { entered.blocks })
+
   entered.train(if @proposed { search.propose(entered).blocks } else { entered.blocks })
 }
 

@@ -541,6 +541,39 @@ test "`plan` proposes the best order if it takes as many trips" with scenarios {
   })
 }
 
+// The locomotive can't be on the short hump with the load right behind it, even with no other car.
+// In either order, the train is split once on the long hill.
+const hump = """
+  run 0 to 2
+  top-speed 10 mph
+  coupler-strength 90,000 lb
+  sideways-limit 0.5
+  grade 0.3 to 0.33 4 percent
+  grade 1 to 1.5 3 percent
+  curve 1.2 to 1.3 2 degrees
+  locomotive L1 200 tons 70 ft 3000 hp pull 20,000 lb brake 40,000 lb
+  destination Bell
+  cars 25 tons 60 ft E1 E2
+  destination Harlan
+  cars 100 tons 60 ft G1
+  """
+
+test "`plan` keeps an order that can be split, if the best one can't" with scenarios {
+  with_file(hump, () => {
+    printed = run_command("plan in").stdout
+    expect printed.contains("takes more trips.\n\nSPLIT the proposed train into 2 cuts")
+    expect not printed.contains("NO SPLIT") and printed.ends_with("G1\n")
+  })
+}
+
+test "`plan` proposes the best order if neither can be split, however many hills" with scenarios {
+  with_file("{hump}\ngrade 1.7 to 1.9 4 percent", () => {
+    printed = run_command("plan in").stdout
+    expect printed.contains("PROPOSED: FAILS\n  This is the best of all the orders of the blocks.")
+    expect printed.lines().count(line => line.starts_with("NO SPLIT")) == 2
+  })
+}
+
 test "`csv` has a row for each position, in the order of the run" with scenarios {
   with_file(small, () => {
     rows = run_command("csv in").stdout

@@ -34,6 +34,9 @@ pub fn Plan.new(job: Job) -> Plan {
     score.no_faults_is_a_pass(Score.of_run(result.proposed.readings), result.proposed)
   }
 
+  // The proposed train never takes more trips than the one that was entered.
+  claim not splits.takes_more_trips(result.hills, splits.hills(job, result.entered))
+
   proposal = search.propose(job)
   proposed = Survey(job.line, job.train(proposal.blocks), job.limits)
   Plan {

@@ -2,6 +2,8 @@
 // would.
 import random
 import ./balance { Balance, Ratio }
+import ./search
+import ./splits
 import ./track { Milepost, Miles }
 
 // Each car is the rest of its `cars` line, by its ID.
@@ -159,6 +161,35 @@ test "every failure is on a printed hill, whose printed cuts take every car over
 
     expect taken == ids.size
   }
+}
+
+// Counts an order's extra trips from the lines of its splits. NO SPLIT is more than any number.
+fn plain_trips(job: Job, blocks: [Block]) -> Int {
+  checked = Survey(job.line, job.train(blocks), job.limits)
+  advice = splits.hills(job, checked).map(hill => split_lines(checked, hill))
+  if advice.any(hill => hill.0.starts_with("NO SPLIT")) { return Int.max_value() }
+  advice.sum(hill => hill.1.size - 1)
+}
+
+fn check_trips(seed: u32) {
+  case = random_case(seed)
+  entered = case.job(case.blocks)
+  printed = lines(entered, Plan(entered))
+  best = search.propose(entered).blocks
+  is_kept = plain_trips(entered, best) > plain_trips(entered, entered.blocks)
+  expect case.job(printed_blocks(printed)).blocks == if is_kept { entered.blocks } else { best }
+  expect printed.any(line => line.ends_with("takes more trips.")) == is_kept
+  expect not (is_kept and printed.any(line => line.contains("SWITCHED")))
+}
+
+test "the best order is proposed, unless it takes more trips than the entered one" (seed: u32) {
+  check_trips(seed)
+}
+
+test "trips are compared whether or not cars would be switched" {
+  // In pairs, the best order takes more trips, as many, fewer, and has NO SPLIT as the entered one
+  // does. The first of each pair switches cars.
+  check_trips(each(41, 63, 9, 2, 88, 23, 15, 36))
 }
 
 // Groups the heads at which something is so, where there's at most a train's length between them.

@@ -17,6 +17,21 @@ pub type Remedy =
 // The span is of the readings from the hill's first failure to its last.
 pub data Hill { span: Span, remedy: Remedy }
 
+spec fn has_no_split(hills: [Hill]) -> Bool {
+  any hill in hills { hill.remedy is :stuck(_) }
+}
+
+spec fn trips_back(hill: Hill) -> Int {
+  if hill.remedy is :split(cuts) { cuts.size - 1 } else { 0 }
+}
+
+// Compares two orders by their hills. One that can't be split takes more trips than any that can,
+// and two that can't are equal.
+pub spec fn takes_more_trips(hills: [Hill], others: [Hill]) -> Bool {
+  not has_no_split(others)
+    and (has_no_split(hills) or hills.sum(trips_back) > others.sum(trips_back))
+}
+
 // Says whether a hill's cuts have to pass at reading `at`. They do from a train's length before the
 // last good position to the first good one beyond, and the readings are 52.8 feet apart.
 pub spec fn is_on_hill(whole: Train, span: Span, at: Int) -> Bool {
