@@ -10,6 +10,9 @@ curves. It reports the worst spots, every stall, and each hill where the train m
     tmp/couplers at examples/harlan.txt 10.5         # every coupler, with the head at MP 10.5
     tmp/couplers csv examples/harlan.txt --proposed  # every coupler at every position
 
+If the best order that it finds would take more trips over the hills than yours, it proposes yours, and
+says why.
+
 `at` and `csv` show the train as entered, unless you add `--proposed`. `plan` exits with 0 if the
 proposed train passes whole, and with 1 if it doesn't. Bad input exits with 2, and lost output with 3.
 
@@ -78,7 +81,11 @@ These hold for every run that finishes. They take the model's formulas as they'r
   equals its drag, unless that's more than the dynamic brakes can hold.
 - **The proposal.** With any number of blocks, the order is only changed for one that's better by the
   ranking in NOTES.md. So a train that passes as entered also passes as proposed. When the search says
-  that it tried every order of the blocks, none of them is better. When it didn't, the plan says so.
+  that it tried every order of the blocks, none of them is better than the one it found. When it
+  didn't, the plan says so.
+- **Trips.** The proposed train never takes more trips than the entered one, as the plan would split
+  each. The search's order is turned down just when it takes more, and then no cars are switched.
+  `--proposed` picks the same train that the plan lists.
 - **Splits.** Every position where the proposed train fails is in a hill, and each hill begins and ends
   with a failure. The plan has a line for every hill and every cut. A split has each car in one cut.
   Each cut passes at every position of the run from a train's length before the hill to just past it,

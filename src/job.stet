@@ -11,7 +11,7 @@ pub data Job {
   limits: Limits,
   locomotives: List<Locomotive>,
   blocks: List<Block>,  // From front to rear, as they were entered.
-} where locomotives.size > 0
+} where locomotives.size > 0 and blocks.any(block => block.cars.size > 0)
 
 pub fn Job.train(self, blocks: [Block]) -> train.Train {
   train.Train(@locomotives, train.cars_of(blocks))

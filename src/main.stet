@@ -6,7 +6,6 @@ import ./forces
 import ./job { Job }
 import ./plan { Plan }
 import ./report
-import ./search
 import ./track { Milepost }
 import ./train { Train }
 
@@ -46,7 +45,7 @@ fn Order.train(self, entered: Job) -> Train {
   claim result
     == entered.train(if @proposed { Plan(entered).proposal.blocks } else { entered.blocks })
 
-  entered.train(if @proposed { search.propose(entered).blocks } else { entered.blocks })
+  entered.train(if @proposed { plan.proposed_blocks(entered) } else { entered.blocks })
 }
 
 fn show_position(entered: Job, head: Milepost, order: Order) {

@@ -2,12 +2,18 @@
 import ./job { Job }
 import ./score { Score }
 import ./search { Proposal }
-import ./splits { Hill }
+import ./splits { Hill, extra_trips, takes_more_trips }
 import ./survey { Survey }
 import ./switching { is_rearranged }
-import ./train { cars_of }
+import ./train { Block, cars_of }
 
-pub data Plan { entered: Survey, proposal: Proposal, proposed: Survey, hills: List<Hill> }
+pub data Plan {
+  entered: Survey,
+  proposal: Proposal,
+  proposed: Survey,
+  hills: List<Hill>,
+  saves_trips: Bool,  // The entered order is kept, because the best one takes more trips.
+}
 
 pub fn Plan.new(job: Job) -> Plan {
   // The train that's judged is the locomotives, and then the proposed blocks, one after another.
@@ -35,14 +41,74 @@ pub fn Plan.new(job: Job) -> Plan {
   }
 
   // The proposed train never takes more trips than the one that was entered.
-  claim not splits.takes_more_trips(result.hills, splits.hills(job, result.entered))
+  claim not takes_more_trips(result.hills, splits.hills(job, result.entered))
 
-  proposal = search.propose(job)
-  proposed = Survey(job.line, job.train(proposal.blocks), job.limits)
-  Plan {
-    entered: Survey(job.line, job.train(job.blocks), job.limits),
-    hills: splits.hills(job, proposed),
-    proposed,
-    proposal,
+  // The search's best order is turned down for that, and for nothing else.
+  claim result.saves_trips == takes_more_trips(
+    splits.hills(job, Survey(job.line, job.train(search.propose(job).blocks), job.limits)),
+    splits.hills(job, result.entered),
+  )
+
+  claim if result.saves_trips {
+    result.proposal.blocks == job.blocks and result.proposal.switched.is_empty()
+  } else {
+    identical(result.proposal, search.propose(job))
   }
+
+  claim result.proposal.tried_every_order == search.propose(job).tried_every_order
+
+  Plan.from_best(job, search.propose(job))
+}
+
+// Plans the search's best order, or the entered one if that takes fewer trips.
+fn Plan.from_best(job: Job, take best: Proposal) -> Plan {
+  proved require if search.full_score(job, best.blocks) is some(full) {
+    best.passes == (full.faults(job.limits) == 0)
+  }
+
+  claim if old best.passes { result.hills.is_empty() }
+
+  entered = Survey(job.line, job.train(job.blocks), job.limits)
+  proposed = Survey(job.line, job.train(best.blocks), job.limits)
+  hills = splits.hills(job, proposed)
+  prove search.full_score(job, best.blocks) == Score.of_run(proposed.readings)
+  prove if best.passes { hills.is_empty() } by {
+    score.no_faults_is_a_pass(Score.of_run(proposed.readings), proposed)
+    prove proposed.passes()
+    prove if hills.size > 0 {
+      not proposed.readings[hills[0].span.first].passes(job.limits)
+    }
+  }
+
+  prove entered.train.vehicles.size > job.locomotives.size
+  if might_take_more_trips(job, best) {
+    entered_hills = splits.hills(job, entered)
+    if is_more(extra_trips(hills), extra_trips(entered_hills)) {
+      proposal = Proposal { ..best, blocks: job.blocks, switched: Set() }
+      return Plan { entered, proposal, proposed: entered, hills: entered_hills, saves_trips: true }
+    }
+  }
+
+  Plan { entered, proposal: best, proposed, hills, saves_trips: false }
+}
+
+// Splitting is slow, so trips are only counted for a new order that fails.
+fn might_take_more_trips(job: Job, best: Proposal) -> Bool {
+  best.blocks != job.blocks and not best.passes
+}
+
+// None is for an order that can't be split.
+table is_more(trips: Int?, than: Int?) -> Bool {
+  _       | none    => false
+  none    | _       => true
+  some(a) | some(b) => a > b
+}
+
+// Returns the plan's order. The rest of the plan is only worked out if that depends on it.
+pub fn proposed_blocks(job: Job) -> List<Block> {
+  claim result == Plan(job).proposal.blocks
+
+  best = search.propose(job)
+  if not might_take_more_trips(job, best) { return best.blocks }
+  Plan.from_best(job, best).proposal.blocks
 }

@@ -73,7 +73,7 @@ pub fn lines(job: Job, plan: Plan) -> List<Text> {
     findings(job.line, plan.entered),
   )
 
-  title: List<Text> = ["PROPOSED: {verdict(plan.proposed)}", search_outcome(job, plan.proposal)]
+  title: List<Text> = ["PROPOSED: {verdict(plan.proposed)}", search_outcome(job, plan)]
   is_unchanged = plan.proposal.blocks == job.blocks
   add_section(edit report, title, if is_unchanged { [] } else { findings(job.line, plan.proposed) })
 
@@ -99,21 +99,26 @@ fn add_section(edit report: List<Text>, title: [Text], body: [Text]) {
   report.extend(body)
 }
 
-type Change = nothing | blocks | cars
+type Change = nothing | nothing_for_trips | blocks | cars
 
 table outcome_words(change: Change, tried_every_order: Bool) -> Str {
-  :nothing | true  => "Keep the order as entered. No order of the blocks is better."
-  :nothing | false => "Keep the order as entered. None that was tried is better, but not all were tried."
-  :blocks  | true  => "This is the best of all the orders of the blocks."
-  :blocks  | false => "This is the best order that was found. There were too many to try them all."
-  :cars    | true  => "Moving whole blocks wasn't enough, so cars are also switched inside their blocks."
-  :cars    | false => "Cars are also switched inside their blocks. No order of whole blocks was enough, but not all were tried."
+  :nothing           | true  => "Keep the order as entered. No order of the blocks is better."
+  :nothing           | false => "Keep the order as entered. None that was tried is better, but not all were tried."
+  :nothing_for_trips | true  => "Keep the order as entered. The best other order that was found takes more trips."
+  :nothing_for_trips | false => "Keep the order as entered. The best other order that was found takes more trips, but not all were tried."
+  :blocks            | true  => "This is the best of all the orders of the blocks."
+  :blocks            | false => "This is the best order that was found. There were too many to try them all."
+  :cars              | true  => "Moving whole blocks wasn't enough, so cars are also switched inside their blocks."
+  :cars              | false => "Cars are also switched inside their blocks. No order of whole blocks was enough, but not all were tried."
 }
 
-fn search_outcome(job: Job, proposal: Proposal) -> Text {
-  claim proposal.tried_every_order or admits_untried(result)
+fn search_outcome(job: Job, plan: Plan) -> Text {
+  claim plan.proposal.tried_every_order or admits_untried(result)
 
-  change: Change = if not proposal.switched.is_empty() {
+  proposal = plan.proposal
+  change: Change = if plan.saves_trips {
+    :nothing_for_trips
+  } else if not proposal.switched.is_empty() {
     :cars
   } else if proposal.blocks != job.blocks {
     :blocks

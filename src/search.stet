@@ -20,6 +20,7 @@ pub data Proposal {
   blocks: List<Block>,
   switched: Set<Text>,      // The destinations whose cars have changed places.
   tried_every_order: Bool,  // Of the blocks as they were entered.
+  passes: Bool,
 }
 
 // Scores orders, and gives up on each as soon as it can't win.
@@ -308,11 +309,14 @@ fn Search.proposal(self, job: Job, tried_every_order: Bool) -> Proposal {
 
   blocks = switching.applied(@best, @judge.switched)
   proof switching.keeps_the_cars(blocks, @best, job.blocks)
-  Proposal { blocks, switched: @judge.switched, tried_every_order }
+  Proposal { blocks, switched: @judge.switched, tried_every_order, passes: @faults() == 0 }
 }
 
 pub fn propose(job: Job, work: Int = default_work) -> Proposal {
   claim is_rearranged(result.blocks, job.blocks)
+  claim if full_score(job, result.blocks) is some(proposed) {
+    result.passes == (proposed.faults(job.limits) == 0)
+  }
 
   // The order is only changed for a better one.
   claim if full_score(job, job.blocks) is some(entered)

@@ -32,6 +32,20 @@ pub spec fn takes_more_trips(hills: [Hill], others: [Hill]) -> Bool {
     and (has_no_split(hills) or hills.sum(trips_back) > others.sum(trips_back))
 }
 
+// Returns the cuts less one, over all the hills, or none if one of them has no split.
+pub fn extra_trips(hills: [Hill]) -> Int? {
+  claim (result is none) == has_no_split(hills)
+  claim if result is some(trips) { trips == hills.sum(trips_back) }
+
+  var trips = 0
+  for hill in hills {
+    :split(cuts) = hill.remedy else return none
+    trips += cuts.size - 1
+  }
+
+  trips
+}
+
 // Says whether a hill's cuts have to pass at reading `at`. They do from a train's length before the
 // last good position to the first good one beyond, and the readings are 52.8 feet apart.
 pub spec fn is_on_hill(whole: Train, span: Span, at: Int) -> Bool {
@@ -73,6 +87,9 @@ pub fn hills(job: Job, checked: Survey) -> List<Hill> {
       stop_before(checked, hill.span),
     )
   }
+
+  // No order takes fewer trips than one that isn't split.
+  claim if checked.train.vehicles.size > job.locomotives.size { result.sum(trips_back) >= 0 }
 
   // A split has every car in one cut, and every cut gets over the whole hill.
   claim every hill in result {
