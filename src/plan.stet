@@ -71,6 +71,8 @@ fn Plan.from_best(job: Job, take best: Proposal) -> Plan {
   entered = Survey(job.line, job.train(job.blocks), job.limits)
   proposed = Survey(job.line, job.train(best.blocks), job.limits)
   hills = splits.hills(job, proposed)
+
+  // An order that passes has no hills, and no train that has cars takes fewer trips than that.
   prove search.full_score(job, best.blocks) == Score.of_run(proposed.readings)
   prove if best.passes { hills.is_empty() } by {
     score.no_faults_is_a_pass(Score.of_run(proposed.readings), proposed)
