@@ -11,7 +11,7 @@ curves. It reports the worst spots, every stall, and each hill where the train m
     tmp/couplers csv examples/harlan.txt --proposed  # every coupler at every position
 
 If the best order that it finds would take more trips over the hills than yours, it proposes yours, and
-says why.
+says why. So when that order fails, both have to be split, and `--proposed` takes as long as `plan`.
 
 `at` and `csv` show the train as entered, unless you add `--proposed`. `plan` exits with 0 if the
 proposed train passes whole, and with 1 if it doesn't. Bad input exits with 2, and lost output with 3.

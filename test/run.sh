@@ -19,7 +19,8 @@ expect_text() {
 # Checks that the proposed train lists exactly the cars of this file.
 expect_same_cars() {
   awk '$1 == "cars" { for (i = 6; i <= NF; i++) print $i }' "$1" | sort > entered
-  sed -n '/^  1\. /,$p' out | awk '/^     / { for (i = 1; i <= NF; i++) print $i }' | sort > proposed
+  sed -n '/^  1\. /,$p' out | awk '/^     / { for (i = 1; i <= NF; i++) print $i }' > listed
+  sort listed > proposed
   cmp entered proposed
 }
 
@@ -64,3 +65,8 @@ rolling_line 2 4 2 4998 > long-train.txt
 expect_exit 1 plan long-train.txt
 expect_text 'SPLIT the proposed train'
 expect_same_cars long-train.txt
+
+# `--proposed` has to split both orders of this train, to know which one the plan lists.
+expect_exit 0 at long-train.txt 1 --proposed
+awk '$1 ~ /^C[0-9]/ { print $1 }' out > shown
+cmp listed shown
