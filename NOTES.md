@@ -1,32 +1,43 @@
 # Notes
 
 ## Open questions
-None.
+- If both orders have a NO SPLIT hill, should their trips on the other legs still be compared? For now
+  they count as equal, as they do without stops. That's so even if the hill is on a leg with no cars.
+- On a run that doesn't move, the first milepost is also the last. Should a `set-out` or a `pick-up`
+  there be refused, or make no stop? For now it's refused.
 
 ## What must always hold
 1. Every car I entered is in the proposed train exactly once.
-2. The cars for one destination stay together.
+2. The cars for one destination stay together, on every leg.
 3. An order passes only if no coupler is over its strength, and no car is over my sideways limit, at
-   any checked position.
-4. A stall is always reported, with its milepost.
+   any checked position of any leg.
+4. A stall is always reported, with its milepost, on every leg.
 5. The forces balance, at a speed that my locomotives can really hold.
 6. The proposed order is never worse than the one I entered.
-7. If I'm told to split the train, every car is in one cut, and every cut gets over the hill.
+7. If I'm told to split the train, every car aboard is in one cut, and every cut gets over the hill.
 8. A file is never planned if a car's ID doesn't begin with a letter, or has a hyphen after a digit.
 9. The proposed train never takes more trips than the one I entered.
 10. `--proposed` shows the train that the plan lists.
+11. Each car is in the checked train exactly once on every leg from its pick-up to its set-out, and on
+    no other leg.
+12. Doing what a STOP section says turns the arriving train into the leaving train that was checked.
 
 ## Other rules
 - The sideways limit is L/V, and not pounds. An order that stalls doesn't pass, even if both limits hold.
-- The whole train runs the whole line, so any order of the blocks is allowed.
+- Cars are set out and picked up anywhere in the train, so any order of the blocks is allowed. The work
+  at a stop doesn't count for or against an order.
+- Each leg is checked and split as a run of its own. So where a rule below is about positions, hills or
+  worst spots, the run is the leg, and the train is the one on that leg.
 - The head goes from the run's first milepost to its last, so the rear never reaches the last train's
   length of track. Grades and curves outside the run count where the train stands on them.
 - One order is better than another if it has fewer kinds of fault (stall, coupler, sideways), then a
   lower worst L/V, and then less force over the coupler strength. A tie keeps the entered order.
+  All the legs' positions count together, so a better order may be worse on one leg.
 - Kinds of fault count alike, so a failing proposal may trade one for another. It may also overload a
   coupler further, since it's split before it gets there.
-- An order's extra trips are its cuts less one, added up over its hills, as the plan would split it. An
-  order with a NO SPLIT hill takes more than any without one, and two that have one count as equal.
+- An order's extra trips are its cuts less one, added up over the hills of all its legs, as the plan
+  would split it. An order with a NO SPLIT hill on any leg takes more than any without one, and two that
+  have one count as equal.
 - The best order is chosen without regard to trips. If it takes more than the entered order, that's
   proposed instead, with no cars switched, and the plan says why. No third order is considered.
 - Every order is tried for up to eight blocks. With more, the search tries the heaviest blocks first,
@@ -34,7 +45,8 @@ None.
   passes. Any search stops after a fixed amount of work, which only a huge train or line reaches. The
   plan says when orders of the blocks, as entered, were left untried.
 - Inside a block, the only other order that's tried is heaviest first. It's proposed only if it removes
-  a kind of fault, and is then undone in each block that can do without it, until none can.
+  a kind of fault, and is then undone in each block that can do without it, until none can. It takes no
+  notice of pick-ups, so cars that join together may go into several places in their block.
 - A split is worked out wherever the proposed train fails, whether it stalls or breaks a limit.
   Failures within a train's length of each other are one hill.
 - Cuts keep the proposed order and may divide a block. There are as few as there can be, and they're of
@@ -50,6 +62,8 @@ None.
 - The file is refused if it repeats a setting, a destination or an ID (in any case of letters), if two
   grades or two curves overlap, or if a destination has no cars. No setting has a default.
   Destinations that differ only in their kind of spaces, or in invisible characters, are a repeat.
+- A pick-up at the run's last milepost, or at its own cars' set-out, is refused, as it isn't reached
+  before they leave. A destination's pick-ups may come in any order, and may repeat a milepost.
 - An ID has letters, digits and hyphens, with at least one digit. A comment begins with `#` at the start
   of a line, or with `#` as a word by itself. So `#loads` after a destination is part of its name.
 - Lines end with LF or CR LF. A line with any other kind of break inside it is refused, even a comment.
