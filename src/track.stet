@@ -28,6 +28,12 @@ pub fn Run.direction(self) -> Int {
 
 pub fn Run.has(self, milepost: Miles) -> Bool { min(@from, @to) <= milepost <= max(@from, @to) }
 
+// Returns how many hundredths of a mile the head goes to reach a milepost. That's negative for one
+// that's behind the start.
+pub fn Run.steps_to(self, milepost: Milepost) -> Int {
+  if @from <= @to { milepost.units - @from.units } else { @from.units - milepost.units }
+}
+
 // Returns the checked positions of the train's head, in the order that it reaches them.
 pub fn Run.positions(self) -> List<Milepost> {
   // The first is the start, the last is the end, and no hundredth of a mile is skipped.

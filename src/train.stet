@@ -1,5 +1,5 @@
 // Locomotives and cars, and the speed at which their pull matches their drag.
-import ./track { Feet }
+import ./track { Feet, Milepost }
 
 // These ranges are far beyond any railroad's. They keep the arithmetic within an Int.
 pub const max_vehicles = 10_000
@@ -12,7 +12,14 @@ pub type Horsepower = Int where 1 <= it <= 20_000
 pub type Rating = Int where 1 <= it <= 1_000_000  // in pounds
 pub type BrakeRating = Int where 0 <= it <= 1_000_000
 
-pub data Vehicle { id: Text, weight: Weight, length: Length }
+pub data Vehicle {
+  id: Text,
+  weight: Weight,
+  length: Length,
+  pick_up: Milepost? = none,  // Where a car joins the train, or else it rides from the start.
+  set_out: Milepost? = none,  // Where it leaves, or else it rides to the end.
+}
+
 pub data Block { destination: Text, cars: List<Vehicle> }
 
 pub fn cars_of(blocks: [Block]) -> List<Vehicle> { blocks.flat_map(block => block.cars) }
