@@ -1,4 +1,6 @@
 // Reads the trainmaster's file, which describes a line, a train and the limits. README.md shows it.
+part stop_lines
+
 import unicode
 import ./balance { Line, Ratio }
 import ./survey { Limits, SidewaysLimit }
@@ -29,6 +31,8 @@ table Keyword      | word: Str          | example: Str {
   curve            | "curve"            | "4 to 4.4 8 degrees"
   locomotive       | "locomotive"       | "PSL301 184 tons 69 ft 3000 hp pull 90,000 lb brake 0 lb"
   destination      | "destination"      | "Harlan Elevator"
+  set_out          | "set-out"          | "13"
+  pick_up          | "pick-up"          | "8.5"
   cars             | "cars"             | "143 tons 60 ft PSLX101 PSLX102"
 }
 
@@ -41,7 +45,7 @@ type Draft {
   grades: List<(Grade, Int)> = [],
   curves: List<(Curve, Int)> = [],
   locomotives: List<Locomotive> = [],
-  blocks: List<(Block, Int)> = [],
+  blocks: List<(Block, Int, StopLines)> = [],
   ids: Set<Text> = Set(),
   destinations: Set<Text> = Set(),
 }
@@ -216,6 +220,7 @@ fn Draft.add(edit self, first_word: Str, rest: [Str], line_number: Int) {
       @locomotives.push(Locomotive { vehicle, engine })
     }
     (:destination, [_, ..]) => @begin_block(rest.join(" "), line_number)
+    (:set_out | :pick_up, [milepost]) => @add_stop(keyword, read_milepost(milepost), line_number)
     (:cars, [tons, "tons", feet, "ft", _, ..]) => {
       if @blocks.is_empty() {
         fail Mistake { message: "these cars need a destination above them" }
@@ -271,7 +276,25 @@ fn Draft.begin_block(edit self, destination: Str, line_number: Int) {
     fail Mistake { message: "{destination} is already a destination, so list all its cars there" }
   }
 
-  @blocks.push((Block { destination, cars: [] }, line_number))
+  @blocks.push((Block { destination, cars: [] }, line_number, StopLines {}))
+}
+
+fn Draft.add_stop(edit self, keyword: Keyword, milepost: Milepost, line_number: Int) {
+  claim @block_list() == (old self).block_list() and @written() == (old self).written()
+
+  if @blocks.is_empty() {
+    fail Mistake { message: "this {keyword.word} needs a destination above it" }
+  }
+
+  stop = StopLine { milepost, line_number, cars_above: @blocks[@blocks.size - 1].0.cars.size }
+  edit stops = @blocks[@blocks.size - 1].2
+  if keyword == :pick_up {
+    stops.pick_ups.push(stop)
+  } else if stops.set_out is some(first) {
+    fail Mistake { message: "this destination already has a set-out, on line {first.line_number}" }
+  } else {
+    stops.set_out = stop
+  }
 }
 
 fn Draft.new_vehicle(edit self, id: Str, tons: Str, feet: Str) -> train.Vehicle {
@@ -289,7 +312,9 @@ fn Draft.new_vehicle(edit self, id: Str, tons: Str, feet: Str) -> train.Vehicle 
 
 fn Draft.finish(self) -> Job {
   claim if succeeds {
-    result.blocks == @blocks.map(entry => entry.0) and result.locomotives == @locomotives
+    result.locomotives == @locomotives
+      and result.blocks.size == @blocks.size
+      and every at, block in result.blocks { has_same_names(block, @blocks[at].0) }
   }
 
   run = @run else fail missing(:run)
@@ -298,10 +323,12 @@ fn Draft.finish(self) -> Job {
   sideways = @sideways_limit else fail missing(:sideways_limit)
   if @locomotives.is_empty() { fail missing(:locomotive) }
   if @blocks.is_empty() { fail missing(:destination) }
-  for (block, line_number) in @blocks {
+  for (block, line_number, stops) in @blocks {
     if block.cars.is_empty() {
       fail Mistake { message: "{block.destination} has no cars", line_number }
     }
+
+    stops.refuse_mistakes(run, block)
   }
 
   refuse_overlap(@grades.map(((grade, number)) => (grade.stretch, number)), :grade)
@@ -311,7 +338,7 @@ fn Draft.finish(self) -> Job {
     line: Line { track: chart, run, top_speed },
     limits: Limits { coupler, sideways },
     locomotives: @locomotives,
-    blocks: @blocks.map(entry => entry.0),
+    blocks: @blocks.map(((block, _, stops)) => stops.applied_to(block)),
   }
 }
 

@@ -209,3 +209,65 @@ test "however a line ends, the file is refused or has the train that an editor s
 test "a stray carriage return or page break beside a line's end is harmless" {
   expect parse(sample.replace("\n", each("\r\r\n", "\n\u{c}"))).blocks == parse(sample).blocks
 }
+
+// Reads more lines after the sample's twelve, with `; ` between them. Returns the mistake, or else
+// where each car joins and leaves.
+fn rides(lines: Str) -> Text {
+  text = "{sample}\n{lines.replace("; ", "\n").replace("cars", "cars 30 tons 60 ft")}"
+  job = parse(text) catch e { return "{e.line_number else 0}: {e.message}" }
+  train.cars_of(job.blocks)
+    .filter(car => car.pick_up is not none or car.set_out is not none)
+    .map(car => "{car.id} {car.pick_up else 2}-{car.set_out else 0.5}")
+    .join(", ")
+}
+
+test "a set-out is for all of its destination's cars, wherever it's written" {
+  lines =
+    each("set-out 1; cars B1; cars B2", "cars B1; set-out 1; cars B2", "cars B1 B2; set-out 1")
+  expect rides("destination B; {lines}; destination C; cars C1") == "B1 2.00-1.00, B2 2.00-1.00"
+}
+
+test "a pick-up is for the cars below it, until the next pick-up or destination" {
+  expect rides("pick-up 1; cars B1; cars B2; pick-up 1.5 # Late; cars B3; destination C; cars C1")
+    == "B1 1.00-0.50, B2 1.00-0.50, B3 1.50-0.50"
+}
+
+// The sample runs from MP 2 to MP 0.5.
+test rides {
+  "destination B; pick-up 2; set-out 0.5; cars B1"  => "B1 2.00-0.50"
+  "destination B; pick-up 1.01; cars B1; set-out 1" => "B1 1.01-1.00"
+  "pick-up 1; cars B1; pick-up 1; cars B2"          => "B1 1.00-0.50, B2 1.00-0.50"
+  "set-out 0.49"                                    => "13: MP 0.49 isn't on the run from MP 2.00 to MP 0.50"
+  "set-out 2.01"                                    => "13: MP 2.01 isn't on the run from MP 2.00 to MP 0.50"
+  "pick-up 0.49; cars B1"                           => "13: MP 0.49 isn't on the run from MP 2.00 to MP 0.50"
+  "pick-up 2.01; cars B1"                           => "13: MP 2.01 isn't on the run from MP 2.00 to MP 0.50"
+  "set-out 1; cars B1; set-out 1"                   => "15: this destination already has a set-out, on line 13"
+  "set-out 2"                                       => "13: cars can't be set out at the run's first milepost"
+  "pick-up 1; cars B1; set-out 2"                   => "15: cars can't be set out at the run's first milepost"
+  "pick-up 2"                                       => "13: this pick-up has no cars below it"
+  "pick-up 1; pick-up 1; cars B1"                   => "13: this pick-up has no cars below it"
+  "pick-up 1; destination B; cars B1"               => "13: this pick-up has no cars below it"
+  "pick-up 0.5; cars B1"                            => "13: this pick-up isn't reached before its cars leave at MP 0.50"
+  "pick-up 1; cars B1; set-out 1"                   => "13: this pick-up isn't reached before its cars leave at MP 1.00"
+  "set-out 1; pick-up 0.9; cars B1"                 => "14: this pick-up isn't reached before its cars leave at MP 1.00"
+  "set-out MP 1"                                    => "13: expected a line like: set-out 13"
+  "pick-up 1.005; cars B1"                          => "13: expected a milepost from 0 to 10,000, in hundredths, but found '1.005'"
+}
+
+test "a stop needs a destination above it" {
+  word = each("set-out", "pick-up")
+  expect mistake_in("{word} 1\n{sample}")
+    == Mistake { message: "this {word} needs a destination above it", line_number: 1 }
+}
+
+test "a stop is checked against a run that's given below it" {
+  text = sample.replace("run 2 to 0.5", "") + "\nset-out 3\n"
+  expect mistake_in(text + "run 0 to 4") is none
+  expect mistake_in(text + "run 0 to 2")?.line_number == 13
+}
+
+test "a run that doesn't move has no set-out or pick-up" {
+  text = sample.replace("run 2 to 0.5", "run 2 to 2")
+  expect mistake_in("{text}\n{each("set-out", "pick-up")} 2\ncars 30 tons 60 ft B1")?.line_number
+    == 13
+}

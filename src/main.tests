@@ -606,3 +606,38 @@ test "lost output exits with 3" with scenarios {
     expect process.wait_for_exit(1m) == 3
   })
 }
+
+test "a set-out off the run is refused at its line" with scenarios {
+  text = """
+    run 0.00 to 3.00
+    top-speed 25 mph
+    coupler-strength 250000 lb
+    sideways-limit 0.3
+    locomotive PSL301 184 tons 68.8 ft 3000 hp pull 83000 lb brake 45000 lb
+    destination Harlan Elevator
+    set-out 3.01
+    cars 143 tons 60 ft GRNX201 GRNX202
+    """
+  with_file(text, () => {
+    expect run_command("plan in")
+      == refused("in:7: MP 3.01 isn't on the run from MP 0.00 to MP 3.00")
+  })
+}
+
+test "a pick-up beyond its cars' set-out is refused at its line" with scenarios {
+  text = """
+    run 3.00 to 0.00
+    top-speed 25 mph
+    coupler-strength 250000 lb
+    sideways-limit 0.3
+    locomotive PSL301 184 tons 68.8 ft 3000 hp pull 83000 lb brake 45000 lb
+    destination Harlan Elevator
+    set-out 2.00
+    pick-up 1.00
+    cars 143 tons 60 ft GRNX201 GRNX202
+    """
+  with_file(text, () => {
+    expect run_command("csv in")
+      == refused("in:8: this pick-up isn't reached before its cars leave at MP 2.00")
+  })
+}
