@@ -2,9 +2,10 @@
 import csv
 import unicode
 import ./balance { Balance, Line }
+import ./job { Job }
 import ./survey { Fault, Limits, Reading }
 import ./track { Feet, Milepost, Miles, distance_behind }
-import ./train { Train }
+import ./train { Block, Train }
 
 // Returns the milepost beside the middle of a vehicle.
 pub fn milepost_of(line: Line, train: Train, head: Milepost, at: Size) -> Miles {
@@ -57,21 +58,33 @@ pub fn at_milepost(line: Line, train: Train, limits: Limits, head: Milepost) -> 
   "{headline(balance, head)}\n\n{columns}"
 }
 
-// Passes `add` a CSV with a row for each position, and a column for each coupler. It goes a row at
-// a time, since a long run makes a very large table.
-pub fn write_csv<E>(line: Line, train: Train, limits: Limits, add: fn(Str) fails E) {
+// Passes `add` a CSV with a row for each position of each leg, and a column for each coupler of the
+// whole order. It goes a row at a time, since a long run makes a very large table.
+pub fn write_csv<E>(job: Job, blocks: [Block], add: fn(Str) fails E) {
   // No cell begins with text from the file, so a spreadsheet can't take one for a formula.
   var writer = csv.Writer.for_programs(',', line_ending: :lf)
-  couplers = train.vehicles[1..].map(vehicle => "lb ahead of {vehicle.id}")
+  ids = job.train(blocks).vehicles[1..].map(vehicle => vehicle.id)
+  couplers = ids.map(id => "lb ahead of {id}")
   writer.write_row(["head milepost", "mph", "faults", "worst L/V"] + couplers)
 
-  for head in line.run.positions() {
-    balance = line.balance(train, head)
-    reading = Reading(head, balance)
-    faults =
-      Fault.all.filter(fault => reading.has(fault, limits)).map(fault => fault.name).join(" ")
-    pounds = balance.forces[1..train.vehicles.size].map(force => "{force}")
-    writer.write_row(["{head}", "{balance.speed}", faults, "{reading.ratio}"] + pounds)
-    add(writer.take_text())
+  for leg in job.legs() {
+    train = job.train_on(leg, blocks)
+    places = places_in(train, ids)
+    for head in leg.positions() {
+      balance = job.line.balance(train, head)
+      reading = Reading(head, balance)
+      faults =
+        Fault.all.filter(fault => reading.has(fault, job.limits)).map(fault => fault.name).join(" ")
+      pounds = places.map(place => if place is some(at) { "{balance.forces[at]}" } else { "" })
+      writer.write_row(["{head}", "{balance.speed}", faults, "{reading.ratio}"] + pounds)
+      add(writer.take_text())
+    }
   }
+}
+
+// Returns where each of these vehicles is in the train, or none if it isn't aboard.
+fn places_in(train: Train, ids: [Text]) -> List<Size?> {
+  var places = Map<Text, Size>()
+  for at, vehicle in train.vehicles { places[vehicle.id] = at }
+  ids.map(id => places.get(id))
 }

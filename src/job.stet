@@ -3,6 +3,7 @@ part stop_lines
 
 import unicode
 import ./balance { Line, Ratio }
+import ./legs
 import ./survey { Limits, SidewaysLimit }
 import ./track { Curve, CurveDegrees, Grade, GradePercent, Milepost, Miles, Run, Stretch, Track }
 import ./train { Block, BrakeRating, Engine, Horsepower, Length, Locomotive, Mph, Rating }
@@ -15,8 +16,15 @@ pub data Job {
   blocks: List<Block>,  // From front to rear, as they were entered.
 } where locomotives.size > 0 and blocks.any(block => block.cars.size > 0)
 
+// Returns the whole order, with every car. If there are stops, no leg need have them all.
 pub fn Job.train(self, blocks: [Block]) -> train.Train {
   train.Train(@locomotives, train.cars_of(blocks))
+}
+
+pub fn Job.legs(self) -> List<Run> { legs.of(@line.run, train.cars_of(@blocks)) }
+
+pub fn Job.train_on(self, leg: Run, blocks: [Block]) -> train.Train {
+  train.Train(@locomotives, legs.cars_aboard(blocks, leg))
 }
 
 // There's no line number if the mistake is something that the file leaves out.

@@ -7,7 +7,7 @@ import ./job { Job }
 import ./plan { Plan }
 import ./report
 import ./track { Milepost }
-import ./train { Train }
+import ./train { Block }
 
 // Works out the coupler forces in a freight train, along its line.
 type Command =
@@ -40,12 +40,11 @@ fn print(text: Str) {
   io.write_stdout(text) catch e { fail Failure.lost_output("the output is incomplete: {e}") }
 }
 
-fn Order.train(self, entered: Job) -> Train {
+fn Order.blocks(self, entered: Job) -> List<Block> {
   // `--proposed` shows the train that the plan lists.
-  claim result
-    == entered.train(if @proposed { Plan(entered).proposal.blocks } else { entered.blocks })
+  claim result == if @proposed { Plan(entered).proposal.blocks } else { entered.blocks }
 
-  entered.train(if @proposed { plan.proposed_blocks(entered) } else { entered.blocks })
+  if @proposed { plan.proposed_blocks(entered) } else { entered.blocks }
 }
 
 fn show_position(entered: Job, head: Milepost, order: Order) {
@@ -54,12 +53,17 @@ fn show_position(entered: Job, head: Milepost, order: Order) {
     fail Failure.bad_input("MP {head} isn't on the run from MP {trip.from} to MP {trip.to}")
   }
 
-  print(forces.at_milepost(entered.line, order.train(entered), entered.limits, head))
+  // A stop is on two legs, so it has the arriving train and then the leaving one.
+  blocks = order.blocks(entered)
+  tables = entered.legs().filter(leg => leg.has(head)).map(leg => {
+    forces.at_milepost(entered.line, entered.train_on(leg, blocks), entered.limits, head)
+  })
+
+  print(tables.join("\n"))
 }
 
 fn show_csv(entered: Job, order: Order) {
-  consist = order.train(entered)
-  forces.write_csv(entered.line, consist, entered.limits, rows => print(rows))
+  forces.write_csv(entered, order.blocks(entered), rows => print(rows))
 }
 
 // Returns true if the proposed train passes.

@@ -641,3 +641,53 @@ test "a pick-up beyond its cars' set-out is refused at its line" with scenarios 
       == refused("in:8: this pick-up isn't reached before its cars leave at MP 2.00")
   })
 }
+
+// The train changes at every position, and ends with no cars.
+const every_step = """
+  run 1.00 to 1.04
+  top-speed 25 mph
+  coupler-strength 250000 lb
+  sideways-limit 0.3
+  grade 0.50 to 1.50 1 percent
+  locomotive PSL301 184 tons 68.8 ft 3000 hp pull 83000 lb brake 45000 lb
+  destination Bell Siding
+  set-out 1.02
+  cars 31.5 tons 60 ft PSLX101
+  destination Prairie Junction
+  pick-up 1.01
+  cars 143 tons 60 ft GRNX201 GRNX202
+  set-out 1.03
+  """
+
+test "`csv` has two rows for a stop, and no force for a car that isn't aboard" with scenarios {
+  with_file(every_step, () => {
+    expected = """
+      head milepost,mph,faults,worst L/V,lb ahead of PSLX101,lb ahead of GRNX201,lb ahead of GRNX202
+      1.00,25.0,,0.000,780,,
+      1.01,25.0,,0.000,780,,
+      1.01,25.0,,0.000,6991,6210,3105
+      1.02,25.0,,0.000,6991,6210,3105
+      1.02,25.0,,0.000,,6210,3105
+      1.03,25.0,,0.000,,6210,3105
+      1.03,25.0,,0.000,,,
+      1.04,25.0,,0.000,,,
+
+      """
+    expect run_command("csv in") == CommandResult { stdout: expected }
+  })
+}
+
+test "`at` shows the train that's there, and both trains at a stop" with scenarios {
+  (milepost, trains) = each(
+    ("1.00", "PSL301 PSLX101"),
+    ("1.02", "PSL301 PSLX101 GRNX201 GRNX202, PSL301 GRNX201 GRNX202"),
+    ("1.04", "PSL301"),
+  )
+
+  with_file(every_step, () => {
+    printed = run_command("at in {milepost}").stdout
+    tables = printed.split_text("\n\n").filter(part => part.starts_with("Vehicle"))
+    ids = tables.map(rows => rows.lines()[1..].map(row => row.cut(' ').0).join(" "))
+    expect ids.join(", ") == trains
+  })
+}
