@@ -21,6 +21,8 @@ pub fn Job.train(self, blocks: [Block]) -> train.Train {
   train.Train(@locomotives, train.cars_of(blocks))
 }
 
+pub fn Job.vehicle_count(self) -> Int { @locomotives.size + @blocks.sum(block => block.cars.size) }
+
 pub fn Job.legs(self) -> List<Run> { legs.of(@line.run, train.cars_of(@blocks)) }
 
 pub fn Job.train_on(self, leg: Run, blocks: [Block]) -> train.Train {

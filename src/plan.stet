@@ -21,8 +21,9 @@ pub fn Plan.new(job: Job) -> Plan {
     == job.locomotives.map(locomotive => locomotive.vehicle) + cars_of(result.proposal.blocks)
 
   claim is_rearranged(result.proposal.blocks, job.blocks)
-  claim result.entered == Survey(job.line, job.train(job.blocks), job.limits)
-  claim result.proposed == Survey(job.line, job.train(result.proposal.blocks), job.limits)
+  claim result.entered == Survey(job.line, job.line.run, job.train(job.blocks), job.limits)
+  claim result.proposed
+    == Survey(job.line, job.line.run, job.train(result.proposal.blocks), job.limits)
   claim result.hills == splits.hills(job, result.proposed)
 
   // The proposal passes exactly when it's moving and within the job's limits at every position.
@@ -45,7 +46,10 @@ pub fn Plan.new(job: Job) -> Plan {
 
   // The search's best order is turned down for that, and for nothing else.
   claim result.saves_trips == takes_more_trips(
-    splits.hills(job, Survey(job.line, job.train(search.propose(job).blocks), job.limits)),
+    splits.hills(
+      job,
+      Survey(job.line, job.line.run, job.train(search.propose(job).blocks), job.limits),
+    ),
     splits.hills(job, result.entered),
   )
 
@@ -68,8 +72,8 @@ fn Plan.from_best(job: Job, take best: Proposal) -> Plan {
 
   claim if old best.passes { result.hills.is_empty() }
 
-  entered = Survey(job.line, job.train(job.blocks), job.limits)
-  proposed = Survey(job.line, job.train(best.blocks), job.limits)
+  entered = Survey(job.line, job.line.run, job.train(job.blocks), job.limits)
+  proposed = Survey(job.line, job.line.run, job.train(best.blocks), job.limits)
   hills = splits.hills(job, proposed)
 
   // An order that passes has no hills, and no train that has cars takes fewer trips than that.

@@ -1,9 +1,10 @@
 // Searches for a better order of the blocks.
 import ./job { Job }
+import ./journey { Journey }
 import ./score { Score, adding_a_reading }
-import ./survey { Reading, Survey }
+import ./survey { Reading }
 import ./switching { is_rearranged }
-import ./track { Milepost }
+import ./track { Milepost, Run }
 import ./train { Block, Train }
 
 // Eight blocks have 40,320 orders, and nine have 362,880.
@@ -13,8 +14,9 @@ const most_blocks_for_every_order = 8
 // gets the same answer. This is about 15 seconds' worth, which only a huge train comes near.
 const default_work = 500_000_000
 
-// Putting an order's train together takes about as long as solving it at this many positions.
-const work_to_build = 20
+// Putting cars in order takes about as long as solving them at this many positions, and so does
+// making a leg's train of them.
+const work_to_build = 10
 
 pub data Proposal {
   blocks: List<Block>,
@@ -23,23 +25,34 @@ pub data Proposal {
   passes: Bool,
 }
 
+// A checked position. `leg` is an index in the job's legs.
+data Position { leg: Size, head: Milepost }
+
 // Scores orders, and gives up on each as soon as it can't win.
 type Judge {
   job: read Job,
   switched: Set<Text>,  // The destinations whose cars are to go heaviest first.
-  positions: List<Milepost>,
+  legs: List<Run>,
+  positions: List<Position>,
   // Where earlier orders lost, most recent first. Most orders lose at one of the first few.
-  telling: List<Milepost> = [],
+  telling: List<Position> = [],
   work_left: Int,
 }
-  claim @positions == @job.line.run.positions()
-  claim every head in @telling { @positions.has(head) }
+  claim @legs == @job.legs() and @positions == positions_on(@legs)
+  claim every position in @telling { @positions.has(position) }
+
+fn positions_on(legs: [Run]) -> List<Position> {
+  var positions = List<Position>()
+  for at, leg in legs {
+    positions += leg.positions().map(head => Position { leg: at, head })
+  }
+
+  positions
+}
 
 // These two judge an order without the Judge's shortcuts, for claims to compare with. To a proof,
 // their results are none only if they don't return.
-fn readings_of(job: Job, blocks: [Block]) -> List<Reading>? {
-  Survey(job.line, job.train(blocks), job.limits).readings
-}
+fn readings_of(job: Job, blocks: [Block]) -> List<Reading>? { Journey(job, blocks).readings() }
 
 pub fn full_score(job: Job, blocks: [Block]) -> Score? {
   Score.of_run(try readings_of(job, blocks))
@@ -49,14 +62,24 @@ spec fn Judge.full_score(self, blocks: [Block]) -> Score? {
   full_score(@job, switching.applied(blocks, @switched))
 }
 
-fn Judge.add_reading(edit self, score: Score, consist: Train, head: Milepost) -> Score {
-  claim result == score.plus(survey.read(@job.line, consist, head))
+// An order that's being scored. A leg's train is only made when it's first needed, since most
+// orders lose before they're tried on most legs.
+type Trial { blocks: List<Block>, trains: List<Train?> }
 
+fn Judge.take_reading(edit self, edit trial: Trial, position: Position) -> Reading {
+  if trial.trains[position.leg] is none {
+    made = @job.train_on(@legs[position.leg], trial.blocks)
+    left_out = @job.vehicle_count() - made.vehicles.size
+    @work_left -= work_to_build * made.vehicles.size + left_out
+    trial.trains[position.leg] = made
+  }
+
+  consist = trial.trains[position.leg] else panic("the train has been made")
   @work_left -= consist.vehicles.size
-  score.plus(survey.read(@job.line, consist, head))
+  survey.read(@job.line, consist, position.head)
 }
 
-// Returns the order's score over the whole run, or none once `is_wanted` turns down a part of it.
+// Returns the order's score over all the legs, or none once `is_wanted` turns down a part of it.
 fn Judge.score(edit self, blocks: [Block], is_wanted: fn(Score) -> Bool) -> Score? {
   claim if result is some(score) { is_wanted(score) }
   claim if result is some(score) and @full_score(blocks) is some(full) { score == full }
@@ -65,26 +88,20 @@ fn Judge.score(edit self, blocks: [Block], is_wanted: fn(Score) -> Bool) -> Scor
   }
 
   spec surveyed = readings_of(@job, switching.applied(blocks, @switched))
-  consist = @job.train(switching.applied(blocks, @switched))
-
-  // Each reading below is one of the survey's. So the score is never worse than the survey's, and
-  // equals it once every position is counted.
-  prove if surveyed is some(readings) { readings.size == @positions.size }
-  prove if surveyed is some(readings) {
-    every at, head in @positions { readings[at] == survey.read(@job.line, consist, head) }
+  var trial = Trial {
+    blocks: switching.applied(blocks, @switched),
+    trains: List.filled(@legs.size, none),
   }
 
-  @work_left -= work_to_build * consist.vehicles.size
+  @work_left -= work_to_build * @job.vehicle_count()
 
+  // Each reading below is one of the journey's. So the score is never worse than the journey's, and
+  // equals it once every position is counted.
   var score = Score {}
   for at in 0..@telling.size {
     invariant if surveyed is some(readings) { score.comes_from(readings) }
 
-    score = @add_reading(score, consist, @telling[at])
-    prove if surveyed is some(readings) {
-      readings.has(survey.read(@job.line, consist, @telling[at]))
-    }
-
+    score = score.plus(@take_reading(edit trial, @telling[at]))
     if not is_wanted(score) {
       prove if @full_score(blocks) is some(full) { score.is_within(full) }
       @telling.insert(0, @telling.remove(at))
@@ -101,7 +118,7 @@ fn Judge.score(edit self, blocks: [Block], is_wanted: fn(Score) -> Bool) -> Scor
     invariant at == 0 or is_wanted(score)
 
     spec before = score
-    score = @add_reading(score, consist, @positions[at])
+    score = score.plus(@take_reading(edit trial, @positions[at]))
     proof if surveyed is some(readings) { adding_a_reading(before, readings[at], readings) }
     if not is_wanted(score) {
       prove if @full_score(blocks) is some(full) { score.is_within(full) }
@@ -272,7 +289,8 @@ fn Search.new(job: Job, take blocks: List<Block>, take switched: Set<Text>, work
   claim result.best == old blocks
   claim identical(result.judge.job, job) and identical(result.judge.switched, old switched)
 
-  var judge = Judge { job, switched, positions: job.line.run.positions(), work_left: work }
+  legs = job.legs()
+  var judge = Judge { job, switched, legs, positions: positions_on(legs), work_left: work }
   score = judge.score(blocks, _ => true) else panic("every score is wanted")
   Search { judge, best: blocks, score }
 }

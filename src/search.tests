@@ -1,8 +1,8 @@
 import random
 import ./balance { Ratio }
 import ./samples { curve, empties, grade, line, loads, locomotive }
-import ./survey { Limits, Survey }
-import ./track { Slope }
+import ./survey { Limits }
+import ./track { Miles, Slope }
 import ./train { Tons, Vehicle }
 
 fn hill_job(take blocks: List<Block>, sideways: survey.SidewaysLimit = 0.05) -> Job {
@@ -17,10 +17,6 @@ fn hill_job(take blocks: List<Block>, sideways: survey.SidewaysLimit = 0.05) -> 
 fn block(destination: Str, take cars: List<Vehicle>) -> Block { Block { destination, cars } }
 fn names(blocks: [Block]) -> Text { blocks.map(each => each.destination).join(" ") }
 
-fn survey_of(job: Job, blocks: [Block]) -> Survey {
-  Survey(job.line, job.train(blocks), job.limits)
-}
-
 test "the empties go to the rear, and equal blocks stay in their order" {
   job = hill_job([
     block("E", empties("E", 3)),
@@ -29,7 +25,7 @@ test "the empties go to the rear, and equal blocks stay in their order" {
   ])
   proposal = propose(job)
   expect names(proposal.blocks) == "A B E" and proposal.tried_every_order
-  expect survey_of(job, proposal.blocks).passes() and not survey_of(job, job.blocks).passes()
+  expect Journey(job, proposal.blocks).passes() and not Journey(job, job.blocks).passes()
 }
 
 test "nothing is moved when there's nothing to gain" {
@@ -44,7 +40,7 @@ test "many blocks are sorted out, without a promise that every order was tried" 
   }))
 
   proposal = propose(job)
-  expect survey_of(job, proposal.blocks).passes() and not survey_of(job, job.blocks).passes()
+  expect Journey(job, proposal.blocks).passes() and not Journey(job, job.blocks).passes()
   expect not proposal.tried_every_order
 }
 
@@ -63,10 +59,10 @@ fn every_order(blocks: [Block]) -> List<List<Block>> {
 
 // Returns an order's kinds of fault, its worst ratio and its pounds over the coupler strength.
 fn plain_rank(job: Job, blocks: [Block]) -> (Int, Ratio, Int) {
-  checked = survey_of(job, blocks)
-  kinds = survey.Fault.all.count(fault => not checked.spans(fault).is_empty())
-  ratio = checked.readings.map(reading => reading.ratio).max() else panic("there's a reading")
-  force = checked.readings.map(reading => reading.force.abs()).max() else panic("there's a reading")
+  readings = Journey(job, blocks).readings()
+  kinds = survey.Fault.all.count(fault => readings.any(reading => reading.has(fault, job.limits)))
+  ratio = readings.map(reading => reading.ratio).max() else panic("there's a reading")
+  force = readings.map(reading => reading.force.abs()).max() else panic("there's a reading")
   (kinds, ratio, max(force - job.limits.coupler, 0))
 }
 
@@ -93,14 +89,36 @@ fn random_job(seed: u32, block_count: Size) -> Job {
   }
 }
 
-test "no order of the blocks beats the proposal, and any switching removes a fault" (seed: u32) {
-  job = random_job(seed, 1 + Int(seed) % 4)
+fn check_against_every_order(job: Job) {
   proposal = propose(job)
   expect proposal.tried_every_order
 
   best = every_order(job.blocks).map(order => plain_rank(job, order)).min() else panic("no order")
   rank = plain_rank(job, proposal.blocks)
   expect if proposal.switched.is_empty() { rank == best } else { rank.0 < best.0 }
+}
+
+test "no order of the blocks beats the proposal, and any switching removes a fault" (seed: u32) {
+  check_against_every_order(random_job(seed, 1 + Int(seed) % 4))
+}
+
+test "with stops, orders are ranked on all the legs together" (seed: u32) {
+  var rng = random.new(seed), job = random_job(seed, 1 + Int(seed) % 4)
+  for edit each in job.blocks {
+    end = rng.between(1, 6)
+    for edit car in each.cars {
+      car.pick_up = Milepost.of(Miles.units(5 * rng.below(end)))
+      car.set_out = Milepost.of(Miles.units(5 * end))
+    }
+  }
+
+  check_against_every_order(job)
+}
+
+test "empties stay at the front if they're set out before the curve" {
+  (set_out, order) = each((Milepost(0.3), "E A"), (Milepost(0.35), "A E"))
+  leaving = empties("E", 3).map(car => Vehicle { ..car, set_out })
+  expect names(propose(hill_job([block("E", leaving), block("A", loads("A", 8))])).blocks) == order
 }
 
 test "no order of six blocks beats the proposal" {
@@ -170,7 +188,7 @@ test "cars are switched only in the block that needs it" {
   rear = block("B", empties("BE", 1) + loads("B", 1))
   job = hill_job([front, rear])
   proposal = propose(job)
-  expect proposal.switched == Set.of(["A"]) and survey_of(job, proposal.blocks).passes()
+  expect proposal.switched == Set.of(["A"]) and Journey(job, proposal.blocks).passes()
   expect proposal.blocks == [block("A", loads("A", 16) + empties("AE", 1)), rear]
 }
 

@@ -20,7 +20,7 @@ fn hills_of(
     blocks: [Block { destination: "A", cars }],
   }
 
-  hills(job, Survey(job.line, job.train(job.blocks), limits))
+  hills(job, Survey(job.line, job.line.run, job.train(job.blocks), limits))
 }
 
 fn cut_sizes(hill: Hill) -> List<Int> {
@@ -112,12 +112,14 @@ test "a cut that stands behind the run's first milepost has to climb from there"
   }
 
   // Halves won't do, as the second would have 15 loads on the hill.
-  expect hills(job, Survey(job.line, job.train(job.blocks), roomy)).map(cut_sizes) == [[26, 4]]
+  expect hills(job, Survey(job.line, job.line.run, job.train(job.blocks), roomy)).map(cut_sizes)
+    == [[26, 4]]
 }
 
 test "cuts are checked from a train's length before the hill to just past it, within the run" {
   // This train is 1,270 ft long, which is just over 0.24 miles.
-  checked = Survey(line(4, [], []), Train([locomotive()], loads("C", 20)), roomy)
+  checked =
+    Survey(line(4, [], []), Run { from: 0, to: 4 }, Train([locomotive()], loads("C", 20)), roomy)
   (span, from, to) = each(
     (Span { first: 100, last: 200 }, 74, 201),
     (Span { first: 10, last: 10 }, 0, 11),
@@ -145,7 +147,7 @@ test "a car that's stuck by itself may get over a hump with others pushing behin
     blocks: [Block { destination: "A", cars }],
   }
 
-  checked = Survey(job.line, job.train(job.blocks), job.limits)
+  checked = Survey(job.line, job.line.run, job.train(job.blocks), job.limits)
   found = hills(job, checked)
   expect found.map(hill => cut_sizes(hill).size) == [2]
 
@@ -176,7 +178,7 @@ fn random_job(seed: u32) -> Job {
 
 test "each cut can go all the way from where it stands to the far side of its hill" (seed: u32) {
   job = random_job(seed)
-  checked = Survey(job.line, job.train(job.blocks), job.limits)
+  checked = Survey(job.line, job.line.run, job.train(job.blocks), job.limits)
   heads = checked.readings.map(reading => reading.head.units)
   forward = if job.line.run.to == 0 { -1 } else { 1 }
   for hill in hills(job, checked) {
@@ -220,7 +222,7 @@ fn plain_fewest(job: Job, checked: Survey, span: Span) -> Int? {
 
 test "a hill has as few cuts as it can, and is given up only if it has no split" (seed: u32) {
   job = random_job(seed)
-  checked = Survey(job.line, job.train(job.blocks), job.limits)
+  checked = Survey(job.line, job.line.run, job.train(job.blocks), job.limits)
   for hill in hills(job, checked) {
     count = if hill.remedy is :split(cuts) { some(cuts.size) } else { none }
     expect count == plain_fewest(job, checked, hill.span)

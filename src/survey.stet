@@ -1,7 +1,7 @@
-// Stands a train at every position of its run, and judges it against the trainmaster's limits.
+// Stands a train at every position of a leg, and judges it against the trainmaster's limits.
 import ./balance { Balance, Line, Ratio }
 import ./spans { Span }
-import ./track { Milepost }
+import ./track { Milepost, Run }
 import ./train { Mph, Rating, Train }
 
 pub type SidewaysLimit = Ratio where 0 < it <= 2
@@ -67,11 +67,11 @@ pub fn read(line: Line, train: Train, head: Milepost) -> Reading {
   Reading(head, line.balance(train, head))
 }
 
-pub data Survey { train: Train, limits: Limits, readings: List<Reading> }
+pub data Survey { leg: Run, train: Train, limits: Limits, readings: List<Reading> }
 
-pub fn Survey.new(line: Line, take train: Train, limits: Limits) -> Survey {
-  claim result.train == old train and result.limits == limits
-  claim result.readings.map(reading => reading.head) == line.run.positions()
+pub fn Survey.new(line: Line, leg: Run, take train: Train, limits: Limits) -> Survey {
+  claim result.leg == leg and result.train == old train and result.limits == limits
+  claim result.readings.map(reading => reading.head) == leg.positions()
   claim every reading in result.readings { reading == read(line, old train, reading.head) }
   claim every reading in result.readings {
     reading.has(:stall, limits) == line.balance(old train, reading.head).is_stalled()
@@ -79,10 +79,10 @@ pub fn Survey.new(line: Line, take train: Train, limits: Limits) -> Survey {
 
   // An order passes exactly when it keeps moving, within both limits, at every checked position.
   claim result.passes()
-    == every head in line.run.positions() { is_safe(line.balance(old train, head), limits) }
+    == every head in leg.positions() { is_safe(line.balance(old train, head), limits) }
 
-  readings = line.run.positions().map(head => read(line, train, head))
-  Survey { train, limits, readings }
+  readings = leg.positions().map(head => read(line, train, head))
+  Survey { leg, train, limits, readings }
 }
 
 pub fn Survey.passes(self) -> Bool { @readings.all(reading => reading.passes(@limits)) }
@@ -98,7 +98,7 @@ pub fn Survey.spans(self, fault: Fault) -> List<Span> {
 pub fn Survey.steps_to_pass(self) -> Int { track.steps_in(@train.length()) }
 
 // Returns the worst reading from each of the worst stretches, worst first. A stretch lasts while
-// `severity` is over a third of its peak on the whole run, so that one hill or curve counts once.
+// `severity` is over a third of its peak on the whole leg, so that one hill or curve counts once.
 pub fn Survey.worst_spots(self, count: Size, severity: fn(Reading) -> Int) -> List<Reading> {
   values = @readings.map(severity)
   peak = values.max() else return []
