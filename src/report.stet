@@ -138,15 +138,14 @@ fn split_lines(checked: Survey, hill: Hill) -> (Text, List<Text>) {
   }
 
   place = "with its head {mileposts(checked, hill.span)}"
+  no_split = "NO SPLIT was found to get the proposed train through where it fails {place}"
   match hill.remedy {
     :split(cuts) => (
       "SPLIT the proposed train into {cuts.size} cuts, as it fails whole {place}",
       List.filled_by(cuts.size, at => "  Cut {at + 1}: {cut_words(cuts[at])}"),
     )
-    :stuck(car) => (
-      "NO SPLIT was found to get the proposed train through where it fails {place}",
-      ["  The locomotives can't take even {car.id} by itself."],
-    )
+    :stuck(car) => (no_split, ["  The locomotives can't take even {car.id} by itself."])
+    :no_cars => (no_split, ["  The locomotives can't get through even by themselves."])
   }
 }
 

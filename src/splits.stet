@@ -13,12 +13,13 @@ pub type Cut = List<Vehicle>
 pub type Remedy =
   | split(List<Cut>)  // All the locomotives take each cut over in turn.
   | stuck(Vehicle)    // They can't take even this one car.
+  | no_cars           // They have no cars on this leg, and fail by themselves.
 
 // The span is of the readings from the hill's first failure to its last.
 pub data Hill { span: Span, remedy: Remedy }
 
 spec fn has_no_split(hills: [Hill]) -> Bool {
-  any hill in hills { hill.remedy is :stuck(_) }
+  any hill in hills { hill.remedy is not :split(_) }
 }
 
 spec fn trips_back(hill: Hill) -> Int {
@@ -89,7 +90,12 @@ pub fn hills(job: Job, checked: Survey) -> List<Hill> {
   }
 
   // No order takes fewer trips than one that isn't split.
-  claim if checked.train.vehicles.size > job.locomotives.size { result.sum(trips_back) >= 0 }
+  claim result.sum(trips_back) >= 0
+
+  // The locomotives are blamed just when they're the whole train.
+  claim every hill in result {
+    (hill.remedy is :no_cars) == (checked.train.vehicles.size == job.locomotives.size)
+  }
 
   // A split has every car in one cut, and every cut gets over the whole hill.
   claim every hill in result {
@@ -214,11 +220,15 @@ spec fn is_sound(
         and (positions.has(head)
           or 0 <= distance_behind(job.line.run, stop, head) <= length_of(cars))
     }
+    :no_cars => cars.size == 0
   }
 }
 
 fn remedy(job: Job, cars: [Vehicle], positions: [Milepost], stop: Milepost) -> Remedy {
   claim is_sound(job, result, cars, positions, stop)
+  claim (result is :no_cars) == cars.is_empty()
+
+  if cars.is_empty() { return :no_cars }
 
   var found = front_first(job, cars, positions, stop)
   if cars.size <= most_cars_for_every_split {
@@ -243,7 +253,7 @@ fn remedy(job: Job, cars: [Vehicle], positions: [Milepost], stop: Milepost) -> R
 
 // Quickly splits the train from the front, and lengthens each cut until one more car is too many.
 fn front_first(job: Job, cars: [Vehicle], positions: [Milepost], stop: Milepost) -> Remedy {
-  claim is_sound(job, result, cars, positions, stop)
+  claim is_sound(job, result, cars, positions, stop) and result is not :no_cars
 
   var longest = List<Cut>(), taken = 0
   while taken < cars.size {

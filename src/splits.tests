@@ -83,6 +83,20 @@ test "a hill that's too steep for any cut names the car" {
   expect hills_of(cars, [grade(1, 2, 15)]).map(hill => hill.remedy) == [:stuck(cars[1])]
 }
 
+test "locomotives that fail with no cars have no split" {
+  job = Job {
+    line: line(4, [grade(1, 2, 3)], []),
+    limits: roomy,
+    locomotives: [
+      Locomotive { ..locomotive(), engine: Engine { ..locomotive().engine, pull: 9_000 } },
+    ],
+    blocks: [Block { destination: "A", cars: loads("C", 1) }],
+  }
+
+  found = hills(job, Survey(job.line, job.line.run, Train(job.locomotives, []), roomy))
+  expect found.map(hill => hill.remedy) == [:no_cars] and extra_trips(found) is none
+}
+
 test "the cuts are sized for the steepest part, wherever on the hill it is" {
   steep_first = [grade(1, 1.4, 3), grade(1.4, 3, 2)]
   steep_last = [grade(1, 2.6, 2), grade(2.6, 3, 3)]
