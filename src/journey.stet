@@ -25,6 +25,8 @@ pub fn Journey.new(job: Job, blocks: [Block]) -> Journey {
   }
 }
 
+pub fn Journey.has_stops(self) -> Bool { @legs.size > 1 }
+
 pub fn Journey.passes(self) -> Bool { @legs.all(checked => checked.passes()) }
 
 pub fn Journey.readings(self) -> List<Reading> { @legs.flat_map(checked => checked.readings) }

@@ -691,3 +691,91 @@ test "`at` shows the train that's there, and both trains at a stop" with scenari
     expect ids.join(", ") == trains
   })
 }
+
+// The empties are only in danger once the loads have been picked up behind them.
+const two_pick_ups = """
+  run 0.00 to 4.00
+  top-speed 25 mph
+  coupler-strength 250000 lb
+  sideways-limit 0.05
+  grade 0.30 to 0.80 1 percent
+  grade 1.20 to 1.80 1.4 percent
+  grade 2.70 to 3.50 1.1 percent
+  curve 0.50 to 0.60 4 degrees
+  curve 1.50 to 1.65 10 degrees
+  curve 3.00 to 3.20 9 degrees
+  locomotive PSL301 184 tons 68.8 ft 3000 hp pull 83000 lb brake 45000 lb
+  destination Bell Siding
+  set-out 3.75
+  cars 31.5 tons 60 ft PSLX101 PSLX102 PSLX103
+  destination Prairie Junction
+  pick-up 1.00
+  cars 143 tons 60 ft GRNX201 GRNX202 GRNX203 GRNX204 GRNX205 GRNX206 GRNX207 GRNX208
+  pick-up 2.25
+  cars 131.5 tons 58 ft COOP301 COOP302 COOP303 COOP304
+  """
+
+test "`at --proposed` shows the arriving and the leaving train in the plan's order" with scenarios {
+  with_file(two_pick_ups, () => {
+    expected = """
+      With its head at MP 1.00, the train holds 25.0 mph, with its locomotives pulling 731 lb.
+
+      Vehicle   Tons  At MP  Rear coupler  Sideways    L/V
+      PSL301   184.0   0.99   451 lb pull      0 lb  0.000
+      PSLX101   31.5   0.98   301 lb pull      0 lb  0.000
+      PSLX102   31.5   0.97   150 lb pull      0 lb  0.000
+      PSLX103   31.5   0.96          0 lb      0 lb  0.000
+
+      With its head at MP 1.00, the train holds 25.0 mph, with its locomotives pulling 2,694 lb.
+
+      Vehicle   Tons  At MP   Rear coupler  Sideways    L/V
+      PSL301   184.0   0.99  2,413 lb pull      0 lb  0.000
+      GRNX201  143.0   0.98  2,168 lb pull      0 lb  0.000
+      GRNX202  143.0   0.97  1,923 lb pull      0 lb  0.000
+      GRNX203  143.0   0.96  1,678 lb pull      0 lb  0.000
+      GRNX204  143.0   0.95  1,432 lb pull      0 lb  0.000
+      GRNX205  143.0   0.94  1,187 lb pull      0 lb  0.000
+      GRNX206  143.0   0.92    942 lb pull      0 lb  0.000
+      GRNX207  143.0   0.91    696 lb pull      0 lb  0.000
+      GRNX208  143.0   0.90    451 lb pull      0 lb  0.000
+      PSLX101   31.5   0.89    301 lb pull      0 lb  0.000
+      PSLX102   31.5   0.88    150 lb pull      0 lb  0.000
+      PSLX103   31.5   0.87           0 lb      0 lb  0.000
+
+      """
+    expect run_command("at in 1 --proposed") == CommandResult { stdout: expected }
+  })
+}
+
+test "a stall doesn't reach across a stop" with scenarios {
+  weak = tolerant.replace("pull 90,000", "pull 15,000").replace("Bell", "Bell\nset-out 1")
+  with_file(weak, () => {
+    printed = run_command("plan in").stdout
+    expect printed.contains("checked at 202 positions")
+    expect printed.contains(
+      "  Leg 1, MP 0.00 to MP 1.00: 3 cars, 225.0 tons\n"
+        + "    STALLS with its head from MP 0.55 to MP 1.00\n"
+    )
+    expect printed.contains(
+      "  Leg 2, MP 1.00 to MP 2.00: 2 cars, 200.0 tons\n"
+        + "    STALLS with its head from MP 1.00 to MP 1.50\n"
+    )
+    expect printed.lines().count(line => line.starts_with("SPLIT")) == 2
+  })
+}
+
+test "the entered order is kept if the best one takes an extra trip on a later leg" with scenarios {
+  with_file("{two_hills}\ndestination Midway\nset-out 1\ncars 1 tons 10 ft X1", () => {
+    expect run_command("plan in").stdout.contains("takes more trips.\n")
+    expect run_command("csv in --proposed") == run_command("csv in")
+  })
+}
+
+test "a pick-up at the start and a set-out at the end change nothing" with scenarios {
+  command = each("plan in", "at in 0", "at in 2 --proposed", "csv in")
+  with_file(small, () => {
+    without = run_command(command)
+    write_file("in", small.replace("Harlan", "Harlan\npick-up 0\nset-out 2"))
+    expect run_command(command) == without
+  })
+}

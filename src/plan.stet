@@ -1,56 +1,60 @@
 // Puts together all that the plan command works out.
 import ./job { Job }
+import ./journey { Journey }
+import ./legs { is_aboard }
 import ./score { Score }
 import ./search { Proposal }
-import ./splits { Hill, extra_trips, takes_more_trips }
-import ./survey { Survey }
+import ./splits { HillsByLeg, extra_trips, hills_by_leg, takes_more_trips }
+import ./survey
 import ./switching { is_rearranged }
 import ./train { Block, cars_of }
 
 pub data Plan {
-  entered: Survey,
+  entered: Journey,
   proposal: Proposal,
-  proposed: Survey,
-  hills: List<Hill>,
+  proposed: Journey,
+  hills: HillsByLeg,
   saves_trips: Bool,  // The entered order is kept, because the best one takes more trips.
 }
 
 pub fn Plan.new(job: Job) -> Plan {
-  // The train that's judged is the locomotives, and then the proposed blocks, one after another.
-  claim result.proposed.train.vehicles
-    == job.locomotives.map(locomotive => locomotive.vehicle) + cars_of(result.proposal.blocks)
+  // The train that's judged on a leg is the locomotives, and then the proposed blocks, one after
+  // another, without the cars that aren't aboard.
+  claim every checked in result.proposed.legs {
+    checked.train.vehicles
+      == job.locomotives.map(locomotive => locomotive.vehicle)
+        + cars_of(result.proposal.blocks).filter(car => is_aboard(car, checked.leg))
+  }
 
   claim is_rearranged(result.proposal.blocks, job.blocks)
-  claim result.entered == Survey(job.line, job.line.run, job.train(job.blocks), job.limits)
-  claim result.proposed
-    == Survey(job.line, job.line.run, job.train(result.proposal.blocks), job.limits)
-  claim result.hills == splits.hills(job, result.proposed)
+  claim result.entered == Journey(job, job.blocks)
+  claim result.proposed == Journey(job, result.proposal.blocks)
+  claim result.hills == hills_by_leg(job, result.proposed)
 
   // The proposal passes exactly when it's moving and within the job's limits at every position.
-  claim result.proposed.passes() == every head in job.line.run.positions() {
-    survey.is_safe(job.line.balance(result.proposed.train, head), job.limits)
+  claim result.proposed.passes() == every checked in result.proposed.legs {
+    every head in checked.leg.positions() {
+      survey.is_safe(job.line.balance(checked.train, head), job.limits)
+    }
   }
 
   // The order is only changed for a better one, so a train that passed never comes back failing.
   claim result.proposal.blocks == job.blocks
-    or Score.of_run(result.proposed.readings)
-      .is_better(Score.of_run(result.entered.readings), job.limits)
+    or Score.of_run(result.proposed.readings())
+      .is_better(Score.of_run(result.entered.readings()), job.limits)
   claim if result.entered.passes() { result.proposed.passes() } by {
     // A pass is a score with no faults, and a better score has no more of them.
-    score.no_faults_is_a_pass(Score.of_run(result.entered.readings), result.entered)
-    score.no_faults_is_a_pass(Score.of_run(result.proposed.readings), result.proposed)
+    score.no_faults_is_a_pass(Score.of_run(result.entered.readings()), result.entered, job.limits)
+    score.no_faults_is_a_pass(Score.of_run(result.proposed.readings()), result.proposed, job.limits)
   }
 
   // The proposed train never takes more trips than the one that was entered.
-  claim not takes_more_trips(result.hills, splits.hills(job, result.entered))
+  claim not takes_more_trips(result.hills, hills_by_leg(job, result.entered))
 
   // The search's best order is turned down for that, and for nothing else.
   claim result.saves_trips == takes_more_trips(
-    splits.hills(
-      job,
-      Survey(job.line, job.line.run, job.train(search.propose(job).blocks), job.limits),
-    ),
-    splits.hills(job, result.entered),
+    hills_by_leg(job, Journey(job, search.propose(job).blocks)),
+    hills_by_leg(job, result.entered),
   )
 
   claim if result.saves_trips {
@@ -70,25 +74,22 @@ fn Plan.from_best(job: Job, take best: Proposal) -> Plan {
     best.passes == (full.faults(job.limits) == 0)
   }
 
-  claim if old best.passes { result.hills.is_empty() }
-
-  entered = Survey(job.line, job.line.run, job.train(job.blocks), job.limits)
-  proposed = Survey(job.line, job.line.run, job.train(best.blocks), job.limits)
-  hills = splits.hills(job, proposed)
-
-  // An order that passes has no hills, and no train that has cars takes fewer trips than that.
-  prove search.full_score(job, best.blocks) == Score.of_run(proposed.readings)
-  prove if best.passes { hills.is_empty() } by {
-    score.no_faults_is_a_pass(Score.of_run(proposed.readings), proposed)
-    prove proposed.passes()
-    prove if hills.size > 0 {
-      not proposed.readings[hills[0].span.first].passes(job.limits)
-    }
+  claim if old best.passes {
+    every hills in result.hills { hills.is_empty() }
   }
 
-  prove entered.train.vehicles.size > job.locomotives.size
+  entered = Journey(job, job.blocks)
+  proposed = Journey(job, best.blocks)
+  hills = hills_by_leg(job, proposed)
+
+  // An order that passes has no hills, and no order takes fewer trips than that.
+  prove search.full_score(job, best.blocks) == Score.of_run(proposed.readings())
+  prove if best.passes { proposed.passes() } by {
+    score.no_faults_is_a_pass(Score.of_run(proposed.readings()), proposed, job.limits)
+  }
+
   if might_take_more_trips(job, best) {
-    entered_hills = splits.hills(job, entered)
+    entered_hills = hills_by_leg(job, entered)
     if is_more(extra_trips(hills), extra_trips(entered_hills)) {
       proposal = Proposal { ..best, blocks: job.blocks, switched: Set() }
       return Plan { entered, proposal, proposed: entered, hills: entered_hills, saves_trips: true }

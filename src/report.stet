@@ -5,6 +5,7 @@ import unicode
 import ./balance { Line }
 import ./forces { milepost_of, pull_or_push }
 import ./job { Job, as_written, blocks_in, has_word_ids, parse }
+import ./journey { Journey }
 import ./plan { Plan }
 import ./search { Proposal }
 import ./spans { Span }
@@ -37,18 +38,24 @@ spec fn admits_untried(line: Str) -> Bool {
 
 pub fn lines(job: Job, plan: Plan) -> List<Text> {
   // Every stall has a line with its mileposts. An order that's unchanged isn't reported twice.
-  claim every span in plan.entered.spans(:stall) {
-    result.has(fault_line(plan.entered, :stall, span))
+  claim every checked in plan.entered.legs {
+    every span in checked.spans(:stall) {
+      result.has(under_leg(plan.entered, fault_line(checked, :stall, span)))
+    }
   }
 
-  claim plan.proposal.blocks == job.blocks or every span in plan.proposed.spans(:stall) {
-    result.has(fault_line(plan.proposed, :stall, span))
+  claim plan.proposal.blocks == job.blocks or every checked in plan.proposed.legs {
+    every span in checked.spans(:stall) {
+      result.has(under_leg(plan.proposed, fault_line(checked, :stall, span)))
+    }
   }
 
   // Every hill has its advice, and a line for each cut.
-  claim every hill in plan.hills {
-    result.has(split_lines(plan.proposed, hill).0)
-      and every line in split_lines(plan.proposed, hill).1 { result.has(line) }
+  claim every at, checked in plan.proposed.legs {
+    every hill in plan.hills[at] {
+      result.has(split_lines(checked, hill).0)
+        and every line in split_lines(checked, hill).1 { result.has(line) }
+    }
   }
 
   // Each order has its own verdict.
@@ -70,16 +77,22 @@ pub fn lines(job: Job, plan: Plan) -> List<Text> {
   add_section(
     edit report,
     ["AS ENTERED: {verdict(plan.entered)}"],
-    findings(job.line, plan.entered),
+    findings_by_leg(job.line, plan.entered),
   )
 
   title: List<Text> = ["PROPOSED: {verdict(plan.proposed)}", search_outcome(job, plan)]
   is_unchanged = plan.proposal.blocks == job.blocks
-  add_section(edit report, title, if is_unchanged { [] } else { findings(job.line, plan.proposed) })
+  add_section(
+    edit report,
+    title,
+    if is_unchanged { [] } else { findings_by_leg(job.line, plan.proposed) },
+  )
 
-  for hill in plan.hills {
-    (advice, cuts) = split_lines(plan.proposed, hill)
-    add_section(edit report, [advice], cuts)
+  for at, checked in plan.proposed.legs {
+    for hill in plan.hills[at] {
+      (advice, cuts) = split_lines(checked, hill)
+      add_section(edit report, [advice], cuts)
+    }
   }
 
   spec title_at = report.size + 1
@@ -196,13 +209,13 @@ fn id_row(row: [Vehicle]) -> Text {
   "     {ids.join(" ")}"
 }
 
-fn heading(job: Job, entered: Survey) -> List<Text> {
-  (run, limits) = (job.line.run, job.limits)
-  positions = entered.readings.size.with_noun("position", "positions")
+fn heading(job: Job, entered: Journey) -> List<Text> {
+  (run, limits, whole) = (job.line.run, job.limits, job.train(job.blocks))
+  positions = entered.legs.sum(checked => checked.readings.size).with_noun("position", "positions")
   locomotives = job.locomotives.size.with_noun("locomotive", "locomotives")
   cars = job.blocks.sum(block => block.cars.size).with_noun("car", "cars")
-  tons = entered.train.weight.text().with_commas()
-  feet = entered.train.length().text().with_commas()
+  tons = whole.weight.text().with_commas()
+  feet = whole.length().text().with_commas()
   [
     "Run:    MP {run.from} to MP {run.to} at up to {job.line.top_speed} mph, checked at {positions}",
     "Train:  {locomotives} and {cars}, {tons} tons, {feet} ft",
@@ -210,8 +223,8 @@ fn heading(job: Job, entered: Survey) -> List<Text> {
   ]
 }
 
-fn verdict(checked: Survey) -> Str {
-  if checked.passes() { "PASSES" } else { "FAILS" }
+fn verdict(order: Journey) -> Str {
+  if order.passes() { "PASSES" } else { "FAILS" }
 }
 
 fn mileposts(checked: Survey, span: Span) -> Text {
@@ -234,6 +247,33 @@ fn fault_line(checked: Survey, fault: Fault, span: Span) -> Text {
   }
 
   "  {fault_words(fault)} with its head {mileposts(checked, span)}"
+}
+
+// Indents a finding, if it's under a leg's own line.
+fn under_leg(order: Journey, finding: Str) -> Text {
+  claim result.ends_with(finding)
+
+  if order.has_stops() { "  {finding}" } else { finding }
+}
+
+fn findings_by_leg(line: Line, order: Journey) -> List<Text> {
+  claim every checked in order.legs {
+    every span in checked.spans(:stall) {
+      result.has(under_leg(order, fault_line(checked, :stall, span)))
+    }
+  }
+
+  var found = List<Text>()
+  for at, checked in order.legs {
+    if order.has_stops() {
+      cars = cars_and_tons(checked.train.cars())
+      found.push("  Leg {at + 1}, MP {checked.leg.from} to MP {checked.leg.to}: {cars}")
+    }
+
+    found += findings(line, checked).map(finding => under_leg(order, finding))
+  }
+
+  found
 }
 
 fn findings(line: Line, checked: Survey) -> List<Text> {

@@ -165,8 +165,10 @@ test "every failure is on a printed hill, whose printed cuts take every car over
 
 // Counts an order's extra trips from the lines of its splits. NO SPLIT is more than any number.
 fn plain_trips(job: Job, blocks: [Block]) -> Int {
-  checked = Survey(job.line, job.line.run, job.train(blocks), job.limits)
-  advice = splits.hills(job, checked).map(hill => split_lines(checked, hill))
+  advice = Journey(job, blocks).legs.flat_map(checked => {
+    splits.hills(job, checked).map(hill => split_lines(checked, hill))
+  })
+
   if advice.any(hill => hill.0.starts_with("NO SPLIT")) { return Int.max_value() }
   advice.sum(hill => hill.1.size - 1)
 }

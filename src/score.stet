@@ -1,6 +1,7 @@
 // Ranks one order of the cars against another.
 import ./balance { Ratio }
-import ./survey { Limits, Reading, Survey }
+import ./journey { Journey }
+import ./survey { Limits, Reading }
 
 // The worst that has been seen of an order, at some or all of the positions.
 pub data Score { stalls: Bool = false, force: Int = 0, ratio: Ratio = 0 } where force >= 0
@@ -78,7 +79,11 @@ pub proof fn adding_a_reading(score: Score, reading: Reading, readings: [Reading
   claim if score.plus(reading) returns next { next.comes_from(readings) }
 }
 
-pub proof fn no_faults_is_a_pass(score: Score, checked: Survey) {
-  require score.sums_up(checked.readings)
-  claim if checked.passes() returns passes { passes == (score.faults(checked.limits) == 0) }
+pub proof fn no_faults_is_a_pass(score: Score, order: Journey, limits: Limits) {
+  require every checked in order.legs { checked.limits == limits }
+  claim if order.readings() returns readings
+      and score.sums_up(readings)
+      and order.passes() returns passes {
+    passes == (score.faults(limits) == 0)
+  }
 }

@@ -1,5 +1,6 @@
 // Finds the hills that a train can't take whole, and the cuts in which it can take them.
 import ./job { Job }
+import ./journey { Journey }
 import ./spans { Span }
 import ./survey { Survey }
 import ./track { Feet, Milepost, distance_behind }
@@ -18,33 +19,49 @@ pub type Remedy =
 // The span is of the readings from the hill's first failure to its last.
 pub data Hill { span: Span, remedy: Remedy }
 
-spec fn has_no_split(hills: [Hill]) -> Bool {
-  any hill in hills { hill.remedy is not :split(_) }
+// An order's hills, with a list for each leg.
+pub type HillsByLeg = List<List<Hill>>
+
+spec fn has_no_split(legs: HillsByLeg) -> Bool {
+  any hills in legs {
+    any hill in hills { hill.remedy is not :split(_) }
+  }
 }
 
 spec fn trips_back(hill: Hill) -> Int {
   if hill.remedy is :split(cuts) { cuts.size - 1 } else { 0 }
 }
 
+spec fn all_trips_back(legs: [List<Hill>]) -> Int { legs.sum(hills => hills.sum(trips_back)) }
+
 // Compares two orders by their hills. One that can't be split takes more trips than any that can,
 // and two that can't are equal.
-pub spec fn takes_more_trips(hills: [Hill], others: [Hill]) -> Bool {
-  not has_no_split(others)
-    and (has_no_split(hills) or hills.sum(trips_back) > others.sum(trips_back))
+pub spec fn takes_more_trips(legs: HillsByLeg, others: HillsByLeg) -> Bool {
+  not has_no_split(others) and (has_no_split(legs) or all_trips_back(legs) > all_trips_back(others))
 }
 
 // Returns the cuts less one, over all the hills, or none if one of them has no split.
-pub fn extra_trips(hills: [Hill]) -> Int? {
-  claim (result is none) == has_no_split(hills)
-  claim if result is some(trips) { trips == hills.sum(trips_back) }
+pub fn extra_trips(legs: HillsByLeg) -> Int? {
+  claim (result is none) == has_no_split(legs)
+  claim if result is some(trips) { trips == all_trips_back(legs) }
 
   var trips = 0
-  for hill in hills {
-    :split(cuts) = hill.remedy else return none
-    trips += cuts.size - 1
+  for hills in legs {
+    for hill in hills {
+      :split(cuts) = hill.remedy else return none
+      trips += cuts.size - 1
+    }
   }
 
   trips
+}
+
+// Each leg is split by itself, so no hill reaches across a stop.
+pub fn hills_by_leg(job: Job, order: Journey) -> HillsByLeg {
+  claim result.size == order.legs.size
+  claim every at, checked in order.legs { result[at] == hills(job, checked) }
+
+  order.legs.map(checked => hills(job, checked))
 }
 
 // Says whether a hill's cuts have to pass at reading `at`. They do from a train's length before the

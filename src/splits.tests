@@ -94,7 +94,7 @@ test "locomotives that fail with no cars have no split" {
   }
 
   found = hills(job, Survey(job.line, job.line.run, Train(job.locomotives, []), roomy))
-  expect found.map(hill => hill.remedy) == [:no_cars] and extra_trips(found) is none
+  expect found.map(hill => hill.remedy) == [:no_cars] and extra_trips([found]) is none
 }
 
 test "the cuts are sized for the steepest part, wherever on the hill it is" {

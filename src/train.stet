@@ -65,12 +65,15 @@ pub type Train {
 pub fn Train.new(locomotives: [Locomotive], cars: [Vehicle]) -> Train {
   require locomotives.size > 0
   claim result.vehicles == locomotives.map(locomotive => locomotive.vehicle) + cars
+  claim result.cars() == cars
 
   var vehicles = locomotives.map(locomotive => locomotive.vehicle)
   vehicles.extend(cars)
   weight = Tons.units(vehicles.sum(vehicle => vehicle.weight.units))
   Train { engines: locomotives.map(locomotive => locomotive.engine), vehicles, weight }
 }
+
+pub fn Train.cars(self) -> [Vehicle] { @vehicles[@engines.size..] }
 
 pub fn Train.length(self) -> Feet { Feet.units(@vehicles.sum(vehicle => vehicle.length.units)) }
 
