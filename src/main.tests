@@ -779,3 +779,275 @@ test "a pick-up at the start and a set-out at the end change nothing" with scena
     expect run_command(command) == without
   })
 }
+
+test "`plan` proposes one order for all the legs, and its stops are for that order" with scenarios {
+  with_file(two_pick_ups, () => {
+    expected = """
+      Run:    MP 0.00 to MP 4.00 at up to 25.0 mph, checked at 404 positions
+      Train:  1 locomotive and 15 cars, 1,948.5 tons, 960.8 ft
+      Limits: 250,000 lb in a coupler, and L/V 0.050 sideways
+
+      AS ENTERED: FAILS
+        Leg 1, MP 0.00 to MP 1.00: 3 cars, 94.5 tons
+          Holds 25.0 mph all the way
+          Worst coupler forces:
+            2,641 lb pull  ahead of PSLX101 at MP 0.53  head at MP 0.55  25.0 mph
+          Worst sideways forces:
+            L/V 0.002, 53 lb  on PSLX101 at MP 0.51  head at MP 0.53  25.0 mph
+        Leg 2, MP 1.00 to MP 2.25: 11 cars, 1,238.5 tons
+          OVER the sideways limit with its head from MP 1.53 to MP 1.68
+          Slows to 17.2 mph with its head at MP 1.64
+          Worst coupler forces:
+            46,665 lb pull  ahead of PSLX101 at MP 1.64  head at MP 1.66  17.6 mph
+          Worst sideways forces:
+            L/V 0.078, 2,443 lb  on PSLX101 at MP 1.62  head at MP 1.64  17.2 mph
+        Leg 3, MP 2.25 to MP 3.75: 15 cars, 1,764.5 tons
+          OVER the sideways limit with its head from MP 3.03 to MP 3.23
+          Slows to 15.4 mph with its head at MP 3.18
+          Worst coupler forces:
+            54,302 lb pull  ahead of PSLX101 at MP 3.19  head at MP 3.21  15.6 mph
+          Worst sideways forces:
+            L/V 0.082, 2,559 lb  on PSLX101 at MP 3.17  head at MP 3.19  15.4 mph
+        Leg 4, MP 3.75 to MP 4.00: 12 cars, 1,670.0 tons
+          Holds 25.0 mph all the way
+          Worst coupler forces:
+            2,904 lb pull  ahead of GRNX201 at MP 3.73  head at MP 3.75  25.0 mph
+          Worst sideways forces: none
+
+      PROPOSED: PASSES
+        This is the best of all the orders of the blocks.
+        Leg 1, MP 0.00 to MP 1.00: 3 cars, 94.5 tons
+          Holds 25.0 mph all the way
+          Worst coupler forces:
+            2,641 lb pull  ahead of PSLX101 at MP 0.53  head at MP 0.55  25.0 mph
+          Worst sideways forces:
+            L/V 0.002, 53 lb  on PSLX101 at MP 0.51  head at MP 0.53  25.0 mph
+        Leg 2, MP 1.00 to MP 2.25: 11 cars, 1,238.5 tons
+          Slows to 17.2 mph with its head at MP 1.64
+          Worst coupler forces:
+            46,665 lb pull  ahead of GRNX201 at MP 1.64  head at MP 1.66  17.6 mph
+          Worst sideways forces:
+            L/V 0.018, 2,434 lb  on GRNX201 at MP 1.61  head at MP 1.63  17.3 mph
+        Leg 3, MP 2.25 to MP 3.75: 15 cars, 1,764.5 tons
+          Slows to 15.4 mph with its head at MP 3.17
+          Worst coupler forces:
+            54,302 lb pull  ahead of GRNX201 at MP 3.19  head at MP 3.21  15.6 mph
+          Worst sideways forces:
+            L/V 0.018, 2,456 lb  on GRNX201 at MP 3.11  head at MP 3.13  16.0 mph
+        Leg 4, MP 3.75 to MP 4.00: 12 cars, 1,670.0 tons
+          Holds 25.0 mph all the way
+          Worst coupler forces:
+            2,904 lb pull  ahead of GRNX201 at MP 3.73  head at MP 3.75  25.0 mph
+          Worst sideways forces: none
+
+      STOP at MP 1.00
+        Pick up GRNX201 through GRNX208, 8 cars, 1,144.0 tons, behind PSL301
+
+      STOP at MP 2.25
+        Pick up COOP301 through COOP304, 4 cars, 526.0 tons, behind GRNX208
+
+      STOP at MP 3.75
+        Set out PSLX101 through PSLX103, 3 cars, 94.5 tons, from behind COOP304
+
+      PROPOSED TRAIN, from front to rear
+        Locomotives
+           PSL301
+        1. Prairie Junction: 12 cars, 1,670.0 tons
+           GRNX201 GRNX202 GRNX203 GRNX204 GRNX205 GRNX206 GRNX207 GRNX208
+           COOP301 COOP302 COOP303 COOP304
+        2. Bell Siding: 3 cars, 94.5 tons
+           PSLX101 PSLX102 PSLX103
+
+      """
+    expect run_command("plan in") == CommandResult { stdout: expected }
+  })
+}
+
+const light_for_the_hill = """
+  run 0.00 to 3.00
+  top-speed 25 mph
+  coupler-strength 250000 lb
+  sideways-limit 0.3
+  grade 1.50 to 2.50 1.5 percent
+  locomotive PSL301 130 tons 60 ft 2000 hp pull 40000 lb brake 0 lb
+  destination Harlan Elevator
+  set-out 1.00
+  cars 143 tons 60 ft GRNX201 GRNX202 GRNX203 GRNX204 GRNX205 GRNX206 GRNX207 GRNX208
+  destination Prairie Junction
+  set-out 3.00
+  pick-up 0.00
+  cars 131.5 tons 58 ft COOP301 COOP302 COOP303
+  """
+
+test "`plan` doesn't split a train whose loads are set out before the hill" with scenarios {
+  with_file(light_for_the_hill, () => {
+    expected = """
+      Run:    MP 0.00 to MP 3.00 at up to 25.0 mph, checked at 302 positions
+      Train:  1 locomotive and 11 cars, 1,668.5 tons, 714.0 ft
+      Limits: 250,000 lb in a coupler, and L/V 0.300 sideways
+
+      AS ENTERED: PASSES
+        Leg 1, MP 0.00 to MP 1.00: 11 cars, 1,538.5 tons
+          Holds 25.0 mph all the way
+          Worst coupler forces:
+            2,668 lb pull  ahead of GRNX201 at MP -0.02  head at MP 0.00  25.0 mph
+          Worst sideways forces: none
+        Leg 2, MP 1.00 to MP 3.00: 3 cars, 394.5 tons
+          Holds 25.0 mph all the way
+          Worst coupler forces:
+            12,541 lb pull  ahead of COOP301 at MP 1.53  head at MP 1.55  25.0 mph
+          Worst sideways forces: none
+
+      PROPOSED: PASSES
+        Keep the order as entered. No order of the blocks is better.
+
+      STOP at MP 1.00
+        Set out GRNX201 through GRNX208, 8 cars, 1,144.0 tons, from behind PSL301
+
+      PROPOSED TRAIN, from front to rear
+        Locomotives
+           PSL301
+        1. Harlan Elevator: 8 cars, 1,144.0 tons
+           GRNX201 GRNX202 GRNX203 GRNX204 GRNX205 GRNX206 GRNX207 GRNX208
+        2. Prairie Junction: 3 cars, 394.5 tons
+           COOP301 COOP302 COOP303
+
+      """
+    expect run_command("plan in") == CommandResult { stdout: expected }
+  })
+}
+
+const stop_on_a_hill = """
+  run 3.00 to 0.00
+  top-speed 25 mph
+  coupler-strength 250000 lb
+  sideways-limit 0.3
+  grade 1.00 to 2.20 -1.5 percent
+  locomotive PSL301 130 tons 60 ft 2000 hp pull 40000 lb brake 0 lb
+  destination Coulee Co-op
+  pick-up 1.60
+  cars 131.5 tons 58 ft COOP301
+  destination Harlan Elevator
+  cars 143 tons 60 ft GRNX201 GRNX202 GRNX203 GRNX204 GRNX205 GRNX206 GRNX207 GRNX208
+  destination Bell Siding
+  set-out 1.60
+  cars 31.5 tons 60 ft PSLX101 PSLX102
+  destination Bell Mill
+  set-out 1.60
+  cars 31.5 tons 60 ft PSLX111
+  destination Prairie Junction
+  pick-up 1.60
+  cars 143 tons 60 ft GRNX401 GRNX402 GRNX403
+  """
+
+test "`plan` puts a stop between its two splits, with a line for each string" with scenarios {
+  with_file(stop_on_a_hill, () => {
+    expected = """
+      Run:    MP 3.00 to MP 0.00 at up to 25.0 mph, checked at 302 positions
+      Train:  1 locomotive and 15 cars, 1,929.0 tons, 958.0 ft
+      Limits: 250,000 lb in a coupler, and L/V 0.300 sideways
+
+      AS ENTERED: FAILS
+        Leg 1, MP 3.00 to MP 1.60: 11 cars, 1,238.5 tons
+          STALLS with its head from MP 2.09 to MP 1.60
+          Worst coupler forces:
+            36,212 lb pull  ahead of GRNX201 at MP 2.08  head at MP 2.06  stalled
+          Worst sideways forces: none
+        Leg 2, MP 1.60 to MP 0.00: 12 cars, 1,704.5 tons
+          STALLS with its head from MP 1.60 to MP 0.96
+          Worst coupler forces:
+            40,602 lb pull  ahead of GRNX201 at MP 1.00  head at MP 0.97  stalled
+          Worst sideways forces: none
+
+      PROPOSED: FAILS
+        Keep the order as entered. No order of the blocks is better.
+
+      SPLIT the proposed train into 2 cuts, as it fails whole with its head from MP 2.09 to MP 1.60
+        Cut 1: GRNX201 through GRNX204, 4 cars, 572.0 tons
+        Cut 2: GRNX205 through PSLX111, 7 cars, 666.5 tons
+
+      STOP at MP 1.60
+        Set out PSLX101 through PSLX111, 3 cars, 94.5 tons, from behind GRNX208
+        Pick up COOP301, 1 car, 131.5 tons, behind PSL301
+        Pick up GRNX401 through GRNX403, 3 cars, 429.0 tons, behind GRNX208
+
+      SPLIT the proposed train into 2 cuts, as it fails whole with its head from MP 1.60 to MP 0.96
+        Cut 1: COOP301 through GRNX205, 6 cars, 846.5 tons
+        Cut 2: GRNX206 through GRNX403, 6 cars, 858.0 tons
+
+      PROPOSED TRAIN, from front to rear
+        Locomotives
+           PSL301
+        1. Coulee Co-op: 1 car, 131.5 tons
+           COOP301
+        2. Harlan Elevator: 8 cars, 1,144.0 tons
+           GRNX201 GRNX202 GRNX203 GRNX204 GRNX205 GRNX206 GRNX207 GRNX208
+        3. Bell Siding: 2 cars, 63.0 tons
+           PSLX101 PSLX102
+        4. Bell Mill: 1 car, 31.5 tons
+           PSLX111
+        5. Prairie Junction: 3 cars, 429.0 tons
+           GRNX401 GRNX402 GRNX403
+
+      """
+    expect run_command("plan in") == CommandResult { exit_code: 1, stdout: expected }
+  })
+}
+
+const empty_legs = """
+  run 0.00 to 3.00
+  top-speed 25 mph
+  coupler-strength 250000 lb
+  sideways-limit 0.3
+  grade 2.40 to 2.60 5 percent
+  locomotive PSL7 130 tons 60 ft 1000 hp pull 10000 lb brake 0 lb
+  destination Harlan Elevator
+  set-out 2.00
+  pick-up 1.00
+  cars 143 tons 60 ft GRNX201 GRNX202
+  """
+
+test "`plan` checks the locomotives on a leg with no cars" with scenarios {
+  with_file(empty_legs, () => {
+    expected = """
+      Run:    MP 0.00 to MP 3.00 at up to 25.0 mph, checked at 303 positions
+      Train:  1 locomotive and 2 cars, 416.0 tons, 180.0 ft
+      Limits: 250,000 lb in a coupler, and L/V 0.300 sideways
+
+      AS ENTERED: FAILS
+        Leg 1, MP 0.00 to MP 1.00: 0 cars, 0.0 tons
+          Holds 25.0 mph all the way
+          Worst coupler forces: none
+          Worst sideways forces: none
+        Leg 2, MP 1.00 to MP 2.00: 2 cars, 286.0 tons
+          Holds 25.0 mph all the way
+          Worst coupler forces:
+            490 lb pull  ahead of GRNX201 at MP 0.98  head at MP 1.00  25.0 mph
+          Worst sideways forces: none
+        Leg 3, MP 2.00 to MP 3.00: 0 cars, 0.0 tons
+          STALLS with its head from MP 2.41 to MP 2.60
+          Worst coupler forces: none
+          Worst sideways forces: none
+
+      PROPOSED: FAILS
+        Keep the order as entered. No order of the blocks is better.
+
+      STOP at MP 1.00
+        Pick up GRNX201 through GRNX202, 2 cars, 286.0 tons, behind PSL7
+
+      STOP at MP 2.00
+        Set out GRNX201 through GRNX202, 2 cars, 286.0 tons, from behind PSL7
+
+      NO SPLIT was found to get the proposed train through where it fails with its head from MP 2.41 to MP 2.60
+        The locomotives can't get through even by themselves.
+
+      PROPOSED TRAIN, from front to rear
+        Locomotives
+           PSL7
+        1. Harlan Elevator: 2 cars, 286.0 tons
+           GRNX201 GRNX202
+
+      """
+    expect run_command("plan in") == CommandResult { exit_code: 1, stdout: expected }
+  })
+}

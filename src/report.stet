@@ -10,6 +10,7 @@ import ./plan { Plan }
 import ./search { Proposal }
 import ./spans { Span }
 import ./splits { Hill }
+import ./stops { Stop }
 import ./survey { Fault, Reading, Survey }
 import ./switching { is_rearranged }
 import ./train { Block, Tons, Train, Vehicle, ids_of }
@@ -58,6 +59,14 @@ pub fn lines(job: Job, plan: Plan) -> List<Text> {
     }
   }
 
+  // Every stop has its title, and all of its work.
+  claim every at in 1..plan.proposed.legs.size {
+    result.has(stop_lines(plan.proposed.legs[at - 1], plan.proposed.legs[at]).0)
+      and every line in stop_lines(plan.proposed.legs[at - 1], plan.proposed.legs[at]).1 {
+        result.has(line)
+      }
+  }
+
   // Each order has its own verdict.
   claim result.has(if plan.entered.passes() { "AS ENTERED: PASSES" } else { "AS ENTERED: FAILS" })
   claim result.has(if plan.proposed.passes() { "PROPOSED: PASSES" } else { "PROPOSED: FAILS" })
@@ -89,6 +98,11 @@ pub fn lines(job: Job, plan: Plan) -> List<Text> {
   )
 
   for at, checked in plan.proposed.legs {
+    if at > 0 {
+      (place, work) = stop_lines(plan.proposed.legs[at - 1], checked)
+      add_section(edit report, [place], work)
+    }
+
     for hill in plan.hills[at] {
       (advice, cuts) = split_lines(checked, hill)
       add_section(edit report, [advice], cuts)
@@ -160,6 +174,19 @@ fn split_lines(checked: Survey, hill: Hill) -> (Text, List<Text>) {
     :stuck(car) => (no_split, ["  The locomotives can't take even {car.id} by itself."])
     :no_cars => (no_split, ["  The locomotives can't get through even by themselves."])
   }
+}
+
+// Returns a title, and the lines below it.
+fn stop_lines(arriving: Survey, leaving: Survey) -> (Text, List<Text>) {
+  stop = Stop(leaving.leg.from, arriving.train, leaving.train)
+  set_outs = stop.set_outs.map(span => string_line("Set out", arriving.train, span, "from behind"))
+  pick_ups = stop.pick_ups.map(span => string_line("Pick up", leaving.train, span, "behind"))
+  ("STOP at MP {leaving.leg.from}", set_outs + pick_ups)
+}
+
+fn string_line(action: Str, train: Train, span: Span, side: Str) -> Text {
+  ahead = train.vehicles[train.engines.size + span.first - 1]
+  "  {action} {cut_words(train.cars()[span.first..=span.last])}, {side} {ahead.id}"
 }
 
 fn cut_words(cut: [Vehicle]) -> Text {
