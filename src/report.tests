@@ -282,3 +282,166 @@ test "the worst spots name the right force, the right car and the right milepost
     .filter(line => line.starts_with("    "))
   expect rows.map(row => row.words().list().join(" ")) == pulls + curves
 }
+
+// Where a car joins and leaves, in tenths of a mile from the run's start.
+data Ride { start: Int, end: Int }
+
+// A case with stops, and its plan. `ends` has both ends of every leg.
+data Local { case: Case, rides: Map<Text, Ride>, ends: List<Int>, job: Job, printed: List<Text> }
+
+fn Case.post(self, tenths: Int) -> Miles {
+  Miles.units(10 * if @settings.starts_with("run 0") { tenths } else { 10 - tenths })
+}
+
+fn random_local(seed: u32) -> Local {
+  case = random_case(seed)
+  var rng = random.new(~seed), text = copy case.settings, rides = Map<Text, Ride>()
+  for (name, ids) in case.blocks {
+    var ride = Ride { start: 0, end: min(rng.between(1, 14), 10) }
+    text.add("destination {name}\n")
+    for id in ids {
+      // The first car is always picked up on the way, or set out at once, so there's a stop.
+      if (rides.is_empty() or rng.below(3) == 0) and ride.end > 1 {
+        ride.start = rng.between(1, ride.end - 1)
+        text.add("pick-up {case.post(ride.start)}\n")
+      }
+
+      text.add("cars {case.cars[id]}\n")
+      rides[id] = ride
+    }
+
+    if ride.end < 10 { text.add("set-out {case.post(ride.end)}\n") }
+  }
+
+  ends = Set.of([0, 10] + rides.values().flat_map(ride => [ride.start, ride.end])).keys().sorted()
+  entered = parse(text) catch e { panic("{e.message}") }
+  Local { case, rides, ends, job: entered, printed: lines(entered, Plan(entered)) }
+}
+
+fn Local.ids_on(self, leg: Size, blocks: [(Text, List<Text>)]) -> List<Text> {
+  blocks.flat_map(block => block.1).filter(id => @rides[id].start <= @ends[leg] < @rides[id].end)
+}
+
+// Checks a leg as the trainmaster used to, with a file for just that stretch. The file has every
+// car, since it can't have none, but only these are in the train.
+fn Local.leg_alone(self, leg: Size, ids: [Text]) -> (Job, Survey) {
+  run = "run {@case.post(@ends[leg])} to {@case.post(@ends[leg + 1])}"
+  settings = @case.settings.replace(@case.settings.lines()[0], run)
+  alone = Case { ..@case, settings }.job(@case.blocks)
+  cars = Map.of(train.cars_of(alone.blocks), car => (car.id, car))
+  aboard = Train(alone.locomotives, ids.map(id => cars[id]))
+  (alone, Survey(alone.line, alone.line.run, aboard, alone.limits))
+}
+
+test "each leg has the findings of its train on a run of just that leg" (seed: u32) {
+  local = random_local(seed)
+  proposed = printed_blocks(local.printed)
+  for (title, blocks) in [("AS ENTERED: ", local.case.blocks), ("PROPOSED: ", proposed)] {
+    var expected = List<Text>(), passes = true
+    for leg in 0..local.ends.size - 1 {
+      (alone, checked) = local.leg_alone(leg, local.ids_on(leg, blocks))
+      cars = cars_and_tons(checked.train.vehicles[1..])
+      expected.push("  Leg {leg + 1}, MP {alone.line.run.from} to MP {alone.line.run.to}: {cars}")
+      expected += findings(alone.line, checked).map(line => "  {line}")
+      passes = passes and checked.passes()
+    }
+
+    section = sections(local.printed, title)[0]
+    expect section[0] == title + if passes { "PASSES" } else { "FAILS" }
+    if title == "AS ENTERED: " {
+      expect section[1..] == expected
+    } else {
+      expect section[2..] == if blocks == local.case.blocks { [] } else { expected }
+    }
+  }
+}
+
+test "each leg is split as it would be by itself, and the stops come between" (seed: u32) {
+  local = random_local(seed)
+  var expected = List<Text>()
+  for leg in 0..local.ends.size - 1 {
+    (alone, checked) = local.leg_alone(leg, local.ids_on(leg, printed_blocks(local.printed)))
+    if leg > 0 { expected.push("STOP at MP {alone.line.run.from}") }
+    for hill in splits.hills(alone, checked) {
+      (advice, cuts) = split_lines(checked, hill)
+      expected += [advice] + cuts
+    }
+  }
+
+  all = sections(local.printed, "")
+  expect all[3..all.size - 1].flat_map(part => if part[0].starts_with("STOP") {
+    [part[0]]
+  } else {
+    part
+  }) == expected
+}
+
+// Does what one line of a STOP section says. Returns the IDs of the cars that it moves.
+fn follow(edit ids: List<Text>, line: Str, waiting: [Text]) -> List<Text> {
+  words = line.cut(',').0.words().list()
+  source = copy if words[0] == "Set" { ids[..] } else { waiting }
+  first = source.find(words[2]) else panic("the first car isn't there")
+  last = source.find(words[words.size - 1]) else panic("the last car isn't there")
+  ahead = ids.find_where(id => line.ends_with("behind {id}")) else panic("nothing is ahead")
+  moved = copy source[first..=last]
+  if words[0] == "Set" {
+    if ahead + 1 != first { panic("another vehicle is ahead") }
+    ids.remove_range(first, last + 1)
+  } else {
+    ids = ids[..=ahead] + moved + ids[ahead + 1..]
+  }
+
+  moved
+}
+
+test "doing what a STOP says turns the arriving train into the leaving one" (seed: u32) {
+  local = random_local(seed)
+  proposed = printed_blocks(local.printed)
+  var ids: List<Text> = ["L1"] + local.ids_on(0, proposed)
+  for at, stop in sections(local.printed, "STOP") {
+    leaving = local.ids_on(at + 1, proposed)
+    waiting = leaving.filter(id => not ids.has(id))
+    staying = ids.filter(id => id == "L1" or leaving.has(id))
+    for line in stop[1..] {
+      moved = follow(edit ids, line, waiting)
+      expect line.contains(", {cars_and_tons(local.case.job([("Cut", moved)]).blocks[0].cars)}, ")
+    }
+
+    expect ids[1..] == leaving
+
+    // Set-outs come first, and each string is whole, so it's behind its own vehicle that stays.
+    places = stop[1..].filter_map(line => {
+      (line.starts_with("  Pick up"), try staying.find_where(id => line.ends_with(" {id}")))
+    })
+
+    expect places.is_sorted() and Set.of(places).size == stop.size - 1
+  }
+}
+
+test "with stops, the best order is proposed unless its legs take more trips in all" (seed: u32) {
+  entered = random_local(seed).job
+  best = search.propose(entered).blocks
+  is_kept = plain_trips(entered, best) > plain_trips(entered, entered.blocks)
+  expect Plan(entered).proposal.blocks == if is_kept { entered.blocks } else { best }
+}
+
+test "each row of the CSV has its own leg's forces, under the right cars" (seed: u32) {
+  local = random_local(seed)
+  proposed = printed_blocks(local.printed)
+  columns = proposed.flat_map(block => block.1)
+  var expected: List<List<Text>> = [["head milepost"] + columns.map(id => "lb ahead of {id}")]
+  for leg in 0..local.ends.size - 1 {
+    ids = local.ids_on(leg, proposed)
+    (alone, checked) = local.leg_alone(leg, ids)
+    for head in alone.line.run.positions() {
+      pounds = alone.line.balance(checked.train, head).forces[1..]
+      cells = columns.map(id => if ids.find(id) is some(at) { "{pounds[at]}" } else { "" })
+      expected.push(["{head}"] + cells)
+    }
+  }
+
+  var text = ""
+  forces.write_csv(local.job, plan.proposed_blocks(local.job), rows => text.add(rows))
+  rows = text.lines().map(row => row.split(',').map(cell => "{cell}"))
+  expect rows.map(row => row[..1] + row[4..]) == expected
+}
