@@ -171,7 +171,9 @@ pub fn parse(text: Str) -> Job {
     }
   }
 
-  draft.finish()
+  finished = draft.finish()
+  proof same_names_same_counts(finished.blocks, draft.block_list())
+  finished
 }
 
 // An editor may show any of these as a new line, so what follows one mustn't pass for a comment or

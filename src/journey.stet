@@ -1,5 +1,6 @@
 // Checks one order of the cars on every leg of its run.
 import ./job { Job }
+import ./legs { cars_aboard }
 import ./survey { Reading, Survey, is_safe }
 import ./train { Block }
 
@@ -11,6 +12,14 @@ pub fn Journey.new(job: Job, blocks: [Block]) -> Journey {
   claim result.legs.map(checked => checked.leg) == job.legs()
   claim every checked in result.legs {
     checked == Survey(job.line, checked.leg, job.train_on(checked.leg, blocks), job.limits)
+  }
+
+  // That's the locomotives, and then the whole order without the cars that aren't aboard.
+  claim every checked in result.legs {
+    checked.limits == job.limits
+      and checked.train.cars() == cars_aboard(blocks, checked.leg)
+      and checked.train.vehicles
+        == job.locomotives.map(locomotive => locomotive.vehicle) + checked.train.cars()
   }
 
   // An order passes exactly when it keeps moving, within both limits, all along every leg.
@@ -27,6 +36,26 @@ pub fn Journey.new(job: Job, blocks: [Block]) -> Journey {
 
 pub fn Journey.has_stops(self) -> Bool { @legs.size > 1 }
 
-pub fn Journey.passes(self) -> Bool { @legs.all(checked => checked.passes()) }
+pub spec fn Journey.has_no_fault(self) -> Bool {
+  every checked in @legs {
+    every reading in checked.readings { reading.passes(checked.limits) }
+  }
+}
 
-pub fn Journey.readings(self) -> List<Reading> { @legs.flat_map(checked => checked.readings) }
+pub fn Journey.passes(self) -> Bool {
+  claim result == @has_no_fault()
+
+  @legs.all(checked => checked.passes())
+}
+
+pub spec fn Journey.readings(self) -> [Reading] {
+  claim every checked in @legs {
+    every reading in checked.readings { result.has(reading) }
+  }
+
+  claim every reading in result {
+    any checked in @legs { checked.readings.has(reading) }
+  }
+
+  @legs.flat_map(checked => checked.readings)
+}

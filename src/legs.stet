@@ -1,6 +1,6 @@
 // Divides a run into legs at its stops, and finds the cars that are aboard on each.
 import ./track { Milepost, Run }
-import ./train { Block, Vehicle, cars_of }
+import ./train { Block, Vehicle }
 
 // Returns true if the head passes this milepost after it starts, and before it ends.
 pub fn is_inside(run: Run, milepost: Milepost?) -> Bool {
@@ -13,6 +13,7 @@ pub spec fn divide(legs: [Run], run: Run) -> Bool {
     and legs[0].from == run.from
     and legs[legs.size - 1].to == run.to
     and (every at in 1..legs.size { legs[at - 1].to == legs[at].from })
+    and (every leg in legs { run.has(leg.from) and run.has(leg.to) })
     and (legs.size == 1 or every leg in legs { run.steps_to(leg.from) < run.steps_to(leg.to) })
 }
 
@@ -27,21 +28,70 @@ pub fn of(run: Run, cars: [Vehicle]) -> List<Run> {
     }
   }
 
-  claim every leg in result[1..] {
-    any car in cars { car.pick_up == leg.from or car.set_out == leg.from }
+  claim every leg in result[1..] { has_work_at(cars, leg.from) }
+
+  ends = [run.from] + in_running_order(run, stops(run, cars)) + [run.to]
+  prove every at, end in ends {
+    every before in 0..at { run.steps_to(ends[before]) <= run.steps_to(end) }
   }
 
-  ends = [run.from] + stops(run, cars) + [run.to]
+  prove every car in cars {
+    (if car.pick_up is some(stop) { has_work_at(cars, stop) } else { true })
+      and (if car.set_out is some(stop) { has_work_at(cars, stop) } else { true })
+  }
+
+  prove every stop: Milepost {
+    if is_inside(run, stop) and has_work_at(cars, stop) { ends.has(stop) }
+  }
+
+  prove every at in 1..ends.size {
+    every stop: Milepost {
+      if is_inside(Run { from: ends[at - 1], to: ends[at] }, stop) {
+        is_inside(run, stop) and not ends.has(stop)
+      }
+    }
+  }
+
   List.filled_by(ends.size - 1, at => Run { from: ends[at], to: ends[at + 1] })
 }
 
+spec fn has_work_at(cars: [Vehicle], milepost: Milepost) -> Bool {
+  any car in cars { car.pick_up == milepost or car.set_out == milepost }
+}
+
 fn stops(run: Run, cars: [Vehicle]) -> List<Milepost> {
-  var found = cars.filter_map(car => car.pick_up) + cars.filter_map(car => car.set_out)
-  found.retain(milepost => is_inside(run, milepost))
-  found.sort()
-  found.dedup()
-  if run.to < run.from { found.reverse() }
+  claim every stop: Milepost {
+    result.has(stop) == (is_inside(run, stop) and has_work_at(cars, stop))
+  }
+
+  var found = List<Milepost>()
+  for at, car in cars {
+    invariant every stop: Milepost {
+      found.has(stop) == (is_inside(run, stop) and has_work_at(cars[..at], stop))
+    }
+
+    if car.pick_up is some(stop) and is_inside(run, stop) { found.push(stop) }
+    if car.set_out is some(stop) and is_inside(run, stop) { found.push(stop) }
+  }
+
   found
+}
+
+// Returns each of these mileposts once.
+fn in_running_order(run: Run, take mileposts: List<Milepost>) -> List<Milepost> {
+  claim every milepost: Milepost { result.has(milepost) == (old mileposts).has(milepost) }
+  claim every at, milepost in result {
+    every before in 0..at { run.steps_to(result[before]) < run.steps_to(milepost) }
+  }
+
+  mileposts.sort()
+  mileposts.dedup()
+  prove every at, milepost in mileposts {
+    every before in 0..at { mileposts[before] < milepost }
+  }
+
+  if run.to < run.from { mileposts.reverse() }
+  mileposts
 }
 
 // Returns true if the car has joined by the leg's start, and doesn't leave before its end.
@@ -52,7 +102,13 @@ pub fn is_aboard(car: Vehicle, leg: Run) -> Bool {
 
 pub fn cars_aboard(blocks: [Block], leg: Run) -> List<Vehicle> {
   // It's the whole order, without the cars that aren't aboard.
-  claim result == cars_of(blocks).filter(car => is_aboard(car, leg))
+  claim result == blocks.flat_map(block => block.cars).filter(car => is_aboard(car, leg))
 
+  proof filtered_by_block(blocks, leg)
   blocks.flat_map(block => block.cars.filter(car => is_aboard(car, leg)))
+}
+
+proof fn filtered_by_block(blocks: [Block], leg: Run) {
+  claim blocks.flat_map(block => block.cars.filter(car => is_aboard(car, leg)))
+    == blocks.flat_map(block => block.cars).filter(car => is_aboard(car, leg))
 }

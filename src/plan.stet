@@ -1,13 +1,13 @@
 // Puts together all that the plan command works out.
 import ./job { Job }
 import ./journey { Journey }
-import ./legs { is_aboard }
+import ./legs { cars_aboard }
 import ./score { Score }
 import ./search { Proposal }
 import ./splits { HillsByLeg, extra_trips, hills_by_leg, takes_more_trips }
 import ./survey
 import ./switching { is_rearranged }
-import ./train { Block, cars_of }
+import ./train { Block }
 
 pub data Plan {
   entered: Journey,
@@ -15,7 +15,7 @@ pub data Plan {
   proposed: Journey,
   hills: HillsByLeg,
   saves_trips: Bool,  // The entered order is kept, because the best one takes more trips.
-}
+} where hills.size == proposed.legs.size
 
 pub fn Plan.new(job: Job) -> Plan {
   // The train that's judged on a leg is the locomotives, and then the proposed blocks, one after
@@ -23,7 +23,7 @@ pub fn Plan.new(job: Job) -> Plan {
   claim every checked in result.proposed.legs {
     checked.train.vehicles
       == job.locomotives.map(locomotive => locomotive.vehicle)
-        + cars_of(result.proposal.blocks).filter(car => is_aboard(car, checked.leg))
+        + cars_aboard(result.proposal.blocks, checked.leg)
   }
 
   claim is_rearranged(result.proposal.blocks, job.blocks)
@@ -40,12 +40,11 @@ pub fn Plan.new(job: Job) -> Plan {
 
   // The order is only changed for a better one, so a train that passed never comes back failing.
   claim result.proposal.blocks == job.blocks
-    or Score.of_run(result.proposed.readings())
-      .is_better(Score.of_run(result.entered.readings()), job.limits)
+    or Score.of_run(result.proposed).is_better(Score.of_run(result.entered), job.limits)
   claim if result.entered.passes() { result.proposed.passes() } by {
     // A pass is a score with no faults, and a better score has no more of them.
-    score.no_faults_is_a_pass(Score.of_run(result.entered.readings()), result.entered, job.limits)
-    score.no_faults_is_a_pass(Score.of_run(result.proposed.readings()), result.proposed, job.limits)
+    score.no_faults_is_a_pass(Score.of_run(result.entered), result.entered, job.limits)
+    score.no_faults_is_a_pass(Score.of_run(result.proposed), result.proposed, job.limits)
   }
 
   // The proposed train never takes more trips than the one that was entered.
@@ -83,9 +82,9 @@ fn Plan.from_best(job: Job, take best: Proposal) -> Plan {
   hills = hills_by_leg(job, proposed)
 
   // An order that passes has no hills, and no order takes fewer trips than that.
-  prove search.full_score(job, best.blocks) == Score.of_run(proposed.readings())
-  prove if best.passes { proposed.passes() } by {
-    score.no_faults_is_a_pass(Score.of_run(proposed.readings()), proposed, job.limits)
+  prove search.full_score(job, best.blocks) == Score.of_run(proposed)
+  prove if best.passes { proposed.has_no_fault() } by {
+    score.no_faults_is_a_pass(Score.of_run(proposed), proposed, job.limits)
   }
 
   if might_take_more_trips(job, best) {

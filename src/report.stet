@@ -53,18 +53,12 @@ pub fn lines(job: Job, plan: Plan) -> List<Text> {
 
   // Every hill has its advice, and a line for each cut.
   claim every at, checked in plan.proposed.legs {
-    every hill in plan.hills[at] {
-      result.has(split_lines(checked, hill).0)
-        and every line in split_lines(checked, hill).1 { result.has(line) }
-    }
+    every hill in plan.hills[at] { has_section(result, split_lines(checked, hill)) }
   }
 
   // Every stop has its title, and all of its work.
   claim every at in 1..plan.proposed.legs.size {
-    result.has(stop_lines(plan.proposed.legs[at - 1], plan.proposed.legs[at]).0)
-      and every line in stop_lines(plan.proposed.legs[at - 1], plan.proposed.legs[at]).1 {
-        result.has(line)
-      }
+    has_section(result, stop_lines(plan.proposed.legs[at - 1], plan.proposed.legs[at]))
   }
 
   // Each order has its own verdict.
@@ -97,22 +91,47 @@ pub fn lines(job: Job, plan: Plan) -> List<Text> {
     if is_unchanged { [] } else { findings_by_leg(job.line, plan.proposed) },
   )
 
+  add_splits_and_stops(edit report, plan)
+
+  spec title_at = report.size + 1
+  add_section(edit report, ["PROPOSED TRAIN, from front to rear"], consist(job, plan.proposal))
+  prove report[title_at + 1..] == consist(job, plan.proposal)
+  report
+}
+
+// Adds their sections in running order.
+fn add_splits_and_stops(edit report: List<Text>, plan: Plan) {
+  claim every line in old report { report.has(line) }
+  claim every at, checked in plan.proposed.legs {
+    every hill in plan.hills[at] { has_section(report, split_lines(checked, hill)) }
+  }
+
+  claim every at in 1..plan.proposed.legs.size {
+    has_section(report, stop_lines(plan.proposed.legs[at - 1], plan.proposed.legs[at]))
+  }
+
   for at, checked in plan.proposed.legs {
     if at > 0 {
       (place, work) = stop_lines(plan.proposed.legs[at - 1], checked)
       add_section(edit report, [place], work)
     }
 
-    for hill in plan.hills[at] {
-      (advice, cuts) = split_lines(checked, hill)
-      add_section(edit report, [advice], cuts)
-    }
+    add_splits(edit report, checked, plan.hills[at])
   }
+}
 
-  spec title_at = report.size + 1
-  add_section(edit report, ["PROPOSED TRAIN, from front to rear"], consist(job, plan.proposal))
-  prove report[title_at + 1..] == consist(job, plan.proposal)
-  report
+fn add_splits(edit report: List<Text>, checked: Survey, hills: [Hill]) {
+  claim every line in old report { report.has(line) }
+  claim every hill in hills { has_section(report, split_lines(checked, hill)) }
+
+  for hill in hills {
+    (advice, cuts) = split_lines(checked, hill)
+    add_section(edit report, [advice], cuts)
+  }
+}
+
+spec fn has_section(report: [Text], section: (Text, List<Text>)) -> Bool {
+  report.has(section.0) and every line in section.1 { report.has(line) }
 }
 
 fn add_section(edit report: List<Text>, title: [Text], body: [Text]) {

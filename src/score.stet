@@ -15,11 +15,22 @@ pub fn Score.plus(self, reading: Reading) -> Score {
 }
 
 // Scores a whole run the slow way. Claims compare the search's scores with this.
-pub fn Score.of_run(readings: [Reading]) -> Score {
-  claim result.sums_up(readings)
+pub fn Score.of_run(order: Journey) -> Score {
+  claim result.sums_up(order.readings())
 
   var score = Score {}
-  for reading in readings { score = score.plus(reading) }
+  for leg, checked in order.legs {
+    invariant score.comes_from(order.readings()) and score.covers_legs(order, leg)
+
+    for at, reading in checked.readings {
+      invariant score.comes_from(order.readings()) and score.covers_legs(order, leg)
+      invariant every done in 0..at { score.covers(checked.readings[done]) }
+
+      proof adding_a_reading(score, reading, order.readings())
+      score = score.plus(reading)
+    }
+  }
+
   score
 }
 
@@ -56,6 +67,13 @@ pub spec fn Score.covers(self, reading: Reading) -> Bool {
   (@stalls or reading.speed != 0) and -@force <= reading.force <= @force and reading.ratio <= @ratio
 }
 
+// The score counts every reading of the first `count` legs.
+pub spec fn Score.covers_legs(self, order: Journey, count: Int) -> Bool {
+  every leg, checked in order.legs {
+    leg >= count or every reading in checked.readings { @covers(reading) }
+  }
+}
+
 // Nothing in the score is worse than some reading.
 pub spec fn Score.comes_from(self, readings: [Reading]) -> Bool {
   (not @stalls or any reading in readings { reading.speed == 0 })
@@ -79,11 +97,12 @@ pub proof fn adding_a_reading(score: Score, reading: Reading, readings: [Reading
   claim if score.plus(reading) returns next { next.comes_from(readings) }
 }
 
+pub proof fn only_one_sum(a: Score, b: Score, readings: [Reading]) {
+  require a.sums_up(readings), b.sums_up(readings)
+  claim a == b
+}
+
 pub proof fn no_faults_is_a_pass(score: Score, order: Journey, limits: Limits) {
-  require every checked in order.legs { checked.limits == limits }
-  claim if order.readings() returns readings
-      and score.sums_up(readings)
-      and order.passes() returns passes {
-    passes == (score.faults(limits) == 0)
-  }
+  require score.sums_up(order.readings()), every checked in order.legs { checked.limits == limits }
+  claim order.has_no_fault() == (score.faults(limits) == 0)
 }

@@ -1,7 +1,7 @@
 // Searches for a better order of the blocks.
 import ./job { Job }
 import ./journey { Journey }
-import ./score { Score, adding_a_reading }
+import ./score { Score, adding_a_reading, only_one_sum }
 import ./survey { Reading }
 import ./switching { is_rearranged }
 import ./track { Milepost, Run }
@@ -33,30 +33,24 @@ type Judge {
   job: read Job,
   switched: Set<Text>,  // The destinations whose cars are to go heaviest first.
   legs: List<Run>,
-  positions: List<Position>,
   // Where earlier orders lost, most recent first. Most orders lose at one of the first few.
   telling: List<Position> = [],
   work_left: Int,
 }
-  claim @legs == @job.legs() and @positions == positions_on(@legs)
-  claim every position in @telling { @positions.has(position) }
+  claim @legs.size > 0
+  claim if legs_of(@job) is some(legs) { @legs == legs }
+  claim every position in @telling { position.is_on(@legs) }
 
-fn positions_on(legs: [Run]) -> List<Position> {
-  var positions = List<Position>()
-  for at, leg in legs {
-    positions += leg.positions().map(head => Position { leg: at, head })
-  }
-
-  positions
+spec fn Position.is_on(self, legs: [Run]) -> Bool {
+  @leg < legs.size and legs[@leg].positions().has(@head)
 }
 
-// These two judge an order without the Judge's shortcuts, for claims to compare with. To a proof,
-// their results are none only if they don't return.
-fn readings_of(job: Job, blocks: [Block]) -> List<Reading>? { Journey(job, blocks).readings() }
+// These judge an order without the Judge's shortcuts, for claims to compare with. To a proof, their
+// results are none only if they don't return.
+fn legs_of(job: Job) -> List<Run>? { job.legs() }
+fn journey_of(job: Job, blocks: [Block]) -> Journey? { Journey(job, blocks) }
 
-pub fn full_score(job: Job, blocks: [Block]) -> Score? {
-  Score.of_run(try readings_of(job, blocks))
-}
+pub fn full_score(job: Job, blocks: [Block]) -> Score? { Score.of_run(try journey_of(job, blocks)) }
 
 spec fn Judge.full_score(self, blocks: [Block]) -> Score? {
   full_score(@job, switching.applied(blocks, @switched))
@@ -66,7 +60,19 @@ spec fn Judge.full_score(self, blocks: [Block]) -> Score? {
 // orders lose before they're tried on most legs.
 type Trial { blocks: List<Block>, trains: List<Train?> }
 
+// Says that each train that's been made is the one that the journey has on that leg.
+spec fn Trial.agrees_with(self, order: Journey) -> Bool {
+  @trains.size == order.legs.size
+    and every at, made in @trains { made is none or made == order.legs[at].train }
+}
+
 fn Judge.take_reading(edit self, edit trial: Trial, position: Position) -> Reading {
+  claim trial.blocks == old trial.blocks
+  claim if journey_of(@job, trial.blocks) is some(order) and (old trial).agrees_with(order) {
+    trial.agrees_with(order)
+      and result == survey.read(@job.line, order.legs[position.leg].train, position.head)
+  }
+
   if trial.trains[position.leg] is none {
     made = @job.train_on(@legs[position.leg], trial.blocks)
     left_out = @job.vehicle_count() - made.vehicles.size
@@ -87,21 +93,36 @@ fn Judge.score(edit self, blocks: [Block], is_wanted: fn(Score) -> Bool) -> Scor
     any part: Score { part.is_within(full) and not is_wanted(part) }
   }
 
-  spec surveyed = readings_of(@job, switching.applied(blocks, @switched))
   var trial = Trial {
     blocks: switching.applied(blocks, @switched),
     trains: List.filled(@legs.size, none),
   }
 
+  spec ordered = trial.blocks
+  spec whole = journey_of(@job, ordered)
   @work_left -= work_to_build * @job.vehicle_count()
 
   // Each reading below is one of the journey's. So the score is never worse than the journey's, and
   // equals it once every position is counted.
+  prove if whole is some(order) { order.legs.map(checked => checked.leg) == @legs }
+  prove if whole is some(order) {
+    every at, checked in order.legs {
+      checked.readings.size == @legs[at].positions().size
+        and every step, head in @legs[at].positions() {
+          checked.readings[step] == survey.read(@job.line, checked.train, head)
+        }
+    }
+  }
+
   var score = Score {}
   for at in 0..@telling.size {
-    invariant if surveyed is some(readings) { score.comes_from(readings) }
+    invariant trial.blocks == ordered and if whole is some(order) { trial.agrees_with(order) }
+    invariant if whole is some(order) { score.comes_from(order.readings()) }
 
-    score = score.plus(@take_reading(edit trial, @telling[at]))
+    reading = @take_reading(edit trial, @telling[at])
+    prove if whole is some(order) { order.legs[@telling[at].leg].readings.has(reading) }
+    proof if whole is some(order) { adding_a_reading(score, reading, order.readings()) }
+    score = score.plus(reading)
     if not is_wanted(score) {
       prove if @full_score(blocks) is some(full) { score.is_within(full) }
       @telling.insert(0, @telling.remove(at))
@@ -109,22 +130,46 @@ fn Judge.score(edit self, blocks: [Block], is_wanted: fn(Score) -> Bool) -> Scor
     }
   }
 
-  for at in 0..@positions.size {
-    invariant if surveyed is some(readings) { score.comes_from(readings) }
-    invariant if surveyed is some(readings) {
-      every done in 0..at { score.covers(readings[done]) }
-    }
+  for leg in 0..@legs.size {
+    invariant trial.blocks == ordered and if whole is some(order) { trial.agrees_with(order) }
+    invariant if whole is some(order) { score.comes_from(order.readings()) }
+    invariant if whole is some(order) { score.covers_legs(order, leg) }
 
-    invariant at == 0 or is_wanted(score)
+    invariant leg == 0 or is_wanted(score)
 
-    spec before = score
-    score = score.plus(@take_reading(edit trial, @positions[at]))
-    proof if surveyed is some(readings) { adding_a_reading(before, readings[at], readings) }
-    if not is_wanted(score) {
-      prove if @full_score(blocks) is some(full) { score.is_within(full) }
-      @telling.insert(0, @positions[at])
-      return none
+    for at, head in @legs[leg].positions() {
+      invariant trial.blocks == ordered and if whole is some(order) { trial.agrees_with(order) }
+      invariant if whole is some(order) { score.comes_from(order.readings()) }
+      invariant if whole is some(order) { score.covers_legs(order, leg) }
+
+      invariant if whole is some(order) {
+        every done in 0..at { score.covers(order.legs[leg].readings[done]) }
+      }
+
+      invariant at == 0 or is_wanted(score)
+
+      position = Position { leg, head }
+      reading = @take_reading(edit trial, position)
+      prove if whole is some(order) { order.legs[leg].readings[at] == reading }
+      proof if whole is some(order) { adding_a_reading(score, reading, order.readings()) }
+      score = score.plus(reading)
+      if not is_wanted(score) {
+        prove if @full_score(blocks) is some(full) { score.is_within(full) }
+        @telling.insert(0, position)
+        return none
+      }
     }
+  }
+
+  prove if whole is some(order) {
+    every checked in order.legs {
+      every reading in checked.readings { score.covers(reading) }
+    }
+  }
+
+  prove if whole is some(order) { score.sums_up(order.readings()) }
+  proof if whole is some(order) and @full_score(blocks) is some(full) {
+    only_one_sum(score, full, order.readings())
   }
 
   score
@@ -289,8 +334,7 @@ fn Search.new(job: Job, take blocks: List<Block>, take switched: Set<Text>, work
   claim result.best == old blocks
   claim identical(result.judge.job, job) and identical(result.judge.switched, old switched)
 
-  legs = job.legs()
-  var judge = Judge { job, switched, legs, positions: positions_on(legs), work_left: work }
+  var judge = Judge { job, switched, legs: job.legs(), work_left: work }
   score = judge.score(blocks, _ => true) else panic("every score is wanted")
   Search { judge, best: blocks, score }
 }
