@@ -1,8 +1,9 @@
 // Checks one order of the cars on every leg of its run.
 import ./job { Job }
-import ./legs { cars_aboard }
+import ./legs { aboard_while_it_rides, cars_aboard, rides }
 import ./survey { Reading, Survey, is_safe }
-import ./train { Block }
+import ./switching { is_rearranged }
+import ./train { Block, Vehicle }
 
 // The legs are in running order. A run with no stops has one.
 pub data Journey { legs: List<Survey> }
@@ -58,4 +59,24 @@ pub spec fn Journey.readings(self) -> [Reading] {
   }
 
   @legs.flat_map(checked => checked.readings)
+}
+
+// In any order, a car is in the checked train as often as it's in the job, which for a file is
+// once, on every leg from its pick-up to its set-out. It's on no other leg.
+pub proof fn each_car_rides_its_own_legs(job: Job, blocks: [Block], car: Vehicle) {
+  require is_rearranged(blocks, job.blocks)
+  claim if Journey(job, blocks) returns order {
+    every checked in order.legs {
+      checked.train.cars().count_of(car)
+        == if rides(car, checked.leg, job.line.run) {
+          job.blocks.flat_map(block => block.cars).count_of(car)
+        } else {
+          0
+        }
+    }
+  }
+
+  if Journey(job, blocks) returns order {
+    aboard_while_it_rides(order.legs.map(checked => checked.leg), job.line.run)
+  }
 }

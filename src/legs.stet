@@ -3,7 +3,7 @@ import ./track { Milepost, Run }
 import ./train { Block, Vehicle }
 
 // Returns true if the head passes this milepost after it starts, and before it ends.
-pub fn is_inside(run: Run, milepost: Milepost?) -> Bool {
+fn is_inside(run: Run, milepost: Milepost?) -> Bool {
   milepost is some(post) and 0 < run.steps_to(post) < run.steps_to(run.to)
 }
 
@@ -17,17 +17,18 @@ pub spec fn divide(legs: [Run], run: Run) -> Bool {
     and (legs.size == 1 or every leg in legs { run.steps_to(leg.from) < run.steps_to(leg.to) })
 }
 
+pub spec fn is_nonstop(leg: Run, cars: [Vehicle]) -> Bool {
+  every car in cars {
+    not is_inside(leg, car.pick_up) and not is_inside(leg, car.set_out)
+  }
+}
+
 // Returns the legs in running order.
 pub fn of(run: Run, cars: [Vehicle]) -> List<Run> {
   claim divide(result, run)
 
   // The train never runs past a place where a car joins or leaves, and it stops nowhere else.
-  claim every leg in result {
-    every car in cars {
-      not is_inside(leg, car.pick_up) and not is_inside(leg, car.set_out)
-    }
-  }
-
+  claim every leg in result { is_nonstop(leg, cars) }
   claim every leg in result[1..] { has_work_at(cars, leg.from) }
 
   ends = [run.from] + in_running_order(run, stops(run, cars)) + [run.to]
@@ -111,4 +112,33 @@ pub fn cars_aboard(blocks: [Block], leg: Run) -> List<Vehicle> {
 proof fn filtered_by_block(blocks: [Block], leg: Run) {
   claim blocks.flat_map(block => block.cars.filter(car => is_aboard(car, leg)))
     == blocks.flat_map(block => block.cars).filter(car => is_aboard(car, leg))
+}
+
+// Says that the leg is on the part of the run from the car's pick-up to its set-out.
+pub spec fn rides(car: Vehicle, leg: Run, run: Run) -> Bool {
+  (start, end) = (car.pick_up else run.from, car.set_out else run.to)
+  if run.from <= run.to {
+    start <= leg.from and leg.to <= end
+  } else {
+    start >= leg.from and leg.to >= end
+  }
+}
+
+pub proof fn aboard_while_it_rides(legs: [Run], run: Run) {
+  require divide(legs, run)
+  claim every leg in legs {
+    every car: Vehicle { is_aboard(car, leg) == rides(car, leg, run) }
+  }
+}
+
+// The cars that aren't set out at a stop are just those that leave it and weren't picked up there.
+pub proof fn stays_through_a_stop(car: Vehicle, before: Run, after: Run) {
+  require before.to == after.from
+  require before.from < before.to < after.to or before.from > before.to > after.to
+  require every leg in [before, after] {
+    not is_inside(leg, car.pick_up) and not is_inside(leg, car.set_out)
+  }
+
+  claim (is_aboard(car, before) and car.set_out != after.from)
+    == (is_aboard(car, after) and car.pick_up != after.from)
 }

@@ -15,6 +15,7 @@ pub spec fn is_within(inner: Span, spans: [Span]) -> Bool {
 pub fn of(flags: [Bool]) -> List<Span> {
   claim every at, flag in flags { flag == covers(result, at) }
   claim every span in result { span.last < flags.size }
+  claim every span in result { span.first == 0 or not flags[span.first - 1] }
 
   var spans = List<Span>()
   for at, flag in flags {

@@ -1,7 +1,11 @@
 // Works out which cars are set out and picked up where one leg ends and the next begins.
+import ./job { Job }
+import ./journey { Journey }
+import ./legs { is_aboard, stays_through_a_stop }
 import ./spans { Span, covers }
-import ./track { Milepost }
-import ./train { Train }
+import ./switching { is_rearranged }
+import ./track { Milepost, Run }
+import ./train { Block, Train, Vehicle }
 
 // Each span is an unbroken string of cars, and they go from front to rear.
 pub data Stop {
@@ -19,5 +23,58 @@ pub fn Stop.new(milepost: Milepost, arriving: Train, leaving: Train) -> Stop {
   Stop {
     set_outs: spans.of(arriving.cars().map(car => car.set_out == milepost)),
     pick_ups: spans.of(leaving.cars().map(car => car.pick_up == milepost)),
+  }
+}
+
+// Returns the cars that are in none of these strings, in order.
+spec fn left_alone(cars: [Vehicle], strings: [Span]) -> [Vehicle] {
+  last = cars.last() else return []
+  ahead = left_alone(cars[..cars.size - 1], strings)
+  if covers(strings, cars.size - 1) { ahead } else { ahead + [last] }
+}
+
+// Setting out a stop's strings leaves the train that was checked for the next leg, with just the
+// strings to pick up missing.
+pub proof fn the_work_makes_the_leaving_train(job: Job, blocks: [Block], at: Size) {
+  require is_rearranged(blocks, job.blocks)
+  claim if Journey(job, blocks) returns order
+      and order.legs.get(at) is some(arriving)
+      and order.legs.get(at + 1) is some(leaving)
+      and Stop(leaving.leg.from, arriving.train, leaving.train) returns stop {
+    left_alone(arriving.train.cars(), stop.set_outs)
+      == left_alone(leaving.train.cars(), stop.pick_ups)
+  }
+
+  if Journey(job, blocks) returns order
+      and order.legs.get(at) is some(arriving)
+      and order.legs.get(at + 1) is some(leaving)
+      and Stop(leaving.leg.from, arriving.train, leaving.train) returns stop {
+    (here, cars) = (leaving.leg.from, blocks.flat_map(block => block.cars))
+    prove every car in cars { job.blocks.flat_map(block => block.cars).has(car) }
+    the_same_cars_stay(cars, arriving.leg, leaving.leg)
+    left_alone_is_a_filter(arriving.train.cars(), stop.set_outs, car => car.set_out != here)
+    left_alone_is_a_filter(leaving.train.cars(), stop.pick_ups, car => car.pick_up != here)
+  }
+}
+
+proof fn the_same_cars_stay(cars: [Vehicle], before: Run, after: Run) {
+  require before.to == after.from
+  require before.from < before.to < after.to or before.from > before.to > after.to
+  require legs.is_nonstop(before, cars), legs.is_nonstop(after, cars)
+  claim cars.filter(car => is_aboard(car, before)).filter(car => car.set_out != after.from)
+    == cars.filter(car => is_aboard(car, after)).filter(car => car.pick_up != after.from)
+
+  if cars.last() is some(last) {
+    the_same_cars_stay(cars[..cars.size - 1], before, after)
+    stays_through_a_stop(last, before, after)
+  }
+}
+
+proof fn left_alone_is_a_filter(cars: [Vehicle], strings: [Span], stays: fn(Vehicle) -> Bool) {
+  require every at, car in cars { covers(strings, at) == not stays(car) }
+  claim left_alone(cars, strings) == cars.filter(stays)
+
+  if cars.size > 0 {
+    left_alone_is_a_filter(cars[..cars.size - 1], strings, stays)
   }
 }
