@@ -3,10 +3,12 @@
 Stands a freight train at every hundredth of a mile of its run, and solves its steady speed and the
 force in every coupler. Then it looks for an order of the blocks in which empties aren't dragged off
 curves. It reports the worst spots, every stall, and each hill where the train must be split.
+Cars may be set out and picked up along the way.
 
     stet build -o tmp/couplers
     tmp/couplers plan examples/harlan.txt            # fails as entered, and passes reordered
     tmp/couplers plan examples/one-unit.txt          # stalls, and is split on two hills
+    tmp/couplers plan examples/stops.txt             # sets its loads out before the second hill
     tmp/couplers at examples/harlan.txt 10.5         # every coupler, with the head at MP 10.5
     tmp/couplers csv examples/harlan.txt --proposed  # every coupler at every position
 
@@ -45,6 +47,41 @@ After the start of a line, a comment needs a `#` with a space on each side. So `
 destination is part of its name: `Harlan #loads` and `Harlan #empties` are two blocks, which may be
 parted.
 
+## Stops
+
+    destination Harlan Elevator
+    set-out 13                      # anywhere under it: all its cars leave with the head at MP 13
+    cars 143 tons 60 ft GRNX201 GRNX202 GRNX203
+    destination Coulee Co-op        # with no set-out, its cars ride to the end of the run
+    cars 131.5 tons 58 ft COOP301   # with no pick-up above it, a car rides from the start
+    pick-up 8.5                     # for the cars below, until the next pick-up or destination
+    cars 30 tons 58 ft COOP307 COOP308
+
+Both have to be on the run, and cars have to join before they leave. A pick-up at the run's first
+milepost, or a set-out at its last, makes no stop.
+
+Stops divide the run into legs. There's one order of all the cars, and a leg's train is that order
+without the cars that aren't aboard. Each leg is checked and split as a run of its own, even if it has
+only the locomotives, and an order passes only if every leg does. The plan gives its findings leg by
+leg, and puts the work at each stop among the splits. This is from examples/stops.txt:
+
+    STOP at MP 8.50
+      Pick up COOP307 through COOP310, 4 cars, 120.0 tons, behind COOP306
+
+    SPLIT the proposed train into 3 cuts, as it fails whole with its head from MP 9.27 to MP 11.60
+      Cut 1: GRNX401 through GRNX206, 14 cars, 2,002.0 tons
+      Cut 2: GRNX207 through GRNX219, 13 cars, 1,859.0 tons
+      Cut 3: GRNX220 through PSLX112, 27 cars, 2,002.0 tons
+
+    STOP at MP 13.00
+      Set out GRNX201 through GRNX224, 24 cars, 3,432.0 tons, from behind GRNX408
+
+"Through" goes by the order under PROPOSED TRAIN, skipping any cars that aren't aboard. At a stop, `at`
+prints the arriving train and then the leaving one, and `csv` has a row for each. A car's cell is empty
+where it isn't aboard.
+
+`plan` keeps every leg's train in memory, which takes about 900 MB for 10,000 cars and 1,000 stops.
+
 ## The model
 
 - A vehicle's drag is 20 lb a ton for each percent of grade and 0.8 for each degree of curve,
@@ -70,12 +107,19 @@ These hold for every run that finishes. They take the model's formulas as they'r
   two spellings are one destination.
 - **IDs.** A file is only read if each car's ID begins with a letter and has no hyphen after a digit.
   That the other IDs are accepted is only tested.
-- **Passing.** An order passes exactly when, at every hundredth of a mile, it's moving, every coupler
-  is within its strength, and every vehicle is within the sideways limit. The plan prints that verdict
-  for both orders, and exits with 0 only if the proposed one passes. Nothing is said about the track
-  between those positions.
-- **Stalls.** Every position where the entered or the proposed train stalls is in a stall that has a
-  line in the plan, and that line names its first and its last milepost.
+- **Legs.** The legs cover the run from end to end, and meet just where a car joins or leaves. A leg's
+  checked train is the whole order without the cars that aren't aboard, so no destination is parted.
+  Each car is in it exactly once on every leg from its pick-up to its set-out, and on no other leg.
+  Reading those two mileposts from the file is only tested.
+- **Stops.** Taking a stop's set-outs from the arriving train gives the leaving train that was checked,
+  less its pick-ups, and the plan has every stop's lines. The cars that those lines name, and the
+  vehicle that they're behind, are only tested.
+- **Passing.** An order passes exactly when, at every hundredth of a mile of every leg, it's moving,
+  every coupler is within its strength, and every vehicle is within the sideways limit. The plan prints
+  that verdict for both orders, and exits with 0 only if the proposed one passes. Nothing is said about
+  the track between those positions.
+- **Stalls.** On each leg, every position where the entered or the proposed train stalls is in a stall
+  that has a line in the plan, and that line names its first and its last milepost.
 - **Balance.** No force is left over at either end of the train. The locomotives can hold the speed
   that's given, and no higher one up to the top speed. While the train moves, their pull or braking
   equals its drag, unless that's more than the dynamic brakes can hold.
@@ -90,7 +134,8 @@ These hold for every run that finishes. They take the model's formulas as they'r
   with a failure. The plan has a line for every hill and every cut. A split has each car in one cut.
   Each cut passes at every position of the run from a train's length before the hill to just past it,
   and on its way there from where it stands, even if that's behind the run's start. It only gives up
-  on a hill over a car that fails there by itself, which doesn't prove that no split exists.
+  on a hill over a car that fails there by itself, which doesn't prove that no split exists, or on a leg
+  with no cars. With stops, all this is about each leg and the cars aboard it.
 - **Where a force is.** The greatest force and L/V are found at each position, with the vehicle that
   they're on. A vehicle's milepost is the one nearest to its middle, in either direction of travel.
 
@@ -98,8 +143,10 @@ These hold for every run that finishes. They take the model's formulas as they'r
 
 - That the drags and each coupler's force follow the model above. They're compared with cases worked
   by hand, and with a separate floating-point model on generated trains.
-- The file's numbers, settings, grades and curves, its odd spaces and line ends, and the messages for
-  its mistakes.
+- The file's numbers, settings, grades, curves, set-outs and pick-ups, its odd spaces and line ends,
+  and the messages for its mistakes.
+- That each leg's findings and splits are those of a run of just that leg, and that following the words
+  of each STOP section makes the leaving train. Both are tried on generated plans.
 - With more than eight blocks, that no single move beats the proposal. The search's loop is proved to
   go on until then, unless its work runs out, but that proof isn't carried on to the plan.
 - That cars are switched inside a block only where that removes a fault.

@@ -36,7 +36,7 @@ rolling_line() {
       print "locomotive L" l " 184 tons 69 ft 3000 hp pull 83,000 lb brake 45,000 lb"
     for (b = 0; b < blocks; b++) {
       print "destination Town " b
-      for (c = 0; c < cars; c++) print "cars " (b % 3 ? 143 - b : 30 + b) " tons 60 ft C" b "N" c
+      for (c = 0; c < cars; c++) print "cars " (b % 3 ? 143 - b % 50 : 30 + b % 50) " tons 60 ft C" b "N" c
     }
   }'
 }
@@ -50,6 +50,12 @@ expect_exit 1 plan "$examples/one-unit.txt"
 expect_text 'STALLS with its head from MP 9.38 to MP 11.71'
 expect_text 'SPLIT the proposed train into 3 cuts'
 
+# With Harlan's loads set out, only the first of one-unit.txt's two hills needs a split.
+expect_exit 1 plan "$examples/stops.txt"
+expect_text 'Set out GRNX201 through GRNX224, 24 cars, 3,432.0 tons, from behind GRNX408'
+[ "$(grep -c SPLIT out)" -eq 1 ]
+expect_same_cars "$examples/stops.txt"
+
 expect_exit 0 at "$examples/harlan.txt" 10.5
 expect_text 'OVER sideways limit'
 expect_exit 0 csv "$examples/harlan.txt" --proposed
@@ -60,6 +66,22 @@ rolling_line 200 4 8 15 > long-line.txt
 expect_exit 0 plan long-line.txt
 expect_text 'This is the best of all the orders of the blocks.'
 expect_same_cars long-line.txt
+
+# Forty stops don't keep the search from trying every order.
+awk '$1 == "cars" && cars++ % 15 % 4 == 0 { print "pick-up " ++post }
+  { print }
+  $1 == "destination" { print "set-out " 120 + 10 * $3 }' long-line.txt > local.txt
+expect_exit 0 plan local.txt
+expect_text 'checked at 20,041 positions'
+expect_text 'This is the best of all the orders of the blocks.'
+expect_same_cars local.txt
+
+# Each of the most cars that there can be has a leg to itself.
+rolling_line 101 1 9999 1 | awk '{ print }
+  $1 == "destination" { printf "pick-up %.2f\nset-out %.2f\n", $3 / 100, ($3 + 1) / 100 }' > many.txt
+expect_exit 0 plan many.txt
+[ "$(grep -c '^STOP' out)" -eq 9999 ]
+expect_same_cars many.txt
 
 rolling_line 2 4 2 4998 > long-train.txt
 expect_exit 1 plan long-train.txt
