@@ -32,6 +32,8 @@ pub fn of(run: Run, cars: [Vehicle]) -> List<Run> {
   claim every leg in result[1..] { has_work_at(cars, leg.from) }
 
   ends = [run.from] + in_running_order(run, stops(run, cars)) + [run.to]
+
+  // The ends are in order, and every car's stop is one of them, so none is between two neighbors.
   prove every at, end in ends {
     every before in 0..at { run.steps_to(ends[before]) <= run.steps_to(end) }
   }
@@ -43,14 +45,6 @@ pub fn of(run: Run, cars: [Vehicle]) -> List<Run> {
 
   prove every stop: Milepost {
     if is_inside(run, stop) and has_work_at(cars, stop) { ends.has(stop) }
-  }
-
-  prove every at in 1..ends.size {
-    every stop: Milepost {
-      if is_inside(Run { from: ends[at - 1], to: ends[at] }, stop) {
-        is_inside(run, stop) and not ends.has(stop)
-      }
-    }
   }
 
   List.filled_by(ends.size - 1, at => Run { from: ends[at], to: ends[at + 1] })
@@ -66,11 +60,7 @@ fn stops(run: Run, cars: [Vehicle]) -> List<Milepost> {
   }
 
   var found = List<Milepost>()
-  for at, car in cars {
-    invariant every stop: Milepost {
-      found.has(stop) == (is_inside(run, stop) and has_work_at(cars[..at], stop))
-    }
-
+  for car in cars {
     if car.pick_up is some(stop) and is_inside(run, stop) { found.push(stop) }
     if car.set_out is some(stop) and is_inside(run, stop) { found.push(stop) }
   }

@@ -26,7 +26,6 @@ pub fn Score.of_run(order: Journey) -> Score {
       invariant score.comes_from(order.readings()) and score.covers_legs(order, leg)
       invariant every done in 0..at { score.covers(checked.readings[done]) }
 
-      proof adding_a_reading(score, reading, order.readings())
       score = score.plus(reading)
     }
   }

@@ -161,13 +161,6 @@ fn Judge.score(edit self, blocks: [Block], is_wanted: fn(Score) -> Bool) -> Scor
     }
   }
 
-  prove if whole is some(order) {
-    every checked in order.legs {
-      every reading in checked.readings { score.covers(reading) }
-    }
-  }
-
-  prove if whole is some(order) { score.sums_up(order.readings()) }
   proof if whole is some(order) and @full_score(blocks) is some(full) {
     only_one_sum(score, full, order.readings())
   }

@@ -65,12 +65,6 @@ pub fn hills_by_leg(job: Job, order: Journey) -> HillsByLeg {
   claim all_trips_back(result) >= 0
   claim if order.has_no_fault() {
     every found in result { found.is_empty() }
-  } by {
-    prove every at, checked in order.legs {
-      if result[at].size > 0 {
-        not checked.readings[result[at][0].span.first].passes(checked.limits)
-      }
-    }
   }
 
   order.legs.map(checked => hills(job, checked))

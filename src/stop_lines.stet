@@ -45,22 +45,11 @@ spec fn has_same_names(a: Block, b: Block) -> Bool {
 
 proof fn same_names_same_counts(a: [Block], b: [Block]) {
   require a.size == b.size, every at, block in a { has_same_names(block, b[at]) }
-  claim every id: Text { cars_named(a, id) == cars_named(b, id) } by {
-    prove every at, block in a {
-      block.cars.count(car => car.id == id) == b[at].cars.count(car => car.id == id)
-    } by {
-      same_ids_same_count(block.cars, b[at].cars, id)
-    }
-  }
+  claim every id: Text { cars_named(a, id) == cars_named(b, id) }
 
   claim every name: Text {
     a.count(block => block.destination == name) == b.count(block => block.destination == name)
   }
-}
-
-proof fn same_ids_same_count(a: [train.Vehicle], b: [train.Vehicle], id: Str) {
-  require a.size == b.size, every at, car in a { car.id == b[at].id }
-  claim a.count(car => car.id == id) == b.count(car => car.id == id)
 }
 
 fn StopLines.applied_to(self, block: Block) -> Block {

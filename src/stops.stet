@@ -64,6 +64,7 @@ proof fn the_same_cars_stay(cars: [Vehicle], before: Run, after: Run) {
   claim cars.filter(car => is_aboard(car, before)).filter(car => car.set_out != after.from)
     == cars.filter(car => is_aboard(car, after)).filter(car => car.pick_up != after.from)
 
+  // Each car is kept by both sides or by neither.
   if cars.last() is some(last) {
     the_same_cars_stay(cars[..cars.size - 1], before, after)
     stays_through_a_stop(last, before, after)
