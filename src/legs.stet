@@ -95,13 +95,21 @@ pub fn cars_aboard(blocks: [Block], leg: Run) -> List<Vehicle> {
   // It's the whole order, without the cars that aren't aboard.
   claim result == blocks.flat_map(block => block.cars).filter(car => is_aboard(car, leg))
 
-  proof filtered_by_block(blocks, leg)
-  blocks.flat_map(block => block.cars.filter(car => is_aboard(car, leg)))
-}
+  // The search calls this for every order, and one list is quicker than a list for each block.
+  var aboard = List<Vehicle>()
+  aboard.reserve(blocks.sum(block => block.cars.size))
+  for at, block in blocks {
+    invariant aboard == blocks[..at].flat_map(each => each.cars).filter(car => is_aboard(car, leg))
 
-proof fn filtered_by_block(blocks: [Block], leg: Run) {
-  claim blocks.flat_map(block => block.cars.filter(car => is_aboard(car, leg)))
-    == blocks.flat_map(block => block.cars).filter(car => is_aboard(car, leg))
+    spec ahead = aboard
+    for place, car in block.cars {
+      invariant aboard == ahead + block.cars[..place].filter(each => is_aboard(each, leg))
+
+      if is_aboard(car, leg) { aboard.push(car) }
+    }
+  }
+
+  aboard
 }
 
 // Says that the leg is on the part of the run from the car's pick-up to its set-out.
