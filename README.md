@@ -80,7 +80,8 @@ leg, and puts the work at each stop among the splits. This is from examples/stop
 prints the arriving train and then the leaving one, and `csv` has a row for each. A car's cell is empty
 where it isn't aboard.
 
-`plan` keeps every leg's train in memory, which takes about 900 MB for 10,000 cars and 1,000 stops.
+`plan` keeps every leg's train in memory, which takes about 900 MB for 10,000 cars and 1,000 stops, and
+9 GB if each of those cars is picked up at its own stop and rides to the end.
 
 ## The model
 
