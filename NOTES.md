@@ -1,17 +1,16 @@
 # Notes
 
 ## Open questions
-- If both orders have a NO SPLIT hill, should their trips on the other legs still be compared? For now
-  they count as equal, as they do without stops. That's so even if the hill is on a leg with no cars.
-- On a run that doesn't move, the first milepost is also the last. Should a `set-out` or a `pick-up`
-  there be refused, or make no stop? For now it's refused.
+- Should the brief plan have the `STALLS` lines? Its ticket leaves out the findings, but SPEC.md and
+  rule 4 say that a stall is always reported, and a SPLIT section doesn't say that the train stalls.
+  For now they stay, under both verdicts. Leaving them out would need an exception to that rule.
 
 ## What must always hold
 1. Every car I entered is in the proposed train exactly once.
 2. The cars for one destination stay together, on every leg.
 3. An order passes only if no coupler is over its strength, and no car is over my sideways limit, at
    any checked position of any leg.
-4. A stall is always reported, with its milepost, on every leg.
+4. A stall is always reported, with its milepost, on every leg, even in the brief plan.
 5. The forces balance, at a speed that my locomotives can really hold.
 6. The proposed order is never worse than the one I entered.
 7. If I'm told to split the train, every car aboard is in one cut, and every cut gets over the hill.
@@ -21,6 +20,8 @@
 11. Each car is in the checked train exactly once on every leg from its pick-up to its set-out, and on
     no other leg.
 12. Doing what a STOP section says turns the arriving train into the leaving train that was checked.
+13. Every line of the brief plan is a line of the full plan for that file, in the same order.
+14. `--brief` never changes a verdict, the proposed train or the exit code.
 
 ## Other rules
 - The sideways limit is L/V, and not pounds. An order that stalls doesn't pass, even if both limits hold.
@@ -37,7 +38,7 @@
   coupler further, since it's split before it gets there.
 - An order's extra trips are its cuts less one, added up over the hills of all its legs, as the plan
   would split it. An order with a NO SPLIT hill on any leg takes more than any without one, and two that
-  have one count as equal.
+  have one count as equal, since neither gets to the end of the run.
 - The best order is chosen without regard to trips. If it takes more than the entered order, that's
   proposed instead, with no cars switched, and the plan says why. No third order is considered.
 - Every order is tried for up to eight blocks. With more, the search tries the heaviest blocks first,
@@ -64,6 +65,7 @@
   Destinations that differ only in their kind of spaces, or in invisible characters, are a repeat.
 - A pick-up at the run's last milepost, or at its own cars' set-out, is refused, as it isn't reached
   before they leave. A destination's pick-ups may come in any order, and may repeat a milepost.
+- On a run that doesn't move, any set-out or pick-up is refused.
 - An ID has letters, digits and hyphens, with at least one digit. A comment begins with `#` at the start
   of a line, or with `#` as a word by itself. So `#loads` after a destination is part of its name.
 - Lines end with LF or CR LF. A line with any other kind of break inside it is refused, even a comment.
