@@ -9,6 +9,7 @@ Cars may be set out and picked up along the way.
     tmp/couplers plan examples/harlan.txt            # fails as entered, and passes reordered
     tmp/couplers plan examples/one-unit.txt          # stalls, and is split on two hills
     tmp/couplers plan examples/stops.txt             # sets its loads out before the second hill
+    tmp/couplers plan examples/stops.txt --brief     # the same plan, to hand to the crew
     tmp/couplers at examples/harlan.txt 10.5         # every coupler, with the head at MP 10.5
     tmp/couplers csv examples/harlan.txt --proposed  # every coupler at every position
 
@@ -17,6 +18,10 @@ says why. So when that order fails, both have to be split, and `--proposed` take
 
 `at` and `csv` show the train as entered, unless you add `--proposed`. `plan` exits with 0 if the
 proposed train passes whole, and with 1 if it doesn't. Bad input exits with 2, and lost output with 3.
+
+`plan --brief` leaves out the findings under the two verdicts, and their `Leg` lines, but a stall is
+always reported, so any `STALLS` lines stay. The rest is word for word: the heading, the verdicts, the
+sentence about the order, every SPLIT, NO SPLIT and STOP section, and the proposed train.
 
 ## The file
 

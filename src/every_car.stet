@@ -2,8 +2,10 @@
 part of report
 
 // The plan ends with the locomotives, and then just the IDs that are on the file's `cars` lines.
-pub proof fn prints_the_cars_in_the_file(text: Str) {
-  claim if parse(text) returns job and Plan(job) returns plan and lines(job, plan) returns printed {
+pub proof fn prints_the_cars_in_the_file(text: Str, is_brief: Bool) {
+  claim if parse(text) returns job
+      and Plan(job) returns plan
+      and lines(job, plan, is_brief) returns printed {
     any at, title in printed {
       title == "PROPOSED TRAIN, from front to rear"
         and is_permutation(

@@ -11,15 +11,21 @@ import ./train { Block }
 
 // Works out the coupler forces in a freight train, along its line.
 type Command =
-  | plan(file: cli.File)  // check the train along its whole run, and propose a better order
+  // check the train along its whole run, and propose a better order (--brief for the crew)
+  | plan(file: cli.File, Sheet)
   | at(file: cli.File, milepost: Milepost, Order)  // show every coupler at one position
-  | csv(file: cli.File, Order)  // print every coupler's force at every position
+  | csv(file: cli.File, Order)                     // print every coupler's force at every position
+
+data Sheet {
+  brief: Bool,  // leave out the legs, speeds, forces and broken limits, but not the stalls
+}
 
 data Order {
   proposed: Bool,  // use the proposed order, and not the one entered
 }
 
 Command is cli.Cli
+Sheet is cli.Cli
 Order is cli.Cli
 
 type Failure = bad_input(Text) | lost_output(Text)
@@ -67,27 +73,28 @@ fn show_csv(entered: Job, order: Order) {
 }
 
 // Returns true if the proposed train passes.
-fn show_plan(entered: Job) -> Bool {
+fn show_plan(entered: Job, is_brief: Bool) -> Bool {
   claim if succeeds { result == Plan(entered).proposed.passes() }
   claim if succeeds {
-    io.printed() == report.lines(entered, Plan(entered)).join("\n") + "\n"
+    io.printed() == report.lines(entered, Plan(entered), is_brief).join("\n") + "\n"
   }
 
   planned = Plan(entered)
-  print(report.lines(entered, planned).join("\n") + "\n")
+  print(report.lines(entered, planned, is_brief).join("\n") + "\n")
   planned.proposed.passes()
 }
 
 fn run(command: Command) -> u8 {
   // `plan` exits with 0 exactly when the proposed train passes, and it plans the job that was read.
-  claim if succeeds and command is :plan(_) {
+  // That's so with `--brief` or without it.
+  claim if succeeds and command is :plan(_, _) {
     any load(_) returned entered {
       result == if Plan(entered).proposed.passes() { 0 } else { 1 }
     }
   }
 
   match command {
-    :plan(file) => if not show_plan(load(file)) { return 1 }
+    :plan(file, sheet) => if not show_plan(load(file), sheet.brief) { return 1 }
     :at(file, milepost, order) => show_position(load(file), milepost, order)
     :csv(file, order) => show_csv(load(file), order)
   }

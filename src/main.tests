@@ -601,7 +601,7 @@ test "`csv` marks every position of a stall" with scenarios {
 
 test "lost output exits with 3" with scenarios {
   with_file(small, () => {
-    process = start_command(each("plan in", "at in 1", "csv in"))
+    process = start_command(each("plan in", "plan in --brief", "at in 1", "csv in"))
     process.close_output()
     expect process.wait_for_exit(1m) == 3
   })
@@ -1049,5 +1049,205 @@ test "`plan` checks the locomotives on a leg with no cars" with scenarios {
 
       """
     expect run_command("plan in") == CommandResult { exit_code: 1, stdout: expected }
+  })
+}
+
+const empties_first = """
+  run 0.00 to 3.00
+  top-speed 25 mph
+  coupler-strength 250000 lb
+  sideways-limit 0.06
+  grade 0.50 to 2.50 1.1 percent
+  curve 1.30 to 1.50 9 degrees
+  locomotive PSL301 184 tons 68.8 ft 3000 hp pull 83000 lb brake 45000 lb
+  destination Bell Siding
+  cars 31.5 tons 60 ft PSLX101 PSLX102 PSLX103 PSLX104
+  destination Harlan Elevator
+  cars 143 tons 60 ft GRNX201 GRNX202 GRNX203 GRNX204 GRNX205 GRNX206 GRNX207 GRNX208 GRNX209 GRNX210 GRNX211 GRNX212
+  """
+
+test "`--brief` leaves out the findings under both verdicts" with scenarios {
+  with_file(empties_first, () => {
+    expected = """
+      Run:    MP 0.00 to MP 3.00 at up to 25.0 mph, checked at 301 positions
+      Train:  1 locomotive and 16 cars, 2,026.0 tons, 1,028.8 ft
+      Limits: 250,000 lb in a coupler, and L/V 0.060 sideways
+
+      AS ENTERED: FAILS
+
+      PROPOSED: PASSES
+        This is the best of all the orders of the blocks.
+
+      PROPOSED TRAIN, from front to rear
+        Locomotives
+           PSL301
+        1. Harlan Elevator: 12 cars, 1,716.0 tons
+           GRNX201 GRNX202 GRNX203 GRNX204 GRNX205 GRNX206 GRNX207 GRNX208
+           GRNX209 GRNX210 GRNX211 GRNX212
+        2. Bell Siding: 4 cars, 126.0 tons
+           PSLX101 PSLX102 PSLX103 PSLX104
+
+      """
+    expect run_command(each("plan in --brief", "plan --brief in"))
+      == CommandResult { stdout: expected }
+  })
+}
+
+test "without `--brief`, the same plan has its findings" with scenarios {
+  with_file(empties_first, () => {
+    expected = """
+      Run:    MP 0.00 to MP 3.00 at up to 25.0 mph, checked at 301 positions
+      Train:  1 locomotive and 16 cars, 2,026.0 tons, 1,028.8 ft
+      Limits: 250,000 lb in a coupler, and L/V 0.060 sideways
+
+      AS ENTERED: FAILS
+        OVER the sideways limit with its head from MP 1.33 to MP 1.54
+        Slows to 14.8 mph with its head at MP 1.50
+        Worst coupler forces:
+          56,689 lb pull  ahead of PSLX101 at MP 1.49  head at MP 1.51  15.0 mph
+        Worst sideways forces:
+          L/V 0.085, 2,651 lb  on PSLX101 at MP 1.47  head at MP 1.49  14.9 mph
+
+      PROPOSED: PASSES
+        This is the best of all the orders of the blocks.
+        Slows to 14.8 mph with its head at MP 1.49
+        Worst coupler forces:
+          56,689 lb pull  ahead of GRNX201 at MP 1.49  head at MP 1.51  15.0 mph
+        Worst sideways forces:
+          L/V 0.019, 2,590 lb  on GRNX201 at MP 1.42  head at MP 1.44  15.2 mph
+
+      PROPOSED TRAIN, from front to rear
+        Locomotives
+           PSL301
+        1. Harlan Elevator: 12 cars, 1,716.0 tons
+           GRNX201 GRNX202 GRNX203 GRNX204 GRNX205 GRNX206 GRNX207 GRNX208
+           GRNX209 GRNX210 GRNX211 GRNX212
+        2. Bell Siding: 4 cars, 126.0 tons
+           PSLX101 PSLX102 PSLX103 PSLX104
+
+      """
+    expect run_command("plan in") == CommandResult { stdout: expected }
+  })
+}
+
+test "`--brief` keeps a NO SPLIT section" with scenarios {
+  text = """
+    run 0.00 to 2.00
+    top-speed 25 mph
+    coupler-strength 250000 lb
+    sideways-limit 0.002
+    grade 0.50 to 1.50 2 percent
+    curve 0.90 to 1.10 12 degrees
+    locomotive PSL301 184 tons 68.8 ft 3000 hp pull 83000 lb brake 45000 lb
+    destination Bell Siding
+    cars 31.5 tons 60 ft PSLX101 PSLX102
+    """
+  with_file(text, () => {
+    expected = """
+      Run:    MP 0.00 to MP 2.00 at up to 25.0 mph, checked at 201 positions
+      Train:  1 locomotive and 2 cars, 247.0 tons, 188.8 ft
+      Limits: 250,000 lb in a coupler, and L/V 0.002 sideways
+
+      AS ENTERED: FAILS
+
+      PROPOSED: FAILS
+        Keep the order as entered. No order of the blocks is better.
+
+      NO SPLIT was found to get the proposed train through where it fails with its head from MP 0.92 to MP 1.12
+        The locomotives can't take even PSLX101 by itself.
+
+      PROPOSED TRAIN, from front to rear
+        Locomotives
+           PSL301
+        1. Bell Siding: 2 cars, 63.0 tons
+           PSLX101 PSLX102
+
+      """
+    expect run_command("plan in --brief") == CommandResult { exit_code: 1, stdout: expected }
+  })
+}
+
+test "`--brief` says that cars are switched" with scenarios {
+  text = """
+    run 0.00 to 3.00
+    top-speed 25 mph
+    coupler-strength 250000 lb
+    sideways-limit 0.06
+    grade 0.50 to 2.50 1.1 percent
+    curve 1.30 to 1.50 9 degrees
+    locomotive PSL301 184 tons 68.8 ft 3000 hp pull 83000 lb brake 45000 lb
+    destination Coulee Co-op
+    cars 30 tons 58 ft COOP301 COOP302 COOP303
+    cars 131.5 tons 58 ft COOP304 COOP305 COOP306 COOP307 COOP308 COOP309 COOP310 COOP311 COOP312 COOP313 COOP314 COOP315
+    """
+  with_file(text, () => {
+    expected = """
+      Run:    MP 0.00 to MP 3.00 at up to 25.0 mph, checked at 301 positions
+      Train:  1 locomotive and 15 cars, 1,852.0 tons, 938.8 ft
+      Limits: 250,000 lb in a coupler, and L/V 0.060 sideways
+
+      AS ENTERED: FAILS
+
+      PROPOSED: PASSES
+        Moving whole blocks wasn't enough, so cars are also switched inside their blocks.
+
+      PROPOSED TRAIN, from front to rear
+        Locomotives
+           PSL301
+        1. Coulee Co-op: 15 cars, 1,668.0 tons, SWITCHED heaviest first
+           COOP304 COOP305 COOP306 COOP307 COOP308 COOP309 COOP310 COOP311
+           COOP312 COOP313 COOP314 COOP315 COOP301 COOP302 COOP303
+
+      """
+    expect run_command("plan --brief in") == CommandResult { stdout: expected }
+  })
+}
+
+test "`--brief` still reports a stall, when the order is kept" with scenarios {
+  with_file(two_hills, () => {
+    expected = """
+      AS ENTERED: FAILS
+        STALLS with its head from MP 0.41 to MP 0.73
+
+      PROPOSED: FAILS
+        Keep the order as entered. The best other order that was found takes more trips.
+
+      SPLIT
+      """
+    result = run_command("plan in --brief")
+    expect result.exit_code == 1 and result.stdout.contains(expected)
+  })
+}
+
+test "`--brief` still reports both orders' stalls on every leg, with no Leg lines" with scenarios {
+  weak = tolerant.replace("pull 90,000", "pull 15,000").replace("Bell", "Bell\nset-out 1")
+  with_file(weak, () => {
+    expected = """
+      AS ENTERED: FAILS
+          STALLS with its head from MP 0.55 to MP 1.00
+          STALLS with its head from MP 1.00 to MP 1.50
+
+      PROPOSED: FAILS
+        This is the best of all the orders of the blocks.
+          STALLS with its head from MP 0.54 to MP 1.00
+          STALLS with its head from MP 1.00 to MP 1.50
+
+      SPLIT
+      """
+    result = run_command("plan in --brief")
+    expect result.exit_code == 1 and result.stdout.contains(expected)
+  })
+}
+
+test "`at` and `csv` don't know `--brief`" with scenarios {
+  with_file(empties_first, () => {
+    expect run_command(each("at in 1 --brief", "csv in --brief"))
+      == refused("unknown option --brief (see --help)")
+  })
+}
+
+test "the help mentions `--brief`" with scenarios {
+  with_file("", () => {
+    expect run_command(each("--help", "plan --help")).stdout.contains("--brief")
   })
 }

@@ -37,7 +37,8 @@ spec fn admits_untried(line: Str) -> Bool {
   line.ends_with("too many to try them all.") or line.ends_with("not all were tried.")
 }
 
-pub fn lines(job: Job, plan: Plan) -> List<Text> {
+// The claims are about the brief plan too.
+pub fn lines(job: Job, plan: Plan, is_brief: Bool = false) -> List<Text> {
   // Every stall has a line with its mileposts. An order that's unchanged isn't reported twice.
   claim every checked in plan.entered.legs {
     every span in checked.spans(:stall) {
@@ -80,7 +81,7 @@ pub fn lines(job: Job, plan: Plan) -> List<Text> {
   add_section(
     edit report,
     ["AS ENTERED: {verdict(plan.entered)}"],
-    findings_by_leg(job.line, plan.entered),
+    under_verdict(job.line, plan.entered, is_brief),
   )
 
   title: List<Text> = ["PROPOSED: {verdict(plan.proposed)}", search_outcome(job, plan)]
@@ -88,7 +89,7 @@ pub fn lines(job: Job, plan: Plan) -> List<Text> {
   add_section(
     edit report,
     title,
-    if is_unchanged { [] } else { findings_by_leg(job.line, plan.proposed) },
+    if is_unchanged { [] } else { under_verdict(job.line, plan.proposed, is_brief) },
   )
 
   add_splits_and_stops(edit report, plan)
@@ -302,6 +303,19 @@ fn under_leg(order: Journey, finding: Str) -> Text {
   if order.has_stops() { "  {finding}" } else { finding }
 }
 
+// A stall is always reported, so those are the only findings that the brief plan keeps.
+fn under_verdict(line: Line, order: Journey, is_brief: Bool) -> List<Text> {
+  if is_brief { stalls_by_leg(order) } else { findings_by_leg(line, order) }
+}
+
+fn stalls_by_leg(order: Journey) -> List<Text> {
+  order.legs.flat_map(checked => stall_lines(checked).map(stall => under_leg(order, stall)))
+}
+
+fn stall_lines(checked: Survey) -> List<Text> {
+  checked.spans(:stall).map(span => fault_line(checked, :stall, span))
+}
+
 fn findings_by_leg(line: Line, order: Journey) -> List<Text> {
   claim every checked in order.legs {
     every span in checked.spans(:stall) {
@@ -325,7 +339,7 @@ fn findings_by_leg(line: Line, order: Journey) -> List<Text> {
 fn findings(line: Line, checked: Survey) -> List<Text> {
   claim every span in checked.spans(:stall) { result.has(fault_line(checked, :stall, span)) }
 
-  var found = checked.spans(:stall).map(span => fault_line(checked, :stall, span))
+  var found = stall_lines(checked)
 
   // A limit may be broken off and on as loads and empties pass one place, and that's one line.
   for fault in [Fault.coupler, :sideways] {
