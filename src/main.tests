@@ -1251,3 +1251,115 @@ test "the help mentions `--brief`" with scenarios {
     expect run_command(each("--help", "plan --help")).stdout.contains("--brief")
   })
 }
+
+const two_units = """
+  run 4.00 to 0.00
+  top-speed 25 mph
+  coupler-strength 250000 lb
+  sideways-limit 0.3
+  grade 1.00 to 2.00 -0.6 percent
+  locomotive PSL301 184 tons 68.8 ft 3000 hp pull 83000 lb brake 45000 lb
+  locomotive PSL302 184 tons 68.8 ft 3000 hp pull 83000 lb brake 45000 lb
+  destination Bell Siding
+  set-out 3.00
+  cars 31.5 tons 60 ft PSLX101 PSLX102 PSLX103
+  destination Prairie Junction
+  cars 131.5 tons 58 ft COOP301 COOP302
+  pick-up 3.00
+  cars 143 tons 60 ft GRNX401 GRNX402 GRNX403
+  destination Harlan Elevator
+  set-out 0.50
+  cars 143 tons 60 ft GRNX201 GRNX202 GRNX203 GRNX204
+  """
+
+test "a STOP names the last of two locomotives, or the car that's ahead" with scenarios {
+  with_file(two_units, () => {
+    expected = """
+      Run:    MP 4.00 to MP 0.00 at up to 25.0 mph, checked at 403 positions
+      Train:  2 locomotives and 12 cars, 1,726.5 tons, 853.6 ft
+      Limits: 250,000 lb in a coupler, and L/V 0.300 sideways
+
+      AS ENTERED: PASSES
+
+      PROPOSED: PASSES
+        Keep the order as entered. No order of the blocks is better.
+
+      STOP at MP 3.00
+        Set out PSLX101 through PSLX103, 3 cars, 94.5 tons, from behind PSL302
+        Pick up GRNX401 through GRNX403, 3 cars, 429.0 tons, behind COOP302
+
+      STOP at MP 0.50
+        Set out GRNX201 through GRNX204, 4 cars, 572.0 tons, from behind GRNX403
+
+      PROPOSED TRAIN, from front to rear
+        Locomotives
+           PSL301 PSL302
+        1. Bell Siding: 3 cars, 94.5 tons
+           PSLX101 PSLX102 PSLX103
+        2. Prairie Junction: 5 cars, 692.0 tons
+           COOP301 COOP302 GRNX401 GRNX402 GRNX403
+        3. Harlan Elevator: 4 cars, 572.0 tons
+           GRNX201 GRNX202 GRNX203 GRNX204
+
+      """
+    expect run_command("plan in --brief") == CommandResult { stdout: expected }
+  })
+}
+
+test "a STOP after a split names the last of two locomotives" with scenarios {
+  text = """
+    run 0.00 to 4.00
+    top-speed 25 mph
+    coupler-strength 40000 lb
+    sideways-limit 0.3
+    grade 1.00 to 2.00 1.5 percent
+    locomotive PSL301 184 tons 68.8 ft 3000 hp pull 83000 lb brake 45000 lb
+    locomotive PSL302 184 tons 68.8 ft 3000 hp pull 83000 lb brake 45000 lb
+    destination Harlan Elevator
+    set-out 3.00
+    cars 143 tons 60 ft GRNX201 GRNX202 GRNX203 GRNX204 GRNX205 GRNX206 GRNX207 GRNX208 GRNX209 GRNX210 GRNX211 GRNX212
+    """
+  with_file(text, () => {
+    expected = """
+      Run:    MP 0.00 to MP 4.00 at up to 25.0 mph, checked at 402 positions
+      Train:  2 locomotives and 12 cars, 2,084.0 tons, 857.6 ft
+      Limits: 40,000 lb in a coupler, and L/V 0.300 sideways
+
+      AS ENTERED: FAILS
+
+      PROPOSED: FAILS
+        Keep the order as entered. No order of the blocks is better.
+
+      SPLIT the proposed train into 2 cuts, as it fails whole with its head from MP 1.13 to MP 2.06
+        Cut 1: GRNX201 through GRNX206, 6 cars, 858.0 tons
+        Cut 2: GRNX207 through GRNX212, 6 cars, 858.0 tons
+
+      STOP at MP 3.00
+        Set out GRNX201 through GRNX212, 12 cars, 1,716.0 tons, from behind PSL302
+
+      PROPOSED TRAIN, from front to rear
+        Locomotives
+           PSL301 PSL302
+        1. Harlan Elevator: 12 cars, 1,716.0 tons
+           GRNX201 GRNX202 GRNX203 GRNX204 GRNX205 GRNX206 GRNX207 GRNX208
+           GRNX209 GRNX210 GRNX211 GRNX212
+
+      """
+    expect run_command("plan in --brief") == CommandResult { exit_code: 1, stdout: expected }
+  })
+}
+
+test "a pick-up at the head goes behind the last of two locomotives" with scenarios {
+  with_file(two_units.replace("set-out 3.00", "pick-up 3.50"), () => {
+    expect run_command(each("plan in", "plan in --brief")).stdout.contains(
+      "STOP at MP 3.50\n  Pick up PSLX101 through PSLX103, 3 cars, 94.5 tons, behind PSL302\n"
+    )
+  })
+}
+
+test "a mistake in the file is refused in the same way with `--brief`" with scenarios {
+  with_file(two_units.replace("set-out 3.00", "set-out 4.50"), () => {
+    expect run_command(each("plan in", "plan in --brief"))
+      == refused("in:9: MP 4.50 isn't on the run from MP 4.00 to MP 0.00")
+  })
+}
