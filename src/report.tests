@@ -445,3 +445,27 @@ test "each row of the CSV has its own leg's forces, under the right cars" (seed:
   rows = text.lines().map(row => row.split(',').map(cell => "{cell}"))
   expect rows.map(row => row[..1] + row[4..]) == expected
 }
+
+// Crosses the findings out of a full plan, as the trainmaster used to, but leaves the stalls.
+fn crossed_out(full: [Text]) -> List<Text> {
+  sections(full, "")
+    .flat_map(part => {
+      kept = if part[0].starts_with("AS ENTERED: ") {
+        1
+      } else if part[0].starts_with("PROPOSED: ") {
+        2
+      } else {
+        part.size
+      }
+
+      [""] + part[..kept] + part[kept..].filter(line => line.contains("STALLS"))
+    })[1..]
+}
+
+test "the brief plan is the full one with all its findings but the stalls crossed out" (seed: u32) {
+  local = random_local(seed)
+  for entered in [local.job, local.case.job(local.case.blocks)] {
+    planned = Plan(entered)
+    expect lines(entered, planned, is_brief: true) == crossed_out(lines(entered, planned))
+  }
+}

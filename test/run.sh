@@ -24,6 +24,14 @@ expect_same_cars() {
   cmp entered proposed
 }
 
+# Checks that this file's brief plan is the full one in out, less its findings other than stalls.
+expect_brief() {
+  awk '/^AS ENTERED: / { kept = NR } /^PROPOSED: / { kept = NR + 1 } /^$/ { kept = 0 }
+    !kept || NR <= kept || /^ +STALLS/' out > crossed-out
+  expect_exit "$1" plan "$2" --brief
+  cmp crossed-out out
+}
+
 # Prints a file for a rolling line, given its miles, locomotives, blocks and cars in each block.
 rolling_line() {
   awk -v miles="$1" -v locomotives="$2" -v blocks="$3" -v cars="$4" 'BEGIN {
@@ -55,6 +63,7 @@ expect_exit 1 plan "$examples/stops.txt"
 expect_text 'Set out GRNX201 through GRNX224, 24 cars, 3,432.0 tons, from behind GRNX408'
 [ "$(grep -c SPLIT out)" -eq 1 ]
 expect_same_cars "$examples/stops.txt"
+expect_brief 1 "$examples/stops.txt"
 
 expect_exit 0 at "$examples/harlan.txt" 10.5
 expect_text 'OVER sideways limit'
@@ -82,11 +91,13 @@ rolling_line 101 1 9999 1 | awk '{ print }
 expect_exit 0 plan many.txt
 [ "$(grep -c '^STOP' out)" -eq 9999 ]
 expect_same_cars many.txt
+expect_brief 0 many.txt
 
 rolling_line 2 4 2 4998 > long-train.txt
 expect_exit 1 plan long-train.txt
 expect_text 'SPLIT the proposed train'
 expect_same_cars long-train.txt
+expect_brief 1 long-train.txt
 
 # `--proposed` has to split both orders of this train, to know which one the plan lists.
 expect_exit 0 at long-train.txt 1 --proposed
