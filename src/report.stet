@@ -305,6 +305,12 @@ fn under_leg(order: Journey, finding: Str) -> Text {
 
 // A stall is always reported, so those are the only findings that the brief plan keeps.
 fn under_verdict(line: Line, order: Journey, is_brief: Bool) -> List<Text> {
+  claim every checked in order.legs {
+    every span in checked.spans(:stall) {
+      result.has(under_leg(order, fault_line(checked, :stall, span)))
+    }
+  }
+
   if is_brief { stalls_by_leg(order) } else { findings_by_leg(line, order) }
 }
 
