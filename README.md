@@ -142,6 +142,9 @@ These hold for every run that finishes. They take the model's formulas as they'r
   and on its way there from where it stands, even if that's behind the run's start. It only gives up
   on a hill over a car that fails there by itself, which doesn't prove that no split exists, or on a leg
   with no cars. With stops, all this is about each leg and the cars aboard it.
+- **The brief plan.** Every line of it is a line of the full plan, in the same order. All that this
+  list says about the plan holds for the brief one too, so it has the same verdicts, stalls, cuts,
+  stops and order of cars, and `plan` exits with 0 or 1 by the same verdict.
 - **Where a force is.** The greatest force and L/V are found at each position, with the vehicle that
   they're on. A vehicle's milepost is the one nearest to its middle, in either direction of travel.
 
@@ -160,6 +163,8 @@ These hold for every run that finishes. They take the model's formulas as they'r
 - Choosing the worst spots and wording their rows, the lines for broken limits, grouping failures into
   hills, and the cars that a cut's line names. Generated plans are read back from their text, and
   compared with a plain model.
+- That `--brief` leaves out the other findings and the `Leg` lines, and nothing else. Generated and
+  very large plans are compared with the full plan, with those lines crossed out.
 - The rest of the plan's wording, all that `at` and `csv` print, and exit codes 2 and 3.
 
 Overflow, indexes and the ranges of numbers are checked as the program runs.

@@ -1,8 +1,9 @@
 // Words the plan for the trainmaster.
-part every_car
+part brief_plan, every_car
 
 import unicode
 import ./balance { Line }
+import ./excerpts { is_excerpt }
 import ./forces { milepost_of, pull_or_push }
 import ./job { Job, as_written, blocks_in, has_word_ids, parse }
 import ./journey { Journey }
@@ -92,7 +93,7 @@ pub fn lines(job: Job, plan: Plan, is_brief: Bool = false) -> List<Text> {
     if is_unchanged { [] } else { under_verdict(job.line, plan.proposed, is_brief) },
   )
 
-  add_splits_and_stops(edit report, plan)
+  report += splits_and_stops(plan)
 
   spec title_at = report.size + 1
   add_section(edit report, ["PROPOSED TRAIN, from front to rear"], consist(job, plan.proposal))
@@ -100,17 +101,17 @@ pub fn lines(job: Job, plan: Plan, is_brief: Bool = false) -> List<Text> {
   report
 }
 
-// Adds their sections in running order.
-fn add_splits_and_stops(edit report: List<Text>, plan: Plan) {
-  claim every line in old report { report.has(line) }
+// Returns their sections in running order.
+fn splits_and_stops(plan: Plan) -> List<Text> {
   claim every at, checked in plan.proposed.legs {
-    every hill in plan.hills[at] { has_section(report, split_lines(checked, hill)) }
+    every hill in plan.hills[at] { has_section(result, split_lines(checked, hill)) }
   }
 
   claim every at in 1..plan.proposed.legs.size {
-    has_section(report, stop_lines(plan.proposed.legs[at - 1], plan.proposed.legs[at]))
+    has_section(result, stop_lines(plan.proposed.legs[at - 1], plan.proposed.legs[at]))
   }
 
+  var report = List<Text>()
   for at, checked in plan.proposed.legs {
     if at > 0 {
       (place, work) = stop_lines(plan.proposed.legs[at - 1], checked)
@@ -119,6 +120,8 @@ fn add_splits_and_stops(edit report: List<Text>, plan: Plan) {
 
     add_splits(edit report, checked, plan.hills[at])
   }
+
+  report
 }
 
 fn add_splits(edit report: List<Text>, checked: Survey, hills: [Hill]) {
@@ -315,7 +318,11 @@ fn under_verdict(line: Line, order: Journey, is_brief: Bool) -> List<Text> {
 }
 
 fn stalls_by_leg(order: Journey) -> List<Text> {
-  order.legs.flat_map(checked => stall_lines(checked).map(stall => under_leg(order, stall)))
+  order.legs.flat_map(checked => leg_stalls(order, checked))
+}
+
+fn leg_stalls(order: Journey, checked: Survey) -> List<Text> {
+  stall_lines(checked).map(stall => under_leg(order, stall))
 }
 
 fn stall_lines(checked: Survey) -> List<Text> {
@@ -329,21 +336,41 @@ fn findings_by_leg(line: Line, order: Journey) -> List<Text> {
     }
   }
 
-  var found = List<Text>()
-  for at, checked in order.legs {
-    if order.has_stops() {
-      cars = cars_and_tons(checked.train.cars())
-      found.push("  Leg {at + 1}, MP {checked.leg.from} to MP {checked.leg.to}: {cars}")
-    }
+  claim if stalls_by_leg(order) returns stalls { is_excerpt(stalls, result) }
 
-    found += findings(line, checked).map(finding => under_leg(order, finding))
+  by_leg = List.filled_by(order.legs.size, at => leg_findings(line, order, at))
+  proof if stalls_by_leg(order) returns _ {
+    stalls = order.legs.map(checked => leg_stalls(order, checked))
+    excerpts.part_by_part(stalls, by_leg)
+    flat_map_same(stalls, part => part, order.legs, checked => leg_stalls(order, checked))
   }
 
-  found
+  by_leg.flat_map(found => found)
+}
+
+fn leg_findings(line: Line, order: Journey, at: Size) -> List<Text> {
+  claim is_excerpt(leg_stalls(order, order.legs[at]), result)
+  claim every span in order.legs[at].spans(:stall) {
+    result.has(under_leg(order, fault_line(order.legs[at], :stall, span)))
+  }
+
+  checked = order.legs[at]
+  var title = List<Text>()
+  if order.has_stops() {
+    cars = cars_and_tons(checked.train.cars())
+    title.push("  Leg {at + 1}, MP {checked.leg.from} to MP {checked.leg.to}: {cars}")
+  }
+
+  found = findings(line, checked).map(finding => under_leg(order, finding))
+  proof excerpts.at_the_start(leg_stalls(order, checked), found)
+  proof excerpts.joined([], title, leg_stalls(order, checked), found)
+  title + found
 }
 
 fn findings(line: Line, checked: Survey) -> List<Text> {
   claim every span in checked.spans(:stall) { result.has(fault_line(checked, :stall, span)) }
+  claim stall_lines(checked).size <= result.size
+    and result[..stall_lines(checked).size] == stall_lines(checked)
 
   var found = stall_lines(checked)
 
