@@ -24,6 +24,7 @@ pub proof fn brief_is_an_excerpt(job: Job, plan: Plan) {
     prove brief == top + stalls + middle + new_stalls + bottom
     prove full == top + found + middle + new_found + bottom
 
+    // Each of the five parts is an excerpt of its counterpart, so join them one at a time.
     excerpts.of_itself(top)
     excerpts.of_itself(middle)
     excerpts.of_itself(bottom)
