@@ -105,43 +105,49 @@ force and the extra angle between a long car and a short one, so leave room for 
 
 ## What's proved
 
-These hold for every run that finishes. They take the model's formulas as they're coded.
+These hold whenever the program accepts a file and finishes. They take the numbers as they're read, and
+the model's formulas as they're coded. Where a rule says that the plan has a line, it's proved to be
+somewhere in the plan. That it's under the right heading is only tested.
 
 - **Every car.** The train that `plan` prints has each ID from the file's `cars` lines exactly once,
-  and each destination's cars are together. The proof goes from the file's text to the printed IDs. It
-  doesn't cover the headings above those IDs, the weights and lengths that are read, or telling that
-  two spellings are one destination.
-- **IDs.** A file is only read if each car's ID begins with a letter and has no hyphen after a digit.
-  That the other IDs are accepted is only tested.
+  and each destination's cars are together. The headings above those IDs are only tested, and so is
+  telling that two spellings are one destination.
+- **IDs.** A file is only accepted if each car's ID begins with a letter and has no hyphen after a
+  digit.
 - **Legs.** The legs cover the run from end to end, and meet just where a car joins or leaves. A leg's
   checked train is the whole order without the cars that aren't aboard, so no destination is parted.
   Each car is in it exactly once on every leg from its pick-up to its set-out, and on no other leg.
-  Reading those two mileposts from the file is only tested.
-- **Stops.** Taking a stop's set-outs from the arriving train gives the leaving train that was checked,
-  less its pick-ups, and the plan has every stop's lines. The cars that those lines name, and the
-  vehicle that they're behind, are only tested.
-- **Passing.** An order passes exactly when, at every hundredth of a mile of every leg, it's moving,
-  every coupler is within its strength, and every vehicle is within the sideways limit. The plan prints
-  that verdict for both orders, and exits with 0 only if the proposed one passes. Nothing is said about
-  the track between those positions.
-- **Stalls.** On each leg, every position where the entered or the proposed train stalls is in a stall
-  that has a line in the plan, and that line names its first and its last milepost.
-- **Balance.** No force is left over at either end of the train. The locomotives can hold the speed
-  that's given, and no higher one up to the top speed. While the train moves, their pull or braking
-  equals its drag, unless that's more than the dynamic brakes can hold.
-- **The proposal.** With any number of blocks, the order is only changed for one that's better by the
-  ranking in NOTES.md. So a train that passes as entered also passes as proposed. When the search says
-  that it tried every order of the blocks, none of them is better than the one it found. When it
-  didn't, the plan says so.
-- **Trips.** The proposed train never takes more trips than the entered one, as the plan would split
-  each. The search's order is turned down just when it takes more, and then no cars are switched.
+- **Stops.** The set-outs and pick-ups that are worked out for a stop turn the arriving train into the
+  leaving train that was checked. What the STOP section says is only tested: its milepost, that it
+  lists all that work, the cars that it names, and the vehicle that they're behind.
+- **Passing.** An order passes exactly when, at every checked position, it's moving, every coupler is
+  within its strength, and every vehicle is within the sideways limit. The plan prints that verdict for
+  both orders, and exits with 0 only if the proposed one passes.
+- **Checked positions.** The train's head stands at every hundredth of a mile of every leg. That
+  doesn't put every car on all of the track, so a train that passes may still stall or break a limit:
+  - Just after a set-out. The cars behind it are next checked with the head at the stop, so they skip
+    as much track as the set-out is long, with any hill or curve on it.
+  - At the end of the run, where the rear never reaches the last train's length of track.
+  - Between two positions, above all on a curve that's only a hundredth of a mile long.
+- **Stalls.** Every checked position where the entered or the proposed train stalls is in a stall that
+  has a line in the plan, and that line names its first and its last milepost.
+- **Balance.** No force is left over at either end of the train, but the force in each coupler between
+  is only tested. The locomotives can hold the speed that's given, and no higher one up to the top
+  speed. While the train moves, their pull or braking equals its drag, unless that's more than the
+  dynamic brakes can hold.
+- **The proposal.** Your order is only changed for one that's better by the ranking in NOTES.md. So a
+  train that passes as entered also passes as proposed. Either no order of the blocks is better than
+  the best one found, or the plan says that some weren't tried.
+- **Trips.** The proposed train never takes more trips than yours, as the plan would split each. But
+  if yours has a NO SPLIT hill, no order counts as taking more, however many cuts it needs. The best
+  order found is proposed unless it takes more trips, and then yours is, with no cars switched.
   `--proposed` picks the same train that the plan lists.
 - **Splits.** Every position where the proposed train fails is in a hill, and each hill begins and ends
-  with a failure. The plan has a line for every hill and every cut. A split has each car in one cut.
-  Each cut passes at every position of the run from a train's length before the hill to just past it,
-  and on its way there from where it stands, even if that's behind the run's start. It only gives up
-  on a hill over a car that fails there by itself, which doesn't prove that no split exists, or on a leg
-  with no cars. With stops, all this is about each leg and the cars aboard it.
+  with a failure. The plan has a line for every hill and every cut. Each car aboard is in one cut. Each
+  cut passes at every position of its leg from a train's length before the hill to just past it, and on
+  its way there from where it stands. The locomotives' trips back aren't checked.
+- **No split.** The plan only gives up on a hill if a car fails when it's taken alone, or if the leg has
+  no cars. That doesn't prove that no split exists.
 - **The brief plan.** Every line of it is a line of the full plan, in the same order. All that this
   list says about the plan holds for the brief one too, so it has the same verdicts, stalls, cuts,
   stops and order of cars, and `plan` exits with 0 or 1 by the same verdict.
@@ -150,14 +156,14 @@ These hold for every run that finishes. They take the model's formulas as they'r
 
 ## What's only tested
 
-- That the drags and each coupler's force follow the model above. They're compared with cases worked
-  by hand, and with a separate floating-point model on generated trains.
-- The file's numbers, settings, grades, curves, set-outs and pick-ups, its odd spaces and line ends,
-  and the messages for its mistakes.
+- That the drags, each coupler's force and the sideways forces follow the model above. They're compared
+  with cases worked by hand, and with a separate floating-point model on generated trains.
+- That a good file is accepted, and how its numbers, settings, grades, curves, set-outs and pick-ups
+  are read. So are its odd spaces and line ends, and the messages for its mistakes.
 - That each leg's findings and splits are those of a run of just that leg, and that following the words
   of each STOP section makes the leaving train. Both are tried on generated plans.
-- With more than eight blocks, that no single move beats the proposal. The search's loop is proved to
-  go on until then, unless its work runs out, but that proof isn't carried on to the plan.
+- That every order is tried for up to eight blocks, and that with more, moving one block can't beat the
+  best order found. Neither holds if the search runs out of work.
 - That cars are switched inside a block only where that removes a fault.
 - That cuts are even, and that with up to 300 cars they're as few as can be, and no split is missed.
 - Choosing the worst spots and wording their rows, the lines for broken limits, grouping failures into
