@@ -1363,3 +1363,198 @@ test "a mistake in the file is refused in the same way with `--brief`" with scen
       == refused("in:9: MP 4.50 isn't on the run from MP 4.00 to MP 0.00")
   })
 }
+
+// The loads are still short of the hill when the empties ahead of them are set out.
+const loads_behind_a_set_out = """
+  run 0.00 to 6.00
+  top-speed 25 mph
+  coupler-strength 390000 lb
+  sideways-limit 0.15
+  grade 2.40 to 2.70 2 percent
+  locomotive PSL301 184 tons 69 ft 3000 hp pull 83000 lb brake 45000 lb
+  destination Bell Siding
+  set-out 3.00
+  cars 31.5 tons 60 ft PSLX101 PSLX102 PSLX103 PSLX104 PSLX105 PSLX106 PSLX107 PSLX108 PSLX109 PSLX110
+  cars 31.5 tons 60 ft PSLX111 PSLX112 PSLX113 PSLX114 PSLX115 PSLX116 PSLX117 PSLX118 PSLX119 PSLX120
+  cars 31.5 tons 60 ft PSLX121 PSLX122 PSLX123 PSLX124 PSLX125 PSLX126 PSLX127 PSLX128 PSLX129 PSLX130
+  cars 31.5 tons 60 ft PSLX131 PSLX132 PSLX133 PSLX134 PSLX135 PSLX136 PSLX137 PSLX138 PSLX139 PSLX140
+  cars 31.5 tons 60 ft PSLX141 PSLX142 PSLX143 PSLX144 PSLX145 PSLX146 PSLX147 PSLX148 PSLX149 PSLX150
+  destination Harlan Elevator
+  cars 143 tons 60 ft GRNX201 GRNX202 GRNX203 GRNX204 GRNX205 GRNX206 GRNX207 GRNX208 GRNX209 GRNX210
+  cars 143 tons 60 ft GRNX211 GRNX212 GRNX213 GRNX214 GRNX215 GRNX216 GRNX217 GRNX218 GRNX219 GRNX220
+  """
+
+test "`plan` reports a stall between where the cars stand and the stop" with scenarios {
+  with_file(loads_behind_a_set_out, () => {
+    expected = """
+      Run:    MP 0.00 to MP 6.00 at up to 25.0 mph, checked at 659 positions
+      Train:  1 locomotive and 70 cars, 4,619.0 tons, 4,269.0 ft
+      Limits: 390,000 lb in a coupler, and L/V 0.150 sideways
+
+      AS ENTERED: FAILS
+        Leg 1, MP 0.00 to MP 3.00: 70 cars, 4,435.0 tons
+          Slows to 17.9 mph with its head at MP 3.00
+          Worst coupler forces:
+            51,247 lb pull  ahead of PSLX101 at MP 2.98  head at MP 3.00  17.9 mph
+          Worst sideways forces: none
+        Leg 2, MP 2.43 to MP 6.00: 20 cars, 2,860.0 tons
+          STALLS with its head from MP 2.56 to MP 2.78
+          Worst coupler forces:
+            85,775 lb pull  ahead of GRNX203 at MP 2.70  head at MP 2.74  stalled
+          Worst sideways forces: none
+
+      PROPOSED: FAILS
+        Keep the order as entered. No order of the blocks is better.
+
+      STOP at MP 3.00
+        Set out PSLX101 through PSLX150, 50 cars, 1,575.0 tons, from behind PSL301
+
+      SPLIT the proposed train into 2 cuts, as it fails whole with its head from MP 2.56 to MP 2.78
+        Cut 1: GRNX201 through GRNX210, 10 cars, 1,430.0 tons
+        Cut 2: GRNX211 through GRNX220, 10 cars, 1,430.0 tons
+
+      PROPOSED TRAIN, from front to rear
+        Locomotives
+           PSL301
+        1. Bell Siding: 50 cars, 1,575.0 tons
+           PSLX101 PSLX102 PSLX103 PSLX104 PSLX105 PSLX106 PSLX107 PSLX108
+           PSLX109 PSLX110 PSLX111 PSLX112 PSLX113 PSLX114 PSLX115 PSLX116
+           PSLX117 PSLX118 PSLX119 PSLX120 PSLX121 PSLX122 PSLX123 PSLX124
+           PSLX125 PSLX126 PSLX127 PSLX128 PSLX129 PSLX130 PSLX131 PSLX132
+           PSLX133 PSLX134 PSLX135 PSLX136 PSLX137 PSLX138 PSLX139 PSLX140
+           PSLX141 PSLX142 PSLX143 PSLX144 PSLX145 PSLX146 PSLX147 PSLX148
+           PSLX149 PSLX150
+        2. Harlan Elevator: 20 cars, 2,860.0 tons
+           GRNX201 GRNX202 GRNX203 GRNX204 GRNX205 GRNX206 GRNX207 GRNX208
+           GRNX209 GRNX210 GRNX211 GRNX212 GRNX213 GRNX214 GRNX215 GRNX216
+           GRNX217 GRNX218 GRNX219 GRNX220
+
+      """
+    expect run_command("plan in") == CommandResult { exit_code: 1, stdout: expected }
+  })
+}
+
+// With Harlan's cars first, the empty is still short of the curve when they're set out.
+const empty_behind_a_set_out = """
+  run 0.00 to 6.00
+  top-speed 25 mph
+  coupler-strength 390000 lb
+  sideways-limit 0.15
+  grade 2.20 to 4.00 1 percent
+  curve 2.60 to 2.70 14 degrees
+  locomotive PSL301 184 tons 69 ft 3000 hp pull 83000 lb brake 45000 lb
+  locomotive PSL302 184 tons 69 ft 3000 hp pull 83000 lb brake 45000 lb
+  locomotive PSL303 184 tons 69 ft 3000 hp pull 83000 lb brake 45000 lb
+  destination Prairie Junction
+  cars 31.5 tons 60 ft PSLX101
+  cars 143 tons 60 ft GRNX401 GRNX402 GRNX403 GRNX404 GRNX405 GRNX406 GRNX407 GRNX408 GRNX409 GRNX410
+  cars 143 tons 60 ft GRNX411 GRNX412 GRNX413 GRNX414 GRNX415 GRNX416 GRNX417 GRNX418 GRNX419 GRNX420
+  cars 143 tons 60 ft GRNX421 GRNX422 GRNX423 GRNX424 GRNX425
+  destination Harlan Elevator
+  set-out 3.00
+  cars 143 tons 60 ft GRNX201 GRNX202 GRNX203 GRNX204 GRNX205 GRNX206 GRNX207 GRNX208 GRNX209 GRNX210
+  cars 143 tons 60 ft GRNX211 GRNX212 GRNX213 GRNX214 GRNX215 GRNX216 GRNX217 GRNX218 GRNX219 GRNX220
+  cars 143 tons 60 ft GRNX221 GRNX222 GRNX223 GRNX224 GRNX225 GRNX226 GRNX227 GRNX228 GRNX229 GRNX230
+  cars 143 tons 60 ft GRNX231 GRNX232 GRNX233 GRNX234 GRNX235
+  """
+
+test "an order doesn't pass by putting a set-out ahead of an empty" with scenarios {
+  with_file(empty_behind_a_set_out, () => {
+    expected = """
+      Run:    MP 0.00 to MP 6.00 at up to 25.0 mph, checked at 602 positions
+      Train:  3 locomotives and 61 cars, 9,163.5 tons, 3,867.0 ft
+      Limits: 390,000 lb in a coupler, and L/V 0.150 sideways
+
+      AS ENTERED: FAILS
+
+      PROPOSED: PASSES
+        Moving whole blocks wasn't enough, so cars are also switched inside their blocks.
+
+      STOP at MP 3.00
+        Set out GRNX201 through GRNX235, 35 cars, 5,005.0 tons, from behind PSL303
+
+      PROPOSED TRAIN, from front to rear
+        Locomotives
+           PSL301 PSL302 PSL303
+        1. Harlan Elevator: 35 cars, 5,005.0 tons
+           GRNX201 GRNX202 GRNX203 GRNX204 GRNX205 GRNX206 GRNX207 GRNX208
+           GRNX209 GRNX210 GRNX211 GRNX212 GRNX213 GRNX214 GRNX215 GRNX216
+           GRNX217 GRNX218 GRNX219 GRNX220 GRNX221 GRNX222 GRNX223 GRNX224
+           GRNX225 GRNX226 GRNX227 GRNX228 GRNX229 GRNX230 GRNX231 GRNX232
+           GRNX233 GRNX234 GRNX235
+        2. Prairie Junction: 26 cars, 3,606.5 tons, SWITCHED heaviest first
+           GRNX401 GRNX402 GRNX403 GRNX404 GRNX405 GRNX406 GRNX407 GRNX408
+           GRNX409 GRNX410 GRNX411 GRNX412 GRNX413 GRNX414 GRNX415 GRNX416
+           GRNX417 GRNX418 GRNX419 GRNX420 GRNX421 GRNX422 GRNX423 GRNX424
+           GRNX425 PSLX101
+
+      """
+    expect run_command("plan in --brief") == CommandResult { stdout: expected }
+  })
+}
+
+// The last two cars move up by 240 ft less 58, which is between 0.03 and 0.04 miles.
+const set_out_near_the_start = """
+  run 5.00 to 4.95
+  top-speed 25 mph
+  coupler-strength 390000 lb
+  sideways-limit 0.15
+  grade 4.99 to 5.05 -1 percent
+  locomotive PSL301 184 tons 69 ft 3000 hp pull 83000 lb brake 45000 lb
+  destination Coulee Co-op
+  pick-up 4.98
+  cars 131.5 tons 58 ft COOP301
+  destination Bell Siding
+  set-out 4.98
+  cars 31.5 tons 60 ft PSLX101 PSLX102 PSLX103 PSLX104
+  destination Harlan Elevator
+  cars 143 tons 60 ft GRNX201 GRNX202
+  """
+
+test "`csv` has a leg's rows from where it begins, even behind the run's start" with scenarios {
+  with_file(set_out_near_the_start, () => {
+    expected = """
+      head milepost,mph,faults,worst L/V,lb ahead of COOP301,lb ahead of PSLX101,lb ahead of PSLX102,lb ahead of PSLX103,lb ahead of PSLX104,lb ahead of GRNX201,lb ahead of GRNX202
+      5.00,25.0,,0.000,,3139,2359,1578,798,490,245
+      4.99,25.0,,0.000,,3983,3203,2422,1642,861,245
+      4.98,25.0,,0.000,,6500,5720,4939,4159,3378,273
+      5.02,25.0,,0.000,4852,,,,,1986,245
+      5.01,25.0,,0.000,7369,,,,,4503,1398
+      5.00,25.0,,0.000,9076,,,,,6210,3105
+      4.99,25.0,,0.000,9076,,,,,6210,3105
+      4.98,25.0,,0.000,9076,,,,,6210,3105
+      4.97,25.0,,0.000,7416,,,,,6210,3105
+      4.96,25.0,,0.000,4949,,,,,4713,3105
+      4.95,25.0,,0.000,2432,,,,,2196,1951
+
+      """
+    expect run_command("csv in") == CommandResult { stdout: expected }
+  })
+}
+
+test "`at` shows every leg that has the milepost" with scenarios {
+  with_file(set_out_near_the_start, () => {
+    expected = """
+      With its head at MP 4.99, the train holds 25.0 mph, with its locomotives pulling 7,943 lb.
+
+      Vehicle   Tons  At MP   Rear coupler  Sideways    L/V
+      PSL301   184.0   5.00  3,983 lb pull      0 lb  0.000
+      PSLX101   31.5   5.01  3,203 lb pull      0 lb  0.000
+      PSLX102   31.5   5.02  2,422 lb pull      0 lb  0.000
+      PSLX103   31.5   5.03  1,642 lb pull      0 lb  0.000
+      PSLX104   31.5   5.04    861 lb pull      0 lb  0.000
+      GRNX201  143.0   5.05    245 lb pull      0 lb  0.000
+      GRNX202  143.0   5.07           0 lb      0 lb  0.000
+
+      With its head at MP 4.99, the train holds 25.0 mph, with its locomotives pulling 13,036 lb.
+
+      Vehicle   Tons  At MP   Rear coupler  Sideways    L/V
+      PSL301   184.0   5.00  9,076 lb pull      0 lb  0.000
+      COOP301  131.5   5.01  6,210 lb pull      0 lb  0.000
+      GRNX201  143.0   5.02  3,105 lb pull      0 lb  0.000
+      GRNX202  143.0   5.03           0 lb      0 lb  0.000
+
+      """
+    expect run_command("at in 4.99") == CommandResult { stdout: expected }
+  })
+}
