@@ -322,6 +322,43 @@ fn Local.ids_on(self, leg: Size, blocks: [(Text, List<Text>)]) -> List<Text> {
   blocks.flat_map(block => block.1).filter(id => @rides[id].start <= @ends[leg] < @rides[id].end)
 }
 
+// Returns how far each of these cars is along the run, in tenths of a foot, with the first one's
+// front at this milepost.
+fn Local.places(self, ids: [Text], front: Miles) -> Map<Text, Int> {
+  cars = Map.of(train.cars_of(@job.blocks), car => (car.id, car))
+  var places = Map<Text, Int>(), place = 528 * front.units * @job.line.run.direction()
+  for id in ids {
+    places[id] = place
+    place -= cars[id].length.units
+  }
+
+  places
+}
+
+// Backs the leaving train up from the stop, until no car is ahead of where it arrived.
+fn Local.start_of(self, leg: Size, blocks: [(Text, List<Text>)]) -> Miles {
+  var start = @case.post(@ends[leg])
+  if leg == 0 { return start }
+  arrived = @places(@ids_on(leg - 1, blocks), start)
+  while start != 0
+      and @places(@ids_on(leg, blocks), start)
+        .any((id, place) => place > (arrived.get(id) else place)) {
+    start -= Miles.units(@job.line.run.direction())
+  }
+
+  start
+}
+
+test "each leg begins just far enough back that no car skips track" (seed: u32) {
+  local = random_local(seed)
+  proposed = printed_blocks(local.printed)
+  for (title, blocks) in [("AS ENTERED: ", local.case.blocks), ("PROPOSED: ", proposed)] {
+    for leg, line in sections(local.printed, title)[0].filter(each => each.starts_with("  Leg ")) {
+      expect line.starts_with("  Leg {leg + 1}, MP {local.start_of(leg, blocks)} to ")
+    }
+  }
+}
+
 // Checks a leg as the trainmaster used to, with a file for just that stretch. The file has every
 // car, since it can't have none, but only these are in the train.
 fn Local.leg_alone(self, leg: Size, ids: [Text]) -> (Job, Survey) {

@@ -4,7 +4,7 @@ import ./journey { Journey }
 import ./legs { is_aboard, stays_through_a_stop }
 import ./spans { Span, covers }
 import ./switching { is_rearranged }
-import ./track { Milepost, Run }
+import ./track { Milepost, Run, distance_behind }
 import ./train { Block, Train, Vehicle }
 
 // Each span is an unbroken string of cars, and they go from front to rear.
@@ -77,5 +77,25 @@ proof fn left_alone_is_a_filter(cars: [Vehicle], strings: [Span], stays: fn(Vehi
 
   if cars.size > 0 {
     left_alone_is_a_filter(cars[..cars.size - 1], strings, stays)
+  }
+}
+
+// Returns how far a car is behind the locomotives, in tenths of a foot.
+spec fn length_ahead(cars: [Vehicle], car: Vehicle) -> Int {
+  cars[..cars.find(car) else cars.size].sum(each => each.length.units)
+}
+
+// Each car that stays aboard begins the leaving leg at or behind where it stood on arriving, unless
+// the mileposts run out.
+pub proof fn no_car_skips_track(job: Job, blocks: [Block], at: Size, car: Vehicle) {
+  claim if Journey(job, blocks) returns order
+      and order.legs.get(at) is some(arriving)
+      and order.legs.get(at + 1) is some(leaving)
+      and arriving.train.cars().has(car)
+      and leaving.train.cars().has(car) {
+    length_ahead(arriving.train.cars(), car)
+        <= distance_behind(job.line.run, arriving.leg.to, leaving.leg.from)
+          + length_ahead(leaving.train.cars(), car)
+      or leaving.leg.from == if job.line.run.from < job.line.run.to { 0 } else { 10_000 }
   }
 }
