@@ -9,8 +9,8 @@
 1. Every car I entered is in the proposed train exactly once.
 2. The cars for one destination stay together, on every leg.
 3. An order passes only if no coupler is over its strength, and no car is over my sideways limit, at
-   any checked position of any leg.
-4. A stall is always reported, with its milepost, on every leg, even in the brief plan.
+   any checked position of any leg, wherever that begins.
+4. A stall is always reported, with its milepost, wherever on a leg it is, even in the brief plan.
 5. The forces balance, at a speed that my locomotives can really hold.
 6. The proposed order is never worse than the one I entered.
 7. If I'm told to split the train, every car aboard is in one cut, and every cut gets over the hill.
@@ -22,13 +22,18 @@
 12. Doing what a STOP section says turns the arriving train into the leaving train that was checked.
 13. Every line of the brief plan is a line of the full plan for that file, in the same order.
 14. `--brief` never changes a verdict, the proposed train or the exit code.
+15. No car skips track at a stop. Each car that stays aboard begins the leaving leg at or behind where it
+    stood on arriving, unless the mileposts run out.
 
 ## Other rules
 - The sideways limit is L/V, and not pounds. An order that stalls doesn't pass, even if both limits hold.
 - Cars are set out and picked up anywhere in the train, so any order of the blocks is allowed. The work
-  at a stop doesn't count for or against an order.
-- Each leg is checked and split as a run of its own. So where a rule below is about positions, hills or
-  worst spots, the run is the leg, and the train is the one on that leg.
+  at a stop doesn't count for or against an order, but the track that it makes a leg begin on does.
+- Each leg is checked and split as a run of its own, from where it begins. So where a rule below is about
+  positions, hills or worst spots, the run is the leg, and the train is the one on that leg.
+- A leg that begins behind its stop has its whole train from there, with the cars picked up at that stop.
+  Backing up to there isn't checked. If no car stays aboard, the leg begins at the stop.
+- `at` refuses a milepost that none of that order's legs has, as being off the run.
 - The head goes from the run's first milepost to its last, so the rear never reaches the last train's
   length of track. Grades and curves outside the run count where the train stands on them.
 - One order is better than another if it has fewer kinds of fault (stall, coupler, sideways), then a

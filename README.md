@@ -81,9 +81,16 @@ leg, and puts the work at each stop among the splits. This is from examples/stop
     STOP at MP 13.00
       Set out GRNX201 through GRNX224, 24 cars, 3,432.0 tons, from behind GRNX408
 
-"Through" goes by the order under PROPOSED TRAIN, skipping any cars that aren't aboard. At a stop, `at`
-prints the arriving train and then the leaving one, and `csv` has a row for each. A car's cell is empty
-where it isn't aboard.
+"Through" goes by the order under PROPOSED TRAIN, skipping any cars that aren't aboard.
+
+A leg begins where its cars stand. For each car that stays aboard at a stop, take the length ahead of it
+on arriving, less that on leaving. If the greatest is positive, the leaving leg begins that far behind
+the stop, rounded up to a hundredth of a mile, and its `Leg` line gives that milepost. That depends on
+the order, and may be behind the run's start, but never beyond MP 0 or MP 10,000. The heading counts the
+entered order's positions.
+
+So several legs can have one milepost. `at` prints each of their trains, in running order, and `csv` has
+all of each leg's rows. A car's cell is empty where it isn't aboard.
 
 `plan` keeps every leg's train in memory, which takes about 900 MB for 10,000 cars and 1,000 stops, and
 9 GB if each of those cars is picked up at its own stop and rides to the end.
@@ -114,19 +121,22 @@ somewhere in the plan. That it's under the right heading is only tested.
   telling that two spellings are one destination.
 - **IDs.** A file is only accepted if each car's ID begins with a letter and has no hyphen after a
   digit.
-- **Legs.** The legs cover the run from end to end, and meet just where a car joins or leaves. A leg's
-  checked train is the whole order without the cars that aren't aboard, so no destination is parted.
-  Each car is in it exactly once on every leg from its pick-up to its set-out, and on no other leg.
+- **Legs.** The legs cover the run from end to end, and there's a stop just where a car joins or leaves.
+  A leg's checked train is the whole order without the cars that aren't aboard, so no destination is
+  parted. Each car is in it exactly once on every leg from its pick-up to its set-out, and on no other.
+- **No car skips track at a stop.** Each car that stays aboard begins the leaving leg at or behind where
+  it stood on arriving, unless the mileposts run out. The leg begins no farther back than that takes,
+  in whole hundredths of a mile. The milepost in its `Leg` line is only tested.
 - **Stops.** The set-outs and pick-ups that are worked out for a stop turn the arriving train into the
   leaving train that was checked. What the STOP section says is only tested: its milepost, that it
   lists all that work, the cars that it names, and the vehicle that they're behind.
 - **Passing.** An order passes exactly when, at every checked position, it's moving, every coupler is
   within its strength, and every vehicle is within the sideways limit. The plan prints that verdict for
   both orders, and exits with 0 only if the proposed one passes.
-- **Checked positions.** The train's head stands at every hundredth of a mile of every leg. That
-  doesn't put every car on all of the track, so a train that passes may still stall or break a limit:
-  - Just after a set-out. The cars behind it are next checked with the head at the stop, so they skip
-    as much track as the set-out is long, with any hill or curve on it.
+- **Checked positions.** The train's head stands at every hundredth of a mile of every leg, wherever
+  that begins. That doesn't put every car on all of the track, so a train that passes may still stall or
+  break a limit:
+  - After a set-out, where the leg would have to begin beyond MP 0 or MP 10,000.
   - At the end of the run, where the rear never reaches the last train's length of track.
   - Between two positions, above all on a curve that's only a hundredth of a mile long.
 - **Stalls.** Every checked position where the entered or the proposed train stalls is in a stall that

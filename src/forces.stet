@@ -3,6 +3,7 @@ import csv
 import unicode
 import ./balance { Balance, Line }
 import ./job { Job }
+import ./legs { run_of }
 import ./survey { Fault, Limits, Reading }
 import ./track { Feet, Milepost, Miles, distance_behind }
 import ./train { Block, Train }
@@ -67,10 +68,11 @@ pub fn write_csv<E>(job: Job, blocks: [Block], add: fn(Str) fails E) {
   couplers = ids.map(id => "lb ahead of {id}")
   writer.write_row(["head milepost", "mph", "faults", "worst L/V"] + couplers)
 
-  for leg in job.legs() {
+  legs = job.legs()
+  for number, leg in legs {
     train = job.train_on(leg, blocks)
     places = places_in(train, ids)
-    for head in leg.positions() {
+    for head in run_of(legs, number, blocks).positions() {
       balance = job.line.balance(train, head)
       reading = Reading(head, balance)
       faults =

@@ -1,6 +1,6 @@
 // Checks one order of the cars on every leg of its run.
 import ./job { Job }
-import ./legs { aboard_while_it_rides, cars_aboard, rides }
+import ./legs { aboard_while_it_rides, cars_aboard, rides, run_of }
 import ./survey { Reading, Survey, is_safe }
 import ./switching { is_rearranged }
 import ./train { Block, Vehicle }
@@ -9,29 +9,33 @@ import ./train { Block, Vehicle }
 pub data Journey { legs: List<Survey> }
 
 pub fn Journey.new(job: Job, blocks: [Block]) -> Journey {
-  // Each leg is checked with its own train.
-  claim result.legs.map(checked => checked.leg) == job.legs()
-  claim every checked in result.legs {
-    checked == Survey(job.line, checked.leg, job.train_on(checked.leg, blocks), job.limits)
+  // Each leg is checked with its own train, from where that stands.
+  claim result.legs.size == job.legs().size
+  claim every at, checked in result.legs {
+    checked.run == run_of(job.legs(), at, blocks)
+      and checked == Survey(job.line, checked.run, job.train_on(job.legs()[at], blocks), job.limits)
   }
 
   // That's the locomotives, and then the whole order without the cars that aren't aboard.
-  claim every checked in result.legs {
+  claim every at, checked in result.legs {
     checked.limits == job.limits
-      and checked.train.cars() == cars_aboard(blocks, checked.leg)
+      and checked.train.cars() == cars_aboard(blocks, job.legs()[at])
       and checked.train.vehicles
         == job.locomotives.map(locomotive => locomotive.vehicle) + checked.train.cars()
   }
 
   // An order passes exactly when it keeps moving, within both limits, all along every leg.
   claim result.passes() == every checked in result.legs {
-    every head in checked.leg.positions() {
+    every head in checked.run.positions() {
       is_safe(job.line.balance(checked.train, head), job.limits)
     }
   }
 
+  legs = job.legs()
   Journey {
-    legs: job.legs().map(leg => Survey(job.line, leg, job.train_on(leg, blocks), job.limits)),
+    legs: List.filled_by(legs.size, at => {
+      Survey(job.line, run_of(legs, at, blocks), job.train_on(legs[at], blocks), job.limits)
+    }),
   }
 }
 
@@ -66,9 +70,9 @@ pub spec fn Journey.readings(self) -> [Reading] {
 pub proof fn each_car_rides_its_own_legs(job: Job, blocks: [Block], car: Vehicle) {
   require is_rearranged(blocks, job.blocks)
   claim if Journey(job, blocks) returns order {
-    every checked in order.legs {
+    every at, checked in order.legs {
       checked.train.cars().count_of(car)
-        == if rides(car, checked.leg, job.line.run) {
+        == if rides(car, job.legs()[at], job.line.run) {
           job.blocks.flat_map(block => block.cars).count_of(car)
         } else {
           0
@@ -76,7 +80,5 @@ pub proof fn each_car_rides_its_own_legs(job: Job, blocks: [Block], car: Vehicle
     }
   }
 
-  if Journey(job, blocks) returns order {
-    aboard_while_it_rides(order.legs.map(checked => checked.leg), job.line.run)
-  }
+  if Journey(job, blocks) returns _ { aboard_while_it_rides(job.legs(), job.line.run) }
 }

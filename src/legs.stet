@@ -1,5 +1,6 @@
-// Divides a run into legs at its stops, and finds the cars that are aboard on each.
-import ./track { Milepost, Run }
+// Divides a run into legs at its stops, and finds the cars that are aboard on each, and where they
+// begin it.
+import ./track { Feet, Milepost, Run, distance_behind }
 import ./train { Block, Vehicle }
 
 // Returns true if the head passes this milepost after it starts, and before it ends.
@@ -110,6 +111,92 @@ pub fn cars_aboard(blocks: [Block], leg: Run) -> List<Vehicle> {
   }
 
   aboard
+}
+
+pub spec fn stays(car: Vehicle, arriving: Run, leaving: Run) -> Bool {
+  is_aboard(car, arriving) and is_aboard(car, leaving)
+}
+
+// Returns how far a car that's behind these moves up in the train at a stop, in tenths of a foot.
+// That's the length ahead of it on arriving, less that on leaving.
+pub spec fn moved_up(ahead: [Vehicle], arriving: Run, leaving: Run) -> Int {
+  ahead.filter(car => is_aboard(car, arriving)).sum(car => car.length.units)
+    - ahead.filter(car => is_aboard(car, leaving)).sum(car => car.length.units)
+}
+
+// Says that no car that stays aboard moves up by more than this, and that one does by just this,
+// unless it's 0.
+spec fn is_most_moved_up(most: Int, cars: [Vehicle], arriving: Run, leaving: Run) -> Bool {
+  most >= 0
+    and (every at, car in cars {
+      not stays(car, arriving, leaving) or moved_up(cars[..at], arriving, leaving) <= most
+    })
+    and (most == 0 or any at, car in cars {
+      stays(car, arriving, leaving) and moved_up(cars[..at], arriving, leaving) == most
+    })
+}
+
+// Returns the run that's checked for one of these legs. It begins where the leg's cars stand, which
+// is behind the stop if the locomotives have to back up to them.
+pub fn run_of(legs: [Run], at: Size, blocks: [Block]) -> Run {
+  // It has the whole leg, and the first one has no more.
+  claim result.to == legs[at].to and distance_behind(legs[at], legs[at].from, result.from) >= 0
+  claim at > 0 or result == legs[0]
+
+  // It begins as far back as any car moves up, unless the mileposts run out.
+  spec cars = blocks.flat_map(block => block.cars)
+  claim at == 0
+    or result.from == (if legs[at].to < legs[at].from { 10_000 } else { 0 })
+    or every place, car in cars {
+      not stays(car, legs[at - 1], legs[at])
+        or moved_up(cars[..place], legs[at - 1], legs[at])
+          <= distance_behind(legs[at], legs[at].from, result.from)
+    }
+
+  // A hundredth of a mile less wouldn't do.
+  claim result == legs[at] or any place, car in cars {
+    stays(car, legs[at - 1], legs[at])
+      and moved_up(cars[..place], legs[at - 1], legs[at])
+        > distance_behind(legs[at], legs[at].from, result.from) - 528
+  }
+
+  if at == 0 {
+    legs[0]
+  } else {
+    legs[at].backed_up(most_moved_up(blocks, legs[at - 1], legs[at]))
+  }
+}
+
+// Returns the most that any car that stays aboard moves up in the train at a stop, or 0 if none
+// does.
+fn most_moved_up(blocks: [Block], arriving: Run, leaving: Run) -> Feet {
+  claim is_most_moved_up(result.units, blocks.flat_map(block => block.cars), arriving, leaving)
+
+  var most: Feet = 0, moved: Feet = 0
+  for at, block in blocks {
+    invariant moved.units == moved_up(blocks[..at].flat_map(each => each.cars), arriving, leaving)
+    invariant is_most_moved_up(
+      most.units,
+      blocks[..at].flat_map(each => each.cars),
+      arriving,
+      leaving,
+    )
+
+    spec ahead = blocks[..at].flat_map(each => each.cars)
+    for place, car in block.cars {
+      invariant moved.units == moved_up(ahead + block.cars[..place], arriving, leaving)
+      invariant is_most_moved_up(most.units, ahead + block.cars[..place], arriving, leaving)
+
+      match (is_aboard(car, arriving), is_aboard(car, leaving)) {
+        (true, true) => most = max(most, moved)
+        (true, false) => moved += car.length
+        (false, true) => moved -= car.length
+        (false, false) => {}
+      }
+    }
+  }
+
+  most
 }
 
 // Says that the leg is on the part of the run from the car's pick-up to its set-out.

@@ -659,7 +659,7 @@ const every_step = """
   set-out 1.03
   """
 
-test "`csv` has two rows for a stop, and no force for a car that isn't aboard" with scenarios {
+test "`csv` has each leg's rows, and no force for a car that isn't aboard" with scenarios {
   with_file(every_step, () => {
     expected = """
       head milepost,mph,faults,worst L/V,lb ahead of PSLX101,lb ahead of GRNX201,lb ahead of GRNX202
@@ -667,6 +667,8 @@ test "`csv` has two rows for a stop, and no force for a car that isn't aboard" w
       1.01,25.0,,0.000,780,,
       1.01,25.0,,0.000,6991,6210,3105
       1.02,25.0,,0.000,6991,6210,3105
+      1.00,25.0,,0.000,,6210,3105
+      1.01,25.0,,0.000,,6210,3105
       1.02,25.0,,0.000,,6210,3105
       1.03,25.0,,0.000,,6210,3105
       1.03,25.0,,0.000,,,
@@ -679,7 +681,8 @@ test "`csv` has two rows for a stop, and no force for a car that isn't aboard" w
 
 test "`at` shows the train that's there, and both trains at a stop" with scenarios {
   (milepost, trains) = each(
-    ("1.00", "PSL301 PSLX101"),
+    ("1.00", "PSL301 PSLX101, PSL301 GRNX201 GRNX202"),
+    ("1.01", "PSL301 PSLX101, PSL301 PSLX101 GRNX201 GRNX202, PSL301 GRNX201 GRNX202"),
     ("1.02", "PSL301 PSLX101 GRNX201 GRNX202, PSL301 GRNX201 GRNX202"),
     ("1.04", "PSL301"),
   )
@@ -751,14 +754,14 @@ test "a stall doesn't reach across a stop" with scenarios {
   weak = tolerant.replace("pull 90,000", "pull 15,000").replace("Bell", "Bell\nset-out 1")
   with_file(weak, () => {
     printed = run_command("plan in").stdout
-    expect printed.contains("checked at 202 positions")
+    expect printed.contains("checked at 204 positions")
     expect printed.contains(
       "  Leg 1, MP 0.00 to MP 1.00: 3 cars, 225.0 tons\n"
         + "    STALLS with its head from MP 0.55 to MP 1.00\n"
     )
     expect printed.contains(
-      "  Leg 2, MP 1.00 to MP 2.00: 2 cars, 200.0 tons\n"
-        + "    STALLS with its head from MP 1.00 to MP 1.50\n"
+      "  Leg 2, MP 0.98 to MP 2.00: 2 cars, 200.0 tons\n"
+        + "    STALLS with its head from MP 0.98 to MP 1.50\n"
     )
     expect printed.lines().count(line => line.starts_with("SPLIT")) == 2
   })
@@ -783,7 +786,7 @@ test "a pick-up at the start and a set-out at the end change nothing" with scena
 test "`plan` proposes one order for all the legs, and its stops are for that order" with scenarios {
   with_file(two_pick_ups, () => {
     expected = """
-      Run:    MP 0.00 to MP 4.00 at up to 25.0 mph, checked at 404 positions
+      Run:    MP 0.00 to MP 4.00 at up to 25.0 mph, checked at 408 positions
       Train:  1 locomotive and 15 cars, 1,948.5 tons, 960.8 ft
       Limits: 250,000 lb in a coupler, and L/V 0.050 sideways
 
@@ -808,10 +811,10 @@ test "`plan` proposes one order for all the legs, and its stops are for that ord
             54,302 lb pull  ahead of PSLX101 at MP 3.19  head at MP 3.21  15.6 mph
           Worst sideways forces:
             L/V 0.082, 2,559 lb  on PSLX101 at MP 3.17  head at MP 3.19  15.4 mph
-        Leg 4, MP 3.75 to MP 4.00: 12 cars, 1,670.0 tons
+        Leg 4, MP 3.71 to MP 4.00: 12 cars, 1,670.0 tons
           Holds 25.0 mph all the way
           Worst coupler forces:
-            2,904 lb pull  ahead of GRNX201 at MP 3.73  head at MP 3.75  25.0 mph
+            2,904 lb pull  ahead of GRNX201 at MP 3.69  head at MP 3.71  25.0 mph
           Worst sideways forces: none
 
       PROPOSED: PASSES
@@ -882,7 +885,7 @@ const light_for_the_hill = """
 test "`plan` doesn't split a train whose loads are set out before the hill" with scenarios {
   with_file(light_for_the_hill, () => {
     expected = """
-      Run:    MP 0.00 to MP 3.00 at up to 25.0 mph, checked at 302 positions
+      Run:    MP 0.00 to MP 3.00 at up to 25.0 mph, checked at 312 positions
       Train:  1 locomotive and 11 cars, 1,668.5 tons, 714.0 ft
       Limits: 250,000 lb in a coupler, and L/V 0.300 sideways
 
@@ -892,7 +895,7 @@ test "`plan` doesn't split a train whose loads are set out before the hill" with
           Worst coupler forces:
             2,668 lb pull  ahead of GRNX201 at MP -0.02  head at MP 0.00  25.0 mph
           Worst sideways forces: none
-        Leg 2, MP 1.00 to MP 3.00: 3 cars, 394.5 tons
+        Leg 2, MP 0.90 to MP 3.00: 3 cars, 394.5 tons
           Holds 25.0 mph all the way
           Worst coupler forces:
             12,541 lb pull  ahead of COOP301 at MP 1.53  head at MP 1.55  25.0 mph
@@ -1225,7 +1228,7 @@ test "`--brief` still reports both orders' stalls on every leg, with no Leg line
     expected = """
       AS ENTERED: FAILS
           STALLS with its head from MP 0.55 to MP 1.00
-          STALLS with its head from MP 1.00 to MP 1.50
+          STALLS with its head from MP 0.98 to MP 1.50
 
       PROPOSED: FAILS
         This is the best of all the orders of the blocks.
@@ -1275,7 +1278,7 @@ const two_units = """
 test "a STOP names the last of two locomotives, or the car that's ahead" with scenarios {
   with_file(two_units, () => {
     expected = """
-      Run:    MP 4.00 to MP 0.00 at up to 25.0 mph, checked at 403 positions
+      Run:    MP 4.00 to MP 0.00 at up to 25.0 mph, checked at 407 positions
       Train:  2 locomotives and 12 cars, 1,726.5 tons, 853.6 ft
       Limits: 250,000 lb in a coupler, and L/V 0.300 sideways
 
@@ -1556,5 +1559,24 @@ test "`at` shows every leg that has the milepost" with scenarios {
 
       """
     expect run_command("at in 4.99") == CommandResult { stdout: expected }
+  })
+}
+
+test "`at` takes a milepost behind the run's start just if that order's leg has it" with scenarios {
+  with_file(set_out_near_the_start, () => {
+    codes =
+      ["4.94", "4.95", "5.02", "5.03", "5.06"].map(post => run_command("at in {post}").exit_code)
+    expect codes == [2, 0, 0, 2, 2]
+    expect run_command("at in 5.03") == refused("MP 5.03 isn't on the run from MP 5.00 to MP 4.95")
+  })
+}
+
+test "`at --proposed` begins each leg where the proposed order's cars stand" with scenarios {
+  // Only the proposed order has Harlan's 120 ft ahead of the empty.
+  with_file(small.replace("run 0", "run 0.99").replace("Harlan", "Harlan\nset-out 1"), () => {
+    expect run_command("at in 0.97").exit_code == 2
+    rows = run_command("at in 0.97 --proposed").stdout
+    expect rows.lines()[3..].map(row => row.first_bytes(2)) == ["L1", "E1"]
+    expect run_command("at in 0.96 --proposed").exit_code == 2
   })
 }

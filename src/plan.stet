@@ -20,10 +20,10 @@ pub data Plan {
 pub fn Plan.new(job: Job) -> Plan {
   // The train that's judged on a leg is the locomotives, and then the proposed blocks, one after
   // another, without the cars that aren't aboard.
-  claim every checked in result.proposed.legs {
+  claim every at, checked in result.proposed.legs {
     checked.train.vehicles
       == job.locomotives.map(locomotive => locomotive.vehicle)
-        + cars_aboard(result.proposal.blocks, checked.leg)
+        + cars_aboard(result.proposal.blocks, job.legs()[at])
   }
 
   claim is_rearranged(result.proposal.blocks, job.blocks)
@@ -33,7 +33,7 @@ pub fn Plan.new(job: Job) -> Plan {
 
   // The proposal passes exactly when it's moving and within the job's limits at every position.
   claim result.proposed.passes() == every checked in result.proposed.legs {
-    every head in checked.leg.positions() {
+    every head in checked.run.positions() {
       survey.is_safe(job.line.balance(checked.train, head), job.limits)
     }
   }

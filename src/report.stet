@@ -201,10 +201,10 @@ fn split_lines(checked: Survey, hill: Hill) -> (Text, List<Text>) {
 
 // Returns a title, and the lines below it.
 fn stop_lines(arriving: Survey, leaving: Survey) -> (Text, List<Text>) {
-  stop = Stop(leaving.leg.from, arriving.train, leaving.train)
+  stop = Stop(arriving.run.to, arriving.train, leaving.train)
   set_outs = stop.set_outs.map(span => string_line("Set out", arriving.train, span, "from behind"))
   pick_ups = stop.pick_ups.map(span => string_line("Pick up", leaving.train, span, "behind"))
-  ("STOP at MP {leaving.leg.from}", set_outs + pick_ups)
+  ("STOP at MP {arriving.run.to}", set_outs + pick_ups)
 }
 
 fn string_line(action: Str, train: Train, span: Span, side: Str) -> Text {
@@ -358,7 +358,7 @@ fn leg_findings(line: Line, order: Journey, at: Size) -> List<Text> {
   var title = List<Text>()
   if order.has_stops() {
     cars = cars_and_tons(checked.train.cars())
-    title.push("  Leg {at + 1}, MP {checked.leg.from} to MP {checked.leg.to}: {cars}")
+    title.push("  Leg {at + 1}, MP {checked.run.from} to MP {checked.run.to}: {cars}")
   }
 
   found = findings(line, checked).map(finding => under_leg(order, finding))

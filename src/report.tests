@@ -360,13 +360,13 @@ test "each leg begins just far enough back that no car skips track" (seed: u32) 
 }
 
 // Checks a leg as the trainmaster used to, with a file for just that stretch. The file has every
-// car, since it can't have none, but only these are in the train.
-fn Local.leg_alone(self, leg: Size, ids: [Text]) -> (Job, Survey) {
-  run = "run {@case.post(@ends[leg])} to {@case.post(@ends[leg + 1])}"
+// car, since it can't have none, but only the leg's are in the train.
+fn Local.leg_alone(self, leg: Size, blocks: [(Text, List<Text>)]) -> (Job, Survey) {
+  run = "run {@start_of(leg, blocks)} to {@case.post(@ends[leg + 1])}"
   settings = @case.settings.replace(@case.settings.lines()[0], run)
   alone = Case { ..@case, settings }.job(@case.blocks)
   cars = Map.of(train.cars_of(alone.blocks), car => (car.id, car))
-  aboard = Train(alone.locomotives, ids.map(id => cars[id]))
+  aboard = Train(alone.locomotives, @ids_on(leg, blocks).map(id => cars[id]))
   (alone, Survey(alone.line, alone.line.run, aboard, alone.limits))
 }
 
@@ -376,7 +376,7 @@ test "each leg has the findings of its train on a run of just that leg" (seed: u
   for (title, blocks) in [("AS ENTERED: ", local.case.blocks), ("PROPOSED: ", proposed)] {
     var expected = List<Text>(), passes = true
     for leg in 0..local.ends.size - 1 {
-      (alone, checked) = local.leg_alone(leg, local.ids_on(leg, blocks))
+      (alone, checked) = local.leg_alone(leg, blocks)
       cars = cars_and_tons(checked.train.vehicles[1..])
       expected.push("  Leg {leg + 1}, MP {alone.line.run.from} to MP {alone.line.run.to}: {cars}")
       expected += findings(alone.line, checked).map(line => "  {line}")
@@ -397,8 +397,11 @@ test "each leg is split as it would be by itself, and the stops come between" (s
   local = random_local(seed)
   var expected = List<Text>()
   for leg in 0..local.ends.size - 1 {
-    (alone, checked) = local.leg_alone(leg, local.ids_on(leg, printed_blocks(local.printed)))
-    if leg > 0 { expected.push("STOP at MP {alone.line.run.from}") }
+    (alone, checked) = local.leg_alone(leg, printed_blocks(local.printed))
+    if leg > 0 {
+      expected.push("STOP at MP {local.case.post(local.ends[leg])}")
+    }
+
     for hill in splits.hills(alone, checked) {
       (advice, cuts) = split_lines(checked, hill)
       expected += [advice] + cuts
@@ -469,7 +472,7 @@ test "each row of the CSV has its own leg's forces, under the right cars" (seed:
   var expected: List<List<Text>> = [["head milepost"] + columns.map(id => "lb ahead of {id}")]
   for leg in 0..local.ends.size - 1 {
     ids = local.ids_on(leg, proposed)
-    (alone, checked) = local.leg_alone(leg, ids)
+    (alone, checked) = local.leg_alone(leg, proposed)
     for head in alone.line.run.positions() {
       pounds = alone.line.balance(checked.train, head).forces[1..]
       cells = columns.map(id => if ids.find(id) is some(at) { "{pounds[at]}" } else { "" })

@@ -1,6 +1,7 @@
 // Searches for a better order of the blocks.
 import ./job { Job }
 import ./journey { Journey }
+import ./legs { run_of }
 import ./score { Score, adding_a_reading, only_one_sum }
 import ./survey { Reading }
 import ./switching { is_rearranged }
@@ -25,7 +26,7 @@ pub data Proposal {
   passes: Bool,
 }
 
-// A checked position. `leg` is an index in the job's legs.
+// A position that was checked for some order. `leg` is an index in the job's legs.
 data Position { leg: Size, head: Milepost }
 
 // Scores orders, and gives up on each as soon as it can't win.
@@ -39,11 +40,7 @@ type Judge {
 }
   claim @legs.size > 0
   claim if legs_of(@job) is some(legs) { @legs == legs }
-  claim every position in @telling { position.is_on(@legs) }
-
-spec fn Position.is_on(self, legs: [Run]) -> Bool {
-  @leg < legs.size and legs[@leg].positions().has(@head)
-}
+  claim every position in @telling { position.leg < @legs.size }
 
 // These judge an order without the Judge's shortcuts, for claims to compare with. To a proof, their
 // results are none only if they don't return.
@@ -56,33 +53,46 @@ spec fn Judge.full_score(self, blocks: [Block]) -> Score? {
   full_score(@job, switching.applied(blocks, @switched))
 }
 
-// An order that's being scored. A leg's train is only made when it's first needed, since most
-// orders lose before they're tried on most legs.
-type Trial { blocks: List<Block>, trains: List<Train?> }
+// An order's train on one leg, and the run that it's checked on.
+data Working { run: Run, train: Train }
 
-// Says that each train that's been made is the one that the journey has on that leg.
+// An order that's being scored. A leg's working is only made when it's first needed, since most
+// orders lose before they're tried on most legs.
+type Trial { blocks: List<Block>, workings: List<Working?> }
+
+// Says that each working that's been made is the one that the journey has on that leg.
 spec fn Trial.agrees_with(self, order: Journey) -> Bool {
-  @trains.size == order.legs.size
-    and every at, made in @trains { made is none or made == order.legs[at].train }
+  @workings.size == order.legs.size and every at, made in @workings {
+    if made is some(working) {
+      working.run == order.legs[at].run and working.train == order.legs[at].train
+    }
+  }
 }
 
-fn Judge.take_reading(edit self, edit trial: Trial, position: Position) -> Reading {
+// Returns the run that's checked for this leg, after which the trial has its working.
+fn Judge.prepare(edit self, edit trial: Trial, leg: Size) -> Run {
   claim trial.blocks == old trial.blocks
   claim if journey_of(@job, trial.blocks) is some(order) and (old trial).agrees_with(order) {
-    trial.agrees_with(order)
-      and result == survey.read(@job.line, order.legs[position.leg].train, position.head)
+    trial.agrees_with(order) and result == order.legs[leg].run
   }
 
-  if trial.trains[position.leg] is none {
-    made = @job.train_on(@legs[position.leg], trial.blocks)
-    left_out = @job.vehicle_count() - made.vehicles.size
-    @work_left -= work_to_build * made.vehicles.size + left_out
-    trial.trains[position.leg] = made
+  if trial.workings[leg] is some(working) { return working.run }
+
+  (run, train) = (run_of(@legs, leg, trial.blocks), @job.train_on(@legs[leg], trial.blocks))
+  left_out = @job.vehicle_count() - train.vehicles.size
+  @work_left -= work_to_build * train.vehicles.size + left_out
+  trial.workings[leg] = Working { run, train }
+  run
+}
+
+fn Judge.take_reading(edit self, trial: Trial, position: Position) -> Reading {
+  claim if journey_of(@job, trial.blocks) is some(order) and trial.agrees_with(order) {
+    result == survey.read(@job.line, order.legs[position.leg].train, position.head)
   }
 
-  consist = trial.trains[position.leg] else panic("the train has been made")
-  @work_left -= consist.vehicles.size
-  survey.read(@job.line, consist, position.head)
+  working = trial.workings[position.leg] else panic("the leg has been prepared")
+  @work_left -= working.train.vehicles.size
+  survey.read(@job.line, working.train, position.head)
 }
 
 // Returns the order's score over all the legs, or none once `is_wanted` turns down a part of it.
@@ -95,7 +105,7 @@ fn Judge.score(edit self, blocks: [Block], is_wanted: fn(Score) -> Bool) -> Scor
 
   var trial = Trial {
     blocks: switching.applied(blocks, @switched),
-    trains: List.filled(@legs.size, none),
+    workings: List.filled(@legs.size, none),
   }
 
   spec ordered = trial.blocks
@@ -104,11 +114,11 @@ fn Judge.score(edit self, blocks: [Block], is_wanted: fn(Score) -> Bool) -> Scor
 
   // Each reading below is one of the journey's. So the score is never worse than the journey's, and
   // equals it once every position is counted.
-  prove if whole is some(order) { order.legs.map(checked => checked.leg) == @legs }
+  prove if whole is some(order) { order.legs.size == @legs.size }
   prove if whole is some(order) {
-    every at, checked in order.legs {
-      checked.readings.size == @legs[at].positions().size
-        and every step, head in @legs[at].positions() {
+    every checked in order.legs {
+      checked.readings.size == checked.run.positions().size
+        and every step, head in checked.run.positions() {
           checked.readings[step] == survey.read(@job.line, checked.train, head)
         }
     }
@@ -119,8 +129,13 @@ fn Judge.score(edit self, blocks: [Block], is_wanted: fn(Score) -> Bool) -> Scor
     invariant trial.blocks == ordered and if whole is some(order) { trial.agrees_with(order) }
     invariant if whole is some(order) { score.comes_from(order.readings()) }
 
-    reading = @take_reading(edit trial, @telling[at])
-    prove if whole is some(order) { order.legs[@telling[at].leg].readings.has(reading) }
+    // This order may begin the leg beyond where another one lost.
+    position = @telling[at]
+    if not @prepare(edit trial, position.leg).has(position.head) { continue }
+
+    reading = @take_reading(trial, position)
+    prove if whole is some(order) { order.legs[position.leg].run.positions().has(position.head) }
+    prove if whole is some(order) { order.legs[position.leg].readings.has(reading) }
     proof if whole is some(order) { adding_a_reading(score, reading, order.readings()) }
     score = score.plus(reading)
     if not is_wanted(score) {
@@ -137,8 +152,8 @@ fn Judge.score(edit self, blocks: [Block], is_wanted: fn(Score) -> Bool) -> Scor
 
     invariant leg == 0 or is_wanted(score)
 
-    for at, head in @legs[leg].positions() {
-      invariant trial.blocks == ordered and if whole is some(order) { trial.agrees_with(order) }
+    run = @prepare(edit trial, leg)
+    for at, head in run.positions() {
       invariant if whole is some(order) { score.comes_from(order.readings()) }
       invariant if whole is some(order) { score.covers_legs(order, leg) }
 
@@ -149,7 +164,7 @@ fn Judge.score(edit self, blocks: [Block], is_wanted: fn(Score) -> Bool) -> Scor
       invariant at == 0 or is_wanted(score)
 
       position = Position { leg, head }
-      reading = @take_reading(edit trial, position)
+      reading = @take_reading(trial, position)
       prove if whole is some(order) { order.legs[leg].readings[at] == reading }
       proof if whole is some(order) { adding_a_reading(score, reading, order.readings()) }
       score = score.plus(reading)

@@ -40,7 +40,7 @@ pub proof fn the_work_makes_the_leaving_train(job: Job, blocks: [Block], at: Siz
   claim if Journey(job, blocks) returns order
       and order.legs.get(at) is some(arriving)
       and order.legs.get(at + 1) is some(leaving)
-      and Stop(leaving.leg.from, arriving.train, leaving.train) returns stop {
+      and Stop(arriving.run.to, arriving.train, leaving.train) returns stop {
     left_alone(arriving.train.cars(), stop.set_outs)
       == left_alone(leaving.train.cars(), stop.pick_ups)
   }
@@ -48,10 +48,10 @@ pub proof fn the_work_makes_the_leaving_train(job: Job, blocks: [Block], at: Siz
   if Journey(job, blocks) returns order
       and order.legs.get(at) is some(arriving)
       and order.legs.get(at + 1) is some(leaving)
-      and Stop(leaving.leg.from, arriving.train, leaving.train) returns stop {
-    (here, cars) = (leaving.leg.from, blocks.flat_map(block => block.cars))
+      and Stop(arriving.run.to, arriving.train, leaving.train) returns stop {
+    (here, cars) = (arriving.run.to, blocks.flat_map(block => block.cars))
     prove every car in cars { job.blocks.flat_map(block => block.cars).has(car) }
-    the_same_cars_stay(cars, arriving.leg, leaving.leg)
+    the_same_cars_stay(cars, job.legs()[at], job.legs()[at + 1])
     left_alone_is_a_filter(arriving.train.cars(), stop.set_outs, car => car.set_out != here)
     left_alone_is_a_filter(leaving.train.cars(), stop.pick_ups, car => car.pick_up != here)
   }
@@ -94,8 +94,42 @@ pub proof fn no_car_skips_track(job: Job, blocks: [Block], at: Size, car: Vehicl
       and arriving.train.cars().has(car)
       and leaving.train.cars().has(car) {
     length_ahead(arriving.train.cars(), car)
-        <= distance_behind(job.line.run, arriving.leg.to, leaving.leg.from)
+        <= distance_behind(job.line.run, arriving.run.to, leaving.run.from)
           + length_ahead(leaving.train.cars(), car)
-      or leaving.leg.from == if job.line.run.from < job.line.run.to { 0 } else { 10_000 }
+      or leaving.run.from == if job.line.run.from < job.line.run.to { 0 } else { 10_000 }
   }
+
+  if Journey(job, blocks) returns order
+      and order.legs.get(at) is some(arriving)
+      and order.legs.get(at + 1) is some(leaving)
+      and arriving.train.cars().has(car)
+      and leaving.train.cars().has(car) {
+    (before, after, cars) =
+      (job.legs()[at], job.legs()[at + 1], blocks.flat_map(block => block.cars))
+    prove cars.has(car) and legs.stays(car, before, after)
+    ahead_in_a_filter(cars, car, each => is_aboard(each, before))
+    ahead_in_a_filter(cars, car, each => is_aboard(each, after))
+    place = cars.find(car) else cars.size
+    prove length_ahead(arriving.train.cars(), car) - length_ahead(leaving.train.cars(), car)
+      == legs.moved_up(cars[..place], before, after)
+    prove (after.to < after.from) == (job.line.run.to < job.line.run.from)
+      and job.line.run.to != job.line.run.from
+    prove arriving.run.to == after.from
+    prove leaving.run == legs.run_of(job.legs(), at + 1, blocks)
+    prove cars[place] == car
+  }
+}
+
+// The cars ahead of one on a leg are those ahead of it in the whole order that are aboard.
+proof fn ahead_in_a_filter(cars: [Vehicle], car: Vehicle, is_kept: fn(Vehicle) -> Bool) {
+  require cars.has(car), is_kept(car)
+  claim length_ahead(cars.filter(is_kept), car)
+    == cars[..cars.find(car) else cars.size].filter(is_kept).sum(each => each.length.units)
+
+  place = cars.find(car) else cars.size
+  prove cars == cars[..place] + [car] + cars[place + 1..]
+  prove cars.filter(is_kept)
+    == cars[..place].filter(is_kept) + [car] + cars[place + 1..].filter(is_kept)
+  prove not cars[..place].filter(is_kept).has(car)
+  prove cars.filter(is_kept).find(car) == cars[..place].filter(is_kept).size
 }

@@ -67,11 +67,12 @@ pub fn read(line: Line, train: Train, head: Milepost) -> Reading {
   Reading(head, line.balance(train, head))
 }
 
-pub data Survey { leg: Run, train: Train, limits: Limits, readings: List<Reading> }
+// A leg's run may begin behind its stop.
+pub data Survey { run: Run, train: Train, limits: Limits, readings: List<Reading> }
 
-pub fn Survey.new(line: Line, leg: Run, take train: Train, limits: Limits) -> Survey {
-  claim result.leg == leg and result.train == old train and result.limits == limits
-  claim result.readings.map(reading => reading.head) == leg.positions()
+pub fn Survey.new(line: Line, run: Run, take train: Train, limits: Limits) -> Survey {
+  claim result.run == run and result.train == old train and result.limits == limits
+  claim result.readings.map(reading => reading.head) == run.positions()
   claim every reading in result.readings { reading == read(line, old train, reading.head) }
   claim every reading in result.readings {
     reading.has(:stall, limits) == line.balance(old train, reading.head).is_stalled()
@@ -79,10 +80,10 @@ pub fn Survey.new(line: Line, leg: Run, take train: Train, limits: Limits) -> Su
 
   // An order passes exactly when it keeps moving, within both limits, at every checked position.
   claim result.passes()
-    == every head in leg.positions() { is_safe(line.balance(old train, head), limits) }
+    == every head in run.positions() { is_safe(line.balance(old train, head), limits) }
 
-  readings = leg.positions().map(head => read(line, train, head))
-  Survey { leg, train, limits, readings }
+  readings = run.positions().map(head => read(line, train, head))
+  Survey { run, train, limits, readings }
 }
 
 pub fn Survey.passes(self) -> Bool { @readings.all(reading => reading.passes(@limits)) }

@@ -39,6 +39,7 @@ pub fn Run.positions(self) -> List<Milepost> {
   // The first is the start, the last is the end, and no hundredth of a mile is skipped.
   claim result.size > 0 and result[0] == @from and result[result.size - 1] == @to
   claim every at in 1..result.size { (result[at].units - result[at - 1].units).abs() == 1 }
+  claim every milepost: Milepost { result.has(milepost) == @has(milepost) }
 
   count = (@to.units - @from.units).abs() + 1
   List.filled_by(count, step => Miles.units(@from.units + step * @direction()))
@@ -59,6 +60,20 @@ pub fn Run.positions_behind(self, head: Milepost, distance: Feet) -> List<Milepo
   // Beyond the first and the last milepost, a train would only stand on more level track.
   farthest = head - Miles.units(distance.units / tenth_feet_per_step * @direction())
   Run { from: head, to: farthest.clamp(0, 10_000) }.positions()
+}
+
+// Returns this run, begun at least this much farther back, or else where the mileposts end.
+pub fn Run.backed_up(self, distance: Feet) -> Run {
+  require distance >= 0
+  claim result.to == @to and distance_behind(self, @from, result.from) >= 0
+
+  // The distance is rounded up to a hundredth of a mile.
+  claim distance_behind(self, @from, result.from) < distance.units + 528
+  claim distance_behind(self, @from, result.from) >= distance.units
+    or result.from == if @to < @from { 10_000 } else { 0 }
+
+  start = @from - Miles.units(steps_in(distance) * @direction())
+  Run { from: start.clamp(0, 10_000), to: @to }
 }
 
 // A place on the line is its distance from milepost 0, which is negative short of that post.

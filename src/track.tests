@@ -34,6 +34,19 @@ expect Run { from: 1, to: 1.02 }.positions() == [1, 1.01, 1.02]
 expect Run { from: 0.02, to: 0 }.positions() == [0.02, 0.01, 0]
 expect Run { from: 5, to: 5 }.positions() == [5]
 
+test "a run is backed up by whole hundredths of a mile, as far as there are mileposts" {
+  (run, feet, from) = each(
+    (Run { from: 1, to: 2 }, Feet(0), Milepost(1)),
+    (Run { from: 1, to: 2 }, Feet(52.8), Milepost(0.99)),
+    (Run { from: 1, to: 2 }, Feet(52.9), Milepost(0.98)),
+    (Run { from: 2, to: 1 }, Feet(0.1), Milepost(2.01)),
+    (Run { from: 0.01, to: 2 }, Feet(500), Milepost(0)),
+    (Run { from: 9_999.99, to: 2 }, Feet(500), Milepost(10_000)),
+  )
+
+  expect run.backed_up(feet) == Run { from, to: run.to }
+}
+
 test nearest_milepost {
   5_280   => 1
   5_306.3 => 1

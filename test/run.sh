@@ -76,12 +76,13 @@ expect_exit 0 plan long-line.txt
 expect_text 'This is the best of all the orders of the blocks.'
 expect_same_cars long-line.txt
 
-# Forty stops don't keep the search from trying every order.
+# Forty stops don't keep the search from trying every order. Seven of them set out 900 ft of cars
+# from ahead of others, and each of those adds 18 positions.
 awk '$1 == "cars" && cars++ % 15 % 4 == 0 { print "pick-up " ++post }
   { print }
   $1 == "destination" { print "set-out " 120 + 10 * $3 }' long-line.txt > local.txt
 expect_exit 0 plan local.txt
-expect_text 'checked at 20,041 positions'
+expect_text 'checked at 20,167 positions'
 expect_text 'This is the best of all the orders of the blocks.'
 expect_same_cars local.txt
 
