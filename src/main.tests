@@ -1580,3 +1580,29 @@ test "`at --proposed` begins each leg where the proposed order's cars stand" wit
     expect run_command("at in 0.96 --proposed").exit_code == 2
   })
 }
+
+// The twenty loads would stall the train, but they're on the destination's line.
+const joined_lines = """
+  run 0.00 to 6.00
+  top-speed 25 mph
+  coupler-strength 390000 lb
+  sideways-limit 0.15
+  grade 1.00 to 3.00 1.5 percent
+  locomotive PSL301 184 tons 69 ft 3000 hp pull 83000 lb brake 45000 lb
+  destination Harlan Elevator cars 143 tons 60 ft GRNX201 GRNX202 GRNX203 GRNX204 GRNX205 GRNX206 GRNX207 GRNX208 GRNX209 GRNX210 GRNX211 GRNX212 GRNX213 GRNX214 GRNX215 GRNX216 GRNX217 GRNX218 GRNX219 GRNX220
+  cars 131.5 tons 58 ft COOP301 COOP302 COOP303 COOP304
+  """
+
+test "a `cars` line that's joined to its destination's is refused" with scenarios {
+  with_file(joined_lines, () => {
+    expect run_command(each("plan in", "at in 1", "csv in"))
+      == refused("in:7: 'cars 143' can't be in a destination's name, so begin a new line with it")
+  })
+}
+
+test "a set-out that's joined to its destination's line is refused" with scenarios {
+  with_file(small.replace("Harlan", "Harlan set-out 1"), () => {
+    expect run_command("plan in")
+      == refused("in:10: 'set-out 1' can't be in a destination's name, so begin a new line with it")
+  })
+}
