@@ -271,3 +271,29 @@ test "a run that doesn't move has no set-out or pick-up" {
   expect mistake_in("{text}\n{each("set-out", "pick-up")} 2\ncars 30 tons 60 ft B1")?.line_number
     == 13
 }
+
+// A file needn't have any of these, so one that's swallowed wouldn't be missed.
+const optional_lines = [
+  "cars 30 tons 60 ft B1",
+  "set-out 1",
+  "pick-up 1",
+  "grade 3 to 4 1 percent",
+  "curve 3 to 4 1 degrees",
+]
+
+test "whichever line another is joined to, the file is refused there" {
+  var lines = sample.lines().map(line => "{line.cut_text("# ").0}").filter(line => line != "")
+  at = each(0..lines.size)
+  space = each(" ", "\t", "\u{a0}", " \u{200b}")
+  lines[at] = lines[at] + space + each(optional_lines).replace(" ", each(" ", space))
+  expect mistake_in(lines.join("\n"))?.line_number == at + 1
+}
+
+test "a destination is refused just if a line's word in lower case is followed by a number" {
+  words = ["cars", "set-out", "pick-up", "grade", "curve"]
+  word = each(words[..] + ["Cars", "GRADE", "boxcars", "curves", "pickup", "run", "locomotive"])
+  next = each("0", "9th Street", "#2", "No. 2", "A1", "# 2", "")
+  name = each("", "Elevator 3 ") + "{word} {next}"
+  expect mistake_in("{sample}\ndestination {name}\ncars 30 tons 60 ft B1")?.line_number
+    == if words.has(word) and next.get(0)?.is_digit() == true { some(13) } else { none }
+}
