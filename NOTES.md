@@ -68,6 +68,8 @@
 - The file is refused if it repeats a setting, a destination or an ID (in any case of letters), if two
   grades or two curves overlap, or if a destination has no cars. No setting has a default.
   Destinations that differ only in their kind of spaces, or in invisible characters, are a repeat.
+- In looking for a line that's joined to a destination's, any kind of space parts two words, and invisible
+  characters are ignored.
 - A pick-up at the run's last milepost, or at its own cars' set-out, is refused, as it isn't reached
   before they leave. A destination's pick-ups may come in any order, and may repeat a milepost.
 - On a run that doesn't move, any set-out or pick-up is refused.

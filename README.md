@@ -52,6 +52,10 @@ After the start of a line, a comment needs a `#` with a space on each side. So `
 destination is part of its name: `Harlan #loads` and `Harlan #empties` are two blocks, which may be
 parted.
 
+A line that's joined to a destination's would become part of its name. So a name is refused if it has
+`cars`, `set-out`, `pick-up`, `grade` or `curve`, in lower case, and then a word that begins with a digit.
+`Grade 1 cars track` is read. A joined `locomotive` line only shows in the plan's count of locomotives.
+
 ## Stops
 
     destination Harlan Elevator
@@ -169,7 +173,7 @@ somewhere in the plan. That it's under the right heading is only tested.
 - That the drags, each coupler's force and the sideways forces follow the model above. They're compared
   with cases worked by hand, and with a separate floating-point model on generated trains.
 - That a good file is accepted, and how its numbers, settings, grades, curves, set-outs and pick-ups
-  are read. So are its odd spaces and line ends, and the messages for its mistakes.
+  are read. So are its odd spaces, line ends and joined lines, and the messages for its mistakes.
 - That each leg's findings and splits are those of a run of just that leg, and that following the words
   of each STOP section makes the leaving train. Both are tried on generated plans.
 - That every order is tried for up to eight blocks, and that with more, moving one block can't beat the

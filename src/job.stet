@@ -269,14 +269,31 @@ fn set_once<T>(edit setting: T?, take value: T, keyword: Keyword) {
   setting = value
 }
 
-// Names have the same key if they differ only in case, in spacing or in what can't be seen.
-fn destination_key(name: Str) -> Text {
+// Returns a name's words as an editor shows them.
+fn visible_words(name: Str) -> List<Text> {
   var visible = ""
   for char in name.chars {
     if not unicode.is_default_ignorable(char) { visible.push_char(char) }
   }
 
-  unicode.name_key(unicode.words(visible).join(" "))
+  unicode.words(visible).map(word => "{word}")
+}
+
+// Names have the same key if they differ only in case, in spacing or in what can't be seen.
+fn destination_key(name: Str) -> Text { unicode.name_key(visible_words(name).join(" ")) }
+
+// A line that's joined to a destination's would quietly become part of its name.
+fn refuse_joined_line(destination: Str) {
+  keywords = [Keyword.cars, :set_out, :pick_up, :grade, :curve]
+  shown = visible_words(destination)
+  for at in 1..shown.size {
+    if shown[at][0].is_digit() and keywords.any(keyword => keyword.word == shown[at - 1]) {
+      start = "{shown[at - 1]} {shown[at]}"
+      fail Mistake {
+        message: "'{start}' can't be in a destination's name, so begin a new line with it",
+      }
+    }
+  }
 }
 
 fn Draft.begin_block(edit self, destination: Str, line_number: Int) {
@@ -284,6 +301,7 @@ fn Draft.begin_block(edit self, destination: Str, line_number: Int) {
     fail Mistake { message: "this destination has a control character in it" }
   }
 
+  refuse_joined_line(destination)
   if not @destinations.add(destination_key(destination)) {
     fail Mistake { message: "{destination} is already a destination, so list all its cars there" }
   }
