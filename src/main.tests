@@ -1606,3 +1606,40 @@ test "a set-out that's joined to its destination's line is refused" with scenari
       == refused("in:10: 'set-out 1' can't be in a destination's name, so begin a new line with it")
   })
 }
+
+// The run begins at MP 100, and the chart ends at MP 3.
+const off_the_chart = """
+  run 100.00 to 102.00
+  top-speed 25 mph
+  coupler-strength 390000 lb
+  sideways-limit 0.15
+  grade 1.00 to 3.00 1.5 percent
+  curve 1.50 to 1.70 6 degrees
+  locomotive PSL301 184 tons 69 ft 3000 hp pull 83000 lb brake 45000 lb
+  destination Grade 1 cars track
+  cars 143 tons 60 ft GRNX201 GRNX202 GRNX203 GRNX204
+  """
+
+test "the heading says when the run misses every listed grade and curve" with scenarios {
+  with_file(off_the_chart, () => {
+    expected = """
+      Run:    MP 100.00 to MP 102.00 at up to 25.0 mph, checked at 201 positions
+      Train:  1 locomotive and 4 cars, 756.0 tons, 309.0 ft
+      Limits: 390,000 lb in a coupler, and L/V 0.150 sideways
+      Track:  none of the listed grades or curves is on this run
+
+      AS ENTERED: PASSES
+
+      PROPOSED: PASSES
+        Keep the order as entered. No order of the blocks is better.
+
+      PROPOSED TRAIN, from front to rear
+        Locomotives
+           PSL301
+        1. Grade 1 cars track: 4 cars, 572.0 tons
+           GRNX201 GRNX202 GRNX203 GRNX204
+
+      """
+    expect run_command("plan in --brief") == CommandResult { stdout: expected }
+  })
+}
