@@ -509,3 +509,43 @@ test "the brief plan is the full one with all its findings but the stalls crosse
     expect lines(entered, planned, is_brief: true) == crossed_out(lines(entered, planned))
   }
 }
+
+test "both plans have a Track line just if the chart has no milepost of the run" (seed: u32) {
+  var rng = random.new(seed)
+  (from, to) = (rng.between(0, 12), rng.between(0, 12))
+  var text = """
+    run {Miles.units(from)} to {Miles.units(to)}
+    top-speed 15 mph
+    coupler-strength 90,000 lb
+    sideways-limit 0.3
+    locomotive L1 150 tons 70 ft 2000 hp pull 60,000 lb brake 0 lb
+
+    """
+
+  // Some of these are level or straight, and they still count as listed.
+  var charted = Set<Int>()
+  for low in 0..12 by 3 {
+    for (keyword, unit) in [("grade", "percent"), ("curve", "degrees")] {
+      if rng.below(5) > 0 { continue }
+      high = low + rng.between(1, 3)
+      text.add("{keyword} {Miles.units(low)} to {Miles.units(high)} {rng.below(2)} {unit}\n")
+      for post in low..=high { charted.add(post) }
+    }
+  }
+
+  // The second leg begins behind the run's start, and that isn't part of the run.
+  text.add("destination A\ncars 30 tons 300 ft A1\n")
+  if (to - from).abs() > 1 {
+    text.add("set-out {Miles.units(from + (to - from).sign())}\n")
+  }
+
+  entered = parse("{text}destination B\ncars 30 tons 60 ft B1")
+
+  is_missed =
+    not charted.is_empty() and not charted.any(post => min(from, to) <= post <= max(from, to))
+  warning: List<Text> = ["Track:  none of the listed grades or curves is on this run"]
+  for is_brief in [false, true] {
+    top = sections(lines(entered, Plan(entered), is_brief), "Run:")[0]
+    expect top[3..] == if is_missed { warning } else { [] }
+  }
+}
