@@ -36,6 +36,8 @@
 - `at` refuses a milepost that none of that order's legs has, as being off the run.
 - The head goes from the run's first milepost to its last, so the rear never reaches the last train's
   length of track. Grades and curves outside the run count where the train stands on them.
+- For the `Track` line, a grade or a curve of 0 counts as listed, and one that's behind the `run` line's
+  first milepost isn't on the run, even if the train stands on it.
 - One order is better than another if it has fewer kinds of fault (stall, coupler, sideways), then a
   lower worst L/V, and then less force over the coupler strength. A tie keeps the entered order.
   All the legs' positions count together, so a better order may be worse on one leg.

@@ -43,6 +43,11 @@ sentence about the order, every SPLIT, NO SPLIT and STOP section, and the propos
     cars 143 tons 60 ft GRNX201 GRNX202 GRNX203
     cars 131.5 tons 58 ft COOP301
 
+If the file lists grades or curves, and none touches the stretch between the `run` line's mileposts, ends
+included, the plan's heading has a fourth line. It changes no verdict or exit code.
+
+    Track:  none of the listed grades or curves is on this run
+
 List each car. A car's ID begins with a letter, and has no hyphen anywhere after a digit. So
 `GRNX201-GRNX224`, `GRNX201-24` and `24` are refused, while `GRNX-201` and `GRNX202A` are read. No rule
 can catch every shorthand: `x24` is read as one car, so check the count of cars at the top of the plan.
@@ -185,6 +190,7 @@ somewhere in the plan. That it's under the right heading is only tested.
   compared with a plain model.
 - That `--brief` leaves out the other findings and the `Leg` lines, and nothing else. Generated and
   very large plans are compared with the full plan, with those lines crossed out.
+- That the heading has its `Track` line just when the run misses the chart, on generated files.
 - The rest of the plan's wording, all that `at` and `csv` print, and exit codes 2 and 3.
 
 Overflow, indexes and the ranges of numbers are checked as the program runs.

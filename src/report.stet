@@ -266,11 +266,17 @@ fn heading(job: Job, entered: Journey) -> List<Text> {
   cars = job.blocks.sum(block => block.cars.size).with_noun("car", "cars")
   tons = whole.weight.text().with_commas()
   feet = whole.length().text().with_commas()
-  [
+  var top: List<Text> = [
     "Run:    MP {run.from} to MP {run.to} at up to {job.line.top_speed} mph, checked at {positions}",
     "Train:  {locomotives} and {cars}, {tons} tons, {feet} ft",
     "Limits: {limits.coupler.with_commas()} lb in a coupler, and L/V {limits.sideways} sideways",
   ]
+
+  if job.line.track.is_missed_by(run) {
+    top.push("Track:  none of the listed grades or curves is on this run")
+  }
+
+  top
 }
 
 fn verdict(order: Journey) -> Str {

@@ -110,13 +110,20 @@ fn RunningTotal.at(self, place: Feet) -> Int {
   @totals[step] * tenth_feet_per_step + slope * (place.units % tenth_feet_per_step)
 }
 
-pub type Track { heights: RunningTotal, headings: RunningTotal }
+pub type Track { heights: RunningTotal, headings: RunningTotal, listed: List<Stretch> }
 
 pub fn Track.new(grades: [Grade], curves: [Curve]) -> Track {
   Track {
     heights: RunningTotal(grades.map(grade => (grade.stretch, Slope.units(grade.percent.units)))),
     headings: RunningTotal(curves.map(curve => (curve.stretch, Slope.units(curve.degrees.units)))),
+    listed: grades.map(grade => grade.stretch) + curves.map(curve => curve.stretch),
   }
+}
+
+// Returns true if there are grades or curves, and none touches the run, even at one of its ends.
+pub fn Track.is_missed_by(self, run: Run) -> Bool {
+  (low, high) = (min(run.from, run.to), max(run.from, run.to))
+  not @listed.is_empty() and @listed.all(stretch => stretch.high < low or high < stretch.low)
 }
 
 // Returns how much higher `front` is than `rear`, in hundredths of a percent times tenths of a
