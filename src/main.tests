@@ -1643,3 +1643,67 @@ test "the heading says when the run misses every listed grade and curve" with sc
     expect run_command("plan in --brief") == CommandResult { stdout: expected }
   })
 }
+
+// Heaviest first, Bell Siding would have its long flat ahead of forty short cars.
+const long_flat_last = """
+  run 0.00 to 6.00
+  top-speed 25 mph
+  coupler-strength 390000 lb
+  sideways-limit 0.15
+  grade 1.00 to 4.00 1.8 percent
+  curve 2.60 to 2.90 14 degrees
+  locomotive PSL301 184 tons 69 ft 3000 hp pull 83000 lb brake 45000 lb
+  locomotive PSL302 184 tons 69 ft 3000 hp pull 83000 lb brake 45000 lb
+  destination Harlan Elevator
+  cars 31.5 tons 60 ft PSLX101
+  cars 143 tons 60 ft GRNX201 GRNX202 GRNX203 GRNX204 GRNX205 GRNX206 GRNX207 GRNX208 GRNX209 GRNX210
+  cars 143 tons 60 ft GRNX211 GRNX212
+  destination Bell Siding
+  cars 30 tons 42 ft SAND301 SAND302 SAND303 SAND304 SAND305 SAND306 SAND307 SAND308 SAND309 SAND310
+  cars 30 tons 42 ft SAND311 SAND312 SAND313 SAND314 SAND315 SAND316 SAND317 SAND318 SAND319 SAND320
+  cars 30 tons 42 ft SAND321 SAND322 SAND323 SAND324 SAND325 SAND326 SAND327 SAND328 SAND329 SAND330
+  cars 30 tons 42 ft SAND331 SAND332 SAND333 SAND334 SAND335 SAND336 SAND337 SAND338 SAND339 SAND340
+  cars 35 tons 89 ft FLAT401
+  """
+
+test "`plan` switches one block by itself, if switching them all would fail" with scenarios {
+  with_file(long_flat_last, () => {
+    expected = """
+      Run:    MP 0.00 to MP 6.00 at up to 25.0 mph, checked at 601 positions
+      Train:  2 locomotives and 54 cars, 3,350.5 tons, 2,687.0 ft
+      Limits: 390,000 lb in a coupler, and L/V 0.150 sideways
+
+      AS ENTERED: FAILS
+        OVER the sideways limit with its head from MP 2.64 to MP 2.93
+        Slows to 11.7 mph with its head at MP 2.89
+        Worst coupler forces:
+          140,408 lb pull  ahead of PSLX101 at MP 2.90  head at MP 2.93  11.9 mph
+        Worst sideways forces:
+          L/V 0.327, 10,271 lb  on PSLX101 at MP 2.89  head at MP 2.92  11.9 mph
+
+      PROPOSED: PASSES
+        Moving whole blocks wasn't enough, so cars are also switched inside their blocks.
+        Slows to 11.7 mph with its head at MP 2.89
+        Worst coupler forces:
+          140,105 lb pull  ahead of GRNX201 at MP 2.89  head at MP 2.92  11.9 mph
+        Worst sideways forces:
+          L/V 0.147, 4,606 lb  on PSLX101 at MP 2.89  head at MP 3.06  13.1 mph
+
+      PROPOSED TRAIN, from front to rear
+        Locomotives
+           PSL301 PSL302
+        1. Harlan Elevator: 13 cars, 1,747.5 tons, SWITCHED heaviest first
+           GRNX201 GRNX202 GRNX203 GRNX204 GRNX205 GRNX206 GRNX207 GRNX208
+           GRNX209 GRNX210 GRNX211 GRNX212 PSLX101
+        2. Bell Siding: 41 cars, 1,235.0 tons
+           SAND301 SAND302 SAND303 SAND304 SAND305 SAND306 SAND307 SAND308
+           SAND309 SAND310 SAND311 SAND312 SAND313 SAND314 SAND315 SAND316
+           SAND317 SAND318 SAND319 SAND320 SAND321 SAND322 SAND323 SAND324
+           SAND325 SAND326 SAND327 SAND328 SAND329 SAND330 SAND331 SAND332
+           SAND333 SAND334 SAND335 SAND336 SAND337 SAND338 SAND339 SAND340
+           FLAT401
+
+      """
+    expect run_command("plan in") == CommandResult { stdout: expected }
+  })
+}
