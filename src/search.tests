@@ -2,7 +2,7 @@ import random
 import ./balance { Ratio }
 import ./samples { curve, empties, grade, line, loads, locomotive }
 import ./survey { Limits }
-import ./track { Miles, Slope }
+import ./track { Feet, Miles, Slope }
 import ./train { Tons, Vehicle }
 
 fn hill_job(take blocks: List<Block>, sideways: survey.SidewaysLimit = 0.05) -> Job {
@@ -213,3 +213,43 @@ test "an empty in the middle of a block of loads is switched too" {
 
 // A block is heavy for its cars' weight, and not for their number.
 expect average_tons(block("A", loads("A", 1) + empties("E", 3))) == 43.75
+
+// Returns these blocks with just one destination's cars heaviest first, for each in the file's
+// order.
+fn one_switched(job: Job, order: [Block]) -> List<List<Block>> {
+  job.blocks.map(chosen => order.map(each => if each.destination == chosen.destination {
+    block(each.destination, each.cars.sorted_by(car => -car.weight.units))
+  } else {
+    each
+  }))
+}
+
+// Makes a job in which heaviest first helps some blocks and harms others, by putting a long car
+// ahead of short ones. Its sideways limit is just what some train with one block switched needs.
+fn uneven_job(seed: u32) -> Job {
+  var rng = random.new(seed)
+  blocks = List.filled_by(rng.between(2, 4), at => {
+    cars = List.filled_by(rng.between(2, 4), number => {
+      (weight, length) = rng.choice([(143, 60), (32, 60), (30, 20), (35, 120)]) else panic("no car")
+      Vehicle { id: "C{at}-{number}", weight: Tons(weight + rng.below(3)), length: Feet(length) }
+    })
+
+    block("D{at}", cars)
+  })
+
+  job = hill_job(blocks)
+  trains = every_order(blocks).flat_map(order => one_switched(job, order))
+  ratios = List.filled_by(8, _ => plain_rank(job, trains[rng.below(trains.size)]).1)
+  hill_job(blocks, sideways: ratios.min() else panic("no train"))
+}
+
+fn passes(job: Job, blocks: [Block]) -> Bool { plain_rank(job, blocks).0 == 0 }
+
+test "a proposal fails only if no one block switched passes, in either order" (seed: u32) {
+  job = uneven_job(seed)
+  proposed = propose(job).blocks
+  unswitched =
+    proposed.flat_map(each => job.blocks.filter(own => own.destination == each.destination))
+  trains = one_switched(job, job.blocks) + one_switched(job, unswitched)
+  expect passes(job, proposed) or not trains.any(train => passes(job, train))
+}
