@@ -55,6 +55,9 @@
 - Inside a block, the only other order that's tried is heaviest first. It's proposed only if it removes
   a kind of fault, and is then undone in each block that can do without it, until none can. It takes no
   notice of pick-ups, so cars that join together may go into several places in their block.
+- Blocks are switched one at a time, as the file lists them, before trips are compared. So the second order
+  that's tried is the best one found, even if that would take more trips. A block that's already heaviest
+  first is skipped. These tries are a search of their own, with their own limit on work.
 - A split is worked out wherever the proposed train fails, whether it stalls or breaks a limit.
   Failures within a train's length of each other are one hill.
 - Cuts keep the proposed order and may divide a block. There are as few as there can be, and they're of

@@ -16,6 +16,11 @@ Cars may be set out and picked up along the way.
 If the best order that it finds would take more trips over the hills than yours, it proposes yours, and
 says why. So when that order fails, both have to be split, and `--proposed` takes as long as `plan`.
 
+If moving whole blocks isn't enough, it tries the cars heaviest first in all the blocks at once. If the
+best train still fails, it tries each block that way by itself, in your order of the blocks and then in
+that train's, and proposes the first that passes. No other switching is tried, and a search stops at a
+limit on its work, so a train that would pass can still be missed.
+
 `at` and `csv` show the train as entered, unless you add `--proposed`. `plan` exits with 0 if the
 proposed train passes whole, and with 1 if it doesn't. Bad input exits with 2, and lost output with 3.
 
@@ -183,7 +188,8 @@ somewhere in the plan. That it's under the right heading is only tested.
   of each STOP section makes the leaving train. Both are tried on generated plans.
 - That every order is tried for up to eight blocks, and that with more, moving one block can't beat the
   best order found. Neither holds if the search runs out of work.
-- That cars are switched inside a block only where that removes a fault.
+- That cars are switched inside a block only where that removes a fault, and that a failing train is
+  replaced by the first that passes with one block switched.
 - That cuts are even, and that with up to 300 cars they're as few as can be, and no split is missed.
 - Choosing the worst spots and wording their rows, the lines for broken limits, grouping failures into
   hills, and the cars that a cut's line names. Generated plans are read back from their text, and

@@ -371,6 +371,42 @@ fn Search.undo_needless_switching(edit self) {
   }
 }
 
+// Searches again with all these destinations' cars heaviest first, and keeps that if it removes a
+// fault.
+fn Search.switch_every_block(edit self, mixed: [Text], work: Int) {
+  claim identical(@judge.job, old @judge.job) and is_permutation(@best, old @best)
+  claim identical(self, old self) or @faults() < (old self).faults()
+
+  var finer = Search(@judge.job, @best, Set.of(mixed), work)
+  _ = finer.reorder()
+  if finer.faults() < @faults() {
+    finer.undo_needless_switching()
+    self = finer
+  }
+}
+
+// Tries each of these destinations heaviest first by itself, in the entered order of the blocks and
+// then in the best one. Keeps the first train that passes.
+fn Search.switch_one_block(edit self, mixed: [Text], work: Int) {
+  claim identical(@judge.job, old @judge.job)
+  claim identical(self, old self) or @faults() == 0
+  claim @best == old @best or @best == @judge.job.blocks
+
+  job = @judge.job
+  var judge = Judge { job, switched: Set(), legs: job.legs(), work_left: work }
+  var orders: List<List<Block>> = [job.blocks]
+  orders.push_unique(@best)
+  for order in orders {
+    for destination in mixed {
+      if judge.work_left <= 0 { return }
+      judge.switched = Set.of([destination])
+      score = judge.score(order, so_far => so_far.faults(job.limits) == 0) else continue
+      self = Search { judge, best: order, score }
+      return
+    }
+  }
+}
+
 fn Search.proposal(self, job: Job, tried_every_order: Bool) -> Proposal {
   proved require is_permutation(@best, job.blocks)
   claim is_rearranged(result.blocks, job.blocks)
@@ -403,20 +439,16 @@ pub fn propose(job: Job, work: Int = default_work) -> Proposal {
     }
   }
 
-  var whole = Search(job, job.blocks, Set(), work)
-  prove if full_score(job, job.blocks) is some(entered) { whole.score == entered }
-  tried_every_order = whole.reorder()
+  var search = Search(job, job.blocks, Set(), work)
+  prove if full_score(job, job.blocks) is some(entered) { search.score == entered }
+  tried_every_order = search.reorder()
 
   // Switching cars inside a block is slow work for the crew, so it has to remove a fault.
   mixed = job.blocks.filter(switching.is_mixed).map(block => block.destination)
-  if whole.faults() > 0 and not mixed.is_empty() {
-    var finer = Search(job, whole.best, Set.of(mixed), work)
-    _ = finer.reorder()
-    if finer.faults() < whole.faults() {
-      finer.undo_needless_switching()
-      return finer.proposal(job, tried_every_order)
-    }
+  if not mixed.is_empty() {
+    if search.faults() > 0 { search.switch_every_block(mixed, work) }
+    if search.faults() > 0 { search.switch_one_block(mixed, work) }
   }
 
-  whole.proposal(job, tried_every_order)
+  search.proposal(job, tried_every_order)
 }

@@ -153,8 +153,8 @@ test "with many blocks, neither one more move nor heaviest first beats the propo
   }
 }
 
-test "a switched block is heaviest first, and can't do without it" (seed: u32) {
-  job = random_job(seed, 1 + Int(seed) % 4)
+test "a switched block is heaviest first, and can't do without it" (seed: u32, is_uneven: Bool) {
+  job = if is_uneven { uneven_job(seed) } else { random_job(seed, 1 + Int(seed) % 4) }
   proposal = propose(job)
   for at, proposed in proposal.blocks {
     entered = job.blocks.first_where(each => each.destination == proposed.destination)
@@ -252,4 +252,44 @@ test "a proposal fails only if no one block switched passes, in either order" (s
     proposed.flat_map(each => job.blocks.filter(own => own.destination == each.destination))
   trains = one_switched(job, job.blocks) + one_switched(job, unswitched)
   expect passes(job, proposed) or not trains.any(train => passes(job, train))
+}
+
+// Returns true if the proposal is one that only switching a block by itself finds.
+fn check_one_switched(job: Job) -> Bool {
+  var search = Search(job, job.blocks, Set(), default_work)
+  _ = search.reorder()
+  mixed = job.blocks.filter(switching.is_mixed).map(each => each.destination)
+  search.switch_every_block(mixed, default_work)
+  best = search.proposal(job, true).blocks
+
+  trains = [best] + one_switched(job, job.blocks) + one_switched(job, search.best)
+  proposal = propose(job)
+  expect proposal.blocks == (trains.first_where(train => passes(job, train)) else best)
+  expect proposal.switched == Set.of(
+    proposal.blocks.filter(each => not job.blocks.has(each)).map(each => each.destination)
+  )
+  proposal.blocks != best
+}
+
+test "the first train that passes with one block switched is proposed, or nothing changes" (
+  seed: u32,
+) {
+  _ = check_one_switched(uneven_job(seed))
+}
+
+test "the entered order is tried before the best one" {
+  // A train passes in just the entered order, in just the best one, and then twice in both.
+  expect check_one_switched(uneven_job(each(1_052, 36, 168, 646)))
+}
+
+test "blocks are switched by themselves in the file's order, while there's work left" {
+  // Either would pass.
+  (a, b) =
+    (block("A", empties("AE", 1) + loads("A", 1)), block("B", empties("BE", 1) + loads("B", 1)))
+  job = hill_job([a, b], sideways: 0.5)
+  var search = Search(job, [b, a], Set(), default_work)
+  search.switch_one_block(["A", "B"], 0)
+  expect search.best == [b, a] and search.judge.switched.is_empty()
+  search.switch_one_block(["A", "B"], 1)
+  expect search.best == [a, b] and search.judge.switched == Set.of(["A"])
 }
