@@ -1707,3 +1707,20 @@ test "`plan` switches one block by itself, if switching them all would fail" wit
     expect run_command("plan in") == CommandResult { stdout: expected }
   })
 }
+
+test "one car is refused the second time, though only that has a hyphen" with scenarios {
+  text = """
+    run 0.00 to 2.00
+    top-speed 25 mph
+    coupler-strength 390000 lb
+    sideways-limit 0.15
+    locomotive PSL301 184 tons 69 ft 3000 hp pull 83000 lb brake 45000 lb
+    destination Harlan Elevator
+    cars 143 tons 60 ft GRNX201 GRNX202
+    destination Bell Siding
+    cars 143 tons 60 ft GRNX-201
+    """
+  with_file(text, () => {
+    expect run_command("plan in") == refused("in:9: GRNX-201 is in the train twice")
+  })
+}
