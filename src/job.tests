@@ -297,3 +297,26 @@ test "a destination is refused just if a line's word in lower case is followed b
   expect mistake_in("{sample}\ndestination {name}\ncars 30 tons 60 ft B1")?.line_number
     == if words.has(word) and next.get(0)?.is_digit() == true { some(13) } else { none }
 }
+
+// Returns an ID's letters before its number, and then all the rest, in lower case.
+fn mark_and_number(id: Str) -> (List<u8>, Text) {
+  start = id.find('0') else panic("it has no number")
+  (id.bytes[..start].filter(byte => byte != '-').lower_ascii(), id[start..].lower_ascii())
+}
+
+test "two IDs are a repeat just if they have the same mark and number" {
+  // Only a locomotive's ID can have every shape.
+  ids = (id_shapes(2) + id_shapes(3) + id_shapes(4)).filter(id => id.has('0'))
+  first = each(ids)
+  line = "locomotive ? 184 tons 69 ft 3000 hp pull 1 lb brake 0 lb"
+  for second in ids + ids.map(id => id.upper_ascii()) {
+    is_car = second[0].is_letter() and not mark_and_number(second).1.has('-')
+    more = (if is_car { "cars 30 tons 60 ft ?" } else { line }).replace("?", second)
+    expect mistake_in("{sample}\n{line.replace("?", first)}\n{more}")
+      == if mark_and_number(first) == mark_and_number(second) {
+        some(Mistake { message: "{second} is in the train twice", line_number: 14 })
+      } else {
+        none
+      }
+  }
+}
