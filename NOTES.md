@@ -70,7 +70,7 @@
   of its peak.
 - In a stall the locomotives pull with all that they have, and the shortfall is shared by weight.
 - Left and right curves aren't told apart, so a reverse curve counts as one long curve.
-- The file is refused if it repeats a setting, a destination or an ID (in any case of letters), if two
+- The file is refused if it repeats a setting, a destination or an ID (even a locomotive's), if two
   grades or two curves overlap, or if a destination has no cars. No setting has a default.
   Destinations that differ only in their kind of spaces, or in invisible characters, are a repeat.
 - In looking for a line that's joined to a destination's, any kind of space parts two words, and invisible

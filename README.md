@@ -56,7 +56,8 @@ included, the plan's heading has a fourth line. It changes no verdict or exit co
 List each car. A car's ID begins with a letter, and has no hyphen anywhere after a digit. So
 `GRNX201-GRNX224`, `GRNX201-24` and `24` are refused, while `GRNX-201` and `GRNX202A` are read. No rule
 can catch every shorthand: `x24` is read as one car, so check the count of cars at the top of the plan.
-The rule doesn't apply to a locomotive's ID.
+The rule doesn't apply to a locomotive's ID. Any two IDs that differ only in case, or in hyphens before
+their first digit, are a repeat, so a file can't have both `GRNX201` and `grnx-201`.
 
 After the start of a line, a comment needs a `#` with a space on each side. So `#loads` after a
 destination is part of its name: `Harlan #loads` and `Harlan #empties` are two blocks, which may be
@@ -132,7 +133,7 @@ somewhere in the plan. That it's under the right heading is only tested.
 
 - **Every car.** The train that `plan` prints has each ID from the file's `cars` lines exactly once,
   and each destination's cars are together. The headings above those IDs are only tested, and so is
-  telling that two spellings are one destination.
+  telling that two spellings are one destination, or one car.
 - **IDs.** A file is only accepted if each car's ID begins with a letter and has no hyphen after a
   digit.
 - **Legs.** The legs cover the run from end to end, and there's a stop just where a car joins or leaves.

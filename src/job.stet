@@ -56,7 +56,7 @@ type Draft {
   curves: List<(Curve, Int)> = [],
   locomotives: List<Locomotive> = [],
   blocks: List<(Block, Int, StopLines)> = [],
-  ids: Set<Text> = Set(),
+  ids: Set<List<u8>> = Set(),
   destinations: Set<Text> = Set(),
 }
 
@@ -117,9 +117,7 @@ spec fn Draft.block_list(self) -> List<Block> { @blocks.map(entry => entry.0) }
 
 // The two sets have all that's been read, so nothing has been read twice.
 spec fn Draft.has_no_repeats(self) -> Bool {
-  (every id: Text {
-    cars_named(@block_list(), id) <= Int(@ids.has(id.upper_ascii()))
-  })
+  (every id: Text { cars_named(@block_list(), id) <= Int(@ids.has(id_key(id))) })
     and every name: Text {
       @block_list().count(block => block.destination == name)
         <= Int(@destinations.has(destination_key(name)))
@@ -327,12 +325,18 @@ fn Draft.add_stop(edit self, keyword: Keyword, milepost: Milepost, line_number: 
   }
 }
 
+// IDs have the same key if they differ only in case, or in hyphens before their first digit.
+fn id_key(id: [u8]) -> List<u8> {
+  first_digit = id.find_where(byte => byte.is_digit()) else id.size
+  (id[..first_digit].filter(byte => byte != '-') + id[first_digit..]).upper_ascii()
+}
+
 fn Draft.new_vehicle(edit self, id: Str, tons: Str, feet: Str) -> train.Vehicle {
-  claim if succeeds { result.id == id and not (old @ids).has(id.upper_ascii()) }
+  claim if succeeds { result.id == id and not (old @ids).has(id_key(id)) }
 
-  claim if succeeds { @ids.has(id.upper_ascii()) and @ids.has_all(old @ids) }
+  claim if succeeds { @ids.has(id_key(id)) and @ids.has_all(old @ids) }
 
-  if not @ids.add(id.upper_ascii()) { fail Mistake { message: "{id} is in the train twice" } }
+  if not @ids.add(id_key(id)) { fail Mistake { message: "{id} is in the train twice" } }
   if @ids.size > train.max_vehicles {
     fail Mistake { message: "a train can't have over {train.max_vehicles.with_commas()} vehicles" }
   }
