@@ -1,9 +1,7 @@
 # Notes
 
 ## Open questions
-- Should the brief plan have the `STALLS` lines? Its ticket leaves out the findings, but SPEC.md and
-  rule 4 say that a stall is always reported, and a SPLIT section doesn't say that the train stalls.
-  For now they stay, under both verdicts. Leaving them out would need an exception to that rule.
+None.
 
 ## What must always hold
 1. Every car I entered is in the proposed train exactly once.

@@ -55,9 +55,11 @@ included, the plan's heading has a fourth line. It changes no verdict or exit co
 
 List each car. A car's ID begins with a letter, and has no hyphen anywhere after a digit. So
 `GRNX201-GRNX224`, `GRNX201-24` and `24` are refused, while `GRNX-201` and `GRNX202A` are read. No rule
-can catch every shorthand: `x24` is read as one car, so check the count of cars at the top of the plan.
-The rule doesn't apply to a locomotive's ID. Any two IDs that differ only in case, or in hyphens before
-their first digit, are a repeat, so a file can't have both `GRNX201` and `grnx-201`.
+can catch every shorthand: `x24` is read as one car, and a file that's cut short may be read too, so check
+the count of cars at the top of the plan. The rule doesn't apply to a locomotive's ID.
+
+Any two IDs that differ only in case, or in hyphens before their first digit, are a repeat. So a file
+can't have both `GRNX201` and `grnx-201`.
 
 After the start of a line, a comment needs a `#` with a space on each side. So `#loads` after a
 destination is part of its name: `Harlan #loads` and `Harlan #empties` are two blocks, which may be
@@ -124,6 +126,8 @@ all of each leg's rows. A car's cell is empty where it isn't aboard.
 
 It's a steady-state model. It leaves out starting, slack action, wind, superelevation, centrifugal
 force and the extra angle between a long car and a short one, so leave room for those in your limits.
+
+In particular, a start from a stop or a split isn't checked, and can pull harder than the plan shows.
 
 ## What's proved
 

@@ -1,5 +1,9 @@
 # Reviews
 
+The owner has answered both reviews below. Five faults are mended: track skipped behind a set-out, a line
+joined to a destination's, a run that's off the chart, switching only all the blocks at once, and two
+spellings of one ID. `STALLS` lines stay in the brief plan. The other gaps stay as limits.
+
 ## 2027-01-09, at 4978d1a
 
 **No bug found.** But the rules leave gaps, and the first two below can pass an unsafe train.
