@@ -104,3 +104,21 @@ expect_brief 1 long-train.txt
 expect_exit 0 at long-train.txt 1 --proposed
 awk '$1 ~ /^C[0-9]/ { print $1 }' out > shown
 cmp listed shown
+
+# Half of the longest train is set out from the front, so the rest begins 56.80 miles back. It's
+# light and slow, and on level track, so that no time goes on splitting it.
+rolling_line 62 4 2 4998 | awk '$1 == "grade" || $1 == "curve" { next }
+  $1 == "run" { $2 = 60 }
+  $1 == "top-speed" || $1 == "cars" { $2 = 1 }
+  { gsub(/390,000|83,000/, "1,000,000"); print }
+  $0 == "destination Town 0" { print "set-out 61" }' > long-set-out.txt
+expect_exit 0 plan long-set-out.txt
+expect_text 'Leg 2, MP 4.20 to MP 62.00: 4,998 cars'
+expect_same_cars long-set-out.txt
+expect_exit 0 at long-set-out.txt 4.2
+expect_exit 2 at long-set-out.txt 4.19
+
+# The most blocks that could each be switched, in a train that no switching can get over.
+rolling_line 2 4 4998 2 | awk '$1 == "cars" { $2 = $6 ~ /N0$/ ? 30 : 143 } { print }' > mixed.txt
+expect_exit 1 plan mixed.txt
+expect_same_cars mixed.txt
