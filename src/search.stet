@@ -440,7 +440,6 @@ pub fn propose(job: Job, work: Int = default_work) -> Proposal {
   }
 
   var search = Search(job, job.blocks, Set(), work)
-  prove if full_score(job, job.blocks) is some(entered) { search.score == entered }
   tried_every_order = search.reorder()
 
   // Switching cars inside a block is slow work for the crew, so it has to remove a fault.

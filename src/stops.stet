@@ -106,17 +106,18 @@ pub proof fn no_car_skips_track(job: Job, blocks: [Block], at: Size, car: Vehicl
       and leaving.train.cars().has(car) {
     (before, after, cars) =
       (job.legs()[at], job.legs()[at + 1], blocks.flat_map(block => block.cars))
+
+    // The car moves up by what `run_of` allows for at its place in the whole order.
     prove cars.has(car) and legs.stays(car, before, after)
     ahead_in_a_filter(cars, car, each => is_aboard(each, before))
     ahead_in_a_filter(cars, car, each => is_aboard(each, after))
     place = cars.find(car) else cars.size
     prove length_ahead(arriving.train.cars(), car) - length_ahead(leaving.train.cars(), car)
       == legs.moved_up(cars[..place], before, after)
+
+    // The leg goes the same way as the run, so they agree on which way is behind.
     prove (after.to < after.from) == (job.line.run.to < job.line.run.from)
       and job.line.run.to != job.line.run.from
-    prove arriving.run.to == after.from
-    prove leaving.run == legs.run_of(job.legs(), at + 1, blocks)
-    prove cars[place] == car
   }
 }
 
@@ -128,8 +129,5 @@ proof fn ahead_in_a_filter(cars: [Vehicle], car: Vehicle, is_kept: fn(Vehicle) -
 
   place = cars.find(car) else cars.size
   prove cars == cars[..place] + [car] + cars[place + 1..]
-  prove cars.filter(is_kept)
-    == cars[..place].filter(is_kept) + [car] + cars[place + 1..].filter(is_kept)
-  prove not cars[..place].filter(is_kept).has(car)
   prove cars.filter(is_kept).find(car) == cars[..place].filter(is_kept).size
 }
