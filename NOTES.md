@@ -34,8 +34,8 @@ None.
 - `at` refuses a milepost that none of that order's legs has, as being off the run.
 - The head goes from the run's first milepost to its last, so the rear never reaches the last train's
   length of track. Grades and curves outside the run count where the train stands on them.
-- For the `Track` line, a grade or a curve of 0 counts as listed, and one that's behind the `run` line's
-  first milepost isn't on the run, even if the train stands on it.
+- For the `Track` line, a grade or a curve of 0 counts as listed, and one that's wholly behind the `run`
+  line's first milepost isn't on the run, even if the train stands on it.
 - One order is better than another if it has fewer kinds of fault (stall, coupler, sideways), then a
   lower worst L/V, and then less force over the coupler strength. A tie keeps the entered order.
   All the legs' positions count together, so a better order may be worse on one leg.
@@ -53,9 +53,9 @@ None.
 - Inside a block, the only other order that's tried is heaviest first. It's proposed only if it removes
   a kind of fault, and is then undone in each block that can do without it, until none can. It takes no
   notice of pick-ups, so cars that join together may go into several places in their block.
-- Blocks are switched one at a time, as the file lists them, before trips are compared. So the second order
-  that's tried is the best one found, even if that would take more trips. A block that's already heaviest
-  first is skipped. These tries are a search of their own, with their own limit on work.
+- Each block is tried heaviest first by itself before trips are compared. So that's done in the best
+  order found even if it would take more trips. A block that's already heaviest first is skipped. These
+  tries are a search of their own, with their own limit on work.
 - A split is worked out wherever the proposed train fails, whether it stalls or breaks a limit.
   Failures within a train's length of each other are one hill.
 - Cuts keep the proposed order and may divide a block. There are as few as there can be, and they're of
