@@ -1,29 +1,21 @@
 // These tests run the real main on a simulated machine.
 import server/scenarios { CommandResult, run_command, start_command, write_file }
+import ./commands/train_files {
+  TrainFile, Unit, branch_line, cars, coop_loads, empties, light_unit, loads, main_line,
+}
+import ./commands/train_files {
+  reversed, single_cars, small, small_unit, stalling, strong_couplers, tolerant, units, weak_unit,
+}
 
-// An empty is ahead of two loads, on a hill with a sharp curve.
-const small = """
-  run 0 to 2
-  top-speed 10 mph
-  coupler-strength 9,000 lb
-  sideways-limit 0.02
-  grade 0.5 to 1.5 2 percent
-  curve 0.9 to 1.1 10 degrees
-  locomotive L1 200 tons 70 ft 3000 hp pull 90,000 lb brake 40,000 lb
-  destination Bell
-  cars 25 tons 60 ft E1
-  destination Harlan
-  cars 100 tons 60 ft G1 G2
-  """
-
-const tolerant = small.replace("9,000 lb", "90,000 lb").replace("0.02", "0.5")
-
-fn with_file(text: Str, scene: fn()) {
+// Runs the scene on a machine whose file `in` has this text.
+fn with_text(text: Str, scene: fn()) {
   scenarios.run(main, autostart: false, () => {
     write_file("in", text)
     scene()
   })
 }
+
+fn with_file(file: TrainFile, scene: fn()) { with_text(file.text(), scene) }
 
 test "`at` shows every coupler, and marks what's over a limit" with scenarios {
   with_file(small, () => {
@@ -40,9 +32,6 @@ test "`at` shows every coupler, and marks what's over a limit" with scenarios {
     expect run_command("at in 1") == CommandResult { stdout: expected }
   })
 }
-
-// The same hill is downhill, and the cars are at higher mileposts than the head.
-const reversed = small.replace("run 0 to 2", "run 2 to 0")
 
 test "`at` places the cars behind the head on a run toward the lower mileposts" with scenarios {
   with_file(reversed, () => {
@@ -76,13 +65,13 @@ test "`plan` places the worst spots on a run toward the lower mileposts" with sc
 }
 
 test "`at` reports a stall" with scenarios {
-  with_file(small.replace("pull 90,000", "pull 15,000"), () => {
+  with_file(TrainFile { ..small, locomotives: [weak_unit] }, () => {
     expect run_command("at in 1").stdout.starts_with("With its head at MP 1.00, the train STALLS")
   })
 }
 
 test "`at` takes both ends of the run, and nothing beyond them" with scenarios {
-  with_file(small.replace("run 0 to 2", each("run 1 to 2", "run 2 to 1")), () => {
+  with_file(TrainFile { ..small, run: each("1 to 2", "2 to 1") }, () => {
     codes = ["0.99", "1", "2", "2.01"].map(milepost => run_command("at in {milepost}").exit_code)
     expect codes == [2, 0, 0, 2]
   })
@@ -98,7 +87,7 @@ test "bad input exits with 2, and says where it is" with scenarios {
     expect run_command("at in one").exit_code == 2
     expect run_command("at gone 1") == refused("gone: no such file or folder")
 
-    write_file("in", small.replace("G2", "E1"))
+    write_file("in", small.text().replace("G2", "E1"))
     expect run_command("at in 1") == refused("in:11: E1 is in the train twice")
     write_file("in", "")
     expect run_command("at in 1") == refused("in: the file needs a line like: run 0 to 31.5")
@@ -107,10 +96,10 @@ test "bad input exits with 2, and says where it is" with scenarios {
 
 test "every command refuses a range or a count of cars, and says to list each car" with scenarios {
   command = each("plan in", "at in 1", "csv in", "at in 1 --proposed", "csv in --proposed")
-  (cars, word) =
+  (ids, word) =
     each(("GRNX201-GRNX224", "GRNX201-GRNX224"), ("24", "24"), ("GRNX200 GRNX201-24", "GRNX201-24"))
 
-  with_file(small.replace("G1 G2", cars), () => {
+  with_text(small.text().replace("G1 G2", ids), () => {
     expect run_command(command) == refused(
       "in:11: '{word}' isn't one car's ID, so list each car. "
         + "An ID begins with a letter, and has no hyphen after a digit"
@@ -119,17 +108,14 @@ test "every command refuses a range or a count of cars, and says to list each ca
 }
 
 test "a car may have a hyphen before its number, and a locomotive after it" with scenarios {
-  text = """
-    run 0 to 2
-    top-speed 25 mph
-    coupler-strength 250,000 lb
-    sideways-limit 0.3
-    grade 0.5 to 1.5 1.5 percent
-    locomotive 301-1 184 tons 68.8 ft 3,000 hp pull 83,000 lb brake 45,000 lb
-    destination Elevator #2
-    cars 143 tons 60 ft GRNX-201 grnx202A
-    """
-  with_file(text, () => {
+  file = TrainFile {
+    run: "0 to 2",
+    track: ["grade 0.5 to 1.5 1.5 percent"],
+    locomotives: [Unit { id: "301-1" }],
+    blocks: ["destination Elevator #2", "cars 143 tons 60 ft GRNX-201 grnx202A"],
+  }
+
+  with_file(file, () => {
     expected = """
       With its head at MP 1.00, the train holds 25.0 mph, with its locomotives pulling 14,870 lb.
 
@@ -186,8 +172,7 @@ test "`plan` reports each broken limit and the worst spots, and exits with 1" wi
 }
 
 test "`plan` reports a stall with its mileposts, even when both limits hold" with scenarios {
-  weak = tolerant.replace("pull 90,000", "pull 15,000")
-  with_file(weak, () => {
+  with_file(stalling, () => {
     result = run_command("plan in")
     expect result.exit_code == 1 and not result.stdout.contains("OVER")
     expect result.stdout.contains(
@@ -198,18 +183,18 @@ test "`plan` reports a stall with its mileposts, even when both limits hold" wit
 
 test "`plan` reports every stall and every hill, in the order that the train meets them"
     with scenarios {
-  hills = """
-    run 4 to 0
-    top-speed 10 mph
-    coupler-strength 90,000 lb
-    sideways-limit 0.5
-    grade 0.5 to 1 -4 percent
-    grade 1.5 to 2 -2.3 percent
-    grade 3 to 3.5 -2 percent
-    locomotive L1 200 tons 70 ft 3000 hp pull 18,000 lb brake 40,000 lb
-    destination Harlan
-    cars 100 tons 60 ft G1 G2 G3 G4
-    """
+  hills = TrainFile {
+    ..tolerant,
+    run: "4 to 0",
+    track: [
+      "grade 0.5 to 1 -4 percent",
+      "grade 1.5 to 2 -2.3 percent",
+      "grade 3 to 3.5 -2 percent",
+    ],
+    locomotives: [Unit { ..small_unit, pull: 18_000 }],
+    blocks: ["destination Harlan", "cars 100 tons 60 ft G1 G2 G3 G4"],
+  }
+
   with_file(hills, () => {
     // 18,000 lb lifts two cars at 2%, one at 2.3% and none at 4%.
     expected = """
@@ -246,34 +231,30 @@ test "`plan` reports every stall and every hill, in the order that the train mee
 }
 
 test "`plan` gives the one milepost of a stall on a run that doesn't move" with scenarios {
-  with_file(
-    tolerant.replace("pull 90,000", "pull 15,000").replace("run 0 to 2", "run 1 to 1"),
-    () => {
-      expect run_command("plan in").stdout.contains("FAILS\n  STALLS with its head at MP 1.00\n")
-    },
-  )
+  with_file(TrainFile { ..stalling, run: "1 to 1" }, () => {
+    expect run_command("plan in").stdout.contains("FAILS\n  STALLS with its head at MP 1.00\n")
+  })
 }
 
 test "`plan` says where a train first slows the most" with scenarios {
   // 500 hp pulls 21,095 lb at 7.3 mph, and the drag is 21,018 lb once the whole train is on the
   // curve.
-  with_file(tolerant.replace("3000 hp", "500 hp"), () => {
+  with_file(TrainFile { ..tolerant, locomotives: [Unit { ..small_unit, horsepower: 500 }] }, () => {
     expect run_command("plan in").stdout
       .contains("AS ENTERED: PASSES\n  Slows to 7.3 mph with its head at MP 0.95\n")
   })
 }
 
 test "`plan` doesn't call an order the best when some weren't tried" with scenarios {
-  more = List.filled_by(8, at => "\ndestination D{at}\ncars 25 tons 60 ft X{at}").join("")
-  (text, words) = each(
+  (file, words) = each(
     (tolerant, "This is the best order that was found. There were too many to try them all."),
     (
-      tolerant.replace("10 degrees", "0 degrees"),
+      TrainFile { ..tolerant, track: [tolerant.track[0], "curve 0.9 to 1.1 0 degrees"] },
       "Keep the order as entered. None that was tried is better, but not all were tried.",
     ),
   )
 
-  with_file(text + more, () => {
+  with_file(file.followed_by(single_cars(8, "25 tons 60 ft")), () => {
     expect run_command("plan in").stdout.contains("PROPOSED: PASSES\n  {words}\n")
   })
 }
@@ -287,7 +268,7 @@ test "`plan` exits with 0 for a train that passes" with scenarios {
 
 test "`plan` exits with 0 when only the proposed order passes, and `at` can show it"
     with scenarios {
-  with_file(small.replace("9,000 lb", "90,000 lb"), () => {
+  with_file(strong_couplers, () => {
     result = run_command("plan in")
     expect result.exit_code == 0
     expect result.stdout.contains("AS ENTERED: FAILS")
@@ -298,8 +279,14 @@ test "`plan` exits with 0 when only the proposed order passes, and `at` can show
   })
 }
 
+// The empty and the loads are in one block.
+const mixed = TrainFile {
+  ..strong_couplers,
+  blocks: ["destination Bell", "cars 25 tons 60 ft E1", "cars 100 tons 60 ft G1 G2"],
+}
+
 test "`plan` marks a block whose cars have to be switched" with scenarios {
-  with_file(small.replace("9,000 lb", "90,000 lb").replace("destination Harlan", ""), () => {
+  with_file(mixed, () => {
     result = run_command("plan in")
     expect result.exit_code == 0 and result.stdout.contains("PASSES\n  Moving whole blocks wasn't")
     expect result.stdout.ends_with(
@@ -310,9 +297,7 @@ test "`plan` marks a block whose cars have to be switched" with scenarios {
 
 test "`plan` doesn't say that no order of whole blocks would do, when some weren't tried"
     with scenarios {
-  mixed = small.replace("9,000 lb", "90,000 lb").replace("destination Harlan", "")
-  more = List.filled_by(8, at => "\ndestination D{at}\ncars 5 tons 10 ft X{at}").join("")
-  with_file(mixed + more, () => {
+  with_file(mixed.followed_by(single_cars(8, "5 tons 10 ft")), () => {
     expected = "PROPOSED: PASSES\n  Cars are also switched inside their blocks. "
       + "No order of whole blocks was enough, but not all were tried.\n"
     expect run_command("plan in").stdout.contains(expected)
@@ -320,15 +305,14 @@ test "`plan` doesn't say that no order of whole blocks would do, when some weren
 }
 
 test "`plan` doesn't mark a block that's left as it was" with scenarios {
-  mixed = small.replace("9,000 lb", "90,000 lb").replace("destination Harlan", "")
-  with_file("{mixed}\ndestination Coulee\ncars 25 tons 60 ft E2", () => {
+  with_file(mixed.followed_by(["destination Coulee", "cars 25 tons 60 ft E2"]), () => {
     expect run_command("plan in").stdout
       .ends_with("SWITCHED heaviest first\n     G1 G2 E1\n  2. Coulee: 1 car, 25.0 tons\n     E2\n")
   })
 }
 
 test "`plan` says when no split would help" with scenarios {
-  with_file(tolerant.replace("pull 90,000", "pull 10,000"), () => {
+  with_file(TrainFile { ..tolerant, locomotives: [Unit { ..small_unit, pull: 10_000 }] }, () => {
     result = run_command("plan in")
     expect result.exit_code == 1
       and result.stdout.contains("\nNO SPLIT was found to get the proposed train")
@@ -337,22 +321,23 @@ test "`plan` says when no split would help" with scenarios {
 }
 
 // With the empties at the rear, the L/V is lower, but the train stalls on the second hill too.
-const two_hills = """
-  run 0.00 to 2.00
-  top-speed 25 mph
-  coupler-strength 250000 lb
-  sideways-limit 0.3
-  grade 0.30 to 0.70 2 percent
-  grade 1.30 to 1.41 1.8 percent
-  curve 0.45 to 0.55 6 degrees
-  locomotive PSL301 130 tons 60 ft 2000 hp pull 40000 lb brake 0 lb
-  destination Coulee Co-op
-  cars 131.5 tons 60 ft COOP101 COOP102 COOP103 COOP104
-  destination Bell Siding
-  cars 31.5 tons 60 ft PSLX105 PSLX106 PSLX107
-  destination Harlan Elevator
-  cars 143 tons 60 ft GRNX108 GRNX109 GRNX110 GRNX111
-  """
+const two_hills = TrainFile {
+  run: "0 to 2",
+  track: [
+    "grade 0.3 to 0.7 2 percent",
+    "grade 1.3 to 1.41 1.8 percent",
+    "curve 0.45 to 0.55 6 degrees",
+  ],
+  locomotives: [light_unit],
+  blocks: [
+    "destination Coulee Co-op",
+    cars("131.5 tons 60 ft", "COOP", 101, 104),
+    "destination Bell Siding",
+    empties(105, 107),
+    "destination Harlan Elevator",
+    loads(108, 111),
+  ],
+}
 
 test "`plan` keeps the entered order if the best one would stall on another hill" with scenarios {
   with_file(two_hills, () => {
@@ -417,8 +402,7 @@ test "`--proposed` shows the entered order when that's kept to save a trip" with
 }
 
 test "`plan` says that orders were left untried when it saves a trip too" with scenarios {
-  more = List.filled_by(6, at => "\ndestination D{at}\ncars 1 tons 10 ft X{at}").join("")
-  with_file(two_hills + more, () => {
+  with_file(two_hills.followed_by(single_cars(6, "1 tons 10 ft")), () => {
     expected = "PROPOSED: FAILS\n  Keep the order as entered. "
       + "The best other order that was found takes more trips, but not all were tried.\n\n"
     expect run_command("plan in").stdout.contains(expected)
@@ -427,23 +411,26 @@ test "`plan` says that orders were left untried when it saves a trip too" with s
 
 test "`plan` keeps the entered order if the best one would break a coupler on another hill"
     with scenarios {
-  text = """
-    run 0.00 to 2.00
-    top-speed 25 mph
-    coupler-strength 30000 lb
-    sideways-limit 0.3
-    grade 0.30 to 0.70 2 percent
-    grade 1.30 to 1.37 2 percent
-    curve 0.45 to 0.55 6 degrees
-    locomotive PSL301 130 tons 60 ft 2000 hp pull 50000 lb brake 45000 lb
-    destination Harlan Elevator
-    cars 143 tons 60 ft GRNX101 GRNX102 GRNX103
-    destination Bell Siding
-    cars 31.5 tons 60 ft PSLX104 PSLX105 PSLX106 PSLX107
-    destination Coulee Co-op
-    cars 131.5 tons 60 ft COOP108 COOP109 COOP110
-    """
-  with_file(text, () => {
+  file = TrainFile {
+    run: "0 to 2",
+    coupler_strength: 30_000,
+    track: [
+      "grade 0.3 to 0.7 2 percent",
+      "grade 1.3 to 1.37 2 percent",
+      "curve 0.45 to 0.55 6 degrees",
+    ],
+    locomotives: [Unit { ..light_unit, pull: 50_000, brake: 45_000 }],
+    blocks: [
+      "destination Harlan Elevator",
+      loads(101, 103),
+      "destination Bell Siding",
+      empties(104, 107),
+      "destination Coulee Co-op",
+      cars("131.5 tons 60 ft", "COOP", 108, 110),
+    ],
+  }
+
+  with_file(file, () => {
     expected = """
       Run:    MP 0.00 to MP 2.00 at up to 25.0 mph, checked at 201 positions
       Train:  1 locomotive and 10 cars, 1,079.5 tons, 660.0 ft
@@ -481,23 +468,26 @@ test "`plan` keeps the entered order if the best one would break a coupler on an
 }
 
 test "`plan` proposes the best order if it takes as many trips" with scenarios {
-  text = """
-    run 0.00 to 2.00
-    top-speed 25 mph
-    coupler-strength 35000 lb
-    sideways-limit 0.3
-    grade 0.30 to 0.70 1.5 percent
-    grade 1.30 to 1.38 -3 percent
-    curve 0.45 to 0.55 8 degrees
-    locomotive PSL301 130 tons 60 ft 2000 hp pull 50000 lb brake 0 lb
-    destination Bell Siding
-    cars 31.5 tons 60 ft PSLX101 PSLX102 PSLX103 PSLX104
-    destination Harlan Elevator
-    cars 143 tons 60 ft GRNX105 GRNX106 GRNX107
-    destination Coulee Co-op
-    cars 131.5 tons 60 ft COOP108 COOP109 COOP110 COOP111 COOP112
-    """
-  with_file(text, () => {
+  file = TrainFile {
+    run: "0 to 2",
+    coupler_strength: 35_000,
+    track: [
+      "grade 0.3 to 0.7 1.5 percent",
+      "grade 1.3 to 1.38 -3 percent",
+      "curve 0.45 to 0.55 8 degrees",
+    ],
+    locomotives: [Unit { ..light_unit, pull: 50_000 }],
+    blocks: [
+      "destination Bell Siding",
+      empties(101, 104),
+      "destination Harlan Elevator",
+      loads(105, 107),
+      "destination Coulee Co-op",
+      cars("131.5 tons 60 ft", "COOP", 108, 112),
+    ],
+  }
+
+  with_file(file, () => {
     expected = """
       Run:    MP 0.00 to MP 2.00 at up to 25.0 mph, checked at 201 positions
       Train:  1 locomotive and 12 cars, 1,342.5 tons, 780.0 ft
@@ -543,20 +533,17 @@ test "`plan` proposes the best order if it takes as many trips" with scenarios {
 
 // The locomotive can't be on the short hump with the load right behind it, even with no other car.
 // In either order, the train is split once on the long hill.
-const hump = """
-  run 0 to 2
-  top-speed 10 mph
-  coupler-strength 90,000 lb
-  sideways-limit 0.5
-  grade 0.3 to 0.33 4 percent
-  grade 1 to 1.5 3 percent
-  curve 1.2 to 1.3 2 degrees
-  locomotive L1 200 tons 70 ft 3000 hp pull 20,000 lb brake 40,000 lb
-  destination Bell
-  cars 25 tons 60 ft E1 E2
-  destination Harlan
-  cars 100 tons 60 ft G1
-  """
+const hump = TrainFile {
+  ..tolerant,
+  track: ["grade 0.3 to 0.33 4 percent", "grade 1 to 1.5 3 percent", "curve 1.2 to 1.3 2 degrees"],
+  locomotives: [Unit { ..small_unit, pull: 20_000 }],
+  blocks: [
+    "destination Bell",
+    "cars 25 tons 60 ft E1 E2",
+    "destination Harlan",
+    "cars 100 tons 60 ft G1",
+  ],
+}
 
 test "`plan` keeps an order that can be split, if the best one can't" with scenarios {
   with_file(hump, () => {
@@ -567,7 +554,7 @@ test "`plan` keeps an order that can be split, if the best one can't" with scena
 }
 
 test "`plan` proposes the best order if neither can be split, however many hills" with scenarios {
-  with_file("{hump}\ngrade 1.7 to 1.9 4 percent", () => {
+  with_file(TrainFile { ..hump, track: hump.track + ["grade 1.7 to 1.9 4 percent"] }, () => {
     printed = run_command("plan in").stdout
     expect printed.contains("PROPOSED: FAILS\n  This is the best of all the orders of the blocks.")
     expect printed.lines().count(line => line.starts_with("NO SPLIT")) == 2
@@ -584,13 +571,13 @@ test "`csv` has a row for each position, in the order of the run" with scenarios
     expect run_command("csv in --proposed").stdout.contains("G1,lb ahead of G2,lb ahead of E1\n")
 
     // Going the other way, the hill is downhill.
-    write_file("in", small.replace("run 0 to 2", "run 1.3 to 0"))
+    write_file("in", TrainFile { ..small, run: "1.3 to 0" }.text())
     expect run_command("csv in").stdout.lines()[1] == "1.30,10.0,,0.000,-8582,-7686,-3843"
   })
 }
 
 test "`csv` marks every position of a stall" with scenarios {
-  with_file(tolerant.replace("pull 90,000", "pull 15,000"), () => {
+  with_file(stalling, () => {
     stalls = run_command("csv in").stdout
       .lines()
       .filter(row => row.contains(",0.0,stall,"))
@@ -608,56 +595,43 @@ test "lost output exits with 3" with scenarios {
 }
 
 test "a set-out off the run is refused at its line" with scenarios {
-  text = """
-    run 0.00 to 3.00
-    top-speed 25 mph
-    coupler-strength 250000 lb
-    sideways-limit 0.3
-    locomotive PSL301 184 tons 68.8 ft 3000 hp pull 83000 lb brake 45000 lb
-    destination Harlan Elevator
-    set-out 3.01
-    cars 143 tons 60 ft GRNX201 GRNX202
-    """
-  with_file(text, () => {
+  file = TrainFile {
+    run: "0 to 3",
+    blocks: ["destination Harlan Elevator", "set-out 3.01", loads(201, 202)],
+  }
+
+  with_file(file, () => {
     expect run_command("plan in")
       == refused("in:7: MP 3.01 isn't on the run from MP 0.00 to MP 3.00")
   })
 }
 
 test "a pick-up beyond its cars' set-out is refused at its line" with scenarios {
-  text = """
-    run 3.00 to 0.00
-    top-speed 25 mph
-    coupler-strength 250000 lb
-    sideways-limit 0.3
-    locomotive PSL301 184 tons 68.8 ft 3000 hp pull 83000 lb brake 45000 lb
-    destination Harlan Elevator
-    set-out 2.00
-    pick-up 1.00
-    cars 143 tons 60 ft GRNX201 GRNX202
-    """
-  with_file(text, () => {
+  file = TrainFile {
+    run: "3 to 0",
+    blocks: ["destination Harlan Elevator", "set-out 2", "pick-up 1", loads(201, 202)],
+  }
+
+  with_file(file, () => {
     expect run_command("csv in")
       == refused("in:8: this pick-up isn't reached before its cars leave at MP 2.00")
   })
 }
 
 // The train changes at every position, and ends with no cars.
-const every_step = """
-  run 1.00 to 1.04
-  top-speed 25 mph
-  coupler-strength 250000 lb
-  sideways-limit 0.3
-  grade 0.50 to 1.50 1 percent
-  locomotive PSL301 184 tons 68.8 ft 3000 hp pull 83000 lb brake 45000 lb
-  destination Bell Siding
-  set-out 1.02
-  cars 31.5 tons 60 ft PSLX101
-  destination Prairie Junction
-  pick-up 1.01
-  cars 143 tons 60 ft GRNX201 GRNX202
-  set-out 1.03
-  """
+const every_step = TrainFile {
+  run: "1 to 1.04",
+  track: ["grade 0.5 to 1.5 1 percent"],
+  blocks: [
+    "destination Bell Siding",
+    "set-out 1.02",
+    empties(101, 101),
+    "destination Prairie Junction",
+    "pick-up 1.01",
+    loads(201, 202),
+    "set-out 1.03",
+  ],
+}
 
 test "`csv` has each leg's rows, and no force for a car that isn't aboard" with scenarios {
   with_file(every_step, () => {
@@ -696,27 +670,28 @@ test "`at` shows the train that's there, and both trains at a stop" with scenari
 }
 
 // The empties are only in danger once the loads have been picked up behind them.
-const two_pick_ups = """
-  run 0.00 to 4.00
-  top-speed 25 mph
-  coupler-strength 250000 lb
-  sideways-limit 0.05
-  grade 0.30 to 0.80 1 percent
-  grade 1.20 to 1.80 1.4 percent
-  grade 2.70 to 3.50 1.1 percent
-  curve 0.50 to 0.60 4 degrees
-  curve 1.50 to 1.65 10 degrees
-  curve 3.00 to 3.20 9 degrees
-  locomotive PSL301 184 tons 68.8 ft 3000 hp pull 83000 lb brake 45000 lb
-  destination Bell Siding
-  set-out 3.75
-  cars 31.5 tons 60 ft PSLX101 PSLX102 PSLX103
-  destination Prairie Junction
-  pick-up 1.00
-  cars 143 tons 60 ft GRNX201 GRNX202 GRNX203 GRNX204 GRNX205 GRNX206 GRNX207 GRNX208
-  pick-up 2.25
-  cars 131.5 tons 58 ft COOP301 COOP302 COOP303 COOP304
-  """
+const two_pick_ups = TrainFile {
+  run: "0 to 4",
+  sideways_limit: 0.05,
+  track: [
+    "grade 0.3 to 0.8 1 percent",
+    "grade 1.2 to 1.8 1.4 percent",
+    "grade 2.7 to 3.5 1.1 percent",
+    "curve 0.5 to 0.6 4 degrees",
+    "curve 1.5 to 1.65 10 degrees",
+    "curve 3 to 3.2 9 degrees",
+  ],
+  blocks: [
+    "destination Bell Siding",
+    "set-out 3.75",
+    empties(101, 103),
+    "destination Prairie Junction",
+    "pick-up 1",
+    loads(201, 208),
+    "pick-up 2.25",
+    coop_loads(301, 304),
+  ],
+}
 
 test "`at --proposed` shows the arriving and the leaving train in the plan's order" with scenarios {
   with_file(two_pick_ups, () => {
@@ -751,8 +726,7 @@ test "`at --proposed` shows the arriving and the leaving train in the plan's ord
 }
 
 test "a stall doesn't reach across a stop" with scenarios {
-  weak = tolerant.replace("pull 90,000", "pull 15,000").replace("Bell", "Bell\nset-out 1")
-  with_file(weak, () => {
+  with_file(stalling.under("Bell", ["set-out 1"]), () => {
     printed = run_command("plan in").stdout
     expect printed.contains("checked at 204 positions")
     expect printed.contains(
@@ -768,7 +742,8 @@ test "a stall doesn't reach across a stop" with scenarios {
 }
 
 test "the entered order is kept if the best one takes an extra trip on a later leg" with scenarios {
-  with_file("{two_hills}\ndestination Midway\nset-out 1\ncars 1 tons 10 ft X1", () => {
+  midway: List<Text> = ["destination Midway", "set-out 1", "cars 1 tons 10 ft X1"]
+  with_file(two_hills.followed_by(midway), () => {
     expect run_command("plan in").stdout.contains("takes more trips.\n")
     expect run_command("csv in --proposed") == run_command("csv in")
   })
@@ -778,7 +753,7 @@ test "a pick-up at the start and a set-out at the end change nothing" with scena
   command = each("plan in", "at in 0", "at in 2 --proposed", "csv in")
   with_file(small, () => {
     without = run_command(command)
-    write_file("in", small.replace("Harlan", "Harlan\npick-up 0\nset-out 2"))
+    write_file("in", small.under("Harlan", ["pick-up 0", "set-out 2"]).text())
     expect run_command(command) == without
   })
 }
@@ -866,21 +841,20 @@ test "`plan` proposes one order for all the legs, and its stops are for that ord
   })
 }
 
-const light_for_the_hill = """
-  run 0.00 to 3.00
-  top-speed 25 mph
-  coupler-strength 250000 lb
-  sideways-limit 0.3
-  grade 1.50 to 2.50 1.5 percent
-  locomotive PSL301 130 tons 60 ft 2000 hp pull 40000 lb brake 0 lb
-  destination Harlan Elevator
-  set-out 1.00
-  cars 143 tons 60 ft GRNX201 GRNX202 GRNX203 GRNX204 GRNX205 GRNX206 GRNX207 GRNX208
-  destination Prairie Junction
-  set-out 3.00
-  pick-up 0.00
-  cars 131.5 tons 58 ft COOP301 COOP302 COOP303
-  """
+const light_for_the_hill = TrainFile {
+  run: "0 to 3",
+  track: ["grade 1.5 to 2.5 1.5 percent"],
+  locomotives: [light_unit],
+  blocks: [
+    "destination Harlan Elevator",
+    "set-out 1",
+    loads(201, 208),
+    "destination Prairie Junction",
+    "set-out 3",
+    "pick-up 0",
+    coop_loads(301, 303),
+  ],
+}
 
 test "`plan` doesn't split a train whose loads are set out before the hill" with scenarios {
   with_file(light_for_the_hill, () => {
@@ -920,28 +894,27 @@ test "`plan` doesn't split a train whose loads are set out before the hill" with
   })
 }
 
-const stop_on_a_hill = """
-  run 3.00 to 0.00
-  top-speed 25 mph
-  coupler-strength 250000 lb
-  sideways-limit 0.3
-  grade 1.00 to 2.20 -1.5 percent
-  locomotive PSL301 130 tons 60 ft 2000 hp pull 40000 lb brake 0 lb
-  destination Coulee Co-op
-  pick-up 1.60
-  cars 131.5 tons 58 ft COOP301
-  destination Harlan Elevator
-  cars 143 tons 60 ft GRNX201 GRNX202 GRNX203 GRNX204 GRNX205 GRNX206 GRNX207 GRNX208
-  destination Bell Siding
-  set-out 1.60
-  cars 31.5 tons 60 ft PSLX101 PSLX102
-  destination Bell Mill
-  set-out 1.60
-  cars 31.5 tons 60 ft PSLX111
-  destination Prairie Junction
-  pick-up 1.60
-  cars 143 tons 60 ft GRNX401 GRNX402 GRNX403
-  """
+const stop_on_a_hill = TrainFile {
+  run: "3 to 0",
+  track: ["grade 1 to 2.2 -1.5 percent"],
+  locomotives: [light_unit],
+  blocks: [
+    "destination Coulee Co-op",
+    "pick-up 1.6",
+    coop_loads(301, 301),
+    "destination Harlan Elevator",
+    loads(201, 208),
+    "destination Bell Siding",
+    "set-out 1.6",
+    empties(101, 102),
+    "destination Bell Mill",
+    "set-out 1.6",
+    empties(111, 111),
+    "destination Prairie Junction",
+    "pick-up 1.6",
+    loads(401, 403),
+  ],
+}
 
 test "`plan` puts a stop between its two splits, with a line for each string" with scenarios {
   with_file(stop_on_a_hill, () => {
@@ -997,18 +970,12 @@ test "`plan` puts a stop between its two splits, with a line for each string" wi
   })
 }
 
-const empty_legs = """
-  run 0.00 to 3.00
-  top-speed 25 mph
-  coupler-strength 250000 lb
-  sideways-limit 0.3
-  grade 2.40 to 2.60 5 percent
-  locomotive PSL7 130 tons 60 ft 1000 hp pull 10000 lb brake 0 lb
-  destination Harlan Elevator
-  set-out 2.00
-  pick-up 1.00
-  cars 143 tons 60 ft GRNX201 GRNX202
-  """
+const empty_legs = TrainFile {
+  run: "0 to 3",
+  track: ["grade 2.4 to 2.6 5 percent"],
+  locomotives: [Unit { ..light_unit, id: "PSL7", horsepower: 1_000, pull: 10_000 }],
+  blocks: ["destination Harlan Elevator", "set-out 2", "pick-up 1", loads(201, 202)],
+}
 
 test "`plan` checks the locomotives on a leg with no cars" with scenarios {
   with_file(empty_legs, () => {
@@ -1055,19 +1022,17 @@ test "`plan` checks the locomotives on a leg with no cars" with scenarios {
   })
 }
 
-const empties_first = """
-  run 0.00 to 3.00
-  top-speed 25 mph
-  coupler-strength 250000 lb
-  sideways-limit 0.06
-  grade 0.50 to 2.50 1.1 percent
-  curve 1.30 to 1.50 9 degrees
-  locomotive PSL301 184 tons 68.8 ft 3000 hp pull 83000 lb brake 45000 lb
-  destination Bell Siding
-  cars 31.5 tons 60 ft PSLX101 PSLX102 PSLX103 PSLX104
-  destination Harlan Elevator
-  cars 143 tons 60 ft GRNX201 GRNX202 GRNX203 GRNX204 GRNX205 GRNX206 GRNX207 GRNX208 GRNX209 GRNX210 GRNX211 GRNX212
-  """
+const empties_first = TrainFile {
+  run: "0 to 3",
+  sideways_limit: 0.06,
+  track: ["grade 0.5 to 2.5 1.1 percent", "curve 1.3 to 1.5 9 degrees"],
+  blocks: [
+    "destination Bell Siding",
+    empties(101, 104),
+    "destination Harlan Elevator",
+    loads(201, 212),
+  ],
+}
 
 test "`--brief` leaves out the findings under both verdicts" with scenarios {
   with_file(empties_first, () => {
@@ -1134,18 +1099,14 @@ test "without `--brief`, the same plan has its findings" with scenarios {
 }
 
 test "`--brief` keeps a NO SPLIT section" with scenarios {
-  text = """
-    run 0.00 to 2.00
-    top-speed 25 mph
-    coupler-strength 250000 lb
-    sideways-limit 0.002
-    grade 0.50 to 1.50 2 percent
-    curve 0.90 to 1.10 12 degrees
-    locomotive PSL301 184 tons 68.8 ft 3000 hp pull 83000 lb brake 45000 lb
-    destination Bell Siding
-    cars 31.5 tons 60 ft PSLX101 PSLX102
-    """
-  with_file(text, () => {
+  file = TrainFile {
+    run: "0 to 2",
+    sideways_limit: 0.002,
+    track: ["grade 0.5 to 1.5 2 percent", "curve 0.9 to 1.1 12 degrees"],
+    blocks: ["destination Bell Siding", empties(101, 102)],
+  }
+
+  with_file(file, () => {
     expected = """
       Run:    MP 0.00 to MP 2.00 at up to 25.0 mph, checked at 201 positions
       Train:  1 locomotive and 2 cars, 247.0 tons, 188.8 ft
@@ -1171,19 +1132,18 @@ test "`--brief` keeps a NO SPLIT section" with scenarios {
 }
 
 test "`--brief` says that cars are switched" with scenarios {
-  text = """
-    run 0.00 to 3.00
-    top-speed 25 mph
-    coupler-strength 250000 lb
-    sideways-limit 0.06
-    grade 0.50 to 2.50 1.1 percent
-    curve 1.30 to 1.50 9 degrees
-    locomotive PSL301 184 tons 68.8 ft 3000 hp pull 83000 lb brake 45000 lb
-    destination Coulee Co-op
-    cars 30 tons 58 ft COOP301 COOP302 COOP303
-    cars 131.5 tons 58 ft COOP304 COOP305 COOP306 COOP307 COOP308 COOP309 COOP310 COOP311 COOP312 COOP313 COOP314 COOP315
-    """
-  with_file(text, () => {
+  file = TrainFile {
+    run: "0 to 3",
+    sideways_limit: 0.06,
+    track: ["grade 0.5 to 2.5 1.1 percent", "curve 1.3 to 1.5 9 degrees"],
+    blocks: [
+      "destination Coulee Co-op",
+      cars("30 tons 58 ft", "COOP", 301, 303),
+      coop_loads(304, 315),
+    ],
+  }
+
+  with_file(file, () => {
     expected = """
       Run:    MP 0.00 to MP 3.00 at up to 25.0 mph, checked at 301 positions
       Train:  1 locomotive and 15 cars, 1,852.0 tons, 938.8 ft
@@ -1223,8 +1183,7 @@ test "`--brief` still reports a stall, when the order is kept" with scenarios {
 }
 
 test "`--brief` still reports both orders' stalls on every leg, with no Leg lines" with scenarios {
-  weak = tolerant.replace("pull 90,000", "pull 15,000").replace("Bell", "Bell\nset-out 1")
-  with_file(weak, () => {
+  with_file(stalling.under("Bell", ["set-out 1"]), () => {
     expected = """
       AS ENTERED: FAILS
           STALLS with its head from MP 0.55 to MP 1.00
@@ -1250,30 +1209,28 @@ test "`at` and `csv` don't know `--brief`" with scenarios {
 }
 
 test "the help mentions `--brief`" with scenarios {
-  with_file("", () => {
+  with_text("", () => {
     expect run_command(each("--help", "plan --help")).stdout.contains("--brief")
   })
 }
 
-const two_units = """
-  run 4.00 to 0.00
-  top-speed 25 mph
-  coupler-strength 250000 lb
-  sideways-limit 0.3
-  grade 1.00 to 2.00 -0.6 percent
-  locomotive PSL301 184 tons 68.8 ft 3000 hp pull 83000 lb brake 45000 lb
-  locomotive PSL302 184 tons 68.8 ft 3000 hp pull 83000 lb brake 45000 lb
-  destination Bell Siding
-  set-out 3.00
-  cars 31.5 tons 60 ft PSLX101 PSLX102 PSLX103
-  destination Prairie Junction
-  cars 131.5 tons 58 ft COOP301 COOP302
-  pick-up 3.00
-  cars 143 tons 60 ft GRNX401 GRNX402 GRNX403
-  destination Harlan Elevator
-  set-out 0.50
-  cars 143 tons 60 ft GRNX201 GRNX202 GRNX203 GRNX204
-  """
+const two_units = TrainFile {
+  run: "4 to 0",
+  track: ["grade 1 to 2 -0.6 percent"],
+  locomotives: units(2),
+  blocks: [
+    "destination Bell Siding",
+    "set-out 3",
+    empties(101, 103),
+    "destination Prairie Junction",
+    coop_loads(301, 302),
+    "pick-up 3",
+    loads(401, 403),
+    "destination Harlan Elevator",
+    "set-out 0.5",
+    loads(201, 204),
+  ],
+}
 
 test "a STOP names the last of two locomotives, or the car that's ahead" with scenarios {
   with_file(two_units, () => {
@@ -1310,19 +1267,15 @@ test "a STOP names the last of two locomotives, or the car that's ahead" with sc
 }
 
 test "a STOP after a split names the last of two locomotives" with scenarios {
-  text = """
-    run 0.00 to 4.00
-    top-speed 25 mph
-    coupler-strength 40000 lb
-    sideways-limit 0.3
-    grade 1.00 to 2.00 1.5 percent
-    locomotive PSL301 184 tons 68.8 ft 3000 hp pull 83000 lb brake 45000 lb
-    locomotive PSL302 184 tons 68.8 ft 3000 hp pull 83000 lb brake 45000 lb
-    destination Harlan Elevator
-    set-out 3.00
-    cars 143 tons 60 ft GRNX201 GRNX202 GRNX203 GRNX204 GRNX205 GRNX206 GRNX207 GRNX208 GRNX209 GRNX210 GRNX211 GRNX212
-    """
-  with_file(text, () => {
+  file = TrainFile {
+    run: "0 to 4",
+    coupler_strength: 40_000,
+    track: ["grade 1 to 2 1.5 percent"],
+    locomotives: units(2),
+    blocks: ["destination Harlan Elevator", "set-out 3", loads(201, 212)],
+  }
+
+  with_file(file, () => {
     expected = """
       Run:    MP 0.00 to MP 4.00 at up to 25.0 mph, checked at 402 positions
       Train:  2 locomotives and 12 cars, 2,084.0 tons, 857.6 ft
@@ -1353,7 +1306,7 @@ test "a STOP after a split names the last of two locomotives" with scenarios {
 }
 
 test "a pick-up at the head goes behind the last of two locomotives" with scenarios {
-  with_file(two_units.replace("set-out 3.00", "pick-up 3.50"), () => {
+  with_text(two_units.text().replace("set-out 3", "pick-up 3.5"), () => {
     expect run_command(each("plan in", "plan in --brief")).stdout.contains(
       "STOP at MP 3.50\n  Pick up PSLX101 through PSLX103, 3 cars, 94.5 tons, behind PSL302\n"
     )
@@ -1361,31 +1314,24 @@ test "a pick-up at the head goes behind the last of two locomotives" with scenar
 }
 
 test "a mistake in the file is refused in the same way with `--brief`" with scenarios {
-  with_file(two_units.replace("set-out 3.00", "set-out 4.50"), () => {
+  with_text(two_units.text().replace("set-out 3", "set-out 4.5"), () => {
     expect run_command(each("plan in", "plan in --brief"))
       == refused("in:9: MP 4.50 isn't on the run from MP 4.00 to MP 0.00")
   })
 }
 
 // The loads are still short of the hill when the empties ahead of them are set out.
-const loads_behind_a_set_out = """
-  run 0.00 to 6.00
-  top-speed 25 mph
-  coupler-strength 390000 lb
-  sideways-limit 0.15
-  grade 2.40 to 2.70 2 percent
-  locomotive PSL301 184 tons 69 ft 3000 hp pull 83000 lb brake 45000 lb
-  destination Bell Siding
-  set-out 3.00
-  cars 31.5 tons 60 ft PSLX101 PSLX102 PSLX103 PSLX104 PSLX105 PSLX106 PSLX107 PSLX108 PSLX109 PSLX110
-  cars 31.5 tons 60 ft PSLX111 PSLX112 PSLX113 PSLX114 PSLX115 PSLX116 PSLX117 PSLX118 PSLX119 PSLX120
-  cars 31.5 tons 60 ft PSLX121 PSLX122 PSLX123 PSLX124 PSLX125 PSLX126 PSLX127 PSLX128 PSLX129 PSLX130
-  cars 31.5 tons 60 ft PSLX131 PSLX132 PSLX133 PSLX134 PSLX135 PSLX136 PSLX137 PSLX138 PSLX139 PSLX140
-  cars 31.5 tons 60 ft PSLX141 PSLX142 PSLX143 PSLX144 PSLX145 PSLX146 PSLX147 PSLX148 PSLX149 PSLX150
-  destination Harlan Elevator
-  cars 143 tons 60 ft GRNX201 GRNX202 GRNX203 GRNX204 GRNX205 GRNX206 GRNX207 GRNX208 GRNX209 GRNX210
-  cars 143 tons 60 ft GRNX211 GRNX212 GRNX213 GRNX214 GRNX215 GRNX216 GRNX217 GRNX218 GRNX219 GRNX220
-  """
+const loads_behind_a_set_out = TrainFile {
+  ..main_line,
+  track: ["grade 2.4 to 2.7 2 percent"],
+  blocks: [
+    "destination Bell Siding",
+    "set-out 3",
+    empties(101, 150),
+    "destination Harlan Elevator",
+    loads(201, 220),
+  ],
+}
 
 test "`plan` reports a stall between where the cars stand and the stop" with scenarios {
   with_file(loads_behind_a_set_out, () => {
@@ -1438,28 +1384,19 @@ test "`plan` reports a stall between where the cars stand and the stop" with sce
 }
 
 // With Harlan's cars first, the empty is still short of the curve when they're set out.
-const empty_behind_a_set_out = """
-  run 0.00 to 6.00
-  top-speed 25 mph
-  coupler-strength 390000 lb
-  sideways-limit 0.15
-  grade 2.20 to 4.00 1 percent
-  curve 2.60 to 2.70 14 degrees
-  locomotive PSL301 184 tons 69 ft 3000 hp pull 83000 lb brake 45000 lb
-  locomotive PSL302 184 tons 69 ft 3000 hp pull 83000 lb brake 45000 lb
-  locomotive PSL303 184 tons 69 ft 3000 hp pull 83000 lb brake 45000 lb
-  destination Prairie Junction
-  cars 31.5 tons 60 ft PSLX101
-  cars 143 tons 60 ft GRNX401 GRNX402 GRNX403 GRNX404 GRNX405 GRNX406 GRNX407 GRNX408 GRNX409 GRNX410
-  cars 143 tons 60 ft GRNX411 GRNX412 GRNX413 GRNX414 GRNX415 GRNX416 GRNX417 GRNX418 GRNX419 GRNX420
-  cars 143 tons 60 ft GRNX421 GRNX422 GRNX423 GRNX424 GRNX425
-  destination Harlan Elevator
-  set-out 3.00
-  cars 143 tons 60 ft GRNX201 GRNX202 GRNX203 GRNX204 GRNX205 GRNX206 GRNX207 GRNX208 GRNX209 GRNX210
-  cars 143 tons 60 ft GRNX211 GRNX212 GRNX213 GRNX214 GRNX215 GRNX216 GRNX217 GRNX218 GRNX219 GRNX220
-  cars 143 tons 60 ft GRNX221 GRNX222 GRNX223 GRNX224 GRNX225 GRNX226 GRNX227 GRNX228 GRNX229 GRNX230
-  cars 143 tons 60 ft GRNX231 GRNX232 GRNX233 GRNX234 GRNX235
-  """
+const empty_behind_a_set_out = TrainFile {
+  ..main_line,
+  track: ["grade 2.2 to 4 1 percent", "curve 2.6 to 2.7 14 degrees"],
+  locomotives: units(3, feet: 69),
+  blocks: [
+    "destination Prairie Junction",
+    empties(101, 101),
+    loads(401, 425),
+    "destination Harlan Elevator",
+    "set-out 3",
+    loads(201, 235),
+  ],
+}
 
 test "an order doesn't pass by putting a set-out ahead of an empty" with scenarios {
   with_file(empty_behind_a_set_out, () => {
@@ -1497,22 +1434,21 @@ test "an order doesn't pass by putting a set-out ahead of an empty" with scenari
 }
 
 // The last two cars move up by 240 ft less 58, which is between 0.03 and 0.04 miles.
-const set_out_near_the_start = """
-  run 5.00 to 4.95
-  top-speed 25 mph
-  coupler-strength 390000 lb
-  sideways-limit 0.15
-  grade 4.99 to 5.05 -1 percent
-  locomotive PSL301 184 tons 69 ft 3000 hp pull 83000 lb brake 45000 lb
-  destination Coulee Co-op
-  pick-up 4.98
-  cars 131.5 tons 58 ft COOP301
-  destination Bell Siding
-  set-out 4.98
-  cars 31.5 tons 60 ft PSLX101 PSLX102 PSLX103 PSLX104
-  destination Harlan Elevator
-  cars 143 tons 60 ft GRNX201 GRNX202
-  """
+const set_out_near_the_start = TrainFile {
+  ..main_line,
+  run: "5 to 4.95",
+  track: ["grade 4.99 to 5.05 -1 percent"],
+  blocks: [
+    "destination Coulee Co-op",
+    "pick-up 4.98",
+    coop_loads(301, 301),
+    "destination Bell Siding",
+    "set-out 4.98",
+    empties(101, 104),
+    "destination Harlan Elevator",
+    loads(201, 202),
+  ],
+}
 
 test "`csv` has a leg's rows from where it begins, even behind the run's start" with scenarios {
   with_file(set_out_near_the_start, () => {
@@ -1573,7 +1509,7 @@ test "`at` takes a milepost behind the run's start just if that order's leg has 
 
 test "`at --proposed` begins each leg where the proposed order's cars stand" with scenarios {
   // Only the proposed order has Harlan's 120 ft ahead of the empty.
-  with_file(small.replace("run 0", "run 0.99").replace("Harlan", "Harlan\nset-out 1"), () => {
+  with_file(TrainFile { ..small, run: "0.99 to 2" }.under("Harlan", ["set-out 1"]), () => {
     expect run_command("at in 0.97").exit_code == 2
     rows = run_command("at in 0.97 --proposed").stdout
     expect rows.lines()[3..].map(row => row.first_bytes(2)) == ["L1", "E1"]
@@ -1582,16 +1518,11 @@ test "`at --proposed` begins each leg where the proposed order's cars stand" wit
 }
 
 // The twenty loads would stall the train, but they're on the destination's line.
-const joined_lines = """
-  run 0.00 to 6.00
-  top-speed 25 mph
-  coupler-strength 390000 lb
-  sideways-limit 0.15
-  grade 1.00 to 3.00 1.5 percent
-  locomotive PSL301 184 tons 69 ft 3000 hp pull 83000 lb brake 45000 lb
-  destination Harlan Elevator cars 143 tons 60 ft GRNX201 GRNX202 GRNX203 GRNX204 GRNX205 GRNX206 GRNX207 GRNX208 GRNX209 GRNX210 GRNX211 GRNX212 GRNX213 GRNX214 GRNX215 GRNX216 GRNX217 GRNX218 GRNX219 GRNX220
-  cars 131.5 tons 58 ft COOP301 COOP302 COOP303 COOP304
-  """
+const joined_lines = TrainFile {
+  ..main_line,
+  track: ["grade 1 to 3 1.5 percent"],
+  blocks: ["destination Harlan Elevator {loads(201, 220)}", coop_loads(301, 304)],
+}
 
 test "a `cars` line that's joined to its destination's is refused" with scenarios {
   with_file(joined_lines, () => {
@@ -1601,24 +1532,19 @@ test "a `cars` line that's joined to its destination's is refused" with scenario
 }
 
 test "a set-out that's joined to its destination's line is refused" with scenarios {
-  with_file(small.replace("Harlan", "Harlan set-out 1"), () => {
+  with_text(small.text().replace("Harlan", "Harlan set-out 1"), () => {
     expect run_command("plan in")
       == refused("in:10: 'set-out 1' can't be in a destination's name, so begin a new line with it")
   })
 }
 
 // The run begins at MP 100, and the chart ends at MP 3.
-const off_the_chart = """
-  run 100.00 to 102.00
-  top-speed 25 mph
-  coupler-strength 390000 lb
-  sideways-limit 0.15
-  grade 1.00 to 3.00 1.5 percent
-  curve 1.50 to 1.70 6 degrees
-  locomotive PSL301 184 tons 69 ft 3000 hp pull 83000 lb brake 45000 lb
-  destination Grade 1 cars track
-  cars 143 tons 60 ft GRNX201 GRNX202 GRNX203 GRNX204
-  """
+const off_the_chart = TrainFile {
+  ..main_line,
+  run: "100 to 102",
+  track: ["grade 1 to 3 1.5 percent", "curve 1.5 to 1.7 6 degrees"],
+  blocks: ["destination Grade 1 cars track", loads(201, 204)],
+}
 
 test "the heading says when the run misses every listed grade and curve" with scenarios {
   with_file(off_the_chart, () => {
@@ -1645,26 +1571,19 @@ test "the heading says when the run misses every listed grade and curve" with sc
 }
 
 // Heaviest first, Bell Siding would have its long flat ahead of forty short cars.
-const long_flat_last = """
-  run 0.00 to 6.00
-  top-speed 25 mph
-  coupler-strength 390000 lb
-  sideways-limit 0.15
-  grade 1.00 to 4.00 1.8 percent
-  curve 2.60 to 2.90 14 degrees
-  locomotive PSL301 184 tons 69 ft 3000 hp pull 83000 lb brake 45000 lb
-  locomotive PSL302 184 tons 69 ft 3000 hp pull 83000 lb brake 45000 lb
-  destination Harlan Elevator
-  cars 31.5 tons 60 ft PSLX101
-  cars 143 tons 60 ft GRNX201 GRNX202 GRNX203 GRNX204 GRNX205 GRNX206 GRNX207 GRNX208 GRNX209 GRNX210
-  cars 143 tons 60 ft GRNX211 GRNX212
-  destination Bell Siding
-  cars 30 tons 42 ft SAND301 SAND302 SAND303 SAND304 SAND305 SAND306 SAND307 SAND308 SAND309 SAND310
-  cars 30 tons 42 ft SAND311 SAND312 SAND313 SAND314 SAND315 SAND316 SAND317 SAND318 SAND319 SAND320
-  cars 30 tons 42 ft SAND321 SAND322 SAND323 SAND324 SAND325 SAND326 SAND327 SAND328 SAND329 SAND330
-  cars 30 tons 42 ft SAND331 SAND332 SAND333 SAND334 SAND335 SAND336 SAND337 SAND338 SAND339 SAND340
-  cars 35 tons 89 ft FLAT401
-  """
+const long_flat_last = TrainFile {
+  ..main_line,
+  track: ["grade 1 to 4 1.8 percent", "curve 2.6 to 2.9 14 degrees"],
+  locomotives: units(2, feet: 69),
+  blocks: [
+    "destination Harlan Elevator",
+    empties(101, 101),
+    loads(201, 212),
+    "destination Bell Siding",
+    cars("30 tons 42 ft", "SAND", 301, 340),
+    "cars 35 tons 89 ft FLAT401",
+  ],
+}
 
 test "`plan` switches one block by itself, if switching them all would fail" with scenarios {
   with_file(long_flat_last, () => {
@@ -1709,18 +1628,18 @@ test "`plan` switches one block by itself, if switching them all would fail" wit
 }
 
 test "one car is refused the second time, though only that has a hyphen" with scenarios {
-  text = """
-    run 0.00 to 2.00
-    top-speed 25 mph
-    coupler-strength 390000 lb
-    sideways-limit 0.15
-    locomotive PSL301 184 tons 69 ft 3000 hp pull 83000 lb brake 45000 lb
-    destination Harlan Elevator
-    cars 143 tons 60 ft GRNX201 GRNX202
-    destination Bell Siding
-    cars 143 tons 60 ft GRNX-201
-    """
-  with_file(text, () => {
+  file = TrainFile {
+    ..main_line,
+    run: "0 to 2",
+    blocks: [
+      "destination Harlan Elevator",
+      loads(201, 202),
+      "destination Bell Siding",
+      "cars 143 tons 60 ft GRNX-201",
+    ],
+  }
+
+  with_file(file, () => {
     expect run_command("plan in") == refused("in:9: GRNX-201 is in the train twice")
   })
 }
