@@ -1,53 +1,19 @@
-// These tests run the real main on a simulated machine.
+// These tests run the real main on a simulated machine. Those in commands/ do too, by behavior.
 import server/scenarios { CommandResult, run_command, start_command, write_file }
 import ./commands/train_files {
-  TrainFile, Unit, branch_line, cars, coop_loads, empties, light_unit, loads, main_line,
-}
-import ./commands/train_files {
-  reversed, single_cars, small, small_unit, stalling, strong_couplers, tolerant, units, weak_unit,
+  TrainFile, Unit, cars, coop_loads, empties, light_unit, loads, main_line, reversed, single_cars,
+  small, small_unit, stalling, strong_couplers, tolerant, two_hills, two_pick_ups, units,
 }
 
 // Runs the scene on a machine whose file `in` has this text.
-fn with_text(text: Str, scene: fn()) {
+pub fn with_text(text: Str, scene: fn()) {
   scenarios.run(main, autostart: false, () => {
     write_file("in", text)
     scene()
   })
 }
 
-fn with_file(file: TrainFile, scene: fn()) { with_text(file.text(), scene) }
-
-test "`at` shows every coupler, and marks what's over a limit" with scenarios {
-  with_file(small, () => {
-    expected = """
-      With its head at MP 1.00, the train holds 10.0 mph, with its locomotives pulling 21,045 lb.
-
-      Vehicle   Tons  At MP    Rear coupler  Sideways    L/V
-      L1       200.0   0.99  11,218 lb pull    686 lb  0.004  OVER coupler strength
-      E1        25.0   0.98   9,914 lb pull    588 lb  0.024  OVER coupler strength, OVER sideways limit
-      G1       100.0   0.97   4,957 lb pull    520 lb  0.006
-      G2       100.0   0.96            0 lb    260 lb  0.003
-
-      """
-    expect run_command("at in 1") == CommandResult { stdout: expected }
-  })
-}
-
-test "`at` places the cars behind the head on a run toward the lower mileposts" with scenarios {
-  with_file(reversed, () => {
-    expected = """
-      With its head at MP 1.00, the train holds 10.0 mph, with its locomotives braking with 12,955 lb.
-
-      Vehicle   Tons  At MP   Rear coupler  Sideways    L/V
-      L1       200.0   1.01  6,782 lb push    415 lb  0.003
-      E1        25.0   1.02  6,086 lb push    356 lb  0.015
-      G1       100.0   1.03  3,043 lb push    319 lb  0.004
-      G2       100.0   1.04           0 lb    160 lb  0.002
-
-      """
-    expect run_command("at in 1") == CommandResult { stdout: expected }
-  })
-}
+pub fn with_file(file: TrainFile, scene: fn()) { with_text(file.text(), scene) }
 
 test "`plan` places the worst spots on a run toward the lower mileposts" with scenarios {
   with_file(reversed, () => {
@@ -64,20 +30,7 @@ test "`plan` places the worst spots on a run toward the lower mileposts" with sc
   })
 }
 
-test "`at` reports a stall" with scenarios {
-  with_file(TrainFile { ..small, locomotives: [weak_unit] }, () => {
-    expect run_command("at in 1").stdout.starts_with("With its head at MP 1.00, the train STALLS")
-  })
-}
-
-test "`at` takes both ends of the run, and nothing beyond them" with scenarios {
-  with_file(TrainFile { ..small, run: each("1 to 2", "2 to 1") }, () => {
-    codes = ["0.99", "1", "2", "2.01"].map(milepost => run_command("at in {milepost}").exit_code)
-    expect codes == [2, 0, 0, 2]
-  })
-}
-
-fn refused(message: Str) -> CommandResult {
+pub fn refused(message: Str) -> CommandResult {
   CommandResult { exit_code: 2, stderr: "couplers: {message}\n" }
 }
 
@@ -104,28 +57,6 @@ test "every command refuses a range or a count of cars, and says to list each ca
       "in:11: '{word}' isn't one car's ID, so list each car. "
         + "An ID begins with a letter, and has no hyphen after a digit"
     )
-  })
-}
-
-test "a car may have a hyphen before its number, and a locomotive after it" with scenarios {
-  file = TrainFile {
-    run: "0 to 2",
-    track: ["grade 0.5 to 1.5 1.5 percent"],
-    locomotives: [Unit { id: "301-1" }],
-    blocks: ["destination Elevator #2", "cars 143 tons 60 ft GRNX-201 grnx202A"],
-  }
-
-  with_file(file, () => {
-    expected = """
-      With its head at MP 1.00, the train holds 25.0 mph, with its locomotives pulling 14,870 lb.
-
-      Vehicle    Tons  At MP   Rear coupler  Sideways    L/V
-      301-1     184.0   0.99  9,070 lb pull      0 lb  0.000
-      GRNX-201  143.0   0.98  4,535 lb pull      0 lb  0.000
-      grnx202A  143.0   0.97           0 lb      0 lb  0.000
-
-      """
-    expect run_command("at in 1") == CommandResult { stdout: expected }
   })
 }
 
@@ -320,25 +251,6 @@ test "`plan` says when no split would help" with scenarios {
   })
 }
 
-// With the empties at the rear, the L/V is lower, but the train stalls on the second hill too.
-const two_hills = TrainFile {
-  run: "0 to 2",
-  track: [
-    "grade 0.3 to 0.7 2 percent",
-    "grade 1.3 to 1.41 1.8 percent",
-    "curve 0.45 to 0.55 6 degrees",
-  ],
-  locomotives: [light_unit],
-  blocks: [
-    "destination Coulee Co-op",
-    cars("131.5 tons 60 ft", "COOP", 101, 104),
-    "destination Bell Siding",
-    empties(105, 107),
-    "destination Harlan Elevator",
-    loads(108, 111),
-  ],
-}
-
 test "`plan` keeps the entered order if the best one would stall on another hill" with scenarios {
   with_file(two_hills, () => {
     expected = """
@@ -373,31 +285,6 @@ test "`plan` keeps the entered order if the best one would stall on another hill
 
       """
     expect run_command("plan in") == CommandResult { exit_code: 1, stdout: expected }
-  })
-}
-
-test "`--proposed` shows the entered order when that's kept to save a trip" with scenarios {
-  with_file(two_hills, () => {
-    expected = """
-      With its head at MP 1.41, the train holds 16.2 mph, with its locomotives pulling 37,854 lb.
-
-      Vehicle   Tons  At MP    Rear coupler  Sideways    L/V
-      PSL301   130.0   1.40  32,976 lb pull      0 lb  0.000
-      COOP101  131.5   1.39  28,044 lb pull      0 lb  0.000
-      COOP102  131.5   1.38  23,111 lb pull      0 lb  0.000
-      COOP103  131.5   1.37  18,179 lb pull      0 lb  0.000
-      COOP104  131.5   1.36  13,246 lb pull      0 lb  0.000
-      PSLX105   31.5   1.35  11,990 lb pull      0 lb  0.000
-      PSLX106   31.5   1.34  10,733 lb pull      0 lb  0.000
-      PSLX107   31.5   1.32   9,477 lb pull      0 lb  0.000
-      GRNX108  143.0   1.31   4,122 lb pull      0 lb  0.000
-      GRNX109  143.0   1.30     414 lb pull      0 lb  0.000
-      GRNX110  143.0   1.29     207 lb pull      0 lb  0.000
-      GRNX111  143.0   1.28            0 lb      0 lb  0.000
-
-      """
-    expect run_command("at in 1.41 --proposed") == CommandResult { stdout: expected }
-    expect run_command("csv in --proposed") == run_command("csv in")
   })
 }
 
@@ -561,31 +448,6 @@ test "`plan` proposes the best order if neither can be split, however many hills
   })
 }
 
-test "`csv` has a row for each position, in the order of the run" with scenarios {
-  with_file(small, () => {
-    rows = run_command("csv in").stdout
-    expect rows.lines().size == 1 + 201
-    expect rows.lines()[0]
-      == "head milepost,mph,faults,worst L/V,lb ahead of E1,lb ahead of G1,lb ahead of G2"
-    expect rows.lines()[101] == "1.00,10.0,coupler sideways,0.024,11218,9914,4957"
-    expect run_command("csv in --proposed").stdout.contains("G1,lb ahead of G2,lb ahead of E1\n")
-
-    // Going the other way, the hill is downhill.
-    write_file("in", TrainFile { ..small, run: "1.3 to 0" }.text())
-    expect run_command("csv in").stdout.lines()[1] == "1.30,10.0,,0.000,-8582,-7686,-3843"
-  })
-}
-
-test "`csv` marks every position of a stall" with scenarios {
-  with_file(stalling, () => {
-    stalls = run_command("csv in").stdout
-      .lines()
-      .filter(row => row.contains(",0.0,stall,"))
-      .map(row => row.first_bytes(4).to_float())
-    expect stalls.size == 96 and stalls[0] == 0.55 and stalls[95] == 1.5
-  })
-}
-
 test "lost output exits with 3" with scenarios {
   with_file(small, () => {
     process = start_command(each("plan in", "plan in --brief", "at in 1", "csv in"))
@@ -615,113 +477,6 @@ test "a pick-up beyond its cars' set-out is refused at its line" with scenarios 
   with_file(file, () => {
     expect run_command("csv in")
       == refused("in:8: this pick-up isn't reached before its cars leave at MP 2.00")
-  })
-}
-
-// The train changes at every position, and ends with no cars.
-const every_step = TrainFile {
-  run: "1 to 1.04",
-  track: ["grade 0.5 to 1.5 1 percent"],
-  blocks: [
-    "destination Bell Siding",
-    "set-out 1.02",
-    empties(101, 101),
-    "destination Prairie Junction",
-    "pick-up 1.01",
-    loads(201, 202),
-    "set-out 1.03",
-  ],
-}
-
-test "`csv` has each leg's rows, and no force for a car that isn't aboard" with scenarios {
-  with_file(every_step, () => {
-    expected = """
-      head milepost,mph,faults,worst L/V,lb ahead of PSLX101,lb ahead of GRNX201,lb ahead of GRNX202
-      1.00,25.0,,0.000,780,,
-      1.01,25.0,,0.000,780,,
-      1.01,25.0,,0.000,6991,6210,3105
-      1.02,25.0,,0.000,6991,6210,3105
-      1.00,25.0,,0.000,,6210,3105
-      1.01,25.0,,0.000,,6210,3105
-      1.02,25.0,,0.000,,6210,3105
-      1.03,25.0,,0.000,,6210,3105
-      1.03,25.0,,0.000,,,
-      1.04,25.0,,0.000,,,
-
-      """
-    expect run_command("csv in") == CommandResult { stdout: expected }
-  })
-}
-
-test "`at` shows the train that's there, and both trains at a stop" with scenarios {
-  (milepost, trains) = each(
-    ("1.00", "PSL301 PSLX101, PSL301 GRNX201 GRNX202"),
-    ("1.01", "PSL301 PSLX101, PSL301 PSLX101 GRNX201 GRNX202, PSL301 GRNX201 GRNX202"),
-    ("1.02", "PSL301 PSLX101 GRNX201 GRNX202, PSL301 GRNX201 GRNX202"),
-    ("1.04", "PSL301"),
-  )
-
-  with_file(every_step, () => {
-    printed = run_command("at in {milepost}").stdout
-    tables = printed.split_text("\n\n").filter(part => part.starts_with("Vehicle"))
-    ids = tables.map(rows => rows.lines()[1..].map(row => row.cut(' ').0).join(" "))
-    expect ids.join(", ") == trains
-  })
-}
-
-// The empties are only in danger once the loads have been picked up behind them.
-const two_pick_ups = TrainFile {
-  run: "0 to 4",
-  sideways_limit: 0.05,
-  track: [
-    "grade 0.3 to 0.8 1 percent",
-    "grade 1.2 to 1.8 1.4 percent",
-    "grade 2.7 to 3.5 1.1 percent",
-    "curve 0.5 to 0.6 4 degrees",
-    "curve 1.5 to 1.65 10 degrees",
-    "curve 3 to 3.2 9 degrees",
-  ],
-  blocks: [
-    "destination Bell Siding",
-    "set-out 3.75",
-    empties(101, 103),
-    "destination Prairie Junction",
-    "pick-up 1",
-    loads(201, 208),
-    "pick-up 2.25",
-    coop_loads(301, 304),
-  ],
-}
-
-test "`at --proposed` shows the arriving and the leaving train in the plan's order" with scenarios {
-  with_file(two_pick_ups, () => {
-    expected = """
-      With its head at MP 1.00, the train holds 25.0 mph, with its locomotives pulling 731 lb.
-
-      Vehicle   Tons  At MP  Rear coupler  Sideways    L/V
-      PSL301   184.0   0.99   451 lb pull      0 lb  0.000
-      PSLX101   31.5   0.98   301 lb pull      0 lb  0.000
-      PSLX102   31.5   0.97   150 lb pull      0 lb  0.000
-      PSLX103   31.5   0.96          0 lb      0 lb  0.000
-
-      With its head at MP 1.00, the train holds 25.0 mph, with its locomotives pulling 2,694 lb.
-
-      Vehicle   Tons  At MP   Rear coupler  Sideways    L/V
-      PSL301   184.0   0.99  2,413 lb pull      0 lb  0.000
-      GRNX201  143.0   0.98  2,168 lb pull      0 lb  0.000
-      GRNX202  143.0   0.97  1,923 lb pull      0 lb  0.000
-      GRNX203  143.0   0.96  1,678 lb pull      0 lb  0.000
-      GRNX204  143.0   0.95  1,432 lb pull      0 lb  0.000
-      GRNX205  143.0   0.94  1,187 lb pull      0 lb  0.000
-      GRNX206  143.0   0.92    942 lb pull      0 lb  0.000
-      GRNX207  143.0   0.91    696 lb pull      0 lb  0.000
-      GRNX208  143.0   0.90    451 lb pull      0 lb  0.000
-      PSLX101   31.5   0.89    301 lb pull      0 lb  0.000
-      PSLX102   31.5   0.88    150 lb pull      0 lb  0.000
-      PSLX103   31.5   0.87           0 lb      0 lb  0.000
-
-      """
-    expect run_command("at in 1 --proposed") == CommandResult { stdout: expected }
   })
 }
 
@@ -1430,90 +1185,6 @@ test "an order doesn't pass by putting a set-out ahead of an empty" with scenari
 
       """
     expect run_command("plan in --brief") == CommandResult { stdout: expected }
-  })
-}
-
-// The last two cars move up by 240 ft less 58, which is between 0.03 and 0.04 miles.
-const set_out_near_the_start = TrainFile {
-  ..main_line,
-  run: "5 to 4.95",
-  track: ["grade 4.99 to 5.05 -1 percent"],
-  blocks: [
-    "destination Coulee Co-op",
-    "pick-up 4.98",
-    coop_loads(301, 301),
-    "destination Bell Siding",
-    "set-out 4.98",
-    empties(101, 104),
-    "destination Harlan Elevator",
-    loads(201, 202),
-  ],
-}
-
-test "`csv` has a leg's rows from where it begins, even behind the run's start" with scenarios {
-  with_file(set_out_near_the_start, () => {
-    expected = """
-      head milepost,mph,faults,worst L/V,lb ahead of COOP301,lb ahead of PSLX101,lb ahead of PSLX102,lb ahead of PSLX103,lb ahead of PSLX104,lb ahead of GRNX201,lb ahead of GRNX202
-      5.00,25.0,,0.000,,3139,2359,1578,798,490,245
-      4.99,25.0,,0.000,,3983,3203,2422,1642,861,245
-      4.98,25.0,,0.000,,6500,5720,4939,4159,3378,273
-      5.02,25.0,,0.000,4852,,,,,1986,245
-      5.01,25.0,,0.000,7369,,,,,4503,1398
-      5.00,25.0,,0.000,9076,,,,,6210,3105
-      4.99,25.0,,0.000,9076,,,,,6210,3105
-      4.98,25.0,,0.000,9076,,,,,6210,3105
-      4.97,25.0,,0.000,7416,,,,,6210,3105
-      4.96,25.0,,0.000,4949,,,,,4713,3105
-      4.95,25.0,,0.000,2432,,,,,2196,1951
-
-      """
-    expect run_command("csv in") == CommandResult { stdout: expected }
-  })
-}
-
-test "`at` shows every leg that has the milepost" with scenarios {
-  with_file(set_out_near_the_start, () => {
-    expected = """
-      With its head at MP 4.99, the train holds 25.0 mph, with its locomotives pulling 7,943 lb.
-
-      Vehicle   Tons  At MP   Rear coupler  Sideways    L/V
-      PSL301   184.0   5.00  3,983 lb pull      0 lb  0.000
-      PSLX101   31.5   5.01  3,203 lb pull      0 lb  0.000
-      PSLX102   31.5   5.02  2,422 lb pull      0 lb  0.000
-      PSLX103   31.5   5.03  1,642 lb pull      0 lb  0.000
-      PSLX104   31.5   5.04    861 lb pull      0 lb  0.000
-      GRNX201  143.0   5.05    245 lb pull      0 lb  0.000
-      GRNX202  143.0   5.07           0 lb      0 lb  0.000
-
-      With its head at MP 4.99, the train holds 25.0 mph, with its locomotives pulling 13,036 lb.
-
-      Vehicle   Tons  At MP   Rear coupler  Sideways    L/V
-      PSL301   184.0   5.00  9,076 lb pull      0 lb  0.000
-      COOP301  131.5   5.01  6,210 lb pull      0 lb  0.000
-      GRNX201  143.0   5.02  3,105 lb pull      0 lb  0.000
-      GRNX202  143.0   5.03           0 lb      0 lb  0.000
-
-      """
-    expect run_command("at in 4.99") == CommandResult { stdout: expected }
-  })
-}
-
-test "`at` takes a milepost behind the run's start just if that order's leg has it" with scenarios {
-  with_file(set_out_near_the_start, () => {
-    codes =
-      ["4.94", "4.95", "5.02", "5.03", "5.06"].map(post => run_command("at in {post}").exit_code)
-    expect codes == [2, 0, 0, 2, 2]
-    expect run_command("at in 5.03") == refused("MP 5.03 isn't on the run from MP 5.00 to MP 4.95")
-  })
-}
-
-test "`at --proposed` begins each leg where the proposed order's cars stand" with scenarios {
-  // Only the proposed order has Harlan's 120 ft ahead of the empty.
-  with_file(TrainFile { ..small, run: "0.99 to 2" }.under("Harlan", ["set-out 1"]), () => {
-    expect run_command("at in 0.97").exit_code == 2
-    rows = run_command("at in 0.97 --proposed").stdout
-    expect rows.lines()[3..].map(row => row.first_bytes(2)) == ["L1", "E1"]
-    expect run_command("at in 0.96 --proposed").exit_code == 2
   })
 }
 

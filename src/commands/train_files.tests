@@ -111,3 +111,78 @@ pub const weak_unit = Unit { ..small_unit, pull: 15_000 }
 
 // It stalls on the hill, within both limits.
 pub const stalling = TrainFile { ..tolerant, locomotives: [weak_unit] }
+
+// With the empties at the rear, the L/V is lower, but the train stalls on the second hill too.
+pub const two_hills = TrainFile {
+  run: "0 to 2",
+  track: [
+    "grade 0.3 to 0.7 2 percent",
+    "grade 1.3 to 1.41 1.8 percent",
+    "curve 0.45 to 0.55 6 degrees",
+  ],
+  locomotives: [light_unit],
+  blocks: [
+    "destination Coulee Co-op",
+    cars("131.5 tons 60 ft", "COOP", 101, 104),
+    "destination Bell Siding",
+    empties(105, 107),
+    "destination Harlan Elevator",
+    loads(108, 111),
+  ],
+}
+
+// The train changes at every position, and ends with no cars.
+pub const every_step = TrainFile {
+  run: "1 to 1.04",
+  track: ["grade 0.5 to 1.5 1 percent"],
+  blocks: [
+    "destination Bell Siding",
+    "set-out 1.02",
+    empties(101, 101),
+    "destination Prairie Junction",
+    "pick-up 1.01",
+    loads(201, 202),
+    "set-out 1.03",
+  ],
+}
+
+// The empties are only in danger once the loads have been picked up behind them.
+pub const two_pick_ups = TrainFile {
+  run: "0 to 4",
+  sideways_limit: 0.05,
+  track: [
+    "grade 0.3 to 0.8 1 percent",
+    "grade 1.2 to 1.8 1.4 percent",
+    "grade 2.7 to 3.5 1.1 percent",
+    "curve 0.5 to 0.6 4 degrees",
+    "curve 1.5 to 1.65 10 degrees",
+    "curve 3 to 3.2 9 degrees",
+  ],
+  blocks: [
+    "destination Bell Siding",
+    "set-out 3.75",
+    empties(101, 103),
+    "destination Prairie Junction",
+    "pick-up 1",
+    loads(201, 208),
+    "pick-up 2.25",
+    coop_loads(301, 304),
+  ],
+}
+
+// The last two cars move up by 240 ft less 58, which is between 0.03 and 0.04 miles.
+pub const set_out_near_the_start = TrainFile {
+  ..main_line,
+  run: "5 to 4.95",
+  track: ["grade 4.99 to 5.05 -1 percent"],
+  blocks: [
+    "destination Coulee Co-op",
+    "pick-up 4.98",
+    coop_loads(301, 301),
+    "destination Bell Siding",
+    "set-out 4.98",
+    empties(101, 104),
+    "destination Harlan Elevator",
+    loads(201, 202),
+  ],
+}
