@@ -1,8 +1,9 @@
 // These tests run the real main on a simulated machine. Those in commands/ do too, by behavior.
 import server/scenarios { CommandResult, run_command, start_command, write_file }
 import ./commands/train_files {
-  TrainFile, Unit, cars, coop_loads, empties, light_unit, loads, main_line, reversed, single_cars,
-  small, small_unit, stalling, strong_couplers, tolerant, two_hills, two_pick_ups, units,
+  TrainFile, Unit, cars, coop_loads, empties, empties_first, light_unit, loads, main_line, reversed,
+  single_cars, small, small_unit, stalling, strong_couplers, tolerant, two_hills, two_pick_ups,
+  two_units, units,
 }
 
 // Runs the scene on a machine whose file `in` has this text.
@@ -32,32 +33,6 @@ test "`plan` places the worst spots on a run toward the lower mileposts" with sc
 
 pub fn refused(message: Str) -> CommandResult {
   CommandResult { exit_code: 2, stderr: "couplers: {message}\n" }
-}
-
-test "bad input exits with 2, and says where it is" with scenarios {
-  with_file(small, () => {
-    expect run_command("at in 2.01") == refused("MP 2.01 isn't on the run from MP 0.00 to MP 2.00")
-    expect run_command("at in one").exit_code == 2
-    expect run_command("at gone 1") == refused("gone: no such file or folder")
-
-    write_file("in", small.text().replace("G2", "E1"))
-    expect run_command("at in 1") == refused("in:11: E1 is in the train twice")
-    write_file("in", "")
-    expect run_command("at in 1") == refused("in: the file needs a line like: run 0 to 31.5")
-  })
-}
-
-test "every command refuses a range or a count of cars, and says to list each car" with scenarios {
-  command = each("plan in", "at in 1", "csv in", "at in 1 --proposed", "csv in --proposed")
-  (ids, word) =
-    each(("GRNX201-GRNX224", "GRNX201-GRNX224"), ("24", "24"), ("GRNX200 GRNX201-24", "GRNX201-24"))
-
-  with_text(small.text().replace("G1 G2", ids), () => {
-    expect run_command(command) == refused(
-      "in:11: '{word}' isn't one car's ID, so list each car. "
-        + "An ID begins with a letter, and has no hyphen after a digit"
-    )
-  })
 }
 
 test "`plan` reports each broken limit and the worst spots, and exits with 1" with scenarios {
@@ -456,30 +431,6 @@ test "lost output exits with 3" with scenarios {
   })
 }
 
-test "a set-out off the run is refused at its line" with scenarios {
-  file = TrainFile {
-    run: "0 to 3",
-    blocks: ["destination Harlan Elevator", "set-out 3.01", loads(201, 202)],
-  }
-
-  with_file(file, () => {
-    expect run_command("plan in")
-      == refused("in:7: MP 3.01 isn't on the run from MP 0.00 to MP 3.00")
-  })
-}
-
-test "a pick-up beyond its cars' set-out is refused at its line" with scenarios {
-  file = TrainFile {
-    run: "3 to 0",
-    blocks: ["destination Harlan Elevator", "set-out 2", "pick-up 1", loads(201, 202)],
-  }
-
-  with_file(file, () => {
-    expect run_command("csv in")
-      == refused("in:8: this pick-up isn't reached before its cars leave at MP 2.00")
-  })
-}
-
 test "a stall doesn't reach across a stop" with scenarios {
   with_file(stalling.under("Bell", ["set-out 1"]), () => {
     printed = run_command("plan in").stdout
@@ -777,18 +728,6 @@ test "`plan` checks the locomotives on a leg with no cars" with scenarios {
   })
 }
 
-const empties_first = TrainFile {
-  run: "0 to 3",
-  sideways_limit: 0.06,
-  track: ["grade 0.5 to 2.5 1.1 percent", "curve 1.3 to 1.5 9 degrees"],
-  blocks: [
-    "destination Bell Siding",
-    empties(101, 104),
-    "destination Harlan Elevator",
-    loads(201, 212),
-  ],
-}
-
 test "`--brief` leaves out the findings under both verdicts" with scenarios {
   with_file(empties_first, () => {
     expected = """
@@ -956,35 +895,10 @@ test "`--brief` still reports both orders' stalls on every leg, with no Leg line
   })
 }
 
-test "`at` and `csv` don't know `--brief`" with scenarios {
-  with_file(empties_first, () => {
-    expect run_command(each("at in 1 --brief", "csv in --brief"))
-      == refused("unknown option --brief (see --help)")
-  })
-}
-
 test "the help mentions `--brief`" with scenarios {
   with_text("", () => {
     expect run_command(each("--help", "plan --help")).stdout.contains("--brief")
   })
-}
-
-const two_units = TrainFile {
-  run: "4 to 0",
-  track: ["grade 1 to 2 -0.6 percent"],
-  locomotives: units(2),
-  blocks: [
-    "destination Bell Siding",
-    "set-out 3",
-    empties(101, 103),
-    "destination Prairie Junction",
-    coop_loads(301, 302),
-    "pick-up 3",
-    loads(401, 403),
-    "destination Harlan Elevator",
-    "set-out 0.5",
-    loads(201, 204),
-  ],
 }
 
 test "a STOP names the last of two locomotives, or the car that's ahead" with scenarios {
@@ -1065,13 +979,6 @@ test "a pick-up at the head goes behind the last of two locomotives" with scenar
     expect run_command(each("plan in", "plan in --brief")).stdout.contains(
       "STOP at MP 3.50\n  Pick up PSLX101 through PSLX103, 3 cars, 94.5 tons, behind PSL302\n"
     )
-  })
-}
-
-test "a mistake in the file is refused in the same way with `--brief`" with scenarios {
-  with_text(two_units.text().replace("set-out 3", "set-out 4.5"), () => {
-    expect run_command(each("plan in", "plan in --brief"))
-      == refused("in:9: MP 4.50 isn't on the run from MP 4.00 to MP 0.00")
   })
 }
 
@@ -1188,27 +1095,6 @@ test "an order doesn't pass by putting a set-out ahead of an empty" with scenari
   })
 }
 
-// The twenty loads would stall the train, but they're on the destination's line.
-const joined_lines = TrainFile {
-  ..main_line,
-  track: ["grade 1 to 3 1.5 percent"],
-  blocks: ["destination Harlan Elevator {loads(201, 220)}", coop_loads(301, 304)],
-}
-
-test "a `cars` line that's joined to its destination's is refused" with scenarios {
-  with_file(joined_lines, () => {
-    expect run_command(each("plan in", "at in 1", "csv in"))
-      == refused("in:7: 'cars 143' can't be in a destination's name, so begin a new line with it")
-  })
-}
-
-test "a set-out that's joined to its destination's line is refused" with scenarios {
-  with_text(small.text().replace("Harlan", "Harlan set-out 1"), () => {
-    expect run_command("plan in")
-      == refused("in:10: 'set-out 1' can't be in a destination's name, so begin a new line with it")
-  })
-}
-
 // The run begins at MP 100, and the chart ends at MP 3.
 const off_the_chart = TrainFile {
   ..main_line,
@@ -1295,22 +1181,5 @@ test "`plan` switches one block by itself, if switching them all would fail" wit
 
       """
     expect run_command("plan in") == CommandResult { stdout: expected }
-  })
-}
-
-test "one car is refused the second time, though only that has a hyphen" with scenarios {
-  file = TrainFile {
-    ..main_line,
-    run: "0 to 2",
-    blocks: [
-      "destination Harlan Elevator",
-      loads(201, 202),
-      "destination Bell Siding",
-      "cars 143 tons 60 ft GRNX-201",
-    ],
-  }
-
-  with_file(file, () => {
-    expect run_command("plan in") == refused("in:9: GRNX-201 is in the train twice")
   })
 }

@@ -186,3 +186,33 @@ pub const set_out_near_the_start = TrainFile {
     loads(201, 202),
   ],
 }
+
+pub const empties_first = TrainFile {
+  run: "0 to 3",
+  sideways_limit: 0.06,
+  track: ["grade 0.5 to 2.5 1.1 percent", "curve 1.3 to 1.5 9 degrees"],
+  blocks: [
+    "destination Bell Siding",
+    empties(101, 104),
+    "destination Harlan Elevator",
+    loads(201, 212),
+  ],
+}
+
+pub const two_units = TrainFile {
+  run: "4 to 0",
+  track: ["grade 1 to 2 -0.6 percent"],
+  locomotives: units(2),
+  blocks: [
+    "destination Bell Siding",
+    "set-out 3",
+    empties(101, 103),
+    "destination Prairie Junction",
+    coop_loads(301, 302),
+    "pick-up 3",
+    loads(401, 403),
+    "destination Harlan Elevator",
+    "set-out 0.5",
+    loads(201, 204),
+  ],
+}
