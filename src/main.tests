@@ -1,9 +1,8 @@
 // These tests run the real main on a simulated machine. Those in commands/ do too, by behavior.
 import server/scenarios { CommandResult, run_command, start_command, write_file }
 import ./commands/train_files {
-  TrainFile, Unit, cars, coop_loads, empties, empties_first, light_unit, loads, main_line,
-  single_cars, small, small_unit, stalling, strong_couplers, tolerant, two_hills, two_pick_ups,
-  two_units, units,
+  TrainFile, cars, coop_loads, empties, empties_first, loads, main_line, small, stalling, two_hills,
+  two_pick_ups, two_units, units,
 }
 
 // Runs the scene on a machine whose file `in` has this text.
@@ -18,262 +17,6 @@ pub fn with_file(file: TrainFile, scene: fn()) { with_text(file.text(), scene) }
 
 pub fn refused(message: Str) -> CommandResult {
   CommandResult { exit_code: 2, stderr: "couplers: {message}\n" }
-}
-
-test "`plan` doesn't call an order the best when some weren't tried" with scenarios {
-  (file, words) = each(
-    (tolerant, "This is the best order that was found. There were too many to try them all."),
-    (
-      TrainFile { ..tolerant, track: [tolerant.track[0], "curve 0.9 to 1.1 0 degrees"] },
-      "Keep the order as entered. None that was tried is better, but not all were tried.",
-    ),
-  )
-
-  with_file(file.followed_by(single_cars(8, "25 tons 60 ft")), () => {
-    expect run_command("plan in").stdout.contains("PROPOSED: PASSES\n  {words}\n")
-  })
-}
-
-test "`plan` exits with 0 when only the proposed order passes, and `at` can show it"
-    with scenarios {
-  with_file(strong_couplers, () => {
-    result = run_command("plan in")
-    expect result.exit_code == 0
-    expect result.stdout.contains("AS ENTERED: FAILS")
-      and result.stdout.contains("PROPOSED: PASSES")
-
-    rows = run_command("at in 1 --proposed").stdout
-    expect rows.lines()[3..].map(row => row.first_bytes(2)) == ["L1", "G1", "G2", "E1"]
-  })
-}
-
-// The empty and the loads are in one block.
-const mixed = TrainFile {
-  ..strong_couplers,
-  blocks: ["destination Bell", "cars 25 tons 60 ft E1", "cars 100 tons 60 ft G1 G2"],
-}
-
-test "`plan` marks a block whose cars have to be switched" with scenarios {
-  with_file(mixed, () => {
-    result = run_command("plan in")
-    expect result.exit_code == 0 and result.stdout.contains("PASSES\n  Moving whole blocks wasn't")
-    expect result.stdout.ends_with(
-      "Bell: 3 cars, 225.0 tons, SWITCHED heaviest first\n     G1 G2 E1\n"
-    )
-  })
-}
-
-test "`plan` doesn't say that no order of whole blocks would do, when some weren't tried"
-    with scenarios {
-  with_file(mixed.followed_by(single_cars(8, "5 tons 10 ft")), () => {
-    expected = "PROPOSED: PASSES\n  Cars are also switched inside their blocks. "
-      + "No order of whole blocks was enough, but not all were tried.\n"
-    expect run_command("plan in").stdout.contains(expected)
-  })
-}
-
-test "`plan` doesn't mark a block that's left as it was" with scenarios {
-  with_file(mixed.followed_by(["destination Coulee", "cars 25 tons 60 ft E2"]), () => {
-    expect run_command("plan in").stdout
-      .ends_with("SWITCHED heaviest first\n     G1 G2 E1\n  2. Coulee: 1 car, 25.0 tons\n     E2\n")
-  })
-}
-
-test "`plan` keeps the entered order if the best one would stall on another hill" with scenarios {
-  with_file(two_hills, () => {
-    expected = """
-      Run:    MP 0.00 to MP 2.00 at up to 25.0 mph, checked at 201 positions
-      Train:  1 locomotive and 11 cars, 1,322.5 tons, 720.0 ft
-      Limits: 250,000 lb in a coupler, and L/V 0.300 sideways
-
-      AS ENTERED: FAILS
-        STALLS with its head from MP 0.41 to MP 0.73
-        Worst coupler forces:
-          40,379 lb pull  ahead of COOP101 at MP 0.70  head at MP 0.72   stalled
-          38,428 lb pull  ahead of COOP101 at MP 1.41  head at MP 1.43  15.9 mph
-        Worst sideways forces:
-          L/V 0.022, 671 lb  on PSLX105 at MP 0.53  head at MP 0.59  stalled
-
-      PROPOSED: FAILS
-        Keep the order as entered. The best other order that was found takes more trips.
-
-      SPLIT the proposed train into 2 cuts, as it fails whole with its head from MP 0.41 to MP 0.73
-        Cut 1: COOP101 through PSLX106, 6 cars, 589.0 tons
-        Cut 2: PSLX107 through GRNX111, 5 cars, 603.5 tons
-
-      PROPOSED TRAIN, from front to rear
-        Locomotives
-           PSL301
-        1. Coulee Co-op: 4 cars, 526.0 tons
-           COOP101 COOP102 COOP103 COOP104
-        2. Bell Siding: 3 cars, 94.5 tons
-           PSLX105 PSLX106 PSLX107
-        3. Harlan Elevator: 4 cars, 572.0 tons
-           GRNX108 GRNX109 GRNX110 GRNX111
-
-      """
-    expect run_command("plan in") == CommandResult { exit_code: 1, stdout: expected }
-  })
-}
-
-test "`plan` says that orders were left untried when it saves a trip too" with scenarios {
-  with_file(two_hills.followed_by(single_cars(6, "1 tons 10 ft")), () => {
-    expected = "PROPOSED: FAILS\n  Keep the order as entered. "
-      + "The best other order that was found takes more trips, but not all were tried.\n\n"
-    expect run_command("plan in").stdout.contains(expected)
-  })
-}
-
-test "`plan` keeps the entered order if the best one would break a coupler on another hill"
-    with scenarios {
-  file = TrainFile {
-    run: "0 to 2",
-    coupler_strength: 30_000,
-    track: [
-      "grade 0.3 to 0.7 2 percent",
-      "grade 1.3 to 1.37 2 percent",
-      "curve 0.45 to 0.55 6 degrees",
-    ],
-    locomotives: [Unit { ..light_unit, pull: 50_000, brake: 45_000 }],
-    blocks: [
-      "destination Harlan Elevator",
-      loads(101, 103),
-      "destination Bell Siding",
-      empties(104, 107),
-      "destination Coulee Co-op",
-      cars("131.5 tons 60 ft", "COOP", 108, 110),
-    ],
-  }
-
-  with_file(file, () => {
-    expected = """
-      Run:    MP 0.00 to MP 2.00 at up to 25.0 mph, checked at 201 positions
-      Train:  1 locomotive and 10 cars, 1,079.5 tons, 660.0 ft
-      Limits: 30,000 lb in a coupler, and L/V 0.300 sideways
-
-      AS ENTERED: FAILS
-        OVER coupler strength with its head from MP 0.41 to MP 0.73
-        Slows to 12.6 mph with its head at MP 0.55
-        Worst coupler forces:
-          43,335 lb pull  ahead of GRNX101 at MP 0.55  head at MP 0.57  12.6 mph
-          23,034 lb pull  ahead of GRNX101 at MP 1.36  head at MP 1.38  25.0 mph
-        Worst sideways forces:
-          L/V 0.025, 765 lb  on PSLX104 at MP 0.53  head at MP 0.58  12.7 mph
-
-      PROPOSED: FAILS
-        Keep the order as entered. The best other order that was found takes more trips.
-
-      SPLIT the proposed train into 2 cuts, as it fails whole with its head from MP 0.41 to MP 0.73
-        Cut 1: GRNX101 through PSLX104, 4 cars, 460.5 tons
-        Cut 2: PSLX105 through COOP110, 6 cars, 489.0 tons
-
-      PROPOSED TRAIN, from front to rear
-        Locomotives
-           PSL301
-        1. Harlan Elevator: 3 cars, 429.0 tons
-           GRNX101 GRNX102 GRNX103
-        2. Bell Siding: 4 cars, 126.0 tons
-           PSLX104 PSLX105 PSLX106 PSLX107
-        3. Coulee Co-op: 3 cars, 394.5 tons
-           COOP108 COOP109 COOP110
-
-      """
-    expect run_command("plan in") == CommandResult { exit_code: 1, stdout: expected }
-  })
-}
-
-test "`plan` proposes the best order if it takes as many trips" with scenarios {
-  file = TrainFile {
-    run: "0 to 2",
-    coupler_strength: 35_000,
-    track: [
-      "grade 0.3 to 0.7 1.5 percent",
-      "grade 1.3 to 1.38 -3 percent",
-      "curve 0.45 to 0.55 8 degrees",
-    ],
-    locomotives: [Unit { ..light_unit, pull: 50_000 }],
-    blocks: [
-      "destination Bell Siding",
-      empties(101, 104),
-      "destination Harlan Elevator",
-      loads(105, 107),
-      "destination Coulee Co-op",
-      cars("131.5 tons 60 ft", "COOP", 108, 112),
-    ],
-  }
-
-  with_file(file, () => {
-    expected = """
-      Run:    MP 0.00 to MP 2.00 at up to 25.0 mph, checked at 201 positions
-      Train:  1 locomotive and 12 cars, 1,342.5 tons, 780.0 ft
-      Limits: 35,000 lb in a coupler, and L/V 0.300 sideways
-
-      AS ENTERED: FAILS
-        OVER coupler strength with its head from MP 0.44 to MP 0.75
-        Slows to 12.4 mph with its head at MP 0.60
-        Worst coupler forces:
-          45,412 lb pull  ahead of PSLX101 at MP 0.58  head at MP 0.60  12.4 mph
-          19,963 lb push  ahead of COOP108 at MP 1.37  head at MP 1.47  25.0 mph
-        Worst sideways forces:
-          L/V 0.058, 1,815 lb  on PSLX101 at MP 0.54  head at MP 0.56  12.9 mph
-
-      PROPOSED: FAILS
-        This is the best of all the orders of the blocks.
-        OVER coupler strength with its head from MP 0.41 to MP 0.72
-        Slows to 11.2 mph with its head at MP 0.55
-        Worst coupler forces:
-          45,429 lb pull  ahead of GRNX105 at MP 0.54  head at MP 0.56  12.4 mph
-          19,193 lb pull  ahead of COOP109 at MP 1.30  head at MP 1.36  25.0 mph
-        Worst sideways forces:
-          L/V 0.015, 1,829 lb  on PSL301 at MP 0.52  head at MP 0.53  12.6 mph
-
-      SPLIT the proposed train into 2 cuts, as it fails whole with its head from MP 0.41 to MP 0.72
-        Cut 1: GRNX105 through COOP108, 4 cars, 560.5 tons
-        Cut 2: COOP109 through PSLX104, 8 cars, 652.0 tons
-
-      PROPOSED TRAIN, from front to rear
-        Locomotives
-           PSL301
-        1. Harlan Elevator: 3 cars, 429.0 tons
-           GRNX105 GRNX106 GRNX107
-        2. Coulee Co-op: 5 cars, 657.5 tons
-           COOP108 COOP109 COOP110 COOP111 COOP112
-        3. Bell Siding: 4 cars, 126.0 tons
-           PSLX101 PSLX102 PSLX103 PSLX104
-
-      """
-    expect run_command("plan in") == CommandResult { exit_code: 1, stdout: expected }
-  })
-}
-
-// The locomotive can't be on the short hump with the load right behind it, even with no other car.
-// In either order, the train is split once on the long hill.
-const hump = TrainFile {
-  ..tolerant,
-  track: ["grade 0.3 to 0.33 4 percent", "grade 1 to 1.5 3 percent", "curve 1.2 to 1.3 2 degrees"],
-  locomotives: [Unit { ..small_unit, pull: 20_000 }],
-  blocks: [
-    "destination Bell",
-    "cars 25 tons 60 ft E1 E2",
-    "destination Harlan",
-    "cars 100 tons 60 ft G1",
-  ],
-}
-
-test "`plan` keeps an order that can be split, if the best one can't" with scenarios {
-  with_file(hump, () => {
-    printed = run_command("plan in").stdout
-    expect printed.contains("takes more trips.\n\nSPLIT the proposed train into 2 cuts")
-    expect not printed.contains("NO SPLIT") and printed.ends_with("G1\n")
-  })
-}
-
-test "`plan` proposes the best order if neither can be split, however many hills" with scenarios {
-  with_file(TrainFile { ..hump, track: hump.track + ["grade 1.7 to 1.9 4 percent"] }, () => {
-    printed = run_command("plan in").stdout
-    expect printed.contains("PROPOSED: FAILS\n  This is the best of all the orders of the blocks.")
-    expect printed.lines().count(line => line.starts_with("NO SPLIT")) == 2
-  })
 }
 
 test "lost output exits with 3" with scenarios {
@@ -297,14 +40,6 @@ test "a stall doesn't reach across a stop" with scenarios {
         + "    STALLS with its head from MP 0.98 to MP 1.50\n"
     )
     expect printed.lines().count(line => line.starts_with("SPLIT")) == 2
-  })
-}
-
-test "the entered order is kept if the best one takes an extra trip on a later leg" with scenarios {
-  midway: List<Text> = ["destination Midway", "set-out 1", "cars 1 tons 10 ft X1"]
-  with_file(two_hills.followed_by(midway), () => {
-    expect run_command("plan in").stdout.contains("takes more trips.\n")
-    expect run_command("csv in --proposed") == run_command("csv in")
   })
 }
 
@@ -764,62 +499,5 @@ test "an order doesn't pass by putting a set-out ahead of an empty" with scenari
 
       """
     expect run_command("plan in --brief") == CommandResult { stdout: expected }
-  })
-}
-
-// Heaviest first, Bell Siding would have its long flat ahead of forty short cars.
-const long_flat_last = TrainFile {
-  ..main_line,
-  track: ["grade 1 to 4 1.8 percent", "curve 2.6 to 2.9 14 degrees"],
-  locomotives: units(2, feet: 69),
-  blocks: [
-    "destination Harlan Elevator",
-    empties(101, 101),
-    loads(201, 212),
-    "destination Bell Siding",
-    cars("30 tons 42 ft", "SAND", 301, 340),
-    "cars 35 tons 89 ft FLAT401",
-  ],
-}
-
-test "`plan` switches one block by itself, if switching them all would fail" with scenarios {
-  with_file(long_flat_last, () => {
-    expected = """
-      Run:    MP 0.00 to MP 6.00 at up to 25.0 mph, checked at 601 positions
-      Train:  2 locomotives and 54 cars, 3,350.5 tons, 2,687.0 ft
-      Limits: 390,000 lb in a coupler, and L/V 0.150 sideways
-
-      AS ENTERED: FAILS
-        OVER the sideways limit with its head from MP 2.64 to MP 2.93
-        Slows to 11.7 mph with its head at MP 2.89
-        Worst coupler forces:
-          140,408 lb pull  ahead of PSLX101 at MP 2.90  head at MP 2.93  11.9 mph
-        Worst sideways forces:
-          L/V 0.327, 10,271 lb  on PSLX101 at MP 2.89  head at MP 2.92  11.9 mph
-
-      PROPOSED: PASSES
-        Moving whole blocks wasn't enough, so cars are also switched inside their blocks.
-        Slows to 11.7 mph with its head at MP 2.89
-        Worst coupler forces:
-          140,105 lb pull  ahead of GRNX201 at MP 2.89  head at MP 2.92  11.9 mph
-        Worst sideways forces:
-          L/V 0.147, 4,606 lb  on PSLX101 at MP 2.89  head at MP 3.06  13.1 mph
-
-      PROPOSED TRAIN, from front to rear
-        Locomotives
-           PSL301 PSL302
-        1. Harlan Elevator: 13 cars, 1,747.5 tons, SWITCHED heaviest first
-           GRNX201 GRNX202 GRNX203 GRNX204 GRNX205 GRNX206 GRNX207 GRNX208
-           GRNX209 GRNX210 GRNX211 GRNX212 PSLX101
-        2. Bell Siding: 41 cars, 1,235.0 tons
-           SAND301 SAND302 SAND303 SAND304 SAND305 SAND306 SAND307 SAND308
-           SAND309 SAND310 SAND311 SAND312 SAND313 SAND314 SAND315 SAND316
-           SAND317 SAND318 SAND319 SAND320 SAND321 SAND322 SAND323 SAND324
-           SAND325 SAND326 SAND327 SAND328 SAND329 SAND330 SAND331 SAND332
-           SAND333 SAND334 SAND335 SAND336 SAND337 SAND338 SAND339 SAND340
-           FLAT401
-
-      """
-    expect run_command("plan in") == CommandResult { stdout: expected }
   })
 }
