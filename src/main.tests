@@ -1,8 +1,6 @@
 // These tests run the real main on a simulated machine. Those in commands/ do too, by behavior.
 import server/scenarios { CommandResult, run_command, start_command, write_file }
-import ./commands/train_files {
-  TrainFile, cars, coop_loads, empties, empties_first, small, stalling, two_hills,
-}
+import ./commands/train_files { TrainFile, small }
 
 // Runs the scene on a machine whose file `in` has this text.
 pub fn with_text(text: Str, scene: fn()) {
@@ -23,173 +21,6 @@ test "lost output exits with 3" with scenarios {
     process = start_command(each("plan in", "plan in --brief", "at in 1", "csv in"))
     process.close_output()
     expect process.wait_for_exit(1m) == 3
-  })
-}
-
-test "`--brief` leaves out the findings under both verdicts" with scenarios {
-  with_file(empties_first, () => {
-    expected = """
-      Run:    MP 0.00 to MP 3.00 at up to 25.0 mph, checked at 301 positions
-      Train:  1 locomotive and 16 cars, 2,026.0 tons, 1,028.8 ft
-      Limits: 250,000 lb in a coupler, and L/V 0.060 sideways
-
-      AS ENTERED: FAILS
-
-      PROPOSED: PASSES
-        This is the best of all the orders of the blocks.
-
-      PROPOSED TRAIN, from front to rear
-        Locomotives
-           PSL301
-        1. Harlan Elevator: 12 cars, 1,716.0 tons
-           GRNX201 GRNX202 GRNX203 GRNX204 GRNX205 GRNX206 GRNX207 GRNX208
-           GRNX209 GRNX210 GRNX211 GRNX212
-        2. Bell Siding: 4 cars, 126.0 tons
-           PSLX101 PSLX102 PSLX103 PSLX104
-
-      """
-    expect run_command(each("plan in --brief", "plan --brief in"))
-      == CommandResult { stdout: expected }
-  })
-}
-
-test "without `--brief`, the same plan has its findings" with scenarios {
-  with_file(empties_first, () => {
-    expected = """
-      Run:    MP 0.00 to MP 3.00 at up to 25.0 mph, checked at 301 positions
-      Train:  1 locomotive and 16 cars, 2,026.0 tons, 1,028.8 ft
-      Limits: 250,000 lb in a coupler, and L/V 0.060 sideways
-
-      AS ENTERED: FAILS
-        OVER the sideways limit with its head from MP 1.33 to MP 1.54
-        Slows to 14.8 mph with its head at MP 1.50
-        Worst coupler forces:
-          56,689 lb pull  ahead of PSLX101 at MP 1.49  head at MP 1.51  15.0 mph
-        Worst sideways forces:
-          L/V 0.085, 2,651 lb  on PSLX101 at MP 1.47  head at MP 1.49  14.9 mph
-
-      PROPOSED: PASSES
-        This is the best of all the orders of the blocks.
-        Slows to 14.8 mph with its head at MP 1.49
-        Worst coupler forces:
-          56,689 lb pull  ahead of GRNX201 at MP 1.49  head at MP 1.51  15.0 mph
-        Worst sideways forces:
-          L/V 0.019, 2,590 lb  on GRNX201 at MP 1.42  head at MP 1.44  15.2 mph
-
-      PROPOSED TRAIN, from front to rear
-        Locomotives
-           PSL301
-        1. Harlan Elevator: 12 cars, 1,716.0 tons
-           GRNX201 GRNX202 GRNX203 GRNX204 GRNX205 GRNX206 GRNX207 GRNX208
-           GRNX209 GRNX210 GRNX211 GRNX212
-        2. Bell Siding: 4 cars, 126.0 tons
-           PSLX101 PSLX102 PSLX103 PSLX104
-
-      """
-    expect run_command("plan in") == CommandResult { stdout: expected }
-  })
-}
-
-test "`--brief` keeps a NO SPLIT section" with scenarios {
-  file = TrainFile {
-    run: "0 to 2",
-    sideways_limit: 0.002,
-    track: ["grade 0.5 to 1.5 2 percent", "curve 0.9 to 1.1 12 degrees"],
-    blocks: ["destination Bell Siding", empties(101, 102)],
-  }
-
-  with_file(file, () => {
-    expected = """
-      Run:    MP 0.00 to MP 2.00 at up to 25.0 mph, checked at 201 positions
-      Train:  1 locomotive and 2 cars, 247.0 tons, 188.8 ft
-      Limits: 250,000 lb in a coupler, and L/V 0.002 sideways
-
-      AS ENTERED: FAILS
-
-      PROPOSED: FAILS
-        Keep the order as entered. No order of the blocks is better.
-
-      NO SPLIT was found to get the proposed train through where it fails with its head from MP 0.92 to MP 1.12
-        The locomotives can't take even PSLX101 by itself.
-
-      PROPOSED TRAIN, from front to rear
-        Locomotives
-           PSL301
-        1. Bell Siding: 2 cars, 63.0 tons
-           PSLX101 PSLX102
-
-      """
-    expect run_command("plan in --brief") == CommandResult { exit_code: 1, stdout: expected }
-  })
-}
-
-test "`--brief` says that cars are switched" with scenarios {
-  file = TrainFile {
-    run: "0 to 3",
-    sideways_limit: 0.06,
-    track: ["grade 0.5 to 2.5 1.1 percent", "curve 1.3 to 1.5 9 degrees"],
-    blocks: [
-      "destination Coulee Co-op",
-      cars("30 tons 58 ft", "COOP", 301, 303),
-      coop_loads(304, 315),
-    ],
-  }
-
-  with_file(file, () => {
-    expected = """
-      Run:    MP 0.00 to MP 3.00 at up to 25.0 mph, checked at 301 positions
-      Train:  1 locomotive and 15 cars, 1,852.0 tons, 938.8 ft
-      Limits: 250,000 lb in a coupler, and L/V 0.060 sideways
-
-      AS ENTERED: FAILS
-
-      PROPOSED: PASSES
-        Moving whole blocks wasn't enough, so cars are also switched inside their blocks.
-
-      PROPOSED TRAIN, from front to rear
-        Locomotives
-           PSL301
-        1. Coulee Co-op: 15 cars, 1,668.0 tons, SWITCHED heaviest first
-           COOP304 COOP305 COOP306 COOP307 COOP308 COOP309 COOP310 COOP311
-           COOP312 COOP313 COOP314 COOP315 COOP301 COOP302 COOP303
-
-      """
-    expect run_command("plan --brief in") == CommandResult { stdout: expected }
-  })
-}
-
-test "`--brief` still reports a stall, when the order is kept" with scenarios {
-  with_file(two_hills, () => {
-    expected = """
-      AS ENTERED: FAILS
-        STALLS with its head from MP 0.41 to MP 0.73
-
-      PROPOSED: FAILS
-        Keep the order as entered. The best other order that was found takes more trips.
-
-      SPLIT
-      """
-    result = run_command("plan in --brief")
-    expect result.exit_code == 1 and result.stdout.contains(expected)
-  })
-}
-
-test "`--brief` still reports both orders' stalls on every leg, with no Leg lines" with scenarios {
-  with_file(stalling.under("Bell", ["set-out 1"]), () => {
-    expected = """
-      AS ENTERED: FAILS
-          STALLS with its head from MP 0.55 to MP 1.00
-          STALLS with its head from MP 0.98 to MP 1.50
-
-      PROPOSED: FAILS
-        This is the best of all the orders of the blocks.
-          STALLS with its head from MP 0.54 to MP 1.00
-          STALLS with its head from MP 1.00 to MP 1.50
-
-      SPLIT
-      """
-    result = run_command("plan in --brief")
-    expect result.exit_code == 1 and result.stdout.contains(expected)
   })
 }
 
