@@ -2,8 +2,8 @@
 import server/scenarios { CommandResult, run_command }
 import /src/main { refused, with_file }
 import ./train_files {
-  TrainFile, Unit, every_step, reversed, set_out_near_the_start, small, two_hills, two_pick_ups,
-  weak_unit,
+  TrainFile, Unit, branch_line, empties, every_step, loads, reversed, set_out_near_the_start, small,
+  two_hills, two_pick_ups, weak_unit,
 }
 
 test "`at` shows every coupler, and marks what's over a limit" with scenarios {
@@ -38,9 +38,69 @@ test "`at` places the cars behind the head on a run toward the lower mileposts" 
   })
 }
 
+test "`at` marks a push that's over a limit" with scenarios {
+  file = TrainFile {
+    ..branch_line,
+    run: "3 to 0",
+    coupler_strength: 20_000,
+    sideways_limit: 0.03,
+    track: ["grade 0.5 to 2.5 1.8 percent", "curve 1.4 to 1.7 10 degrees"],
+    blocks: [
+      "destination Bell Siding",
+      empties(101, 102),
+      "destination Harlan Elevator",
+      loads(201, 206),
+    ],
+  }
+
+  with_file(file, () => {
+    expected = """
+      With its head at MP 1.50, the train holds 25.0 mph, with its locomotives braking with 28,887 lb.
+
+      Vehicle   Tons  At MP    Rear coupler  Sideways    L/V
+      PSL301   184.0   1.51  24,016 lb push  1,447 lb  0.008  OVER coupler strength
+      PSLX101   31.5   1.52  23,284 lb push  1,258 lb  0.040  OVER coupler strength, OVER sideways limit
+      PSLX102   31.5   1.53  22,553 lb push  1,220 lb  0.039  OVER coupler strength, OVER sideways limit
+      GRNX201  143.0   1.54  18,794 lb push  1,181 lb  0.009
+      GRNX202  143.0   1.55  15,035 lb push    985 lb  0.007
+      GRNX203  143.0   1.56  11,277 lb push    788 lb  0.006
+      GRNX204  143.0   1.58   7,518 lb push    591 lb  0.005
+      GRNX205  143.0   1.59   3,759 lb push    394 lb  0.003
+      GRNX206  143.0   1.60            0 lb    197 lb  0.002
+
+      """
+    expect run_command("at in 1.5") == CommandResult { stdout: expected }
+  })
+}
+
 test "`at` reports a stall" with scenarios {
   with_file(TrainFile { ..small, locomotives: [weak_unit] }, () => {
     expect run_command("at in 1").stdout.starts_with("With its head at MP 1.00, the train STALLS")
+  })
+}
+
+test "`at` shows the forces in a stalled train" with scenarios {
+  file = TrainFile {
+    ..branch_line,
+    track: ["grade 0.5 to 2.5 2 percent"],
+    locomotives: [Unit { feet: 69, pull: 30_000 }],
+    blocks: ["destination Harlan Elevator", loads(201, 205)],
+  }
+
+  with_file(file, () => {
+    expected = """
+      With its head at MP 1.00, the train STALLS, with its locomotives pulling 30,000 lb.
+
+      Vehicle   Tons  At MP    Rear coupler  Sideways    L/V
+      PSL301   184.0   0.99  23,879 lb pull      0 lb  0.000
+      GRNX201  143.0   0.98  19,103 lb pull      0 lb  0.000
+      GRNX202  143.0   0.97  14,327 lb pull      0 lb  0.000
+      GRNX203  143.0   0.96   9,551 lb pull      0 lb  0.000
+      GRNX204  143.0   0.95   4,775 lb pull      0 lb  0.000
+      GRNX205  143.0   0.94            0 lb      0 lb  0.000
+
+      """
+    expect run_command("at in 1") == CommandResult { stdout: expected }
   })
 }
 
@@ -179,6 +239,25 @@ test "`at` takes a milepost behind the run's start just if that order's leg has 
       ["4.94", "4.95", "5.02", "5.03", "5.06"].map(post => run_command("at in {post}").exit_code)
     expect codes == [2, 0, 0, 2, 2]
     expect run_command("at in 5.03") == refused("MP 5.03 isn't on the run from MP 5.00 to MP 4.95")
+  })
+}
+
+test "`at` refuses a milepost behind the start if the set-out is at the rear" with scenarios {
+  file = TrainFile {
+    ..branch_line,
+    run: "1 to 2",
+    track: ["grade 0.5 to 1.5 1 percent"],
+    blocks: [
+      "destination Harlan Elevator",
+      loads(201, 203),
+      "destination Bell Siding",
+      "set-out 1.02",
+      empties(101, 106),
+    ],
+  }
+
+  with_file(file, () => {
+    expect run_command("at in 0.99") == refused("MP 0.99 isn't on the run from MP 1.00 to MP 2.00")
   })
 }
 

@@ -1,7 +1,10 @@
 // What `plan --brief` keeps, and what it leaves out.
 import server/scenarios { CommandResult, run_command }
 import /src/main { with_file }
-import ./train_files { TrainFile, cars, coop_loads, empties, empties_first, stalling, two_hills }
+import ./train_files {
+  TrainFile, Unit, branch_line, cars, coop_loads, empties, empties_first, loads, stalling,
+  two_hills,
+}
 
 test "`--brief` leaves out the findings under both verdicts" with scenarios {
   with_file(empties_first, () => {
@@ -135,6 +138,59 @@ test "`--brief` says that cars are switched" with scenarios {
   })
 }
 
+test "`--brief` says that nine blocks had too many orders to try" with scenarios {
+  tons = ["31.5", "142", "141", "31.5", "139", "138", "31.5", "136", "135"]
+  sidings = List.filled_by(9, at => {
+    mark = if tons[at] == "31.5" { "PSLX10" } else { "GRNX20" }
+    "destination Siding {at + 1}\ncars {tons[at]} tons 60 ft {mark}{at + 1}"
+  })
+
+  file = TrainFile {
+    ..branch_line,
+    run: "0 to 2",
+    sideways_limit: 0.03,
+    track: ["grade 0.5 to 1.5 1.2 percent", "curve 0.9 to 1.1 9 degrees"],
+    blocks: sidings,
+  }
+
+  with_file(file, () => {
+    expected = """
+      Run:    MP 0.00 to MP 2.00 at up to 25.0 mph, checked at 201 positions
+      Train:  1 locomotive and 9 cars, 1,109.5 tons, 609.0 ft
+      Limits: 250,000 lb in a coupler, and L/V 0.030 sideways
+
+      AS ENTERED: FAILS
+
+      PROPOSED: PASSES
+        This is the best order that was found. There were too many to try them all.
+
+      PROPOSED TRAIN, from front to rear
+        Locomotives
+           PSL301
+        1. Siding 2: 1 car, 142.0 tons
+           GRNX202
+        2. Siding 3: 1 car, 141.0 tons
+           GRNX203
+        3. Siding 5: 1 car, 139.0 tons
+           GRNX205
+        4. Siding 6: 1 car, 138.0 tons
+           GRNX206
+        5. Siding 8: 1 car, 136.0 tons
+           GRNX208
+        6. Siding 9: 1 car, 135.0 tons
+           GRNX209
+        7. Siding 1: 1 car, 31.5 tons
+           PSLX101
+        8. Siding 4: 1 car, 31.5 tons
+           PSLX104
+        9. Siding 7: 1 car, 31.5 tons
+           PSLX107
+
+      """
+    expect run_command("plan in --brief") == CommandResult { stdout: expected }
+  })
+}
+
 test "`--brief` still reports a stall, when the order is kept" with scenarios {
   with_file(two_hills, () => {
     expected = """
@@ -167,5 +223,56 @@ test "`--brief` still reports both orders' stalls on every leg, with no Leg line
       """
     result = run_command("plan in --brief")
     expect result.exit_code == 1 and result.stdout.contains(expected)
+  })
+}
+
+test "`--brief` keeps the stall and the split on each side of a stop" with scenarios {
+  file = TrainFile {
+    ..branch_line,
+    track: ["grade 0.5 to 1 2 percent", "grade 2 to 2.5 2.5 percent"],
+    locomotives: [Unit { feet: 69, pull: 30_000 }],
+    blocks: [
+      "destination Bell Siding",
+      "set-out 1.5",
+      empties(101, 103),
+      "destination Harlan Elevator",
+      loads(201, 204),
+    ],
+  }
+
+  with_file(file, () => {
+    expected = """
+      Run:    MP 0.00 to MP 3.00 at up to 25.0 mph, checked at 306 positions
+      Train:  1 locomotive and 7 cars, 850.5 tons, 489.0 ft
+      Limits: 250,000 lb in a coupler, and L/V 0.150 sideways
+
+      AS ENTERED: FAILS
+          STALLS with its head from MP 0.59 to MP 1.00
+          STALLS with its head from MP 2.05 to MP 2.51
+
+      PROPOSED: FAILS
+        Keep the order as entered. No order of the blocks is better.
+
+      SPLIT the proposed train into 2 cuts, as it fails whole with its head from MP 0.59 to MP 1.00
+        Cut 1: PSLX101 through GRNX202, 5 cars, 380.5 tons
+        Cut 2: GRNX203 through GRNX204, 2 cars, 286.0 tons
+
+      STOP at MP 1.50
+        Set out PSLX101 through PSLX103, 3 cars, 94.5 tons, from behind PSL301
+
+      SPLIT the proposed train into 2 cuts, as it fails whole with its head from MP 2.05 to MP 2.51
+        Cut 1: GRNX201 through GRNX202, 2 cars, 286.0 tons
+        Cut 2: GRNX203 through GRNX204, 2 cars, 286.0 tons
+
+      PROPOSED TRAIN, from front to rear
+        Locomotives
+           PSL301
+        1. Bell Siding: 3 cars, 94.5 tons
+           PSLX101 PSLX102 PSLX103
+        2. Harlan Elevator: 4 cars, 572.0 tons
+           GRNX201 GRNX202 GRNX203 GRNX204
+
+      """
+    expect run_command("plan in --brief") == CommandResult { exit_code: 1, stdout: expected }
   })
 }

@@ -1,7 +1,9 @@
 // The rows and columns that `csv` prints.
 import server/scenarios { CommandResult, run_command, write_file }
 import /src/main { with_file }
-import ./train_files { TrainFile, every_step, set_out_near_the_start, small, stalling }
+import ./train_files {
+  TrainFile, Unit, branch_line, empties, every_step, loads, set_out_near_the_start, small, stalling,
+}
 
 test "`csv` has a row for each position, in the order of the run" with scenarios {
   with_file(small, () => {
@@ -66,5 +68,46 @@ test "`csv` has a leg's rows from where it begins, even behind the run's start" 
 
       """
     expect run_command("csv in") == CommandResult { stdout: expected }
+  })
+}
+
+test "`csv --proposed` has the proposed order's columns, faults and legs" with scenarios {
+  file = TrainFile {
+    ..branch_line,
+    run: "1 to 1.08",
+    coupler_strength: 24_000,
+    sideways_limit: 0.012,
+    track: ["grade 0.5 to 1.06 2 percent", "curve 1 to 1.04 10 degrees"],
+    locomotives: [Unit { feet: 69, pull: 33_000 }],
+    blocks: [
+      "destination Bell Siding",
+      empties(101, 102),
+      "destination Harlan Elevator",
+      "set-out 1.05",
+      loads(201, 204),
+    ],
+  }
+
+  with_file(file, () => {
+    expected = """
+      head milepost,mph,faults,worst L/V,lb ahead of GRNX201,lb ahead of GRNX202,lb ahead of GRNX203,lb ahead of GRNX204,lb ahead of PSLX101,lb ahead of PSLX102
+      1.00,0.0,stall coupler,0.000,25633,19888,14144,8400,2655,1327
+      1.01,0.0,stall coupler,0.007,24760,19212,13664,8116,2568,1284
+      1.02,0.0,stall coupler,0.009,24648,18585,13220,7854,2488,1244
+      1.03,0.0,stall coupler,0.010,24874,18540,12791,7601,2411,1205
+      1.04,0.0,stall coupler,0.010,25100,18942,12784,7347,2333,1166
+      1.05,0.0,stall coupler,0.010,26201,20022,13843,7664,2343,1171
+      1.00,25.0,,0.000,,,,,2821,1410
+      1.01,25.0,,0.001,,,,,2821,1410
+      1.02,25.0,,0.004,,,,,2974,1410
+      1.03,25.0,,0.006,,,,,3196,1533
+      1.04,25.0,,0.006,,,,,3325,1662
+      1.05,25.0,,0.006,,,,,3325,1662
+      1.06,25.0,,0.003,,,,,3171,1662
+      1.07,25.0,,0.002,,,,,2949,1538
+      1.08,25.0,,0.000,,,,,2052,1410
+
+      """
+    expect run_command("csv in --proposed") == CommandResult { stdout: expected }
   })
 }

@@ -1,7 +1,9 @@
 // Bad input, which exits with 2 and says where the mistake is.
 import server/scenarios { run_command, write_file }
 import /src/main { refused, with_file, with_text }
-import ./train_files { TrainFile, coop_loads, empties_first, loads, main_line, small, two_units }
+import ./train_files {
+  TrainFile, branch_line, coop_loads, empties_first, loads, main_line, small, two_units,
+}
 
 test "bad input exits with 2, and says where it is" with scenarios {
   with_file(small, () => {
@@ -27,6 +29,22 @@ test "a mistake in the file is refused in the same way with `--brief`" with scen
   with_text(two_units.text().replace("set-out 3", "set-out 4.5"), () => {
     expect run_command(each("plan in", "plan in --brief"))
       == refused("in:9: MP 4.50 isn't on the run from MP 4.00 to MP 0.00")
+  })
+}
+
+test "a grade that overlaps another is refused at the later line" with scenarios {
+  file = TrainFile {
+    ..branch_line,
+    track: [
+      "grade 1.5 to 2.5 1 percent",
+      "grade 0.2 to 0.5 0.5 percent",
+      "grade 1 to 1.51 -1 percent",
+    ],
+    blocks: ["destination Harlan Elevator", loads(201, 203)],
+  }
+
+  with_file(file, () => {
+    expect run_command("plan in") == refused("in:7: this grade overlaps the one on line 5")
   })
 }
 

@@ -2,7 +2,8 @@
 import server/scenarios { CommandResult, run_command, write_file }
 import /src/main { with_file, with_text }
 import ./train_files {
-  TrainFile, empties, loads, main_line, small, stalling, two_pick_ups, two_units, units,
+  TrainFile, branch_line, empties, loads, main_line, small, stalling, two_pick_ups, two_units,
+  units,
 }
 
 test "a pick-up at the start and a set-out at the end change nothing" with scenarios {
@@ -304,5 +305,56 @@ test "an order doesn't pass by putting a set-out ahead of an empty" with scenari
 
       """
     expect run_command("plan in --brief") == CommandResult { stdout: expected }
+  })
+}
+
+test "a leg begins at MP 0 if the mileposts run out behind its stop" with scenarios {
+  file = TrainFile {
+    ..branch_line,
+    run: "0.01 to 1",
+    track: ["grade 0 to 0.5 1 percent"],
+    blocks: [
+      "destination Bell Siding",
+      "set-out 0.03",
+      empties(101, 106),
+      "destination Harlan Elevator",
+      loads(201, 203),
+    ],
+  }
+
+  with_file(file, () => {
+    expected = """
+      Run:    MP 0.01 to MP 1.00 at up to 25.0 mph, checked at 104 positions
+      Train:  1 locomotive and 9 cars, 802.0 tons, 609.0 ft
+      Limits: 250,000 lb in a coupler, and L/V 0.150 sideways
+
+      AS ENTERED: PASSES
+        Leg 1, MP 0.01 to MP 0.03: 9 cars, 618.0 tons
+          Holds 25.0 mph all the way
+          Worst coupler forces:
+            2,577 lb pull  ahead of PSLX101 at MP 0.01  head at MP 0.03  25.0 mph
+          Worst sideways forces: none
+        Leg 2, MP 0.00 to MP 1.00: 3 cars, 429.0 tons
+          Holds 25.0 mph all the way
+          Worst coupler forces:
+            9,315 lb pull  ahead of GRNX201 at MP 0.03  head at MP 0.05  25.0 mph
+          Worst sideways forces: none
+
+      PROPOSED: PASSES
+        Keep the order as entered. No order of the blocks is better.
+
+      STOP at MP 0.03
+        Set out PSLX101 through PSLX106, 6 cars, 189.0 tons, from behind PSL301
+
+      PROPOSED TRAIN, from front to rear
+        Locomotives
+           PSL301
+        1. Bell Siding: 6 cars, 189.0 tons
+           PSLX101 PSLX102 PSLX103 PSLX104 PSLX105 PSLX106
+        2. Harlan Elevator: 3 cars, 429.0 tons
+           GRNX201 GRNX202 GRNX203
+
+      """
+    expect run_command("plan in") == CommandResult { stdout: expected }
   })
 }

@@ -187,6 +187,7 @@ pub const set_out_near_the_start = TrainFile {
   ],
 }
 
+// It breaks the sideways limit as entered, and passes with its blocks swapped.
 pub const empties_first = TrainFile {
   run: "0 to 3",
   sideways_limit: 0.06,
@@ -199,6 +200,7 @@ pub const empties_first = TrainFile {
   ],
 }
 
+// Its first stop has work both at the head of the train and farther back.
 pub const two_units = TrainFile {
   run: "4 to 0",
   track: ["grade 1 to 2 -0.6 percent"],
