@@ -3,7 +3,7 @@ part stop_lines
 
 import unicode
 import ./balance { Line, Ratio }
-import ./legs
+import ./legs { Leg }
 import ./survey { Limits, SidewaysLimit }
 import ./track { Curve, CurveDegrees, Grade, GradePercent, Milepost, Miles, Run, Stretch, Track }
 import ./train { Block, BrakeRating, Engine, Horsepower, Length, Locomotive, Mph, Rating }
@@ -23,9 +23,9 @@ pub fn Job.train(self, blocks: [Block]) -> train.Train {
 
 pub fn Job.vehicle_count(self) -> Int { @locomotives.size + @blocks.sum(block => block.cars.size) }
 
-pub fn Job.legs(self) -> List<Run> { legs.of(@line.run, train.cars_of(@blocks)) }
+pub fn Job.legs(self) -> List<Leg> { legs.of(@line.run, train.cars_of(@blocks)) }
 
-pub fn Job.train_on(self, leg: Run, blocks: [Block]) -> train.Train {
+pub fn Job.train_on(self, leg: Leg, blocks: [Block]) -> train.Train {
   train.Train(@locomotives, legs.cars_aboard(blocks, leg))
 }
 

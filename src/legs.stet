@@ -3,13 +3,19 @@
 import ./track { Feet, Milepost, Run, distance_behind }
 import ./train { Block, Vehicle }
 
+// The track from one stop to the next, which decides the cars that are aboard. It isn't a Run,
+// since its train may have to begin farther back. `run_of` says where.
+pub data Leg { from: Milepost, to: Milepost }
+
+fn Leg.stop_to_stop(self) -> Run { Run { from: @from, to: @to } }
+
 // Returns true if the head passes this milepost after it starts, and before it ends.
 fn is_inside(run: Run, milepost: Milepost?) -> Bool {
   milepost is some(post) and 0 < run.steps_to(post) < run.steps_to(run.to)
 }
 
 // Says that these legs go from one end of the run to the other, with no gap and no turning back.
-pub spec fn divide(legs: [Run], run: Run) -> Bool {
+pub spec fn divide(legs: [Leg], run: Run) -> Bool {
   legs.size > 0
     and legs[0].from == run.from
     and legs[legs.size - 1].to == run.to
@@ -18,14 +24,15 @@ pub spec fn divide(legs: [Run], run: Run) -> Bool {
     and (legs.size == 1 or every leg in legs { run.steps_to(leg.from) < run.steps_to(leg.to) })
 }
 
-pub spec fn is_nonstop(leg: Run, cars: [Vehicle]) -> Bool {
+pub spec fn is_nonstop(leg: Leg, cars: [Vehicle]) -> Bool {
   every car in cars {
-    not is_inside(leg, car.pick_up) and not is_inside(leg, car.set_out)
+    not is_inside(leg.stop_to_stop(), car.pick_up)
+      and not is_inside(leg.stop_to_stop(), car.set_out)
   }
 }
 
 // Returns the legs in running order.
-pub fn of(run: Run, cars: [Vehicle]) -> List<Run> {
+pub fn of(run: Run, cars: [Vehicle]) -> List<Leg> {
   claim divide(result, run)
 
   // The train never runs past a place where a car joins or leaves, and it stops nowhere else.
@@ -48,7 +55,7 @@ pub fn of(run: Run, cars: [Vehicle]) -> List<Run> {
     if is_inside(run, stop) and has_work_at(cars, stop) { ends.has(stop) }
   }
 
-  List.filled_by(ends.size - 1, at => Run { from: ends[at], to: ends[at + 1] })
+  List.filled_by(ends.size - 1, at => Leg { from: ends[at], to: ends[at + 1] })
 }
 
 spec fn has_work_at(cars: [Vehicle], milepost: Milepost) -> Bool {
@@ -87,12 +94,13 @@ fn in_running_order(run: Run, take mileposts: List<Milepost>) -> List<Milepost> 
 }
 
 // Returns true if the car has joined by the leg's start, and doesn't leave before its end.
-pub fn is_aboard(car: Vehicle, leg: Run) -> Bool {
-  leg.steps_to(car.pick_up else leg.from) <= 0
-    and leg.steps_to(car.set_out else leg.to) >= leg.steps_to(leg.to)
+pub fn is_aboard(car: Vehicle, leg: Leg) -> Bool {
+  run = leg.stop_to_stop()
+  run.steps_to(car.pick_up else run.from) <= 0
+    and run.steps_to(car.set_out else run.to) >= run.steps_to(run.to)
 }
 
-pub fn cars_aboard(blocks: [Block], leg: Run) -> List<Vehicle> {
+pub fn cars_aboard(blocks: [Block], leg: Leg) -> List<Vehicle> {
   // It's the whole order, without the cars that aren't aboard.
   claim result == blocks.flat_map(block => block.cars).filter(car => is_aboard(car, leg))
 
@@ -113,20 +121,20 @@ pub fn cars_aboard(blocks: [Block], leg: Run) -> List<Vehicle> {
   aboard
 }
 
-pub spec fn stays(car: Vehicle, arriving: Run, leaving: Run) -> Bool {
+pub spec fn stays(car: Vehicle, arriving: Leg, leaving: Leg) -> Bool {
   is_aboard(car, arriving) and is_aboard(car, leaving)
 }
 
 // Returns how far a car that's behind these moves up in the train at a stop, in tenths of a foot.
 // That's the length ahead of it on arriving, less that on leaving.
-pub spec fn moved_up(ahead: [Vehicle], arriving: Run, leaving: Run) -> Int {
+pub spec fn moved_up(ahead: [Vehicle], arriving: Leg, leaving: Leg) -> Int {
   ahead.filter(car => is_aboard(car, arriving)).sum(car => car.length.units)
     - ahead.filter(car => is_aboard(car, leaving)).sum(car => car.length.units)
 }
 
 // Says that no car that stays aboard moves up by more than this, and that one does by just this,
 // unless it's 0.
-spec fn is_most_moved_up(most: Int, cars: [Vehicle], arriving: Run, leaving: Run) -> Bool {
+spec fn is_most_moved_up(most: Int, cars: [Vehicle], arriving: Leg, leaving: Leg) -> Bool {
   most >= 0
     and (every at, car in cars {
       not stays(car, arriving, leaving) or moved_up(cars[..at], arriving, leaving) <= most
@@ -136,12 +144,17 @@ spec fn is_most_moved_up(most: Int, cars: [Vehicle], arriving: Run, leaving: Run
     })
 }
 
+// Returns how far a milepost is behind the stop that begins this leg, in tenths of a foot.
+spec fn behind_the_stop(leg: Leg, milepost: Milepost) -> Int {
+  distance_behind(leg.stop_to_stop(), leg.from, milepost)
+}
+
 // Returns the run that's checked for one of these legs. It begins where the leg's cars stand, which
 // is behind the stop if the locomotives have to back up to them.
-pub fn run_of(legs: [Run], at: Size, blocks: [Block]) -> Run {
+pub fn run_of(legs: [Leg], at: Size, blocks: [Block]) -> Run {
   // It has the whole leg, and the first one has no more.
-  claim result.to == legs[at].to and distance_behind(legs[at], legs[at].from, result.from) >= 0
-  claim at > 0 or result == legs[0]
+  claim result.to == legs[at].to and behind_the_stop(legs[at], result.from) >= 0
+  claim at > 0 or result == legs[0].stop_to_stop()
 
   // It begins as far back as any car moves up, unless the mileposts run out.
   spec cars = blocks.flat_map(block => block.cars)
@@ -149,27 +162,23 @@ pub fn run_of(legs: [Run], at: Size, blocks: [Block]) -> Run {
     or result.from == (if legs[at].to < legs[at].from { 10_000 } else { 0 })
     or every place, car in cars {
       not stays(car, legs[at - 1], legs[at])
-        or moved_up(cars[..place], legs[at - 1], legs[at])
-          <= distance_behind(legs[at], legs[at].from, result.from)
+        or moved_up(cars[..place], legs[at - 1], legs[at]) <= behind_the_stop(legs[at], result.from)
     }
 
   // A hundredth of a mile less wouldn't do.
-  claim result == legs[at] or any place, car in cars {
+  claim result == legs[at].stop_to_stop() or any place, car in cars {
     stays(car, legs[at - 1], legs[at])
       and moved_up(cars[..place], legs[at - 1], legs[at])
-        > distance_behind(legs[at], legs[at].from, result.from) - 528
+        > behind_the_stop(legs[at], result.from) - 528
   }
 
-  if at == 0 {
-    legs[0]
-  } else {
-    legs[at].backed_up(most_moved_up(blocks, legs[at - 1], legs[at]))
-  }
+  run = legs[at].stop_to_stop()
+  if at == 0 { run } else { run.backed_up(most_moved_up(blocks, legs[at - 1], legs[at])) }
 }
 
 // Returns the most that any car that stays aboard moves up in the train at a stop, or 0 if none
 // does.
-fn most_moved_up(blocks: [Block], arriving: Run, leaving: Run) -> Feet {
+fn most_moved_up(blocks: [Block], arriving: Leg, leaving: Leg) -> Feet {
   claim is_most_moved_up(result.units, blocks.flat_map(block => block.cars), arriving, leaving)
 
   var most: Feet = 0, moved: Feet = 0
@@ -200,7 +209,7 @@ fn most_moved_up(blocks: [Block], arriving: Run, leaving: Run) -> Feet {
 }
 
 // Says that the leg is on the part of the run from the car's pick-up to its set-out.
-pub spec fn rides(car: Vehicle, leg: Run, run: Run) -> Bool {
+pub spec fn rides(car: Vehicle, leg: Leg, run: Run) -> Bool {
   (start, end) = (car.pick_up else run.from, car.set_out else run.to)
   if run.from <= run.to {
     start <= leg.from and leg.to <= end
@@ -209,7 +218,7 @@ pub spec fn rides(car: Vehicle, leg: Run, run: Run) -> Bool {
   }
 }
 
-pub proof fn aboard_while_it_rides(legs: [Run], run: Run) {
+pub proof fn aboard_while_it_rides(legs: [Leg], run: Run) {
   require divide(legs, run)
   claim every leg in legs {
     every car: Vehicle { is_aboard(car, leg) == rides(car, leg, run) }
@@ -217,11 +226,12 @@ pub proof fn aboard_while_it_rides(legs: [Run], run: Run) {
 }
 
 // The cars that aren't set out at a stop are just those that leave it and weren't picked up there.
-pub proof fn stays_through_a_stop(car: Vehicle, before: Run, after: Run) {
+pub proof fn stays_through_a_stop(car: Vehicle, before: Leg, after: Leg) {
   require before.to == after.from
   require before.from < before.to < after.to or before.from > before.to > after.to
   require every leg in [before, after] {
-    not is_inside(leg, car.pick_up) and not is_inside(leg, car.set_out)
+    not is_inside(leg.stop_to_stop(), car.pick_up)
+      and not is_inside(leg.stop_to_stop(), car.set_out)
   }
 
   claim (is_aboard(car, before) and car.set_out != after.from)

@@ -1,7 +1,7 @@
 // Searches for a better order of the blocks.
 import ./job { Job }
 import ./journey { Journey }
-import ./legs { run_of }
+import ./legs { Leg, run_of }
 import ./score { Score, adding_a_reading, only_one_sum }
 import ./survey { Reading }
 import ./switching { is_rearranged }
@@ -33,7 +33,7 @@ data Position { leg: Size, head: Milepost }
 type Judge {
   job: read Job,
   switched: Set<Text>,  // The destinations whose cars are to go heaviest first.
-  legs: List<Run>,
+  legs: List<Leg>,
   // Where earlier orders lost, most recent first. Most orders lose at one of the first few.
   telling: List<Position> = [],
   work_left: Int,
@@ -44,7 +44,7 @@ type Judge {
 
 // These judge an order without the Judge's shortcuts, for claims to compare with. To a proof, their
 // results are none only if they don't return.
-fn legs_of(job: Job) -> List<Run>? { job.legs() }
+fn legs_of(job: Job) -> List<Leg>? { job.legs() }
 fn journey_of(job: Job, blocks: [Block]) -> Journey? { Journey(job, blocks) }
 
 pub fn full_score(job: Job, blocks: [Block]) -> Score? { Score.of_run(try journey_of(job, blocks)) }

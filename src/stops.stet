@@ -1,10 +1,10 @@
 // Works out which cars are set out and picked up where one leg ends and the next begins.
 import ./job { Job }
 import ./journey { Journey }
-import ./legs { is_aboard, stays_through_a_stop }
+import ./legs { Leg, is_aboard, stays_through_a_stop }
 import ./spans { Span, covers }
 import ./switching { is_rearranged }
-import ./track { Milepost, Run, distance_behind }
+import ./track { Milepost, distance_behind }
 import ./train { Block, Train, Vehicle }
 
 // Each span is an unbroken string of cars, and they go from front to rear.
@@ -57,7 +57,7 @@ pub proof fn the_work_makes_the_leaving_train(job: Job, blocks: [Block], at: Siz
   }
 }
 
-proof fn the_same_cars_stay(cars: [Vehicle], before: Run, after: Run) {
+proof fn the_same_cars_stay(cars: [Vehicle], before: Leg, after: Leg) {
   require before.to == after.from
   require before.from < before.to < after.to or before.from > before.to > after.to
   require legs.is_nonstop(before, cars), legs.is_nonstop(after, cars)
