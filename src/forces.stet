@@ -3,7 +3,6 @@ import csv
 import unicode
 import ./balance { Balance, Line }
 import ./job { Job }
-import ./legs { run_of }
 import ./survey { Fault, Limits, Reading }
 import ./track { Feet, Milepost, Miles, distance_behind }
 import ./train { Block, Train }
@@ -34,8 +33,19 @@ fn headline(balance: Balance, head: Milepost) -> Text {
     + "{balance.effort.abs().with_commas()} lb."
 }
 
+// Returns a table for each of this order's trains whose head reaches the milepost, or none if no
+// leg has it.
+pub fn at_milepost(job: Job, blocks: [Block], head: Milepost) -> Text? {
+  var tables = List<Text>()
+  job.for_each_working_at(head, blocks, working => {
+    tables.push(vehicle_table(job.line, working.train, job.limits, head))
+  })
+
+  if tables.is_empty() { none } else { tables.join("\n") }
+}
+
 // Returns a table with a row for each vehicle, with the train at one position.
-pub fn at_milepost(line: Line, train: Train, limits: Limits, head: Milepost) -> Text {
+fn vehicle_table(line: Line, train: Train, limits: Limits, head: Milepost) -> Text {
   balance = line.balance(train, head)
   var rows: List<List<Text>> = [["Vehicle", "Tons", "At MP", "Rear coupler", "Sideways", "L/V"]]
   for at, vehicle in train.vehicles {
@@ -69,11 +79,11 @@ pub fn write_csv<E>(job: Job, blocks: [Block], add: fn(Str) fails E) {
   writer.write_row(["head milepost", "mph", "faults", "worst L/V"] + couplers)
 
   legs = job.legs()
-  for number, leg in legs {
-    train = job.train_on(leg, blocks)
-    places = places_in(train, ids)
-    for head in run_of(legs, number, blocks).positions() {
-      balance = job.line.balance(train, head)
+  for leg_index in 0..legs.size {
+    working = job.working(legs, leg_index, blocks)
+    places = places_in(working.train, ids)
+    for head in working.run.positions() {
+      balance = job.line.balance(working.train, head)
       reading = Reading(head, balance)
       faults =
         Fault.all.filter(fault => reading.has(fault, job.limits)).map(fault => fault.name).join(" ")

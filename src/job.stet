@@ -3,9 +3,11 @@ part stop_lines
 
 import unicode
 import ./balance { Line, Ratio }
-import ./legs { Leg }
+import ./legs { Leg, Working, run_of }
 import ./survey { Limits, SidewaysLimit }
-import ./track { Curve, CurveDegrees, Grade, GradePercent, Milepost, Miles, Run, Stretch, Track }
+import ./track {
+  Curve, CurveDegrees, Feet, Grade, GradePercent, Milepost, Miles, Run, Stretch, Track,
+}
 import ./train { Block, BrakeRating, Engine, Horsepower, Length, Locomotive, Mph, Rating }
 import ./words { is_word }
 
@@ -25,8 +27,31 @@ pub fn Job.vehicle_count(self) -> Int { @locomotives.size + @blocks.sum(block =>
 
 pub fn Job.legs(self) -> List<Leg> { legs.of(@line.run, train.cars_of(@blocks)) }
 
-pub fn Job.train_on(self, leg: Leg, blocks: [Block]) -> train.Train {
+fn Job.train_on(self, leg: Leg, blocks: [Block]) -> train.Train {
   train.Train(@locomotives, legs.cars_aboard(blocks, leg))
+}
+
+// Returns this order's working on one of the job's legs. Those are the same for every order, so the
+// caller finds them once.
+pub fn Job.working(self, legs: [Leg], at: Size, blocks: [Block]) -> Working {
+  Working { run: run_of(legs, at, blocks), train: @train_on(legs[at], blocks) }
+}
+
+// Passes `visit` each working that has this milepost, in running order. At a stop, or behind one
+// where cars are set out, there's more than one. No other leg's train is made, since that's slow.
+pub fn Job.for_each_working_at(self, head: Milepost, blocks: [Block], visit: fn(Working)) {
+  legs = @legs()
+  for at, leg in legs {
+    run = run_of(legs, at, blocks)
+    if run.has(head) { visit(Working { run, train: @train_on(leg, blocks) }) }
+  }
+}
+
+// Returns false for a milepost that no order's workings have. No leg begins farther behind the run
+// than the length of all the cars that are set out.
+pub fn Job.might_reach(self, head: Milepost) -> Bool {
+  set_outs = train.cars_of(@blocks).filter(car => car.set_out is not none)
+  @line.run.backed_up(Feet.units(set_outs.sum(car => car.length.units))).has(head)
 }
 
 // There's no line number if the mistake is something that the file leaves out.

@@ -13,7 +13,7 @@ pub fn Journey.new(job: Job, blocks: [Block]) -> Journey {
   claim result.legs.size == job.legs().size
   claim every at, checked in result.legs {
     checked.run == run_of(job.legs(), at, blocks)
-      and checked == Survey(job.line, checked.run, job.train_on(job.legs()[at], blocks), job.limits)
+      and checked == Survey(job.line, job.working(job.legs(), at, blocks), job.limits)
   }
 
   // That's the locomotives, and then the whole order without the cars that aren't aboard.
@@ -34,7 +34,7 @@ pub fn Journey.new(job: Job, blocks: [Block]) -> Journey {
   legs = job.legs()
   Journey {
     legs: List.filled_by(legs.size, at => {
-      Survey(job.line, run_of(legs, at, blocks), job.train_on(legs[at], blocks), job.limits)
+      Survey(job.line, job.working(legs, at, blocks), job.limits)
     }),
   }
 }

@@ -1,13 +1,16 @@
 // Divides a run into legs at its stops, and finds the cars that are aboard on each, and where they
 // begin it.
 import ./track { Feet, Milepost, Run, distance_behind }
-import ./train { Block, Vehicle }
+import ./train { Block, Train, Vehicle }
 
 // The track from one stop to the next, which decides the cars that are aboard. It isn't a Run,
 // since its train may have to begin farther back. `run_of` says where.
 pub data Leg { from: Milepost, to: Milepost }
 
 fn Leg.stop_to_stop(self) -> Run { Run { from: @from, to: @to } }
+
+// One order's train on one leg, and the run that it's checked on, from where its cars stand.
+pub data Working { run: Run, train: Train }
 
 // Returns true if the head passes this milepost after it starts, and before it ends.
 fn is_inside(run: Run, milepost: Milepost?) -> Bool {

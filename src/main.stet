@@ -4,10 +4,9 @@ import io
 import system
 import ./forces
 import ./job { Job }
-import ./legs { run_of }
 import ./plan { Plan }
 import ./report
-import ./track { Feet, Milepost }
+import ./track { Milepost }
 import ./train { Block }
 
 // Works out the coupler forces in a freight train, along its line.
@@ -59,23 +58,8 @@ fn show_position(entered: Job, head: Milepost, order: Order) {
   off_the_run = Failure.bad_input("MP {head} isn't on the run from MP {trip.from} to MP {trip.to}")
 
   // Finding the proposed order can be slow, so a milepost that no order reaches is refused first.
-  set_outs = train.cars_of(entered.blocks).filter(car => car.set_out is not none)
-  if not trip.backed_up(Feet.units(set_outs.sum(car => car.length.units))).has(head) {
-    fail off_the_run
-  }
-
-  // At a stop, or behind one where cars are set out, more than one leg has the milepost.
-  (blocks, legs) = (order.blocks(entered), entered.legs())
-  var tables = List<Text>()
-  for at, leg in legs {
-    if not run_of(legs, at, blocks).has(head) { continue }
-    tables.push(
-      forces.at_milepost(entered.line, entered.train_on(leg, blocks), entered.limits, head)
-    )
-  }
-
-  if tables.is_empty() { fail off_the_run }
-  print(tables.join("\n"))
+  if not entered.might_reach(head) { fail off_the_run }
+  print(forces.at_milepost(entered, order.blocks(entered), head) else fail off_the_run)
 }
 
 fn show_csv(entered: Job, order: Order) {

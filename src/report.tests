@@ -2,6 +2,7 @@
 // would.
 import random
 import ./balance { Balance, Ratio }
+import ./legs { Working }
 import ./search
 import ./splits
 import ./track { Milepost, Miles }
@@ -367,7 +368,7 @@ fn Local.leg_alone(self, leg: Size, blocks: [(Text, List<Text>)]) -> (Job, Surve
   alone = Case { ..@case, settings }.job(@case.blocks)
   cars = Map.of(train.cars_of(alone.blocks), car => (car.id, car))
   aboard = Train(alone.locomotives, @ids_on(leg, blocks).map(id => cars[id]))
-  (alone, Survey(alone.line, alone.line.run, aboard, alone.limits))
+  (alone, Survey(alone.line, Working { run: alone.line.run, train: aboard }, alone.limits))
 }
 
 test "each leg has the findings of its train on a run of just that leg" (seed: u32) {

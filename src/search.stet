@@ -1,12 +1,12 @@
 // Searches for a better order of the blocks.
 import ./job { Job }
 import ./journey { Journey }
-import ./legs { Leg, run_of }
+import ./legs { Leg, Working }
 import ./score { Score, adding_a_reading, only_one_sum }
 import ./survey { Reading }
 import ./switching { is_rearranged }
-import ./track { Milepost, Run }
-import ./train { Block, Train }
+import ./track { Milepost }
+import ./train { Block }
 
 // Eight blocks have 40,320 orders, and nine have 362,880.
 const most_blocks_for_every_order = 8
@@ -53,9 +53,6 @@ spec fn Judge.full_score(self, blocks: [Block]) -> Score? {
   full_score(@job, switching.applied(blocks, @switched))
 }
 
-// An order's train on one leg, and the run that it's checked on.
-data Working { run: Run, train: Train }
-
 // An order that's being scored. A leg's working is only made when it's first needed, since most
 // orders lose before they're tried on most legs.
 type Trial { blocks: List<Block>, workings: List<Working?> }
@@ -69,30 +66,23 @@ spec fn Trial.agrees_with(self, order: Journey) -> Bool {
   }
 }
 
-// Returns the run that's checked for this leg, after which the trial has its working.
-fn Judge.prepare(edit self, edit trial: Trial, leg: Size) -> Run {
-  claim trial.blocks == old trial.blocks
-  claim if journey_of(@job, trial.blocks) is some(order) and (old trial).agrees_with(order) {
-    trial.agrees_with(order) and result == order.legs[leg].run
+// Returns the working on one leg. The first call makes it, and counts that as the judge's work.
+fn Trial.working(edit self, edit judge: Judge, leg: Size) -> edit Working {
+  if @workings[leg] is none {
+    made = judge.job.working(judge.legs, leg, @blocks)
+    left_out = judge.job.vehicle_count() - made.train.vehicles.size
+    judge.work_left -= work_to_build * made.train.vehicles.size + left_out
+    @workings[leg] = made
   }
 
-  if trial.workings[leg] is some(working) { return working.run }
-
-  (run, train) = (run_of(@legs, leg, trial.blocks), @job.train_on(@legs[leg], trial.blocks))
-  left_out = @job.vehicle_count() - train.vehicles.size
-  @work_left -= work_to_build * train.vehicles.size + left_out
-  trial.workings[leg] = Working { run, train }
-  run
+  @workings[leg] else panic("it was made above")
 }
 
-fn Judge.take_reading(edit self, trial: Trial, position: Position) -> Reading {
-  claim if journey_of(@job, trial.blocks) is some(order) and trial.agrees_with(order) {
-    result == survey.read(@job.line, order.legs[position.leg].train, position.head)
-  }
+fn Judge.take_reading(edit self, working: Working, head: Milepost) -> Reading {
+  claim result == survey.read(@job.line, working.train, head)
 
-  working = trial.workings[position.leg] else panic("the leg has been prepared")
   @work_left -= working.train.vehicles.size
-  survey.read(@job.line, working.train, position.head)
+  survey.read(@job.line, working.train, head)
 }
 
 // Returns the order's score over all the legs, or none once `is_wanted` turns down a part of it.
@@ -131,9 +121,10 @@ fn Judge.score(edit self, blocks: [Block], is_wanted: fn(Score) -> Bool) -> Scor
 
     // This order may begin the leg beyond where another one lost.
     position = @telling[at]
-    if not @prepare(edit trial, position.leg).has(position.head) { continue }
+    working = trial.working(edit self, position.leg)
+    if not working.run.has(position.head) { continue }
 
-    reading = @take_reading(trial, position)
+    reading = @take_reading(working, position.head)
     prove if whole is some(order) { order.legs[position.leg].run.positions().has(position.head) }
     prove if whole is some(order) { order.legs[position.leg].readings.has(reading) }
     proof if whole is some(order) { adding_a_reading(score, reading, order.readings()) }
@@ -152,8 +143,8 @@ fn Judge.score(edit self, blocks: [Block], is_wanted: fn(Score) -> Bool) -> Scor
 
     invariant leg == 0 or is_wanted(score)
 
-    run = @prepare(edit trial, leg)
-    for at, head in run.positions() {
+    working = trial.working(edit self, leg)
+    for at, head in working.run.positions() {
       invariant if whole is some(order) { score.comes_from(order.readings()) }
       invariant if whole is some(order) { score.covers_legs(order, leg) }
 
@@ -163,14 +154,13 @@ fn Judge.score(edit self, blocks: [Block], is_wanted: fn(Score) -> Bool) -> Scor
 
       invariant at == 0 or is_wanted(score)
 
-      position = Position { leg, head }
-      reading = @take_reading(trial, position)
+      reading = @take_reading(working, head)
       prove if whole is some(order) { order.legs[leg].readings[at] == reading }
       proof if whole is some(order) { adding_a_reading(score, reading, order.readings()) }
       score = score.plus(reading)
       if not is_wanted(score) {
         prove if @full_score(blocks) is some(full) { score.is_within(full) }
-        @telling.insert(0, position)
+        @telling.insert(0, Position { leg, head })
         return none
       }
     }

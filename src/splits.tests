@@ -1,11 +1,17 @@
 import random
 import ./balance { Line, Ratio }
+import ./legs { Working }
 import ./samples { curve, empties, grade, line, loads, locomotive }
 import ./survey { Limits }
 import ./track { Curve, Grade, Miles, Run, Slope }
 import ./train { Block, Engine, Locomotive, Tons }
 
 const roomy = Limits { coupler: 1_000_000, sideways: 2 }
+
+// These jobs have no stops, and so one leg.
+fn surveyed(job: Job) -> Survey {
+  Survey(job.line, job.working(job.legs(), 0, job.blocks), job.limits)
+}
 
 fn hills_of(
   cars: [Vehicle],
@@ -20,7 +26,7 @@ fn hills_of(
     blocks: [Block { destination: "A", cars }],
   }
 
-  hills(job, Survey(job.line, job.line.run, job.train(job.blocks), limits))
+  hills(job, surveyed(job))
 }
 
 fn cut_sizes(hill: Hill) -> List<Int> {
@@ -93,7 +99,7 @@ test "locomotives that fail with no cars have no split" {
     blocks: [Block { destination: "A", cars: loads("C", 1) }],
   }
 
-  found = hills(job, Survey(job.line, job.line.run, Train(job.locomotives, []), roomy))
+  found = hills(job, Survey(job.line, job.working(job.legs(), 0, []), roomy))
   expect found.map(hill => hill.remedy) == [:no_cars] and extra_trips([found]) is none
 }
 
@@ -126,14 +132,16 @@ test "a cut that stands behind the run's first milepost has to climb from there"
   }
 
   // Halves won't do, as the second would have 15 loads on the hill.
-  expect hills(job, Survey(job.line, job.line.run, job.train(job.blocks), roomy)).map(cut_sizes)
-    == [[26, 4]]
+  expect hills(job, surveyed(job)).map(cut_sizes) == [[26, 4]]
 }
 
 test "cuts are checked from a train's length before the hill to just past it, within the run" {
   // This train is 1,270 ft long, which is just over 0.24 miles.
-  checked =
-    Survey(line(4, [], []), Run { from: 0, to: 4 }, Train([locomotive()], loads("C", 20)), roomy)
+  checked = Survey(
+    line(4, [], []),
+    Working { run: Run { from: 0, to: 4 }, train: Train([locomotive()], loads("C", 20)) },
+    roomy,
+  )
   (span, from, to) = each(
     (Span { first: 100, last: 200 }, 74, 201),
     (Span { first: 10, last: 10 }, 0, 11),
@@ -161,7 +169,7 @@ test "a car that's stuck by itself may get over a hump with others pushing behin
     blocks: [Block { destination: "A", cars }],
   }
 
-  checked = Survey(job.line, job.line.run, job.train(job.blocks), job.limits)
+  checked = surveyed(job)
   found = hills(job, checked)
   expect found.map(hill => cut_sizes(hill).size) == [2]
 
@@ -192,7 +200,7 @@ fn random_job(seed: u32) -> Job {
 
 test "each cut can go all the way from where it stands to the far side of its hill" (seed: u32) {
   job = random_job(seed)
-  checked = Survey(job.line, job.line.run, job.train(job.blocks), job.limits)
+  checked = surveyed(job)
   heads = checked.readings.map(reading => reading.head.units)
   forward = if job.line.run.to == 0 { -1 } else { 1 }
   for hill in hills(job, checked) {
@@ -236,7 +244,7 @@ fn plain_fewest(job: Job, checked: Survey, span: Span) -> Int? {
 
 test "a hill has as few cuts as it can, and is given up only if it has no split" (seed: u32) {
   job = random_job(seed)
-  checked = Survey(job.line, job.line.run, job.train(job.blocks), job.limits)
+  checked = surveyed(job)
   for hill in hills(job, checked) {
     count = if hill.remedy is :split(cuts) { some(cuts.size) } else { none }
     expect count == plain_fewest(job, checked, hill.span)

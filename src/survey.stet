@@ -1,5 +1,6 @@
 // Stands a train at every position of a leg, and judges it against the trainmaster's limits.
 import ./balance { Balance, Line, Ratio }
+import ./legs { Working }
 import ./spans { Span }
 import ./track { Milepost, Run }
 import ./train { Mph, Rating, Train }
@@ -67,21 +68,25 @@ pub fn read(line: Line, train: Train, head: Milepost) -> Reading {
   Reading(head, line.balance(train, head))
 }
 
-// A leg's run may begin behind its stop.
+// A working's run and train, with a reading for each position.
 pub data Survey { run: Run, train: Train, limits: Limits, readings: List<Reading> }
 
-pub fn Survey.new(line: Line, run: Run, take train: Train, limits: Limits) -> Survey {
-  claim result.run == run and result.train == old train and result.limits == limits
-  claim result.readings.map(reading => reading.head) == run.positions()
-  claim every reading in result.readings { reading == read(line, old train, reading.head) }
+pub fn Survey.new(line: Line, take working: Working, limits: Limits) -> Survey {
+  claim result.run == old working.run
+    and result.train == old working.train
+    and result.limits == limits
+  claim result.readings.map(reading => reading.head) == result.run.positions()
+  claim every reading in result.readings { reading == read(line, old working.train, reading.head) }
   claim every reading in result.readings {
-    reading.has(:stall, limits) == line.balance(old train, reading.head).is_stalled()
+    reading.has(:stall, limits) == line.balance(old working.train, reading.head).is_stalled()
   }
 
   // An order passes exactly when it keeps moving, within both limits, at every checked position.
-  claim result.passes()
-    == every head in run.positions() { is_safe(line.balance(old train, head), limits) }
+  claim result.passes() == every head in result.run.positions() {
+    is_safe(line.balance(old working.train, head), limits)
+  }
 
+  Working { run, train } = take working
   readings = run.positions().map(head => read(line, train, head))
   Survey { run, train, limits, readings }
 }

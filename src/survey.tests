@@ -5,7 +5,7 @@ import ./track
 const roomy = Limits { coupler: 1_000_000, sideways: 2 }
 
 fn whole_run(route: Line, train: Train, limits: Limits) -> Survey {
-  Survey(route, route.run, train, limits)
+  Survey(route, Working { run: route.run, train }, limits)
 }
 
 test "a coupler passes at its limit, and fails one pound over it, pulled or pushed" {
