@@ -15,12 +15,12 @@ pub data Plan {
   proposed: Journey,
   hills: HillsByLeg,
   saves_trips: Bool,  // The entered order is kept, because the best one takes more trips.
-} where hills.size == proposed.legs.size
+} where hills.size == proposed.surveys.size
 
 pub fn Plan.new(job: Job) -> Plan {
   // The train that's judged on a leg is the locomotives, and then the proposed blocks, one after
   // another, without the cars that aren't aboard.
-  claim every at, checked in result.proposed.legs {
+  claim every at, checked in result.proposed.surveys {
     checked.train.vehicles
       == job.locomotives.map(locomotive => locomotive.vehicle)
         + cars_aboard(result.proposal.blocks, job.legs()[at])
@@ -32,7 +32,7 @@ pub fn Plan.new(job: Job) -> Plan {
   claim result.hills == hills_by_leg(job, result.proposed)
 
   // The proposal passes exactly when it's moving and within the job's limits at every position.
-  claim result.proposed.passes() == every checked in result.proposed.legs {
+  claim result.proposed.passes() == every checked in result.proposed.surveys {
     every head in checked.run.positions() {
       survey.is_safe(job.line.balance(checked.train, head), job.limits)
     }

@@ -41,26 +41,26 @@ spec fn admits_untried(line: Str) -> Bool {
 // The claims are about the brief plan too.
 pub fn lines(job: Job, plan: Plan, is_brief: Bool = false) -> List<Text> {
   // Every stall has a line with its mileposts. An order that's unchanged isn't reported twice.
-  claim every checked in plan.entered.legs {
+  claim every checked in plan.entered.surveys {
     every span in checked.spans(:stall) {
       result.has(under_leg(plan.entered, fault_line(checked, :stall, span)))
     }
   }
 
-  claim plan.proposal.blocks == job.blocks or every checked in plan.proposed.legs {
+  claim plan.proposal.blocks == job.blocks or every checked in plan.proposed.surveys {
     every span in checked.spans(:stall) {
       result.has(under_leg(plan.proposed, fault_line(checked, :stall, span)))
     }
   }
 
   // Every hill has its advice, and a line for each cut.
-  claim every at, checked in plan.proposed.legs {
+  claim every at, checked in plan.proposed.surveys {
     every hill in plan.hills[at] { has_section(result, split_lines(checked, hill)) }
   }
 
   // Every stop has its title, and all of its work.
-  claim every at in 1..plan.proposed.legs.size {
-    has_section(result, stop_lines(plan.proposed.legs[at - 1], plan.proposed.legs[at]))
+  claim every at in 1..plan.proposed.surveys.size {
+    has_section(result, stop_lines(plan.proposed.surveys[at - 1], plan.proposed.surveys[at]))
   }
 
   // Each order has its own verdict.
@@ -103,18 +103,18 @@ pub fn lines(job: Job, plan: Plan, is_brief: Bool = false) -> List<Text> {
 
 // Returns their sections in running order.
 fn splits_and_stops(plan: Plan) -> List<Text> {
-  claim every at, checked in plan.proposed.legs {
+  claim every at, checked in plan.proposed.surveys {
     every hill in plan.hills[at] { has_section(result, split_lines(checked, hill)) }
   }
 
-  claim every at in 1..plan.proposed.legs.size {
-    has_section(result, stop_lines(plan.proposed.legs[at - 1], plan.proposed.legs[at]))
+  claim every at in 1..plan.proposed.surveys.size {
+    has_section(result, stop_lines(plan.proposed.surveys[at - 1], plan.proposed.surveys[at]))
   }
 
   var report = List<Text>()
-  for at, checked in plan.proposed.legs {
+  for at, checked in plan.proposed.surveys {
     if at > 0 {
-      (place, work) = stop_lines(plan.proposed.legs[at - 1], checked)
+      (place, work) = stop_lines(plan.proposed.surveys[at - 1], checked)
       add_section(edit report, [place], work)
     }
 
@@ -261,7 +261,8 @@ fn id_row(row: [Vehicle]) -> Text {
 
 fn heading(job: Job, entered: Journey) -> List<Text> {
   (run, limits, whole) = (job.line.run, job.limits, job.train(job.blocks))
-  positions = entered.legs.sum(checked => checked.readings.size).with_noun("position", "positions")
+  positions =
+    entered.surveys.sum(checked => checked.readings.size).with_noun("position", "positions")
   locomotives = job.locomotives.size.with_noun("locomotive", "locomotives")
   cars = job.blocks.sum(block => block.cars.size).with_noun("car", "cars")
   tons = whole.weight.text().with_commas()
@@ -314,7 +315,7 @@ fn under_leg(order: Journey, finding: Str) -> Text {
 
 // A stall is always reported, so those are the only findings that the brief plan keeps.
 fn under_verdict(line: Line, order: Journey, is_brief: Bool) -> List<Text> {
-  claim every checked in order.legs {
+  claim every checked in order.surveys {
     every span in checked.spans(:stall) {
       result.has(under_leg(order, fault_line(checked, :stall, span)))
     }
@@ -324,7 +325,7 @@ fn under_verdict(line: Line, order: Journey, is_brief: Bool) -> List<Text> {
 }
 
 fn stalls_by_leg(order: Journey) -> List<Text> {
-  order.legs.flat_map(checked => leg_stalls(order, checked))
+  order.surveys.flat_map(checked => leg_stalls(order, checked))
 }
 
 fn leg_stalls(order: Journey, checked: Survey) -> List<Text> {
@@ -336,7 +337,7 @@ fn stall_lines(checked: Survey) -> List<Text> {
 }
 
 fn findings_by_leg(line: Line, order: Journey) -> List<Text> {
-  claim every checked in order.legs {
+  claim every checked in order.surveys {
     every span in checked.spans(:stall) {
       result.has(under_leg(order, fault_line(checked, :stall, span)))
     }
@@ -344,23 +345,23 @@ fn findings_by_leg(line: Line, order: Journey) -> List<Text> {
 
   claim if stalls_by_leg(order) returns stalls { is_excerpt(stalls, result) }
 
-  by_leg = List.filled_by(order.legs.size, at => leg_findings(line, order, at))
+  by_leg = List.filled_by(order.surveys.size, at => leg_findings(line, order, at))
   proof if stalls_by_leg(order) returns _ {
-    stalls = order.legs.map(checked => leg_stalls(order, checked))
+    stalls = order.surveys.map(checked => leg_stalls(order, checked))
     excerpts.part_by_part(stalls, by_leg)
-    flat_map_same(stalls, part => part, order.legs, checked => leg_stalls(order, checked))
+    flat_map_same(stalls, part => part, order.surveys, checked => leg_stalls(order, checked))
   }
 
   by_leg.flat_map(found => found)
 }
 
 fn leg_findings(line: Line, order: Journey, at: Size) -> List<Text> {
-  claim is_excerpt(leg_stalls(order, order.legs[at]), result)
-  claim every span in order.legs[at].spans(:stall) {
-    result.has(under_leg(order, fault_line(order.legs[at], :stall, span)))
+  claim is_excerpt(leg_stalls(order, order.surveys[at]), result)
+  claim every span in order.surveys[at].spans(:stall) {
+    result.has(under_leg(order, fault_line(order.surveys[at], :stall, span)))
   }
 
-  checked = order.legs[at]
+  checked = order.surveys[at]
   var title = List<Text>()
   if order.has_stops() {
     cars = cars_and_tons(checked.train.cars())

@@ -166,7 +166,7 @@ test "every failure is on a printed hill, whose printed cuts take every car over
 
 // Counts an order's extra trips from the lines of its splits. NO SPLIT is more than any number.
 fn plain_trips(job: Job, blocks: [Block]) -> Int {
-  advice = Journey(job, blocks).legs.flat_map(checked => {
+  advice = Journey(job, blocks).surveys.flat_map(checked => {
     splits.hills(job, checked).map(hill => split_lines(checked, hill))
   })
 
@@ -319,8 +319,10 @@ fn random_local(seed: u32) -> Local {
   Local { case, rides, ends, job: entered, printed: lines(entered, Plan(entered)) }
 }
 
-fn Local.ids_on(self, leg: Size, blocks: [(Text, List<Text>)]) -> List<Text> {
-  blocks.flat_map(block => block.1).filter(id => @rides[id].start <= @ends[leg] < @rides[id].end)
+fn Local.ids_on(self, leg_index: Size, blocks: [(Text, List<Text>)]) -> List<Text> {
+  blocks
+    .flat_map(block => block.1)
+    .filter(id => @rides[id].start <= @ends[leg_index] < @rides[id].end)
 }
 
 // Returns how far each of these cars is along the run, in tenths of a foot, with the first one's
@@ -337,12 +339,12 @@ fn Local.places(self, ids: [Text], front: Miles) -> Map<Text, Int> {
 }
 
 // Backs the leaving train up from the stop, until no car is ahead of where it arrived.
-fn Local.start_of(self, leg: Size, blocks: [(Text, List<Text>)]) -> Miles {
-  var start = @case.post(@ends[leg])
-  if leg == 0 { return start }
-  arrived = @places(@ids_on(leg - 1, blocks), start)
+fn Local.start_of(self, leg_index: Size, blocks: [(Text, List<Text>)]) -> Miles {
+  var start = @case.post(@ends[leg_index])
+  if leg_index == 0 { return start }
+  arrived = @places(@ids_on(leg_index - 1, blocks), start)
   while start != 0
-      and @places(@ids_on(leg, blocks), start)
+      and @places(@ids_on(leg_index, blocks), start)
         .any((id, place) => place > (arrived.get(id) else place)) {
     start -= Miles.units(@job.line.run.direction())
   }
@@ -354,20 +356,21 @@ test "each leg begins just far enough back that no car skips track" (seed: u32) 
   local = random_local(seed)
   proposed = printed_blocks(local.printed)
   for (title, blocks) in [("AS ENTERED: ", local.case.blocks), ("PROPOSED: ", proposed)] {
-    for leg, line in sections(local.printed, title)[0].filter(each => each.starts_with("  Leg ")) {
-      expect line.starts_with("  Leg {leg + 1}, MP {local.start_of(leg, blocks)} to ")
+    for leg_index, line in sections(local.printed, title)[0]
+        .filter(each => each.starts_with("  Leg ")) {
+      expect line.starts_with("  Leg {leg_index + 1}, MP {local.start_of(leg_index, blocks)} to ")
     }
   }
 }
 
 // Checks a leg as the trainmaster used to, with a file for just that stretch. The file has every
 // car, since it can't have none, but only the leg's are in the train.
-fn Local.leg_alone(self, leg: Size, blocks: [(Text, List<Text>)]) -> (Job, Survey) {
-  run = "run {@start_of(leg, blocks)} to {@case.post(@ends[leg + 1])}"
+fn Local.leg_alone(self, leg_index: Size, blocks: [(Text, List<Text>)]) -> (Job, Survey) {
+  run = "run {@start_of(leg_index, blocks)} to {@case.post(@ends[leg_index + 1])}"
   settings = @case.settings.replace(@case.settings.lines()[0], run)
   alone = Case { ..@case, settings }.job(@case.blocks)
   cars = Map.of(train.cars_of(alone.blocks), car => (car.id, car))
-  aboard = Train(alone.locomotives, @ids_on(leg, blocks).map(id => cars[id]))
+  aboard = Train(alone.locomotives, @ids_on(leg_index, blocks).map(id => cars[id]))
   (alone, Survey(alone.line, Working { run: alone.line.run, train: aboard }, alone.limits))
 }
 
@@ -376,10 +379,12 @@ test "each leg has the findings of its train on a run of just that leg" (seed: u
   proposed = printed_blocks(local.printed)
   for (title, blocks) in [("AS ENTERED: ", local.case.blocks), ("PROPOSED: ", proposed)] {
     var expected = List<Text>(), passes = true
-    for leg in 0..local.ends.size - 1 {
-      (alone, checked) = local.leg_alone(leg, blocks)
+    for leg_index in 0..local.ends.size - 1 {
+      (alone, checked) = local.leg_alone(leg_index, blocks)
       cars = cars_and_tons(checked.train.vehicles[1..])
-      expected.push("  Leg {leg + 1}, MP {alone.line.run.from} to MP {alone.line.run.to}: {cars}")
+      expected.push(
+        "  Leg {leg_index + 1}, MP {alone.line.run.from} to MP {alone.line.run.to}: {cars}"
+      )
       expected += findings(alone.line, checked).map(line => "  {line}")
       passes = passes and checked.passes()
     }
@@ -397,10 +402,10 @@ test "each leg has the findings of its train on a run of just that leg" (seed: u
 test "each leg is split as it would be by itself, and the stops come between" (seed: u32) {
   local = random_local(seed)
   var expected = List<Text>()
-  for leg in 0..local.ends.size - 1 {
-    (alone, checked) = local.leg_alone(leg, printed_blocks(local.printed))
-    if leg > 0 {
-      expected.push("STOP at MP {local.case.post(local.ends[leg])}")
+  for leg_index in 0..local.ends.size - 1 {
+    (alone, checked) = local.leg_alone(leg_index, printed_blocks(local.printed))
+    if leg_index > 0 {
+      expected.push("STOP at MP {local.case.post(local.ends[leg_index])}")
     }
 
     for hill in splits.hills(alone, checked) {
@@ -471,9 +476,9 @@ test "each row of the CSV has its own leg's forces, under the right cars" (seed:
   proposed = printed_blocks(local.printed)
   columns = proposed.flat_map(block => block.1)
   var expected: List<List<Text>> = [["head milepost"] + columns.map(id => "lb ahead of {id}")]
-  for leg in 0..local.ends.size - 1 {
-    ids = local.ids_on(leg, proposed)
-    (alone, checked) = local.leg_alone(leg, proposed)
+  for leg_index in 0..local.ends.size - 1 {
+    ids = local.ids_on(leg_index, proposed)
+    (alone, checked) = local.leg_alone(leg_index, proposed)
     for head in alone.line.run.positions() {
       pounds = alone.line.balance(checked.train, head).forces[1..]
       cells = columns.map(id => if ids.find(id) is some(at) { "{pounds[at]}" } else { "" })

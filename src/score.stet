@@ -19,11 +19,11 @@ pub fn Score.of_run(order: Journey) -> Score {
   claim result.sums_up(order.readings())
 
   var score = Score {}
-  for leg, checked in order.legs {
-    invariant score.comes_from(order.readings()) and score.covers_legs(order, leg)
+  for leg_index, checked in order.surveys {
+    invariant score.comes_from(order.readings()) and score.covers_legs(order, leg_index)
 
     for at, reading in checked.readings {
-      invariant score.comes_from(order.readings()) and score.covers_legs(order, leg)
+      invariant score.comes_from(order.readings()) and score.covers_legs(order, leg_index)
       invariant every done in 0..at { score.covers(checked.readings[done]) }
 
       score = score.plus(reading)
@@ -68,8 +68,8 @@ pub spec fn Score.covers(self, reading: Reading) -> Bool {
 
 // The score counts every reading of the first `count` legs.
 pub spec fn Score.covers_legs(self, order: Journey, count: Int) -> Bool {
-  every leg, checked in order.legs {
-    leg >= count or every reading in checked.readings { @covers(reading) }
+  every leg_index, checked in order.surveys {
+    leg_index >= count or every reading in checked.readings { @covers(reading) }
   }
 }
 
@@ -102,6 +102,7 @@ pub proof fn only_one_sum(a: Score, b: Score, readings: [Reading]) {
 }
 
 pub proof fn no_faults_is_a_pass(score: Score, order: Journey, limits: Limits) {
-  require score.sums_up(order.readings()), every checked in order.legs { checked.limits == limits }
+  require score.sums_up(order.readings()),
+    every checked in order.surveys { checked.limits == limits }
   claim order.has_no_fault() == (score.faults(limits) == 0)
 }

@@ -26,8 +26,8 @@ pub data Proposal {
   passes: Bool,
 }
 
-// A position that was checked for some order. `leg` is an index in the job's legs.
-data Position { leg: Size, head: Milepost }
+// A position that was checked for some order.
+data Position { leg_index: Size, head: Milepost }
 
 // Scores orders, and gives up on each as soon as it can't win.
 type Judge {
@@ -40,7 +40,7 @@ type Judge {
 }
   claim @legs.size > 0
   claim if legs_of(@job) is some(legs) { @legs == legs }
-  claim every position in @telling { position.leg < @legs.size }
+  claim every position in @telling { position.leg_index < @legs.size }
 
 // These judge an order without the Judge's shortcuts, for claims to compare with. To a proof, their
 // results are none only if they don't return.
@@ -59,23 +59,23 @@ type Trial { blocks: List<Block>, workings: List<Working?> }
 
 // Says that each working that's been made is the one that the journey has on that leg.
 spec fn Trial.agrees_with(self, order: Journey) -> Bool {
-  @workings.size == order.legs.size and every at, made in @workings {
+  @workings.size == order.surveys.size and every at, made in @workings {
     if made is some(working) {
-      working.run == order.legs[at].run and working.train == order.legs[at].train
+      working.run == order.surveys[at].run and working.train == order.surveys[at].train
     }
   }
 }
 
 // Returns the working on one leg. The first call makes it, and counts that as the judge's work.
-fn Trial.working(edit self, edit judge: Judge, leg: Size) -> edit Working {
-  if @workings[leg] is none {
-    made = judge.job.working(judge.legs, leg, @blocks)
+fn Trial.working(edit self, edit judge: Judge, leg_index: Size) -> edit Working {
+  if @workings[leg_index] is none {
+    made = judge.job.working(judge.legs, leg_index, @blocks)
     left_out = judge.job.vehicle_count() - made.train.vehicles.size
     judge.work_left -= work_to_build * made.train.vehicles.size + left_out
-    @workings[leg] = made
+    @workings[leg_index] = made
   }
 
-  @workings[leg] else panic("it was made above")
+  @workings[leg_index] else panic("it was made above")
 }
 
 fn Judge.take_reading(edit self, working: Working, head: Milepost) -> Reading {
@@ -104,9 +104,9 @@ fn Judge.score(edit self, blocks: [Block], is_wanted: fn(Score) -> Bool) -> Scor
 
   // Each reading below is one of the journey's. So the score is never worse than the journey's, and
   // equals it once every position is counted.
-  prove if whole is some(order) { order.legs.size == @legs.size }
+  prove if whole is some(order) { order.surveys.size == @legs.size }
   prove if whole is some(order) {
-    every checked in order.legs {
+    every checked in order.surveys {
       checked.readings.size == checked.run.positions().size
         and every step, head in checked.run.positions() {
           checked.readings[step] == survey.read(@job.line, checked.train, head)
@@ -121,12 +121,15 @@ fn Judge.score(edit self, blocks: [Block], is_wanted: fn(Score) -> Bool) -> Scor
 
     // This order may begin the leg beyond where another one lost.
     position = @telling[at]
-    working = trial.working(edit self, position.leg)
+    working = trial.working(edit self, position.leg_index)
     if not working.run.has(position.head) { continue }
 
     reading = @take_reading(working, position.head)
-    prove if whole is some(order) { order.legs[position.leg].run.positions().has(position.head) }
-    prove if whole is some(order) { order.legs[position.leg].readings.has(reading) }
+    prove if whole is some(order) {
+      order.surveys[position.leg_index].run.positions().has(position.head)
+    }
+
+    prove if whole is some(order) { order.surveys[position.leg_index].readings.has(reading) }
     proof if whole is some(order) { adding_a_reading(score, reading, order.readings()) }
     score = score.plus(reading)
     if not is_wanted(score) {
@@ -136,31 +139,31 @@ fn Judge.score(edit self, blocks: [Block], is_wanted: fn(Score) -> Bool) -> Scor
     }
   }
 
-  for leg in 0..@legs.size {
+  for leg_index in 0..@legs.size {
     invariant trial.blocks == ordered and if whole is some(order) { trial.agrees_with(order) }
     invariant if whole is some(order) { score.comes_from(order.readings()) }
-    invariant if whole is some(order) { score.covers_legs(order, leg) }
+    invariant if whole is some(order) { score.covers_legs(order, leg_index) }
 
-    invariant leg == 0 or is_wanted(score)
+    invariant leg_index == 0 or is_wanted(score)
 
-    working = trial.working(edit self, leg)
+    working = trial.working(edit self, leg_index)
     for at, head in working.run.positions() {
       invariant if whole is some(order) { score.comes_from(order.readings()) }
-      invariant if whole is some(order) { score.covers_legs(order, leg) }
+      invariant if whole is some(order) { score.covers_legs(order, leg_index) }
 
       invariant if whole is some(order) {
-        every done in 0..at { score.covers(order.legs[leg].readings[done]) }
+        every done in 0..at { score.covers(order.surveys[leg_index].readings[done]) }
       }
 
       invariant at == 0 or is_wanted(score)
 
       reading = @take_reading(working, head)
-      prove if whole is some(order) { order.legs[leg].readings[at] == reading }
+      prove if whole is some(order) { order.surveys[leg_index].readings[at] == reading }
       proof if whole is some(order) { adding_a_reading(score, reading, order.readings()) }
       score = score.plus(reading)
       if not is_wanted(score) {
         prove if @full_score(blocks) is some(full) { score.is_within(full) }
-        @telling.insert(0, Position { leg, head })
+        @telling.insert(0, Position { leg_index, head })
         return none
       }
     }

@@ -59,7 +59,7 @@ fn every_order(blocks: [Block]) -> List<List<Block>> {
 
 // Returns an order's kinds of fault, its worst ratio and its pounds over the coupler strength.
 fn plain_rank(job: Job, blocks: [Block]) -> (Int, Ratio, Int) {
-  readings = Journey(job, blocks).legs.flat_map(checked => checked.readings)
+  readings = Journey(job, blocks).surveys.flat_map(checked => checked.readings)
   kinds = survey.Fault.all.count(fault => readings.any(reading => reading.has(fault, job.limits)))
   ratio = readings.map(reading => reading.ratio).max() else panic("there's a reading")
   force = readings.map(reading => reading.force.abs()).max() else panic("there's a reading")

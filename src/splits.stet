@@ -22,8 +22,8 @@ pub data Hill { span: Span, remedy: Remedy }
 // An order's hills, with a list for each leg.
 pub type HillsByLeg = List<List<Hill>>
 
-spec fn has_no_split(legs: HillsByLeg) -> Bool {
-  any hills in legs {
+spec fn has_no_split(by_leg: HillsByLeg) -> Bool {
+  any hills in by_leg {
     any hill in hills { hill.remedy is not :split(_) }
   }
 }
@@ -32,21 +32,22 @@ spec fn trips_back(hill: Hill) -> Int {
   if hill.remedy is :split(cuts) { cuts.size - 1 } else { 0 }
 }
 
-spec fn all_trips_back(legs: [List<Hill>]) -> Int { legs.sum(hills => hills.sum(trips_back)) }
+spec fn all_trips_back(by_leg: [List<Hill>]) -> Int { by_leg.sum(hills => hills.sum(trips_back)) }
 
 // Compares two orders by their hills. One that can't be split takes more trips than any that can,
 // and two that can't are equal.
-pub spec fn takes_more_trips(legs: HillsByLeg, others: HillsByLeg) -> Bool {
-  not has_no_split(others) and (has_no_split(legs) or all_trips_back(legs) > all_trips_back(others))
+pub spec fn takes_more_trips(by_leg: HillsByLeg, others: HillsByLeg) -> Bool {
+  not has_no_split(others)
+    and (has_no_split(by_leg) or all_trips_back(by_leg) > all_trips_back(others))
 }
 
 // Returns the cuts less one, over all the hills, or none if one of them has no split.
-pub fn extra_trips(legs: HillsByLeg) -> Int? {
-  claim (result is none) == has_no_split(legs)
-  claim if result is some(trips) { trips == all_trips_back(legs) }
+pub fn extra_trips(by_leg: HillsByLeg) -> Int? {
+  claim (result is none) == has_no_split(by_leg)
+  claim if result is some(trips) { trips == all_trips_back(by_leg) }
 
   var trips = 0
-  for hills in legs {
+  for hills in by_leg {
     for hill in hills {
       :split(cuts) = hill.remedy else return none
       trips += cuts.size - 1
@@ -58,8 +59,8 @@ pub fn extra_trips(legs: HillsByLeg) -> Int? {
 
 // Each leg is split by itself, so no hill reaches across a stop.
 pub fn hills_by_leg(job: Job, order: Journey) -> HillsByLeg {
-  claim result.size == order.legs.size
-  claim every at, checked in order.legs { result[at] == hills(job, checked) }
+  claim result.size == order.surveys.size
+  claim every at, checked in order.surveys { result[at] == hills(job, checked) }
 
   // An order that passes isn't split, and no order takes fewer trips than that.
   claim all_trips_back(result) >= 0
@@ -67,7 +68,7 @@ pub fn hills_by_leg(job: Job, order: Journey) -> HillsByLeg {
     every found in result { found.is_empty() }
   }
 
-  order.legs.map(checked => hills(job, checked))
+  order.surveys.map(checked => hills(job, checked))
 }
 
 // Says whether a hill's cuts have to pass at reading `at`. They do from a train's length before the

@@ -38,16 +38,16 @@ spec fn left_alone(cars: [Vehicle], strings: [Span]) -> [Vehicle] {
 pub proof fn the_work_makes_the_leaving_train(job: Job, blocks: [Block], at: Size) {
   require is_rearranged(blocks, job.blocks)
   claim if Journey(job, blocks) returns order
-      and order.legs.get(at) is some(arriving)
-      and order.legs.get(at + 1) is some(leaving)
+      and order.surveys.get(at) is some(arriving)
+      and order.surveys.get(at + 1) is some(leaving)
       and Stop(arriving.run.to, arriving.train, leaving.train) returns stop {
     left_alone(arriving.train.cars(), stop.set_outs)
       == left_alone(leaving.train.cars(), stop.pick_ups)
   }
 
   if Journey(job, blocks) returns order
-      and order.legs.get(at) is some(arriving)
-      and order.legs.get(at + 1) is some(leaving)
+      and order.surveys.get(at) is some(arriving)
+      and order.surveys.get(at + 1) is some(leaving)
       and Stop(arriving.run.to, arriving.train, leaving.train) returns stop {
     (here, cars) = (arriving.run.to, blocks.flat_map(block => block.cars))
     prove every car in cars { job.blocks.flat_map(block => block.cars).has(car) }
@@ -89,8 +89,8 @@ spec fn length_ahead(cars: [Vehicle], car: Vehicle) -> Int {
 // the mileposts run out.
 pub proof fn no_car_skips_track(job: Job, blocks: [Block], at: Size, car: Vehicle) {
   claim if Journey(job, blocks) returns order
-      and order.legs.get(at) is some(arriving)
-      and order.legs.get(at + 1) is some(leaving)
+      and order.surveys.get(at) is some(arriving)
+      and order.surveys.get(at + 1) is some(leaving)
       and arriving.train.cars().has(car)
       and leaving.train.cars().has(car) {
     length_ahead(arriving.train.cars(), car)
@@ -100,8 +100,8 @@ pub proof fn no_car_skips_track(job: Job, blocks: [Block], at: Size, car: Vehicl
   }
 
   if Journey(job, blocks) returns order
-      and order.legs.get(at) is some(arriving)
-      and order.legs.get(at + 1) is some(leaving)
+      and order.surveys.get(at) is some(arriving)
+      and order.surveys.get(at + 1) is some(leaving)
       and arriving.train.cars().has(car)
       and leaving.train.cars().has(car) {
     (before, after, cars) =
