@@ -3,6 +3,7 @@ import cli
 import io
 import system
 import ./forces
+import ./input/job_file
 import ./job { Job }
 import ./plan { Plan }
 import ./report
@@ -32,11 +33,11 @@ type Failure = bad_input(Text) | lost_output(Text)
 
 fn load(file: cli.File) -> Job {
   claim if succeeds {
-    any io.read_text(_, _) returned text { job.parse(text) == result }
+    any io.read_text(_, _) returned text { job_file.parse(text) == result }
   }
 
   text = io.read_text(file.path()) catch e { fail Failure.bad_input(e.unquoted()) }
-  job.parse(text) catch e {
+  job_file.parse(text) catch e {
     place = if e.line_number is some(number) { "{file}:{number}" } else { "{file}" }
     fail Failure.bad_input("{place}: {e.message}")
   }

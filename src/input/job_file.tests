@@ -1,4 +1,4 @@
-import ./train { Vehicle }
+import ../train { Vehicle }
 
 const sample = """
   # A comment, and then a blank line.

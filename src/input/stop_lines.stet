@@ -1,6 +1,6 @@
 // Checks a destination's `set-out` and `pick-up` lines, and gives each of its cars their mileposts.
 // That waits for the end of the file, since the run may be given last.
-part of job
+part of job_file
 
 // `cars_above` counts only the cars of its own destination.
 type StopLine { milepost: Milepost, line_number: Int, cars_above: Size }

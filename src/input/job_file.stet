@@ -1,0 +1,466 @@
+// Reads the trainmaster's file, which describes a line, a train and the limits. README.md shows it.
+part stop_lines
+
+import unicode
+import ../balance { Line, Ratio }
+import ../job { Job }
+import ../survey { Limits, SidewaysLimit }
+import ../track { Curve, CurveDegrees, Grade, GradePercent, Milepost, Miles, Run, Stretch, Track }
+import ../train { Block, BrakeRating, Engine, Horsepower, Length, Locomotive, Mph, Rating }
+import ../words { is_word }
+
+// There's no line number if the mistake is something that the file leaves out.
+pub data Mistake { message: Text, line_number: Int? = none }
+
+table Keyword      | word: Str          | example: Str {
+  run              | "run"              | "0 to 31.5"
+  top_speed        | "top-speed"        | "25 mph"
+  coupler_strength | "coupler-strength" | "250,000 lb"
+  sideways_limit   | "sideways-limit"   | "0.3"
+  grade            | "grade"            | "3.2 to 5.1 -1.25 percent"
+  curve            | "curve"            | "4 to 4.4 8 degrees"
+  locomotive       | "locomotive"       | "PSL301 184 tons 69 ft 3000 hp pull 90,000 lb brake 0 lb"
+  destination      | "destination"      | "Harlan Elevator"
+  set_out          | "set-out"          | "13"
+  pick_up          | "pick-up"          | "8.5"
+  cars             | "cars"             | "143 tons 60 ft PSLX101 PSLX102"
+}
+
+// What has been read so far. Each Int in a list is the number of the line that it came from.
+type Draft {
+  run: Run? = none,
+  top_speed: train.TopSpeed? = none,
+  coupler_strength: Rating? = none,
+  sideways_limit: SidewaysLimit? = none,
+  grades: List<(Grade, Int)> = [],
+  curves: List<(Curve, Int)> = [],
+  locomotives: List<Locomotive> = [],
+  blocks: List<(Block, Int, StopLines)> = [],
+  ids: Set<List<u8>> = Set(),
+  destinations: Set<Text> = Set(),
+}
+
+// A block's destination and its cars' IDs, as they're written.
+pub spec data Written { destination: List<u8>, ids: List<List<u8>> }
+
+pub spec fn as_written(block: Block) -> Written {
+  Written { destination: block.destination.bytes, ids: train.ids_of(block.cars) }
+}
+
+// Says what a file's blocks are. Each `cars` line adds to the last `destination` above it.
+pub spec fn blocks_in(lines: [Str]) -> List<Written> {
+  line = lines.last() else return []
+  all = line.bytes.word_list()
+  after_line(blocks_in(lines[..lines.size - 1]), all[..all.find("#") else all.size])
+}
+
+spec fn after_line(blocks: [Written], words: [List<u8>]) -> List<Written> {
+  if words.size > 1 and words[0] == "destination" {
+    return blocks + [Written { destination: words[1..].join(" "), ids: [] }]
+  }
+
+  if words.size > 5 and words[0] == "cars" and blocks.last() is some(open) {
+    return blocks[..blocks.size - 1] + [Written { ..open, ids: open.ids + words[5..] }]
+  }
+
+  blocks
+}
+
+spec fn Draft.written(self) -> List<Written> { @blocks.map(entry => as_written(entry.0)) }
+
+// Says that each ID is one word, and so can be read back from a printed list.
+pub spec fn has_word_ids(locomotives: [Locomotive], blocks: [Block]) -> Bool {
+  (every locomotive in locomotives { is_word(locomotive.vehicle.id) }) and every block in blocks {
+    every car in block.cars { is_word(car.id) }
+  }
+}
+
+// Says that an ID begins with a letter and has no hyphen anywhere after a digit, and so is neither
+// a count of cars nor a range.
+spec fn names_one_car(id: [u8]) -> Bool {
+  id.size > 0 and id[0].is_letter() and every at, byte in id {
+    byte != '-' or every before in 0..at { not id[before].is_digit() }
+  }
+}
+
+spec fn has_single_cars(blocks: [Block]) -> Bool {
+  every block in blocks {
+    every car in block.cars { names_one_car(car.id) }
+  }
+}
+
+spec fn cars_named(blocks: [Block], id: Str) -> Int {
+  blocks.sum(block => block.cars.count(car => car.id == id))
+}
+
+spec fn Draft.block_list(self) -> List<Block> { @blocks.map(entry => entry.0) }
+
+// The two sets have all that's been read, so nothing has been read twice.
+spec fn Draft.has_no_repeats(self) -> Bool {
+  (every id: Text { cars_named(@block_list(), id) <= Int(@ids.has(id_key(id))) })
+    and every name: Text {
+      @block_list().count(block => block.destination == name)
+        <= Int(@destinations.has(destination_key(name)))
+    }
+}
+
+pub fn parse(text: Str) -> Job {
+  // Every car in the file is read, under its own destination and in order, and no other car is.
+  claim if succeeds {
+    result.blocks.map(as_written) == blocks_in(text.trim_prefix("\u{feff}").lines())
+  }
+
+  // No car and no destination is there twice.
+  claim if succeeds {
+    every id: Text { cars_named(result.blocks, id) <= 1 }
+  }
+
+  claim if succeeds {
+    every name: Text { result.blocks.count(block => block.destination == name) <= 1 }
+  }
+
+  claim if succeeds { has_word_ids(result.locomotives, result.blocks) }
+
+  // No range or count is taken for a car.
+  claim if succeeds { has_single_cars(result.blocks) }
+
+  lines = text.trim_prefix("\u{feff}").lines()
+  var draft = Draft {}
+  for index, line in lines {
+    invariant draft.written() == blocks_in(lines[..index])
+    invariant draft.has_no_repeats() and has_word_ids(draft.locomotives, draft.block_list())
+    invariant has_single_cars(draft.block_list())
+
+    if has_line_break(line) {
+      message = "this line is broken by something other than LF or CR LF"
+      fail Mistake { message, line_number: index + 1 }
+    }
+
+    var words = line.words().list()
+    prove words.map(word => word.bytes) == line.bytes.word_list()
+    prove words.find("#") == line.bytes.word_list().find("#")
+    if words.find("#") is some(comment) { words.truncate(comment) }
+    prove blocks_in(lines[..index + 1])
+      == after_line(draft.written(), words.map(word => word.bytes))
+    if words.is_empty() or words[0].starts_with("#") { continue }
+    prove ([words[0]] + words[1..]) == words
+    draft.add(words[0], words[1..], index + 1) catch e {
+      fail Mistake { ..e, line_number: index + 1 }
+    }
+  }
+
+  finished = draft.finish()
+  proof same_names_same_counts(finished.blocks, draft.block_list())
+  finished
+}
+
+// An editor may show any of these as a new line, so what follows one mustn't pass for a comment or
+// for part of a name.
+fn has_line_break(line: Str) -> Bool {
+  unicode.trim(line)
+    .char_list()
+    .any(char => char is '\r' | '\u{b}' | '\u{c}' | '\u{85}' | '\u{2028}' | '\u{2029}')
+}
+
+fn Draft.add(edit self, first_word: Str, rest: [Str], line_number: Int) {
+  claim if succeeds {
+    @written() == after_line((old self).written(), ([first_word] + rest).map(word => word.bytes))
+  }
+
+  claim if succeeds and (old self).has_no_repeats() { @has_no_repeats() }
+  claim if succeeds and has_word_ids(old @locomotives, (old self).block_list()) {
+    has_word_ids(@locomotives, @block_list())
+  }
+
+  claim if succeeds and has_single_cars((old self).block_list()) { has_single_cars(@block_list()) }
+
+  keyword = Keyword.all.first_where(each => each.word == first_word) else {
+    known = Keyword.all.map(each => each.word).join(", ")
+    fail Mistake { message: "a line can't begin with '{first_word}', only with {known}" }
+  }
+
+  match (keyword, rest) {
+    (:run, [from, "to", to]) => {
+      set_once(edit @run, Run { from: read_milepost(from), to: read_milepost(to) }, keyword)
+    }
+    (:top_speed, [mph, "mph"]) => set_once(edit @top_speed, read_top_speed(mph), keyword)
+    (:coupler_strength, [pounds, "lb"]) => {
+      set_once(edit @coupler_strength, read_rating(pounds), keyword)
+    }
+    (:sideways_limit, [ratio]) => set_once(edit @sideways_limit, read_ratio(ratio), keyword)
+    (:grade, [low, "to", high, percent, "percent"]) => {
+      grade = Grade { stretch: read_stretch(low, high), percent: read_percent(percent) }
+      @grades.push((grade, line_number))
+    }
+    (:curve, [low, "to", high, degrees, "degrees"]) => {
+      curve = Curve { stretch: read_stretch(low, high), degrees: read_degrees(degrees) }
+      @curves.push((curve, line_number))
+    }
+    (
+      :locomotive,
+      [id, tons, "tons", feet, "ft", hp, "hp", "pull", pull, "lb", "brake", brake, "lb"],
+    ) => {
+      engine = Engine {
+        horsepower: read_horsepower(hp),
+        pull: read_rating(pull),
+        brake: read_brake(brake),
+      }
+
+      vehicle = @new_vehicle(read_id(id), tons, feet)
+      @locomotives.push(Locomotive { vehicle, engine })
+    }
+    (:destination, [_, ..]) => @begin_block(rest.join(" "), line_number)
+    (:set_out | :pick_up, [milepost]) => @add_stop(keyword, read_milepost(milepost), line_number)
+    (:cars, [tons, "tons", feet, "ft", _, ..]) => {
+      if @blocks.is_empty() {
+        fail Mistake { message: "these cars need a destination above them" }
+      }
+
+      for at, id in rest[4..] {
+        invariant if (old self).has_no_repeats() { @has_no_repeats() }
+        invariant if has_word_ids(old @locomotives, (old self).block_list()) {
+          has_word_ids(@locomotives, @block_list())
+        }
+
+        invariant if has_single_cars((old self).block_list()) { has_single_cars(@block_list()) }
+        invariant @blocks.size == (old @blocks).size
+        invariant @blocks[..@blocks.size - 1] == (old @blocks)[..@blocks.size - 1]
+        invariant @blocks[@blocks.size - 1].0.destination
+          == (old @blocks)[@blocks.size - 1].0.destination
+        invariant train.ids_of(@blocks[@blocks.size - 1].0.cars)
+          == train.ids_of((old @blocks)[@blocks.size - 1].0.cars)
+            + rest[4..][..at].map(word => word.bytes)
+
+        car = @new_vehicle(read_car_id(id), tons, feet)
+        @blocks[@blocks.size - 1].0.cars.push(car)
+      }
+    }
+    else => fail Mistake { message: "expected a line like: {keyword.word} {keyword.example}" }
+  }
+}
+
+fn set_once<T>(edit setting: T?, take value: T, keyword: Keyword) {
+  if setting is not none {
+    fail Mistake { message: "there's already a {keyword.word} line" }
+  }
+
+  setting = value
+}
+
+// Returns a name's words as an editor shows them.
+fn visible_words(name: Str) -> List<Text> {
+  var visible = ""
+  for char in name.chars {
+    if not unicode.is_default_ignorable(char) { visible.push_char(char) }
+  }
+
+  unicode.words(visible).map(word => "{word}")
+}
+
+// Names have the same key if they differ only in case, in spacing or in what can't be seen.
+fn destination_key(name: Str) -> Text { unicode.name_key(visible_words(name).join(" ")) }
+
+// A line that's joined to a destination's would quietly become part of its name.
+fn refuse_joined_line(destination: Str) {
+  keywords = [Keyword.cars, :set_out, :pick_up, :grade, :curve]
+  shown = visible_words(destination)
+  for at in 1..shown.size {
+    if shown[at][0].is_digit() and keywords.any(keyword => keyword.word == shown[at - 1]) {
+      start = "{shown[at - 1]} {shown[at]}"
+      fail Mistake {
+        message: "'{start}' can't be in a destination's name, so begin a new line with it",
+      }
+    }
+  }
+}
+
+fn Draft.begin_block(edit self, destination: Str, line_number: Int) {
+  if destination.char_list().any(char => char.is_unsafe_to_print()) {
+    fail Mistake { message: "this destination has a control character in it" }
+  }
+
+  refuse_joined_line(destination)
+  if not @destinations.add(destination_key(destination)) {
+    fail Mistake { message: "{destination} is already a destination, so list all its cars there" }
+  }
+
+  @blocks.push((Block { destination, cars: [] }, line_number, StopLines {}))
+}
+
+fn Draft.add_stop(edit self, keyword: Keyword, milepost: Milepost, line_number: Int) {
+  claim @block_list() == (old self).block_list() and @written() == (old self).written()
+
+  if @blocks.is_empty() {
+    fail Mistake { message: "this {keyword.word} needs a destination above it" }
+  }
+
+  stop = StopLine { milepost, line_number, cars_above: @blocks[@blocks.size - 1].0.cars.size }
+  edit stops = @blocks[@blocks.size - 1].2
+  if keyword == :pick_up {
+    stops.pick_ups.push(stop)
+  } else if stops.set_out is some(first) {
+    fail Mistake { message: "this destination already has a set-out, on line {first.line_number}" }
+  } else {
+    stops.set_out = stop
+  }
+}
+
+// IDs have the same key if they differ only in case, or in hyphens before their first digit.
+fn id_key(id: [u8]) -> List<u8> {
+  first_digit = id.find_where(byte => byte.is_digit()) else id.size
+  (id[..first_digit].filter(byte => byte != '-') + id[first_digit..]).upper_ascii()
+}
+
+fn Draft.new_vehicle(edit self, id: Str, tons: Str, feet: Str) -> train.Vehicle {
+  claim if succeeds { result.id == id and not (old @ids).has(id_key(id)) }
+
+  claim if succeeds { @ids.has(id_key(id)) and @ids.has_all(old @ids) }
+
+  if not @ids.add(id_key(id)) { fail Mistake { message: "{id} is in the train twice" } }
+  if @ids.size > train.max_vehicles {
+    fail Mistake { message: "a train can't have over {train.max_vehicles.with_commas()} vehicles" }
+  }
+
+  train.Vehicle { id, weight: read_weight(tons), length: read_length(feet) }
+}
+
+fn Draft.finish(self) -> Job {
+  claim if succeeds {
+    result.locomotives == @locomotives
+      and result.blocks.size == @blocks.size
+      and every at, block in result.blocks { has_same_names(block, @blocks[at].0) }
+  }
+
+  run = @run else fail missing(:run)
+  top_speed = @top_speed else fail missing(:top_speed)
+  coupler = @coupler_strength else fail missing(:coupler_strength)
+  sideways = @sideways_limit else fail missing(:sideways_limit)
+  if @locomotives.is_empty() { fail missing(:locomotive) }
+  if @blocks.is_empty() { fail missing(:destination) }
+  for (block, line_number, stops) in @blocks {
+    if block.cars.is_empty() {
+      fail Mistake { message: "{block.destination} has no cars", line_number }
+    }
+
+    stops.refuse_mistakes(run, block)
+  }
+
+  refuse_overlap(@grades.map(((grade, number)) => (grade.stretch, number)), :grade)
+  refuse_overlap(@curves.map(((curve, number)) => (curve.stretch, number)), :curve)
+  chart = Track(@grades.map(entry => entry.0), @curves.map(entry => entry.0))
+  Job {
+    line: Line { track: chart, run, top_speed },
+    limits: Limits { coupler, sideways },
+    locomotives: @locomotives,
+    blocks: @blocks.map(((block, _, stops)) => stops.applied_to(block)),
+  }
+}
+
+fn missing(keyword: Keyword) -> Mistake {
+  Mistake { message: "the file needs a line like: {keyword.word} {keyword.example}" }
+}
+
+fn refuse_overlap(take stretches: List<(Stretch, Int)>, keyword: Keyword) {
+  stretches.sort_by(entry => entry.0.low)
+  for at in 1..stretches.size {
+    (before, after) = (stretches[at - 1], stretches[at])
+    if before.0.overlaps(after.0) {
+      message = "this {keyword.word} overlaps the one on line {min(before.1, after.1)}"
+      fail Mistake { message, line_number: max(before.1, after.1) }
+    }
+  }
+}
+
+fn read_stretch(low_word: Str, high_word: Str) -> Stretch {
+  (low, high) = (read_milepost(low_word), read_milepost(high_word))
+  if low >= high {
+    fail Mistake { message: "expected a lower milepost, and then a higher one" }
+  }
+
+  Stretch { low, high }
+}
+
+// Commas are only accepted between thousands, so that "1,5" isn't taken for 15.
+fn number<D: Decimal>(word: Str) -> D? {
+  (whole, places) = word.cut('.')
+  if places?.has(',') == true { return none }
+  if whole.has(',') and whole.replace(",", "").to_int()?.with_commas() != whole { return none }
+  D.read(word.replace(",", ""))
+}
+
+fn whole_number(word: Str) -> Int? { number<Whole>(word)?.units }
+type Whole = Decimal(0)
+
+fn unexpected(word: Str, wanted: Str) -> Mistake {
+  Mistake { message: "expected {wanted}, but found '{word}'" }
+}
+
+fn read_id(word: Str) -> Str {
+  claim if succeeds { result == word and is_word(word) }
+
+  // An ID needs a digit, or "PSLX 101" would quietly become two cars.
+  is_plain = word.bytes.all(byte => byte.is_letter() or byte.is_digit() or byte == '-')
+  if is_plain and word.bytes.any(byte => byte.is_digit()) { return word }
+  fail unexpected(word, "an ID in one word, such as PSLX101")
+}
+
+// Refuses "GRNX201-GRNX224" and "24", which would each quietly become one car.
+fn read_car_id(word: Str) -> Str {
+  claim if succeeds { result == word and is_word(word) and names_one_car(word) }
+
+  id = read_id(word)
+  first_digit = id.bytes.find_where(byte => byte.is_digit()) else panic("an ID has a digit")
+  if id[0].is_letter() and not id.bytes[first_digit..].has('-') { return id }
+  rule = "An ID begins with a letter, and has no hyphen after a digit"
+  fail Mistake { message: "'{id}' isn't one car's ID, so list each car. {rule}" }
+}
+
+fn read_milepost(word: Str) -> Milepost {
+  if number<Miles>(word) is some(miles) and Milepost.of(miles) is some(milepost) { return milepost }
+  fail unexpected(word, "a milepost from 0 to 10,000, in hundredths")
+}
+
+fn read_percent(word: Str) -> GradePercent {
+  if number<track.Slope>(word) is some(n) and GradePercent.of(n) is some(percent) { return percent }
+  fail unexpected(word, "a grade from -15 to 15, in hundredths")
+}
+
+fn read_degrees(word: Str) -> CurveDegrees {
+  if number<track.Slope>(word) is some(n) and CurveDegrees.of(n) is some(degrees) { return degrees }
+  fail unexpected(word, "0 to 60 degrees, in hundredths")
+}
+
+fn read_top_speed(word: Str) -> train.TopSpeed {
+  if number<Mph>(word) is some(n) and train.TopSpeed.of(n) is some(speed) { return speed }
+  fail unexpected(word, "1 to 150 mph, in tenths")
+}
+
+fn read_ratio(word: Str) -> SidewaysLimit {
+  if number<Ratio>(word) is some(n) and SidewaysLimit.of(n) is some(limit) { return limit }
+  fail unexpected(word, "a ratio of sideways force to weight from 0.001 to 2, in thousandths")
+}
+
+fn read_weight(word: Str) -> train.Weight {
+  if number<train.Tons>(word) is some(n) and train.Weight.of(n) is some(weight) { return weight }
+  fail unexpected(word, "1 to 1,000 tons, in tenths")
+}
+
+fn read_length(word: Str) -> Length {
+  if number<track.Feet>(word) is some(n) and Length.of(n) is some(length) { return length }
+  fail unexpected(word, "10 to 500 feet, in tenths")
+}
+
+fn read_horsepower(word: Str) -> Horsepower {
+  if whole_number(word) is some(n) and Horsepower.of(n) is some(power) { return power }
+  fail unexpected(word, "1 to 20,000 whole horsepower")
+}
+
+fn read_rating(word: Str) -> Rating {
+  if whole_number(word) is some(n) and Rating.of(n) is some(rating) { return rating }
+  fail unexpected(word, "1 to 1,000,000 whole pounds")
+}
+
+fn read_brake(word: Str) -> BrakeRating {
+  if whole_number(word) is some(n) and BrakeRating.of(n) is some(rating) { return rating }
+  fail unexpected(word, "0 to 1,000,000 whole pounds")
+}
