@@ -2,15 +2,17 @@
 part stop_lines
 
 import unicode
-import ../balance { Line, Ratio }
+import ../balance { Line }
 import ../job { Job }
 import ../survey { Limits, SidewaysLimit }
-import ../track { Curve, CurveDegrees, Grade, GradePercent, Milepost, Miles, Run, Stretch, Track }
-import ../train { Block, BrakeRating, Engine, Horsepower, Length, Locomotive, Mph, Rating }
+import ../track { Curve, Grade, Milepost, Run, Stretch, Track }
+import ../train { Block, Engine, Locomotive, Rating }
 import ../words { is_word }
-
-// There's no line number if the mistake is something that the file leaves out.
-pub data Mistake { message: Text, line_number: Int? = none }
+import ./mistakes { Mistake, unexpected }
+import ./numbers {
+  read_brake, read_degrees, read_horsepower, read_length, read_milepost, read_percent, read_rating,
+  read_ratio, read_stretch, read_top_speed, read_weight,
+}
 
 table Keyword      | word: Str          | example: Str {
   run              | "run"              | "0 to 31.5"
@@ -371,30 +373,6 @@ fn refuse_overlap(take stretches: List<(Stretch, Int)>, keyword: Keyword) {
   }
 }
 
-fn read_stretch(low_word: Str, high_word: Str) -> Stretch {
-  (low, high) = (read_milepost(low_word), read_milepost(high_word))
-  if low >= high {
-    fail Mistake { message: "expected a lower milepost, and then a higher one" }
-  }
-
-  Stretch { low, high }
-}
-
-// Commas are only accepted between thousands, so that "1,5" isn't taken for 15.
-fn number<D: Decimal>(word: Str) -> D? {
-  (whole, places) = word.cut('.')
-  if places?.has(',') == true { return none }
-  if whole.has(',') and whole.replace(",", "").to_int()?.with_commas() != whole { return none }
-  D.read(word.replace(",", ""))
-}
-
-fn whole_number(word: Str) -> Int? { number<Whole>(word)?.units }
-type Whole = Decimal(0)
-
-fn unexpected(word: Str, wanted: Str) -> Mistake {
-  Mistake { message: "expected {wanted}, but found '{word}'" }
-}
-
 fn read_id(word: Str) -> Str {
   claim if succeeds { result == word and is_word(word) }
 
@@ -413,54 +391,4 @@ fn read_car_id(word: Str) -> Str {
   if id[0].is_letter() and not id.bytes[first_digit..].has('-') { return id }
   rule = "An ID begins with a letter, and has no hyphen after a digit"
   fail Mistake { message: "'{id}' isn't one car's ID, so list each car. {rule}" }
-}
-
-fn read_milepost(word: Str) -> Milepost {
-  if number<Miles>(word) is some(miles) and Milepost.of(miles) is some(milepost) { return milepost }
-  fail unexpected(word, "a milepost from 0 to 10,000, in hundredths")
-}
-
-fn read_percent(word: Str) -> GradePercent {
-  if number<track.Slope>(word) is some(n) and GradePercent.of(n) is some(percent) { return percent }
-  fail unexpected(word, "a grade from -15 to 15, in hundredths")
-}
-
-fn read_degrees(word: Str) -> CurveDegrees {
-  if number<track.Slope>(word) is some(n) and CurveDegrees.of(n) is some(degrees) { return degrees }
-  fail unexpected(word, "0 to 60 degrees, in hundredths")
-}
-
-fn read_top_speed(word: Str) -> train.TopSpeed {
-  if number<Mph>(word) is some(n) and train.TopSpeed.of(n) is some(speed) { return speed }
-  fail unexpected(word, "1 to 150 mph, in tenths")
-}
-
-fn read_ratio(word: Str) -> SidewaysLimit {
-  if number<Ratio>(word) is some(n) and SidewaysLimit.of(n) is some(limit) { return limit }
-  fail unexpected(word, "a ratio of sideways force to weight from 0.001 to 2, in thousandths")
-}
-
-fn read_weight(word: Str) -> train.Weight {
-  if number<train.Tons>(word) is some(n) and train.Weight.of(n) is some(weight) { return weight }
-  fail unexpected(word, "1 to 1,000 tons, in tenths")
-}
-
-fn read_length(word: Str) -> Length {
-  if number<track.Feet>(word) is some(n) and Length.of(n) is some(length) { return length }
-  fail unexpected(word, "10 to 500 feet, in tenths")
-}
-
-fn read_horsepower(word: Str) -> Horsepower {
-  if whole_number(word) is some(n) and Horsepower.of(n) is some(power) { return power }
-  fail unexpected(word, "1 to 20,000 whole horsepower")
-}
-
-fn read_rating(word: Str) -> Rating {
-  if whole_number(word) is some(n) and Rating.of(n) is some(rating) { return rating }
-  fail unexpected(word, "1 to 1,000,000 whole pounds")
-}
-
-fn read_brake(word: Str) -> BrakeRating {
-  if whole_number(word) is some(n) and BrakeRating.of(n) is some(rating) { return rating }
-  fail unexpected(word, "0 to 1,000,000 whole pounds")
 }

@@ -151,12 +151,6 @@ test "each number is read at both ends of its range, and refused beyond them or 
   expect bad.words().filter(word => accepts(before, pattern, word)) == []
 }
 
-test "a comma goes only between thousands" {
-  expect number<Miles>("1,234.5") == 1_234.5
-  expect number<Miles>(each("12,34.5", "1,234.5,0", "1234.5,0", ",234", "1,", "0,234", "1,234.5.0"))
-    is none
-}
-
 test "a train needs a destination" {
   expect mistake_in(sample.cut_text("destination").0) == missing(:destination)
 }
