@@ -5,7 +5,8 @@ import unicode
 import ./balance { Line }
 import ./excerpts { is_excerpt }
 import ./forces { milepost_of, pull_or_push }
-import ./input/job_file { as_written, blocks_in, has_word_ids, parse }
+import ./input/ids { has_word_ids }
+import ./input/job_file { as_written, blocks_in, parse }
 import ./job { Job }
 import ./journey { Journey }
 import ./plan { Plan }

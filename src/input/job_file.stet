@@ -7,25 +7,13 @@ import ../job { Job }
 import ../survey { Limits, SidewaysLimit }
 import ../track { Curve, Grade, Milepost, Run, Stretch, Track }
 import ../train { Block, Engine, Locomotive, Rating }
-import ../words { is_word }
-import ./mistakes { Mistake, unexpected }
+import ./destinations { destination_key, read_destination }
+import ./ids { cars_named, has_single_cars, has_word_ids, id_key, read_car_id, read_id }
+import ./keywords { Keyword }
+import ./mistakes { Mistake }
 import ./numbers {
   read_brake, read_degrees, read_horsepower, read_length, read_milepost, read_percent, read_rating,
   read_ratio, read_stretch, read_top_speed, read_weight,
-}
-
-table Keyword      | word: Str          | example: Str {
-  run              | "run"              | "0 to 31.5"
-  top_speed        | "top-speed"        | "25 mph"
-  coupler_strength | "coupler-strength" | "250,000 lb"
-  sideways_limit   | "sideways-limit"   | "0.3"
-  grade            | "grade"            | "3.2 to 5.1 -1.25 percent"
-  curve            | "curve"            | "4 to 4.4 8 degrees"
-  locomotive       | "locomotive"       | "PSL301 184 tons 69 ft 3000 hp pull 90,000 lb brake 0 lb"
-  destination      | "destination"      | "Harlan Elevator"
-  set_out          | "set-out"          | "13"
-  pick_up          | "pick-up"          | "8.5"
-  cars             | "cars"             | "143 tons 60 ft PSLX101 PSLX102"
 }
 
 // What has been read so far. Each Int in a list is the number of the line that it came from.
@@ -69,31 +57,6 @@ spec fn after_line(blocks: [Written], words: [List<u8>]) -> List<Written> {
 }
 
 spec fn Draft.written(self) -> List<Written> { @blocks.map(entry => as_written(entry.0)) }
-
-// Says that each ID is one word, and so can be read back from a printed list.
-pub spec fn has_word_ids(locomotives: [Locomotive], blocks: [Block]) -> Bool {
-  (every locomotive in locomotives { is_word(locomotive.vehicle.id) }) and every block in blocks {
-    every car in block.cars { is_word(car.id) }
-  }
-}
-
-// Says that an ID begins with a letter and has no hyphen anywhere after a digit, and so is neither
-// a count of cars nor a range.
-spec fn names_one_car(id: [u8]) -> Bool {
-  id.size > 0 and id[0].is_letter() and every at, byte in id {
-    byte != '-' or every before in 0..at { not id[before].is_digit() }
-  }
-}
-
-spec fn has_single_cars(blocks: [Block]) -> Bool {
-  every block in blocks {
-    every car in block.cars { names_one_car(car.id) }
-  }
-}
-
-spec fn cars_named(blocks: [Block], id: Str) -> Int {
-  blocks.sum(block => block.cars.count(car => car.id == id))
-}
 
 spec fn Draft.block_list(self) -> List<Block> { @blocks.map(entry => entry.0) }
 
@@ -211,7 +174,7 @@ fn Draft.add(edit self, first_word: Str, rest: [Str], line_number: Int) {
       vehicle = @new_vehicle(read_id(id), tons, feet)
       @locomotives.push(Locomotive { vehicle, engine })
     }
-    (:destination, [_, ..]) => @begin_block(rest.join(" "), line_number)
+    (:destination, [_, ..]) => @begin_block(read_destination(rest), line_number)
     (:set_out | :pick_up, [milepost]) => @add_stop(keyword, read_milepost(milepost), line_number)
     (:cars, [tons, "tons", feet, "ft", _, ..]) => {
       if @blocks.is_empty() {
@@ -249,39 +212,7 @@ fn set_once<T>(edit setting: T?, take value: T, keyword: Keyword) {
   setting = value
 }
 
-// Returns a name's words as an editor shows them.
-fn visible_words(name: Str) -> List<Text> {
-  var visible = ""
-  for char in name.chars {
-    if not unicode.is_default_ignorable(char) { visible.push_char(char) }
-  }
-
-  unicode.words(visible).map(word => "{word}")
-}
-
-// Names have the same key if they differ only in case, in spacing or in what can't be seen.
-fn destination_key(name: Str) -> Text { unicode.name_key(visible_words(name).join(" ")) }
-
-// A line that's joined to a destination's would quietly become part of its name.
-fn refuse_joined_line(destination: Str) {
-  keywords = [Keyword.cars, :set_out, :pick_up, :grade, :curve]
-  shown = visible_words(destination)
-  for at in 1..shown.size {
-    if shown[at][0].is_digit() and keywords.any(keyword => keyword.word == shown[at - 1]) {
-      start = "{shown[at - 1]} {shown[at]}"
-      fail Mistake {
-        message: "'{start}' can't be in a destination's name, so begin a new line with it",
-      }
-    }
-  }
-}
-
 fn Draft.begin_block(edit self, destination: Str, line_number: Int) {
-  if destination.char_list().any(char => char.is_unsafe_to_print()) {
-    fail Mistake { message: "this destination has a control character in it" }
-  }
-
-  refuse_joined_line(destination)
   if not @destinations.add(destination_key(destination)) {
     fail Mistake { message: "{destination} is already a destination, so list all its cars there" }
   }
@@ -305,12 +236,6 @@ fn Draft.add_stop(edit self, keyword: Keyword, milepost: Milepost, line_number: 
   } else {
     stops.set_out = stop
   }
-}
-
-// IDs have the same key if they differ only in case, or in hyphens before their first digit.
-fn id_key(id: [u8]) -> List<u8> {
-  first_digit = id.find_where(byte => byte.is_digit()) else id.size
-  (id[..first_digit].filter(byte => byte != '-') + id[first_digit..]).upper_ascii()
 }
 
 fn Draft.new_vehicle(edit self, id: Str, tons: Str, feet: Str) -> train.Vehicle {
@@ -371,24 +296,4 @@ fn refuse_overlap(take stretches: List<(Stretch, Int)>, keyword: Keyword) {
       fail Mistake { message, line_number: max(before.1, after.1) }
     }
   }
-}
-
-fn read_id(word: Str) -> Str {
-  claim if succeeds { result == word and is_word(word) }
-
-  // An ID needs a digit, or "PSLX 101" would quietly become two cars.
-  is_plain = word.bytes.all(byte => byte.is_letter() or byte.is_digit() or byte == '-')
-  if is_plain and word.bytes.any(byte => byte.is_digit()) { return word }
-  fail unexpected(word, "an ID in one word, such as PSLX101")
-}
-
-// Refuses "GRNX201-GRNX224" and "24", which would each quietly become one car.
-fn read_car_id(word: Str) -> Str {
-  claim if succeeds { result == word and is_word(word) and names_one_car(word) }
-
-  id = read_id(word)
-  first_digit = id.bytes.find_where(byte => byte.is_digit()) else panic("an ID has a digit")
-  if id[0].is_letter() and not id.bytes[first_digit..].has('-') { return id }
-  rule = "An ID begins with a letter, and has no hyphen after a digit"
-  fail Mistake { message: "'{id}' isn't one car's ID, so list each car. {rule}" }
 }
