@@ -1,12 +1,11 @@
 // Reads the trainmaster's file, which describes a line, a train and the limits. README.md shows it.
-part stop_lines
-
 import unicode
 import ../balance { Line }
 import ../job { Job }
 import ../survey { Limits, SidewaysLimit }
 import ../track { Curve, Grade, Milepost, Run, Stretch, Track }
 import ../train { Block, Engine, Locomotive, Rating }
+import ./block_draft { BlockDraft, has_same_names, same_names_same_counts }
 import ./destinations { destination_key, read_destination }
 import ./ids { cars_named, has_single_cars, has_word_ids, id_key, read_car_id, read_id }
 import ./keywords { Keyword }
@@ -16,16 +15,18 @@ import ./numbers {
   read_ratio, read_stretch, read_top_speed, read_weight,
 }
 
-// What has been read so far. Each Int in a list is the number of the line that it came from.
+type Numbered<T> { item: T, line_number: Int }
+
+// What has been read so far.
 type Draft {
   run: Run? = none,
   top_speed: train.TopSpeed? = none,
   coupler_strength: Rating? = none,
   sideways_limit: SidewaysLimit? = none,
-  grades: List<(Grade, Int)> = [],
-  curves: List<(Curve, Int)> = [],
+  grades: List<Numbered<Grade>> = [],
+  curves: List<Numbered<Curve>> = [],
   locomotives: List<Locomotive> = [],
-  blocks: List<(Block, Int, StopLines)> = [],
+  blocks: List<BlockDraft> = [],
   ids: Set<List<u8>> = Set(),
   destinations: Set<Text> = Set(),
 }
@@ -56,9 +57,9 @@ spec fn after_line(blocks: [Written], words: [List<u8>]) -> List<Written> {
   blocks
 }
 
-spec fn Draft.written(self) -> List<Written> { @blocks.map(entry => as_written(entry.0)) }
+spec fn Draft.written(self) -> List<Written> { @blocks.map(draft => as_written(draft.block)) }
 
-spec fn Draft.block_list(self) -> List<Block> { @blocks.map(entry => entry.0) }
+spec fn Draft.block_list(self) -> List<Block> { @blocks.map(draft => draft.block) }
 
 // The two sets have all that's been read, so nothing has been read twice.
 spec fn Draft.has_no_repeats(self) -> Bool {
@@ -155,11 +156,11 @@ fn Draft.add(edit self, first_word: Str, rest: [Str], line_number: Int) {
     (:sideways_limit, [ratio]) => set_once(edit @sideways_limit, read_ratio(ratio), keyword)
     (:grade, [low, "to", high, percent, "percent"]) => {
       grade = Grade { stretch: read_stretch(low, high), percent: read_percent(percent) }
-      @grades.push((grade, line_number))
+      @grades.push(Numbered { item: grade, line_number })
     }
     (:curve, [low, "to", high, degrees, "degrees"]) => {
       curve = Curve { stretch: read_stretch(low, high), degrees: read_degrees(degrees) }
-      @curves.push((curve, line_number))
+      @curves.push(Numbered { item: curve, line_number })
     }
     (
       :locomotive,
@@ -190,14 +191,14 @@ fn Draft.add(edit self, first_word: Str, rest: [Str], line_number: Int) {
         invariant if has_single_cars((old self).block_list()) { has_single_cars(@block_list()) }
         invariant @blocks.size == (old @blocks).size
         invariant @blocks[..@blocks.size - 1] == (old @blocks)[..@blocks.size - 1]
-        invariant @blocks[@blocks.size - 1].0.destination
-          == (old @blocks)[@blocks.size - 1].0.destination
-        invariant train.ids_of(@blocks[@blocks.size - 1].0.cars)
-          == train.ids_of((old @blocks)[@blocks.size - 1].0.cars)
+        invariant @blocks[@blocks.size - 1].block.destination
+          == (old @blocks)[@blocks.size - 1].block.destination
+        invariant train.ids_of(@blocks[@blocks.size - 1].block.cars)
+          == train.ids_of((old @blocks)[@blocks.size - 1].block.cars)
             + rest[4..][..at].map(word => word.bytes)
 
         car = @new_vehicle(read_car_id(id), tons, feet)
-        @blocks[@blocks.size - 1].0.cars.push(car)
+        @blocks[@blocks.size - 1].block.cars.push(car)
       }
     }
     else => fail Mistake { message: "expected a line like: {keyword.word} {keyword.example}" }
@@ -217,24 +218,19 @@ fn Draft.begin_block(edit self, destination: Str, line_number: Int) {
     fail Mistake { message: "{destination} is already a destination, so list all its cars there" }
   }
 
-  @blocks.push((Block { destination, cars: [] }, line_number, StopLines {}))
+  @blocks.push(BlockDraft(destination, line_number))
 }
 
 fn Draft.add_stop(edit self, keyword: Keyword, milepost: Milepost, line_number: Int) {
   claim @block_list() == (old self).block_list() and @written() == (old self).written()
 
-  if @blocks.is_empty() {
-    fail Mistake { message: "this {keyword.word} needs a destination above it" }
-  }
+  edit open = @blocks.last()
+    else fail Mistake { message: "this {keyword.word} needs a destination above it" }
 
-  stop = StopLine { milepost, line_number, cars_above: @blocks[@blocks.size - 1].0.cars.size }
-  edit stops = @blocks[@blocks.size - 1].2
   if keyword == :pick_up {
-    stops.pick_ups.push(stop)
-  } else if stops.set_out is some(first) {
-    fail Mistake { message: "this destination already has a set-out, on line {first.line_number}" }
+    open.add_pick_up(milepost, line_number)
   } else {
-    stops.set_out = stop
+    open.add_set_out(milepost, line_number)
   }
 }
 
@@ -255,7 +251,7 @@ fn Draft.finish(self) -> Job {
   claim if succeeds {
     result.locomotives == @locomotives
       and result.blocks.size == @blocks.size
-      and every at, block in result.blocks { has_same_names(block, @blocks[at].0) }
+      and every at, block in result.blocks { has_same_names(block, @blocks[at].block) }
   }
 
   run = @run else fail missing(:run)
@@ -264,22 +260,16 @@ fn Draft.finish(self) -> Job {
   sideways = @sideways_limit else fail missing(:sideways_limit)
   if @locomotives.is_empty() { fail missing(:locomotive) }
   if @blocks.is_empty() { fail missing(:destination) }
-  for (block, line_number, stops) in @blocks {
-    if block.cars.is_empty() {
-      fail Mistake { message: "{block.destination} has no cars", line_number }
-    }
+  for draft in @blocks { draft.refuse_mistakes(run) }
 
-    stops.refuse_mistakes(run, block)
-  }
-
-  refuse_overlap(@grades.map(((grade, number)) => (grade.stretch, number)), :grade)
-  refuse_overlap(@curves.map(((curve, number)) => (curve.stretch, number)), :curve)
-  chart = Track(@grades.map(entry => entry.0), @curves.map(entry => entry.0))
+  refuse_overlap(@grades, grade => grade.stretch, :grade)
+  refuse_overlap(@curves, curve => curve.stretch, :curve)
+  chart = Track(@grades.map(grade => grade.item), @curves.map(curve => curve.item))
   Job {
     line: Line { track: chart, run, top_speed },
     limits: Limits { coupler, sideways },
     locomotives: @locomotives,
-    blocks: @blocks.map(((block, _, stops)) => stops.applied_to(block)),
+    blocks: @blocks.map(draft => draft.with_stops()),
   }
 }
 
@@ -287,13 +277,15 @@ fn missing(keyword: Keyword) -> Mistake {
   Mistake { message: "the file needs a line like: {keyword.word} {keyword.example}" }
 }
 
-fn refuse_overlap(take stretches: List<(Stretch, Int)>, keyword: Keyword) {
-  stretches.sort_by(entry => entry.0.low)
+fn refuse_overlap<T>(lines: [Numbered<T>], stretch_of: fn(T) -> Stretch, keyword: Keyword) {
+  var stretches =
+    lines.map(line => Numbered { item: stretch_of(line.item), line_number: line.line_number })
+  stretches.sort_by(stretch => stretch.item.low)
   for at in 1..stretches.size {
-    (before, after) = (stretches[at - 1], stretches[at])
-    if before.0.overlaps(after.0) {
-      message = "this {keyword.word} overlaps the one on line {min(before.1, after.1)}"
-      fail Mistake { message, line_number: max(before.1, after.1) }
+    (a, b) = (stretches[at - 1], stretches[at])
+    if a.item.overlaps(b.item) {
+      message = "this {keyword.word} overlaps the one on line {min(a.line_number, b.line_number)}"
+      fail Mistake { message, line_number: max(a.line_number, b.line_number) }
     }
   }
 }
