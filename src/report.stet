@@ -6,7 +6,8 @@ import ./balance { Line }
 import ./excerpts { is_excerpt }
 import ./forces { milepost_of, pull_or_push }
 import ./input/ids { has_word_ids }
-import ./input/job_file { as_written, blocks_in, parse }
+import ./input/job_file { parse }
+import ./input/written { as_written, blocks_in }
 import ./job { Job }
 import ./journey { Journey }
 import ./plan { Plan }

@@ -14,6 +14,7 @@ import ./numbers {
   read_brake, read_degrees, read_horsepower, read_length, read_milepost, read_percent, read_rating,
   read_ratio, read_stretch, read_top_speed, read_weight,
 }
+import ./written { Written, after_line, as_written, blocks_in, with_more_cars }
 
 type Numbered<T> { item: T, line_number: Int }
 
@@ -30,32 +31,9 @@ type Draft {
   ids: Set<List<u8>> = Set(),
   destinations: Set<Text> = Set(),
 }
-
-// A block's destination and its cars' IDs, as they're written.
-pub spec data Written { destination: List<u8>, ids: List<List<u8>> }
-
-pub spec fn as_written(block: Block) -> Written {
-  Written { destination: block.destination.bytes, ids: train.ids_of(block.cars) }
-}
-
-// Says what a file's blocks are. Each `cars` line adds to the last `destination` above it.
-pub spec fn blocks_in(lines: [Str]) -> List<Written> {
-  line = lines.last() else return []
-  all = line.bytes.word_list()
-  after_line(blocks_in(lines[..lines.size - 1]), all[..all.find("#") else all.size])
-}
-
-spec fn after_line(blocks: [Written], words: [List<u8>]) -> List<Written> {
-  if words.size > 1 and words[0] == "destination" {
-    return blocks + [Written { destination: words[1..].join(" "), ids: [] }]
-  }
-
-  if words.size > 5 and words[0] == "cars" and blocks.last() is some(open) {
-    return blocks[..blocks.size - 1] + [Written { ..open, ids: open.ids + words[5..] }]
-  }
-
-  blocks
-}
+  claim @has_no_repeats()
+  claim has_word_ids(@locomotives, @block_list())
+  claim has_single_cars(@block_list())
 
 spec fn Draft.written(self) -> List<Written> { @blocks.map(draft => as_written(draft.block)) }
 
@@ -94,8 +72,6 @@ pub fn parse(text: Str) -> Job {
   var draft = Draft {}
   for index, line in lines {
     invariant draft.written() == blocks_in(lines[..index])
-    invariant draft.has_no_repeats() and has_word_ids(draft.locomotives, draft.block_list())
-    invariant has_single_cars(draft.block_list())
 
     if has_line_break(line) {
       message = "this line is broken by something other than LF or CR LF"
@@ -132,13 +108,6 @@ fn Draft.add(edit self, first_word: Str, rest: [Str], line_number: Int) {
   claim if succeeds {
     @written() == after_line((old self).written(), ([first_word] + rest).map(word => word.bytes))
   }
-
-  claim if succeeds and (old self).has_no_repeats() { @has_no_repeats() }
-  claim if succeeds and has_word_ids(old @locomotives, (old self).block_list()) {
-    has_word_ids(@locomotives, @block_list())
-  }
-
-  claim if succeeds and has_single_cars((old self).block_list()) { has_single_cars(@block_list()) }
 
   keyword = Keyword.all.first_where(each => each.word == first_word) else {
     known = Keyword.all.map(each => each.word).join(", ")
@@ -177,30 +146,7 @@ fn Draft.add(edit self, first_word: Str, rest: [Str], line_number: Int) {
     }
     (:destination, [_, ..]) => @begin_block(read_destination(rest), line_number)
     (:set_out | :pick_up, [milepost]) => @add_stop(keyword, read_milepost(milepost), line_number)
-    (:cars, [tons, "tons", feet, "ft", _, ..]) => {
-      if @blocks.is_empty() {
-        fail Mistake { message: "these cars need a destination above them" }
-      }
-
-      for at, id in rest[4..] {
-        invariant if (old self).has_no_repeats() { @has_no_repeats() }
-        invariant if has_word_ids(old @locomotives, (old self).block_list()) {
-          has_word_ids(@locomotives, @block_list())
-        }
-
-        invariant if has_single_cars((old self).block_list()) { has_single_cars(@block_list()) }
-        invariant @blocks.size == (old @blocks).size
-        invariant @blocks[..@blocks.size - 1] == (old @blocks)[..@blocks.size - 1]
-        invariant @blocks[@blocks.size - 1].block.destination
-          == (old @blocks)[@blocks.size - 1].block.destination
-        invariant train.ids_of(@blocks[@blocks.size - 1].block.cars)
-          == train.ids_of((old @blocks)[@blocks.size - 1].block.cars)
-            + rest[4..][..at].map(word => word.bytes)
-
-        car = @new_vehicle(read_car_id(id), tons, feet)
-        @blocks[@blocks.size - 1].block.cars.push(car)
-      }
-    }
+    (:cars, [tons, "tons", feet, "ft", _, ..]) => @add_cars(rest[4..], tons, feet)
     else => fail Mistake { message: "expected a line like: {keyword.word} {keyword.example}" }
   }
 }
@@ -219,6 +165,31 @@ fn Draft.begin_block(edit self, destination: Str, line_number: Int) {
   }
 
   @blocks.push(BlockDraft(destination, line_number))
+}
+
+fn Draft.add_cars(edit self, ids: [Str], tons: Str, feet: Str) {
+  claim if succeeds {
+    @written() == with_more_cars((old self).written(), ids.map(id => id.bytes))
+  }
+
+  for at, id in ids {
+    invariant @written() == with_more_cars((old self).written(), ids[..at].map(each => each.bytes))
+
+    @add_car(id, tons, feet)
+  }
+}
+
+fn Draft.add_car(edit self, id: Str, tons: Str, feet: Str) {
+  claim if succeeds {
+    @written() == with_more_cars((old self).written(), [id.bytes])
+  }
+
+  if @blocks.is_empty() {
+    fail Mistake { message: "these cars need a destination above them" }
+  }
+
+  car = @new_vehicle(read_car_id(id), tons, feet)
+  @blocks[@blocks.size - 1].block.cars.push(car)
 }
 
 fn Draft.add_stop(edit self, keyword: Keyword, milepost: Milepost, line_number: Int) {
