@@ -14,11 +14,11 @@ pub proof fn brief_is_an_excerpt(job: Job, plan: Plan) {
       + ["", "PROPOSED TRAIN, from front to rear"]
       + consist(job, plan.proposal)
 
-    stalls = stalls_by_leg(plan.entered)
-    found = findings_by_leg(job.line, plan.entered)
+    stalls = brief_under_verdict(plan.entered)
+    found = full_under_verdict(job.line, plan.entered)
     is_unchanged = plan.proposal.blocks == job.blocks
-    new_stalls = if is_unchanged { [] } else { stalls_by_leg(plan.proposed) }
-    new_found = if is_unchanged { [] } else { findings_by_leg(job.line, plan.proposed) }
+    new_stalls = if is_unchanged { [] } else { brief_under_verdict(plan.proposed) }
+    new_found = if is_unchanged { [] } else { full_under_verdict(job.line, plan.proposed) }
 
     // The two differ only in what's under the verdicts.
     prove brief == top + stalls + middle + new_stalls + bottom

@@ -40,11 +40,11 @@ pub fn Plan.new(job: Job) -> Plan {
 
   // The order is only changed for a better one, so a train that passed never comes back failing.
   claim result.proposal.blocks == job.blocks
-    or Score.of_run(result.proposed).is_better(Score.of_run(result.entered), job.limits)
+    or Score.of_journey(result.proposed).is_better(Score.of_journey(result.entered), job.limits)
   claim if result.entered.passes() { result.proposed.passes() } by {
     // A pass is a score with no faults, and a better score has no more of them.
-    score.no_faults_is_a_pass(Score.of_run(result.entered), result.entered, job.limits)
-    score.no_faults_is_a_pass(Score.of_run(result.proposed), result.proposed, job.limits)
+    score.no_faults_is_a_pass(Score.of_journey(result.entered), result.entered, job.limits)
+    score.no_faults_is_a_pass(Score.of_journey(result.proposed), result.proposed, job.limits)
   }
 
   // The proposed train never takes more trips than the one that was entered.
@@ -82,9 +82,9 @@ fn Plan.from_best(job: Job, take best: Proposal) -> Plan {
   hills = hills_by_leg(job, proposed)
 
   // An order that passes has no hills, and no order takes fewer trips than that.
-  prove search.full_score(job, best.blocks) == Score.of_run(proposed)
+  prove search.full_score(job, best.blocks) == Score.of_journey(proposed)
   prove if best.passes { proposed.has_no_fault() } by {
-    score.no_faults_is_a_pass(Score.of_run(proposed), proposed, job.limits)
+    score.no_faults_is_a_pass(Score.of_journey(proposed), proposed, job.limits)
   }
 
   if might_take_more_trips(job, best) {

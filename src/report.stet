@@ -58,12 +58,12 @@ pub fn lines(job: Job, plan: Plan, is_brief: Bool = false) -> List<Text> {
 
   // Every hill has its advice, and a line for each cut.
   claim every at, checked in plan.proposed.surveys {
-    every hill in plan.hills[at] { has_section(result, split_lines(checked, hill)) }
+    every hill in plan.hills[at] { has_section(result, split_section(checked, hill)) }
   }
 
   // Every stop has its title, and all of its work.
   claim every at in 1..plan.proposed.surveys.size {
-    has_section(result, stop_lines(plan.proposed.surveys[at - 1], plan.proposed.surveys[at]))
+    has_section(result, stop_section(plan.proposed.surveys[at - 1], plan.proposed.surveys[at]))
   }
 
   // Each order has its own verdict.
@@ -107,17 +107,17 @@ pub fn lines(job: Job, plan: Plan, is_brief: Bool = false) -> List<Text> {
 // Returns their sections in running order.
 fn splits_and_stops(plan: Plan) -> List<Text> {
   claim every at, checked in plan.proposed.surveys {
-    every hill in plan.hills[at] { has_section(result, split_lines(checked, hill)) }
+    every hill in plan.hills[at] { has_section(result, split_section(checked, hill)) }
   }
 
   claim every at in 1..plan.proposed.surveys.size {
-    has_section(result, stop_lines(plan.proposed.surveys[at - 1], plan.proposed.surveys[at]))
+    has_section(result, stop_section(plan.proposed.surveys[at - 1], plan.proposed.surveys[at]))
   }
 
   var report = List<Text>()
   for at, checked in plan.proposed.surveys {
     if at > 0 {
-      (place, work) = stop_lines(plan.proposed.surveys[at - 1], checked)
+      (place, work) = stop_section(plan.proposed.surveys[at - 1], checked)
       add_section(edit report, [place], work)
     }
 
@@ -129,10 +129,10 @@ fn splits_and_stops(plan: Plan) -> List<Text> {
 
 fn add_splits(edit report: List<Text>, checked: Survey, hills: [Hill]) {
   claim every line in old report { report.has(line) }
-  claim every hill in hills { has_section(report, split_lines(checked, hill)) }
+  claim every hill in hills { has_section(report, split_section(checked, hill)) }
 
   for hill in hills {
-    (advice, cuts) = split_lines(checked, hill)
+    (advice, cuts) = split_section(checked, hill)
     add_section(edit report, [advice], cuts)
   }
 }
@@ -183,11 +183,11 @@ fn search_outcome(job: Job, plan: Plan) -> Text {
 }
 
 // Returns a title, and the lines below it.
-fn split_lines(checked: Survey, hill: Hill) -> (Text, List<Text>) {
+fn split_section(checked: Survey, hill: Hill) -> (Text, List<Text>) {
   claim result.0.contains(mileposts(checked, hill.span))
   claim if hill.remedy is :split(cuts) {
     result.1.size == cuts.size
-      and every at, cut in cuts { result.1[at] == "  Cut {at + 1}: {cut_words(cut)}" }
+      and every at, cut in cuts { result.1[at] == "  Cut {at + 1}: {describe_cars(cut)}" }
   }
 
   place = "with its head {mileposts(checked, hill.span)}"
@@ -195,7 +195,7 @@ fn split_lines(checked: Survey, hill: Hill) -> (Text, List<Text>) {
   match hill.remedy {
     :split(cuts) => (
       "SPLIT the proposed train into {cuts.size} cuts, as it fails whole {place}",
-      List.filled_by(cuts.size, at => "  Cut {at + 1}: {cut_words(cuts[at])}"),
+      List.filled_by(cuts.size, at => "  Cut {at + 1}: {describe_cars(cuts[at])}"),
     )
     :stuck(car) => (no_split, ["  The locomotives can't take even {car.id} by itself."])
     :no_cars => (no_split, ["  The locomotives can't get through even by themselves."])
@@ -203,7 +203,7 @@ fn split_lines(checked: Survey, hill: Hill) -> (Text, List<Text>) {
 }
 
 // Returns a title, and the lines below it.
-fn stop_lines(arriving: Survey, leaving: Survey) -> (Text, List<Text>) {
+fn stop_section(arriving: Survey, leaving: Survey) -> (Text, List<Text>) {
   stop = Stop(arriving.run.to, arriving.train, leaving.train)
   set_outs = stop.set_outs.map(span => string_line("Set out", arriving.train, span, "from behind"))
   pick_ups = stop.pick_ups.map(span => string_line("Pick up", leaving.train, span, "behind"))
@@ -212,12 +212,13 @@ fn stop_lines(arriving: Survey, leaving: Survey) -> (Text, List<Text>) {
 
 fn string_line(action: Str, train: Train, span: Span, side: Str) -> Text {
   ahead = train.vehicles[train.engines.size + span.first - 1]
-  "  {action} {cut_words(train.cars()[span.first..=span.last])}, {side} {ahead.id}"
+  "  {action} {describe_cars(train.cars()[span.first..=span.last])}, {side} {ahead.id}"
 }
 
-fn cut_words(cut: [Vehicle]) -> Text {
-  ends = if cut.size == 1 { cut[0].id } else { "{cut[0].id} through {cut[cut.size - 1].id}" }
-  "{ends}, {cars_and_tons(cut)}"
+// Names the first and the last of a cut, a set-out or a pick-up, and gives its count and weight.
+fn describe_cars(cars: [Vehicle]) -> Text {
+  ends = if cars.size == 1 { cars[0].id } else { "{cars[0].id} through {cars[cars.size - 1].id}" }
+  "{ends}, {cars_and_tons(cars)}"
 }
 
 fn consist(job: Job, proposal: Proposal) -> List<Text> {
@@ -324,42 +325,44 @@ fn under_verdict(line: Line, order: Journey, is_brief: Bool) -> List<Text> {
     }
   }
 
-  if is_brief { stalls_by_leg(order) } else { findings_by_leg(line, order) }
+  if is_brief { brief_under_verdict(order) } else { full_under_verdict(line, order) }
 }
 
-fn stalls_by_leg(order: Journey) -> List<Text> {
-  order.surveys.flat_map(checked => leg_stalls(order, checked))
+fn brief_under_verdict(order: Journey) -> List<Text> {
+  order.surveys.flat_map(checked => brief_for_leg(order, checked))
 }
 
-fn leg_stalls(order: Journey, checked: Survey) -> List<Text> {
-  stall_lines(checked).map(stall => under_leg(order, stall))
+// Returns one leg's part of the brief plan, which has no Leg line.
+fn brief_for_leg(order: Journey, checked: Survey) -> List<Text> {
+  unindented_stalls(checked).map(stall => under_leg(order, stall))
 }
 
-fn stall_lines(checked: Survey) -> List<Text> {
+fn unindented_stalls(checked: Survey) -> List<Text> {
   checked.spans(:stall).map(span => fault_line(checked, :stall, span))
 }
 
-fn findings_by_leg(line: Line, order: Journey) -> List<Text> {
+fn full_under_verdict(line: Line, order: Journey) -> List<Text> {
   claim every checked in order.surveys {
     every span in checked.spans(:stall) {
       result.has(under_leg(order, fault_line(checked, :stall, span)))
     }
   }
 
-  claim if stalls_by_leg(order) returns stalls { is_excerpt(stalls, result) }
+  claim if brief_under_verdict(order) returns stalls { is_excerpt(stalls, result) }
 
-  by_leg = List.filled_by(order.surveys.size, at => leg_findings(line, order, at))
-  proof if stalls_by_leg(order) returns _ {
-    stalls = order.surveys.map(checked => leg_stalls(order, checked))
+  by_leg = List.filled_by(order.surveys.size, at => full_for_leg(line, order, at))
+  proof if brief_under_verdict(order) returns _ {
+    stalls = order.surveys.map(checked => brief_for_leg(order, checked))
     excerpts.part_by_part(stalls, by_leg)
-    flat_map_same(stalls, part => part, order.surveys, checked => leg_stalls(order, checked))
+    flat_map_same(stalls, part => part, order.surveys, checked => brief_for_leg(order, checked))
   }
 
   by_leg.flat_map(found => found)
 }
 
-fn leg_findings(line: Line, order: Journey, at: Size) -> List<Text> {
-  claim is_excerpt(leg_stalls(order, order.surveys[at]), result)
+// Returns one leg's part of the full plan, under its Leg line if the run has stops.
+fn full_for_leg(line: Line, order: Journey, at: Size) -> List<Text> {
+  claim is_excerpt(brief_for_leg(order, order.surveys[at]), result)
   claim every span in order.surveys[at].spans(:stall) {
     result.has(under_leg(order, fault_line(order.surveys[at], :stall, span)))
   }
@@ -371,18 +374,19 @@ fn leg_findings(line: Line, order: Journey, at: Size) -> List<Text> {
     title.push("  Leg {at + 1}, MP {checked.run.from} to MP {checked.run.to}: {cars}")
   }
 
-  found = findings(line, checked).map(finding => under_leg(order, finding))
-  proof excerpts.at_the_start(leg_stalls(order, checked), found)
-  proof excerpts.joined([], title, leg_stalls(order, checked), found)
+  found = unindented_findings(line, checked).map(finding => under_leg(order, finding))
+  proof excerpts.at_the_start(brief_for_leg(order, checked), found)
+  proof excerpts.joined([], title, brief_for_leg(order, checked), found)
   title + found
 }
 
-fn findings(line: Line, checked: Survey) -> List<Text> {
+// Returns a leg's stalls, and then its other findings, as a run with no stops prints them.
+fn unindented_findings(line: Line, checked: Survey) -> List<Text> {
   claim every span in checked.spans(:stall) { result.has(fault_line(checked, :stall, span)) }
-  claim stall_lines(checked).size <= result.size
-    and result[..stall_lines(checked).size] == stall_lines(checked)
+  claim unindented_stalls(checked).size <= result.size
+    and result[..unindented_stalls(checked).size] == unindented_stalls(checked)
 
-  var found = stall_lines(checked)
+  var found = unindented_stalls(checked)
 
   // A limit may be broken off and on as loads and empties pass one place, and that's one line.
   for fault in [Fault.coupler, :sideways] {

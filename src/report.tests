@@ -167,7 +167,7 @@ test "every failure is on a printed hill, whose printed cuts take every car over
 // Counts an order's extra trips from the lines of its splits. NO SPLIT is more than any number.
 fn plain_trips(job: Job, blocks: [Block]) -> Int {
   advice = Journey(job, blocks).surveys.flat_map(checked => {
-    splits.hills(job, checked).map(hill => split_lines(checked, hill))
+    splits.hills(job, checked).map(hill => split_section(checked, hill))
   })
 
   if advice.any(hill => hill.0.starts_with("NO SPLIT")) { return Int.max_value() }
@@ -385,7 +385,7 @@ test "each leg has the findings of its train on a run of just that leg" (seed: u
       expected.push(
         "  Leg {leg_index + 1}, MP {alone.line.run.from} to MP {alone.line.run.to}: {cars}"
       )
-      expected += findings(alone.line, checked).map(line => "  {line}")
+      expected += unindented_findings(alone.line, checked).map(line => "  {line}")
       passes = passes and checked.passes()
     }
 
@@ -409,7 +409,7 @@ test "each leg is split as it would be by itself, and the stops come between" (s
     }
 
     for hill in splits.hills(alone, checked) {
-      (advice, cuts) = split_lines(checked, hill)
+      (advice, cuts) = split_section(checked, hill)
       expected += [advice] + cuts
     }
   }

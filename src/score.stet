@@ -14,8 +14,8 @@ pub fn Score.plus(self, reading: Reading) -> Score {
   }
 }
 
-// Scores a whole run the slow way. Claims compare the search's scores with this.
-pub fn Score.of_run(order: Journey) -> Score {
+// Scores a whole journey the slow way. Claims compare the search's scores with this.
+pub fn Score.of_journey(order: Journey) -> Score {
   claim result.sums_up(order.readings())
 
   var score = Score {}

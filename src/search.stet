@@ -47,7 +47,9 @@ type Judge {
 fn legs_of(job: Job) -> List<Leg>? { job.legs() }
 fn journey_of(job: Job, blocks: [Block]) -> Journey? { Journey(job, blocks) }
 
-pub fn full_score(job: Job, blocks: [Block]) -> Score? { Score.of_run(try journey_of(job, blocks)) }
+pub fn full_score(job: Job, blocks: [Block]) -> Score? {
+  Score.of_journey(try journey_of(job, blocks))
+}
 
 spec fn Judge.full_score(self, blocks: [Block]) -> Score? {
   full_score(@job, switching.applied(blocks, @switched))

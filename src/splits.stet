@@ -80,11 +80,11 @@ pub spec fn is_on_hill(whole: Train, span: Span, at: Int) -> Bool {
 
 spec fn length_of(cars: [Vehicle]) -> Int { cars.sum(car => car.length.units) }
 
-// Says that a cut gets to where the whole train's head stopped, from where it stands behind the
-// cuts ahead of it. That may be short of the run's first milepost.
-spec fn pulls_up(job: Job, stop: Milepost, ahead: [Cut], cut: [Vehicle]) -> Bool {
+// Says that a cut gets to where the whole train's head is when it's split, from where it stands
+// behind the cuts ahead of it. That may be short of the run's first milepost.
+spec fn pulls_up(job: Job, split_point: Milepost, ahead: [Cut], cut: [Vehicle]) -> Bool {
   every head: Milepost {
-    if 0 <= distance_behind(job.line.run, stop, head) <= ahead.sum(length_of) {
+    if 0 <= distance_behind(job.line.run, split_point, head) <= ahead.sum(length_of) {
       survey.is_safe(job.line.balance(Train(job.locomotives, cut), head), job.limits)
     }
   }
@@ -109,7 +109,7 @@ pub fn hills(job: Job, checked: Survey) -> List<Hill> {
       job,
       checked.train.vehicles[job.locomotives.size..],
       positions_for_cuts(checked, hill.span),
-      stop_before(checked, hill.span),
+      split_point_of(checked, hill.span),
     )
   }
 
@@ -138,7 +138,7 @@ pub fn hills(job: Job, checked: Survey) -> List<Hill> {
     }
   }
 
-  // The train stops at its last good position, and no cut is left stranded behind that.
+  // The train is split at its last good position, and no cut is left stranded behind that.
   claim every hill in result {
     if hill.remedy is :split(cuts) {
       every at, cut in cuts {
@@ -154,7 +154,7 @@ pub fn hills(job: Job, checked: Survey) -> List<Hill> {
       checked.train.vehicles[job.locomotives.size..].has(car) and any head: Milepost {
         not survey.is_safe(job.line.balance(Train(job.locomotives, [car]), head), job.limits)
           and (0
-              <= distance_behind(job.line.run, stop_before(checked, hill.span), head)
+              <= distance_behind(job.line.run, split_point_of(checked, hill.span), head)
               <= length_of(checked.train.vehicles[job.locomotives.size..])
             or any at, reading in checked.readings {
               is_on_hill(checked.train, hill.span, at) and reading.head == head
@@ -167,16 +167,16 @@ pub fn hills(job: Job, checked: Survey) -> List<Hill> {
   cars = checked.train.vehicles[job.locomotives.size..]
   spans.joined(failures, checked.steps_to_pass()).map(span => Hill {
     span,
-    remedy: remedy(job, cars, positions_for_cuts(checked, span), stop_before(checked, span)),
+    remedy: remedy(job, cars, positions_for_cuts(checked, span), split_point_of(checked, span)),
   })
 }
 
 // Returns where the whole train's head is when it's split.
-fn stop_before(checked: Survey, span: Span) -> Milepost {
+fn split_point_of(checked: Survey, span: Span) -> Milepost {
   checked.readings[max(span.first - 1, 0)].head
 }
 
-// The whole train stops just short of the span, so its last cut starts up to a train's length
+// The whole train is split just short of the span, so its last cut starts up to a train's length
 // before that. Its first cut has to go on to where the whole train can stand again.
 fn positions_for_cuts(checked: Survey, span: Span) -> List<Milepost> {
   claim every at, reading in checked.readings {
@@ -194,14 +194,16 @@ fn positions_for_cuts(checked: Survey, span: Span) -> List<Milepost> {
   checked.readings[first..=last].map(reading => reading.head)
 }
 
-// Returns the positions that a cut goes through to reach the stop, from behind the cuts ahead.
-fn approach(job: Job, stop: Milepost, ahead: [Cut]) -> List<Milepost> {
+// Returns the positions that a cut goes through to reach the split point, from behind the cuts
+// ahead.
+fn approach(job: Job, split_point: Milepost, ahead: [Cut]) -> List<Milepost> {
   claim every head: Milepost {
-    result.has(head) == (0 <= distance_behind(job.line.run, stop, head) <= ahead.sum(length_of))
+    result.has(head)
+      == (0 <= distance_behind(job.line.run, split_point, head) <= ahead.sum(length_of))
   }
 
   length = Feet.units(ahead.sum(cut => cut.sum(car => car.length.units)))
-  job.line.run.positions_behind(stop, length)
+  job.line.run.positions_behind(split_point, length)
 }
 
 spec fn is_safe_on(job: Job, cut: [Vehicle], positions: [Milepost]) -> Bool {
@@ -210,9 +212,9 @@ spec fn is_safe_on(job: Job, cut: [Vehicle], positions: [Milepost]) -> Bool {
   }
 }
 
-spec fn all_get_over(job: Job, cuts: [Cut], positions: [Milepost], stop: Milepost) -> Bool {
+spec fn all_get_over(job: Job, cuts: [Cut], positions: [Milepost], split_point: Milepost) -> Bool {
   every at, cut in cuts {
-    is_safe_on(job, cut, positions) and pulls_up(job, stop, cuts[..at], cut)
+    is_safe_on(job, cut, positions) and pulls_up(job, split_point, cuts[..at], cut)
   }
 }
 
@@ -234,30 +236,31 @@ spec fn is_sound(
   advice: Remedy,
   cars: [Vehicle],
   positions: [Milepost],
-  stop: Milepost,
+  split_point: Milepost,
 ) -> Bool {
   match advice {
     // Every car is in one cut, in the same order, and every cut passes at every position.
-    :split(cuts) => cuts.flat_map(cut => cut) == cars and all_get_over(job, cuts, positions, stop)
+    :split(cuts) =>
+      cuts.flat_map(cut => cut) == cars and all_get_over(job, cuts, positions, split_point)
     :stuck(car) => cars.has(car) and any head: Milepost {
       not survey.is_safe(job.line.balance(Train(job.locomotives, [car]), head), job.limits)
         and (positions.has(head)
-          or 0 <= distance_behind(job.line.run, stop, head) <= length_of(cars))
+          or 0 <= distance_behind(job.line.run, split_point, head) <= length_of(cars))
     }
     :no_cars => cars.size == 0
   }
 }
 
-fn remedy(job: Job, cars: [Vehicle], positions: [Milepost], stop: Milepost) -> Remedy {
-  claim is_sound(job, result, cars, positions, stop)
+fn remedy(job: Job, cars: [Vehicle], positions: [Milepost], split_point: Milepost) -> Remedy {
+  claim is_sound(job, result, cars, positions, split_point)
   claim (result is :no_cars) == cars.is_empty()
 
   if cars.is_empty() { return :no_cars }
 
-  var found = front_first(job, cars, positions, stop)
+  var found = front_first(job, cars, positions, split_point)
   if cars.size <= most_cars_for_every_split {
     most = if found is :split(cuts) { cuts.size - 1 } else { cars.size }
-    if fewest_cuts(job, cars, positions, stop, most) is some(fewer) { found = :split(fewer) }
+    if fewest_cuts(job, cars, positions, split_point, most) is some(fewer) { found = :split(fewer) }
   }
 
   :split(uneven) = found else return found
@@ -265,9 +268,9 @@ fn remedy(job: Job, cars: [Vehicle], positions: [Milepost], stop: Milepost) -> R
   // As many trips leave more to spare if the weight is shared evenly.
   even = even_cuts(cars, uneven.size)
   for at, cut in even {
-    invariant all_get_over(job, even[..at], positions, stop)
+    invariant all_get_over(job, even[..at], positions, split_point)
 
-    if not gets_over(job, cut, positions + approach(job, stop, even[..at])) {
+    if not gets_over(job, cut, positions + approach(job, split_point, even[..at])) {
       return :split(uneven)
     }
   }
@@ -276,15 +279,15 @@ fn remedy(job: Job, cars: [Vehicle], positions: [Milepost], stop: Milepost) -> R
 }
 
 // Quickly splits the train from the front, and lengthens each cut until one more car is too many.
-fn front_first(job: Job, cars: [Vehicle], positions: [Milepost], stop: Milepost) -> Remedy {
-  claim is_sound(job, result, cars, positions, stop) and result is not :no_cars
+fn front_first(job: Job, cars: [Vehicle], positions: [Milepost], split_point: Milepost) -> Remedy {
+  claim is_sound(job, result, cars, positions, split_point) and result is not :no_cars
 
   var longest = List<Cut>(), taken = 0
   while taken < cars.size {
     invariant longest.sum(length_of) == length_of(cars[..taken])
-    invariant all_get_over(job, longest, positions, stop)
+    invariant all_get_over(job, longest, positions, split_point)
 
-    size = longest_cut(job, cars[taken..], positions + approach(job, stop, longest))
+    size = longest_cut(job, cars[taken..], positions + approach(job, split_point, longest))
     prove cars[taken..][..1] == [cars[taken]]  // A cut of one car is that car by itself.
     prove length_of(cars[..taken]) <= length_of(cars)
     if size == 0 { return :stuck(cars[taken]) }
@@ -301,11 +304,11 @@ fn fewest_cuts(
   job: Job,
   cars: [Vehicle],
   positions: [Milepost],
-  stop: Milepost,
+  split_point: Milepost,
   most: Int,
 ) -> List<Cut>? {
   claim if result is some(cuts) {
-    cuts.flat_map(cut => cut) == cars and all_get_over(job, cuts, positions, stop)
+    cuts.flat_map(cut => cut) == cars and all_get_over(job, cuts, positions, split_point)
   }
 
   // Each start is the first cuts of a split. No two take as many cars, and fewer cuts come first.
@@ -315,7 +318,7 @@ fn fewest_cuts(
   var telling = List<Milepost>()
   var next = 0
   while next < starts.size {
-    invariant every ahead in starts { is_a_start(job, ahead, cars, positions, stop) }
+    invariant every ahead in starts { is_a_start(job, ahead, cars, positions, split_point) }
 
     ahead = copy starts[next]
     next += 1
@@ -323,7 +326,7 @@ fn fewest_cuts(
     if ahead.size >= most { continue }
 
     for end in taken + 1..cars.size + 1 {
-      invariant every each in starts { is_a_start(job, each, cars, positions, stop) }
+      invariant every each in starts { is_a_start(job, each, cars, positions, split_point) }
 
       // The last cut that's allowed has to take all that's left.
       if is_reached[end] or (ahead.size + 1 == most and end < cars.size) { continue }
@@ -332,10 +335,10 @@ fn fewest_cuts(
       if not gets_over(job, cut, telling) { continue }
       if first_failure(job, cut, positions) is some(head) {
         telling.insert(0, head)
-      } else if gets_over(job, cut, approach(job, stop, ahead)) {
-        prove pulls_up(job, stop, ahead, cut)
-        prove all_get_over(job, ahead + [cut], positions, stop)
-        prove is_a_start(job, ahead + [cut], cars, positions, stop)
+      } else if gets_over(job, cut, approach(job, split_point, ahead)) {
+        prove pulls_up(job, split_point, ahead, cut)
+        prove all_get_over(job, ahead + [cut], positions, split_point)
+        prove is_a_start(job, ahead + [cut], cars, positions, split_point)
         if end == cars.size { return ahead + [cut] }
         is_reached[end] = true
         starts.push(ahead + [cut])
@@ -352,12 +355,12 @@ spec fn is_a_start(
   cuts: [Cut],
   cars: [Vehicle],
   positions: [Milepost],
-  stop: Milepost,
+  split_point: Milepost,
 ) -> Bool {
   taken = cuts.sum(cut => cut.size)
   taken <= cars.size
     and cuts.flat_map(cut => cut) == cars[..taken]
-    and all_get_over(job, cuts, positions, stop)
+    and all_get_over(job, cuts, positions, split_point)
 }
 
 // Returns a number of cars from the front that gets over, while one more wouldn't.

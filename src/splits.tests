@@ -205,12 +205,12 @@ test "each cut can go all the way from where it stands to the far side of its hi
   forward = if job.line.run.to == 0 { -1 } else { 1 }
   for hill in hills(job, checked) {
     :split(cuts) = hill.remedy else continue
-    (stop, end) =
+    (split_point, end) =
       (heads[max(hill.span.first - 1, 0)], heads[min(hill.span.last + 1, heads.size - 1)])
     var cars_ahead = 0
     for cut in cuts {
-      for step in -(cars_ahead * 600 / 528)..=(end - stop).abs() {
-        head = Milepost.of(Miles.units(stop + step * forward)) else continue
+      for step in -(cars_ahead * 600 / 528)..=(end - split_point).abs() {
+        head = Milepost.of(Miles.units(split_point + step * forward)) else continue
         expect survey.read(job.line, Train(job.locomotives, cut), head).passes(job.limits)
       }
 
@@ -222,14 +222,14 @@ test "each cut can go all the way from where it stands to the far side of its hi
 // Tries every cut, and returns how few can take the train over, or none if there's no split.
 fn plain_fewest(job: Job, checked: Survey, span: Span) -> Int? {
   cars = job.blocks[0].cars
-  stop = checked.readings[max(span.first - 1, 0)].head.units
+  split_point = checked.readings[max(span.first - 1, 0)].head.units
   forward = if job.line.run.to == 0 { -1 } else { 1 }
   var fewest = Map.of_pairs([(0, 0)])  // By how many cars have been taken.
   for start in 0..cars.size {
     before = fewest.get(start) else continue
     heads = positions_for_cuts(checked, span)
       + List
-        .filled_by(start * 600 / 528 + 1, step => Miles.units(stop - step * forward))
+        .filled_by(start * 600 / 528 + 1, step => Miles.units(split_point - step * forward))
         .filter_map(head => Milepost.of(head))
 
     for end in start + 1..=cars.size {
