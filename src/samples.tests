@@ -1,7 +1,11 @@
-// Rolling stock and track that several modules' tests share.
+// Rolling stock, track and limits that several modules' tests share.
 import ./balance { Line }
+import ./survey { Limits }
 import ./track { Curve, CurveDegrees, Grade, GradePercent, Milepost, Run, Stretch, Track }
 import ./train { Engine, Locomotive, Vehicle }
+
+// These are the highest limits that a file can give.
+pub const roomy = Limits { coupler: 1_000_000, sideways: 2 }
 
 pub fn locomotive(id: Str = "L1") -> Locomotive {
   Locomotive {

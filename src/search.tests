@@ -36,7 +36,7 @@ test "nothing is moved when there's nothing to gain" {
 
 test "many blocks are sorted out, without a promise that every order was tried" {
   job = hill_job(List.filled_by(12, at => {
-    block("D{at}", if at % 2 == 0 { empties("E{at}-", 1) } else { loads("L{at}-", 3) })
+    block("D{at}", if at % 2 == 0 { empties("E{at}N", 1) } else { loads("L{at}N", 3) })
   }))
 
   proposal = propose(job)
@@ -71,7 +71,7 @@ fn random_job(seed: u32, block_count: Size) -> Job {
   var rng = random.new(seed)
   blocks = List.filled_by(block_count, at => {
     cars = List.filled_by(rng.between(1, 3), number => {
-      Vehicle { id: "C{at}-{number}", weight: Tons(rng.between(25, 143)), length: 60 }
+      Vehicle { id: "C{at}N{number}", weight: Tons(rng.between(25, 143)), length: 60 }
     })
 
     block("D{at}", cars)
@@ -134,7 +134,7 @@ fn whole_blocks_only(job: Job) -> Job {
 
 test "every order is tried for eight blocks, and not for nine" {
   count = each(8, 9)
-  job = hill_job(List.filled_by(count, at => block("D{at}", loads("L{at}-", 1))))
+  job = hill_job(List.filled_by(count, at => block("D{at}", loads("L{at}N", 1))))
   expect propose(job).tried_every_order == (count == 8)
   expect not propose(job, work: 100_000).tried_every_order
 }
@@ -231,7 +231,7 @@ fn uneven_job(seed: u32) -> Job {
   blocks = List.filled_by(rng.between(2, 4), at => {
     cars = List.filled_by(rng.between(2, 4), number => {
       (weight, length) = rng.choice([(143, 60), (32, 60), (30, 20), (35, 120)]) else panic("no car")
-      Vehicle { id: "C{at}-{number}", weight: Tons(weight + rng.below(3)), length: Feet(length) }
+      Vehicle { id: "C{at}N{number}", weight: Tons(weight + rng.below(3)), length: Feet(length) }
     })
 
     block("D{at}", cars)

@@ -1,12 +1,24 @@
 import random
 import ./balance { Line, Ratio }
-import ./legs { Working }
-import ./samples { curve, empties, grade, line, loads, locomotive }
+import ./samples { curve, empties, grade, line, loads, locomotive, roomy }
 import ./survey { Limits }
 import ./track { Curve, Grade, Miles, Run, Slope }
-import ./train { Block, Engine, Locomotive, Tons }
+import ./train { Block, Engine, Locomotive, Rating, Tons }
 
-const roomy = Limits { coupler: 1_000_000, sideways: 2 }
+// Makes a job with one locomotive and one block.
+fn job_of(
+  cars: [Vehicle],
+  route: Line,
+  limits: Limits = roomy,
+  pull: Rating = locomotive().engine.pull,
+) -> Job {
+  Job {
+    line: route,
+    limits,
+    locomotives: [Locomotive { ..locomotive(), engine: Engine { ..locomotive().engine, pull } }],
+    blocks: [Block { destination: "A", cars }],
+  }
+}
 
 // These jobs have no stops, and so one leg.
 fn surveyed(job: Job) -> Survey {
@@ -19,13 +31,7 @@ fn hills_of(
   curves: [Curve] = [],
   limits: Limits = roomy,
 ) -> List<Hill> {
-  job = Job {
-    line: line(4, grades, curves),
-    limits,
-    locomotives: [locomotive()],
-    blocks: [Block { destination: "A", cars }],
-  }
-
+  job = job_of(cars, line(4, grades, curves), limits)
   hills(job, surveyed(job))
 }
 
@@ -90,15 +96,7 @@ test "a hill that's too steep for any cut names the car" {
 }
 
 test "locomotives that fail with no cars have no split" {
-  job = Job {
-    line: line(4, [grade(1, 2, 3)], []),
-    limits: roomy,
-    locomotives: [
-      Locomotive { ..locomotive(), engine: Engine { ..locomotive().engine, pull: 9_000 } },
-    ],
-    blocks: [Block { destination: "A", cars: loads("C", 1) }],
-  }
-
+  job = job_of(loads("C", 1), line(4, [grade(1, 2, 3)], []), pull: 9_000)
   found = hills(job, Survey(job.line, job.working(job.legs(), 0, []), roomy))
   expect found.map(hill => hill.remedy) == [:no_cars] and extra_trips([found]) is none
 }
@@ -124,12 +122,7 @@ test "a cut that stands behind the run's first milepost has to climb from there"
   (hill, run) =
     each((grade(1, 2, 3), Run { from: 2.15, to: 4 }), (grade(2, 3, -3), Run { from: 1.85, to: 0 }))
 
-  job = Job {
-    line: Line { ..line(4, [hill], []), run },
-    limits: roomy,
-    locomotives: [locomotive()],
-    blocks: [Block { destination: "A", cars: loads("C", 30) }],
-  }
+  job = job_of(loads("C", 30), Line { ..line(4, [hill], []), run })
 
   // Halves won't do, as the second would have 15 loads on the hill.
   expect hills(job, surveyed(job)).map(cut_sizes) == [[26, 4]]
@@ -137,11 +130,7 @@ test "a cut that stands behind the run's first milepost has to climb from there"
 
 test "cuts are checked from a train's length before the hill to just past it, within the run" {
   // This train is 1,270 ft long, which is just over 0.24 miles.
-  checked = Survey(
-    line(4, [], []),
-    Working { run: Run { from: 0, to: 4 }, train: Train([locomotive()], loads("C", 20)) },
-    roomy,
-  )
+  checked = surveyed(job_of(loads("C", 20), line(4, [], [])))
   (span, from, to) = each(
     (Span { first: 100, last: 200 }, 74, 201),
     (Span { first: 10, last: 10 }, 0, 11),
@@ -160,14 +149,7 @@ test "a car that's stuck by itself may get over a hump with others pushing behin
 
   tons = [110, 37, 53, 77, 94, 36, 59, 84]
   cars = List.filled_by(8, at => Vehicle { id: "C{at}", weight: Tons(tons[at]), length: 60 })
-  job = Job {
-    line: line(0.5, humps, [curve(0.1, 0.2, 8)]),
-    limits: roomy,
-    locomotives: [
-      Locomotive { ..locomotive(), engine: Engine { ..locomotive().engine, pull: 17_532 } },
-    ],
-    blocks: [Block { destination: "A", cars }],
-  }
+  job = job_of(cars, line(0.5, humps, [curve(0.1, 0.2, 8)]), pull: 17_532)
 
   checked = surveyed(job)
   found = hills(job, checked)
@@ -189,13 +171,9 @@ fn random_job(seed: u32) -> Job {
   })
 
   run = Run { from: Miles.units(rng.between(10, 70)), to: posts[rng.below(2) * 10] }
-  engine = Engine { ..locomotive().engine, pull: rng.between(20_000, 60_000) }
-  Job {
-    line: Line { ..line(1, grades, curves), run },
-    limits: Limits { ..roomy, sideways: Ratio.units(rng.between(20, 90)) },
-    locomotives: [Locomotive { ..locomotive(), engine }],
-    blocks: [Block { destination: "A", cars }],
-  }
+  pull = rng.between(20_000, 60_000)
+  limits = Limits { ..roomy, sideways: Ratio.units(rng.between(20, 90)) }
+  job_of(cars, Line { ..line(1, grades, curves), run }, limits, pull)
 }
 
 test "each cut can go all the way from where it stands to the far side of its hill" (seed: u32) {

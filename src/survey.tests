@@ -1,8 +1,6 @@
 import random
-import ./samples { curve, empties, grade, line, loads, locomotive }
+import ./samples { curve, empties, grade, line, loads, locomotive, roomy }
 import ./track
-
-const roomy = Limits { coupler: 1_000_000, sideways: 2 }
 
 fn whole_run(route: Line, train: Train, limits: Limits) -> Survey {
   Survey(route, Working { run: route.run, train }, limits)
