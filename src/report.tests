@@ -7,6 +7,9 @@ import ./search
 import ./splits
 import ./track { Milepost, Miles }
 
+// A hundredth of a mile is 52.8 feet. The plain models here keep their own figure for it.
+const tenth_feet_per_position = 528
+
 // Each car is the rest of its `cars` line, by its ID.
 data Case { settings: Text, cars: Map<Text, Text>, blocks: List<(Text, List<Text>)> }
 
@@ -55,6 +58,17 @@ fn Case.job(self, blocks: [(Text, List<Text>)]) -> Job {
   parse(@settings + listed.join("")) catch e { panic("{e.message}") }
 }
 
+// A case with no stops, as it was entered, and its plan.
+data PlannedCase { case: Case, entered: Job, printed: List<Text> }
+
+fn printed_plan(entered: Job) -> List<Text> { lines(entered, Plan(entered)) }
+
+fn random_planned_case(seed: u32) -> PlannedCase {
+  case = random_case(seed)
+  entered = case.job(case.blocks)
+  PlannedCase { case, entered, printed: printed_plan(entered) }
+}
+
 // Returns the lines of each section that begins with these words.
 fn sections(printed: [Text], start: Str) -> List<List<Text>> {
   printed
@@ -87,24 +101,23 @@ fn names_milepost(line: Str, head: Miles) -> Bool {
   low <= head <= high
 }
 
+fn solved_at(job: Job, head: Milepost) -> Balance { job.line.balance(job.train(job.blocks), head) }
+
 fn is_safe_at(job: Job, head: Milepost) -> Bool {
-  solved = job.line.balance(job.train(job.blocks), head)
+  solved = solved_at(job, head)
   solved.speed > 0
     and solved.forces.all(force => force.abs() <= job.limits.coupler)
     and solved.ratios.all(ratio => ratio <= job.limits.sideways)
 }
 
 test "each car is printed once, under its own destination" (seed: u32) {
-  case = random_case(seed)
-  entered = case.job(case.blocks)
-  blocks = printed_blocks(lines(entered, Plan(entered)))
+  PlannedCase { case, printed, .. } = random_planned_case(seed)
+  blocks = printed_blocks(printed)
   expect blocks.map(((name, ids)) => (name, ids.sorted())).sorted() == case.blocks
 }
 
 test "the printed verdicts, stalls and broken limits are true of the printed trains" (seed: u32) {
-  case = random_case(seed)
-  entered = case.job(case.blocks)
-  printed = lines(entered, Plan(entered))
+  PlannedCase { case, printed, .. } = random_planned_case(seed)
   proposed = printed_blocks(printed)
   for (title, blocks) in [("AS ENTERED: ", case.blocks), ("PROPOSED: ", proposed)] {
     order = case.job(blocks)
@@ -115,7 +128,7 @@ test "the printed verdicts, stalls and broken limits are true of the printed tra
     // An order that's unchanged has its findings only under the first title.
     found = sections(printed, if blocks == case.blocks { "AS ENTERED: " } else { title })[0]
     for head in heads {
-      solved = order.line.balance(order.train(order.blocks), head)
+      solved = solved_at(order, head)
       here = found.filter(line => line.contains(" with its head ") and names_milepost(line, head))
       expect here.any(line => line.starts_with("  STALLS")) == (solved.speed == 0)
       if solved.forces.any(force => force.abs() > order.limits.coupler) {
@@ -130,9 +143,7 @@ test "the printed verdicts, stalls and broken limits are true of the printed tra
 }
 
 test "every failure is on a printed hill, whose printed cuts take every car over it" (seed: u32) {
-  case = random_case(seed)
-  entered = case.job(case.blocks)
-  printed = lines(entered, Plan(entered))
+  PlannedCase { case, printed, .. } = random_planned_case(seed)
   proposed = case.job(printed_blocks(printed))
   heads = proposed.line.run.positions()
   hills = sections(printed, "SPLIT") + sections(printed, "NO SPLIT")
@@ -146,7 +157,7 @@ test "every failure is on a printed hill, whose printed cuts take every car over
 
     // A cut's head goes from where the whole train's rear stood to just past the last failure.
     (low, high) = named_stretch(hill[0])
-    back = Miles.units(1 + proposed.train(proposed.blocks).length().units / 528)
+    back = Miles.units(1 + proposed.train(proposed.blocks).length().units / tenth_feet_per_position)
     (from, to) = if heads[0] == 0 { (low - back, high + 0.01) } else { (low - 0.01, high + back) }
 
     var taken = 0
@@ -175,9 +186,7 @@ fn plain_trips(job: Job, blocks: [Block]) -> Int {
 }
 
 fn check_trips(seed: u32) {
-  case = random_case(seed)
-  entered = case.job(case.blocks)
-  printed = lines(entered, Plan(entered))
+  PlannedCase { case, entered, printed } = random_planned_case(seed)
   best = search.propose(entered).blocks
   is_kept = plain_trips(entered, best) > plain_trips(entered, entered.blocks)
   expect case.job(printed_blocks(printed)).blocks == if is_kept { entered.blocks } else { best }
@@ -201,7 +210,7 @@ fn stretches(job: Job, is_so: fn(Milepost) -> Bool) -> List<List<Milepost>> {
   var groups = List<List<Milepost>>()
   for head in job.line.run.positions().filter(is_so) {
     if groups.last()?.last() is some(before)
-        and ((head.units - before.units).abs() - 2) * 528 < length {
+        and ((head.units - before.units).abs() - 2) * tenth_feet_per_position < length {
       groups[groups.size - 1].push(head)
     } else {
       groups.push([head])
@@ -216,12 +225,8 @@ fn head_words(heads: [Milepost]) -> Text {
   "with its head from MP {heads[0]} to MP {heads[heads.size - 1]}"
 }
 
-fn solved_at(job: Job, head: Milepost) -> Balance { job.line.balance(job.train(job.blocks), head) }
-
 test "failures share a line or a hill just when they're within a train's length" (seed: u32) {
-  case = random_case(seed)
-  entered = case.job(case.blocks)
-  printed = lines(entered, Plan(entered))
+  PlannedCase { case, entered, printed } = random_planned_case(seed)
   couplers = stretches(
     entered,
     head => solved_at(entered, head).forces.any(force => force.abs() > entered.limits.coupler),
@@ -265,8 +270,7 @@ fn place_words(job: Job, head: Milepost, at: Size) -> Text {
 }
 
 test "the worst spots name the right force, the right car and the right milepost" (seed: u32) {
-  case = random_case(seed)
-  entered = case.job(case.blocks)
+  PlannedCase { entered, printed, .. } = random_planned_case(seed)
   pulls = plain_spots(entered, solved => solved.forces.map(force => force.abs()))
     .map(((head, at)) => {
       "{pull_or_push(solved_at(entered, head).forces[at])} ahead of {place_words(entered, head, at)}"
@@ -279,8 +283,7 @@ test "the worst spots name the right force, the right car and the right milepost
       "L/V {solved.ratios[at]}, {pounds} lb on {place_words(entered, head, at)}"
     })
 
-  rows = sections(lines(entered, Plan(entered)), "AS ENTERED")[0]
-    .filter(line => line.starts_with("    "))
+  rows = sections(printed, "AS ENTERED")[0].filter(line => line.starts_with("    "))
   expect rows.map(row => row.words().list().join(" ")) == pulls + curves
 }
 
@@ -288,13 +291,19 @@ test "the worst spots name the right force, the right car and the right milepost
 data Ride { start: Int, end: Int }
 
 // A case with stops, and its plan. `ends` has both ends of every leg.
-data Local { case: Case, rides: Map<Text, Ride>, ends: List<Int>, job: Job, printed: List<Text> }
+data CaseWithStops {
+  case: Case,
+  rides: Map<Text, Ride>,
+  ends: List<Int>,
+  entered: Job,
+  printed: List<Text>,
+}
 
 fn Case.post(self, tenths: Int) -> Miles {
   Miles.units(10 * if @settings.starts_with("run 0") { tenths } else { 10 - tenths })
 }
 
-fn random_local(seed: u32) -> Local {
+fn random_case_with_stops(seed: u32) -> CaseWithStops {
   case = random_case(seed)
   var rng = random.new(~seed), text = copy case.settings, rides = Map<Text, Ride>()
   for (name, ids) in case.blocks {
@@ -316,10 +325,10 @@ fn random_local(seed: u32) -> Local {
 
   ends = Set.of([0, 10] + rides.values().flat_map(ride => [ride.start, ride.end])).keys().sorted()
   entered = parse(text) catch e { panic("{e.message}") }
-  Local { case, rides, ends, job: entered, printed: lines(entered, Plan(entered)) }
+  CaseWithStops { case, rides, ends, entered, printed: printed_plan(entered) }
 }
 
-fn Local.ids_on(self, leg_index: Size, blocks: [(Text, List<Text>)]) -> List<Text> {
+fn CaseWithStops.ids_on(self, leg_index: Size, blocks: [(Text, List<Text>)]) -> List<Text> {
   blocks
     .flat_map(block => block.1)
     .filter(id => @rides[id].start <= @ends[leg_index] < @rides[id].end)
@@ -327,9 +336,10 @@ fn Local.ids_on(self, leg_index: Size, blocks: [(Text, List<Text>)]) -> List<Tex
 
 // Returns how far each of these cars is along the run, in tenths of a foot, with the first one's
 // front at this milepost.
-fn Local.places(self, ids: [Text], front: Miles) -> Map<Text, Int> {
-  cars = Map.of(train.cars_of(@job.blocks), car => (car.id, car))
-  var places = Map<Text, Int>(), place = 528 * front.units * @job.line.run.direction()
+fn CaseWithStops.places(self, ids: [Text], front: Miles) -> Map<Text, Int> {
+  cars = Map.of(train.cars_of(@entered.blocks), car => (car.id, car))
+  var places = Map<Text, Int>()
+  var place = tenth_feet_per_position * front.units * @entered.line.run.direction()
   for id in ids {
     places[id] = place
     place -= cars[id].length.units
@@ -339,33 +349,35 @@ fn Local.places(self, ids: [Text], front: Miles) -> Map<Text, Int> {
 }
 
 // Backs the leaving train up from the stop, until no car is ahead of where it arrived.
-fn Local.start_of(self, leg_index: Size, blocks: [(Text, List<Text>)]) -> Miles {
+fn CaseWithStops.start_of(self, leg_index: Size, blocks: [(Text, List<Text>)]) -> Miles {
   var start = @case.post(@ends[leg_index])
   if leg_index == 0 { return start }
   arrived = @places(@ids_on(leg_index - 1, blocks), start)
   while start != 0
       and @places(@ids_on(leg_index, blocks), start)
         .any((id, place) => place > (arrived.get(id) else place)) {
-    start -= Miles.units(@job.line.run.direction())
+    start -= Miles.units(@entered.line.run.direction())
   }
 
   start
 }
 
 test "each leg begins just far enough back that no car skips track" (seed: u32) {
-  local = random_local(seed)
-  proposed = printed_blocks(local.printed)
-  for (title, blocks) in [("AS ENTERED: ", local.case.blocks), ("PROPOSED: ", proposed)] {
-    for leg_index, line in sections(local.printed, title)[0]
+  stopping = random_case_with_stops(seed)
+  proposed = printed_blocks(stopping.printed)
+  for (title, blocks) in [("AS ENTERED: ", stopping.case.blocks), ("PROPOSED: ", proposed)] {
+    for leg_index, line in sections(stopping.printed, title)[0]
         .filter(each => each.starts_with("  Leg ")) {
-      expect line.starts_with("  Leg {leg_index + 1}, MP {local.start_of(leg_index, blocks)} to ")
+      expect line.starts_with(
+        "  Leg {leg_index + 1}, MP {stopping.start_of(leg_index, blocks)} to "
+      )
     }
   }
 }
 
 // Checks a leg as the trainmaster used to, with a file for just that stretch. The file has every
 // car, since it can't have none, but only the leg's are in the train.
-fn Local.leg_alone(self, leg_index: Size, blocks: [(Text, List<Text>)]) -> (Job, Survey) {
+fn CaseWithStops.leg_alone(self, leg_index: Size, blocks: [(Text, List<Text>)]) -> (Job, Survey) {
   run = "run {@start_of(leg_index, blocks)} to {@case.post(@ends[leg_index + 1])}"
   settings = @case.settings.replace(@case.settings.lines()[0], run)
   alone = Case { ..@case, settings }.job(@case.blocks)
@@ -375,12 +387,12 @@ fn Local.leg_alone(self, leg_index: Size, blocks: [(Text, List<Text>)]) -> (Job,
 }
 
 test "each leg has the findings of its train on a run of just that leg" (seed: u32) {
-  local = random_local(seed)
-  proposed = printed_blocks(local.printed)
-  for (title, blocks) in [("AS ENTERED: ", local.case.blocks), ("PROPOSED: ", proposed)] {
+  stopping = random_case_with_stops(seed)
+  proposed = printed_blocks(stopping.printed)
+  for (title, blocks) in [("AS ENTERED: ", stopping.case.blocks), ("PROPOSED: ", proposed)] {
     var expected = List<Text>(), passes = true
-    for leg_index in 0..local.ends.size - 1 {
-      (alone, checked) = local.leg_alone(leg_index, blocks)
+    for leg_index in 0..stopping.ends.size - 1 {
+      (alone, checked) = stopping.leg_alone(leg_index, blocks)
       cars = cars_and_tons(checked.train.vehicles[1..])
       expected.push(
         "  Leg {leg_index + 1}, MP {alone.line.run.from} to MP {alone.line.run.to}: {cars}"
@@ -389,23 +401,23 @@ test "each leg has the findings of its train on a run of just that leg" (seed: u
       passes = passes and checked.passes()
     }
 
-    section = sections(local.printed, title)[0]
+    section = sections(stopping.printed, title)[0]
     expect section[0] == title + if passes { "PASSES" } else { "FAILS" }
     if title == "AS ENTERED: " {
       expect section[1..] == expected
     } else {
-      expect section[2..] == if blocks == local.case.blocks { [] } else { expected }
+      expect section[2..] == if blocks == stopping.case.blocks { [] } else { expected }
     }
   }
 }
 
 test "each leg is split as it would be by itself, and the stops come between" (seed: u32) {
-  local = random_local(seed)
+  stopping = random_case_with_stops(seed)
   var expected = List<Text>()
-  for leg_index in 0..local.ends.size - 1 {
-    (alone, checked) = local.leg_alone(leg_index, printed_blocks(local.printed))
+  for leg_index in 0..stopping.ends.size - 1 {
+    (alone, checked) = stopping.leg_alone(leg_index, printed_blocks(stopping.printed))
     if leg_index > 0 {
-      expected.push("STOP at MP {local.case.post(local.ends[leg_index])}")
+      expected.push("STOP at MP {stopping.case.post(stopping.ends[leg_index])}")
     }
 
     for hill in splits.hills(alone, checked) {
@@ -414,7 +426,7 @@ test "each leg is split as it would be by itself, and the stops come between" (s
     }
   }
 
-  all = sections(local.printed, "")
+  all = sections(stopping.printed, "")
   expect all[3..all.size - 1].flat_map(part => if part[0].starts_with("STOP") {
     [part[0]]
   } else {
@@ -441,16 +453,18 @@ fn follow(edit ids: List<Text>, line: Str, waiting: [Text]) -> List<Text> {
 }
 
 test "doing what a STOP says turns the arriving train into the leaving one" (seed: u32) {
-  local = random_local(seed)
-  proposed = printed_blocks(local.printed)
-  var ids: List<Text> = ["L1"] + local.ids_on(0, proposed)
-  for at, stop in sections(local.printed, "STOP") {
-    leaving = local.ids_on(at + 1, proposed)
+  stopping = random_case_with_stops(seed)
+  proposed = printed_blocks(stopping.printed)
+  var ids: List<Text> = ["L1"] + stopping.ids_on(0, proposed)
+  for at, stop in sections(stopping.printed, "STOP") {
+    leaving = stopping.ids_on(at + 1, proposed)
     waiting = leaving.filter(id => not ids.has(id))
     staying = ids.filter(id => id == "L1" or leaving.has(id))
     for line in stop[1..] {
       moved = follow(edit ids, line, waiting)
-      expect line.contains(", {cars_and_tons(local.case.job([("Cut", moved)]).blocks[0].cars)}, ")
+      expect line.contains(
+        ", {cars_and_tons(stopping.case.job([("Cut", moved)]).blocks[0].cars)}, "
+      )
     }
 
     expect ids[1..] == leaving
@@ -465,20 +479,20 @@ test "doing what a STOP says turns the arriving train into the leaving one" (see
 }
 
 test "with stops, the best order is proposed unless its legs take more trips in all" (seed: u32) {
-  entered = random_local(seed).job
+  entered = random_case_with_stops(seed).entered
   best = search.propose(entered).blocks
   is_kept = plain_trips(entered, best) > plain_trips(entered, entered.blocks)
   expect Plan(entered).proposal.blocks == if is_kept { entered.blocks } else { best }
 }
 
 test "each row of the CSV has its own leg's forces, under the right cars" (seed: u32) {
-  local = random_local(seed)
-  proposed = printed_blocks(local.printed)
+  stopping = random_case_with_stops(seed)
+  proposed = printed_blocks(stopping.printed)
   columns = proposed.flat_map(block => block.1)
   var expected: List<List<Text>> = [["head milepost"] + columns.map(id => "lb ahead of {id}")]
-  for leg_index in 0..local.ends.size - 1 {
-    ids = local.ids_on(leg_index, proposed)
-    (alone, checked) = local.leg_alone(leg_index, proposed)
+  for leg_index in 0..stopping.ends.size - 1 {
+    ids = stopping.ids_on(leg_index, proposed)
+    (alone, checked) = stopping.leg_alone(leg_index, proposed)
     for head in alone.line.run.positions() {
       pounds = alone.line.balance(checked.train, head).forces[1..]
       cells = columns.map(id => if ids.find(id) is some(at) { "{pounds[at]}" } else { "" })
@@ -487,7 +501,7 @@ test "each row of the CSV has its own leg's forces, under the right cars" (seed:
   }
 
   var text = ""
-  forces.write_csv(local.job, plan.proposed_blocks(local.job), rows => text.add(rows))
+  forces.write_csv(stopping.entered, plan.proposed_blocks(stopping.entered), rows => text.add(rows))
   rows = text.lines().map(row => row.split(',').map(cell => "{cell}"))
   expect rows.map(row => row[..1] + row[4..]) == expected
 }
@@ -509,8 +523,8 @@ fn crossed_out(full: [Text]) -> List<Text> {
 }
 
 test "the brief plan is the full one with all its findings but the stalls crossed out" (seed: u32) {
-  local = random_local(seed)
-  for entered in [local.job, local.case.job(local.case.blocks)] {
+  stopping = random_case_with_stops(seed)
+  for entered in [stopping.entered, stopping.case.job(stopping.case.blocks)] {
     planned = Plan(entered)
     expect lines(entered, planned, is_brief: true) == crossed_out(lines(entered, planned))
   }
