@@ -1,5 +1,5 @@
 // Solves the force in every coupler, with the train at one position.
-import ./track { Feet, Milepost, Run, Track }
+import ./track { Feet, Milepost, Run, Track, hundredth_of_a_mile }
 import ./train { Mph, TopSpeed, Train, Tons, Weight, rolling_drag }
 
 pub data Line { track: Track, run: Run, top_speed: TopSpeed }
@@ -21,9 +21,10 @@ pub fn Balance.is_stalled(self) -> Bool { @speed == 0 }
 
 // Returns the place that's this far back from the head of the train.
 pub fn Line.place_behind(self, head: Milepost, distance: Feet) -> Feet {
-  // Behind is toward the milepost that the train came from. A hundredth of a mile is 52.8 feet.
+  // Behind is toward the milepost that the train came from.
   claim result.units
-    == head.units * 528 + if @run.to < @run.from { distance.units } else { -distance.units }
+    == head.units * hundredth_of_a_mile()
+      + if @run.to < @run.from { distance.units } else { -distance.units }
 
   track.place_of(head) - distance * @run.direction()
 }

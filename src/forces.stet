@@ -4,7 +4,7 @@ import unicode
 import ./balance { Balance, Line }
 import ./job { Job }
 import ./survey { Fault, Limits, Reading }
-import ./track { Feet, Milepost, Miles, distance_behind }
+import ./track { Feet, Milepost, Miles, distance_behind, hundredth_of_a_mile }
 import ./train { Block, Train }
 
 // Returns the milepost beside the middle of a vehicle.
@@ -14,7 +14,7 @@ pub fn milepost_of(line: Line, train: Train, head: Milepost, at: Size) -> Miles 
     distance_behind(line.run, head, result)
       - train.vehicles[..at].sum(vehicle => vehicle.length.units)
       - train.vehicles[at].length.units / 2
-  ).abs() <= 264
+  ).abs() <= hundredth_of_a_mile() / 2
 
   behind =
     train.vehicles[..at].sum(vehicle => vehicle.length.units) + train.vehicles[at].length.units / 2

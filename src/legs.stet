@@ -1,6 +1,6 @@
 // Divides a run into legs at its stops, and finds the cars that are aboard on each, and where they
 // begin it.
-import ./track { Feet, Milepost, Run, distance_behind }
+import ./track { Feet, Milepost, Run, distance_behind, hundredth_of_a_mile, last_milepost_behind }
 import ./train { Block, Train, Vehicle }
 
 // The track from one stop to the next, which decides the cars that are aboard. It isn't a Run,
@@ -162,7 +162,7 @@ pub fn run_of(legs: [Leg], at: Size, blocks: [Block]) -> Run {
   // It begins as far back as any car moves up, unless the mileposts run out.
   spec cars = blocks.flat_map(block => block.cars)
   claim at == 0
-    or result.from == (if legs[at].to < legs[at].from { 10_000 } else { 0 })
+    or result.from == last_milepost_behind(legs[at].stop_to_stop())
     or every place, car in cars {
       not stays(car, legs[at - 1], legs[at])
         or moved_up(cars[..place], legs[at - 1], legs[at]) <= behind_the_stop(legs[at], result.from)
@@ -172,7 +172,7 @@ pub fn run_of(legs: [Leg], at: Size, blocks: [Block]) -> Run {
   claim result == legs[at].stop_to_stop() or any place, car in cars {
     stays(car, legs[at - 1], legs[at])
       and moved_up(cars[..place], legs[at - 1], legs[at])
-        > behind_the_stop(legs[at], result.from) - 528
+        > behind_the_stop(legs[at], result.from) - hundredth_of_a_mile()
   }
 
   run = legs[at].stop_to_stop()

@@ -3,7 +3,7 @@ import ./job { Job }
 import ./journey { Journey }
 import ./spans { Span }
 import ./survey { Survey }
-import ./track { Feet, Milepost, distance_behind }
+import ./track { Feet, Milepost, distance_behind, hundredth_of_a_mile }
 import ./train { Train, Vehicle }
 
 // Trying every split takes time with the cube of this. Real grain trains are shorter.
@@ -72,10 +72,11 @@ pub fn hills_by_leg(job: Job, order: Journey) -> HillsByLeg {
 }
 
 // Says whether a hill's cuts have to pass at reading `at`. They do from a train's length before the
-// last good position to the first good one beyond, and the readings are 52.8 feet apart.
+// last good position to the first good one beyond, and the readings are a hundredth of a mile
+// apart.
 pub spec fn is_on_hill(whole: Train, span: Span, at: Int) -> Bool {
   length = whole.vehicles.sum(vehicle => vehicle.length.units)
-  at <= span.last + 1 and (span.first - 1 - (at + 1)) * 528 < length
+  at <= span.last + 1 and (span.first - 1 - (at + 1)) * hundredth_of_a_mile() < length
 }
 
 spec fn length_of(cars: [Vehicle]) -> Int { cars.sum(car => car.length.units) }

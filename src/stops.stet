@@ -4,7 +4,7 @@ import ./journey { Journey }
 import ./legs { Leg, is_aboard, stays_through_a_stop }
 import ./spans { Span, covers }
 import ./switching { is_rearranged }
-import ./track { Milepost, distance_behind }
+import ./track { Milepost, distance_behind, last_milepost_behind }
 import ./train { Block, Train, Vehicle }
 
 // Each span is an unbroken string of cars, and they go from front to rear.
@@ -96,7 +96,7 @@ pub proof fn no_car_skips_track(job: Job, blocks: [Block], at: Size, car: Vehicl
     length_ahead(arriving.train.cars(), car)
         <= distance_behind(job.line.run, arriving.run.to, leaving.run.from)
           + length_ahead(leaving.train.cars(), car)
-      or leaving.run.from == if job.line.run.from < job.line.run.to { 0 } else { 10_000 }
+      or leaving.run.from == last_milepost_behind(job.line.run)
   }
 
   if Journey(job, blocks) returns order

@@ -45,9 +45,19 @@ pub fn Run.positions(self) -> List<Milepost> {
   List.filled_by(count, step => Miles.units(@from.units + step * @direction()))
 }
 
+// Claims measure in tenths of a foot, and a mile is 5,280 feet. They don't use the code's constant,
+// so that a slip in it can't change them too.
+pub spec fn hundredth_of_a_mile() -> Int { 5_280 * 10 / 100 }
+
+// Returns where the mileposts run out, behind a train on this run.
+pub spec fn last_milepost_behind(run: Run) -> Milepost {
+  if run.to < run.from { 10_000 } else { 0 }
+}
+
 // Returns how far the head has gone past a milepost, in tenths of a foot.
 pub spec fn distance_behind(run: Run, head: Milepost, milepost: Miles) -> Int {
-  528 * if run.to < run.from { milepost.units - head.units } else { head.units - milepost.units }
+  hundredth_of_a_mile()
+    * if run.to < run.from { milepost.units - head.units } else { head.units - milepost.units }
 }
 
 // Returns the mileposts from `head` to this far behind it, whether or not they're on the run.
@@ -68,9 +78,9 @@ pub fn Run.backed_up(self, distance: Feet) -> Run {
   claim result.to == @to and distance_behind(self, @from, result.from) >= 0
 
   // The distance is rounded up to a hundredth of a mile.
-  claim distance_behind(self, @from, result.from) < distance.units + 528
+  claim distance_behind(self, @from, result.from) < distance.units + hundredth_of_a_mile()
   claim distance_behind(self, @from, result.from) >= distance.units
-    or result.from == if @to < @from { 10_000 } else { 0 }
+    or result.from == last_milepost_behind(self)
 
   start = @from - Miles.units(steps_in(distance) * @direction())
   Run { from: start.clamp(0, 10_000), to: @to }
