@@ -5,7 +5,7 @@ import ./balance { Balance, Line }
 import ./job { Job }
 import ./survey { Fault, Limits, Reading }
 import ./track { Feet, Milepost, Miles, distance_behind, hundredth_of_a_mile }
-import ./train { Block, Train }
+import ./train { Block, Train, total_length }
 
 // Returns the milepost beside the middle of a vehicle.
 pub fn milepost_of(line: Line, train: Train, head: Milepost, at: Size) -> Miles {
@@ -16,9 +16,8 @@ pub fn milepost_of(line: Line, train: Train, head: Milepost, at: Size) -> Miles 
       - train.vehicles[at].length.units / 2
   ).abs() <= hundredth_of_a_mile() / 2
 
-  behind =
-    train.vehicles[..at].sum(vehicle => vehicle.length.units) + train.vehicles[at].length.units / 2
-  track.nearest_milepost(line.place_behind(head, Feet.units(behind)))
+  behind = total_length(train.vehicles[..at]) + Feet.units(train.vehicles[at].length.units / 2)
+  track.nearest_milepost(line.place_behind(head, behind))
 }
 
 pub fn pull_or_push(force: Int) -> Text {

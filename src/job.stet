@@ -2,8 +2,8 @@
 import ./balance { Line }
 import ./legs { Leg, Working, cars_aboard, run_of }
 import ./survey { Limits }
-import ./track { Feet, Milepost }
-import ./train { Block, Locomotive, Train, cars_of }
+import ./track { Milepost }
+import ./train { Block, Locomotive, Train, cars_of, total_length }
 
 pub data Job {
   line: Line,
@@ -43,5 +43,5 @@ pub fn Job.for_each_working_at(self, head: Milepost, blocks: [Block], visit: fn(
 // than the length of all the cars that are set out.
 pub fn Job.might_reach(self, head: Milepost) -> Bool {
   set_outs = cars_of(@blocks).filter(car => car.set_out is not none)
-  @line.run.backed_up(Feet.units(set_outs.sum(car => car.length.units))).has(head)
+  @line.run.backed_up(total_length(set_outs)).has(head)
 }

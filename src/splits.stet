@@ -4,7 +4,7 @@ import ./journey { Journey }
 import ./spans { Span }
 import ./survey { Survey }
 import ./track { Feet, Milepost, distance_behind, hundredth_of_a_mile }
-import ./train { Train, Vehicle }
+import ./train { Train, Vehicle, total_length }
 
 // Trying every split takes time with the cube of this. Real grain trains are shorter.
 const most_cars_for_every_split = 300
@@ -203,7 +203,7 @@ fn approach(job: Job, split_point: Milepost, ahead: [Cut]) -> List<Milepost> {
       == (0 <= distance_behind(job.line.run, split_point, head) <= ahead.sum(length_of))
   }
 
-  length = Feet.units(ahead.sum(cut => cut.sum(car => car.length.units)))
+  length = Feet.units(ahead.sum(cut => total_length(cut).units))
   job.line.run.positions_behind(split_point, length)
 }
 

@@ -24,6 +24,10 @@ pub data Block { destination: Text, cars: List<Vehicle> }
 
 pub fn cars_of(blocks: [Block]) -> List<Vehicle> { blocks.flat_map(block => block.cars) }
 
+pub fn total_length(vehicles: [Vehicle]) -> Feet {
+  Feet.units(vehicles.sum(vehicle => vehicle.length.units))
+}
+
 pub spec fn ids_of(vehicles: [Vehicle]) -> [List<u8>] { vehicles.map(vehicle => vehicle.id.bytes) }
 
 // `pull` is the most that it can pull at any speed, and `brake` is its dynamic brake.
@@ -75,7 +79,7 @@ pub fn Train.new(locomotives: [Locomotive], cars: [Vehicle]) -> Train {
 
 pub fn Train.cars(self) -> [Vehicle] { @vehicles[@engines.size..] }
 
-pub fn Train.length(self) -> Feet { Feet.units(@vehicles.sum(vehicle => vehicle.length.units)) }
+pub fn Train.length(self) -> Feet { total_length(@vehicles) }
 
 pub fn Train.pull_at(self, speed: Mph) -> Int { @engines.sum(engine => engine.pull_at(speed)) }
 
