@@ -56,11 +56,6 @@ pub fn Score.is_better(self, other: Score, limits: Limits) -> Bool {
     < (other.faults(limits), other.ratio, max(other.force, limits.coupler))
 }
 
-// Another reading never helps, so the search can drop an order as soon as it falls behind.
-pub proof fn readings_only_hurt(score: Score, reading: Reading, best: Score, limits: Limits) {
-  claim if score.plus(reading).is_better(best, limits) { score.is_better(best, limits) }
-}
-
 // The score counts this reading.
 pub spec fn Score.covers(self, reading: Reading) -> Bool {
   (@stalls or reading.speed != 0) and -@force <= reading.force <= @force and reading.ratio <= @ratio

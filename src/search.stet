@@ -42,6 +42,10 @@ type Judge {
   claim if legs_of(@job) is some(legs) { @legs == legs }
   claim every position in @telling { position.leg_index < @legs.size }
 
+fn Judge.new(job: Job, take switched: Set<Text>, work: Int) -> Judge {
+  Judge { job, switched, legs: job.legs(), work_left: work }
+}
+
 // These judge an order without the Judge's shortcuts, for claims to compare with. To a proof, their
 // results are none only if they don't return.
 fn legs_of(job: Job) -> List<Leg>? { job.legs() }
@@ -337,7 +341,7 @@ fn Search.new(job: Job, take blocks: List<Block>, take switched: Set<Text>, work
   claim result.best == old blocks
   claim identical(result.judge.job, job) and identical(result.judge.switched, old switched)
 
-  var judge = Judge { job, switched, legs: job.legs(), work_left: work }
+  var judge = Judge(job, switched, work)
   score = judge.score(blocks, _ => true) else panic("every score is wanted")
   Search { judge, best: blocks, score }
 }
@@ -388,7 +392,7 @@ fn Search.switch_one_block(edit self, mixed: [Text], work: Int) {
   claim @best == old @best or @best == @judge.job.blocks
 
   job = @judge.job
-  var judge = Judge { job, switched: Set(), legs: job.legs(), work_left: work }
+  var judge = Judge(job, Set(), work)
   var orders: List<List<Block>> = [job.blocks]
   orders.push_unique(@best)
   for order in orders {
@@ -402,14 +406,14 @@ fn Search.switch_one_block(edit self, mixed: [Text], work: Int) {
   }
 }
 
-fn Search.proposal(self, job: Job, tried_every_order: Bool) -> Proposal {
-  proved require is_permutation(@best, job.blocks)
-  claim is_rearranged(result.blocks, job.blocks)
+fn Search.proposal(self, tried_every_order: Bool) -> Proposal {
+  proved require is_permutation(@best, @judge.job.blocks)
+  claim is_rearranged(result.blocks, @judge.job.blocks)
   claim result.blocks == switching.applied(@best, @judge.switched)
   claim if full_score(@judge.job, result.blocks) is some(full) { @score == full }
 
   blocks = switching.applied(@best, @judge.switched)
-  proof switching.keeps_the_cars(blocks, @best, job.blocks)
+  proof switching.keeps_the_cars(blocks, @best, @judge.job.blocks)
   Proposal { blocks, switched: @judge.switched, tried_every_order, passes: @faults() == 0 }
 }
 
@@ -444,5 +448,5 @@ pub fn propose(job: Job, work: Int = default_work) -> Proposal {
     if search.faults() > 0 { search.switch_one_block(mixed, work) }
   }
 
-  search.proposal(job, tried_every_order)
+  search.proposal(tried_every_order)
 }

@@ -260,7 +260,7 @@ fn check_one_switched(job: Job) -> Bool {
   _ = search.reorder()
   mixed = job.blocks.filter(switching.is_mixed).map(each => each.destination)
   search.switch_every_block(mixed, default_work)
-  best = search.proposal(job, true).blocks
+  best = search.proposal(true).blocks
 
   trains = [best] + one_switched(job, job.blocks) + one_switched(job, search.best)
   proposal = propose(job)
