@@ -39,9 +39,8 @@ None.
   that way by itself, in the entered order of the blocks and then in that train's. The first that passes is
   proposed. Switching takes no notice of pick-ups, so cars that join together may go into several places
   in their block.
-- **Work.** Each search stops after a fixed amount of work, which only a huge train or line reaches.
-  Trying each block by itself is a search of its own. The plan says when orders of the blocks, as entered,
-  were left untried.
+- **Work.** A search's limit on work is fixed, and only a huge train or line reaches it. Trying each block
+  by itself is a search of its own, with its own limit.
 - **Trips.** An order's extra trips are its cuts less one, added up over the hills of all its legs, as the
   plan would split it. An order with a NO SPLIT hill takes more than any without one, and two that have
   one count as equal, since neither gets to the end of the run. The best order is chosen without regard to
@@ -60,7 +59,7 @@ Each of these is about one leg and its train.
 
 ### Forces and findings
 - A leg that begins behind its stop has its whole train from there, with the cars picked up at that stop.
-  Backing up to there isn't checked. If no car stays aboard, the leg begins at the stop.
+  If no car stays aboard, the leg begins at the stop.
 - Grades and curves outside the run count where the train stands on them. But for the `Track` line, one
   that's wholly behind the run's first milepost isn't on the run, and one of 0 counts as listed.
 - Left and right curves aren't told apart, so a reverse curve counts as one long curve.

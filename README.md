@@ -1,11 +1,94 @@
 # couplers
 
-Stands a freight train at every hundredth of a mile of its run, and solves its steady speed and the
-force in every coupler. Then it looks for an order of the blocks in which empties aren't dragged off
-curves. It reports the worst spots, every stall, and each hill where the train must be split.
-Cars may be set out and picked up along the way.
+`couplers` helps the trainmaster of a short line decide what order a grain train's cars should go in.
+Such a train mixes heavy loads with light empties, and an empty with many loads behind it can be pulled
+off the inside of a curve.
 
-    stet build -o tmp/couplers
+You describe the line and the train in a text file. The program stands the train at every hundredth of a
+mile of its run, and works out its steady speed and the force in every coupler. Then it looks for a
+better order, and prints a plan with the worst spots, every stall, and each hill where the train must be
+split.
+
+- A **block** is all the cars for one destination. They always stay together in the train.
+- A **cut** is a part of a train that can't take a hill whole. The train is split into cuts, and the
+  locomotives take them over one at a time.
+- **L/V** is the sideways (lateral) force on one end of a car, divided by the weight (vertical force) on
+  that end. The higher it is, the nearer the car is to leaving the rails. You choose the limit.
+
+An order **passes** if the train never stalls, no coupler is over its strength, and no vehicle is over
+your L/V limit, at any checked position. Before you rely on that, read
+[What a pass doesn't check](#what-a-pass-doesnt-check).
+
+## Your first plan
+
+This file, examples/first.txt, has four empties ahead of twelve loads, on a hill with a sharp curve:
+
+```text
+run 0 to 3                    # from milepost to milepost, in either direction
+top-speed 25 mph
+coupler-strength 250,000 lb   # in a pull or a push
+sideways-limit 0.06           # the highest L/V that you allow
+
+grade 0.5 to 2.5 1.1 percent  # positive if it rises toward the higher mileposts
+curve 1.3 to 1.5 9 degrees    # track that isn't listed is level and straight
+
+# pull is the most that it can keep up at a crawl, and brake is its dynamic brake, or 0.
+locomotive PSL301 184 tons 68.8 ft 3,000 hp pull 83,000 lb brake 45,000 lb
+
+# Blocks and cars go from front to rear. Tons are gross, and each word after ft is one car's ID.
+destination Bell Siding
+cars 31.5 tons 60 ft PSLX101 PSLX102 PSLX103 PSLX104
+destination Harlan Elevator
+cars 143 tons 60 ft GRNX201 GRNX202 GRNX203 GRNX204 GRNX205 GRNX206
+cars 143 tons 60 ft GRNX207 GRNX208 GRNX209 GRNX210 GRNX211 GRNX212
+```
+
+From the top of the project, build the program and ask for the plan:
+
+```sh
+stet build -o tmp/couplers
+tmp/couplers plan examples/first.txt
+```
+
+The second command prints this:
+
+```text
+Run:    MP 0.00 to MP 3.00 at up to 25.0 mph, checked at 301 positions
+Train:  1 locomotive and 16 cars, 2,026.0 tons, 1,028.8 ft
+Limits: 250,000 lb in a coupler, and L/V 0.060 sideways
+
+AS ENTERED: FAILS
+  OVER the sideways limit with its head from MP 1.33 to MP 1.54
+  Slows to 14.8 mph with its head at MP 1.50
+  Worst coupler forces:
+    56,689 lb pull  ahead of PSLX101 at MP 1.49  head at MP 1.51  15.0 mph
+  Worst sideways forces:
+    L/V 0.085, 2,651 lb  on PSLX101 at MP 1.47  head at MP 1.49  14.9 mph
+
+PROPOSED: PASSES
+  This is the best of all the orders of the blocks.
+  Slows to 14.8 mph with its head at MP 1.49
+  Worst coupler forces:
+    56,689 lb pull  ahead of GRNX201 at MP 1.49  head at MP 1.51  15.0 mph
+  Worst sideways forces:
+    L/V 0.019, 2,590 lb  on GRNX201 at MP 1.42  head at MP 1.44  15.2 mph
+
+PROPOSED TRAIN, from front to rear
+  Locomotives
+     PSL301
+  1. Harlan Elevator: 12 cars, 1,716.0 tons
+     GRNX201 GRNX202 GRNX203 GRNX204 GRNX205 GRNX206 GRNX207 GRNX208
+     GRNX209 GRNX210 GRNX211 GRNX212
+  2. Bell Siding: 4 cars, 126.0 tons
+     PSLX101 PSLX102 PSLX103 PSLX104
+```
+
+As entered, the loads pull the first empty sideways with an L/V of 0.085, which is over the limit. With
+Harlan's block in front, the worst is 0.019, so the plan proposes that order. MP means milepost, and the
+head is the front of the first locomotive.
+
+## The commands
+
     tmp/couplers plan examples/harlan.txt            # fails as entered, and passes reordered
     tmp/couplers plan examples/one-unit.txt          # stalls, and is split on two hills
     tmp/couplers plan examples/stops.txt             # sets its loads out before the second hill
@@ -13,63 +96,40 @@ Cars may be set out and picked up along the way.
     tmp/couplers at examples/harlan.txt 10.5         # every coupler, with the head at MP 10.5
     tmp/couplers csv examples/harlan.txt --proposed  # every coupler at every position
 
-If the best order that it finds would take more trips over the hills than yours, it proposes yours, and
-says why. So when that order fails, both have to be split, and `--proposed` takes as long as `plan`.
-
-If moving whole blocks isn't enough, it tries the cars heaviest first in all the blocks at once. If the
-best train still fails, it tries each block that way by itself, in your order of the blocks and then in
-that train's, and proposes the first that passes. No other switching is tried, and a search stops at a
-limit on its work, so a train that would pass can still be missed.
-
 `at` and `csv` show the train as entered, unless you add `--proposed`. `plan` exits with 0 if the
 proposed train passes whole, and with 1 if it doesn't. Bad input exits with 2, and lost output with 3.
 
-`plan --brief` leaves out the findings under the two verdicts, and their `Leg` lines, but a stall is
-always reported, so any `STALLS` lines stay. The rest is word for word: the heading, the verdicts, the
-sentence about the order, every SPLIT, NO SPLIT and STOP section, and the proposed train.
+`plan --brief` leaves out the findings under the two verdicts, and their `Leg` lines, so it doesn't say
+which limit is broken. A stall is always reported, so any `STALLS` lines stay. The rest is word for word:
+the heading, the verdicts, the sentence about the order, every SPLIT, NO SPLIT and STOP section, and the
+proposed train.
 
 ## The file
 
-    run 0 to 5                      # from milepost to milepost, in either direction
-    top-speed 25 mph
-    coupler-strength 250,000 lb     # in a pull or a push
-    sideways-limit 0.15             # L/V: sideways force on a car's end, over the weight on that end
+The file above has every kind of line but those for [stops](#stops). Add a line for each further grade,
+curve or locomotive. A block may have several `cars` lines, with different weights and lengths.
 
-    grade 1 to 3.4 1.1 percent      # positive if it rises toward the higher mileposts
-    curve 2.3 to 2.5 9 degrees      # track that isn't listed is level and straight
+List each car. A car's ID begins with a letter, and has no hyphen anywhere after a digit. So
+`GRNX201-GRNX224`, `GRNX201-24` and `24` are refused, while `GRNX-201` and `GRNX202A` are read. That rule
+doesn't apply to a locomotive's ID. Any two IDs that differ only in case, or in hyphens before their first
+digit, are a repeat. So a file can't have both `GRNX201` and `grnx-201`.
 
-    # pull is the most that it can keep up at a crawl, and brake is its dynamic brake, or 0.
-    locomotive PSL301 184 tons 68.8 ft 3,000 hp pull 83,000 lb brake 45,000 lb
+A comment begins with a `#` at the start of a line, or with a `#` that stands alone as a word. So `#loads`
+after a destination is part of its name: `Harlan #loads` and `Harlan #empties` are two blocks, which may
+be parted.
 
-    # Blocks and cars go from front to rear. Tons are gross. Each word is one car's ID, never a range.
-    destination Bell Siding
-    cars 31.5 tons 60 ft PSLX101 PSLX102
-    destination Harlan Elevator
-    cars 143 tons 60 ft GRNX201 GRNX202 GRNX203
-    cars 131.5 tons 58 ft COOP301
+A line that's joined to a destination's would become part of its name. So a name is refused if it has
+`cars`, `set-out`, `pick-up`, `grade` or `curve`, in lower case, and then a word that begins with a digit.
+`Grade 1 cars track` is read.
 
 If the file lists grades or curves, and none touches the stretch between the `run` line's mileposts, ends
 included, the plan's heading has a fourth line. It changes no verdict or exit code.
 
     Track:  none of the listed grades or curves is on this run
 
-List each car. A car's ID begins with a letter, and has no hyphen anywhere after a digit. So
-`GRNX201-GRNX224`, `GRNX201-24` and `24` are refused, while `GRNX-201` and `GRNX202A` are read. No rule
-can catch every shorthand: `x24` is read as one car, and a file that's cut short may be read too, so check
-the count of cars at the top of the plan. The rule doesn't apply to a locomotive's ID.
-
-Any two IDs that differ only in case, or in hyphens before their first digit, are a repeat. So a file
-can't have both `GRNX201` and `grnx-201`.
-
-After the start of a line, a comment needs a `#` with a space on each side. So `#loads` after a
-destination is part of its name: `Harlan #loads` and `Harlan #empties` are two blocks, which may be
-parted.
-
-A line that's joined to a destination's would become part of its name. So a name is refused if it has
-`cars`, `set-out`, `pick-up`, `grade` or `curve`, in lower case, and then a word that begins with a digit.
-`Grade 1 cars track` is read. A joined `locomotive` line only shows in the plan's count of locomotives.
-
 ## Stops
+
+Cars may be set out and picked up along the way. You say where under their destination:
 
     destination Harlan Elevator
     set-out 13                      # anywhere under it: all its cars leave with the head at MP 13
@@ -98,7 +158,8 @@ leg, and puts the work at each stop among the splits. This is from examples/stop
     STOP at MP 13.00
       Set out GRNX201 through GRNX224, 24 cars, 3,432.0 tons, from behind GRNX408
 
-"Through" goes by the order under PROPOSED TRAIN, skipping any cars that aren't aboard.
+"Through" goes by the order under PROPOSED TRAIN, skipping any cars that aren't aboard. That listing has
+every car, and doesn't mark those that are picked up later.
 
 A leg begins where its cars stand. For each car that stays aboard at a stop, take the length ahead of it
 on arriving, less that on leaving. If the greatest is positive, the leaving leg begins that far behind
@@ -109,8 +170,15 @@ entered order's positions.
 So several legs can have one milepost. `at` prints each of their trains, in running order, and `csv` has
 all of each leg's rows. A car's cell is empty where it isn't aboard.
 
-`plan` keeps every leg's train in memory, which takes about 900 MB for 10,000 cars and 1,000 stops, and
-9 GB if each of those cars is picked up at its own stop and rides to the end.
+## How the order is chosen
+
+The program first moves whole blocks, and with up to eight it tries every order. If that isn't enough, it
+tries switching the cars inside blocks so that the heaviest go first. No other switching is tried, and a
+search stops at a limit on its work, so a train that would pass can still be missed.
+
+If no order passes, the plan proposes the best one that it found, and says how to split it. That order may
+fail in a different way from yours, and another may need fewer trips. But if it would take more trips than
+yours, the plan keeps yours, and says why. NOTES.md has the exact rules.
 
 ## The model
 
@@ -119,21 +187,51 @@ all of each leg's rows. A car's cell is empty where it isn't aboard.
 - The locomotives are at the head. Each pulls 308 × hp ÷ mph pounds, up to its `pull`.
 - The speed is the highest that they can hold, up to the top speed. If they can't hold 0.1 mph, the
   train stalls. A run at the hill gets no credit.
-- Downhill, the dynamic brakes work first. The air brakes take the rest by weight, and are assumed
-  to be enough.
+- Downhill, the dynamic brakes work first. The air brakes take the rest by weight.
 - On a curve, the sideways force on a vehicle's end is its coupler's force times half the angle that
   the track turns beneath it.
 
-It's a steady-state model. It leaves out starting, slack action, wind, superelevation, centrifugal
-force and the extra angle between a long car and a short one, so leave room for those in your limits.
+## What a pass doesn't check
 
-In particular, a start from a stop or a split isn't checked, and can pull harder than the plan shows.
+A train that passes may still stall or break a limit, so leave room in your limits for these.
+
+**The model is of a steady pull.**
+- A start isn't checked, whether from the first milepost, a stop or a split. It can pull harder than the
+  plan shows.
+- Backing up to the standing cars at a stop isn't checked, and nor are the locomotives' trips back for the
+  next cut.
+- The air brakes are assumed to be enough on any grade, and the plan doesn't say when it relies on them.
+- Slack action, wind, superelevation, centrifugal force and the extra angle between a long car and a short
+  one are left out.
+
+**The checked positions don't put every car on all of the track.**
+- The head stops at the run's last milepost, so the rear never reaches the last train's length of track.
+- After a set-out, cars skip some track if their leg would have to begin beyond MP 0 or MP 10,000.
+- A force can peak between two positions, above all on a curve that's only a hundredth of a mile long.
+
+**Some mistakes in the file aren't caught.** Check the counts at the top of the plan, and the names under
+PROPOSED TRAIN.
+- A destination's name can still swallow a `locomotive` line, or a line that's joined to it with no space,
+  as in `Harlancars 143`.
+- A shorthand such as `x24` is read as one car, and a file that's cut short may be read with cars missing.
+- Names that only look alike, such as `O'Neill` and `O’Neill`, are two destinations.
+
+## Time and memory
+
+A train of 150 cars on 200 miles is usually planned within a few seconds, but splitting can be slow. In
+one trial, 200 loads that stalled so often that their 200 miles were one hill took over a minute. When
+the best order that's found is a new one and fails, both orders have to be split, so `--proposed` takes as
+long as `plan`.
+
+`plan` keeps every leg's train in memory, which takes about 900 MB for 10,000 cars and 1,000 stops, and
+9 GB if each of those cars is picked up at its own stop and rides to the end.
 
 ## What's proved
 
-These hold whenever the program accepts a file and finishes. They take the numbers as they're read, and
-the model's formulas as they're coded. Where a rule says that the plan has a line, it's proved to be
-somewhere in the plan. That it's under the right heading is only tested.
+Stet's prover checks the rules below for every input, and not just for examples. They hold whenever the
+program accepts a file and finishes. They take the numbers as they're read, and the model's formulas as
+they're coded. Where a rule says that the plan has a line, it's proved to be somewhere in the plan. That
+it's under the right heading is only tested.
 
 - **Every car.** The train that `plan` prints has each ID from the file's `cars` lines exactly once,
   and each destination's cars are together. The headings above those IDs are only tested, and so is
@@ -153,11 +251,7 @@ somewhere in the plan. That it's under the right heading is only tested.
   within its strength, and every vehicle is within the sideways limit. The plan prints that verdict for
   both orders, and exits with 0 only if the proposed one passes.
 - **Checked positions.** The train's head stands at every hundredth of a mile of every leg, wherever
-  that begins. That doesn't put every car on all of the track, so a train that passes may still stall or
-  break a limit:
-  - After a set-out, where the leg would have to begin beyond MP 0 or MP 10,000.
-  - At the end of the run, where the rear never reaches the last train's length of track.
-  - Between two positions, above all on a curve that's only a hundredth of a mile long.
+  that begins.
 - **Stalls.** Every checked position where the entered or the proposed train stalls is in a stall that
   has a line in the plan, and that line names its first and its last milepost.
 - **Balance.** No force is left over at either end of the train, but the force in each coupler between
@@ -174,7 +268,7 @@ somewhere in the plan. That it's under the right heading is only tested.
 - **Splits.** Every position where the proposed train fails is in a hill, and each hill begins and ends
   with a failure. The plan has a line for every hill and every cut. Each car aboard is in one cut. Each
   cut passes at every position of its leg from a train's length before the hill to just past it, and on
-  its way there from where it stands. The locomotives' trips back aren't checked.
+  its way there from where it stands.
 - **No split.** The plan only gives up on a hill if a car fails when it's taken alone, or if the leg has
   no cars. That doesn't prove that no split exists.
 - **The brief plan.** Every line of it is a line of the full plan, in the same order. All that this
@@ -205,3 +299,19 @@ somewhere in the plan. That it's under the right heading is only tested.
 - The rest of the plan's wording, all that `at` and `csv` print, and exit codes 2 and 3.
 
 Overflow, indexes and the ranges of numbers are checked as the program runs.
+
+## Working on the program
+
+`stet prove --thorough` proves the claims, and `stet test --thorough --scripts` runs the tests. One of
+those runs the first plan above, just as this page shows it.
+
+| In src/ | What's there |
+|-|-|
+| main.stet | The command line, which alone reads files and prints |
+| input/ | The file's reader, and the rules for its IDs, names and numbers |
+| job.stet, legs.stet | What was entered, its legs, and an order's *working* on each: its train and its run |
+| track.stet, train.stet, balance.stet | The model, which solves the forces at one position |
+| survey.stet, journey.stet | The check of an order on one leg, and on all of them |
+| search.stet, splits.stet, stops.stet, plan.stet | The better order, its cuts and its work at the stops |
+| report.stet, forces.stet | The words of `plan`, and of `at` and `csv` |
+| commands/ | Tests of the whole program, grouped by behavior |
