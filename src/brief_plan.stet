@@ -26,7 +26,7 @@ pub proof fn brief_is_an_excerpt(job: Job, plan: Plan) {
 
     // Each of the five parts is an excerpt of its counterpart, so join them one at a time.
     excerpts.of_itself(top)
-    excerpts.of_itself(middle)
+    excerpts.of_itself(middle)  // The proposal's verdict and its sentence are in both.
     excerpts.of_itself(bottom)
     excerpts.joined(top, top, stalls, found)
     excerpts.joined(top + stalls, top + found, middle, middle)

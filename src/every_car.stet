@@ -32,9 +32,11 @@ proof fn keeps_the_ids(job: Job, proposed: [Block]) {
   claim has_word_ids(job.locomotives, proposed)
   claim is_permutation(train_ids(job, proposed), train_ids(job, job.blocks))
 
-  // Both sides are the IDs of their cars, and the cars are the same.
+  // Both sides are the IDs of their cars.
   ids_by_block(proposed)
   ids_by_block(job.blocks)
+
+  // The same cars have the same IDs.
   permutation_map(
     proposed.flat_map(block => block.cars),
     job.blocks.flat_map(block => block.cars),

@@ -111,6 +111,7 @@ pub fn cars_aboard(blocks: [Block], leg: Leg) -> List<Vehicle> {
   var aboard = List<Vehicle>()
   aboard.reserve(blocks.sum(block => block.cars.size))
   for at, block in blocks {
+    // It has the cars that are aboard from the blocks so far.
     invariant aboard == blocks[..at].flat_map(each => each.cars).filter(car => is_aboard(car, leg))
 
     spec ahead = aboard

@@ -42,8 +42,10 @@ pub fn Plan.new(job: Job) -> Plan {
   claim result.proposal.blocks == job.blocks
     or Score.of_journey(result.proposed).is_better(Score.of_journey(result.entered), job.limits)
   claim if result.entered.passes() { result.proposed.passes() } by {
-    // A pass is a score with no faults, and a better score has no more of them.
+    // A pass is a score with no faults.
     score.no_faults_is_a_pass(Score.of_journey(result.entered), result.entered, job.limits)
+
+    // A better score has no more of them, and so is a pass too.
     score.no_faults_is_a_pass(Score.of_journey(result.proposed), result.proposed, job.limits)
   }
 

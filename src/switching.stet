@@ -63,9 +63,11 @@ proof fn same_cars(a: [Block], b: [Block]) {
   prove every car in a.flat_map(block => block.cars) + b.flat_map(block => block.cars) {
     a.flat_map(block => block.cars).count_of(car) == b.flat_map(block => block.cars).count_of(car)
   } by {
-    // A car's count is a sum over the blocks, and a sum doesn't depend on their order.
+    // A car's count is a sum over the blocks.
     counted_by_block(a, car)
     counted_by_block(b, car)
+
+    // A sum doesn't depend on their order.
     permutation_sum(a, b, block => block.cars.count_of(car))
   }
 }
